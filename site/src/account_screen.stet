@@ -1,9 +1,9 @@
 // A user's own account.
 import ../../src/account
 import ./forms { Field }
-import ./layout { Layout }
+import ./layout { Shell }
 
-view AccountScreen() at "/account" in Layout {
+view AccountScreen() at "/account" in Shell {
   live me = await Server.account.me()
   var is_changed = false
 

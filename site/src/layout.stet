@@ -1,18 +1,65 @@
-// What the screens share.
+// The frames that go around the screens.
+import avatar { Avatar }
+import icons { Icon }
+import router
+import widgets/dialog
+import widgets/menus
 import widgets/toasts
+import ../../src/account
 import ./sign_in { SignInAgain }
+import ./tagine { Tagine }
 
 // Goes around every screen.
 pub view Layout(children: view()) {
-  <title>"Items"</title>
+  <title>"Tonight's Two Tagines"</title>
   if Server.session_ended { <SignInAgain/> }
 
-  // Put any header in here too. An invisible screen keeps its typing and its scroll position.
+  // An invisible screen keeps its typing and its scroll position.
   <div class.signed-out={Server.session_ended}>
-    <main class="flow narrow">children()</main>
+    children()
+    <dialog.ConfirmDialog/>
     <toasts.ToastList/>
   </div>
 
   // The last title wins, and the screen's may be private.
   if Server.session_ended { <title>"Sign in again"</title> }
+}
+
+// Goes around the screens that a visitor may see.
+pub view Doorway(children: view()) in Layout { <main class="flow narrow">children()</main> }
+
+// Goes around the screens that need an account.
+pub view Shell(children: view()) in Layout {
+  live me = await Server.account.me()
+
+  task live { await Server.follow_changes() }
+
+  <div class="shell">
+    <header>
+      <a class="brand" href="/"><Tagine glaze={:clay}/>"Tonight's Two Tagines"</a>
+      if @me.role is :host {
+        <nav>
+          <a href="/" aria-current={current("")}><Icon name={icons.book_open}/>"Menu"</a>
+          <a href="/people" aria-current={current("people")}><Icon name={icons.users}/>"People"</a>
+        </nav>
+      }
+      <div class="row end"><AccountMenu name={@me.name}/></div>
+    </header>
+    <main class="flow">children()</main>
+  </div>
+}
+
+fn current(section: Str) -> Literal? {
+  if (router.segments().first() else "") == section { "page" } else { none }
+}
+
+view AccountMenu(name: Str) {
+  <menus.Menu aria-label="Your account" class="ghost">
+    view label() {
+      <Avatar name={name}/>
+      <span class="wide-only">{name}</span>
+    }
+    <menus.MenuLink href="/account">"Change your password"</menus.MenuLink>
+    <menus.MenuItem on.click={Server.sign_out("/")}>"Sign out"</menus.MenuItem>
+  </menus.Menu>
 }

@@ -6,7 +6,7 @@ import widgets/toasts
 import ../../src/people { Person }
 import ../../src/roles { Role }
 import ./forms { Field, FormButtons, FormDialog }
-import ./layout { Layout }
+import ./layout { Shell }
 
 const columns = [
   column("name", "Name"),
@@ -15,7 +15,7 @@ const columns = [
   actions_column("Actions"),
 ]
 
-view PeopleScreen() at "/people" in Layout {
+view PeopleScreen() at "/people" in Shell {
   live everyone = await Server.people.list()
   live table = data_table.table(@everyone, person => person.id, columns, default_sort: "-role")
   var is_inviting = false

@@ -3,12 +3,20 @@ import calls
 import ../../share/joining { anyone_may_join }
 import ../../src/account
 import ./forms { Field }
+import ./tagine { Tagine }
 
 pub view SignInForm() {
   var is_joining = false
 
-  <div class="card stack sign-in">
-    <h1>"Welcome"</h1>
+  <div class="stack sign-in">
+    <div class="arch tiled">
+      <Tagine glaze={:clay} is_steaming={true}/>
+      <Tagine glaze={:saffron}/>
+    </div>
+    <hgroup>
+      <h1>"Tonight's Two Tagines"</h1>
+      <p>"Marhaba! Sign in to choose your dinner. New here? Your host will email you a link."</p>
+    </hgroup>
     if @is_joining {
       <JoinForm/>
     } else {
