@@ -1,20 +1,63 @@
-// The dishes that guests can choose from.
-import calls
+// The host's list of the dishes that guests can choose from.
+import calls { Edit, Seen }
 import unicode
 import server/backend { Staff, Tx }
+import ./classic_dishes { classic_dishes }
 import ./dish { Dish }
 import ./state { MenuEntry, State }
 
-pub data MenuDish { key id: Text, dish: Dish }
+pub data MenuDish { key id: Text, dish: Dish, is_offered: Bool }
+
+fn MenuDish.new(id: Str, entry: MenuEntry) -> MenuDish {
+  MenuDish { id, dish: entry.dish, is_offered: entry.is_offered }
+}
 
 export query list(_: Staff, db: State) -> List<MenuDish> {
-  db.dishes.all().map(row => MenuDish { id: row.key(), dish: row.value().dish })
+  db.dishes.all().map(row => MenuDish(row.key(), row.value()))
 }
 
 export mutation add(_: Staff, edit db: State, edit tx: Tx, dish: Dish) {
-  if db.dishes.find(it => it.name, unicode.name_key(dish.name)) is not none {
-    fail calls.invalid("That dish is already on the menu.", field: "name")
-  }
+  id = tx.new_id()
+  check_name_is_free(db, id, dish.name)
+  db.dishes.insert(id, MenuEntry { dish })
+}
 
-  db.dishes.insert(tx.new_id(), MenuEntry { dish })
+// Gives a new riad a menu to start from.
+export mutation add_classics(_: Staff, edit db: State, edit tx: Tx) {
+  for dish in classic_dishes {
+    if id_named(db, dish.name) is none { db.dishes.insert(tx.new_id(), MenuEntry { dish }) }
+  }
+}
+
+export mutation update(_: Staff, edit db: State, id: Text, change: Edit<Dish>) -> Dish {
+  entry = find(db, id)
+  dish = change.over(entry.dish)
+  check_name_is_free(db, id, dish.name)
+  db.dishes.put(id, MenuEntry { ..entry, dish })
+  dish
+}
+
+export mutation set_offered(_: Staff, edit db: State, id: Text, is_offered: Bool) {
+  db.dishes.put(id, MenuEntry { ..find(db, id), is_offered })
+}
+
+export mutation remove(_: Staff, edit db: State, seen: Seen<MenuDish>) {
+  id = seen.value.id
+  seen.check_unchanged(MenuDish(id, find(db, id)))
+  db.dishes.remove(id)
+}
+
+fn find(db: State, id: Str) -> MenuEntry {
+  db.dishes.get(id) else fail calls.not_found("That dish has been removed from the menu.")
+}
+
+fn id_named(db: State, name: Str) -> Text? {
+  (id, _) = try db.dishes.find(it => it.name, unicode.name_key(name))
+  id
+}
+
+fn check_name_is_free(db: State, id: Str, name: Str) {
+  if id_named(db, name) is some(other) and other != id {
+    fail calls.invalid("That dish is already on the menu.")
+  }
 }

@@ -1,12 +1,77 @@
 // The host's list of the dishes that guests can choose from.
-import ../../src/menu
+import calls
+import icons { Icon }
+import widgets/dialog
+import ../../src/menu { MenuDish }
+import ./dish_forms { DishEditor, NewDishForm }
+import ./dish_text { DishText }
 import ./layout { Shell }
 
 view MenuScreen() at "/" in Shell {
   live dishes = await Server.menu.list()
+  var is_adding = false
 
-  <h1>"Menu"</h1>
-  <ul class="list">
-    for listed in @dishes { <li>{listed.dish.name}</li> }
-  </ul>
+  <title>"Menu"</title>
+  <header>
+    <hgroup>
+      <h1>"Menu"</h1>
+      <p>"What the cook can make. The first guests to order decide which dishes go on."</p>
+    </hgroup>
+    <button class="primary" on.click={@is_adding = true}>"Add a dish"</button>
+  </header>
+  if @dishes.is_empty() {
+    <div class="empty">
+      <p>"There are no dishes yet, so guests have nothing to choose from."</p>
+      <button on.click={await Server.menu.add_classics()}>"Start with the classics"</button>
+    </div>
+  } else {
+    <ul class="list">
+      for listed in @dishes { <DishRow listed={listed}/> }
+    </ul>
+  }
+  if @is_adding { <NewDishForm on.close={@is_adding = false}/> }
+}
+
+view DishRow(listed: MenuDish) {
+  live name = listed.dish.name
+  live decision = calls.deciding_on(listed)
+  live is_offered =
+    Server.menu.set_offered.pending_for(listed.id)?.is_offered else listed.is_offered
+  var is_editing = false
+
+  action remove() {
+    skip if running
+
+    if await dialog.confirm("Remove {@name}?", accept: "Remove", is_destructive: true) {
+      await Server.menu.remove(@decision.seen)
+    }
+  }
+
+  <li>
+    <div>
+      <DishText dish={listed.dish}/>
+      <small>"{listed.dish.portions_per_pot.with_noun("portion", "portions")} to a pot"</small>
+    </div>
+    <span class="row">
+      <label>
+        <input
+          type="checkbox"
+          role="switch"
+          aria-label="Offer {@name}"
+          checked={@is_offered}
+          on.change={Server.menu.set_offered(listed.id, checked)}
+        />
+        "Offer"
+      </label>
+      <button class="ghost icon" aria-label="Edit {@name}" on.click={@is_editing = true}>
+        <Icon name={icons.pencil}/>
+      </button>
+      <button class="ghost icon" aria-label="Remove {@name}" on.click={remove()}>
+        <Icon name={icons.trash_2}/>
+      </button>
+    </span>
+    if @is_editing {
+      <DishEditor listed={listed} on.close={@is_editing = false}/>
+    }
+  </li>
 }

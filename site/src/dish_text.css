@@ -1,0 +1,2 @@
+.dish-text { display: grid; gap: .25rem }
+.row { gap: .25rem .6rem }
