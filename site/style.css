@@ -4,6 +4,7 @@
 @palette { color: #b04a22; gray: warm }
 
 :root {
+  --font-size: 15px;
   --radius: 12px;
   --font-heading: "Iowan Old Style", "Palatino Linotype", Palatino, Georgia, "Liberation Serif", serif;
   --background: light-dark(#fdf8f0, #17130f);
@@ -14,6 +15,7 @@
 h1 { font-size: 2.1rem }
 h2 { font-size: 1.45rem }
 h3 { font-size: 1.25rem; line-height: 1.2 }
+h2, h3 { font-family: var(--font-heading) }
 h1, h2, h3, p { overflow-wrap: anywhere }
 
 .tiled { background: var(--majorelle) url(./zellige.svg) center / 56px; color: #fff }

@@ -10,6 +10,7 @@ import ./layout { Shell }
 view MenuScreen() at "/" in Shell {
   live dishes = await Server.menu.list()
   var is_adding = false
+  var edited_id: Text? = none
 
   <title>"Menu"</title>
   <header>
@@ -26,18 +27,22 @@ view MenuScreen() at "/" in Shell {
     </div>
   } else {
     <ul class="list">
-      for listed in @dishes { <DishRow listed={listed}/> }
+      for listed in @dishes {
+        <DishRow listed={listed} on.open={@edited_id = listed.id}/>
+      }
     </ul>
   }
   if @is_adding { <NewDishForm on.close={@is_adding = false}/> }
+  if @dishes.first_where(it => it.id == @edited_id) is some(edited) {
+    <DishEditor listed={edited} on.close={@edited_id = none}/>
+  }
 }
 
-view DishRow(listed: MenuDish) {
+view DishRow(listed: MenuDish, on.open) {
   live name = listed.dish.name
   live decision = calls.deciding_on(listed)
   live is_offered =
     Server.menu.set_offered.pending_for(listed.id)?.is_offered else listed.is_offered
-  var is_editing = false
 
   action remove() {
     skip if running
@@ -63,15 +68,12 @@ view DishRow(listed: MenuDish) {
         />
         "Offer"
       </label>
-      <button class="ghost icon" aria-label="Edit {@name}" on.click={@is_editing = true}>
+      <button class="ghost icon" aria-label="Edit {@name}" on.click={on.open()}>
         <Icon name={icons.pencil}/>
       </button>
       <button class="ghost icon" aria-label="Remove {@name}" on.click={remove()}>
         <Icon name={icons.trash_2}/>
       </button>
     </span>
-    if @is_editing {
-      <DishEditor listed={listed} on.close={@is_editing = false}/>
-    }
   </li>
 }

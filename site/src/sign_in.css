@@ -1,5 +1,6 @@
 .sign-in { width: 100%; max-width: 23rem; margin-inline: auto }
 .sign-in hgroup { text-align: center }
+.sign-in form button, .sign-in form a { width: 100%; text-align: center }
 .arch {
   display: flex;
   align-items: end;
