@@ -1,0 +1,98 @@
+// One night's pots, and how parties start, join and leave them. A party goes by its stay's id.
+// Nothing here knows who is asking or what the time is.
+import ./dish { Dish, Portions }
+
+pub type PotCount = Int where 0 <= it <= 12, "Choose from 0 to 12 pots."
+
+// A pot that's on. It's never empty or overfull. It doesn't record who started it, since that gives
+// them no say. It has its own copy of the dish, so that a past night outlives changes to the menu.
+pub data Pot { dish_id: Text, dish: Dish, orders: Map<Text, Portions> }
+  where orders.size >= 1 and orders.values().sum(n => Int(n)) <= dish.portions_per_pot
+
+// `pot_count` is how many pots the cook has that night, and `pots` are those that are on, by id.
+pub data Night { pot_count: PotCount, pots: Map<Text, Pot> = Map() } where pots.size <= pot_count
+
+pub type Refusal = no_free_pot | pot_is_gone | too_many(room: Int)
+
+pub fn Pot.portions(self) -> Int { @orders.values().sum(n => Int(n)) }
+pub fn Pot.room(self) -> Int { @dish.portions_per_pot - @portions() }
+pub fn Pot.portions_for(self, stay_id: Str) -> Int { @orders.get(stay_id) else 0 }
+
+pub fn Night.free_pots(self) -> Int { @pot_count - @pots.size }
+
+// What a party has ordered from one pot, which is 0 if they aren't in it.
+pub fn Night.order(self, pot_id: Str, stay_id: Str) -> Int {
+  pot = @pots.get(pot_id) else return 0
+  pot.portions_for(stay_id)
+}
+
+// Whether everyone but this party has just the orders that they had.
+spec fn spares_others(before: Night, after: Night, stay_id: Str) -> Bool {
+  every pot_id: Text {
+    every other: Text {
+      other == stay_id or after.order(pot_id, other) == before.order(pot_id, other)
+    }
+  }
+}
+
+pub fn Night.start(
+  edit self,
+  pot_id: Str,
+  dish_id: Str,
+  dish: Dish,
+  stay_id: Str,
+  portions: Portions,
+) {
+  require not @pots.has(pot_id)
+  claim succeeds == (old @pots.size < old @pot_count and portions <= dish.portions_per_pot)
+  claim if succeeds {
+    @order(pot_id, stay_id) == portions and @pots.get(pot_id)?.dish == dish
+  }
+
+  claim spares_others(old self, self, stay_id)
+  claim never panics
+
+  if @free_pots() == 0 { fail Refusal.no_free_pot }
+  if portions > dish.portions_per_pot { fail Refusal.too_many(dish.portions_per_pot) }
+
+  var orders = Map<Text, Portions>()
+  orders[stay_id] = portions
+
+  // allow(slow-guard): A pot has only a few orders.
+  @pots[pot_id] = Pot { dish_id, dish, orders }
+}
+
+// Joins a pot, or changes how much of it the party wants.
+pub fn Night.set_order(edit self, pot_id: Str, stay_id: Str, portions: Portions) {
+  claim succeeds
+    == ((old @pots).get(pot_id) is some(was)
+      and was.portions() - was.portions_for(stay_id) + portions <= was.dish.portions_per_pot)
+  claim if succeeds { @order(pot_id, stay_id) == portions }
+  claim spares_others(old self, self, stay_id)
+  claim never panics
+
+  edit pot = @pots.get(pot_id) else fail Refusal.pot_is_gone
+  room = pot.room() + pot.portions_for(stay_id)
+  if portions > room { fail Refusal.too_many(room) }
+
+  // allow(slow-guard): A pot has only a few orders.
+  pot.orders[stay_id] = portions
+}
+
+pub fn Night.leave(edit self, pot_id: Str, stay_id: Str) {
+  claim @order(pot_id, stay_id) == 0
+  claim spares_others(old self, self, stay_id)
+  claim never panics
+
+  // The pot stays on just if someone else is in it.
+  claim @pots.has(pot_id)
+    == any other: Text { other != stay_id and (old self).order(pot_id, other) > 0 }
+
+  edit pot = @pots.get(pot_id) else return
+  if pot.orders.all((id, _) => id == stay_id) {
+    @pots.retain((id, _) => id != pot_id)
+  } else {
+    // allow(slow-guard): A pot has only a few orders.
+    _ = pot.orders.swap_remove(stay_id)
+  }
+}
