@@ -1,0 +1,14 @@
+// The riad's calendar. It goes by the clock in Morocco, wherever the server or a guest may be.
+import time { Date }
+import tzdata
+
+const morocco = tzdata.load("Africa/Casablanca") else panic("tzdata has every zone")
+const noon = 12
+
+pub fn today(now: Moment) -> Date { morocco.to_local(now).date }
+
+// A night takes orders until noon on its own day.
+pub fn is_open(night: Date, now: Moment) -> Bool {
+  local = morocco.to_local(now)
+  local.date < night or (local.date == night and local.time.hour < noon)
+}
