@@ -46,7 +46,7 @@ fn set_up_users(name: Str) -> Customer {
   Customer {
     people: [user],
     staff: [copy host, copy cook],  // They may see every user's data.
-    staff_only: ["/_calls/people/*", "/_calls/menu/*"],
+    staff_only: ["/_calls/people/*", "/_calls/menu/*", "/_calls/stays/*"],
     refused: [(signed_out, "/_calls/account/me"), (cook, not_for_the_cook)],
     leavers: [(leaver, host.new_call(Server.people.set_disabled(leaver_id, true)))],
   }

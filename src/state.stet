@@ -2,10 +2,12 @@
 // synced to a log on disk before the reply is sent.
 import unicode
 import server/members
+import server/private_rows { Private }
 import server/saved_state
 import server/store
 import ./dish { Dish }
 import ./roles { Role }
+import ./stay { Party, Stay }
 
 // A form shows the message that follows each `where`.
 pub type UserName = Text
@@ -22,13 +24,29 @@ pub MenuIndexes is store.Indexes<Text, MenuEntry> {
   }
 }
 
+pub data StayIndexes { guest: store.Index<Text> }
+
+pub StayIndexes is store.Indexes<Text, Stay> {
+  fn add_keys(edit self, _id: Text, booked: Stay) {
+    if booked.guest_id is some(id) { @guest.add(id) }
+  }
+}
+
 pub type State {
   // By user id. Show these to others, and not email addresses.
   pub names: store.Table<Text, UserName> = store.Table(),
   pub dishes: store.Table<Text, MenuEntry, store.InMemory, MenuIndexes> = store.Table(),  // by id
+  pub stays: store.Table<Text, Stay, store.InMemory, StayIndexes> = store.Table(),        // by id
+
+  // By stay id, which is also each row's owner.
+  pub parties: store.Table<Text, Private<Party>> = store.Table(),
 }
 
 pub State is store.Tables
+
+pub fn State.is_guest_of(self, user_id: Str, stay_id: Str) -> Bool {
+  @stays.get(stay_id) is some(booked) and booked.guest_id == user_id
+}
 
 pub const database = saved_state.Database<State>.new()
 
@@ -51,7 +69,7 @@ pub State is saved_state.Stored {
   // nothing is saved. To add a rule, copy one of these, and test it in state.tests.
   fn rules(before: State, after: State, edit tx: saved_state.Tx) {
     // A new table won't compile until it's listed here. Give it a rule, or write `name: _`.
-    State { names, dishes } = after
+    State { names, dishes, stays, parties } = after
 
     only_own_name = names.all_changes(before.names, (member_id, _, _) => member_id == tx.user_id)
     tx.guard_rule(
@@ -59,7 +77,12 @@ pub State is saved_state.Stored {
       only_own_name or tx.role >= Role.host.rank(),
     )
 
-    is_same_menu = dishes.all_changes(before.dishes, (_, _, _) => false)
-    tx.guard_rule("only the host changes the menu", is_same_menu or tx.role >= Role.host.rank())
+    is_unchanged = dishes.all_changes(before.dishes, (_, _, _) => false)
+      and stays.all_changes(before.stays, (_, _, _) => false)
+      and parties.all_changes(before.parties, (_, _, _) => false)
+    tx.guard_rule(
+      "only the host changes the menu and the stays",
+      is_unchanged or tx.role >= Role.host.rank(),
+    )
   }
 }

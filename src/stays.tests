@@ -1,0 +1,60 @@
+import server/scenarios { TestClient, anonymous, checkpoint, day, wait }
+import ./account { mailed_code, signed_in }
+import ./main { play }
+import ./people
+import ./reset
+import ./riad_time { march }
+
+with scenarios
+
+pub data Guest { client: TestClient, stay_id: Text }
+
+// The party stays for the nights of 1, 2 and 3 March.
+pub fn booking_for(name: Str, party_size: Int = 2) -> Booking {
+  email = "{name.lower_ascii()}@example.com"
+  Booking { name, email, party_size, arrival: march(1), departure: march(4) }
+}
+
+// The host books a stay, and its guest accepts the invitation.
+pub fn checked_in(name: Str, party_size: Int = 2) -> Guest {
+  since = checkpoint()
+  stay_id = signed_in("host").send(Server.stays.add(booking_for(name, party_size)))
+  anonymous().send(Server.reset.set_password(mailed_code(name, since), "a-password"))
+  Guest { client: signed_in(name), stay_id }
+}
+
+test "a returning guest keeps their account, and a party with no address gets none" {
+  play(() => {
+    (host, _, since) = (signed_in("host"), checked_in("Ann"), checkpoint())
+    _ = host.send(Server.stays.add(Booking { ..booking_for("Ann"), email: "ANN@example.com" }))
+    _ = host.send(Server.stays.add(Booking { ..booking_for("Bo"), email: none }))
+    wait(1m)
+    expect since.outgoing_calls("MAIL").is_empty()
+    expect host.send(Server.people.list()).size == 2
+  })
+}
+
+test "a stay needs at least one night that's still to come" {
+  play(() => {
+    (arrival, departure, refusal) = each(
+      (march(5), march(5), "They have to leave after the day they arrive."),
+      (march(5), march(3), "They have to leave after the day they arrive."),
+      (Date { year: 2027, month: 2, day: 26 }, march(1), "That stay is already over."),
+      (march(1), Date { year: 2027, month: 5, day: 1 }, "A stay can be up to 60 nights."),
+    )
+    adding = Server.stays.add(Booking { name: "Ann", arrival, departure })
+    expect signed_in("host").send(adding) fails e and e.message == refusal
+  })
+}
+
+test "a party is expected, then staying, and has left on the day of their departure" {
+  play(() => {
+    host = signed_in("host")
+    _ = host.send(Server.stays.add(Booking { name: "Ann", arrival: march(2), departure: march(3) }))
+    for status in [Status.expected, :staying, :left] {
+      expect host.send(Server.stays.list(true))[0].status == status
+      expect host.send(Server.stays.list(false)).is_empty() == (status is :left)
+      wait(day)
+    }
+  })
+}
