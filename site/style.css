@@ -21,4 +21,6 @@ h1, h2, h3, p { overflow-wrap: anywhere }
 .tiled { background: var(--majorelle) url(./zellige.svg) center / 56px; color: #fff }
 .field { display: grid; gap: .3rem; align-content: start }
 .field-pair { display: grid; grid-template-columns: repeat(2, minmax(0, 1fr)); gap: 1rem }
+.two-lines { display: grid }
+.two-lines small { color: var(--muted-foreground); font-weight: 400 }
 .signed-out { visibility: hidden }

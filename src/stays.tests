@@ -1,3 +1,4 @@
+import test_tabs { css }
 import server/scenarios { TestClient, anonymous, checkpoint, day, wait }
 import ./account { mailed_code, signed_in }
 import ./main { play }
@@ -21,6 +22,24 @@ pub fn checked_in(name: Str, party_size: Int = 2) -> Guest {
   stay_id = signed_in("host").send(Server.stays.add(booking_for(name, party_size)))
   anonymous().send(Server.reset.set_password(mailed_code(name, since), "a-password"))
   Guest { client: signed_in(name), stay_id }
+}
+
+test "the host books a stay, and its guest is invited" with test_tabs {
+  play(() => {
+    (tab, since) = (signed_in("host").open_tab("/stays"), checkpoint())
+    expect tab.is_visible("Nobody is staying or expected.")
+    tab.click("Add a stay")
+    tab.type("Name", "Ann")
+    tab.type("Email", "ann@example.com")
+    tab.type("Their room", "Jasmine")
+    tab.type("How many people", "3")
+    tab.type("Arrives", "2027-03-02")
+    tab.type("Leaves", "2027-03-06")
+    tab.click("Add")
+    expect tab.texts(css("tbody tr"))
+      == ["Ann ann@example.com Jasmine 3 Mar 2 to Mar 6, 2027 4 nights expected"]
+    expect not mailed_code("ann", since).is_empty()
+  })
 }
 
 test "a returning guest keeps their account, and a party with no address gets none" {

@@ -39,6 +39,9 @@ pub view Shell(children: view()) in Layout {
       <a class="brand" href="/"><Tagine glaze={:clay}/>"Tonight's Two Tagines"</a>
       if @me.role is :host {
         <nav>
+          <a href="/stays" aria-current={current("stays")}>
+            <Icon name={icons.bed_double}/>"Stays"
+          </a>
           <a href="/" aria-current={current("")}><Icon name={icons.book_open}/>"Menu"</a>
           <a href="/people" aria-current={current("people")}><Icon name={icons.users}/>"People"</a>
         </nav>
