@@ -4,7 +4,18 @@ import calls
 import server/private_rows
 import ./roles { Role }
 import ./state { State }
-import ./stay { Party }
+import ./stay { Party, Stay }
+
+// Returns a stay whose dinners the user may see and order.
+pub fn stay(db: State, user_id: Str, rank: Int, stay_id: Str) -> Stay {
+  claim succeeds
+    == (db.stays.row(stay_id) is some(row)
+      and (rank >= Role.host.rank() or row.guest_id == user_id))
+
+  may_order = rank >= Role.host.rank() or db.is_guest_of(user_id, stay_id)
+  if may_order and db.stays.get(stay_id) is some(booked) { return booked }
+  fail calls.not_found("That stay can't be found. It may have been canceled.")
+}
 
 // This is the only way to read a party's name, room or address.
 pub fn party(db: State, user_id: Str, rank: Int, stay_id: Str) -> Party {

@@ -47,6 +47,19 @@ export mutation remove(_: Staff, edit db: State, seen: Seen<MenuDish>) {
   db.dishes.remove(id)
 }
 
+pub fn all_offered(db: State) -> List<MenuDish> {
+  db.dishes.all().map(row => MenuDish(row.key(), row.value())).filter(it => it.is_offered)
+}
+
+pub fn offered(db: State, id: Str) -> MenuDish {
+  entry = find(db, id)
+  if not entry.is_offered {
+    fail calls.invalid("That dish isn't on offer at the moment.")
+  }
+
+  MenuDish(id, entry)
+}
+
 fn find(db: State, id: Str) -> MenuEntry {
   db.dishes.get(id) else fail calls.not_found("That dish has been removed from the menu.")
 }

@@ -26,6 +26,19 @@ pub fn Night.order(self, pot_id: Str, stay_id: Str) -> Int {
   pot.portions_for(stay_id)
 }
 
+pub fn Night.portions_for(self, stay_id: Str) -> Int {
+  @pots.values().sum(pot => pot.portions_for(stay_id))
+}
+
+// Returns the id of a pot of this dish that has room for this many more portions.
+pub fn Night.pot_with_room(self, dish_id: Str, portions: Int) -> Text? {
+  for id, pot in @pots {
+    if pot.dish_id == dish_id and pot.room() >= portions { return id }
+  }
+
+  none
+}
+
 // Whether everyone but this party has just the orders that they had.
 spec fn spares_others(before: Night, after: Night, stay_id: Str) -> Bool {
   every pot_id: Text {
@@ -77,6 +90,28 @@ pub fn Night.set_order(edit self, pot_id: Str, stay_id: Str, portions: Portions)
 
   // allow(slow-guard): A pot has only a few orders.
   pot.orders[stay_id] = portions
+}
+
+// Orders more portions of a dish, in a pot that's on if there's room, and otherwise in a new one.
+pub fn Night.choose(
+  edit self,
+  new_pot_id: Str,
+  dish_id: Str,
+  dish: Dish,
+  stay_id: Str,
+  portions: Portions,
+) {
+  claim spares_others(old self, self, stay_id)
+
+  // No pot is used up on an order that could have shared one.
+  claim if (any _, pot in old @pots { pot.dish_id == dish_id and pot.room() >= portions }) {
+    succeeds and @pots.size == old @pots.size
+  }
+
+  match @pot_with_room(dish_id, portions) {
+    some(pot_id) => @set_order(pot_id, stay_id, @order(pot_id, stay_id) + portions)
+    none => @start(new_pot_id, dish_id, dish, stay_id, portions)
+  }
 }
 
 pub fn Night.leave(edit self, pot_id: Str, stay_id: Str) {

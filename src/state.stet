@@ -1,11 +1,13 @@
 // What the server saves, and the rules that it follows. Rows are held in memory, and each change is
 // synced to a log on disk before the reply is sent.
+import time { Date }
 import unicode
 import server/members
 import server/private_rows { Private }
 import server/saved_state
 import server/store
 import ./dish { Dish }
+import ./night { Night, PotCount }
 import ./roles { Role }
 import ./stay { Party, Stay }
 
@@ -40,12 +42,25 @@ pub type State {
 
   // By stay id, which is also each row's owner.
   pub parties: store.Table<Text, Private<Party>> = store.Table(),
+
+  // A night has a row from when it's first changed. Until then it has the usual number of pots.
+  pub nights: store.Table<Date, Night> = store.Table(),
+  pub usual_pot_count: PotCount = 2,
 }
 
 pub State is store.Tables
 
 pub fn State.is_guest_of(self, user_id: Str, stay_id: Str) -> Bool {
   @stays.get(stay_id) is some(booked) and booked.guest_id == user_id
+}
+
+// How many of a party sleep at the riad that night.
+pub fn State.people_staying(self, stay_id: Str, date: Date) -> Int {
+  if @stays.get(stay_id) is some(booked) and booked.includes(date) { booked.party_size } else { 0 }
+}
+
+pub fn State.night(self, date: Date) -> Night {
+  @nights.get(date) else Night { pot_count: @usual_pot_count }
 }
 
 pub const database = saved_state.Database<State>.new()
@@ -69,7 +84,7 @@ pub State is saved_state.Stored {
   // nothing is saved. To add a rule, copy one of these, and test it in state.tests.
   fn rules(before: State, after: State, edit tx: saved_state.Tx) {
     // A new table won't compile until it's listed here. Give it a rule, or write `name: _`.
-    State { names, dishes, stays, parties } = after
+    State { names, dishes, stays, parties, nights: _, usual_pot_count: _ } = after
 
     only_own_name = names.all_changes(before.names, (member_id, _, _) => member_id == tx.user_id)
     tx.guard_rule(

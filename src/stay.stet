@@ -12,6 +12,7 @@ pub type PartySize = Int where 1 <= it <= 40, "Enter from 1 to 40 people."
 // What the rules need to know. `guest_id` is the account that orders for the party. If they have
 // none, the host orders for them.
 pub data Stay { guest_id: Text?, arrival: Date, departure: Date, party_size: PartySize }
+  where arrival < departure
 
 // What other guests mustn't see.
 pub data Party { name: PartyName, room: Room, email: Text? }

@@ -1,0 +1,60 @@
+// What a party sees of dinner. It says how full each pot is, and never who else is in it.
+import time { Date }
+import server/backend { Now, User }
+import ./access
+import ./dish { Dish }
+import ./menu { MenuDish }
+import ./night { Night }
+import ./orders { Order }
+import ./riad_time
+import ./state { State }
+import ./stay { Stay }
+
+// `portions` is what everyone has ordered, and `order` is this party's share of that.
+pub data SharedPot { dish: Dish, portions: Int, order: Order }
+
+// `undecided` is how many of the party have no portion yet.
+pub data NightMenu {
+  stay_id: Text,
+  date: Date,
+  is_open: Bool,
+  undecided: Int,
+  free_pots: Int,
+  pots: List<SharedPot>,
+  to_start: List<MenuDish>,
+}
+
+export query night_menu(
+  user: User,
+  db: State,
+  now: Now,
+  stay_id: Text,
+  wanted: Date?,
+) -> NightMenu {
+  booked = access.stay(db, user.id, user.role, stay_id)
+  date = night_to_show(booked, wanted, now)
+  night = db.night(date)
+  is_open = riad_time.is_open(date, now)
+  undecided = max(0, booked.party_size - night.portions_for(stay_id))
+  pots = night.pots.map((pot_id, pot) => SharedPot {
+    dish: pot.dish,
+    portions: pot.portions(),
+    order: Order { pot_id, portions: pot.portions_for(stay_id) },
+  })
+
+  to_start = if is_open { dishes_to_start(db, night, undecided) } else { [] }
+  NightMenu { stay_id, date, is_open, undecided, free_pots: night.free_pots(), pots, to_start }
+}
+
+// Unless they ask for another of their nights, a party sees the one that's nearest to today.
+fn night_to_show(booked: Stay, wanted: Date?, now: Moment) -> Date {
+  target = wanted else riad_time.today(now)
+  booked.nights().min_by(night => time.days_between(night, target).abs())
+    else panic("a stay has a night")
+}
+
+// A dish that's on is offered again only if its pots can't feed the rest of the party.
+fn dishes_to_start(db: State, night: Night, undecided: Int) -> List<MenuDish> {
+  if undecided == 0 or night.free_pots() == 0 { return [] }
+  menu.all_offered(db).filter(offer => night.pot_with_room(offer.id, undecided) is none)
+}

@@ -1,0 +1,86 @@
+// Starting, joining and leaving pots. Changes take effect one at a time, so of two guests who claim
+// the last pot together, the second finds it taken.
+import calls { Seen }
+import time { Date }
+import server/backend { Tx }
+import ./access
+import ./dish { Portions }
+import ./menu { MenuDish }
+import ./night { Night, Refusal }
+import ./riad_time
+import ./state { State }
+
+// A party's portions of one pot, which are 0 if they aren't in it.
+pub data Order { pot_id: Text, portions: Int }
+
+// Someone may have just started the same dish, and then the party joins them if there's room.
+export mutation start(
+  edit db: State,
+  edit tx: Tx,
+  stay_id: Text,
+  date: Date,
+  seen: Seen<MenuDish>,
+  portions: Portions,
+) {
+  pot_id = tx.new_id()
+  var night = night_to_change(db, tx, stay_id, date)
+  chosen = menu.offered(db, seen.value.id)
+  seen.check_unchanged(chosen)
+  night.choose(pot_id, chosen.id, chosen.dish, stay_id, portions) catch why { fail explain(why) }
+  save(edit db, stay_id, date, night)
+}
+
+// Joins a pot, or changes how much of it the party wants.
+export mutation set_portions(
+  edit db: State,
+  edit tx: Tx,
+  stay_id: Text,
+  date: Date,
+  seen: Seen<Order>,
+  portions: Portions,
+) {
+  var night = night_to_change(db, tx, stay_id, date)
+  check_unchanged(seen, night, stay_id)
+  night.set_order(seen.value.pot_id, stay_id, portions) catch why { fail explain(why) }
+  save(edit db, stay_id, date, night)
+}
+
+export mutation leave(edit db: State, edit tx: Tx, stay_id: Text, date: Date, seen: Seen<Order>) {
+  var night = night_to_change(db, tx, stay_id, date)
+  check_unchanged(seen, night, stay_id)
+  night.leave(seen.value.pot_id, stay_id)
+  save(edit db, stay_id, date, night)
+}
+
+fn night_to_change(db: State, tx: Tx, stay_id: Str, date: Date) -> Night {
+  booked = access.stay(db, tx.user_id, tx.role, stay_id)
+  if not booked.includes(date) { fail calls.invalid("That night isn't part of this stay.") }
+  if not riad_time.is_open(date, tx.now) {
+    fail calls.invalid("Orders for that night closed at noon, so they can't be changed.")
+  }
+
+  db.night(date)
+}
+
+fn check_unchanged(seen: Seen<Order>, night: Night, stay_id: Str) {
+  pot_id = seen.value.pot_id
+  seen.check_unchanged(Order { pot_id, portions: night.order(pot_id, stay_id) })
+}
+
+fn save(edit db: State, stay_id: Str, date: Date, night: Night) {
+  people = db.people_staying(stay_id, date)
+  if night.portions_for(stay_id) > people {
+    fail calls.invalid("There's one portion for each person, and this stay is for {people}.")
+  }
+
+  db.nights.put(date, night)
+}
+
+fn explain(refusal: Refusal) -> calls.CallError {
+  calls.invalid(match refusal {
+    :no_free_pot => "There's no free pot left that night, so that dish can't go on."
+    :pot_is_gone => "Everyone has left that pot, so it's no longer on."
+    :too_many(0) => "That pot is full now."
+    :too_many(room) => "That pot has room for only {room.with_noun("portion", "portions")}."
+  })
+}

@@ -1,0 +1,128 @@
+// These scenes call the server directly, as anyone could.
+import calls { ExportCall }
+import server/scenarios { TestClient, anonymous, wait }
+import ./account { signed_in }
+import ./dinner { NightMenu }
+import ./main { play }
+import ./people { invited }
+import ./riad_time { march }
+import ./stays { Guest, checked_in }
+
+with scenarios
+
+pub const lamb = "Lamb with prunes"
+pub const chicken = "Chicken with preserved lemon"
+pub const fish = "Sea bream in chermoula"  // A pot of it holds 4 portions, and the others hold 6.
+
+// Signs the host in, and gives the riad the classic menu.
+pub fn host_with_menu() -> TestClient {
+  host = signed_in("host")
+  host.send(Server.menu.add_classics())
+  host
+}
+
+pub fn dish_named(host: TestClient, name: Str) -> MenuDish {
+  copy host.send(Server.menu.list()).first_where(it => it.dish.name == name)
+    else panic("no such dish")
+}
+
+pub fn menu_for(guest: Guest, day: Int = 1) -> NightMenu {
+  guest.client.send(Server.dinner.night_menu(guest.stay_id, march(day)))
+}
+
+// Each pot's dish, its portions, and how many of those are this guest's.
+pub fn pots_seen_by(guest: Guest, day: Int = 1) -> List<(Text, Int, Int)> {
+  menu_for(guest, day).pots.map(pot => (Text(pot.dish.name), pot.portions, pot.order.portions))
+}
+
+pub fn starting(guest: Guest, dish: MenuDish, portions: Portions, day: Int = 1) -> ExportCall<()> {
+  Server.orders.start(guest.stay_id, march(day), Seen.of(dish), portions)
+}
+
+pub fn start_pot(host: TestClient, guest: Guest, name: Str, portions: Portions, day: Int = 1) {
+  guest.client.send(starting(guest, dish_named(host, name), portions, day))
+}
+
+// This and `leaving` act on the first pot of 1 March, as the guest sees it now.
+pub fn joining(guest: Guest, portions: Portions) -> ExportCall<()> {
+  Server.orders.set_portions(
+    guest.stay_id,
+    march(1),
+    Seen.of(menu_for(guest).pots[0].order),
+    portions,
+  )
+}
+
+pub fn leaving(guest: Guest) -> ExportCall<()> {
+  Server.orders.leave(guest.stay_id, march(1), Seen.of(menu_for(guest).pots[0].order))
+}
+
+test "the menu narrows as pots are claimed, for that night alone" {
+  play(() => {
+    (host, ann, bo) = (host_with_menu(), checked_in("Ann"), checked_in("Bo"))
+    start_pot(host, ann, lamb, 1)
+    expect menu_for(bo).to_start.size == 5
+    start_pot(host, ann, fish, 1)
+    expect menu_for(bo).to_start.is_empty() and menu_for(bo, day: 2).to_start.size == 6
+    expect start_pot(host, bo, chicken, 1) fails e and e.message.contains("no free pot")
+  })
+}
+
+test "a second pot of a dish goes on only for an order that won't fit in the first" {
+  play(() => {
+    (host, ann, bo, cy) = (host_with_menu(), checked_in("Ann"), checked_in("Bo"), checked_in("Cy"))
+    start_pot(host, ann, fish, 2)
+    start_pot(host, bo, fish, 1)
+    expect pots_seen_by(bo) == [(fish, 3, 1)] and menu_for(cy).to_start.size == 6
+    expect cy.client.send(joining(cy, 2)) fails e and e.message.contains("room for only 1 portion.")
+    start_pot(host, cy, fish, 2)
+    expect pots_seen_by(cy) == [(fish, 3, 0), (fish, 2, 2)]
+  })
+}
+
+test "a party orders one portion each, of an offered dish, for a night of their stay" {
+  play(() => {
+    (host, ann) = (host_with_menu(), checked_in("Ann"))
+    host.send(Server.menu.set_offered(dish_named(host, chicken).id, false))
+    expect start_pot(host, ann, chicken, 1) fails e and e.message.contains("isn't on offer")
+    expect menu_for(ann).to_start.size == 5
+    expect start_pot(host, ann, lamb, 1, day: 4) fails e and e.message.contains("isn't part of")
+    start_pot(host, ann, lamb, 1)
+    expect start_pot(host, ann, fish, 2) fails e and e.message.contains("this stay is for 2.")
+    expect ann.client.send(joining(ann, 3)) fails e and e.message.contains("this stay is for 2.")
+  })
+}
+
+test "only a party and the host can change its order" {
+  play(() => {
+    (host, ann, bo) = (host_with_menu(), checked_in("Ann"), checked_in("Bo"))
+    start_pot(host, bo, lamb, 1)
+    ann.client.send(joining(ann, 1))
+    cook = invited("cook", :cook).0
+    for call in [joining(ann, 2), leaving(ann), starting(ann, dish_named(host, fish), 1)] {
+      expect bo.client.send(call) fails e and e.kind is :not_found
+      expect cook.send(call) fails e and e.kind is :not_found
+      expect anonymous().send(call) fails e and e.kind is :signed_out
+    }
+
+    out_of_date = leaving(ann)
+    host.send(joining(ann, 2))
+    expect ann.client.send(out_of_date) fails e and e.code == "changed_elsewhere"
+    expect pots_seen_by(ann) == [(lamb, 3, 2)]
+  })
+}
+
+test "after noon nobody can change tonight, but tomorrow is still open" {
+  play(() => {
+    (host, ann) = (host_with_menu(), checked_in("Ann"))
+    wait(175m)
+    start_pot(host, ann, lamb, 1)
+    wait(5m)
+    for call in [joining(ann, 2), leaving(ann), starting(ann, dish_named(host, fish), 1)] {
+      expect ann.client.send(call) fails e and e.message.contains("closed at noon")
+      expect host.send(call) fails e and e.message.contains("closed at noon")
+    }
+
+    start_pot(host, ann, fish, 2, day: 2)
+  })
+}
