@@ -41,9 +41,10 @@ pub fn Night.pot_with_room(self, dish_id: Str, portions: Int) -> Text? {
 
 // Whether everyone but this party has just the orders that they had.
 spec fn spares_others(before: Night, after: Night, stay_id: Str) -> Bool {
-  every pot_id: Text {
-    every other: Text {
-      other == stay_id or after.order(pot_id, other) == before.order(pot_id, other)
+  every other: Text {
+    if other != stay_id {
+      after.portions_for(other) == before.portions_for(other)
+        and every pot_id: Text { after.order(pot_id, other) == before.order(pot_id, other) }
     }
   }
 }

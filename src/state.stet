@@ -8,6 +8,8 @@ import server/saved_state
 import server/store
 import ./dish { Dish }
 import ./night { Night, PotCount }
+import ./night_rules { all_changed_nights, keeps_dishes, new_orders_fit, others_orders_match }
+import ./riad_time
 import ./roles { Role }
 import ./stay { Party, Stay }
 
@@ -80,24 +82,51 @@ pub State is saved_state.Stored {
   keeps_jobs = true
   staff_role = Role.host.rank()  // The lowest rank for an export that takes `Staff`.
 
-  // This runs after every change, whichever mutation, job or sign-up made it. If a rule is broken,
-  // nothing is saved. To add a rule, copy one of these, and test it in state.tests.
+  // This runs after every change, and if a rule is broken, nothing is saved. Each `proved require`
+  // also shows that no mutation breaks its rule. That a night has enough pots, and that each has
+  // room for its orders, is part of their types in night.stet.
   fn rules(before: State, after: State, edit tx: saved_state.Tx) {
-    // A new table won't compile until it's listed here. Give it a rule, or write `name: _`.
-    State { names, dishes, stays, parties, nights: _, usual_pot_count: _ } = after
+    // A new table won't compile until it's listed here.
+    State { names, dishes, stays, parties, nights, usual_pot_count } = after
+    is_host = tx.role >= Role.host.rank()
 
     only_own_name = names.all_changes(before.names, (member_id, _, _) => member_id == tx.user_id)
-    tx.guard_rule(
-      "only the host can set someone else's name",
-      only_own_name or tx.role >= Role.host.rank(),
-    )
+    tx.guard_rule("only the host can set someone else's name", is_host or only_own_name)
 
-    is_unchanged = dishes.all_changes(before.dishes, (_, _, _) => false)
+    is_same_riad = dishes.all_changes(before.dishes, (_, _, _) => false)
       and stays.all_changes(before.stays, (_, _, _) => false)
       and parties.all_changes(before.parties, (_, _, _) => false)
-    tx.guard_rule(
-      "only the host changes the menu and the stays",
-      is_unchanged or tx.role >= Role.host.rank(),
+      and usual_pot_count == before.usual_pot_count
+      and all_changed_nights(before, after, (_, was, now) => now.pot_count == was.pot_count)
+    kept_riad = tx.keeps_rule(
+      "only the host changes the menu, the stays and the number of pots",
+      is_host or is_same_riad,
     )
+    proved require kept_riad
+
+    // A pot holds its orders, so this also keeps a guest from freeing one that others are in.
+    only_own_orders = all_changed_nights(before, after, (_, was, now) => {
+      others_orders_match(before, tx.user_id, was, now)
+        and others_orders_match(before, tx.user_id, now, was)
+    })
+
+    kept_orders = tx.keeps_rule("a guest changes only their own order", is_host or only_own_orders)
+    proved require kept_orders
+
+    same_dishes = all_changed_nights(before, after, (_, was, now) => keeps_dishes(was, now))
+    kept_dishes = tx.keeps_rule("a pot's dish never changes", same_dishes)
+    proved require kept_dishes
+
+    orders_fit =
+      all_changed_nights(before, after, (date, was, now) => new_orders_fit(after, date, was, now))
+    kept_portions = tx.keeps_rule(
+      "a party orders at most a portion each, on the nights of their stay",
+      orders_fit,
+    )
+    proved require kept_portions
+
+    is_in_time = nights.all_changes(before.nights, (date, _, _) => riad_time.is_open(date, tx.now))
+    kept_cutoff = tx.keeps_rule("a night is final at noon", is_in_time)
+    proved require kept_cutoff
   }
 }

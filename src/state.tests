@@ -1,23 +1,95 @@
 // These tests break each rule in `State.rules` on purpose. The mutations never do, so nothing else
-// would notice if a rule were weakened or removed. The same works for a rule that you add.
+// would notice if a rule were weakened or removed.
+import ./dish { Portions }
+import ./night { Pot }
+import ./riad_time { march }
 
-// Returns whether the rules let `user_id` make this edit.
-fn is_allowed(user_id: Str, role: Int = 0, make_edit: fn(edit State)) -> Bool {
-  before = State {}
-  var after = copy before, tx = saved_state.fake_tx(user_id, Moment.epoch(), role)
+const lamb = Dish { name: "Lamb" }
+
+// Ann and Bo are each in a party of two, from 1 to 4 March. They share a pot on the first night.
+fn sample_state() -> State {
+  var db = State {}, night = Night { pot_count: 2 }
+  for id in ["ann", "bo"] { db.stays.insert(id, stay_for(id)) }
+  night.start("pot", "lamb", lamb, "ann", 2) catch _ { panic("a pot is free") }
+  night.set_order("pot", "bo", 1) catch _ { panic("it has room") }
+  db.nights.insert(march(1), night)
+  db
+}
+
+fn stay_for(guest_id: Text) -> Stay {
+  Stay { guest_id, arrival: march(1), departure: march(4), party_size: 2 }
+}
+
+// Returns the name of the rule that this edit breaks, or "" if it's allowed.
+fn broken_by(user_id: Str, hour: Int = 9, make_edit: fn(edit State)) -> Text {
+  (before, role) = (sample_state(), Role.from_name(user_id) else :guest)
+  var after = copy before
+  var tx = saved_state.fake_tx(user_id, march(1).start_of_day() + 1h * hour, role.rank())
   make_edit(edit after)
   saved_state.run_rules(before, after, edit tx)
-  tx.broken_rule is none  // It's an Error, whose text() is the rule's message, or else its name.
+  if tx.broken_rule is some(rule) { "{rule.text()}" } else { "" }
+}
+
+// Gives a night one pot with these orders, with none of a mutation's checks.
+fn force(
+  edit db: State,
+  orders: [(Text, Int)],
+  dish: Dish = lamb,
+  day: Int = 1,
+  pot_count: Int = 2,
+) {
+  var night = Night { pot_count }
+  night.pots["pot"] = Pot {
+    dish_id: "lamb",
+    dish,
+    orders: Map.of(orders, ((id, n)) => (id, Portions(n))),
+  }
+
+  db.nights.put(march(day), night)
 }
 
 test "only the host can set someone else's name" {
-  expect is_allowed("ann", current => current.names.put("ann", "Ann"))
-  expect not is_allowed("bo", current => current.names.put("ann", "Ann"))
-  expect is_allowed("bo", Role.host.rank(), current => current.names.put("ann", "Ann"))
+  expect broken_by(each("ann", "host"), db => db.names.put("ann", "Ann")) == ""
+  expect broken_by(each("bo", "cook"), db => db.names.put("ann", "Ann")).contains("else's name")
 }
 
-test "only the host changes the menu" {
-  lamb = MenuEntry { dish: Dish { name: "Lamb" } }
-  expect is_allowed("bo", Role.host.rank(), current => current.dishes.put("lamb", lamb))
-  expect not is_allowed("bo", current => current.dishes.put("lamb", lamb))
+test "only the host changes the menu, the stays and the number of pots" {
+  (user_id, part) = (each("host", "cook", "ann"), each(0..5))
+  broken = broken_by(user_id, db => match part {
+    0 => db.dishes.put("lamb", MenuEntry { dish: lamb })
+    1 => db.stays.put("bo", stay_for("ann"))
+    2 => db.parties.put("bo", Private("bo", Party { name: "Bo", room: "", email: none }))
+    3 => { db.usual_pot_count = 3 }
+    else => force(edit db, [("ann", 2), ("bo", 1)], pot_count: 3)
+  })
+
+  expect if user_id == "host" { broken == "" } else { broken.contains("only the host changes") }
+}
+
+test "a guest changes only their own order" {
+  expect broken_by("ann", db => force(edit db, [("bo", 1)])) == ""
+  expect broken_by("host", db => force(edit db, [("ann", 2)])) == ""
+  expect broken_by(each("ann", "cook"), db => force(edit db, [("ann", 2)])).contains("own order")
+  expect broken_by("ann", db => force(edit db, [("bo", 2)])).contains("own order")
+  expect broken_by("ann", db => force(edit db, [("bo", 1)], day: 2)).contains("own order")
+  expect broken_by("ann", db => db.nights.remove(march(1))).contains("own order")
+}
+
+test "a pot's dish never changes" {
+  dish = each(Dish { name: "Fish" }, Dish { name: "Lamb", is_vegetarian: true })
+  broken = broken_by(each("ann", "host"), db => force(edit db, [("ann", 2), ("bo", 1)], dish))
+  expect broken.contains("dish never changes")
+}
+
+test "a party orders at most a portion each, on the nights of their stay" {
+  user_id = each("ann", "host")
+  expect broken_by(user_id, db => force(edit db, [("ann", 2)], day: 3)) == ""
+  expect broken_by(user_id, db => force(edit db, [("ann", 3)], day: 3)).contains("a portion each")
+  expect broken_by(user_id, db => force(edit db, [("ann", 1)], day: 4)).contains("a portion each")
+}
+
+test "a night is final at noon" {
+  user_id = each("ann", "host")
+  expect broken_by(user_id, hour: 11, db => force(edit db, [("bo", 1)])) == ""
+  expect broken_by(user_id, hour: 12, db => force(edit db, [("bo", 1)])).contains("final at noon")
 }
