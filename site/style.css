@@ -24,3 +24,8 @@ h1, h2, h3, p { overflow-wrap: anywhere }
 .two-lines { display: grid }
 .two-lines small { color: var(--muted-foreground); font-weight: 400 }
 .signed-out { visibility: hidden }
+
+/* The dinner screen and the kitchen both show a row of nights, and then one night's pots. */
+.nights [role=tab] { flex: none; height: auto; padding-block: .5rem }
+.night { display: grid; grid-template-columns: minmax(0, 1fr); gap: 1.25rem }
+.pots { display: grid; grid-template-columns: repeat(auto-fit, minmax(min(25rem, 100%), 1fr)); gap: 1rem }

@@ -10,6 +10,31 @@ import ./riad_time
 import ./state { State }
 import ./stay { Stay }
 
+// `dishes` names what the party has ordered.
+pub data PlannedNight { date: Date, is_open: Bool, dishes: List<Text> }
+pub data Plan { name: Text, party_size: Int, today: Date, nights: List<PlannedNight> }
+
+export query plan(user: User, db: State, now: Now, stay_id: Text) -> Plan {
+  booked = access.stay(db, user.id, user.role, stay_id)
+  party = access.party(db, user.id, user.role, stay_id)
+  nights = booked.nights().map(date => PlannedNight {
+    date,
+    is_open: riad_time.is_open(date, now),
+    dishes: dishes_ordered(db.night(date), stay_id),
+  })
+
+  Plan { name: party.name, party_size: booked.party_size, today: riad_time.today(now), nights }
+}
+
+fn dishes_ordered(night: Night, stay_id: Str) -> List<Text> {
+  var names = List<Text>()
+  for _, pot in night.pots {
+    if pot.orders.has(stay_id) and not names.has(pot.dish.name) { names.push(pot.dish.name) }
+  }
+
+  names
+}
+
 // `portions` is what everyone has ordered, and `order` is this party's share of that.
 pub data SharedPot { dish: Dish, portions: Int, order: Order }
 

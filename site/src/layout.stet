@@ -34,6 +34,15 @@ pub view Shell(children: view()) in Layout {
 
   task live { await Server.follow_changes() }
 
+  // Nothing is saved at noon or at midnight, so following changes wouldn't show that they've
+  // passed.
+  task keep_time {
+    loop {
+      await sleep(1m)
+      Server.refresh()
+    }
+  }
+
   <div class="shell">
     <header>
       <a class="brand" href="/"><Tagine glaze={:clay}/>"Tonight's Two Tagines"</a>

@@ -1,0 +1,133 @@
+// The controls with which a party starts, joins and leaves a pot. What they offer may be out of
+// date by the time it's sent, so the server decides, and its refusal is shown.
+import calls
+import icons { Icon }
+import widgets/dialog
+import ../../src/dinner { NightMenu, SharedPot }
+import ../../src/menu { MenuDish }
+import ../../src/orders
+import ./dish_text { DishText }
+import ./pot_card { PotCard }
+
+pub view DishesToStart(night: NightMenu) {
+  <h2>"Start a pot"</h2>
+  <ul class="dishes">
+    for offer in night.to_start { <DishToStart night={night} offer={offer}/> }
+  </ul>
+}
+
+view DishToStart(night: NightMenu, offer: MenuDish) {
+  live decision = calls.deciding_on(offer)
+  live most = min(night.undecided, Int(offer.dish.portions_per_pot))
+
+  <li class="card">
+    <DishText dish={offer.dish}/>
+    <PortionsForm
+      key={@most}
+      verb="Start"
+      dish_name={offer.dish.name}
+      most={@most}
+      on.order={await Server.orders.start(night.stay_id, night.date, @decision.seen, value)}
+    />
+  </li>
+}
+
+pub view PotToJoin(night: NightMenu, pot: SharedPot, position: Size) {
+  live decision = calls.deciding_on(pot.order)
+  live own = pot.order.portions
+  live more = min(night.undecided, pot.dish.portions_per_pot - pot.portions)
+
+  <PotCard dish={pot.dish} portions={pot.portions} own={@own} position={position}>
+    if night.is_open and @own > 0 {
+      <OwnOrder night={night} pot={pot} can_add={@more > 0}/>
+    } else if night.is_open and @more > 0 {
+      <PortionsForm
+        key={@more}
+        verb="Join"
+        dish_name={pot.dish.name}
+        most={@more}
+        is_primary={true}
+        on.order={
+          await Server.orders.set_portions(night.stay_id, night.date, @decision.seen, value)
+        }
+      />
+    } else if @own > 0 {
+      <strong class="own">"{@own} for you"</strong>
+    } else {
+      <p class="muted">"Other guests are having this."</p>
+    }
+  </PotCard>
+}
+
+view OwnOrder(night: NightMenu, pot: SharedPot, can_add: Bool) {
+  live decision = calls.deciding_on(pot.order)
+  live own = pot.order.portions
+  live name = pot.dish.name
+
+  action change_by(step: Int) {
+    skip if running
+
+    await Server.orders.set_portions(night.stay_id, night.date, @decision.seen, @own + step)
+  }
+
+  action leave() {
+    skip if running
+
+    detail = if @own == pot.portions {
+      "Nobody else is in this pot, so it will be free for another dish."
+    } else {
+      "The pot stays on for the others, and someone may take your place."
+    }
+
+    if await dialog.confirm("Leave {@name}?", detail, accept: "Leave the pot", decline: "Stay") {
+      await Server.orders.leave(night.stay_id, night.date, @decision.seen)
+    }
+  }
+
+  <div class="row">
+    <button
+      class="icon"
+      aria-label="One less of {@name}"
+      disabled={@own == 1}
+      on.click={change_by(-1)}
+    >
+      <Icon name={icons.minus}/>
+    </button>
+    <strong class="own">"{@own} for you"</strong>
+    <button
+      class="icon"
+      aria-label="One more of {@name}"
+      disabled={not can_add}
+      on.click={change_by(1)}
+    >
+      <Icon name={icons.plus}/>
+    </button>
+    <span class="row end">
+      <button class="ghost" aria-label="Leave {@name}" on.click={leave()}>"Leave"</button>
+    </span>
+  </div>
+}
+
+// It starts at `most`, since a party usually eats together.
+view PortionsForm(verb: Str, dish_name: Str, most: Int, is_primary: Bool = false, on.order: Int) {
+  var portions = most
+
+  <div class="portions" data-never-store="">
+    if most > 1 {
+      <select aria-label="Portions to {verb.lower_ascii()} {dish_name}" value={edit @portions}>
+        for count in 1..=most {
+          <option value={count}>{count.with_noun("portion", "portions")}</option>
+        }
+      </select>
+    } else {
+      <span>"1 portion"</span>
+    }
+    <button
+      class.primary={is_primary}
+      aria-label="{verb} {dish_name}"
+      on.click={await on.order(@portions)}
+    >
+      "{verb} this pot"
+    </button>
+  </div>
+}

@@ -1,0 +1,41 @@
+// The cards that show a night's pots.
+import ../../src/dish { Dish }
+import ./dish_text { DishText }
+import ./tagine { Glaze, Tagine }
+
+const glazes: List<Glaze> = [:clay, :mint, :saffron]
+
+// `own` is how many of the portions are the viewer's.
+pub view PotCard(dish: Dish, portions: Int, own: Int = 0, position: Size, children: view()) {
+  <article class="card pot" class.is-own={own > 0} aria-label={dish.name}>
+    <Tagine glaze={glazes[position % glazes.size]} is_steaming={true}/>
+    <div class="about">
+      <DishText dish={dish}/>
+      <Plates places={dish.portions_per_pot} portions={portions} own={own}/>
+    </div>
+    <div class="below">children()</div>
+  </article>
+}
+
+// Draws a plate for each portion that the pot holds.
+view Plates(places: Int, portions: Int, own: Int) {
+  <div class="plates" aria-hidden="true">
+    for i in 0..places {
+      <span class="plate" class.is-taken={i < portions} class.is-own={i < own}></span>
+    }
+  </div>
+  <small class="fullness">
+    "{portions} of {places} taken, "
+    if portions == places { "so it's full" } else { "room for {places - portions}" }
+  </small>
+}
+
+pub view FreePot(count: Int, children: view()) {
+  <div class="pot free">
+    <Tagine glaze={:unclaimed}/>
+    <div class="about">
+      <h3>{count.with_noun("free pot", "free pots")}</h3>
+      <p class="muted">children()</p>
+    </div>
+  </div>
+}

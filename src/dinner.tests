@@ -1,0 +1,68 @@
+// These scenes order through the page, and read back what it shows.
+import test_tabs { BrowserTab, css }
+import server/scenarios { becomes_true, wait }
+import ./main { play }
+import ./orders { chicken, fish, host_with_menu, lamb, start_pot }
+import ./stays { Guest, checked_in }
+
+with scenarios
+
+pub fn dinner_tab(guest: Guest) -> BrowserTab { guest.client.open_tab("/stays/{guest.stay_id}") }
+
+pub fn banner(tab: BrowserTab) -> Text { tab.texts(css(".banner p")).join("") }
+
+test "one guest starts a pot, and another sees it go on and joins" with test_tabs {
+  play(() => {
+    _ = host_with_menu()
+    (ann, bo) = (dinner_tab(checked_in("Ann")), dinner_tab(checked_in("Bo", 4)))
+    expect banner(ann) == "There's a free pot, so the choice is yours."
+      and ann.is_visible("2 free pots")
+    ann.click("Start {lamb}")
+    expect banner(ann) == "You're having 2 × {lamb}." and ann.count(css(".dishes li")) == 0
+
+    expect becomes_true(5s, () => banner(bo) == "Join a pot that's on, or start another.")
+    expect bo.is_visible("1 free pot") and bo.count(css(".dishes li")) == 5
+    bo.type("Portions to join {lamb}", "3")
+    bo.click("Join {lamb}")
+    expect banner(bo) == "You're having 3 × {lamb}. Nothing is ordered for 1 of you."
+    expect bo.texts(css(".fullness")) == ["5 of 6 taken, room for 1"]
+    expect [".plate", ".plate.is-taken", ".plate.is-own"].map(it => bo.count(css(it))) == [6, 5, 3]
+  })
+}
+
+test "a guest changes their portions, and the pot stays on when they leave it" with test_tabs {
+  play(() => {
+    (host, ann) = (host_with_menu(), checked_in("Ann", 3))
+    start_pot(host, ann, fish, 1)
+    start_pot(host, checked_in("Bo"), fish, 2)
+    tab = dinner_tab(ann)
+    expect tab.is_disabled("One less of {fish}")
+    tab.click("One more of {fish}")
+    expect tab.is_visible("4 of 4 taken, so it's full") and tab.is_disabled("One more of {fish}")
+    tab.click("One less of {fish}")
+    expect tab.is_visible("1 for you")
+
+    tab.click("Leave {fish}")
+    expect tab.has_text(css("dialog"), "The pot stays on for the others")
+    tab.click("Leave the pot")
+    expect tab.is_visible("2 of 4 taken, room for 2") and tab.is_visible("1 free pot")
+  })
+}
+
+test "each night's tab says what was chosen, and tonight locks at noon" with test_tabs {
+  play(() => {
+    (host, ann) = (host_with_menu(), checked_in("Ann"))
+    start_pot(host, checked_in("Bo"), lamb, 2)
+    tab = dinner_tab(ann)
+    tab.click(css("[role=tab]:nth-child(2)"))
+    tab.click("Start {chicken}")
+    expect tab.texts(css("[role=tab] strong")) == ["Tonight", "Tue, Mar 2", "Wed, Mar 3"]
+    expect tab.texts(css("[role=tab] small")) == ["Not chosen", chicken, "Not chosen"]
+
+    tab.click(css("[role=tab]:nth-child(1)"))
+    expect tab.is_visible("Join {lamb}")
+    wait(182m)
+    expect banner(tab) == "You have no dinner ordered." and tab.count(css(".night button")) == 0
+    expect tab.is_visible("Final: orders closed at noon") and tab.is_visible("No dinner")
+  })
+}
