@@ -29,3 +29,7 @@ h1, h2, h3, p { overflow-wrap: anywhere }
 .nights [role=tab] { flex: none; height: auto; padding-block: .5rem }
 .night { display: grid; grid-template-columns: minmax(0, 1fr); gap: 1.25rem }
 .pots { display: grid; grid-template-columns: repeat(auto-fit, minmax(min(25rem, 100%), 1fr)); gap: 1rem }
+
+@media print {
+  .screen-only { display: none }
+}

@@ -1,10 +1,19 @@
 // Who may see and do what. An export that takes `Staff` is for hosts alone. The others get their
 // rows from these functions, and don't test the user themselves.
 import calls
+import server/backend { User }
 import server/private_rows
 import ./roles { Role }
 import ./state { State }
 import ./stay { Party, Stay }
+
+pub fn is_host(user: User) -> Bool { user.role >= Role.host.rank() }
+
+pub fn check_works_here(user: User) {
+  if user.role < Role.cook.rank() {
+    fail calls.forbidden("Only the cook and the host can see the kitchen.")
+  }
+}
 
 // Returns a stay whose dinners the user may see and order.
 pub fn stay(db: State, user_id: Str, rank: Int, stay_id: Str) -> Stay {

@@ -35,6 +35,7 @@ test "only the host can tell what a guest's email address is" with scenarios {
 // List what a lower role may use after `except`, so that a route that's added later is refused too.
 const not_for_the_cook = """
   /_calls/* except /_calls/account/* /_calls/reset/* /_calls/session /_calls/sign_out
+  /_calls/kitchen/sheet
   """
 
 // This is called for each of two guests, on one server. They share a pot of lamb.
@@ -49,7 +50,7 @@ fn set_up_users(name: Str) -> Customer {
   Customer {
     people: [guest.client],
     staff: [copy host, copy cook],
-    staff_only: ["/_calls/people/*", "/_calls/menu/*", "/_calls/stays/*"],
+    staff_only: ["/_calls/people/*", "/_calls/kitchen/*", "/_calls/menu/*", "/_calls/stays/*"],
     refused: [(signed_out, "/_calls/account/me"), (cook, not_for_the_cook)],
     leavers: [(leaver, host.new_call(Server.people.set_disabled(leaver_id, true)))],
   }

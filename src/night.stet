@@ -19,6 +19,7 @@ pub fn Pot.room(self) -> Int { @dish.portions_per_pot - @portions() }
 pub fn Pot.portions_for(self, stay_id: Str) -> Int { @orders.get(stay_id) else 0 }
 
 pub fn Night.free_pots(self) -> Int { @pot_count - @pots.size }
+pub fn Night.portions(self) -> Int { @pots.values().sum(pot => pot.portions()) }
 
 // What a party has ordered from one pot, which is 0 if they aren't in it.
 pub fn Night.order(self, pot_id: Str, stay_id: Str) -> Int {

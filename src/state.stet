@@ -28,11 +28,12 @@ pub MenuIndexes is store.Indexes<Text, MenuEntry> {
   }
 }
 
-pub data StayIndexes { guest: store.Index<Text> }
+pub data StayIndexes { guest: store.Index<Text>, departure: store.Index<Date> }
 
 pub StayIndexes is store.Indexes<Text, Stay> {
   fn add_keys(edit self, _id: Text, booked: Stay) {
     if booked.guest_id is some(id) { @guest.add(id) }
+    @departure.add(booked.departure)
   }
 }
 

@@ -5,6 +5,7 @@ import site
 import ./layout { Doorway }
 import ./account_screen
 import ./dinner_screen
+import ./kitchen_screen
 import ./menu_screen
 import ./people_screen
 import ./reset_screens

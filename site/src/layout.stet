@@ -48,6 +48,9 @@ pub view Shell(children: view()) in Layout {
       <a class="brand" href="/"><Tagine glaze={:clay}/>"Tonight's Two Tagines"</a>
       if @me.role is :host {
         <nav>
+          <a href="/kitchen" aria-current={current("kitchen")}>
+            <Icon name={icons.chef_hat}/>"Kitchen"
+          </a>
           <a href="/stays" aria-current={current("stays")}>
             <Icon name={icons.bed_double}/>"Stays"
           </a>

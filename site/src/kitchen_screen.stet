@@ -1,0 +1,122 @@
+// The cook's sheet for one night: what goes in each pot, and who it's for.
+import icons { Icon }
+import time { Date }
+import extra/data_table { column }
+import widgets/tabs
+import ../../src/kitchen { Diners, NightTotal, PotToCook, Sheet }
+import ./layout { Shell }
+import ./night_parts { NightBanner, NightLabel }
+import ./pot_card { FreePot, PotCard }
+
+view KitchenScreen(edit night: Date? = none) at "/kitchen" in Shell {
+  live sheet = await Server.kitchen.sheet(@night)
+
+  <title>"Kitchen"</title>
+  <header>
+    <h1>"Kitchen"</h1>
+    <div class="row screen-only">
+      <button
+        class="ghost icon"
+        aria-label="Previous week"
+        on.click={@night = @sheet.date.plus_days(-7)}
+      >
+        <Icon name={icons.chevron_left}/>
+      </button>
+      <button class="ghost" on.click={@night = none}>"Today"</button>
+      <button
+        class="ghost icon"
+        aria-label="Next week"
+        on.click={@night = @sheet.date.plus_days(7)}
+      >
+        <Icon name={icons.chevron_right}/>
+      </button>
+      <button class="icon" aria-label="Print" on.click={Window.print()}>
+        <Icon name={icons.printer}/>
+      </button>
+    </div>
+  </header>
+  <tabs.Tabs
+    id="nights"
+    class="nights screen-only"
+    aria-label="Nights"
+    items={@sheet.week.map(it => it.date)}
+    selected={@sheet.date}
+    // Tonight has no date in the address, so a screen that's left on moves to the next day.
+    on.select={@night = if value == @sheet.today { none } else { value }}
+  >
+    view label(date) {
+      total = @sheet.week.first_where(it => it.date == date) else return
+      <NightLabel date={date} today={@sheet.today} summary={summary(total)}/>
+    }
+  </tabs.Tabs>
+  <tabs.Panel id="nights" class="night"><OneNight sheet={@sheet} key={@sheet.date}/></tabs.Panel>
+}
+
+fn summary(total: NightTotal) -> Text {
+  if total.pot_count == 0 { return "Closed" }
+  if total.portions == 0 { "No orders" } else { total.portions.with_noun("portion", "portions") }
+}
+
+view OneNight(sheet: Sheet) {
+  live free_pots = sheet.pot_count - sheet.pots.size
+
+  <NightBanner date={sheet.date} is_open={sheet.is_open}>{headline(sheet)}</NightBanner>
+  <div class="pots">
+    for i, pot in sheet.pots { <PotOnStove pot={pot} position={i}/> }
+    if sheet.is_open and @free_pots > 0 {
+      <FreePot count={@free_pots}>"Guests can still choose another dish."</FreePot>
+    }
+  </div>
+  if not sheet.without_dinner.is_empty() { <WithoutDinner sheet={sheet}/> }
+}
+
+fn headline(sheet: Sheet) -> Text {
+  if sheet.pot_count == 0 { return "The kitchen is closed." }
+  if sheet.portions == 0 {
+    return if sheet.is_open { "Nobody has ordered yet." } else { "There's nothing to cook." }
+  }
+
+  total = "{sheet.portions.with_noun("portion", "portions")} in {sheet.pots.size.with_noun("pot", "pots")}"
+  if sheet.is_open { "{total} so far." } else { "Prepare {total}." }
+}
+
+view PotOnStove(pot: PotToCook, position: Size) {
+  <PotCard dish={pot.dish} portions={pot.portions} position={position}>
+    <p class="to-prepare">{pot.portions.with_noun("portion", "portions")}</p>
+    <ul class="diners">
+      for party in pot.diners {
+        <li>
+          <strong>"{party.people} ×"</strong>
+          <div>
+            {party.name}
+            if not party.room.is_blank() { <span class="muted">" · {party.room}"</span> }
+          </div>
+        </li>
+      }
+    </ul>
+  </PotCard>
+}
+
+const columns = [column("name", "Party"), column("room", "Room"), column("people", "People")]
+
+view WithoutDinner(sheet: Sheet) {
+  live table = data_table.table(
+    sheet.without_dinner,
+    party => party.stay_id,
+    columns,
+    default_sort: "name",
+    is_paged: false,
+  )
+  live title = if sheet.is_open { "Still to choose" } else { "Not dining" }
+
+  <h2>{@title}</h2>
+  <data_table.Table table={@table} label={@title} cards={false}>
+    view cell(party, field) {
+      if field == "name" and sheet.may_manage {
+        <a href="/stays/{party.stay_id}?night={sheet.date}">{party.name}</a>
+      } else {
+        "{@table.cell_text(party, field)}"
+      }
+    }
+  </data_table.Table>
+}

@@ -1,0 +1,68 @@
+import test_tabs { css }
+import server/scenarios { becomes_true, wait }
+import ./dinner { banner }
+import ./main { play }
+import ./orders { fish, host_with_menu, lamb, start_pot }
+import ./people { invited }
+import ./riad_time { march }
+import ./stays { Booking, checked_in }
+
+with scenarios
+
+test "the cook sees each pot's portions grow, and become final at noon" with test_tabs {
+  play(() => {
+    (host, ann, bo) = (host_with_menu(), checked_in("Ann", 3), checked_in("Bo", 5))
+    tab = invited("cook", :cook).0.open_tab("/kitchen")
+    expect banner(tab) == "Nobody has ordered yet."
+    start_pot(host, ann, lamb, 2)
+    start_pot(host, ann, fish, 1)
+    start_pot(host, bo, fish, 4, day: 3)
+    start_pot(host, bo, lamb, 3)
+
+    expect becomes_true(5s, () => banner(tab) == "6 portions in 2 pots so far.")
+    expect tab.texts(css(".pot h3")) == [lamb, fish]
+    expect tab.texts(css(".to-prepare")) == ["5 portions", "1 portion"]
+    expect tab.texts(css(".diners li")) == ["2 × Ann", "3 × Bo", "1 × Ann"]
+    expect tab.texts(css("tbody tr")) == ["Bo 2"] and tab.count(css("tbody a")) == 0
+    expect tab.texts(css("[role=tab] small"))[..3] == ["6 portions", "No orders", "4 portions"]
+
+    wait(182m)
+    expect banner(tab) == "Prepare 6 portions in 2 pots." and tab.is_visible("Not dining")
+  })
+}
+
+test "the host sees who is still to choose next week, and orders for them" with test_tabs {
+  play(() => {
+    (host, _) = (host_with_menu(), checked_in("Ann"))
+    for (name, arrival) in [("Cy", march(8)), ("Di", march(9))] {
+      _ = host.send(Server.stays.add(Booking {
+        name,
+        room: "Amber",
+        arrival,
+        departure: march(10),
+      }))
+    }
+
+    tab = host.open_tab("/kitchen")
+    tab.click("Next week")
+    expect tab.texts(css("tbody tr")) == ["Cy Amber 2"]
+    tab.click("Cy")
+    tab.click("Start {lamb}")
+    tab.back()
+    expect tab.texts(css(".diners li")) == ["2 × Cy · Amber"]
+      and not tab.is_visible("Still to choose")
+  })
+}
+
+test "a guest can't see the cook's sheet" {
+  play(() => {
+    expect checked_in("Ann").client.send(Server.kitchen.sheet(none)) fails e
+      and e.kind is :forbidden
+  })
+}
+
+test "any night is in the week that's shown with it" (date: Date, today: Date) {
+  expect week_with(date, today).has(date)
+}
+
+expect week_with(march(8), march(10)) == march(3).through(march(9))
