@@ -15,6 +15,10 @@ pub fn check_works_here(user: User) {
   }
 }
 
+pub fn own_stays(db: State, user: User) -> List<(Text, Stay)> {
+  db.stays.all_with_key(it => it.guest, user.id).map(row => (row.key(), row.value()))
+}
+
 // Returns a stay whose dinners the user may see and order.
 pub fn stay(db: State, user_id: Str, rank: Int, stay_id: Str) -> Stay {
   claim succeeds

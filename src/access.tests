@@ -35,7 +35,7 @@ test "only the host can tell what a guest's email address is" with scenarios {
 // List what a lower role may use after `except`, so that a route that's added later is refused too.
 const not_for_the_cook = """
   /_calls/* except /_calls/account/* /_calls/reset/* /_calls/session /_calls/sign_out
-  /_calls/kitchen/sheet
+  /_calls/kitchen/sheet /_calls/dinner/my_stays
   """
 
 // This is called for each of two guests, on one server. They share a pot of lamb.

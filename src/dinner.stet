@@ -10,6 +10,16 @@ import ./riad_time
 import ./state { State }
 import ./stay { Stay }
 
+pub data OwnStay { key id: Text, arrival: Date }
+
+// Those that aren't over yet, soonest first.
+export query my_stays(user: User, db: State, now: Now) -> List<OwnStay> {
+  access.own_stays(db, user)
+    .filter(((_, booked)) => booked.departure > riad_time.today(now))
+    .map(((id, booked)) => OwnStay { id, arrival: booked.arrival })
+    .sorted_by(it => it.arrival)
+}
+
 // `dishes` names what the party has ordered.
 pub data PlannedNight { date: Date, is_open: Bool, dishes: List<Text> }
 pub data Plan { name: Text, party_size: Int, today: Date, nights: List<PlannedNight> }

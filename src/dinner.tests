@@ -3,13 +3,33 @@ import test_tabs { BrowserTab, css }
 import server/scenarios { becomes_true, wait }
 import ./main { play }
 import ./orders { chicken, fish, host_with_menu, lamb, start_pot }
-import ./stays { Guest, checked_in }
+import ./people { invited }
+import ./riad_time { march }
+import ./stays { Booking, Guest, booking_for, checked_in }
 
 with scenarios
 
 pub fn dinner_tab(guest: Guest) -> BrowserTab { guest.client.open_tab("/stays/{guest.stay_id}") }
 
 pub fn banner(tab: BrowserTab) -> Text { tab.texts(css(".banner p")).join("") }
+
+test "the first screen is the kitchen for the cook, and a guest's own stay for them"
+    with test_tabs {
+  play(() => {
+    (host, ann, _) = (host_with_menu(), checked_in("Ann"), checked_in("Bo"))
+    expect invited("cook", :cook).0.open_tab("/").address() == "/kitchen"
+    expect ann.client.open_tab("/").is_visible("Dinner for Ann")
+
+    _ = host.send(Server.stays.add(Booking {
+      ..booking_for("Ann"),
+      arrival: march(9),
+      departure: march(10),
+    }))
+
+    expect ann.client.open_tab("/").texts(css("main li"))
+      == ["Your stay from March 1, 2027", "Your stay from March 9, 2027"]
+  })
+}
 
 test "one guest starts a pot, and another sees it go on and joins" with test_tabs {
   play(() => {

@@ -7,7 +7,7 @@ with scenarios
 
 test "the host adds a dish, edits it, stops offering it and removes it" with test_tabs {
   play(() => {
-    tab = signed_in("host").open_tab("/")
+    tab = signed_in("host").open_tab("/menu")
     tab.click("Add a dish")
     tab.type("Name", "Tanjia")
     tab.type("Portions a pot holds", "0")

@@ -5,6 +5,7 @@ import site
 import ./layout { Doorway }
 import ./account_screen
 import ./dinner_screen
+import ./home_screen
 import ./kitchen_screen
 import ./menu_screen
 import ./people_screen
@@ -23,6 +24,6 @@ view ErrorPage(error: CallError) at else in Doorway {
     <SignInForm/>
   } else {
     <h1>{error.message}</h1>
-    <button on.click={Server.sign_out("/")}>"Sign out"</button>
+    <a href="/">"Back to the start"</a>
   }
 }

@@ -54,7 +54,7 @@ pub view Shell(children: view()) in Layout {
           <a href="/stays" aria-current={current("stays")}>
             <Icon name={icons.bed_double}/>"Stays"
           </a>
-          <a href="/" aria-current={current("")}><Icon name={icons.book_open}/>"Menu"</a>
+          <a href="/menu" aria-current={current("menu")}><Icon name={icons.book_open}/>"Menu"</a>
           <a href="/people" aria-current={current("people")}><Icon name={icons.users}/>"People"</a>
         </nav>
       }
@@ -65,7 +65,7 @@ pub view Shell(children: view()) in Layout {
 }
 
 fn current(section: Str) -> Literal? {
-  if (router.segments().first() else "") == section { "page" } else { none }
+  if router.segments().first() == section { "page" } else { none }
 }
 
 view AccountMenu(name: Str) {

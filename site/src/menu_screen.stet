@@ -7,7 +7,7 @@ import ./dish_forms { DishEditor, NewDishForm }
 import ./dish_text { DishText }
 import ./layout { Shell }
 
-view MenuScreen() at "/" in Shell {
+view MenuScreen() at "/menu" in Shell {
   live dishes = await Server.menu.list()
   var is_adding = false
   var edited_id: Text? = none

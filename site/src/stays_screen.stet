@@ -48,7 +48,7 @@ view StaysScreen(edit past: Bool = false) at "/stays" in Shell {
 
 view NameCell(stay: ListedStay) {
   <div class="two-lines">
-    <strong>{stay.booking.name}</strong>
+    <a href="/stays/{stay.id}">{stay.booking.name}</a>
     <small>{stay.booking.email else "Orders at the desk"}</small>
   </div>
 }
