@@ -4,6 +4,7 @@ import time { Date }
 import server/backend { Now, User }
 import ./access
 import ./dish { Dish }
+import ./night { PotCount }
 import ./riad_time
 import ./state { State }
 
@@ -19,7 +20,7 @@ pub data Sheet {
   date: Date,
   today: Date,
   is_open: Bool,
-  pot_count: Int,
+  pot_count: PotCount,
   portions: Int,
   pots: List<PotToCook>,
   without_dinner: List<Diners>,

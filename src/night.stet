@@ -10,7 +10,9 @@ pub data Pot { dish_id: Text, dish: Dish, orders: Map<Text, Portions> }
   where orders.size >= 1 and orders.values().sum(n => Int(n)) <= dish.portions_per_pot
 
 // `pot_count` is how many pots the cook has that night, and `pots` are those that are on, by id.
-pub data Night { pot_count: PotCount, pots: Map<Text, Pot> = Map() } where pots.size <= pot_count
+// `has_own_count` means that the host has set the number for this night alone.
+pub data Night { pot_count: PotCount, has_own_count: Bool = false, pots: Map<Text, Pot> = Map() }
+  where pots.size <= pot_count
 
 pub type Refusal = no_free_pot | pot_is_gone | too_many(room: Int)
 

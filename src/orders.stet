@@ -55,10 +55,7 @@ export mutation leave(edit db: State, edit tx: Tx, stay_id: Text, date: Date, se
 fn night_to_change(db: State, tx: Tx, stay_id: Str, date: Date) -> Night {
   booked = access.stay(db, tx.user_id, tx.role, stay_id)
   if not booked.includes(date) { fail calls.invalid("That night isn't part of this stay.") }
-  if not riad_time.is_open(date, tx.now) {
-    fail calls.invalid("Orders for that night closed at noon, so they can't be changed.")
-  }
-
+  riad_time.check_open(date, tx.now)
   db.night(date)
 }
 

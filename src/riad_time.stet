@@ -1,4 +1,5 @@
 // The riad's calendar. It goes by the clock in Morocco, wherever the server or a guest may be.
+import calls
 import time { Date }
 import tzdata
 
@@ -12,3 +13,13 @@ pub fn is_open(night: Date, now: Moment) -> Bool {
   local = morocco.to_local(now)
   local.date < night or (local.date == night and local.time.hour < noon)
 }
+
+pub fn check_open(night: Date, now: Moment) {
+  if not is_open(night, now) {
+    fail calls.invalid(
+      "Orders for {in_words(night)} closed at noon, so that night can't be changed."
+    )
+  }
+}
+
+pub fn in_words(night: Date) -> Text { "{time.month_names[night.month - 1]} {night.day}" }

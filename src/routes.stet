@@ -8,6 +8,7 @@ import ./kitchen
 import ./menu
 import ./orders
 import ./people
+import ./pot_counts
 import ./reset
 import ./state { database }
 import ./stays
@@ -27,6 +28,7 @@ pub fn add(edit router: backend.Router) {
   menu.add_routes(edit router)
   orders.add_routes(edit router)
   people.add_routes(edit router)
+  pot_counts.add_routes(edit router)
   reset.add_routes(edit router)
   stays.add_routes(edit router)
   backend.add_sign_out(edit router, database)

@@ -66,6 +66,16 @@ pub fn State.night(self, date: Date) -> Night {
   @nights.get(date) else Night { pot_count: @usual_pot_count }
 }
 
+// The dates that have a row, from today on.
+pub fn State.nights_from_today(self, now: Moment) -> List<Date> {
+  @nights.all().from(riad_time.today(now)).keys()
+}
+
+// Returns a night's row, if it has one that can still be changed.
+pub fn State.open_night(self, date: Date, now: Moment) -> Night? {
+  if riad_time.is_open(date, now) { @nights.get(date) } else { none }
+}
+
 pub const database = saved_state.Database<State>.new()
 
 // Users sign in with an email address that they've shown is theirs. Their session is in a cookie.

@@ -7,6 +7,7 @@ import ../../src/kitchen { Diners, NightTotal, PotToCook, Sheet }
 import ./layout { Shell }
 import ./night_parts { NightBanner, NightLabel }
 import ./pot_card { FreePot, PotCard }
+import ./pot_count_forms { NightPotsForm }
 
 view KitchenScreen(edit night: Date? = none) at "/kitchen" in Shell {
   live sheet = await Server.kitchen.sheet(@night)
@@ -68,6 +69,9 @@ view OneNight(sheet: Sheet) {
     }
   </div>
   if not sheet.without_dinner.is_empty() { <WithoutDinner sheet={sheet}/> }
+  if sheet.may_manage and sheet.is_open {
+    <NightPotsForm date={sheet.date} count={sheet.pot_count}/>
+  }
 }
 
 fn headline(sheet: Sheet) -> Text {
@@ -100,13 +104,8 @@ view PotOnStove(pot: PotToCook, position: Size) {
 const columns = [column("name", "Party"), column("room", "Room"), column("people", "People")]
 
 view WithoutDinner(sheet: Sheet) {
-  live table = data_table.table(
-    sheet.without_dinner,
-    party => party.stay_id,
-    columns,
-    default_sort: "name",
-    is_paged: false,
-  )
+  live table =
+    data_table.table(sheet.without_dinner, party => party.stay_id, columns, default_sort: "name")
   live title = if sheet.is_open { "Still to choose" } else { "Not dining" }
 
   <h2>{@title}</h2>
@@ -119,4 +118,5 @@ view WithoutDinner(sheet: Sheet) {
       }
     }
   </data_table.Table>
+  if @table.page_count > 1 { <data_table.Footer table={@table}/> }
 }

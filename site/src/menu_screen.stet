@@ -3,12 +3,15 @@ import calls
 import icons { Icon }
 import widgets/dialog
 import ../../src/menu { MenuDish }
+import ../../src/pot_counts
 import ./dish_forms { DishEditor, NewDishForm }
 import ./dish_text { DishText }
 import ./layout { Shell }
+import ./pot_count_forms { UsualPotsForm }
 
 view MenuScreen() at "/menu" in Shell {
   live dishes = await Server.menu.list()
+  live pot_count = await Server.pot_counts.usual()
   var is_adding = false
   var edited_id: Text? = none
 
@@ -20,6 +23,7 @@ view MenuScreen() at "/menu" in Shell {
     </hgroup>
     <button class="primary" on.click={@is_adding = true}>"Add a dish"</button>
   </header>
+  <UsualPotsForm count={@pot_count}/>
   if @dishes.is_empty() {
     <div class="empty">
       <p>"There are no dishes yet, so guests have nothing to choose from."</p>

@@ -1,0 +1,50 @@
+import test_tabs { css }
+import server/scenarios { wait }
+import ./dinner { banner, dinner_tab }
+import ./main { play }
+import ./orders { fish, host_with_menu, lamb, menu_for, start_pot }
+import ./riad_time { march }
+import ./stays { checked_in }
+
+with scenarios
+
+test "the host adds a pot, but can't take away one that guests are in" with test_tabs {
+  play(() => {
+    (host, ann) = (host_with_menu(), checked_in("Ann"))
+    for dish in [lamb, fish] { start_pot(host, ann, dish, 1, day: 2) }
+    tab = host.open_tab("/menu")
+    tab.type("Pots each night", "1")
+    tab.click("Set pots")
+    expect tab.has_text(css("main"), "Guests have claimed 2 pots for March 2.")
+    expect host.send(Server.pot_counts.set_for_night(march(2), Edit.of(2, 1))) fails e
+      and e.message.contains("claimed 2 pots")
+
+    tab.type("Pots each night", "3")
+    tab.click("Set pots")
+    expect [1, 2].map(day => menu_for(ann, day).free_pots) == [3, 1]
+  })
+}
+
+test "a night off stays off when the usual number changes" with test_tabs {
+  play(() => {
+    (host, ann) = (host_with_menu(), checked_in("Ann"))
+    tab = host.open_tab("/kitchen")
+    tab.type("Pots this night", "0")
+    tab.click("Set pots")
+    _ = host.send(Server.pot_counts.set_usual(Edit.of(2, 3)))
+    expect banner(tab) == "The kitchen is closed." and banner(dinner_tab(ann)) == banner(tab)
+    expect start_pot(host, ann, lamb, 1) fails e and e.message.contains("no free pot")
+  })
+}
+
+test "after noon, tonight keeps its pots" {
+  play(() => {
+    (host, ann) = (host_with_menu(), checked_in("Ann"))
+    for dish in [lamb, fish] { start_pot(host, ann, dish, 1) }
+    wait(3h)
+    expect host.send(Server.pot_counts.set_for_night(march(1), Edit.of(2, 3))) fails e
+      and e.message.contains("closed at noon")
+    _ = host.send(Server.pot_counts.set_usual(Edit.of(2, 1)))
+    expect menu_for(ann).pots.size == 2 and menu_for(ann, day: 2).free_pots == 1
+  })
+}
