@@ -1,3 +1,4 @@
+import calls { Edit }
 import server/access_test { Customer }
 import server/scenarios { anonymous }
 import server/two_worlds
@@ -5,6 +6,8 @@ import ./account { joined, signed_in }
 import ./main { play }
 import ./orders { host_with_menu, joining, lamb, leaving, start_pot }
 import ./people { invited }
+import ./pot_counts
+import ./riad_time { march }
 import ./stays { checked_in }
 
 // This fails if a user can see or change what's another's, or use what's only for staff. It finds
@@ -47,6 +50,7 @@ fn set_up_users(name: Str) -> Customer {
   guest.client.send(leaving(guest))
   start_pot(host, guest, lamb, 2)
   guest.client.send(joining(guest, 1))
+  _ = host.send(Server.pot_counts.set_for_night(march(2), Edit.of(2, 2)))
   Customer {
     people: [guest.client],
     staff: [copy host, copy cook],

@@ -62,7 +62,7 @@ fn diners(db: State, user: User, stay_id: Str, people: Int) -> Diners {
 fn without_dinner(db: State, user: User, date: Date) -> List<Diners> {
   night = db.night(date)
   var found = List<Diners>()
-  for stay_id in db.stays.all_by(it => it.departure).after(date).keys() {
+  for stay_id in db.stays_leaving_after(date) {
     people = db.people_staying(stay_id, date) - night.portions_for(stay_id)
     if people > 0 { found.push(diners(db, user, stay_id, people)) }
   }

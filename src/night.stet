@@ -135,3 +135,10 @@ pub fn Night.leave(edit self, pot_id: Str, stay_id: Str) {
     _ = pot.orders.swap_remove(stay_id)
   }
 }
+
+pub fn Night.leave_every_pot(edit self, stay_id: Str) {
+  claim every pot_id: Text { @order(pot_id, stay_id) == 0 }
+  claim spares_others(old self, self, stay_id)
+
+  for pot_id in @pots.keys() { @leave(pot_id, stay_id) }
+}

@@ -39,3 +39,11 @@ pub fn new_orders_fit(db: State, date: Date, was: Night, now: Night) -> Bool {
     portions <= was.portions_for(stay_id) or portions <= db.people_staying(stay_id, date)
   }))
 }
+
+// Whether a party has a person for each portion on every night that can still be changed.
+pub fn stay_covers_orders(db: State, stay_id: Str, now: Moment) -> Bool {
+  db.nights_from_today(now).all(date => {
+    night = db.open_night(date, now) else return true
+    night.portions_for(stay_id) <= db.people_staying(stay_id, date)
+  })
+}

@@ -8,7 +8,9 @@ import server/saved_state
 import server/store
 import ./dish { Dish }
 import ./night { Night, PotCount }
-import ./night_rules { all_changed_nights, keeps_dishes, new_orders_fit, others_orders_match }
+import ./night_rules {
+  all_changed_nights, keeps_dishes, new_orders_fit, others_orders_match, stay_covers_orders,
+}
 import ./riad_time
 import ./roles { Role }
 import ./stay { Party, Stay }
@@ -55,6 +57,10 @@ pub State is store.Tables
 
 pub fn State.is_guest_of(self, user_id: Str, stay_id: Str) -> Bool {
   @stays.get(stay_id) is some(booked) and booked.guest_id == user_id
+}
+
+pub fn State.stays_leaving_after(self, date: Date) -> List<Text> {
+  @stays.all_by(it => it.departure).after(date).keys()
 }
 
 // How many of a party sleep at the riad that night.
@@ -135,6 +141,9 @@ pub State is saved_state.Stored {
       orders_fit,
     )
     proved require kept_portions
+
+    stays_fit = stays.all_changes(before.stays, (id, _, _) => stay_covers_orders(after, id, tx.now))
+    tx.guard_rule("a change to a stay leaves no open order outside it", stays_fit)
 
     is_in_time = nights.all_changes(before.nights, (date, _, _) => riad_time.is_open(date, tx.now))
     kept_cutoff = tx.keeps_rule("a night is final at noon", is_in_time)

@@ -93,3 +93,11 @@ test "a night is final at noon" {
   expect broken_by(user_id, hour: 11, db => force(edit db, [("bo", 1)])) == ""
   expect broken_by(user_id, hour: 12, db => force(edit db, [("bo", 1)])).contains("final at noon")
 }
+
+test "a change to a stay leaves no open order outside it" {
+  smaller =
+    each(Stay { ..stay_for("ann"), party_size: 1 }, Stay { ..stay_for("ann"), arrival: march(2) })
+  expect broken_by("host", db => db.stays.put("ann", smaller)).contains("no open order")
+  expect broken_by("host", db => db.stays.remove("ann")).contains("no open order")
+  expect broken_by("host", hour: 12, db => db.stays.remove("ann")) == ""
+}

@@ -1,5 +1,5 @@
 // The host's book of who is staying, and when.
-import calls
+import calls { Edit, Seen }
 import fields
 import time { Date }
 import server/backend { After, Now, Staff, Tx }
@@ -27,15 +27,14 @@ pub data ListedStay { key id: Text, booking: Booking, status: Status }
 pub ListedStay is fields.Fields
 
 export query list(host: Staff, db: State, now: Now, with_past: Bool) -> List<ListedStay> {
-  var listed = List<ListedStay>()
-  for row in db.stays.all() {
-    (id, saved) = (row.key(), row.value())
-    status = status_on(riad_time.today(now), saved)
-    if status is :left and not with_past { continue }
-    listed.push(ListedStay { id, booking: booking_of(db, host, id, saved), status })
-  }
+  ids = if with_past { db.stays.all().keys() } else { db.stays_leaving_after(riad_time.today(now)) }
+  ids.map(id => listed(db, host, id, now))
+}
 
-  listed
+fn listed(db: State, host: Staff, id: Str, now: Moment) -> ListedStay {
+  saved = access.stay(db, host.id, host.role, id)
+  status = status_on(riad_time.today(now), saved)
+  ListedStay { id, booking: booking_of(db, host, id, saved), status }
 }
 
 fn status_on(today: Date, saved: Stay) -> Status {
@@ -50,11 +49,10 @@ fn booking_of(db: State, host: Staff, id: Str, saved: Stay) -> Booking {
 
 // Returns the new stay's id. A transaction can't read the mail settings, so that's done first.
 export mutation add(_: Staff, booking: Booking) -> After<NewStay, Text> {
-  if booking.email is not none { account_mail.check_can_send() }
-  After(NewStay { booking })
+  After(NewStay { booking, can_mail: account_mail.can_send() })
 }
 
-data NewStay { booking: Booking }
+data NewStay { booking: Booking, can_mail: Bool }
 
 NewStay is backend.Change {
   fn save(self, host: Staff, edit db: State, edit tx: Tx) -> Text {
@@ -63,15 +61,67 @@ NewStay is backend.Change {
     }
 
     id = tx.new_id()
-    save_booking(host, edit db, edit tx, id, @booking)
+    guest_id = find_or_invite(host, edit db, edit tx, @booking, @can_mail)
+    save_booking(edit db, id, @booking, guest_id)
     id
   }
 }
 
-fn save_booking(host: Staff, edit db: State, edit tx: Tx, id: Str, booking: Booking) {
+export mutation update(_: Staff, id: Text, change: Edit<Booking>) -> After<ChangedStay, Booking> {
+  After(ChangedStay { id, change, can_mail: account_mail.can_send() })
+}
+
+data ChangedStay { id: Text, change: Edit<Booking>, can_mail: Bool }
+
+ChangedStay is backend.Change {
+  fn save(self, host: Staff, edit db: State, edit tx: Tx) -> Booking {
+    saved = access.stay(db, host.id, host.role, @id)
+    was = booking_of(db, host, @id, saved)
+    booking = @change.over(was)
+    guest_id = if booking.email == was.email {
+      saved.guest_id
+    } else {
+      find_or_invite(host, edit db, edit tx, booking, @can_mail)
+    }
+
+    save_booking(edit db, @id, booking, guest_id)
+    release_orders(edit db, @id, tx.now)
+    booking
+  }
+}
+
+export mutation cancel(host: Staff, edit db: State, edit tx: Tx, seen: Seen<ListedStay>) {
+  id = seen.value.id
+  seen.check_unchanged(listed(db, host, id, tx.now))
+  db.stays.remove(id)
+  release_orders(edit db, id, tx.now)
+
+  // The cook's sheet for a night that has closed still needs their name.
+  has_dined = db.nights.all().values().any(night => night.portions_for(id) > 0)
+  if not has_dined { db.parties.remove(id) }
+}
+
+// Takes a party out of the open nights that are no longer theirs. If they're only fewer, the host
+// has to say whose portion goes.
+fn release_orders(edit db: State, id: Str, now: Moment) {
+  for date in db.nights_from_today(now) {
+    var night = db.open_night(date, now) else continue
+    (portions, people) = (night.portions_for(id), db.people_staying(id, date))
+    if portions <= people { continue }
+    if people > 0 {
+      fail calls.invalid(
+        "They have ordered {portions} portions for {riad_time.in_words(date)}. Change that order first."
+      )
+    }
+
+    night.leave_every_pot(id)
+    db.nights.put(date, night)
+  }
+}
+
+fn save_booking(edit db: State, id: Str, booking: Booking, guest_id: Text?) {
   Booking { name, email, room, party_size, arrival, departure } = booking
   check_dates(arrival, departure)
-  guest_id = find_or_invite(host, edit db, edit tx, booking)
   db.stays.put(id, Stay { guest_id, arrival, departure, party_size })
   db.parties.put(id, Private(id, Party { name, room, email }))
 }
@@ -88,9 +138,18 @@ fn check_dates(arrival: Date, departure: Date) {
 }
 
 // Returns the account that has the booking's address. A returning guest already has one.
-fn find_or_invite(host: Staff, edit db: State, edit tx: Tx, booking: Booking) -> Text? {
+fn find_or_invite(
+  host: Staff,
+  edit db: State,
+  edit tx: Tx,
+  booking: Booking,
+  can_mail: Bool,
+) -> Text? {
   email = try booking.email
   if tx.members.by_name(email) is some(known) and not known.invited { return known.id }
+  if not can_mail {
+    fail calls.invalid("This site can't send email yet, so leave the address blank.")
+  }
 
   guest = password_reset.invite(edit tx, email, members.as_staff(host), database)
   db.names.put(guest.id, booking.name)

@@ -2,6 +2,8 @@ import test_tabs { css }
 import server/scenarios { TestClient, anonymous, checkpoint, day, wait }
 import ./account { mailed_code, signed_in }
 import ./main { play }
+import ./kitchen
+import ./orders { fish, host_with_menu, lamb, menu_for, pots_seen_by, start_pot }
 import ./people
 import ./reset
 import ./riad_time { march }
@@ -75,5 +77,51 @@ test "a party is expected, then staying, and has left on the day of their depart
       expect host.send(Server.stays.list(false)).is_empty() == (status is :left)
       wait(day)
     }
+  })
+}
+
+test "a shorter stay gives up its pot, and a smaller party has to change its order first"
+    with test_tabs {
+  play(() => {
+    (host, ann, bo) = (host_with_menu(), checked_in("Ann"), checked_in("Bo"))
+    for night in [2, 3] { start_pot(host, ann, lamb, 2, night) }
+    tab = host.open_tab("/stays")
+    tab.click("Change Ann")
+    tab.click("Edit stay")
+    tab.type("How many people", "1")
+    tab.click("Save")
+    expect tab.has_text(css("dialog"), "They have ordered 2 portions for March 2.")
+
+    tab.type("How many people", "2")
+    tab.type("Leaves", "2027-03-03")
+    tab.click("Save")
+    expect pots_seen_by(bo, 2) == [(lamb, 2, 0)] and pots_seen_by(bo, 3).is_empty()
+  })
+}
+
+test "canceling a stay after noon leaves tonight, and other people's dinners, as they are"
+    with test_tabs {
+  play(() => {
+    (host, ann, bo) = (host_with_menu(), checked_in("Ann"), checked_in("Bo"))
+    start_pot(host, ann, lamb, 2)
+    for dish in [lamb, fish] { start_pot(host, ann, dish, 1, day: 2) }
+    start_pot(host, bo, fish, 2, day: 2)
+    wait(3h)
+
+    tab = host.open_tab("/stays")
+    for control in ["Change Ann", "Cancel stay", "Cancel the stay"] { tab.click(control) }
+    expect tab.texts(css("tbody a")) == ["Bo"] and pots_seen_by(bo, 2) == [(fish, 2, 2)]
+    expect host.send(Server.kitchen.sheet(none)).pots[0].diners[0].name == "Ann"
+    expect menu_for(ann) fails e and e.message.contains("may have been canceled")
+  })
+}
+
+test "correcting a stay's address moves it to the right account" {
+  play(() => {
+    (host, ann, bo) = (host_with_menu(), checked_in("Ann"), checked_in("Bo"))
+    corrected = Booking { ..booking_for("Ann"), email: "bo@example.com" }
+    _ = host.send(Server.stays.update(ann.stay_id, Edit.of(booking_for("Ann"), corrected)))
+    expect menu_for(ann) fails e and e.kind is :not_found
+    start_pot(host, Guest { client: bo.client, stay_id: ann.stay_id }, lamb, 2)
   })
 }

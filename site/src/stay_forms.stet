@@ -1,6 +1,6 @@
 // The forms for a stay.
 import editing { Draft }
-import ../../src/stays { Booking }
+import ../../src/stays { Booking, ListedStay }
 import ./forms { Field, FormButtons, FormDialog }
 
 pub view NewStayForm(on.close) {
@@ -17,6 +17,27 @@ pub view NewStayForm(on.close) {
     >
       <StayFields booking={edit @draft}/>
       <FormButtons submit="Add" on.cancel={on.close()}/>
+    </form>
+  </FormDialog>
+}
+
+pub view StayEditor(stay: ListedStay, on.close) {
+  var draft = Draft.of(stay.booking)
+
+  <FormDialog title="Edit stay" on.close={on.close()}>
+    <form
+      edits={edit @draft}
+      key={stay.id}
+      on.submit={
+        await Server.stays.update(stay.id, form)
+        on.close()
+      }
+    >
+      <StayFields booking={edit @draft}/>
+      <p class="muted">
+        "If you take a night away, its order goes too, unless that night has closed."
+      </p>
+      <FormButtons submit="Save" on.cancel={on.close()}/>
     </form>
   </FormDialog>
 }
