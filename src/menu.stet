@@ -1,9 +1,12 @@
 // The host's list of the dishes that guests can choose from.
 import calls { Edit, Seen }
+import time { Date }
 import unicode
 import server/backend { Staff, Tx }
 import ./classic_dishes { classic_dishes }
 import ./dish { Dish }
+import ./night { Misfit }
+import ./riad_time
 import ./state { MenuEntry, State }
 
 pub data MenuDish { key id: Text, dish: Dish, is_offered: Bool }
@@ -29,12 +32,40 @@ export mutation add_classics(_: Staff, edit db: State, edit tx: Tx) {
   }
 }
 
-export mutation update(_: Staff, edit db: State, id: Text, change: Edit<Dish>) -> Dish {
+export mutation update(
+  _: Staff,
+  edit db: State,
+  edit tx: Tx,
+  id: Text,
+  change: Edit<Dish>,
+) -> Dish {
   entry = find(db, id)
   dish = change.over(entry.dish)
   check_name_is_free(db, id, dish.name)
   db.dishes.put(id, MenuEntry { ..entry, dish })
+  revise_open_pots(edit db, id, dish, tx.now)
   dish
+}
+
+fn revise_open_pots(edit db: State, id: Str, dish: Dish, now: Moment) {
+  for date in db.nights_from_today(now) {
+    var night = db.open_night(date, now) else continue
+    pot_ids = night.pots.keys().filter(pot_id => night.pots.get(pot_id)?.dish_id == id)
+    if pot_ids.is_empty() { continue }
+    for pot_id in pot_ids {
+      night.revise(pot_id, dish) catch why { fail explain(why, date) }
+    }
+
+    db.nights.put(date, night)
+  }
+}
+
+fn explain(misfit: Misfit, date: Date) -> calls.CallError {
+  day = riad_time.in_words(date)
+  calls.invalid(match misfit {
+    :different_dish => "Guests have chosen this for {day}, so you can't change its name or whether it's vegetarian. Add a new dish instead."
+    :too_small(ordered) => "A pot of this for {day} already has {ordered} portions ordered."
+  })
 }
 
 export mutation set_offered(_: Staff, edit db: State, id: Text, is_offered: Bool) {

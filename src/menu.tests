@@ -2,6 +2,10 @@ import test_tabs { css }
 import server/scenarios
 import ./account { signed_in }
 import ./main { play }
+import ./orders {
+  dish_named, host_with_menu, joining, lamb, menu_for, pots_seen_by, start_pot, starting,
+}
+import ./stays { checked_in }
 
 with scenarios
 
@@ -37,10 +41,43 @@ test "no two dishes have the same name, however they're added" {
     dishes = host.send(Server.menu.list())
     expect dishes.size == 6
 
-    lamb = Dish { name: "LAMB with prunes" }
-    expect host.send(Server.menu.add(lamb)) fails e
+    twin = Dish { name: "LAMB with prunes" }
+    expect host.send(Server.menu.add(twin)) fails e
       and e.message == "That dish is already on the menu."
-    expect host.send(Server.menu.update(dishes[1].id, Edit.of(dishes[1].dish, lamb))) fails e
+    expect host.send(Server.menu.update(dishes[1].id, Edit.of(dishes[1].dish, twin))) fails e
       and e.message == "That dish is already on the menu."
+  })
+}
+
+test "an edit reaches the pots that are on, unless it would change someone's dinner" {
+  play(() => {
+    (host, ann) = (host_with_menu(), checked_in("Ann", 4))
+    start_pot(host, ann, lamb, 4)
+    seen = dish_named(host, lamb)
+    for (dish, refusal) in [
+      (Dish { ..seen.dish, name: "Tripe" }, "Guests have chosen this for March 1"),
+      (Dish { ..seen.dish, is_vegetarian: true }, "Guests have chosen this for March 1"),
+      (Dish { ..seen.dish, portions_per_pot: 3 }, "already has 4 portions"),
+    ] {
+      expect host.send(Server.menu.update(seen.id, Edit.of(seen.dish, dish))) fails e
+        and e.message.contains(refusal)
+    }
+
+    smaller = Dish { ..seen.dish, description: "With walnuts.", portions_per_pot: 4 }
+    _ = host.send(Server.menu.update(seen.id, Edit.of(seen.dish, smaller)))
+    expect menu_for(ann).pots[0].dish == smaller
+    expect ann.client.send(starting(ann, seen, 1, day: 2)) fails e and e.code == "changed_elsewhere"
+  })
+}
+
+test "a pot stays on, and can be joined, when its dish leaves the menu" {
+  play(() => {
+    (host, ann, bo) = (host_with_menu(), checked_in("Ann"), checked_in("Bo"))
+    seen = dish_named(host, lamb)
+    start_pot(host, ann, lamb, 2)
+    host.send(Server.menu.remove(Seen.of(seen)))
+    bo.client.send(joining(bo, 1))
+    expect pots_seen_by(ann) == [(lamb, 3, 2)]
+    expect bo.client.send(starting(bo, seen, 1, day: 2)) fails e and e.message.contains("removed")
   })
 }

@@ -15,6 +15,7 @@ pub data Night { pot_count: PotCount, has_own_count: Bool = false, pots: Map<Tex
   where pots.size <= pot_count
 
 pub type Refusal = no_free_pot | pot_is_gone | too_many(room: Int)
+pub type Misfit = different_dish | too_small(ordered: Int)
 
 pub fn Pot.portions(self) -> Int { @orders.values().sum(n => Int(n)) }
 pub fn Pot.room(self) -> Int { @dish.portions_per_pot - @portions() }
@@ -141,4 +142,23 @@ pub fn Night.leave_every_pot(edit self, stay_id: Str) {
   claim spares_others(old self, self, stay_id)
 
   for pot_id in @pots.keys() { @leave(pot_id, stay_id) }
+}
+
+// Gives a pot's dish a new description or size, which mustn't leave anyone out.
+pub fn Night.revise(edit self, pot_id: Str, dish: Dish) {
+  claim every id: Text {
+    every stay_id: Text { @order(id, stay_id) == (old self).order(id, stay_id) }
+  }
+
+  claim never panics
+
+  edit pot = @pots.get(pot_id) else return
+  if dish.name != pot.dish.name or dish.is_vegetarian != pot.dish.is_vegetarian {
+    fail Misfit.different_dish
+  }
+
+  if pot.portions() > dish.portions_per_pot { fail Misfit.too_small(pot.portions()) }
+
+  // allow(slow-guard): A pot has only a few orders.
+  pot.dish = dish
 }

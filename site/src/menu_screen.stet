@@ -51,7 +51,8 @@ view DishRow(listed: MenuDish, on.open) {
   action remove() {
     skip if running
 
-    if await dialog.confirm("Remove {@name}?", accept: "Remove", is_destructive: true) {
+    detail = "Any pot of it that guests have already chosen stays on."
+    if await dialog.confirm("Remove {@name}?", detail, accept: "Remove", is_destructive: true) {
       await Server.menu.remove(@decision.seen)
     }
   }
