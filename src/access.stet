@@ -5,7 +5,7 @@ import server/backend { User }
 import server/private_rows
 import ./roles { Role }
 import ./state { State }
-import ./stay { Party, Stay }
+import ./stay { Note, Party, Stay }
 
 pub fn is_host(user: User) -> Bool { user.role >= Role.host.rank() }
 
@@ -30,11 +30,24 @@ pub fn stay(db: State, user_id: Str, rank: Int, stay_id: Str) -> Stay {
   fail calls.not_found("That stay can't be found. It may have been canceled.")
 }
 
-// This is the only way to read a party's name, room or address.
 pub fn party(db: State, user_id: Str, rank: Int, stay_id: Str) -> Party {
-  claim if succeeds { rank >= Role.cook.rank() or db.is_guest_of(user_id, stay_id) }
+  reader = reader_for(db, user_id, rank, stay_id)
+  stored = db.parties.get(stay_id) else fail calls.not_found()
+  stored.read(reader) else panic("a party's owner is its stay")
+}
+
+pub fn note(db: State, user_id: Str, rank: Int, stay_id: Str) -> Note {
+  reader = reader_for(db, user_id, rank, stay_id)
+  stored = db.notes.get(stay_id) else return ""
+  stored.read(reader) else panic("a note's owner is its stay")
+}
+
+// This is the only way to read a party's name, room, address or note.
+pub fn reader_for(db: State, user_id: Str, rank: Int, stay_id: Str) -> private_rows.Reader {
+  claim succeeds
+    == (rank >= Role.cook.rank()
+      or (db.stays.row(stay_id) is some(row) and row.guest_id == user_id))
 
   if rank < Role.cook.rank() and not db.is_guest_of(user_id, stay_id) { fail calls.not_found() }
-  stored = db.parties.get(stay_id) else fail calls.not_found()
-  stored.read(private_rows.read_as(stay_id)) else panic("a party's owner is its stay")
+  private_rows.read_as(stay_id)
 }

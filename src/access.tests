@@ -3,6 +3,7 @@ import server/access_test { Customer }
 import server/scenarios { anonymous }
 import server/two_worlds
 import ./account { joined, signed_in }
+import ./dinner
 import ./main { play }
 import ./orders { host_with_menu, joining, lamb, leaving, start_pot }
 import ./people { invited }
@@ -32,6 +33,23 @@ test "only the host can tell what a guest's email address is" with scenarios {
       () => host.post_call(Server.people.invite("Ann", "ann@example.com", :guest)),
       () => host.post_call(Server.people.invite("Ann", "amy@example.com", :guest)),
     )
+  })
+}
+
+test "sharing a pot tells a guest nothing of the other party's note" with scenarios {
+  set_time_limit(5m)
+  two_worlds.run(play, worlds => {
+    (host, ann, bo) = (host_with_menu(), checked_in("Ann"), checked_in("Bo"))
+    start_pot(host, ann, lamb, 2)
+    _ = worlds.secretly(
+      owner: ann.client,
+      outsiders: [bo.client, anonymous()],
+      () => ann.client.post_call(Server.dinner.set_note(ann.stay_id, Edit.of("", "Coeliac"))),
+    )
+
+    start_pot(host, bo, lamb, 1)
+    bo.client.send(leaving(bo))
+    bo.client.send(joining(bo, 1))
   })
 }
 

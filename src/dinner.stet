@@ -1,6 +1,8 @@
 // What a party sees of dinner. It says how full each pot is, and never who else is in it.
+import calls { Edit }
 import time { Date }
-import server/backend { Now, User }
+import server/backend { Now, Tx, User }
+import server/private_rows { Private }
 import ./access
 import ./dish { Dish }
 import ./menu { MenuDish }
@@ -8,7 +10,7 @@ import ./night { Night }
 import ./orders { Order }
 import ./riad_time
 import ./state { State }
-import ./stay { Stay }
+import ./stay { Note, Stay }
 
 pub data OwnStay { key id: Text, arrival: Date }
 
@@ -22,18 +24,33 @@ export query my_stays(user: User, db: State, now: Now) -> List<OwnStay> {
 
 // `dishes` names what the party has ordered.
 pub data PlannedNight { date: Date, is_open: Bool, dishes: List<Text> }
-pub data Plan { name: Text, party_size: Int, today: Date, nights: List<PlannedNight> }
+pub data Plan { name: Text, party_size: Int, note: Note, today: Date, nights: List<PlannedNight> }
 
 export query plan(user: User, db: State, now: Now, stay_id: Text) -> Plan {
   booked = access.stay(db, user.id, user.role, stay_id)
   party = access.party(db, user.id, user.role, stay_id)
+  note = access.note(db, user.id, user.role, stay_id)
   nights = booked.nights().map(date => PlannedNight {
     date,
     is_open: riad_time.is_open(date, now),
     dishes: dishes_ordered(db.night(date), stay_id),
   })
 
-  Plan { name: party.name, party_size: booked.party_size, today: riad_time.today(now), nights }
+  Plan {
+    name: party.name,
+    party_size: booked.party_size,
+    note,
+    today: riad_time.today(now),
+    nights,
+  }
+}
+
+// A note can be changed after noon too, since the cook should hear of an allergy at any time.
+export mutation set_note(edit db: State, edit tx: Tx, stay_id: Text, change: Edit<Note>) -> Note {
+  _ = access.stay(db, tx.user_id, tx.role, stay_id)
+  note = change.over(access.note(db, tx.user_id, tx.role, stay_id))
+  db.notes.put(stay_id, Private(stay_id, note))
+  note
 }
 
 fn dishes_ordered(night: Night, stay_id: Str) -> List<Text> {

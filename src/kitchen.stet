@@ -9,7 +9,7 @@ import ./riad_time
 import ./state { State }
 
 // Some of one party's people, who are either having a dish or have ordered nothing.
-pub data Diners { key stay_id: Text, name: Text, room: Text, people: Int }
+pub data Diners { key stay_id: Text, name: Text, room: Text, note: Text, people: Int }
 
 pub Diners is fields.Fields
 
@@ -56,7 +56,8 @@ export query sheet(user: User, db: State, now: Now, wanted: Date?) -> Sheet {
 
 fn diners(db: State, user: User, stay_id: Str, people: Int) -> Diners {
   party = access.party(db, user.id, user.role, stay_id)
-  Diners { stay_id, name: party.name, room: party.room, people }
+  note = access.note(db, user.id, user.role, stay_id)
+  Diners { stay_id, name: party.name, room: party.room, note, people }
 }
 
 fn without_dinner(db: State, user: User, date: Date) -> List<Diners> {

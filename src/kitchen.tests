@@ -1,6 +1,7 @@
+import calls { Edit }
 import test_tabs { css }
 import server/scenarios { becomes_true, wait }
-import ./dinner { banner }
+import ./dinner { banner, dinner_tab }
 import ./main { play }
 import ./orders { fish, host_with_menu, lamb, start_pot }
 import ./people { invited }
@@ -51,6 +52,24 @@ test "the host sees who is still to choose next week, and orders for them" with 
     tab.back()
     expect tab.texts(css(".diners li")) == ["2 × Cy · Amber"]
       and not tab.is_visible("Still to choose")
+  })
+}
+
+test "a guest's note reaches the cook even after noon, and is nobody else's to change"
+    with test_tabs {
+  play(() => {
+    (host, ann, bo) = (host_with_menu(), checked_in("Ann"), checked_in("Bo"))
+    start_pot(host, ann, lamb, 2)
+    start_pot(host, bo, lamb, 1)
+    wait(3h)
+    tab = dinner_tab(ann)
+    tab.type("Allergies, or anything else the cook should know", "No almonds")
+    tab.click("Save note")
+
+    cook = invited("cook", :cook).0
+    erasing = Server.dinner.set_note(ann.stay_id, Edit.of("No almonds", ""))
+    expect (cook.send(erasing) fails _) and (bo.client.send(erasing) fails _)
+    expect cook.open_tab("/kitchen").texts(css(".diners li")) == ["2 × Ann No almonds", "1 × Bo"]
   })
 }
 

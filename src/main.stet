@@ -18,7 +18,7 @@ import ./routes
 import ./state { database }
 
 // Only access.stet can look inside a private row.
-claim never uses private_rows.read_as except [access.party]
+claim never uses private_rows.read_as except [access.reader_for]
 
 fn main() {
   system.private_file_modes()  // so that this machine's other users can't read what it saves

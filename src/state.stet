@@ -13,7 +13,7 @@ import ./night_rules {
 }
 import ./riad_time
 import ./roles { Role }
-import ./stay { Party, Stay }
+import ./stay { Note, Party, Stay }
 
 // A form shows the message that follows each `where`.
 pub type UserName = Text
@@ -47,6 +47,7 @@ pub type State {
 
   // By stay id, which is also each row's owner.
   pub parties: store.Table<Text, Private<Party>> = store.Table(),
+  pub notes: store.Table<Text, Private<Note>> = store.Table(),
 
   // A night has a row from when it's first changed. Until then it has the usual number of pots.
   pub nights: store.Table<Date, Night> = store.Table(),
@@ -104,11 +105,16 @@ pub State is saved_state.Stored {
   // room for its orders, is part of their types in night.stet.
   fn rules(before: State, after: State, edit tx: saved_state.Tx) {
     // A new table won't compile until it's listed here.
-    State { names, dishes, stays, parties, nights, usual_pot_count } = after
+    State { names, dishes, stays, parties, notes, nights, usual_pot_count } = after
     is_host = tx.role >= Role.host.rank()
 
     only_own_name = names.all_changes(before.names, (member_id, _, _) => member_id == tx.user_id)
     tx.guard_rule("only the host can set someone else's name", is_host or only_own_name)
+
+    only_own_note =
+      notes.all_changes(before.notes, (id, _, _) => before.is_guest_of(tx.user_id, id))
+    kept_notes = tx.keeps_rule("a guest changes only their own note", is_host or only_own_note)
+    proved require kept_notes
 
     is_same_riad = dishes.all_changes(before.dishes, (_, _, _) => false)
       and stays.all_changes(before.stays, (_, _, _) => false)

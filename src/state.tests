@@ -75,6 +75,12 @@ test "a guest changes only their own order" {
   expect broken_by("ann", db => db.nights.remove(march(1))).contains("own order")
 }
 
+test "a guest changes only their own note" {
+  note = Private("ann", Note("No nuts"))
+  expect broken_by(each("ann", "host"), db => db.notes.put("ann", note)) == ""
+  expect broken_by(each("bo", "cook"), db => db.notes.put("ann", note)).contains("own note")
+}
+
 test "a pot's dish never changes" {
   dish = each(Dish { name: "Fish" }, Dish { name: "Lamb", is_vegetarian: true })
   broken = broken_by(each("ann", "host"), db => force(edit db, [("ann", 2), ("bo", 1)], dish))

@@ -7,6 +7,7 @@ pub type PartyName = Text
   where not it.is_blank() and it.char_count() <= 100, "Enter a name of up to 100 characters."
 
 pub type Room = Text where it.char_count() <= 40, "Keep it to 40 characters."
+pub type Note = Text where it.char_count() <= 300, "Keep it to 300 characters."
 pub type PartySize = Int where 1 <= it <= 40, "Enter from 1 to 40 people."
 
 // What the rules need to know. `guest_id` is the account that orders for the party. If they have

@@ -96,9 +96,11 @@ export mutation cancel(host: Staff, edit db: State, edit tx: Tx, seen: Seen<List
   db.stays.remove(id)
   release_orders(edit db, id, tx.now)
 
-  // The cook's sheet for a night that has closed still needs their name.
-  has_dined = db.nights.all().values().any(night => night.portions_for(id) > 0)
-  if not has_dined { db.parties.remove(id) }
+  // The cook's sheet for a night that has closed still needs their name and their note.
+  if db.nights.all().values().all(night => night.portions_for(id) == 0) {
+    db.parties.remove(id)
+    db.notes.remove(id)
+  }
 }
 
 // Takes a party out of the open nights that are no longer theirs. If they're only fewer, the host

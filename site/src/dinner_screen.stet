@@ -5,6 +5,7 @@ import widgets/tabs
 import ../../src/dinner { NightMenu, PlannedNight }
 import ./layout { Shell }
 import ./night_parts { NightBanner, NightLabel }
+import ./note_form { NoteForm }
 import ./ordering { DishesToStart, PotToJoin }
 import ./pot_card { FreePot }
 
@@ -35,6 +36,10 @@ view DinnerScreen(id: Text, edit night: Date? = none) at "/stays/{id}" in Shell 
   <tabs.Panel id="nights" class="night">
     <OneNight menu={@menu} key={@menu.date}/>
   </tabs.Panel>
+  <section>
+    <h2>"A note for the cook"</h2>
+    <NoteForm stay_id={id} note={@plan.note}/>
+  </section>
 }
 
 fn summary(night: PlannedNight) -> Text {

@@ -1,3 +1,12 @@
 .to-prepare { font: 700 2rem/1.1 var(--font-heading) }
 .diners { display: grid; gap: .5rem; margin-top: .75rem; padding: 0 }
 .diners li { display: grid; grid-template-columns: 2.25rem minmax(0, 1fr); margin: 0; overflow-wrap: anywhere }
+.note {
+  display: flex;
+  align-items: center;
+  gap: .5rem;
+  margin-top: .25rem;
+  padding: .35rem .6rem;
+  border-radius: .5rem;
+  background: color-mix(in srgb, var(--saffron) 22%, transparent);
+}

@@ -94,6 +94,9 @@ view PotOnStove(pot: PotToCook, position: Size) {
           <div>
             {party.name}
             if not party.room.is_blank() { <span class="muted">" · {party.room}"</span> }
+            if not party.note.is_blank() {
+              <p class="note"><Icon name={icons.message_square_warning}/>{party.note}</p>
+            }
           </div>
         </li>
       }

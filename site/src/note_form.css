@@ -1,0 +1,1 @@
+.note { max-width: 38rem; gap: .75rem }
