@@ -62,8 +62,9 @@ fn dishes_ordered(night: Night, stay_id: Str) -> List<Text> {
   names
 }
 
-// `portions` is what everyone has ordered, and `order` is this party's share of that.
-pub data SharedPot { dish: Dish, portions: Int, order: Order }
+// `portions` is what everyone has ordered, and `order` is this party's share of that. `switches`
+// are the dishes that they could have instead.
+pub data SharedPot { dish: Dish, portions: Int, order: Order, switches: List<MenuDish> }
 
 // `undecided` is how many of the party have no portion yet.
 pub data NightMenu {
@@ -92,6 +93,7 @@ export query night_menu(
     dish: pot.dish,
     portions: pot.portions(),
     order: Order { pot_id, portions: pot.portions_for(stay_id) },
+    switches: if is_open { dishes_to_switch_to(db, night, pot_id, stay_id) } else { [] },
   })
 
   to_start = if is_open { dishes_to_start(db, night, undecided) } else { [] }
@@ -109,4 +111,15 @@ fn night_to_show(booked: Stay, wanted: Date?, now: Moment) -> Date {
 fn dishes_to_start(db: State, night: Night, undecided: Int) -> List<MenuDish> {
   if undecided == 0 or night.free_pots() == 0 { return [] }
   menu.all_offered(db).filter(offer => night.pot_with_room(offer.id, undecided) is none)
+}
+
+// A party that's alone in a pot frees it by leaving, and so may have any dish.
+fn dishes_to_switch_to(db: State, night: Night, pot_id: Str, stay_id: Str) -> List<MenuDish> {
+  pot = night.pots.get(pot_id) else return []
+  portions = pot.orders.get(stay_id) else return []
+  has_free_pot = night.free_pots() > 0 or pot.orders.size == 1
+  menu.all_offered(db).filter(offer => {
+    can_start = has_free_pot and portions <= offer.dish.portions_per_pot
+    offer.id != pot.dish_id and (can_start or night.pot_with_room(offer.id, portions) is not none)
+  })
 }

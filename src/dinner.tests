@@ -86,3 +86,41 @@ test "each night's tab says what was chosen, and tonight locks at noon" with tes
     expect tab.is_visible("Final: orders closed at noon") and tab.is_visible("No dinner")
   })
 }
+
+test "a party can switch to any dish while alone in their pot, but not once it's shared"
+    with test_tabs {
+  play(() => {
+    (host, ann, bo) = (host_with_menu(), checked_in("Ann"), checked_in("Bo"))
+    start_pot(host, ann, lamb, 2)
+    start_pot(host, bo, fish, 1)
+    tab = dinner_tab(ann)
+    tab.click("Switch from {lamb}")
+    expect tab.count(css("[role=menuitem]")) == 5
+    tab.click("Switch to {chicken}")
+    expect tab.texts(css(".pot h3")) == [fish, chicken]
+
+    start_pot(host, bo, chicken, 1)
+    expect becomes_true(5s, () => tab.is_visible("3 of 6 taken, room for 3"))
+    tab.click("Switch from {chicken}")
+    expect tab.texts(css("[role=menuitem]")) == [fish]
+    tab.click("Switch to {fish}")
+    expect tab.texts(css(".fullness")) == ["3 of 4 taken, room for 1", "1 of 6 taken, room for 5"]
+  })
+}
+
+test "a party keeps their dinner if someone joins their pot just before they switch"
+    with test_tabs {
+  play(() => {
+    (host, ann, bo) = (host_with_menu(), checked_in("Ann"), checked_in("Bo"))
+    start_pot(host, ann, lamb, 2)
+    start_pot(host, bo, fish, 1)
+    tab = dinner_tab(ann)
+    tab.click("Switch from {lamb}")
+    tab.set_network(:late_request(2s))
+    tab.click("Switch to {chicken}")
+    start_pot(host, bo, lamb, 1)
+
+    expect becomes_true(10s, () => tab.has_text(css("body"), "There's no free pot left"))
+    expect banner(tab) == "You're having 2 × {lamb}."
+  })
+}

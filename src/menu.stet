@@ -82,13 +82,15 @@ pub fn all_offered(db: State) -> List<MenuDish> {
   db.dishes.all().map(row => MenuDish(row.key(), row.value())).filter(it => it.is_offered)
 }
 
-pub fn offered(db: State, id: Str) -> MenuDish {
-  entry = find(db, id)
-  if not entry.is_offered {
+// Returns the dish that a guest chose, if it's still as they saw it.
+pub fn still_offered(db: State, seen: Seen<MenuDish>) -> MenuDish {
+  current = MenuDish(seen.value.id, find(db, seen.value.id))
+  if not current.is_offered {
     fail calls.invalid("That dish isn't on offer at the moment.")
   }
 
-  MenuDish(id, entry)
+  seen.check_unchanged(current)
+  current
 }
 
 fn find(db: State, id: Str) -> MenuEntry {

@@ -24,8 +24,7 @@ export mutation start(
 ) {
   pot_id = tx.new_id()
   var night = night_to_change(db, tx, stay_id, date)
-  chosen = menu.offered(db, seen.value.id)
-  seen.check_unchanged(chosen)
+  chosen = menu.still_offered(db, seen)
   night.choose(pot_id, chosen.id, chosen.dish, stay_id, portions) catch why { fail explain(why) }
   save(edit db, stay_id, date, night)
 }
@@ -49,6 +48,25 @@ export mutation leave(edit db: State, edit tx: Tx, stay_id: Text, date: Date, se
   var night = night_to_change(db, tx, stay_id, date)
   check_unchanged(seen, night, stay_id)
   night.leave(seen.value.pot_id, stay_id)
+  save(edit db, stay_id, date, night)
+}
+
+// Moves an order to another dish in one step, so that a party who is refused keeps their dinner.
+export mutation switch(
+  edit db: State,
+  edit tx: Tx,
+  stay_id: Text,
+  date: Date,
+  seen: Seen<Order>,
+  to: Seen<MenuDish>,
+) {
+  pot_id = tx.new_id()
+  var night = night_to_change(db, tx, stay_id, date)
+  check_unchanged(seen, night, stay_id)
+  chosen = menu.still_offered(db, to)
+  portions = Portions.of(seen.value.portions) else fail calls.invalid("You aren't in that pot.")
+  night.leave(seen.value.pot_id, stay_id)
+  night.choose(pot_id, chosen.id, chosen.dish, stay_id, portions) catch why { fail explain(why) }
   save(edit db, stay_id, date, night)
 }
 

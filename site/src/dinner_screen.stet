@@ -8,6 +8,7 @@ import ./night_parts { NightBanner, NightLabel }
 import ./note_form { NoteForm }
 import ./ordering { DishesToStart, PotToJoin }
 import ./pot_card { FreePot }
+import ./tagine { glaze_at }
 
 view DinnerScreen(id: Text, edit night: Date? = none) at "/stays/{id}" in Shell {
   live plan = await Server.dinner.plan(id)
@@ -51,7 +52,7 @@ view OneNight(menu: NightMenu) {
   <NightBanner date={menu.date} is_open={menu.is_open}>{advice(menu)}</NightBanner>
   <div class="pots">
     for i, pot in menu.pots key pot.order.pot_id {
-      <PotToJoin night={menu} pot={pot} position={i}/>
+      <PotToJoin night={menu} pot={pot} glaze={glaze_at(i)}/>
     }
     if menu.is_open and menu.free_pots > 0 {
       <FreePot count={menu.free_pots}>

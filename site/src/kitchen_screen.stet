@@ -8,6 +8,7 @@ import ./layout { Shell }
 import ./night_parts { NightBanner, NightLabel }
 import ./pot_card { FreePot, PotCard }
 import ./pot_count_forms { NightPotsForm }
+import ./tagine { Glaze, glaze_at }
 
 view KitchenScreen(edit night: Date? = none) at "/kitchen" in Shell {
   live sheet = await Server.kitchen.sheet(@night)
@@ -63,7 +64,7 @@ view OneNight(sheet: Sheet) {
 
   <NightBanner date={sheet.date} is_open={sheet.is_open}>{headline(sheet)}</NightBanner>
   <div class="pots">
-    for i, pot in sheet.pots { <PotOnStove pot={pot} position={i}/> }
+    for i, pot in sheet.pots { <PotOnStove pot={pot} glaze={glaze_at(i)}/> }
     if sheet.is_open and @free_pots > 0 {
       <FreePot count={@free_pots}>"Guests can still choose another dish."</FreePot>
     }
@@ -84,8 +85,8 @@ fn headline(sheet: Sheet) -> Text {
   if sheet.is_open { "{total} so far." } else { "Prepare {total}." }
 }
 
-view PotOnStove(pot: PotToCook, position: Size) {
-  <PotCard dish={pot.dish} portions={pot.portions} position={position}>
+view PotOnStove(pot: PotToCook, glaze: Glaze) {
+  <PotCard dish={pot.dish} portions={pot.portions} glaze={glaze}>
     <p class="to-prepare">{pot.portions.with_noun("portion", "portions")}</p>
     <ul class="diners">
       for party in pot.diners {

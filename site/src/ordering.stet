@@ -1,13 +1,15 @@
 // The controls with which a party starts, joins and leaves a pot. What they offer may be out of
 // date by the time it's sent, so the server decides, and its refusal is shown.
-import calls
+import calls { Seen }
 import icons { Icon }
 import widgets/dialog
+import widgets/menus
 import ../../src/dinner { NightMenu, SharedPot }
 import ../../src/menu { MenuDish }
 import ../../src/orders
 import ./dish_text { DishText }
 import ./pot_card { PotCard }
+import ./tagine { Glaze }
 
 pub view DishesToStart(night: NightMenu) {
   <h2>"Start a pot"</h2>
@@ -32,12 +34,12 @@ view DishToStart(night: NightMenu, offer: MenuDish) {
   </li>
 }
 
-pub view PotToJoin(night: NightMenu, pot: SharedPot, position: Size) {
+pub view PotToJoin(night: NightMenu, pot: SharedPot, glaze: Glaze) {
   live decision = calls.deciding_on(pot.order)
   live own = pot.order.portions
   live more = min(night.undecided, pot.dish.portions_per_pot - pot.portions)
 
-  <PotCard dish={pot.dish} portions={pot.portions} own={@own} position={position}>
+  <PotCard dish={pot.dish} portions={pot.portions} own={@own} glaze={glaze}>
     if night.is_open and @own > 0 {
       <OwnOrder night={night} pot={pot} can_add={@more > 0}/>
     } else if night.is_open and @more > 0 {
@@ -103,9 +105,32 @@ view OwnOrder(night: NightMenu, pot: SharedPot, can_add: Bool) {
       <Icon name={icons.plus}/>
     </button>
     <span class="row end">
+      if not pot.switches.is_empty() { <SwitchMenu night={night} pot={pot}/> }
       <button class="ghost" aria-label="Leave {@name}" on.click={leave()}>"Leave"</button>
     </span>
   </div>
+}
+
+view SwitchMenu(night: NightMenu, pot: SharedPot) {
+  live decision = calls.deciding_on(pot.order)
+
+  action switch_to(offer: MenuDish) {
+    skip if running
+
+    await Server.orders.switch(night.stay_id, night.date, @decision.seen, Seen.of(offer))
+  }
+
+  <menus.Menu class="ghost" aria-label="Switch from {pot.dish.name}">
+    view label() {
+      "Switch"
+      <Icon name={icons.chevron_down}/>
+    }
+    for offer in pot.switches {
+      <menus.MenuItem aria-label="Switch to {offer.dish.name}" on.click={switch_to(offer)}>
+        {offer.dish.name}
+      </menus.MenuItem>
+    }
+  </menus.Menu>
 }
 
 // It starts at `most`, since a party usually eats together.

@@ -3,12 +3,10 @@ import ../../src/dish { Dish }
 import ./dish_text { DishText }
 import ./tagine { Glaze, Tagine }
 
-const glazes: List<Glaze> = [:clay, :mint, :saffron]
-
 // `own` is how many of the portions are the viewer's.
-pub view PotCard(dish: Dish, portions: Int, own: Int = 0, position: Size, children: view()) {
+pub view PotCard(dish: Dish, portions: Int, own: Int = 0, glaze: Glaze, children: view()) {
   <article class="card pot" class.is-own={own > 0} aria-label={dish.name}>
-    <Tagine glaze={glazes[position % glazes.size]} is_steaming={true}/>
+    <Tagine glaze={glaze} is_steaming={true}/>
     <div class="about">
       <DishText dish={dish}/>
       <Plates places={dish.portions_per_pot} portions={portions} own={own}/>

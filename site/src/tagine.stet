@@ -2,6 +2,9 @@
 
 pub type Glaze = clay | mint | saffron | unclaimed
 
+// Neighboring pots get different colors.
+pub fn glaze_at(position: Size) -> Glaze { [Glaze.clay, :mint, :saffron][position % 3] }
+
 pub view Tagine(glaze: Glaze, is_steaming: Bool = false) {
   <svg class="tagine glaze-{glaze.name}" viewBox="0 0 160 130" aria-hidden="true">
     if is_steaming {
