@@ -1,10 +1,11 @@
-import test_tabs { open_tab }
-import server/scenarios { TestClient, anonymous, checkpoint }
+import test_tabs { css, open_tab }
+import server/scenarios { TestClient, anonymous, checkpoint, day, wait }
 import ./account { mailed_code, signed_in }
 import ./main { play }
 import ./people
 import ./reset
 import ./roles { Role }
+import ./stays { booking_for }
 
 // Returns someone whom the host has invited, and their account's id.
 pub fn invited(name: Str, role: Role = :guest) -> (TestClient, Text) {
@@ -57,5 +58,19 @@ test "a host can disable another, even the first, but not themselves" with scena
     ann.send(Server.people.set_disabled(id_of(ann, "host"), true))
     expect first.send(Server.people.list()) fails e and e.kind is :signed_out
     expect ann.send(Server.people.set_disabled(ann_id, true)) fails e and e.kind is :forbidden
+  })
+}
+
+test "a guest's invitation can be sent again, but not withdrawn while they have a stay"
+    with scenarios, test_tabs {
+  play(() => {
+    _ = signed_in("host").send(Server.stays.add(booking_for("Ann")))
+    wait(day)
+    (office, since) = (signed_in("host").open_tab("/people"), checkpoint())
+    for control in ["Change ann@example.com", "Withdraw the invitation"] { office.click(control) }
+    expect office.has_text(css("body"), "They have a stay.")
+    for control in ["Change ann@example.com", "Send a new link"] { office.click(control) }
+    anonymous().send(Server.reset.set_password(mailed_code("ann", since), "a-password"))
+    expect signed_in("ann").open_tab("/").is_visible("Dinner for Ann")
   })
 }

@@ -24,7 +24,7 @@ view PeopleScreen() at "/people" in Shell {
   <header>
     <hgroup>
       <h1>"People"</h1>
-      <p>"Everyone who can sign in."</p>
+      <p>"Everyone who can sign in. A guest is invited when you add their stay."</p>
     </hgroup>
     <button class="primary" on.click={@is_inviting = true}>"Invite someone"</button>
   </header>
@@ -52,6 +52,13 @@ view RoleCell(person: Person) {
 }
 
 view PersonMenu(person: Person) {
+  action invite_again() {
+    skip if running
+
+    await Server.people.invite(person.name, person.email, person.role)
+    toasts.show("A new link is on its way.", kind: :success)
+  }
+
   <menus.Menu aria-label="Change {person.email}" class="ghost icon small">
     view label() { <Icon name={icons.ellipsis}/> }
     for role in Role.all.filter(it => it != person.role) key role {
@@ -63,6 +70,7 @@ view PersonMenu(person: Person) {
       if person.is_disabled { "Enable" } else { "Disable" }
     </menus.MenuItem>
     if person.is_invited {
+      <menus.MenuItem on.click={invite_again()}>"Send a new link"</menus.MenuItem>
       <menus.MenuItem on.click={await Server.people.withdraw(person.id)}>
         "Withdraw the invitation"
       </menus.MenuItem>
