@@ -12,10 +12,11 @@
   --saffron: #f0b43c;
 }
 
-h1 { font-size: 2.1rem }
+h1 { font-size: clamp(1.7rem, 6vw, 2.1rem) }
 h2 { font-size: 1.45rem }
 h3 { font-size: 1.25rem; line-height: 1.2 }
 h2, h3 { font-family: var(--font-heading) }
+main > section { border-top: 1px solid var(--border); padding-top: 1.5rem }
 h1, h2, h3, p { overflow-wrap: anywhere }
 
 .tiled { background: var(--majorelle) url(./zellige.svg) center / 56px; color: #fff }
@@ -28,6 +29,7 @@ h1, h2, h3, p { overflow-wrap: anywhere }
 /* The dinner screen and the kitchen both show a row of nights, and then one night's pots. */
 .nights [role=tab] { flex: none; height: auto; padding-block: .5rem }
 .night { display: grid; grid-template-columns: minmax(0, 1fr); gap: 1.25rem }
+.night > h2 { margin-block: .75rem -.5rem }
 .pots { display: grid; grid-template-columns: repeat(auto-fit, minmax(min(25rem, 100%), 1fr)); gap: 1rem }
 
 @media print {

@@ -1,4 +1,4 @@
-.to-prepare { font: 700 2rem/1.1 var(--font-heading) }
+.to-prepare { margin: 0; font: 700 2rem/1.1 var(--font-heading) }
 .diners { display: grid; gap: .5rem; margin-top: .75rem; padding: 0 }
 .diners li { display: grid; grid-template-columns: 2.25rem minmax(0, 1fr); margin: 0; overflow-wrap: anywhere }
 .note {

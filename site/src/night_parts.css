@@ -1,4 +1,4 @@
-.night-label { min-width: 5.5rem; max-width: 11rem; text-align: start; line-height: 1.35 }
+.night-label { min-width: 5.5rem; max-width: min(14rem, 30vw); text-align: start; line-height: 1.35 }
 .night-label small { overflow: hidden; text-overflow: ellipsis; white-space: nowrap }
 
 .banner {

@@ -8,3 +8,5 @@
 .portions { display: flex; flex-wrap: wrap; align-items: center; gap: .6rem }
 .portions select { width: auto }
 .own { color: var(--primary-text) }
+.end { gap: 0 }
+.end :global(button.ghost) { padding-inline: .5rem }
