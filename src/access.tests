@@ -1,11 +1,12 @@
-import calls { Edit }
+import calls { Edit, Seen }
 import server/access_test { Customer }
+import server/request_search
 import server/scenarios { anonymous }
 import server/two_worlds
 import ./account { joined, signed_in }
 import ./dinner
 import ./main { play }
-import ./orders { host_with_menu, joining, lamb, leaving, start_pot }
+import ./orders { dish_named, fish, host_with_menu, joining, lamb, leaving, menu_for, start_pot }
 import ./people { invited }
 import ./pot_counts
 import ./riad_time { march }
@@ -53,6 +54,12 @@ test "sharing a pot tells a guest nothing of the other party's note" with scenar
   })
 }
 
+test "no request breaks a rule, or makes the server panic" (seed: request_search.Seed)
+    with scenarios {
+  set_time_limit(5m)
+  request_search.run(play, seed, set_up_users)
+}
+
 // List what a lower role may use after `except`, so that a route that's added later is refused too.
 const not_for_the_cook = """
   /_calls/* except /_calls/account/* /_calls/reset/* /_calls/session /_calls/sign_out
@@ -68,6 +75,11 @@ fn set_up_users(name: Str) -> Customer {
   guest.client.send(leaving(guest))
   start_pot(host, guest, lamb, 2)
   guest.client.send(joining(guest, 1))
+  start_pot(host, guest, lamb, 1, day: 3)
+  order = Seen.of((menu_for(guest, 3).pots.last() else panic("it's just been started")).order)
+  guest.client.send(
+    Server.orders.switch(guest.stay_id, march(3), order, Seen.of(dish_named(host, fish)))
+  )
   _ = host.send(Server.pot_counts.set_for_night(march(2), Edit.of(2, 2)))
   Customer {
     people: [guest.client],

@@ -124,3 +124,39 @@ test "a party keeps their dinner if someone joins their pot just before they swi
     expect banner(tab) == "You're having 2 × {lamb}."
   })
 }
+
+test "of two guests who both see the last pot as free, the second is told that it has gone"
+    with test_tabs {
+  play(() => {
+    start_pot(host_with_menu(), checked_in("Ann"), lamb, 2)
+    (bo, cy) = (dinner_tab(checked_in("Bo")), dinner_tab(checked_in("Cy")))
+    cy.set_network(:late_request(2s))
+    cy.click("Start {chicken}")
+    bo.click("Start {fish}")
+
+    expect becomes_true(10s, () => banner(cy).starts_with("The dishes are decided."))
+    expect becomes_true(10s, () => cy.has_text(css("body"), "There's no free pot left"))
+    expect cy.texts(css(".pot h3")) == [lamb, fish] and cy.count(css(".dishes li")) == 0
+  })
+}
+
+test "an order is placed once, whatever the network does" with test_tabs {
+  play(() => {
+    (_, tab) = (host_with_menu(), dinner_tab(checked_in("Ann")))
+    tab.type("Portions to start {lamb}", "1")
+    tab.set_network(each(:lost_request(1), :lost_reply(1), :repeat(5s)))
+    tab.click("Start {lamb}")
+    wait(45s)
+    expect tab.texts(css(".fullness")) == ["1 of 6 taken, room for 5"]
+  })
+}
+
+test "a guest is told when every pot is full" with test_tabs {
+  play(() => {
+    (host, ann) = (host_with_menu(), checked_in("Ann", 8))
+    for _ in 0..2 { start_pot(host, ann, fish, 4) }
+    tab = dinner_tab(checked_in("Bo"))
+    expect banner(tab).starts_with("Sorry, there's nothing left")
+      and tab.count(css(".night button")) == 0
+  })
+}

@@ -1,5 +1,6 @@
 // These scenes call the server directly, as anyone could.
 import calls { ExportCall }
+import tasks
 import server/scenarios { TestClient, anonymous, wait }
 import ./account { signed_in }
 import ./dinner { NightMenu }
@@ -124,5 +125,58 @@ test "after noon nobody can change tonight, but tomorrow is still open" {
     }
 
     start_pot(host, ann, fish, 2, day: 2)
+  })
+}
+
+test "four guests race for the last pot, and one gets it" {
+  play(() => {
+    host = host_with_menu()
+    start_pot(host, checked_in("Ann"), lamb, 1)
+    (guests, dishes) =
+      (["Bo", "Cy", "Di", "Ed"].map(name => checked_in(name)), host.send(Server.menu.list()))
+    replies = simulate(only: [], () => {
+      tasks.map_index(4, i => guests[i].client.post_call(starting(guests[i], dishes[i + 1], 2)))
+    })
+
+    expect replies.count(reply => reply.status() == 200) == 1
+    expect replies.count(reply => reply.contains("no free pot")) == 3
+    expect menu_for(guests[0]).pots.size == 2
+  })
+}
+
+test "three couples race for four places in a pot, and two get them" {
+  play(() => {
+    start_pot(host_with_menu(), checked_in("Ann"), lamb, 2)
+    guests = ["Bo", "Cy", "Di"].map(name => checked_in(name))
+    joins = guests.map(guest => guest.client.new_call(joining(guest, 2)))
+    replies = simulate(only: [], () => tasks.map_index(3, i => joins[i].send()))
+    expect replies.count(reply => reply.status() == 200) == 2
+    expect replies.count(reply => reply.contains("That pot is full now.")) == 1
+  })
+}
+
+test "a late join doesn't land in a pot that has since become another dish" {
+  play(() => {
+    (host, ann, bo) = (host_with_menu(), checked_in("Ann"), checked_in("Bo"))
+    start_pot(host, ann, lamb, 2)
+    late = joining(bo, 2)
+    ann.client.send(leaving(ann))
+    start_pot(host, ann, fish, 2)
+    expect bo.client.send(late) fails e and e.message.contains("Everyone has left that pot")
+    expect pots_seen_by(bo) == [(fish, 2, 0)]
+  })
+}
+
+test "an order is saved once, even if the server crashes or its disk fails" {
+  set_time_limit(2m)
+  play(() => {
+    (host, ann) = (host_with_menu(), checked_in("Ann"))
+    call = starting(ann, dish_named(host, lamb), 1)
+    retrying = ann.client.with_header("idempotency-key", "first-order")
+    _ = simulate(() => retrying.post_call(call))
+    retrying.send(call)
+    scenarios.kill()
+    scenarios.start([])
+    expect pots_seen_by(ann) == [(lamb, 1, 1)]
   })
 }
