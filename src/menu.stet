@@ -6,6 +6,7 @@ import server/backend { Staff, Tx }
 import ./classic_dishes { classic_dishes }
 import ./dish { Dish }
 import ./night { Misfit }
+import ./night_rules { only_adjusts_open_nights }
 import ./riad_time
 import ./state { MenuEntry, State }
 
@@ -49,13 +50,11 @@ export mutation update(
 
 fn revise_open_pots(edit db: State, id: Str, dish: Dish, now: Moment) {
   for date in db.nights_from_today(now) {
-    var night = db.open_night(date, now) else continue
-    pot_ids = night.pots.keys().filter(pot_id => night.pots.get(pot_id)?.dish_id == id)
-    if pot_ids.is_empty() { continue }
-    for pot_id in pot_ids {
-      night.revise(pot_id, dish) catch why { fail explain(why, date) }
-    }
+    invariant only_adjusts_open_nights(old db, db, now)
 
+    var night = db.open_night(date, now) else continue
+    if not night.pots.any((_, pot) => pot.dish_id == id) { continue }
+    night.revise(id, dish) catch why { fail explain(why, date) }
     db.nights.put(date, night)
   }
 }

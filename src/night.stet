@@ -44,12 +44,23 @@ pub fn Night.pot_with_room(self, dish_id: Str, portions: Int) -> Text? {
 }
 
 // Whether everyone but this party has just the orders that they had.
-spec fn spares_others(before: Night, after: Night, stay_id: Str) -> Bool {
-  every other: Text {
-    if other != stay_id {
-      after.portions_for(other) == before.portions_for(other)
-        and every pot_id: Text { after.order(pot_id, other) == before.order(pot_id, other) }
-    }
+pub spec fn spares_others(before: Night, after: Night, stay_id: Str) -> Bool {
+  every other: Text { other == stay_id or keeps_orders_of(before, after, other) }
+}
+
+spec fn keeps_orders_of(before: Night, after: Night, stay_id: Str) -> Bool {
+  after.portions_for(stay_id) == before.portions_for(stay_id) and every pot_id: Text {
+    after.order(pot_id, stay_id) == before.order(pot_id, stay_id)
+  }
+}
+
+// Whether each pot that's on was on before, with the same dish.
+pub spec fn has_no_new_dish(before: Night, after: Night) -> Bool {
+  every id, pot in after.pots {
+    before.pots.get(id) is some(was)
+      and was.dish_id == pot.dish_id
+      and was.dish.name == pot.dish.name
+      and was.dish.is_vegetarian == pot.dish.is_vegetarian
   }
 }
 
@@ -107,6 +118,9 @@ pub fn Night.choose(
   portions: Portions,
 ) {
   claim spares_others(old self, self, stay_id)
+  claim if succeeds {
+    @portions_for(stay_id) == (old self).portions_for(stay_id) + portions
+  }
 
   // No pot is used up on an order that could have shared one.
   claim if (any _, pot in old @pots { pot.dish_id == dish_id and pot.room() >= portions }) {
@@ -120,7 +134,8 @@ pub fn Night.choose(
 }
 
 pub fn Night.leave(edit self, pot_id: Str, stay_id: Str) {
-  claim @order(pot_id, stay_id) == 0
+  claim @order(pot_id, stay_id) == 0 and has_no_new_dish(old self, self)
+  claim @portions_for(stay_id) <= (old self).portions_for(stay_id)
   claim spares_others(old self, self, stay_id)
   claim never panics
 
@@ -139,26 +154,42 @@ pub fn Night.leave(edit self, pot_id: Str, stay_id: Str) {
 
 pub fn Night.leave_every_pot(edit self, stay_id: Str) {
   claim every pot_id: Text { @order(pot_id, stay_id) == 0 }
-  claim spares_others(old self, self, stay_id)
+  claim @portions_for(stay_id) <= (old self).portions_for(stay_id)
+  claim spares_others(old self, self, stay_id) and has_no_new_dish(old self, self)
 
-  for pot_id in @pots.keys() { @leave(pot_id, stay_id) }
+  pot_ids = @pots.keys()
+  for done, pot_id in pot_ids {
+    invariant spares_others(old self, self, stay_id) and has_no_new_dish(old self, self)
+    invariant @portions_for(stay_id) <= (old self).portions_for(stay_id)
+    invariant every i in 0..done { @order(pot_ids[i], stay_id) == 0 }
+
+    @leave(pot_id, stay_id)
+  }
 }
 
-// Gives a pot's dish a new description or size, which mustn't leave anyone out.
-pub fn Night.revise(edit self, pot_id: Str, dish: Dish) {
-  claim every id: Text {
-    every stay_id: Text { @order(id, stay_id) == (old self).order(id, stay_id) }
+// Gives a dish's pots its new description or size, which mustn't leave anyone out.
+pub fn Night.revise(edit self, dish_id: Str, dish: Dish) {
+  claim has_same_orders(old self, self) and has_no_new_dish(old self, self)
+
+  for pot_id in @pots.keys() {
+    invariant has_same_orders(old self, self) and has_no_new_dish(old self, self)
+
+    edit pot = @pots.get(pot_id) else continue
+    if pot.dish_id == dish_id { pot.revise(dish) }
   }
+}
 
-  claim never panics
-
-  edit pot = @pots.get(pot_id) else return
-  if dish.name != pot.dish.name or dish.is_vegetarian != pot.dish.is_vegetarian {
+fn Pot.revise(edit self, dish: Dish) {
+  if dish.name != @dish.name or dish.is_vegetarian != @dish.is_vegetarian {
     fail Misfit.different_dish
   }
 
-  if pot.portions() > dish.portions_per_pot { fail Misfit.too_small(pot.portions()) }
+  if @portions() > dish.portions_per_pot { fail Misfit.too_small(@portions()) }
 
   // allow(slow-guard): A pot has only a few orders.
-  pot.dish = dish
+  @dish = dish
+}
+
+spec fn has_same_orders(before: Night, after: Night) -> Bool {
+  every stay_id: Text { keeps_orders_of(before, after, stay_id) }
 }

@@ -1,7 +1,8 @@
 // What `State.rules` asks of a change to a night. The mutations don't use these, so that one slip
 // can't get into both.
 import time { Date }
-import ./night { Night }
+import ./night { has_no_new_dish, Night }
+import ./riad_time
 import ./state { State }
 
 // Tests each night that has changed, as it was and as it is now.
@@ -10,14 +11,23 @@ pub fn all_changed_nights(
   after: State,
   rule: fn(Date, Night, Night) -> Bool,
 ) -> Bool {
-  after.nights.all_changes(
-    before.nights,
-    (date, _, _) => rule(date, before.night(date), after.night(date)),
-  )
+  after.nights.all_changes(before.nights, (date, old_row, new_row) => {
+    was = old_row else Night { pot_count: before.usual_pot_count }
+    now = new_row else Night { pot_count: after.usual_pot_count }
+    rule(date, was, now)
+  })
 }
 
 // Whether each order in `night` is the same in `other`, apart from this guest's own.
 pub fn others_orders_match(db: State, guest_id: Str, night: Night, other: Night) -> Bool {
+  claim result == every pot_id: Text {
+    every stay_id: Text {
+      if night.order(pot_id, stay_id) > 0 and not db.is_guest_of(guest_id, stay_id) {
+        other.order(pot_id, stay_id) == night.order(pot_id, stay_id)
+      }
+    }
+  }
+
   night.pots.all((pot_id, pot) => pot.orders.all((stay_id, portions) => {
     db.is_guest_of(guest_id, stay_id) or other.order(pot_id, stay_id) == portions
   }))
@@ -46,4 +56,21 @@ pub fn stay_covers_orders(db: State, stay_id: Str, now: Moment) -> Bool {
     night = db.open_night(date, now) else return true
     night.portions_for(stay_id) <= db.people_staying(stay_id, date)
   })
+}
+
+// What a proof needs to know of the host's changes that go through many nights: they touch only
+// open ones, and give nobody a new dish or more portions.
+pub spec fn only_adjusts_open_nights(before: State, after: State, now: Moment) -> Bool {
+  every date: Date {
+    match (before.nights.row(date), after.nights.row(date)) {
+      (some(was), some(night)) =>
+        identical(was, night) or (riad_time.is_open(date, now) and adds_nothing(was, night))
+      (was, night) => was is none and night is none
+    }
+  }
+}
+
+spec fn adds_nothing(was: Night, now: Night) -> Bool {
+  has_no_new_dish(was, now)
+    and every stay_id: Text { now.portions_for(stay_id) <= was.portions_for(stay_id) }
 }

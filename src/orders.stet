@@ -6,7 +6,7 @@ import server/backend { Tx }
 import ./access
 import ./dish { Portions }
 import ./menu { MenuDish }
-import ./night { Night, Refusal }
+import ./night { Night, Refusal, spares_others }
 import ./riad_time
 import ./state { State }
 
@@ -22,8 +22,8 @@ export mutation start(
   seen: Seen<MenuDish>,
   portions: Portions,
 ) {
-  pot_id = tx.new_id()
   var night = night_to_change(db, tx, stay_id, date)
+  pot_id = new_pot_id(edit tx, night)
   chosen = menu.still_offered(db, seen)
   night.choose(pot_id, chosen.id, chosen.dish, stay_id, portions) catch why { fail explain(why) }
   save(edit db, stay_id, date, night)
@@ -60,8 +60,8 @@ export mutation switch(
   seen: Seen<Order>,
   to: Seen<MenuDish>,
 ) {
-  pot_id = tx.new_id()
   var night = night_to_change(db, tx, stay_id, date)
+  pot_id = new_pot_id(edit tx, night)
   check_unchanged(seen, night, stay_id)
   chosen = menu.still_offered(db, to)
   portions = Portions.of(seen.value.portions) else fail calls.invalid("You aren't in that pot.")
@@ -77,12 +77,21 @@ fn night_to_change(db: State, tx: Tx, stay_id: Str, date: Date) -> Night {
   db.night(date)
 }
 
+// A freed pot's id isn't used again, so a join that arrives late can't land in another dish.
+fn new_pot_id(edit tx: Tx, night: Night) -> Text {
+  id = tx.new_id()
+  if night.pots.has(id) { panic("a new id is in use") }
+  id
+}
+
 fn check_unchanged(seen: Seen<Order>, night: Night, stay_id: Str) {
   pot_id = seen.value.pot_id
   seen.check_unchanged(Order { pot_id, portions: night.order(pot_id, stay_id) })
 }
 
 fn save(edit db: State, stay_id: Str, date: Date, night: Night) {
+  proved require spares_others(db.night(date), night, stay_id)
+
   people = db.people_staying(stay_id, date)
   if night.portions_for(stay_id) > people {
     fail calls.invalid("There's one portion for each person, and this stay is for {people}.")

@@ -3,6 +3,7 @@ import calls { Edit }
 import time { Date }
 import server/backend { Staff, Tx }
 import ./night { Night, PotCount }
+import ./night_rules { only_adjusts_open_nights }
 import ./riad_time
 import ./state { State }
 
@@ -16,6 +17,8 @@ export mutation set_usual(
 ) -> PotCount {
   count = change.over(db.usual_pot_count)
   for date in db.nights_from_today(tx.now) {
+    invariant only_adjusts_open_nights(old db, db, tx.now)
+
     night = db.open_night(date, tx.now) else continue
     if not night.has_own_count { db.nights.put(date, with_count(night, date, count)) }
   }

@@ -8,6 +8,7 @@ import server/password_reset
 import server/private_rows { Private }
 import ./access
 import ./account_mail
+import ./night_rules { only_adjusts_open_nights }
 import ./riad_time
 import ./state { database, State }
 import ./stay { max_nights, Party, PartyName, PartySize, Room, Stay }
@@ -107,6 +108,8 @@ export mutation cancel(host: Staff, edit db: State, edit tx: Tx, seen: Seen<List
 // has to say whose portion goes.
 fn release_orders(edit db: State, id: Str, now: Moment) {
   for date in db.nights_from_today(now) {
+    invariant only_adjusts_open_nights(old db, db, now)
+
     var night = db.open_night(date, now) else continue
     (portions, people) = (night.portions_for(id), db.people_staying(id, date))
     if portions <= people { continue }

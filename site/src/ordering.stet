@@ -114,23 +114,26 @@ view OwnOrder(night: NightMenu, pot: SharedPot, can_add: Bool) {
 view SwitchMenu(night: NightMenu, pot: SharedPot) {
   live decision = calls.deciding_on(pot.order)
 
-  action switch_to(offer: MenuDish) {
-    skip if running
-
-    await Server.orders.switch(night.stay_id, night.date, @decision.seen, Seen.of(offer))
-  }
-
   <menus.Menu class="ghost" aria-label="Switch from {pot.dish.name}">
     view label() {
       "Switch"
       <Icon name={icons.chevron_down}/>
     }
     for offer in pot.switches {
-      <menus.MenuItem aria-label="Switch to {offer.dish.name}" on.click={switch_to(offer)}>
-        {offer.dish.name}
-      </menus.MenuItem>
+      <SwitchItem
+        offer={offer}
+        on.pick={await Server.orders.switch(night.stay_id, night.date, @decision.seen, value)}
+      />
     }
   </menus.Menu>
+}
+
+view SwitchItem(offer: MenuDish, on.pick: Seen<MenuDish>) {
+  live decision = calls.deciding_on(offer)
+
+  <menus.MenuItem aria-label="Switch to {offer.dish.name}" on.click={await on.pick(@decision.seen)}>
+    {offer.dish.name}
+  </menus.MenuItem>
 }
 
 // It starts at `most`, since a party usually eats together.
