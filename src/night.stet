@@ -1,6 +1,7 @@
 // One night's pots, and how parties start, join and leave them. A party goes by its stay's id.
 // Nothing here knows who is asking or what the time is.
 import ./dish { Dish, Portions }
+import ./night_specs { has_no_new_dish, has_same_orders, spares_others }
 
 pub type PotCount = Int where 0 <= it <= 12, "Choose from 0 to 12 pots."
 
@@ -36,32 +37,16 @@ pub fn Night.portions_for(self, stay_id: Str) -> Int {
 
 // Returns the id of a pot of this dish that has room for this many more portions.
 pub fn Night.pot_with_room(self, dish_id: Str, portions: Int) -> Text? {
+  claim match result {
+    some(id) => @pots.get(id) is some(pot) and pot.dish_id == dish_id and pot.room() >= portions
+    none => every _, pot in @pots { pot.dish_id != dish_id or pot.room() < portions }
+  }
+
   for id, pot in @pots {
     if pot.dish_id == dish_id and pot.room() >= portions { return id }
   }
 
   none
-}
-
-// Whether everyone but this party has just the orders that they had.
-pub spec fn spares_others(before: Night, after: Night, stay_id: Str) -> Bool {
-  every other: Text { other == stay_id or keeps_orders_of(before, after, other) }
-}
-
-spec fn keeps_orders_of(before: Night, after: Night, stay_id: Str) -> Bool {
-  after.portions_for(stay_id) == before.portions_for(stay_id) and every pot_id: Text {
-    after.order(pot_id, stay_id) == before.order(pot_id, stay_id)
-  }
-}
-
-// Whether each pot that's on was on before, with the same dish.
-pub spec fn has_no_new_dish(before: Night, after: Night) -> Bool {
-  every id, pot in after.pots {
-    before.pots.get(id) is some(was)
-      and was.dish_id == pot.dish_id
-      and was.dish.name == pot.dish.name
-      and was.dish.is_vegetarian == pot.dish.is_vegetarian
-  }
 }
 
 pub fn Night.start(
@@ -117,7 +102,9 @@ pub fn Night.choose(
   stay_id: Str,
   portions: Portions,
 ) {
+  require not @pots.has(new_pot_id)
   claim spares_others(old self, self, stay_id)
+  claim never panics
   claim if succeeds {
     @portions_for(stay_id) == (old self).portions_for(stay_id) + portions
   }
@@ -170,6 +157,7 @@ pub fn Night.leave_every_pot(edit self, stay_id: Str) {
 // Gives a dish's pots its new description or size, which mustn't leave anyone out.
 pub fn Night.revise(edit self, dish_id: Str, dish: Dish) {
   claim has_same_orders(old self, self) and has_no_new_dish(old self, self)
+  claim never panics
 
   for pot_id in @pots.keys() {
     invariant has_same_orders(old self, self) and has_no_new_dish(old self, self)
@@ -188,8 +176,4 @@ fn Pot.revise(edit self, dish: Dish) {
 
   // allow(slow-guard): A pot has only a few orders.
   @dish = dish
-}
-
-spec fn has_same_orders(before: Night, after: Night) -> Bool {
-  every stay_id: Text { keeps_orders_of(before, after, stay_id) }
 }

@@ -1,7 +1,8 @@
-// What `State.rules` asks of a change to a night. The mutations don't use these, so that one slip
-// can't get into both.
+// What `State.rules` asks of a change to a night. The mutations make their own checks, so that one
+// slip can't get into both.
 import time { Date }
-import ./night { has_no_new_dish, Night }
+import ./night { Night }
+import ./night_specs { has_no_new_dish }
 import ./riad_time
 import ./state { State }
 

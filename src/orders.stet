@@ -6,7 +6,8 @@ import server/backend { Tx }
 import ./access
 import ./dish { Portions }
 import ./menu { MenuDish }
-import ./night { Night, Refusal, spares_others }
+import ./night { Night, Refusal }
+import ./night_specs { spares_others }
 import ./riad_time
 import ./state { State }
 

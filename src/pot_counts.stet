@@ -45,6 +45,7 @@ export mutation set_for_night(
 
 fn with_count(night: Night, date: Date, pot_count: PotCount) -> Night {
   claim succeeds == (night.pots.size <= pot_count)
+  claim never panics
 
   if night.pots.size > pot_count {
     claimed = night.pots.size.with_noun("pot", "pots")
