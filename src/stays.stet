@@ -151,7 +151,14 @@ fn find_or_invite(
   can_mail: Bool,
 ) -> Text? {
   email = try booking.email
-  if tx.members.by_name(email) is some(known) and not known.invited { return known.id }
+  if tx.members.by_name(email) is some(known) {
+    if known.disabled {
+      fail calls.invalid("That address's account is disabled. Enable it in People first.")
+    }
+
+    if not known.invited { return known.id }
+  }
+
   if not can_mail {
     fail calls.invalid("This site can't send email yet, so leave the address blank.")
   }

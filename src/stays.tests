@@ -125,3 +125,13 @@ test "correcting a stay's address moves it to the right account" {
     start_pot(host, Guest { client: bo.client, stay_id: ann.stay_id }, lamb, 2)
   })
 }
+
+test "the host is told if a stay's address couldn't be used to sign in" {
+  play(() => {
+    host = signed_in("host")
+    host.send(Server.people.set_disabled(people.invited("ann").1, true))
+    (email, refusal) = each(("ann@example.com", "is disabled"), ("ann", "email address"))
+    expect host.send(Server.stays.add(Booking { ..booking_for("Ann"), email })) fails e
+      and e.message.contains(refusal)
+  })
+}
