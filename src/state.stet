@@ -66,6 +66,12 @@ pub fn State.stays_leaving_after(self, date: Date) -> List<Text> {
 
 // How many of a party sleep at the riad that night.
 pub fn State.people_staying(self, stay_id: Str, date: Date) -> Int {
+  // The rules and the mutations both call this, so only this claim would notice a mistake in it.
+  claim match @stays.row(stay_id) {
+    some(row) if row.arrival <= date and date < row.departure => result == row.party_size
+    else => result == 0
+  }
+
   if @stays.get(stay_id) is some(booked) and booked.includes(date) { booked.party_size } else { 0 }
 }
 
