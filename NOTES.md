@@ -22,6 +22,16 @@ Who may see and do what
 - **A guest** sees their own stays, and for each night the dishes that are on and how full each pot is. They order for their party, and leave a note for the cook. They never see another party's name, room or note.
 - **The cook** sees each night's portions, and each party's name, room and note. The cook changes none of it.
 - **The host** sees everything, and is the only one who changes the menu, the number of pots, the stays and people's accounts.
-- **A visitor** sees only the sign-in form. Nobody can make their own account.
+- **A visitor** can only sign in, or choose a password by a mailed link. Nobody can make their own account.
 
 ## Other rules
+- A stay is 1 to 60 nights, for up to 40 people. There's no dinner on the day of departure.
+- Adding a stay with a new email address invites that guest, by a link that lasts a week. A returning guest keeps their account. A stay with no address is ordered for by the host.
+- Choosing a dish that's already on joins its pot if the whole order fits. Otherwise it takes a free pot. Orders are never split or moved between pots for anyone.
+- A party can share its portions among several pots, and can switch an order to another offered dish. If a switch is refused, they keep what they had.
+- A new riad has 2 pots a night. The host can set 0 to 12, for every night or for one, but not fewer than are claimed. A night with its own number keeps it until it's set to the usual one.
+- A dish's new description or pot size reaches its pots on open nights. The size can't go below what's ordered, and its name and whether it's vegetarian are fixed while it's in such a pot.
+- A dish that's removed or no longer offered can't be started, but its pots stay on and can be joined.
+- Shortening or canceling a stay drops its orders for the open nights that it loses. A party can't be made smaller than an open order.
+- A party has one note for its whole stay, and can change it after noon. The cook sees it beside their order.
+- An invitation can't be withdrawn while a stay has that address.
