@@ -109,6 +109,12 @@ pub fn Night.choose(
     @portions_for(stay_id) == (old self).portions_for(stay_id) + portions
   }
 
+  // The pots that were on keep their dishes.
+  claim every id, pot in @pots {
+    id == new_pot_id
+      or ((old @pots).get(id) is some(was) and was.dish_id == pot.dish_id and was.dish == pot.dish)
+  }
+
   // No pot is used up on an order that could have shared one.
   claim if (any _, pot in old @pots { pot.dish_id == dish_id and pot.room() >= portions }) {
     succeeds and @pots.size == old @pots.size
