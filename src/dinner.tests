@@ -83,6 +83,7 @@ test "each night's tab says what was chosen, and tonight locks at noon" with tes
     expect tab.is_visible("Join {lamb}")
     wait(182m)
     expect banner(tab) == "You have no dinner ordered." and tab.count(css(".night button")) == 0
+    expect tab.texts(css(".fullness")) == ["2 of 6 taken"]
     expect tab.is_visible("Final: orders closed at noon") and tab.is_visible("No dinner")
   })
 }

@@ -64,7 +64,9 @@ view OneNight(sheet: Sheet) {
 
   <NightBanner date={sheet.date} is_open={sheet.is_open}>{headline(sheet)}</NightBanner>
   <div class="pots">
-    for i, pot in sheet.pots { <PotOnStove pot={pot} glaze={glaze_at(i)}/> }
+    for i, pot in sheet.pots {
+      <PotOnStove pot={pot} glaze={glaze_at(i)} is_open={sheet.is_open}/>
+    }
     if sheet.is_open and @free_pots > 0 {
       <FreePot count={@free_pots}>"Guests can still choose another dish."</FreePot>
     }
@@ -85,8 +87,8 @@ fn headline(sheet: Sheet) -> Text {
   if sheet.is_open { "{total} so far." } else { "Prepare {total}." }
 }
 
-view PotOnStove(pot: PotToCook, glaze: Glaze) {
-  <PotCard dish={pot.dish} portions={pot.portions} glaze={glaze}>
+view PotOnStove(pot: PotToCook, glaze: Glaze, is_open: Bool) {
+  <PotCard dish={pot.dish} portions={pot.portions} glaze={glaze} is_open={is_open}>
     <p class="to-prepare">{pot.portions.with_noun("portion", "portions")}</p>
     <ul class="diners">
       for party in pot.diners {
