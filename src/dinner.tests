@@ -161,3 +161,23 @@ test "a guest is told when every pot is full" with test_tabs {
       and tab.count(css(".night button")) == 0
   })
 }
+
+test "a guest's first screen moves on to each night, until their stay is over" with test_tabs {
+  play(() => {
+    ann = checked_in("Ann").client
+    wait(24h)
+    expect ann.open_tab("/").texts(css(".banner h2")) == ["Tuesday, March 2, 2027"]
+    scenarios.move_clock(48h)
+    expect ann.open_tab("/").has_text(css("main"), "You have no stay coming up.")
+  })
+}
+
+test "a large party isn't offered more than a pot holds" with test_tabs {
+  play(() => {
+    (_, tab) = (host_with_menu(), dinner_tab(checked_in("Ann", 5)))
+    expect [lamb, fish].map(dish => tab.value("Portions to start {dish}")) == ["5", "4"]
+    tab.click("Start {lamb}")
+    tab.click("Switch from {lamb}")
+    expect tab.is_visible("Switch to {chicken}") and not tab.is_visible("Switch to {fish}")
+  })
+}
