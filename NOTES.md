@@ -29,7 +29,7 @@ Who may see and do what
 - Adding a stay with a new email address invites that guest, by a link that lasts a week. A returning guest keeps their account. A stay with no address is ordered for by the host.
 - Choosing a dish that's already on joins its pot if the whole order fits. Otherwise it takes a free pot. Orders are never split or moved between pots for anyone.
 - A party can share its portions among several pots, and can switch an order to another offered dish. If a switch is refused, they keep what they had.
-- A new riad has 2 pots a night. The host can set 0 to 12, for every night or for one, but not fewer than are claimed. A night with its own number keeps it until it's set to the usual one.
+- A new riad has 2 pots a night. The host can set 0 to 12, for every night or for one, but not fewer than are claimed. A night with its own number keeps it until it's set to the usual one. A closed night keeps the number that it had at noon, even if nobody ordered.
 - A dish's new description or pot size reaches its pots on open nights. The size can't go below what's ordered, and its name and whether it's vegetarian are fixed while it's in such a pot.
 - A dish that's removed or no longer offered can't be started, but its pots stay on and can be joined.
 - Shortening or canceling a stay drops its orders for the open nights that it loses. A party can't be made smaller than an open order.

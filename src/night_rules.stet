@@ -13,8 +13,8 @@ pub fn all_changed_nights(
   rule: fn(Date, Night, Night) -> Bool,
 ) -> Bool {
   after.nights.all_changes(before.nights, (date, old_row, new_row) => {
-    was = old_row else Night { pot_count: before.usual_pot_count }
-    now = new_row else Night { pot_count: after.usual_pot_count }
+    was = old_row else before.usual_night(date)
+    now = new_row else after.usual_night(date)
     rule(date, was, now)
   })
 }
@@ -57,6 +57,20 @@ pub fn stay_covers_orders(db: State, stay_id: Str, now: Moment) -> Bool {
     night = db.open_night(date, now) else return true
     night.portions_for(stay_id) <= db.people_staying(stay_id, date)
   })
+}
+
+// Whether each closed night that has no row keeps its number of pots.
+pub fn keeps_past_counts(before: State, after: State, now: Moment) -> Bool {
+  last = riad_time.last_closed(now)
+  after.past_counts.all_changes(before.past_counts, (day, _, _) => day >= last.day_number())
+    and after.usual_night(last).pot_count == before.usual_night(last).pot_count
+}
+
+// Whether every night that has closed reads just as it did, with a row or without one.
+pub spec fn keeps_closed_nights(before: State, after: State, now: Moment) -> Bool {
+  every date: Date {
+    riad_time.is_open(date, now) or identical(after.saved_night(date), before.saved_night(date))
+  }
 }
 
 // What a proof needs to know of the host's changes that go through many nights: they touch only

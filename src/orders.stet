@@ -91,7 +91,7 @@ fn check_unchanged(seen: Seen<Order>, night: Night, stay_id: Str) {
 }
 
 fn save(edit db: State, stay_id: Str, date: Date, night: Night) {
-  proved require spares_others(db.night(date), night, stay_id)
+  proved require spares_others(db.saved_night(date), night, stay_id)
 
   people = db.people_staying(stay_id, date)
   if night.portions_for(stay_id) > people {

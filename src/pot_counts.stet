@@ -4,6 +4,7 @@ import time { Date }
 import server/backend { Staff, Tx }
 import ./night { Night, PotCount }
 import ./night_rules { only_adjusts_open_nights }
+import ./past_counts
 import ./riad_time
 import ./state { State }
 
@@ -23,6 +24,8 @@ export mutation set_usual(
     if not night.has_own_count { db.nights.put(date, with_count(night, date, count)) }
   }
 
+  last_closed = riad_time.last_closed(tx.now).day_number()
+  past_counts.retire(edit db.past_counts, db.usual_pot_count, last_closed)
   db.usual_pot_count = count
   count
 }

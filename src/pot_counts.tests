@@ -1,6 +1,7 @@
 import test_tabs { css }
-import server/scenarios { wait }
+import server/scenarios { TestClient, move_clock, wait }
 import ./dinner { banner, dinner_tab }
+import ./kitchen
 import ./main { play }
 import ./orders { fish, host_with_menu, lamb, menu_for, start_pot }
 import ./riad_time { march }
@@ -46,5 +47,38 @@ test "after noon, tonight keeps its pots" {
       and e.message.contains("closed at noon")
     _ = host.send(Server.pot_counts.set_usual(Edit.of(2, 1)))
     expect menu_for(ann).pots.size == 2 and menu_for(ann, day: 2).free_pots == 1
+  })
+}
+
+// The number of pots on the cook's sheet for each of 1 to 4 March.
+fn counts_on_sheets(host: TestClient) -> List<Int> {
+  [1, 2, 3, 4].map(day => Int(host.send(Server.kitchen.sheet(march(day))).pot_count))
+}
+
+test "a night that closes with no orders keeps its number of pots" {
+  play(() => {
+    host = host_with_menu()
+    wait(6h)
+    _ = host.send(Server.pot_counts.set_usual(Edit.of(2, 0)))
+    expect counts_on_sheets(host) == [2, 0, 0, 0]
+    _ = host.send(Server.pot_counts.set_usual(Edit.of(0, 3)))
+    expect counts_on_sheets(host) == [2, 3, 3, 3]
+
+    move_clock(66h)  // to the morning of 4 March
+    _ = host.send(Server.pot_counts.set_usual(Edit.of(3, 1)))
+    scenarios.kill()
+    scenarios.start([])
+    expect counts_on_sheets(host) == [2, 3, 3, 1]
+  })
+}
+
+test "the usual number can be set again after a clock that was ahead is put right" {
+  play(() => {
+    host = host_with_menu()
+    move_clock(72h)
+    _ = host.send(Server.pot_counts.set_usual(Edit.of(2, 3)))
+    move_clock(-48h)
+    _ = host.send(Server.pot_counts.set_usual(Edit.of(3, 4)))
+    expect counts_on_sheets(host) == [2, 4, 4, 4]
   })
 }

@@ -14,6 +14,15 @@ pub fn is_open(night: Date, now: Moment) -> Bool {
   local.date < night or (local.date == night and local.time.hour < noon)
 }
 
+// Last night in the morning, and tonight from noon on.
+pub fn last_closed(now: Moment) -> Date {
+  claim every night: Date { is_open(night, now) == (result < night) }
+
+  date = today(now)
+  if not is_open(date, now) { return date }
+  date.plus_days(-1) else panic("the clock says that it's the first day of the year 0")
+}
+
 pub fn check_open(night: Date, now: Moment) {
   if not is_open(night, now) {
     fail calls.invalid(

@@ -9,8 +9,10 @@ import server/store
 import ./dish { Dish }
 import ./night { Night, PotCount }
 import ./night_rules {
-  all_changed_nights, keeps_dishes, new_orders_fit, others_orders_match, stay_covers_orders,
+  all_changed_nights, keeps_closed_nights, keeps_dishes, keeps_past_counts, new_orders_fit,
+  others_orders_match, stay_covers_orders,
 }
+import ./past_counts { PastCounts }
 import ./riad_time
 import ./roles { Role }
 import ./stay { Note, Party, Stay }
@@ -52,6 +54,7 @@ pub type State {
   // A night has a row from when it's first changed. Until then it has the usual number of pots.
   pub nights: store.Table<Date, Night> = store.Table(),
   pub usual_pot_count: PotCount = 2,
+  pub past_counts: PastCounts = store.Table(),
 }
 
 pub State is store.Tables
@@ -76,7 +79,19 @@ pub fn State.people_staying(self, stay_id: Str, date: Date) -> Int {
 }
 
 pub fn State.night(self, date: Date) -> Night {
-  @nights.get(date) else Night { pot_count: @usual_pot_count }
+  claim identical(result, @saved_night(date))
+
+  @nights.get(date) else @usual_night(date)
+}
+
+// How a claim reads a night.
+pub spec fn State.saved_night(self, date: Date) -> Night {
+  pot_count = past_counts.count_in_force(@past_counts, @usual_pot_count, date.day_number())
+  @nights.row(date) else Night { pot_count }
+}
+
+pub fn State.usual_night(self, date: Date) -> Night {
+  Night { pot_count: past_counts.count_on(@past_counts, @usual_pot_count, date.day_number()) }
 }
 
 // The dates that have a row, from today on.
@@ -111,7 +126,8 @@ pub State is saved_state.Stored {
   // room for its orders, is part of their types in night.stet.
   fn rules(before: State, after: State, edit tx: saved_state.Tx) {
     // A new table won't compile until it's listed here.
-    State { names, dishes, stays, parties, notes, nights, usual_pot_count } = after
+    State { names, dishes, stays, parties, notes, nights, usual_pot_count, past_counts: past } =
+      after
     is_host = tx.role >= Role.host.rank()
 
     only_own_name = names.all_changes(before.names, (member_id, _, _) => member_id == tx.user_id)
@@ -126,6 +142,7 @@ pub State is saved_state.Stored {
       and stays.all_changes(before.stays, (_, _, _) => false)
       and parties.all_changes(before.parties, (_, _, _) => false)
       and usual_pot_count == before.usual_pot_count
+      and past.all_changes(before.past_counts, (_, _, _) => false)
       and all_changed_nights(before, after, (_, was, now) => now.pot_count == was.pot_count)
     kept_riad = tx.keeps_rule(
       "only the host changes the menu, the stays and the number of pots",
@@ -158,7 +175,11 @@ pub State is saved_state.Stored {
     tx.guard_rule("a change to a stay leaves no open order outside it", stays_fit)
 
     is_in_time = nights.all_changes(before.nights, (date, _, _) => riad_time.is_open(date, tx.now))
+      and keeps_past_counts(before, after, tx.now)
     kept_cutoff = tx.keeps_rule("a night is final at noon", is_in_time)
     proved require kept_cutoff
+    if not tx.skips_proof {
+      proved require keeps_closed_nights(before, after, tx.now)
+    }
   }
 }

@@ -48,18 +48,26 @@ fn force(
   db.nights.put(march(day), night)
 }
 
+fn set_usual(edit db: State, count: PotCount, last_closed: Date) {
+  db.past_counts.put(last_closed.day_number(), db.usual_pot_count)
+  db.usual_pot_count = count
+}
+
+fn february(day: Int) -> Date { Date.of(2027, 2, day) else panic("not in February") }
+
 test "only the host can set someone else's name" {
   expect broken_by(each("ann", "host"), db => db.names.put("ann", "Ann")) == ""
   expect broken_by(each("bo", "cook"), db => db.names.put("ann", "Ann")).contains("else's name")
 }
 
 test "only the host changes the menu, the stays and the number of pots" {
-  (user_id, part) = (each("host", "cook", "ann"), each(0..5))
+  (user_id, part) = (each("host", "cook", "ann"), each(0..6))
   broken = broken_by(user_id, db => match part {
     0 => db.dishes.put("lamb", MenuEntry { dish: lamb })
     1 => db.stays.put("bo", stay_for("ann"))
     2 => db.parties.put("bo", Private("bo", Party { name: "Bo", room: "", email: none }))
-    3 => { db.usual_pot_count = 3 }
+    3 => set_usual(edit db, 3, last_closed: february(28))
+    4 => db.past_counts.put(february(28).day_number(), 2)
     else => force(edit db, [("ann", 2), ("bo", 1)], pot_count: 3)
   })
 
@@ -98,6 +106,17 @@ test "a night is final at noon" {
   user_id = each("ann", "host")
   expect broken_by(user_id, hour: 11, db => force(edit db, [("bo", 1)])) == ""
   expect broken_by(user_id, hour: 12, db => force(edit db, [("bo", 1)])).contains("final at noon")
+}
+
+test "a night that has no row is final at noon too" {
+  broken = [
+    broken_by("host", db => { db.usual_pot_count = 0 }),
+    broken_by("host", hour: 12, db => set_usual(edit db, 0, last_closed: february(28))),
+    broken_by("host", db => db.past_counts.put(february(1).day_number(), 0)),
+  ]
+
+  expect broken.all(rule => rule.contains("final at noon"))
+  expect broken_by("host", hour: 12, db => set_usual(edit db, 0, last_closed: march(1))) == ""
 }
 
 test "a change to a stay leaves no open order outside it" {
