@@ -12,6 +12,7 @@ Pots
 - A pot never has more portions ordered than it holds.
 - A pot is freed when the last party leaves it, and not before.
 - A pot's dish never changes while anyone is in it. Starting a pot gives a guest no say over it.
+- A pot goes on only with a dish that's offered, just as the menu gives it. Its size and description then change only with the host's menu.
 
 Orders
 - Nobody but me and the host can change my order.

@@ -49,6 +49,8 @@ export mutation update(
 }
 
 fn revise_open_pots(edit db: State, id: Str, dish: Dish, now: Moment) {
+  proved require db.dishes.row(id)?.dish == dish
+
   for date in db.nights_from_today(now) {
     invariant only_adjusts_open_nights(old db, db, now)
 

@@ -1,7 +1,7 @@
 // One night's pots, and how parties start, join and leave them. A party goes by its stay's id.
 // Nothing here knows who is asking or what the time is.
 import ./dish { Dish, Portions }
-import ./night_specs { has_no_new_dish, has_same_orders, spares_others }
+import ./night_specs { has_no_new_dish, has_only_old_pots, has_same_orders, spares_others, was_on }
 
 pub type PotCount = Int where 0 <= it <= 12, "Choose from 0 to 12 pots."
 
@@ -109,10 +109,13 @@ pub fn Night.choose(
     @portions_for(stay_id) == (old self).portions_for(stay_id) + portions
   }
 
-  // The pots that were on keep their dishes.
+  // A new pot has the dish that was chosen, and the pots that were on keep theirs.
   claim every id, pot in @pots {
-    id == new_pot_id
-      or ((old @pots).get(id) is some(was) and was.dish_id == pot.dish_id and was.dish == pot.dish)
+    if id == new_pot_id {
+      pot.dish_id == dish_id and pot.dish == dish
+    } else {
+      was_on(old self, id, pot)
+    }
   }
 
   // No pot is used up on an order that could have shared one.
@@ -127,7 +130,7 @@ pub fn Night.choose(
 }
 
 pub fn Night.leave(edit self, pot_id: Str, stay_id: Str) {
-  claim @order(pot_id, stay_id) == 0 and has_no_new_dish(old self, self)
+  claim @order(pot_id, stay_id) == 0 and has_only_old_pots(old self, self)
   claim @portions_for(stay_id) <= (old self).portions_for(stay_id)
   claim spares_others(old self, self, stay_id)
   claim never panics
@@ -148,11 +151,11 @@ pub fn Night.leave(edit self, pot_id: Str, stay_id: Str) {
 pub fn Night.leave_every_pot(edit self, stay_id: Str) {
   claim every pot_id: Text { @order(pot_id, stay_id) == 0 }
   claim @portions_for(stay_id) <= (old self).portions_for(stay_id)
-  claim spares_others(old self, self, stay_id) and has_no_new_dish(old self, self)
+  claim spares_others(old self, self, stay_id) and has_only_old_pots(old self, self)
 
   pot_ids = @pots.keys()
   for done, pot_id in pot_ids {
-    invariant spares_others(old self, self, stay_id) and has_no_new_dish(old self, self)
+    invariant spares_others(old self, self, stay_id) and has_only_old_pots(old self, self)
     invariant @portions_for(stay_id) <= (old self).portions_for(stay_id)
     invariant every i in 0..done { @order(pot_ids[i], stay_id) == 0 }
 
@@ -163,10 +166,20 @@ pub fn Night.leave_every_pot(edit self, stay_id: Str) {
 // Gives a dish's pots its new description or size, which mustn't leave anyone out.
 pub fn Night.revise(edit self, dish_id: Str, dish: Dish) {
   claim has_same_orders(old self, self) and has_no_new_dish(old self, self)
+  claim every id, pot in @pots { pot.dish_id == dish_id or was_on(old self, id, pot) }
+  claim if succeeds {
+    every _, pot in @pots { pot.dish_id != dish_id or pot.dish == dish }
+  }
+
   claim never panics
 
-  for pot_id in @pots.keys() {
+  pot_ids = @pots.keys()
+  for done, pot_id in pot_ids {
     invariant has_same_orders(old self, self) and has_no_new_dish(old self, self)
+    invariant every id, pot in @pots { pot.dish_id == dish_id or was_on(old self, id, pot) }
+    invariant every i in 0..done {
+      if @pots.get(pot_ids[i]) is some(pot) { pot.dish_id != dish_id or pot.dish == dish }
+    }
 
     edit pot = @pots.get(pot_id) else continue
     if pot.dish_id == dish_id { pot.revise(dish) }

@@ -2,7 +2,7 @@
 // slip can't get into both.
 import time { Date }
 import ./night { Night }
-import ./night_specs { has_no_new_dish }
+import ./night_specs { has_no_new_dish, was_on }
 import ./riad_time
 import ./state { State }
 
@@ -43,6 +43,31 @@ pub fn keeps_dishes(was: Night, now: Night) -> Bool {
   })
 }
 
+// Whether each new pot has an offered dish, just as the menu gives it. A pot that was on keeps its
+// size and description, unless the host brings it into line with the menu.
+pub fn follows_menu(db: State, is_host: Bool, was: Night, now: Night) -> Bool {
+  claim if starts_only_offers(db, was, now) { result }
+
+  now.pots.all((id, pot) => {
+    entry = db.dishes.get(pot.dish_id)
+    match was.pots.get(id) {
+      some(earlier) => pot.dish == earlier.dish or (is_host and entry?.dish == pot.dish)
+      none => entry is some(offer) and offer.is_offered and offer.dish == pot.dish
+    }
+  })
+}
+
+// Whether each pot either was on just as it is, or is a new one of an offered dish.
+pub spec fn starts_only_offers(db: State, was: Night, now: Night) -> Bool {
+  every id, pot in now.pots {
+    was_on(was, id, pot) or (not was.pots.has(id) and db.offers(pot.dish_id, pot.dish))
+  }
+}
+
+pub fn has_same_count(was: Night, now: Night) -> Bool {
+  now.pot_count == was.pot_count and now.has_own_count == was.has_own_count
+}
+
 // Whether each party that has ordered more is staying that night, with a person for each portion.
 pub fn new_orders_fit(db: State, date: Date, was: Night, now: Night) -> Bool {
   now.pots.all((_, pot) => pot.orders.all((stay_id, _) => {
@@ -79,13 +104,16 @@ pub spec fn only_adjusts_open_nights(before: State, after: State, now: Moment) -
   every date: Date {
     match (before.nights.row(date), after.nights.row(date)) {
       (some(was), some(night)) =>
-        identical(was, night) or (riad_time.is_open(date, now) and adds_nothing(was, night))
+        identical(was, night) or (riad_time.is_open(date, now) and adds_nothing(after, was, night))
       (was, night) => was is none and night is none
     }
   }
 }
 
-spec fn adds_nothing(was: Night, now: Night) -> Bool {
+spec fn adds_nothing(db: State, was: Night, now: Night) -> Bool {
   has_no_new_dish(was, now)
+    and (every id, pot in now.pots {
+      was.pots.get(id)?.dish == pot.dish or db.dishes.row(pot.dish_id)?.dish == pot.dish
+    })
     and every stay_id: Text { now.portions_for(stay_id) <= was.portions_for(stay_id) }
 }

@@ -1,5 +1,5 @@
 // The words that claims about a night are made in. None of this runs.
-import ./night { Night }
+import ./night { Night, Pot }
 
 pub spec fn has_same_orders(before: Night, after: Night) -> Bool {
   every stay_id: Text { keeps_orders_of(before, after, stay_id) }
@@ -24,4 +24,13 @@ pub spec fn has_no_new_dish(before: Night, after: Night) -> Bool {
       and was.dish.name == pot.dish.name
       and was.dish.is_vegetarian == pot.dish.is_vegetarian
   }
+}
+
+// Whether this pot was on before, with the same dish in every detail.
+pub spec fn was_on(before: Night, pot_id: Str, pot: Pot) -> Bool {
+  before.pots.get(pot_id) is some(was) and was.dish_id == pot.dish_id and was.dish == pot.dish
+}
+
+pub spec fn has_only_old_pots(before: Night, after: Night) -> Bool {
+  every id, pot in after.pots { was_on(before, id, pot) }
 }

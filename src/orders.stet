@@ -7,6 +7,7 @@ import ./access
 import ./dish { Portions }
 import ./menu { MenuDish }
 import ./night { Night, Refusal }
+import ./night_rules { starts_only_offers }
 import ./night_specs { spares_others }
 import ./riad_time
 import ./state { State }
@@ -92,6 +93,7 @@ fn check_unchanged(seen: Seen<Order>, night: Night, stay_id: Str) {
 
 fn save(edit db: State, stay_id: Str, date: Date, night: Night) {
   proved require spares_others(db.saved_night(date), night, stay_id)
+  proved require starts_only_offers(db, db.saved_night(date), night)
 
   people = db.people_staying(stay_id, date)
   if night.portions_for(stay_id) > people {

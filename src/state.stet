@@ -9,8 +9,8 @@ import server/store
 import ./dish { Dish }
 import ./night { Night, PotCount }
 import ./night_rules {
-  all_changed_nights, keeps_closed_nights, keeps_dishes, keeps_past_counts, new_orders_fit,
-  others_orders_match, stay_covers_orders,
+  all_changed_nights, follows_menu, has_same_count, keeps_closed_nights, keeps_dishes,
+  keeps_past_counts, new_orders_fit, others_orders_match, stay_covers_orders,
 }
 import ./past_counts { PastCounts }
 import ./riad_time
@@ -58,6 +58,10 @@ pub type State {
 }
 
 pub State is store.Tables
+
+pub spec fn State.offers(self, dish_id: Str, dish: Dish) -> Bool {
+  @dishes.row(dish_id) is some(entry) and entry.is_offered and entry.dish == dish
+}
 
 pub fn State.is_guest_of(self, user_id: Str, stay_id: Str) -> Bool {
   @stays.get(stay_id) is some(booked) and booked.guest_id == user_id
@@ -143,7 +147,7 @@ pub State is saved_state.Stored {
       and parties.all_changes(before.parties, (_, _, _) => false)
       and usual_pot_count == before.usual_pot_count
       and past.all_changes(before.past_counts, (_, _, _) => false)
-      and all_changed_nights(before, after, (_, was, now) => now.pot_count == was.pot_count)
+      and all_changed_nights(before, after, (_, was, now) => has_same_count(was, now))
     kept_riad = tx.keeps_rule(
       "only the host changes the menu, the stays and the number of pots",
       is_host or is_same_riad,
@@ -162,6 +166,14 @@ pub State is saved_state.Stored {
     same_dishes = all_changed_nights(before, after, (_, was, now) => keeps_dishes(was, now))
     kept_dishes = tx.keeps_rule("a pot's dish never changes", same_dishes)
     proved require kept_dishes
+
+    from_menu =
+      all_changed_nights(before, after, (_, was, now) => follows_menu(after, is_host, was, now))
+    kept_menu = tx.keeps_rule(
+      "a pot goes on with an offered dish, and then only follows the host's menu",
+      from_menu,
+    )
+    proved require kept_menu
 
     orders_fit =
       all_changed_nights(before, after, (date, was, now) => new_orders_fit(after, date, was, now))

@@ -5,10 +5,13 @@ import ./night { Pot }
 import ./riad_time { march }
 
 const lamb = Dish { name: "Lamb" }
+const quince = Dish { name: "Quince" }  // This is out of season.
 
 // Ann and Bo are each in a party of two, from 1 to 4 March. They share a pot on the first night.
 fn sample_state() -> State {
   var db = State {}, night = Night { pot_count: 2 }
+  db.dishes.insert("lamb", MenuEntry { dish: lamb })
+  db.dishes.insert("quince", MenuEntry { dish: quince, is_offered: false })
   for id in ["ann", "bo"] { db.stays.insert(id, stay_for(id)) }
   night.start("pot", "lamb", lamb, "ann", 2) catch _ { panic("a pot is free") }
   night.set_order("pot", "bo", 1) catch _ { panic("it has room") }
@@ -37,13 +40,10 @@ fn force(
   dish: Dish = lamb,
   day: Int = 1,
   pot_count: Int = 2,
+  dish_id: Str = "lamb",
 ) {
   var night = Night { pot_count }
-  night.pots["pot"] = Pot {
-    dish_id: "lamb",
-    dish,
-    orders: Map.of(orders, ((id, n)) => (id, Portions(n))),
-  }
+  night.pots["pot"] = Pot { dish_id, dish, orders: Map.of(orders, ((id, n)) => (id, Portions(n))) }
 
   db.nights.put(march(day), night)
 }
@@ -61,13 +61,15 @@ test "only the host can set someone else's name" {
 }
 
 test "only the host changes the menu, the stays and the number of pots" {
-  (user_id, part) = (each("host", "cook", "ann"), each(0..6))
+  (user_id, part) = (each("host", "cook", "ann"), each(0..8))
   broken = broken_by(user_id, db => match part {
-    0 => db.dishes.put("lamb", MenuEntry { dish: lamb })
+    0 => db.dishes.put("quince", MenuEntry { dish: quince })
     1 => db.stays.put("bo", stay_for("ann"))
     2 => db.parties.put("bo", Private("bo", Party { name: "Bo", room: "", email: none }))
     3 => set_usual(edit db, 3, last_closed: february(28))
     4 => db.past_counts.put(february(28).day_number(), 2)
+    5 => db.nights.put(march(1), Night { ..db.night(march(1)), has_own_count: true })
+    6 => db.nights.put(march(2), Night { pot_count: 2, has_own_count: true })
     else => force(edit db, [("ann", 2), ("bo", 1)], pot_count: 3)
   })
 
@@ -93,6 +95,33 @@ test "a pot's dish never changes" {
   dish = each(Dish { name: "Fish" }, Dish { name: "Lamb", is_vegetarian: true })
   broken = broken_by(each("ann", "host"), db => force(edit db, [("ann", 2), ("bo", 1)], dish))
   expect broken.contains("dish never changes")
+}
+
+test "a pot goes on only with an offered dish, just as the menu gives it" {
+  (dish_id, dish) = each(
+    ("tripe", Dish { name: "Tripe" }),
+    ("quince", quince),
+    ("lamb", quince),
+    ("lamb", Dish { ..lamb, portions_per_pot: 40 }),
+  )
+  broken = broken_by(
+    each("ann", "host"),
+    db => force(edit db, [("ann", 1)], dish, day: 2, dish_id: dish_id),
+  )
+  expect broken.contains("an offered dish")
+}
+
+test "a pot's size and description change only with the host's menu" {
+  dish = each(Dish { ..lamb, portions_per_pot: 3 }, Dish { ..lamb, description: "With nuts." })
+  orders: List<(Text, Int)> = [("ann", 2), ("bo", 1)]
+  expect broken_by(each("ann", "host"), db => force(edit db, orders, dish)).contains("host's menu")
+
+  broken = broken_by("host", db => {
+    db.dishes.put("lamb", MenuEntry { dish })
+    force(edit db, orders, dish)
+  })
+
+  expect broken == ""
 }
 
 test "a party orders at most a portion each, on the nights of their stay" {
