@@ -15,7 +15,8 @@ Pots
 - A pot goes on only with a dish that's offered, just as the menu gives it. Its size and description then change only with the host's menu.
 
 Orders
-- Nobody but me and the host can change my order.
+- Nobody but me and the host can change my order. The host changes one party's at a time.
+- A change to the menu, the number of pots or someone else's stay leaves my order, and so my pot, as it is.
 - I can order only for the nights of my stay, and at most one portion a night for each person in my party.
 - At noon in Morocco that night's orders are final, for the host too.
 

@@ -6,7 +6,7 @@ import server/backend { Staff, Tx }
 import ./classic_dishes { classic_dishes }
 import ./dish { Dish }
 import ./night { Misfit }
-import ./night_rules { only_adjusts_open_nights }
+import ./night_rules { keeps_every_order, only_adjusts_open_nights }
 import ./riad_time
 import ./state { MenuEntry, State }
 
@@ -40,6 +40,8 @@ export mutation update(
   id: Text,
   change: Edit<Dish>,
 ) -> Dish {
+  claim keeps_every_order(old db, db)
+
   entry = find(db, id)
   dish = change.over(entry.dish)
   check_name_is_free(db, id, dish.name)
@@ -50,9 +52,10 @@ export mutation update(
 
 fn revise_open_pots(edit db: State, id: Str, dish: Dish, now: Moment) {
   proved require db.dishes.row(id)?.dish == dish
+  claim only_adjusts_open_nights(old db, db, now) and keeps_every_order(old db, db)
 
   for date in db.nights_from_today(now) {
-    invariant only_adjusts_open_nights(old db, db, now)
+    invariant only_adjusts_open_nights(old db, db, now) and keeps_every_order(old db, db)
 
     var night = db.open_night(date, now) else continue
     if not night.pots.any((_, pot) => pot.dish_id == id) { continue }
@@ -70,10 +73,14 @@ fn explain(misfit: Misfit, date: Date) -> calls.CallError {
 }
 
 export mutation set_offered(_: Staff, edit db: State, id: Text, is_offered: Bool) {
+  claim identical(db.nights, old db.nights)
+
   db.dishes.put(id, MenuEntry { ..find(db, id), is_offered })
 }
 
 export mutation remove(_: Staff, edit db: State, seen: Seen<MenuDish>) {
+  claim identical(db.nights, old db.nights)
+
   id = seen.value.id
   seen.check_unchanged(MenuDish(id, find(db, id)))
   db.dishes.remove(id)

@@ -2,7 +2,7 @@
 // slip can't get into both.
 import time { Date }
 import ./night { Night }
-import ./night_specs { has_no_new_dish, was_on }
+import ./night_specs { has_no_new_dish, has_same_orders, spares_others, was_on }
 import ./riad_time
 import ./state { State }
 
@@ -34,6 +34,56 @@ pub fn others_orders_match(db: State, guest_id: Str, night: Night, other: Night)
   }))
 }
 
+pub fn changes_one_party(was: Night, now: Night) -> Bool {
+  claim every stay_id: Text {
+    if spares_others(was, now, stay_id) { result }
+  }
+
+  claim if has_same_orders(was, now) { result }
+
+  changed = parties_changed(was, now)
+  first = changed.first() else return true
+  changed.all(stay_id => stay_id == first)
+}
+
+pub fn spares_those_staying(db: State, date: Date, was: Night, now: Night) -> Bool {
+  claim if has_same_orders(was, now) { result }
+  claim every stay_id: Text {
+    if spares_others(was, now, stay_id) and db.people_staying(stay_id, date) == 0 { result }
+  }
+
+  parties_changed(was, now).all(stay_id => db.people_staying(stay_id, date) == 0)
+}
+
+// A party may be listed more than once.
+fn parties_changed(was: Night, now: Night) -> List<Text> {
+  claim every stay_id in result { not keeps_places(was, now, stay_id) }
+  claim every stay_id: Text { keeps_places(was, now, stay_id) or result.has(stay_id) }
+
+  (parties_in(was) + parties_in(now)).filter(stay_id => not has_same_places(was, now, stay_id))
+}
+
+fn parties_in(night: Night) -> List<Text> {
+  claim every pot_id: Text {
+    every stay_id: Text { night.order(pot_id, stay_id) == 0 or result.has(stay_id) }
+  }
+
+  night.pots.values().flat_map(pot => pot.orders.keys())
+}
+
+fn has_same_places(was: Night, now: Night, stay_id: Str) -> Bool {
+  claim result == keeps_places(was, now, stay_id)
+
+  was.pots.all((id, pot) => pot.portions_for(stay_id) == now.order(id, stay_id))
+    and now.pots.all((id, pot) => pot.portions_for(stay_id) == was.order(id, stay_id))
+}
+
+spec fn keeps_places(was: Night, now: Night, stay_id: Str) -> Bool {
+  opaque
+
+  every pot_id: Text { now.order(pot_id, stay_id) == was.order(pot_id, stay_id) }
+}
+
 pub fn keeps_dishes(was: Night, now: Night) -> Bool {
   now.pots.all((id, pot) => {
     earlier = was.pots.get(id) else return true
@@ -46,7 +96,8 @@ pub fn keeps_dishes(was: Night, now: Night) -> Bool {
 // Whether each new pot has an offered dish, just as the menu gives it. A pot that was on keeps its
 // size and description, unless the host brings it into line with the menu.
 pub fn follows_menu(db: State, is_host: Bool, was: Night, now: Night) -> Bool {
-  claim if starts_only_offers(db, was, now) { result }
+  claim if identical(was.pots, now.pots) { result }
+  claim if starts_only_offers(db, was, now) or (is_host and only_revises(db, was, now)) { result }
 
   now.pots.all((id, pot) => {
     entry = db.dishes.get(pot.dish_id)
@@ -98,6 +149,26 @@ pub spec fn keeps_closed_nights(before: State, after: State, now: Moment) -> Boo
   }
 }
 
+// Whether everyone has just the orders that they had, in the same pots.
+pub spec fn keeps_every_order(before: State, after: State) -> Bool {
+  every date: Date {
+    if before.nights.row(date) is some(was) {
+      after.nights.row(date) is some(now) and has_same_orders(was, now)
+    }
+  }
+}
+
+// The same, except for this party's orders on the nights that aren't part of their stay.
+pub spec fn only_releases(before: State, after: State, stay_id: Str) -> Bool {
+  every date: Date {
+    if before.nights.row(date) is some(was) {
+      after.nights.row(date) is some(now)
+        and (identical(was, now)
+          or (after.people_staying(stay_id, date) == 0 and spares_others(was, now, stay_id)))
+    }
+  }
+}
+
 // What a proof needs to know of the host's changes that go through many nights: they touch only
 // open ones, and give nobody a new dish or more portions.
 pub spec fn only_adjusts_open_nights(before: State, after: State, now: Moment) -> Bool {
@@ -112,8 +183,14 @@ pub spec fn only_adjusts_open_nights(before: State, after: State, now: Moment) -
 
 spec fn adds_nothing(db: State, was: Night, now: Night) -> Bool {
   has_no_new_dish(was, now)
-    and (every id, pot in now.pots {
-      was.pots.get(id)?.dish == pot.dish or db.dishes.row(pot.dish_id)?.dish == pot.dish
-    })
+    and only_revises(db, was, now)
     and every stay_id: Text { now.portions_for(stay_id) <= was.portions_for(stay_id) }
+}
+
+// Whether each pot was on before, and has its dish either as it was or as the menu now gives it.
+spec fn only_revises(db: State, was: Night, now: Night) -> Bool {
+  every id, pot in now.pots {
+    was.pots.get(id) is some(earlier)
+      and (pot.dish == earlier.dish or db.dishes.row(pot.dish_id)?.dish == pot.dish)
+  }
 }

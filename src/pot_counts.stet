@@ -3,7 +3,7 @@ import calls { Edit }
 import time { Date }
 import server/backend { Staff, Tx }
 import ./night { Night, PotCount }
-import ./night_rules { only_adjusts_open_nights }
+import ./night_rules { keeps_every_order, only_adjusts_open_nights }
 import ./past_counts
 import ./riad_time
 import ./state { State }
@@ -16,9 +16,11 @@ export mutation set_usual(
   edit tx: Tx,
   change: Edit<PotCount>,
 ) -> PotCount {
+  claim keeps_every_order(old db, db)
+
   count = change.over(db.usual_pot_count)
   for date in db.nights_from_today(tx.now) {
-    invariant only_adjusts_open_nights(old db, db, tx.now)
+    invariant only_adjusts_open_nights(old db, db, tx.now) and keeps_every_order(old db, db)
 
     night = db.open_night(date, tx.now) else continue
     if not night.has_own_count { db.nights.put(date, with_count(night, date, count)) }
@@ -38,6 +40,9 @@ export mutation set_for_night(
   date: Date,
   change: Edit<PotCount>,
 ) -> PotCount {
+  claim identical(db.saved_night(date).pots, (old db).saved_night(date).pots)
+  claim db.nights.differs_only_at(old db.nights, date)
+
   riad_time.check_open(date, tx.now)
   count = change.over(db.night(date).pot_count)
   var night = with_count(db.night(date), date, count)

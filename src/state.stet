@@ -9,8 +9,9 @@ import server/store
 import ./dish { Dish }
 import ./night { Night, PotCount }
 import ./night_rules {
-  all_changed_nights, follows_menu, has_same_count, keeps_closed_nights, keeps_dishes,
-  keeps_past_counts, new_orders_fit, others_orders_match, stay_covers_orders,
+  all_changed_nights, changes_one_party, spares_those_staying, follows_menu, has_same_count,
+  keeps_closed_nights, keeps_dishes, keeps_past_counts, new_orders_fit, others_orders_match,
+  stay_covers_orders,
 }
 import ./past_counts { PastCounts }
 import ./riad_time
@@ -162,6 +163,20 @@ pub State is saved_state.Stored {
 
     kept_orders = tx.keeps_rule("a guest changes only their own order", is_host or only_own_orders)
     proved require kept_orders
+
+    one_at_a_time = all_changed_nights(before, after, (_, was, now) => changes_one_party(was, now))
+    kept_others = tx.keeps_rule("a night's orders change for one party at a time", one_at_a_time)
+    proved require kept_others
+
+    same_dinners = all_changed_nights(before, after, (date, was, now) => {
+      spares_those_staying(after, date, was, now)
+    })
+
+    kept_dinners = tx.keeps_rule(
+      "a change to the menu, a stay or the number of pots spares everyone who is staying",
+      is_same_riad or same_dinners,
+    )
+    proved require kept_dinners
 
     same_dishes = all_changed_nights(before, after, (_, was, now) => keeps_dishes(was, now))
     kept_dishes = tx.keeps_rule("a pot's dish never changes", same_dishes)

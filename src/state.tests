@@ -85,6 +85,40 @@ test "a guest changes only their own order" {
   expect broken_by("ann", db => db.nights.remove(march(1))).contains("own order")
 }
 
+test "even the host changes a night's orders for one party at a time" {
+  expect broken_by("host", db => force(edit db, [("ann", 1), ("bo", 1)])) == ""
+  expect broken_by("host", db => force(edit db, [("ann", 1)])).contains("one party at a time")
+  expect broken_by("host", db => db.nights.remove(march(1))).contains("one party at a time")
+
+  both: List<(Text, Int)> = [("ann", 1), ("bo", 1)]
+  expect broken_by("host", db => force(edit db, both, day: 2)).contains("one party at a time")
+}
+
+test "a change to the menu, a stay or the number of pots spares everyone who is staying" {
+  part = each(0..4)
+  broken = broken_by("host", db => {
+    force(edit db, [("ann", 2)])  // Bo loses his dinner.
+    match part {
+      0 => db.dishes.remove("lamb")
+      1 => db.stays.put("ann", Stay { ..stay_for("ann"), departure: march(2) })
+      2 => set_usual(edit db, 3, last_closed: february(28))
+      else => force(edit db, [("ann", 2)], pot_count: 1)
+    }
+  })
+
+  expect broken.contains("spares everyone who is staying")
+}
+
+test "a canceled stay gives up its own order, but not the pot that it shared" {
+  frees_pot = each(false, true)
+  broken = broken_by("host", db => {
+    db.stays.remove("ann")
+    if frees_pot { db.nights.remove(march(1)) } else { force(edit db, [("bo", 1)]) }
+  })
+
+  expect if frees_pot { broken.contains("one party at a time") } else { broken == "" }
+}
+
 test "a guest changes only their own note" {
   note = Private("ann", Note("No nuts"))
   expect broken_by(each("ann", "host"), db => db.notes.put("ann", note)) == ""

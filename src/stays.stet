@@ -8,7 +8,7 @@ import server/password_reset
 import server/private_rows { Private }
 import ./access
 import ./account_mail
-import ./night_rules { only_adjusts_open_nights }
+import ./night_rules { only_adjusts_open_nights, only_releases }
 import ./riad_time
 import ./state { database, State }
 import ./stay { max_nights, Party, PartyName, PartySize, Room, Stay }
@@ -76,6 +76,8 @@ data ChangedStay { id: Text, change: Edit<Booking>, can_mail: Bool }
 
 ChangedStay is backend.Change {
   fn save(self, host: Staff, edit db: State, edit tx: Tx) -> Booking {
+    claim only_releases(old db, db, @id) and db.stays.differs_only_at(old db.stays, @id)
+
     saved = access.stay(db, host.id, host.role, @id)
     was = booking_of(db, host, @id, saved)
     booking = @change.over(was)
@@ -92,6 +94,9 @@ ChangedStay is backend.Change {
 }
 
 export mutation cancel(host: Staff, edit db: State, edit tx: Tx, seen: Seen<ListedStay>) {
+  claim only_releases(old db, db, seen.value.id)
+  claim db.stays.differs_only_at(old db.stays, seen.value.id)
+
   id = seen.value.id
   seen.check_unchanged(listed(db, host, id, tx.now))
   db.stays.remove(id)
@@ -108,7 +113,7 @@ export mutation cancel(host: Staff, edit db: State, edit tx: Tx, seen: Seen<List
 // has to say whose portion goes.
 fn release_orders(edit db: State, id: Str, now: Moment) {
   for date in db.nights_from_today(now) {
-    invariant only_adjusts_open_nights(old db, db, now)
+    invariant only_adjusts_open_nights(old db, db, now) and only_releases(old db, db, id)
 
     var night = db.open_night(date, now) else continue
     (portions, people) = (night.portions_for(id), db.people_staying(id, date))
