@@ -1,11 +1,12 @@
 // These scenes call the server directly, as anyone could.
-import calls { ExportCall }
+import calls { Edit, ExportCall }
 import tasks
-import server/scenarios { TestClient, anonymous, wait }
+import server/scenarios { Call, Reply, TestClient, anonymous, wait }
 import ./account { signed_in }
 import ./dinner { NightMenu }
 import ./main { play }
 import ./people { invited }
+import ./pot_counts
 import ./riad_time { march }
 import ./stays { Guest, checked_in }
 
@@ -56,6 +57,13 @@ pub fn joining(guest: Guest, portions: Portions) -> ExportCall<()> {
 
 pub fn leaving(guest: Guest) -> ExportCall<()> {
   Server.orders.leave(guest.stay_id, march(1), Seen.of(menu_for(guest).pots[0].order))
+}
+
+// Sends two calls at once. The test is run with each of them setting off first.
+pub fn race(one: Call, other: Call) -> (Reply, Reply) {
+  (racers, first) = ([one, other], each(0, 1))
+  replies = simulate(only: [], () => tasks.map_index(2, i => racers[(first + i) % 2].send()))
+  (replies[first], replies[1 - first])
 }
 
 test "the menu narrows as pots are claimed, for that night alone" {
@@ -152,6 +160,41 @@ test "three couples race for four places in a pot, and two get them" {
     replies = simulate(only: [], () => tasks.map_index(3, i => joins[i].send()))
     expect replies.count(reply => reply.status() == 200) == 2
     expect replies.count(reply => reply.contains("That pot is full now.")) == 1
+  })
+}
+
+test "the last party leaves a pot as another joins it" {
+  play(() => {
+    (host, ann, bo) = (host_with_menu(), checked_in("Ann"), checked_in("Bo"))
+    start_pot(host, ann, lamb, 2)
+    (left, joined) = race(ann.client.new_call(leaving(ann)), bo.client.new_call(joining(bo, 1)))
+    expect left.status() == 200
+    if joined.status() == 200 {
+      expect pots_seen_by(bo) == [(lamb, 1, 1)] and menu_for(bo).free_pots == 1
+    } else {
+      expect joined.contains("Everyone has left that pot")
+      expect pots_seen_by(bo).is_empty() and menu_for(bo).free_pots == 2
+    }
+  })
+}
+
+test "the last party switches its pot to another dish as someone joins it" {
+  play(() => {
+    (host, ann, bo) = (host_with_menu(), checked_in("Ann"), checked_in("Bo"))
+    _ = host.send(Server.pot_counts.set_usual(Edit.of(2, 1)))
+    start_pot(host, ann, lamb, 2)
+    (order, wanted) = (Seen.of(menu_for(ann).pots[0].order), Seen.of(dish_named(host, fish)))
+    (switched, joined) = race(
+      ann.client.new_call(Server.orders.switch(ann.stay_id, march(1), order, wanted)),
+      bo.client.new_call(joining(bo, 1)),
+    )
+
+    if joined.status() == 200 {
+      expect switched.contains("no free pot") and pots_seen_by(bo) == [(lamb, 3, 1)]
+    } else {
+      expect switched.status() == 200 and joined.contains("Everyone has left that pot")
+      expect pots_seen_by(bo) == [(fish, 2, 0)]
+    }
   })
 }
 

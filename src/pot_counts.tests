@@ -3,7 +3,9 @@ import server/scenarios { TestClient, move_clock, wait }
 import ./dinner { banner, dinner_tab }
 import ./kitchen
 import ./main { play }
-import ./orders { fish, host_with_menu, lamb, menu_for, start_pot }
+import ./orders {
+  dish_named, fish, host_with_menu, lamb, menu_for, pots_seen_by, race, start_pot, starting,
+}
 import ./riad_time { march }
 import ./stays { checked_in }
 
@@ -80,5 +82,25 @@ test "the usual number can be set again after a clock that was ahead is put righ
     move_clock(-48h)
     _ = host.send(Server.pot_counts.set_usual(Edit.of(3, 4)))
     expect counts_on_sheets(host) == [2, 4, 4, 4]
+  })
+}
+
+test "the host takes a pot away as a guest claims it, and only one of them gets it" {
+  play(() => {
+    (host, ann) = (host_with_menu(), checked_in("Ann"))
+    start_pot(host, ann, lamb, 1)
+    taking = each(
+      Server.pot_counts.set_usual(Edit.of(2, 1)),
+      Server.pot_counts.set_for_night(march(1), Edit.of(2, 1)),
+    )
+    claiming = starting(ann, dish_named(host, fish), 1)
+    (taken, claimed) = race(host.new_call(taking), ann.client.new_call(claiming))
+    if claimed.status() == 200 {
+      expect taken.contains("Guests have claimed 2 pots") and counts_on_sheets(host) == [2, 2, 2, 2]
+      expect pots_seen_by(ann) == [(lamb, 1, 1), (fish, 1, 1)]
+    } else {
+      expect taken.status() == 200 and claimed.contains("no free pot")
+      expect pots_seen_by(ann) == [(lamb, 1, 1)] and counts_on_sheets(host)[0] == 1
+    }
   })
 }

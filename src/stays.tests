@@ -3,7 +3,7 @@ import server/scenarios { TestClient, anonymous, checkpoint, day, wait }
 import ./account { mailed_code, signed_in }
 import ./main { play }
 import ./kitchen
-import ./orders { fish, host_with_menu, lamb, menu_for, pots_seen_by, start_pot }
+import ./orders { fish, host_with_menu, joining, lamb, menu_for, pots_seen_by, race, start_pot }
 import ./people
 import ./reset
 import ./riad_time { march }
@@ -113,6 +113,21 @@ test "canceling a stay after noon leaves tonight, and other people's dinners, as
     expect tab.texts(css("tbody a")) == ["Bo"] and pots_seen_by(bo, 2) == [(fish, 2, 2)]
     expect host.send(Server.kitchen.sheet(none)).pots[0].diners[0].name == "Ann"
     expect menu_for(ann) fails e and e.message.contains("may have been canceled")
+  })
+}
+
+test "the host cancels the last stay in a pot as another party joins it" {
+  play(() => {
+    (host, ann, bo) = (host_with_menu(), checked_in("Ann"), checked_in("Bo"))
+    start_pot(host, ann, lamb, 2)
+    canceling = Server.stays.cancel(Seen.of(host.send(Server.stays.list(false))[0]))
+    (canceled, joined) = race(host.new_call(canceling), bo.client.new_call(joining(bo, 1)))
+    expect canceled.status() == 200
+    if joined.status() == 200 {
+      expect pots_seen_by(bo) == [(lamb, 1, 1)]
+    } else {
+      expect joined.contains("Everyone has left that pot") and pots_seen_by(bo).is_empty()
+    }
   })
 }
 
