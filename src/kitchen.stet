@@ -4,7 +4,11 @@ import time { Date }
 import server/backend { Now, User }
 import ./access
 import ./dish { Dish }
-import ./night { PotCount }
+import ./kitchen_specs {
+  are_labeled, knows_diners, knows_guests, knows_party, works_here, is_labeled, shows_total,
+  people_counted, people_in, shows_pot, shows_pots,
+}
+import ./night { Night, Pot, PotCount }
 import ./riad_time
 import ./state { State }
 
@@ -30,40 +34,116 @@ pub data Sheet {
 
 // With no date, this is tonight's.
 export query sheet(user: User, db: State, now: Now, wanted: Date?) -> Sheet {
+  spec shown = wanted else riad_time.today(now)
+  spec saved = db.saved_night(shown)
+  claim if succeeds { works_here(user) }
+  claim if works_here(user) and knows_diners(db, saved) and knows_guests(db) { succeeds }
+  claim if succeeds {
+    result.date == shown
+      and result.is_open == riad_time.is_open(shown, now)
+      and result.pot_count == saved.pot_count
+      and shows_pots(result.pots, saved)
+      and result.portions == result.pots.sum(pot => pot.portions)
+  }
+
+  // Each person who is staying is counted once. A party has more portions than people only if its
+  // stay was cut after the night closed, and the cook still makes those.
+  claim if succeeds {
+    every stay_id: Text {
+      people_counted(result, stay_id)
+        == max(db.people_staying(stay_id, shown), saved.portions_for(stay_id))
+    }
+  }
+
+  // Each line has its own party's name, room and note.
+  claim if succeeds {
+    (every pot in result.pots { are_labeled(db, pot.diners) })
+      and are_labeled(db, result.without_dinner)
+  }
+
+  claim if succeeds {
+    every total in result.week { shows_total(total, db.saved_night(total.date)) }
+  }
+
   access.check_works_here(user)
   today = riad_time.today(now)
   date = wanted else today
   night = db.night(date)
-  pots = night.pots.map((id, pot) => PotToCook {
-    id,
-    dish: pot.dish,
-    portions: pot.portions(),
-    diners: pot.orders.map((stay_id, portions) => diners(db, user, stay_id, portions)),
-  })
-
   Sheet {
     date,
     today,
     is_open: riad_time.is_open(date, now),
     pot_count: night.pot_count,
     portions: night.portions(),
-    pots,
+    pots: pots_to_cook(db, user, night),
     without_dinner: without_dinner(db, user, date),
     week: week_with(date, today).map(day => total_for(db, day)),
     may_manage: access.is_host(user),
   }
 }
 
+fn pots_to_cook(db: State, user: User, night: Night) -> List<PotToCook> {
+  claim if works_here(user) and knows_diners(db, night) { succeeds }
+  claim if succeeds {
+    shows_pots(result, night) and every pot in result { are_labeled(db, pot.diners) }
+  }
+
+  claim if succeeds { result.sum(pot => pot.portions) == night.portions() }
+  claim if succeeds {
+    every stay_id: Text {
+      result.sum(pot => people_in(pot.diners, stay_id)) == night.portions_for(stay_id)
+    }
+  }
+
+  night.pots.map((id, pot) => pot_to_cook(db, user, id, pot))
+}
+
+fn pot_to_cook(db: State, user: User, id: Str, pot: Pot) -> PotToCook {
+  claim if works_here(user) and (every stay_id, _ in pot.orders { knows_party(db, stay_id) }) {
+    succeeds
+  }
+
+  claim if succeeds {
+    result.id == id
+      and result.portions == pot.portions()
+      and shows_pot(result, pot)
+      and are_labeled(db, result.diners)
+  }
+
+  claim if succeeds {
+    every stay_id: Text {
+      people_in(result.diners, stay_id) == pot.portions_for(stay_id)
+    }
+  }
+
+  lines = pot.orders.map((stay_id, portions) => diners(db, user, stay_id, portions))
+  PotToCook { id, dish: pot.dish, portions: pot.portions(), diners: lines }
+}
+
 fn diners(db: State, user: User, stay_id: Str, people: Int) -> Diners {
+  claim if works_here(user) and knows_party(db, stay_id) { succeeds }
+  claim if succeeds {
+    result.stay_id == stay_id and result.people == people and is_labeled(db, result)
+  }
+
   party = access.party(db, user.id, user.role, stay_id)
   note = access.note(db, user.id, user.role, stay_id)
   Diners { stay_id, name: party.name, room: party.room, note, people }
 }
 
 fn without_dinner(db: State, user: User, date: Date) -> List<Diners> {
+  claim if works_here(user) and knows_guests(db) { succeeds }
+  claim if succeeds { are_labeled(db, result) }
+  claim if succeeds {
+    every stay_id: Text {
+      people_in(result, stay_id)
+        == max(0, db.people_staying(stay_id, date) - db.saved_night(date).portions_for(stay_id))
+    }
+  }
+
   night = db.night(date)
   var found = List<Diners>()
-  for stay_id in db.stays_leaving_after(date) {
+  for stay_id in Set.of(db.stays_leaving_after(date)) {
     people = db.people_staying(stay_id, date) - night.portions_for(stay_id)
     if people > 0 { found.push(diners(db, user, stay_id, people)) }
   }

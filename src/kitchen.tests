@@ -6,7 +6,7 @@ import ./main { play }
 import ./orders { fish, host_with_menu, lamb, start_pot }
 import ./people { invited }
 import ./riad_time { march }
-import ./stays { Booking, checked_in }
+import ./stays { Booking, booking_for, checked_in }
 
 with scenarios
 
@@ -70,6 +70,19 @@ test "a guest's note reaches the cook even after noon, and is nobody else's to c
     erasing = Server.dinner.set_note(ann.stay_id, Edit.of("No almonds", ""))
     expect (cook.send(erasing) fails _) and (bo.client.send(erasing) fails _)
     expect cook.open_tab("/kitchen").texts(css(".diners li")) == ["2 × Ann No almonds", "1 × Bo"]
+  })
+}
+
+test "a party that's cut after noon keeps its portions, and isn't counted again" {
+  play(() => {
+    (host, ann, bo) = (host_with_menu(), checked_in("Ann", 3), checked_in("Bo", 3))
+    for guest in [copy ann, bo] { start_pot(host, guest, lamb, 2) }
+    wait(3h)
+    fewer = Edit.of(booking_for("Ann", 3), booking_for("Ann", 1))
+    _ = host.send(Server.stays.update(ann.stay_id, fewer))
+    tonight = host.send(Server.kitchen.sheet(none))
+    expect tonight.pots[0].diners.map(it => (it.name, it.people)) == [("Ann", 2), ("Bo", 2)]
+    expect tonight.without_dinner.map(it => (it.name, it.people)) == [("Bo", 1)]
   })
 }
 

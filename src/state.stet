@@ -33,12 +33,13 @@ pub MenuIndexes is store.Indexes<Text, MenuEntry> {
   }
 }
 
-pub data StayIndexes { guest: store.Index<Text>, departure: store.Index<Date> }
+// `departure` is a day number, since a proof can't follow a range of keys that are dates.
+pub data StayIndexes { guest: store.Index<Text>, departure: store.Index<Int> }
 
 pub StayIndexes is store.Indexes<Text, Stay> {
   fn add_keys(edit self, _id: Text, booked: Stay) {
     if booked.guest_id is some(id) { @guest.add(id) }
-    @departure.add(booked.departure)
+    @departure.add(booked.departure.day_number())
   }
 }
 
@@ -69,7 +70,11 @@ pub fn State.is_guest_of(self, user_id: Str, stay_id: Str) -> Bool {
 }
 
 pub fn State.stays_leaving_after(self, date: Date) -> List<Text> {
-  @stays.all_by(it => it.departure).after(date).keys()
+  claim every id: Text {
+    result.has(id) == (@stays.row(id) is some(row) and date < row.departure)
+  }
+
+  @stays.all_by(it => it.departure).after(Int(date.day_number())).keys()
 }
 
 // How many of a party sleep at the riad that night.
