@@ -7,6 +7,7 @@ import ./access
 import ./dish { Dish }
 import ./menu { MenuDish }
 import ./night { Night }
+import ./offer_specs { fits_instead, is_on_offer, is_worth_starting, may_order, shows_pot }
 import ./orders { Order }
 import ./riad_time
 import ./state { State }
@@ -84,6 +85,39 @@ export query night_menu(
   stay_id: Text,
   wanted: Date?,
 ) -> NightMenu {
+  claim succeeds == may_order(db, user.id, user.role, stay_id)
+  claim if succeeds {
+    saved = db.saved_night(result.date)
+    people = db.people_staying(stay_id, result.date)
+    result.stay_id == stay_id
+      and people > 0
+      and result.is_open == riad_time.is_open(result.date, now)
+      and result.undecided == max(0, people - saved.portions_for(stay_id))
+      and result.free_pots == saved.pot_count - saved.pots.size
+      and result.pots.map(pot => pot.order.pot_id) == saved.pots.keys()
+      and every pot in result.pots { shows_pot(pot, saved, stay_id) }
+  }
+
+  claim if succeeds {
+    every offer: MenuDish {
+      result.to_start.has(offer)
+        == (result.is_open
+          and is_on_offer(db, offer)
+          and is_worth_starting(db.saved_night(result.date), offer, result.undecided))
+    }
+  }
+
+  claim if succeeds {
+    every pot in result.pots {
+      every offer: MenuDish {
+        pot.switches.has(offer)
+          == (result.is_open
+            and is_on_offer(db, offer)
+            and fits_instead(db.saved_night(result.date), pot.order.pot_id, stay_id, offer))
+      }
+    }
+  }
+
   booked = access.stay(db, user.id, user.role, stay_id)
   date = night_to_show(booked, wanted, now)
   night = db.night(date)
@@ -102,19 +136,30 @@ export query night_menu(
 
 // Unless they ask for another of their nights, a party sees the one that's nearest to today.
 fn night_to_show(booked: Stay, wanted: Date?, now: Moment) -> Date {
+  claim booked.includes(result)
+  claim if wanted is some(date) and booked.includes(date) { result == date }
+
   target = wanted else riad_time.today(now)
   booked.nights().min_by(night => time.days_between(night, target).abs())
     else panic("a stay has a night")
 }
 
 // A dish that's on is offered again only if its pots can't feed the rest of the party.
-fn dishes_to_start(db: State, night: Night, undecided: Int) -> List<MenuDish> {
+fn dishes_to_start(db: State, night: Night, undecided: Size) -> List<MenuDish> {
+  claim every offer: MenuDish {
+    result.has(offer) == (is_on_offer(db, offer) and is_worth_starting(night, offer, undecided))
+  }
+
   if undecided == 0 or night.free_pots() == 0 { return [] }
   menu.all_offered(db).filter(offer => night.pot_with_room(offer.id, undecided) is none)
 }
 
 // A party that's alone in a pot frees it by leaving, and so may have any dish.
 fn dishes_to_switch_to(db: State, night: Night, pot_id: Str, stay_id: Str) -> List<MenuDish> {
+  claim every offer: MenuDish {
+    result.has(offer) == (is_on_offer(db, offer) and fits_instead(night, pot_id, stay_id, offer))
+  }
+
   pot = night.pots.get(pot_id) else return []
   portions = pot.orders.get(stay_id) else return []
   has_free_pot = night.free_pots() > 0 or pot.orders.size == 1

@@ -15,7 +15,9 @@ pub spec fn knows_guests(db: State) -> Bool {
 }
 
 pub spec fn knows_diners(db: State, night: Night) -> Bool {
-  every _, pot in night.pots { every stay_id, _ in pot.orders { knows_party(db, stay_id) } }
+  every _, pot in night.pots {
+    every stay_id, _ in pot.orders { knows_party(db, stay_id) }
+  }
 }
 
 // Whether these are just the night's pots, each listed once.

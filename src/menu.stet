@@ -7,6 +7,7 @@ import ./classic_dishes { classic_dishes }
 import ./dish { Dish }
 import ./night { Misfit }
 import ./night_rules { keeps_every_order, only_adjusts_open_nights }
+import ./offer_specs { is_on_offer }
 import ./riad_time
 import ./state { MenuEntry, State }
 
@@ -87,7 +88,9 @@ export mutation remove(_: Staff, edit db: State, seen: Seen<MenuDish>) {
 }
 
 pub fn all_offered(db: State) -> List<MenuDish> {
-  db.dishes.all().map(row => MenuDish(row.key(), row.value())).filter(it => it.is_offered)
+  claim every offer: MenuDish { result.has(offer) == is_on_offer(db, offer) }
+
+  db.dishes.all().to_list().map(((id, entry)) => MenuDish(id, entry)).filter(it => it.is_offered)
 }
 
 // Returns the dish that a guest chose, if it's still as they saw it.

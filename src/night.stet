@@ -1,7 +1,9 @@
 // One night's pots, and how parties start, join and leave them. A party goes by its stay's id.
 // Nothing here knows who is asking or what the time is.
 import ./dish { Dish, Portions }
-import ./night_specs { has_no_new_dish, has_only_old_pots, has_same_orders, spares_others, was_on }
+import ./night_specs {
+  has_no_new_dish, has_only_old_pots, has_room, has_same_orders, spares_others, was_on,
+}
 
 pub type PotCount = Int where 0 <= it <= 12, "Choose from 0 to 12 pots."
 
@@ -103,6 +105,7 @@ pub fn Night.choose(
   portions: Portions,
 ) {
   require not @pots.has(new_pot_id)
+  claim if old @pots.size < old @pot_count and portions <= dish.portions_per_pot { succeeds }
   claim spares_others(old self, self, stay_id)
   claim never panics
   claim if succeeds {
@@ -119,9 +122,7 @@ pub fn Night.choose(
   }
 
   // No pot is used up on an order that could have shared one.
-  claim if (any _, pot in old @pots { pot.dish_id == dish_id and pot.room() >= portions }) {
-    succeeds and @pots.size == old @pots.size
-  }
+  claim if has_room(old self, dish_id, portions) { succeeds and @pots.size == old @pots.size }
 
   match @pot_with_room(dish_id, portions) {
     some(pot_id) => @set_order(pot_id, stay_id, @order(pot_id, stay_id) + portions)
@@ -131,7 +132,18 @@ pub fn Night.choose(
 
 pub fn Night.leave(edit self, pot_id: Str, stay_id: Str) {
   claim @order(pot_id, stay_id) == 0 and has_only_old_pots(old self, self)
-  claim @portions_for(stay_id) <= (old self).portions_for(stay_id)
+  claim @portions_for(stay_id)
+    == (old self).portions_for(stay_id) - (old self).order(pot_id, stay_id)
+  claim every id, pot in old @pots {
+    id == pot_id or (@pots.get(id) is some(same) and identical(same, pot))
+  }
+
+  claim if (old @pots).get(pot_id) is some(was)
+      and was.orders.size == 1
+      and was.orders.has(stay_id) {
+    @pots.size < @pot_count
+  }
+
   claim spares_others(old self, self, stay_id)
   claim never panics
 

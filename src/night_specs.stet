@@ -34,3 +34,7 @@ pub spec fn was_on(before: Night, pot_id: Str, pot: Pot) -> Bool {
 pub spec fn has_only_old_pots(before: Night, after: Night) -> Bool {
   every id, pot in after.pots { was_on(before, id, pot) }
 }
+
+pub spec fn has_room(night: Night, dish_id: Str, portions: Int) -> Bool {
+  any _, pot in night.pots { pot.dish_id == dish_id and pot.room() >= portions }
+}

@@ -9,6 +9,7 @@ import ./menu { MenuDish }
 import ./night { Night, Refusal }
 import ./night_rules { starts_only_offers }
 import ./night_specs { spares_others }
+import ./offer_specs { fits_instead, is_on_offer, may_order }
 import ./riad_time
 import ./state { State }
 
@@ -62,6 +63,16 @@ export mutation switch(
   seen: Seen<Order>,
   to: Seen<MenuDish>,
 ) {
+  spec was = (old db).saved_night(date)
+  claim if may_order(old db, old tx.user_id, old tx.role, stay_id)
+      and (old db).people_staying(stay_id, date) > 0
+      and riad_time.is_open(date, old tx.now)
+      and seen.value.portions == was.order(seen.value.pot_id, stay_id)
+      and is_on_offer(old db, to.value)
+      and fits_instead(was, seen.value.pot_id, stay_id, to.value) {
+    succeeds
+  }
+
   var night = night_to_change(db, tx, stay_id, date)
   pot_id = new_pot_id(edit tx, night)
   check_unchanged(seen, night, stay_id)
@@ -95,8 +106,10 @@ fn save(edit db: State, stay_id: Str, date: Date, night: Night) {
   proved require spares_others(db.saved_night(date), night, stay_id)
   proved require starts_only_offers(db, db.saved_night(date), night)
 
+  // A party that was cut after noon has too many portions if the clock is then set back. They can
+  // still give some up.
   people = db.people_staying(stay_id, date)
-  if night.portions_for(stay_id) > people {
+  if night.portions_for(stay_id) > max(people, db.night(date).portions_for(stay_id)) {
     fail calls.invalid("There's one portion for each person, and this stay is for {people}.")
   }
 

@@ -8,7 +8,7 @@ import ./main { play }
 import ./people { invited }
 import ./pot_counts
 import ./riad_time { march }
-import ./stays { Guest, checked_in }
+import ./stays { Guest, booking_for, checked_in }
 
 with scenarios
 
@@ -133,6 +133,20 @@ test "after noon nobody can change tonight, but tomorrow is still open" {
     }
 
     start_pot(host, ann, fish, 2, day: 2)
+  })
+}
+
+test "a party that was cut after noon can leave a pot if the clock is set back" {
+  play(() => {
+    (host, ann) = (host_with_menu(), checked_in("Ann", 4))
+    for dish in [lamb, fish] { start_pot(host, ann, dish, 2) }
+    wait(3h)
+    fewer = Edit.of(booking_for("Ann", 4), booking_for("Ann", 1))
+    _ = host.send(Server.stays.update(ann.stay_id, fewer))
+    scenarios.move_clock(-1h)
+    expect ann.client.send(joining(ann, 3)) fails e and e.message.contains("this stay is for 1.")
+    ann.client.send(leaving(ann))
+    expect pots_seen_by(ann) == [(fish, 2, 2)]
   })
 }
 

@@ -4,6 +4,7 @@ import calls { Seen }
 import icons { Icon }
 import widgets/dialog
 import widgets/menus
+import ../../share/portions { most_to_add }
 import ../../src/dinner { NightMenu, SharedPot }
 import ../../src/menu { MenuDish }
 import ../../src/orders
@@ -20,7 +21,7 @@ pub view DishesToStart(night: NightMenu) {
 
 view DishToStart(night: NightMenu, offer: MenuDish) {
   live decision = calls.deciding_on(offer)
-  live most = min(night.undecided, Int(offer.dish.portions_per_pot))
+  live most = most_to_add(night.undecided, offer.dish.portions_per_pot)
 
   <li class="card">
     <DishText dish={offer.dish}/>
@@ -37,7 +38,7 @@ view DishToStart(night: NightMenu, offer: MenuDish) {
 pub view PotToJoin(night: NightMenu, pot: SharedPot, glaze: Glaze) {
   live decision = calls.deciding_on(pot.order)
   live own = pot.order.portions
-  live more = min(night.undecided, pot.dish.portions_per_pot - pot.portions)
+  live more = most_to_add(night.undecided, pot.dish.portions_per_pot, pot.portions)
 
   <PotCard dish={pot.dish} portions={pot.portions} own={@own} glaze={glaze} is_open={night.is_open}>
     if night.is_open and @own > 0 {
