@@ -1,16 +1,20 @@
 import calls { Edit, Seen }
 import server/access_test { Customer }
 import server/request_search
-import server/scenarios { anonymous }
+import server/scenarios { TestClient, anonymous }
 import server/two_worlds
 import ./account { joined, signed_in }
 import ./dinner
 import ./main { play }
-import ./orders { dish_named, fish, host_with_menu, joining, lamb, leaving, menu_for, start_pot }
+import ./orders {
+  chicken, dish_named, starting, switching, fish, host_with_menu, joining, lamb, leaving, menu_for,
+  start_pot,
+}
 import ./people { invited }
 import ./pot_counts
 import ./riad_time { march }
-import ./stays { checked_in }
+import ./stays { Booking, Guest, booking_for, checked_in }
+import ./menu
 
 // This fails if a user can see or change what's another's, or use what's only for staff. It finds
 // each export by itself. What's meant to be shared is listed here.
@@ -27,31 +31,102 @@ test "each route keeps users apart" with scenarios {
 test "only the host can tell what a guest's email address is" with scenarios {
   set_time_limit(5m)
   two_worlds.run(play, worlds => {
-    (host, (bo, _)) = (signed_in("host"), invited("bo"))
+    (host, bo) = (host_with_menu(), checked_in("Bo", 3))
     _ = worlds.secretly_either(
       owner: host,
-      outsiders: [bo, anonymous()],
+      outsiders: [bo.client, anonymous()],
       () => host.post_call(Server.people.invite("Ann", "ann@example.com", :guest)),
       () => host.post_call(Server.people.invite("Ann", "amy@example.com", :guest)),
     )
+
+    order_beside(host, bo, checked_in("Cy").stay_id)
+  })
+}
+
+test "sharing a pot tells a guest nothing of the other party's name, room or address"
+    with scenarios {
+  set_time_limit(5m)
+  ann = Booking { ..booking_for("Ann"), room: "Amber" }
+
+  // These differ in length, and sort on the other side of Bo's.
+  zahra = Booking { ..booking_for("Zahra"), room: "" }
+  two_worlds.run(play, worlds => {
+    (host, bo) = (host_with_menu(), checked_in("Bo", 3))
+    _ = worlds.secretly_either(
+      owner: host,
+      outsiders: [bo.client, anonymous()],
+      () => host.post_call(Server.stays.add(ann)),
+      () => host.post_call(Server.stays.add(zahra)),
+    )
+
+    order_beside(host, bo, host.send(Server.stays.list(false))[1].id)
+  })
+}
+
+test "the cook can't tell what a party's address is" with scenarios {
+  set_time_limit(5m)
+  ann = booking_for("Ann")
+  two_worlds.run(play, worlds => {
+    (host, (cook, _)) = (host_with_menu(), invited("cook", :cook))
+    _ = worlds.secretly_either(
+      owner: host,
+      outsiders: [cook],
+      () => host.post_call(Server.stays.add(ann)),
+      () => host.post_call(Server.stays.add(Booking { ..ann, email: "amy@example.com" })),
+    )
+
+    order_beside(host, checked_in("Bo", 3), host.send(Server.stays.list(false))[0].id)
   })
 }
 
 test "sharing a pot tells a guest nothing of the other party's note" with scenarios {
   set_time_limit(5m)
   two_worlds.run(play, worlds => {
-    (host, ann, bo) = (host_with_menu(), checked_in("Ann"), checked_in("Bo"))
-    start_pot(host, ann, lamb, 2)
+    (host, ann, bo) = (host_with_menu(), checked_in("Ann"), checked_in("Bo", 3))
     _ = worlds.secretly(
       owner: ann.client,
       outsiders: [bo.client, anonymous()],
       () => ann.client.post_call(Server.dinner.set_note(ann.stay_id, Edit.of("", "Coeliac"))),
     )
 
-    start_pot(host, bo, lamb, 1)
-    bo.client.send(leaving(bo))
-    bo.client.send(joining(bo, 1))
+    order_beside(host, bo, ann.stay_id)
   })
+}
+
+// The host orders for another party. Then this guest, in a party of three, has each order route
+// accept them, and meets each refusal that the other party could cause.
+fn order_beside(host: TestClient, guest: Guest, other_stay_id: Text) {
+  other = Guest { client: host, stay_id: other_stay_id }
+  start_pot(host, other, fish, 2)
+  expect guest.client.send(joining(guest, 3)) fails e and e.message.contains("room for only 2")
+  start_pot(host, guest, fish, 1)
+  guest.client.send(leaving(guest))
+  guest.client.send(joining(guest, 2))
+  start_pot(host, guest, lamb, 1)
+  for call in [
+    switching(guest, dish_named(host, chicken)),
+    starting(guest, dish_named(host, chicken), 1),
+  ] {
+    expect guest.client.send(call) fails e and e.message.contains("no free pot")
+  }
+
+  wanted = dish_named(host, lamb)
+  guest.client.send(switching(guest, wanted))
+  for call in [
+    starting(other, wanted, 1),
+    joining(other, 1),
+    leaving(other),
+    switching(other, wanted),
+  ] {
+    expect guest.client.send(call) fails e and e.kind is :not_found
+  }
+
+  editing = Server.menu.update(wanted.id, Edit.of(wanted.dish, wanted.dish))
+  expect guest.client.send(editing) fails e and e.kind is :forbidden
+
+  late = joining(guest, 1)
+  host.send(switching(other, wanted))
+  expect guest.client.send(late) fails e and e.message.contains("Everyone has left")
 }
 
 test "no request breaks a rule, or makes the server panic" (seed: request_search.Seed)

@@ -45,7 +45,7 @@ pub fn start_pot(host: TestClient, guest: Guest, name: Str, portions: Portions, 
   guest.client.send(starting(guest, dish_named(host, name), portions, day))
 }
 
-// This and `leaving` act on the first pot of 1 March, as the guest sees it now.
+// This, `leaving` and `switching` act on the first pot of 1 March, as the guest sees it now.
 pub fn joining(guest: Guest, portions: Portions) -> ExportCall<()> {
   Server.orders.set_portions(
     guest.stay_id,
@@ -57,6 +57,11 @@ pub fn joining(guest: Guest, portions: Portions) -> ExportCall<()> {
 
 pub fn leaving(guest: Guest) -> ExportCall<()> {
   Server.orders.leave(guest.stay_id, march(1), Seen.of(menu_for(guest).pots[0].order))
+}
+
+pub fn switching(guest: Guest, dish: MenuDish) -> ExportCall<()> {
+  order = Seen.of(menu_for(guest).pots[0].order)
+  Server.orders.switch(guest.stay_id, march(1), order, Seen.of(dish))
 }
 
 // Sends two calls at once. The test is run with each of them setting off first.
@@ -197,9 +202,8 @@ test "the last party switches its pot to another dish as someone joins it" {
     (host, ann, bo) = (host_with_menu(), checked_in("Ann"), checked_in("Bo"))
     _ = host.send(Server.pot_counts.set_usual(Edit.of(2, 1)))
     start_pot(host, ann, lamb, 2)
-    (order, wanted) = (Seen.of(menu_for(ann).pots[0].order), Seen.of(dish_named(host, fish)))
     (switched, joined) = race(
-      ann.client.new_call(Server.orders.switch(ann.stay_id, march(1), order, wanted)),
+      ann.client.new_call(switching(ann, dish_named(host, fish))),
       bo.client.new_call(joining(bo, 1)),
     )
 
