@@ -13,13 +13,26 @@ import server/http
 import server/private_rows
 import server/saved_state
 import ./access
+import ./dinner
+import ./kitchen
 import ./offer_proofs
 import ./people
+import ./privacy_proofs
 import ./routes
 import ./state { database }
+import ./stays
 
 // Only access.stet can look inside a private row.
 claim never uses private_rows.read_as except [access.reader_for]
+
+// Only these ask it to, so no order's refusal can name another party. Each is for staff, or reads
+// just the stay that the caller may order for.
+claim never uses access.reader_for except [
+  dinner.plan,
+  dinner.set_note,
+  kitchen.sheet,
+  stays.booking_of,
+]
 
 fn main() {
   system.private_file_modes()  // so that this machine's other users can't read what it saves
