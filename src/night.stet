@@ -2,7 +2,7 @@
 // Nothing here knows who is asking or what the time is.
 import ./dish { Dish, Portions }
 import ./night_specs {
-  has_no_new_dish, has_only_old_pots, has_room, has_same_orders, spares_others, was_on,
+  gains, has_no_new_dish, has_only_old_pots, has_room, has_same_orders, spares_others, was_on,
 }
 
 pub type PotCount = Int where 0 <= it <= 12, "Choose from 0 to 12 pots."
@@ -110,6 +110,11 @@ pub fn Night.choose(
   claim never panics
   claim if succeeds {
     @portions_for(stay_id) == (old self).portions_for(stay_id) + portions
+      and gains(old self, self, stay_id, dish_id, portions)
+  }
+
+  claim every id, pot in @pots {
+    pot.dish_id == dish_id or @order(id, stay_id) == (old self).order(id, stay_id)
   }
 
   // A new pot has the dish that was chosen, and the pots that were on keep theirs.

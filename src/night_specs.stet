@@ -38,3 +38,24 @@ pub spec fn has_only_old_pots(before: Night, after: Night) -> Bool {
 pub spec fn has_room(night: Night, dish_id: Str, portions: Int) -> Bool {
   any _, pot in night.pots { pot.dish_id == dish_id and pot.room() >= portions }
 }
+
+// Whether the party has this many more portions in one pot of this dish.
+pub spec fn gains(before: Night, after: Night, stay_id: Str, dish_id: Str, portions: Int) -> Bool {
+  any id, pot in after.pots {
+    pot.dish_id == dish_id and after.order(id, stay_id) == before.order(id, stay_id) + portions
+  }
+}
+
+// Whether the party's order in this pot has become an order of this dish, of the same size.
+pub spec fn has_moved(
+  before: Night,
+  after: Night,
+  stay_id: Str,
+  pot_id: Str,
+  dish_id: Str,
+) -> Bool {
+  portions = before.order(pot_id, stay_id)
+  after.portions_for(stay_id) == before.portions_for(stay_id)
+    and (before.pots.get(pot_id)?.dish_id == dish_id
+      or (after.order(pot_id, stay_id) == 0 and gains(before, after, stay_id, dish_id, portions)))
+}

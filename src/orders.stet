@@ -8,7 +8,7 @@ import ./dish { Portions }
 import ./menu { MenuDish }
 import ./night { Night, Refusal }
 import ./night_rules { starts_only_offers }
-import ./night_specs { spares_others }
+import ./night_specs { gains, has_moved, spares_others, was_on }
 import ./offer_specs { fits_instead, is_on_offer, may_order }
 import ./riad_time
 import ./state { State }
@@ -25,6 +25,12 @@ export mutation start(
   seen: Seen<MenuDish>,
   portions: Portions,
 ) {
+  claim if succeeds {
+    (was, now) = ((old db).saved_night(date), db.saved_night(date))
+    gains(was, now, stay_id, seen.value.id, portions)
+      and now.portions_for(stay_id) == was.portions_for(stay_id) + portions
+  }
+
   var night = night_to_change(db, tx, stay_id, date)
   pot_id = new_pot_id(edit tx, night)
   chosen = menu.still_offered(db, seen)
@@ -41,6 +47,10 @@ export mutation set_portions(
   seen: Seen<Order>,
   portions: Portions,
 ) {
+  claim if succeeds {
+    db.saved_night(date).order(seen.value.pot_id, stay_id) == portions
+  }
+
   var night = night_to_change(db, tx, stay_id, date)
   check_unchanged(seen, night, stay_id)
   night.set_order(seen.value.pot_id, stay_id, portions) catch why { fail explain(why) }
@@ -48,6 +58,8 @@ export mutation set_portions(
 }
 
 export mutation leave(edit db: State, edit tx: Tx, stay_id: Text, date: Date, seen: Seen<Order>) {
+  claim if succeeds { db.saved_night(date).order(seen.value.pot_id, stay_id) == 0 }
+
   var night = night_to_change(db, tx, stay_id, date)
   check_unchanged(seen, night, stay_id)
   night.leave(seen.value.pot_id, stay_id)
@@ -64,6 +76,10 @@ export mutation switch(
   to: Seen<MenuDish>,
 ) {
   spec was = (old db).saved_night(date)
+  claim if succeeds {
+    has_moved(was, db.saved_night(date), stay_id, seen.value.pot_id, to.value.id)
+  }
+
   claim if may_order(old db, old tx.user_id, old tx.role, stay_id)
       and (old db).people_staying(stay_id, date) > 0
       and riad_time.is_open(date, old tx.now)
@@ -78,9 +94,31 @@ export mutation switch(
   check_unchanged(seen, night, stay_id)
   chosen = menu.still_offered(db, to)
   portions = Portions.of(seen.value.portions) else fail calls.invalid("You aren't in that pot.")
-  night.leave(seen.value.pot_id, stay_id)
-  night.choose(pot_id, chosen.id, chosen.dish, stay_id, portions) catch why { fail explain(why) }
+  move_order(edit night, stay_id, seen.value.pot_id, pot_id, chosen, portions)
   save(edit db, stay_id, date, night)
+}
+
+fn move_order(
+  edit night: Night,
+  stay_id: Str,
+  pot_id: Str,
+  new_id: Str,
+  to: MenuDish,
+  portions: Portions,
+) {
+  proved require night.order(pot_id, stay_id) == portions and not night.pots.has(new_id)
+  claim if succeeds { has_moved(old night, night, stay_id, pot_id, to.id) }
+  claim spares_others(old night, night, stay_id)
+  claim every id, pot in night.pots {
+    if id == new_id {
+      pot.dish_id == to.id and pot.dish == to.dish
+    } else {
+      was_on(old night, id, pot)
+    }
+  }
+
+  night.leave(pot_id, stay_id)
+  night.choose(new_id, to.id, to.dish, stay_id, portions) catch why { fail explain(why) }
 }
 
 fn night_to_change(db: State, tx: Tx, stay_id: Str, date: Date) -> Night {
