@@ -42,6 +42,9 @@ export mutation update(
   change: Edit<Dish>,
 ) -> Dish {
   claim keeps_every_order(old db, db)
+  claim if succeeds {
+    every date: Date { is_revised(db, id, result, date, tx.now) }
+  }
 
   entry = find(db, id)
   dish = change.over(entry.dish)
@@ -54,8 +57,13 @@ export mutation update(
 fn revise_open_pots(edit db: State, id: Str, dish: Dish, now: Moment) {
   proved require db.dishes.row(id)?.dish == dish
   claim only_adjusts_open_nights(old db, db, now) and keeps_every_order(old db, db)
+  claim if succeeds {
+    every date: Date { is_revised(db, id, dish, date, now) }
+  }
 
-  for date in db.nights_from_today(now) {
+  dates = db.nights_from_today(now)
+  for done, date in dates {
+    invariant every i in 0..done { is_revised(db, id, dish, dates[i], now) }
     invariant only_adjusts_open_nights(old db, db, now) and keeps_every_order(old db, db)
 
     var night = db.open_night(date, now) else continue
@@ -63,6 +71,14 @@ fn revise_open_pots(edit db: State, id: Str, dish: Dish, now: Moment) {
     night.revise(id, dish) catch why { fail explain(why, date) }
     db.nights.put(date, night)
   }
+}
+
+// Whether each of that night's pots of a dish has it as it's given here, unless the night has
+// closed.
+spec fn is_revised(db: State, id: Str, dish: Dish, date: Date, now: Moment) -> Bool {
+  night = db.nights.row(date) else return true
+  not riad_time.is_open(date, now)
+    or every _, pot in night.pots { pot.dish_id != id or pot.dish == dish }
 }
 
 fn explain(misfit: Misfit, date: Date) -> calls.CallError {

@@ -167,7 +167,7 @@ pub fn Night.leave(edit self, pot_id: Str, stay_id: Str) {
 
 pub fn Night.leave_every_pot(edit self, stay_id: Str) {
   claim every pot_id: Text { @order(pot_id, stay_id) == 0 }
-  claim @portions_for(stay_id) <= (old self).portions_for(stay_id)
+  claim @portions_for(stay_id) == 0
   claim spares_others(old self, self, stay_id) and has_only_old_pots(old self, self)
 
   pot_ids = @pots.keys()

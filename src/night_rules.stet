@@ -169,6 +169,13 @@ pub spec fn only_releases(before: State, after: State, stay_id: Str) -> Bool {
   }
 }
 
+// Whether a party has a person for each portion that night, unless it has closed.
+pub spec fn fits_stay(db: State, stay_id: Str, date: Date, now: Moment) -> Bool {
+  night = db.nights.row(date) else return true
+  not riad_time.is_open(date, now)
+    or night.portions_for(stay_id) <= db.people_staying(stay_id, date)
+}
+
 // What a proof needs to know of the host's changes that go through many nights: they touch only
 // open ones, and give nobody a new dish or more portions.
 pub spec fn only_adjusts_open_nights(before: State, after: State, now: Moment) -> Bool {

@@ -18,8 +18,24 @@ export mutation set_usual(
 ) -> PotCount {
   claim keeps_every_order(old db, db)
 
+  // Each open night has the new number, unless it has its own.
+  claim if succeeds {
+    db.usual_pot_count == result and every date: Date {
+      was = (old db).saved_night(date)
+      if riad_time.is_open(date, tx.now) { is_recounted(was, db.saved_night(date), result) }
+    }
+  }
+
   count = change.over(db.usual_pot_count)
-  for date in db.nights_from_today(tx.now) {
+  dates = db.nights_from_today(tx.now)
+  for done, date in dates {
+    invariant every other: Date {
+      if (old db).nights.row(other) is some(was) and db.nights.row(other) is some(now) {
+        is_due = riad_time.is_open(other, tx.now) and dates[..done].has(other)
+        if is_due { is_recounted(was, now, count) } else { identical(was, now) }
+      }
+    }
+
     invariant only_adjusts_open_nights(old db, db, tx.now) and keeps_every_order(old db, db)
 
     night = db.open_night(date, tx.now) else continue
@@ -32,6 +48,11 @@ export mutation set_usual(
   count
 }
 
+spec fn is_recounted(was: Night, now: Night, usual: PotCount) -> Bool {
+  now.has_own_count == was.has_own_count
+    and now.pot_count == if was.has_own_count { was.pot_count } else { usual }
+}
+
 // A night that's given the usual number goes back to following it.
 export mutation set_for_night(
   _: Staff,
@@ -42,6 +63,10 @@ export mutation set_for_night(
 ) -> PotCount {
   claim identical(db.saved_night(date).pots, (old db).saved_night(date).pots)
   claim db.nights.differs_only_at(old db.nights, date)
+  claim if succeeds {
+    saved = db.saved_night(date)
+    saved.pot_count == result and saved.has_own_count == (result != db.usual_pot_count)
+  }
 
   riad_time.check_open(date, tx.now)
   count = change.over(db.night(date).pot_count)

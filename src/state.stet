@@ -33,7 +33,7 @@ pub MenuIndexes is store.Indexes<Text, MenuEntry> {
   }
 }
 
-// `departure` is a day number, since a proof can't follow a range of keys that are dates.
+// These two indexes hold day numbers, since a proof can't follow a range of keys that are dates.
 pub data StayIndexes { guest: store.Index<Text>, departure: store.Index<Int> }
 
 pub StayIndexes is store.Indexes<Text, Stay> {
@@ -41,6 +41,12 @@ pub StayIndexes is store.Indexes<Text, Stay> {
     if booked.guest_id is some(id) { @guest.add(id) }
     @departure.add(booked.departure.day_number())
   }
+}
+
+pub data NightIndexes { day: store.Index<Int> }
+
+pub NightIndexes is store.Indexes<Date, Night> {
+  fn add_keys(edit self, date: Date, _night: Night) { @day.add(date.day_number()) }
 }
 
 pub type State {
@@ -54,7 +60,7 @@ pub type State {
   pub notes: store.Table<Text, Private<Note>> = store.Table(),
 
   // A night has a row from when it's first changed. Until then it has the usual number of pots.
-  pub nights: store.Table<Date, Night> = store.Table(),
+  pub nights: store.Table<Date, Night, store.InMemory, NightIndexes> = store.Table(),
   pub usual_pot_count: PotCount = 2,
   pub past_counts: PastCounts = store.Table(),
 }
@@ -106,7 +112,11 @@ pub fn State.usual_night(self, date: Date) -> Night {
 
 // The dates that have a row, from today on.
 pub fn State.nights_from_today(self, now: Moment) -> List<Date> {
-  @nights.all().from(riad_time.today(now)).keys()
+  claim every date: Date {
+    if riad_time.is_open(date, now) and @nights.row(date) is not none { result.has(date) }
+  }
+
+  @nights.all_by(it => it.day).from(Int(riad_time.today(now).day_number())).keys()
 }
 
 // Returns a night's row, if it has one that can still be changed.

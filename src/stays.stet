@@ -8,7 +8,7 @@ import server/password_reset
 import server/private_rows { Private }
 import ./access
 import ./account_mail
-import ./night_rules { only_adjusts_open_nights, only_releases }
+import ./night_rules { fits_stay, only_adjusts_open_nights, only_releases }
 import ./riad_time
 import ./state { database, State }
 import ./stay { max_nights, Party, PartyName, PartySize, Room, Stay }
@@ -77,6 +77,9 @@ data ChangedStay { id: Text, change: Edit<Booking>, can_mail: Bool }
 ChangedStay is backend.Change {
   fn save(self, host: Staff, edit db: State, edit tx: Tx) -> Booking {
     claim only_releases(old db, db, @id) and db.stays.differs_only_at(old db.stays, @id)
+    claim if succeeds {
+      every date: Date { fits_stay(db, @id, date, tx.now) }
+    }
 
     saved = access.stay(db, host.id, host.role, @id)
     was = booking_of(db, host, @id, saved)
@@ -96,6 +99,9 @@ ChangedStay is backend.Change {
 export mutation cancel(host: Staff, edit db: State, edit tx: Tx, seen: Seen<ListedStay>) {
   claim only_releases(old db, db, seen.value.id)
   claim db.stays.differs_only_at(old db.stays, seen.value.id)
+  claim if succeeds {
+    every date: Date { fits_stay(db, seen.value.id, date, tx.now) }
+  }
 
   id = seen.value.id
   seen.check_unchanged(listed(db, host, id, tx.now))
@@ -112,7 +118,14 @@ export mutation cancel(host: Staff, edit db: State, edit tx: Tx, seen: Seen<List
 // Takes a party out of the open nights that are no longer theirs. If they're only fewer, the host
 // has to say whose portion goes.
 fn release_orders(edit db: State, id: Str, now: Moment) {
-  for date in db.nights_from_today(now) {
+  claim only_adjusts_open_nights(old db, db, now) and only_releases(old db, db, id)
+  claim if succeeds {
+    every date: Date { fits_stay(db, id, date, now) }
+  }
+
+  dates = db.nights_from_today(now)
+  for done, date in dates {
+    invariant every i in 0..done { fits_stay(db, id, dates[i], now) }
     invariant only_adjusts_open_nights(old db, db, now) and only_releases(old db, db, id)
 
     var night = db.open_night(date, now) else continue
