@@ -36,4 +36,5 @@ Who may see and do what
 - A dish that's removed or no longer offered can't be started, but its pots stay on and can be joined.
 - Shortening or canceling a stay drops its orders for the open nights that it loses. A party can't be made smaller than an open order.
 - A party has one note for its whole stay, and can change it after noon. The cook sees it beside their order.
+- A canceled party's name and note are kept only if they have an order on a night that has closed.
 - An invitation can't be withdrawn while a stay has that address.

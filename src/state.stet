@@ -94,6 +94,18 @@ pub fn State.people_staying(self, stay_id: Str, date: Date) -> Int {
   if @stays.get(stay_id) is some(booked) and booked.includes(date) { booked.party_size } else { 0 }
 }
 
+fn State.has_no_trace_of(self, stay_id: Str) -> Bool {
+  claim result == (@stays.row(stay_id) is none and @has_no_orders(stay_id))
+
+  not @stays.has(stay_id) and @nights.all().values().all(night => night.portions_for(stay_id) == 0)
+}
+
+pub spec fn State.has_no_orders(self, stay_id: Str) -> Bool {
+  every date: Date {
+    if @nights.row(date) is some(night) { night.portions_for(stay_id) == 0 }
+  }
+}
+
 pub fn State.night(self, date: Date) -> Night {
   claim identical(result, @saved_night(date))
 
@@ -157,6 +169,20 @@ pub State is saved_state.Stored {
       notes.all_changes(before.notes, (id, _, _) => before.is_guest_of(tx.user_id, id))
     kept_notes = tx.keeps_rule("a guest changes only their own note", is_host or only_own_note)
     proved require kept_notes
+
+    // The cook's sheet can't be made without these.
+    has_details = stays.all_changes(before.stays, (id, _, row) => row is none or parties.has(id))
+      and parties.all_changes(
+        before.parties,
+        (id, _, row) => row is not none or after.has_no_trace_of(id),
+      )
+      and notes.all_changes(
+        before.notes,
+        (id, _, row) => row is not none or after.has_no_trace_of(id),
+      )
+    kept_details =
+      tx.keeps_rule("a party with a stay or an order keeps its name and note", has_details)
+    proved require kept_details
 
     is_same_riad = dishes.all_changes(before.dishes, (_, _, _) => false)
       and stays.all_changes(before.stays, (_, _, _) => false)

@@ -12,7 +12,12 @@ fn sample_state() -> State {
   var db = State {}, night = Night { pot_count: 2 }
   db.dishes.insert("lamb", MenuEntry { dish: lamb })
   db.dishes.insert("quince", MenuEntry { dish: quince, is_offered: false })
-  for id in ["ann", "bo"] { db.stays.insert(id, stay_for(id)) }
+  for id in ["ann", "bo"] {
+    db.stays.insert(id, stay_for(id))
+    db.parties.insert(id, Private(id, Party { name: id, room: "", email: none }))
+    db.notes.insert(id, Private(id, Note("No olives")))
+  }
+
   night.start("pot", "lamb", lamb, "ann", 2) catch _ { panic("a pot is free") }
   night.set_order("pot", "bo", 1) catch _ { panic("it has room") }
   db.nights.insert(march(1), night)
@@ -123,6 +128,20 @@ test "a guest changes only their own note" {
   note = Private("ann", Note("No nuts"))
   expect broken_by(each("ann", "host"), db => db.notes.put("ann", note)) == ""
   expect broken_by(each("bo", "cook"), db => db.notes.put("ann", note)).contains("own note")
+}
+
+test "a party with a stay or an order keeps its name and note" {
+  (is_canceled, part) = (each(false, true), each(0..3))
+  broken = broken_by("host", hour: 12, db => {
+    if is_canceled { db.stays.remove("ann") }
+    match part {
+      0 => db.parties.remove("ann")
+      1 => db.notes.remove("ann")
+      else => db.stays.insert("cy", stay_for("cy"))
+    }
+  })
+
+  expect broken.contains("keeps its name and note")
 }
 
 test "a pot's dish never changes" {

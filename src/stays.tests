@@ -7,6 +7,7 @@ import ./orders { fish, host_with_menu, joining, lamb, menu_for, pots_seen_by, r
 import ./people
 import ./reset
 import ./riad_time { march }
+import ./dinner
 
 with scenarios
 
@@ -113,6 +114,19 @@ test "canceling a stay after noon leaves tonight, and other people's dinners, as
     expect tab.texts(css("tbody a")) == ["Bo"] and pots_seen_by(bo, 2) == [(fish, 2, 2)]
     expect host.send(Server.kitchen.sheet(none)).pots[0].diners[0].name == "Ann"
     expect menu_for(ann) fails e and e.message.contains("may have been canceled")
+  })
+}
+
+test "a canceled party is forgotten, unless the cook still has an order of theirs" {
+  play(() => {
+    (host, ann, is_after_noon) = (host_with_menu(), checked_in("Ann"), each(false, true))
+    start_pot(host, ann, lamb, 2)
+    _ = ann.client.send(Server.dinner.set_note(ann.stay_id, Edit.of("", "No almonds")))
+    if is_after_noon { wait(3h) }
+    host.send(Server.stays.cancel(Seen.of(host.send(Server.stays.list(false))[0])))
+    for table in ["parties", "notes"] {
+      expect scenarios.stored_rows(table).size == if is_after_noon { 1 } else { 0 }
+    }
   })
 }
 
