@@ -7,8 +7,8 @@ import ./account { joined, signed_in }
 import ./dinner
 import ./main { play }
 import ./orders {
-  chicken, dish_named, starting, switching, fish, host_with_menu, joining, lamb, leaving, menu_for,
-  start_pot,
+  chicken, dish_named, fish, host_with_menu, joining, lamb, leaving, menu_for, start_pot, starting,
+  switching,
 }
 import ./people { invited }
 import ./pot_counts

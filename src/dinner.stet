@@ -98,6 +98,8 @@ export query night_menu(
       and every pot in result.pots { shows_pot(pot, saved, stay_id) }
   }
 
+  // It offers just these dishes to start and to switch to. offer_proofs.stet shows that the server
+  // accepts each one.
   claim if succeeds {
     every offer: MenuDish {
       result.to_start.has(offer)

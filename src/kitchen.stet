@@ -5,8 +5,8 @@ import server/backend { Now, User }
 import ./access
 import ./dish { Dish }
 import ./kitchen_specs {
-  are_labeled, knows_diners, knows_guests, knows_party, works_here, is_labeled, shows_total,
-  people_counted, people_in, shows_pot, shows_pots,
+  are_labeled, is_labeled, knows_diners, knows_guests, knows_party, people_counted, people_in,
+  shows_pot, shows_pots, shows_total, works_here,
 }
 import ./night { Night, Pot, PotCount }
 import ./riad_time

@@ -3,10 +3,10 @@ import calls { Edit, Seen }
 import time { Date }
 import unicode
 import server/backend { Staff, Tx }
+import ./change_specs { keeps_every_order, only_adjusts_open_nights }
 import ./classic_dishes { classic_dishes }
 import ./dish { Dish }
 import ./night { Misfit }
-import ./night_rules { keeps_every_order, only_adjusts_open_nights }
 import ./offer_specs { is_on_offer }
 import ./riad_time
 import ./state { MenuEntry, State }

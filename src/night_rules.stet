@@ -1,8 +1,9 @@
 // What `State.rules` asks of a change to a night. The mutations make their own checks, so that one
 // slip can't get into both.
 import time { Date }
+import ./change_specs { only_revises, starts_only_offers }
 import ./night { Night }
-import ./night_specs { has_no_new_dish, has_same_orders, spares_others, was_on }
+import ./night_specs { has_same_orders, spares_others }
 import ./riad_time
 import ./state { State }
 
@@ -108,13 +109,6 @@ pub fn follows_menu(db: State, is_host: Bool, was: Night, now: Night) -> Bool {
   })
 }
 
-// Whether each pot either was on just as it is, or is a new one of an offered dish.
-pub spec fn starts_only_offers(db: State, was: Night, now: Night) -> Bool {
-  every id, pot in now.pots {
-    was_on(was, id, pot) or (not was.pots.has(id) and db.offers(pot.dish_id, pot.dish))
-  }
-}
-
 pub fn has_same_count(was: Night, now: Night) -> Bool {
   now.pot_count == was.pot_count and now.has_own_count == was.has_own_count
 }
@@ -140,64 +134,4 @@ pub fn keeps_past_counts(before: State, after: State, now: Moment) -> Bool {
   last = riad_time.last_closed(now)
   after.past_counts.all_changes(before.past_counts, (day, _, _) => day >= last.day_number())
     and after.usual_night(last).pot_count == before.usual_night(last).pot_count
-}
-
-// Whether every night that has closed reads just as it did, with a row or without one.
-pub spec fn keeps_closed_nights(before: State, after: State, now: Moment) -> Bool {
-  every date: Date {
-    riad_time.is_open(date, now) or identical(after.saved_night(date), before.saved_night(date))
-  }
-}
-
-// Whether everyone has just the orders that they had, in the same pots.
-pub spec fn keeps_every_order(before: State, after: State) -> Bool {
-  every date: Date {
-    if before.nights.row(date) is some(was) {
-      after.nights.row(date) is some(now) and has_same_orders(was, now)
-    }
-  }
-}
-
-// The same, except for this party's orders on the nights that aren't part of their stay.
-pub spec fn only_releases(before: State, after: State, stay_id: Str) -> Bool {
-  every date: Date {
-    if before.nights.row(date) is some(was) {
-      after.nights.row(date) is some(now)
-        and (identical(was, now)
-          or (after.people_staying(stay_id, date) == 0 and spares_others(was, now, stay_id)))
-    }
-  }
-}
-
-// Whether a party has a person for each portion that night, unless it has closed.
-pub spec fn fits_stay(db: State, stay_id: Str, date: Date, now: Moment) -> Bool {
-  night = db.nights.row(date) else return true
-  not riad_time.is_open(date, now)
-    or night.portions_for(stay_id) <= db.people_staying(stay_id, date)
-}
-
-// What a proof needs to know of the host's changes that go through many nights: they touch only
-// open ones, and give nobody a new dish or more portions.
-pub spec fn only_adjusts_open_nights(before: State, after: State, now: Moment) -> Bool {
-  every date: Date {
-    match (before.nights.row(date), after.nights.row(date)) {
-      (some(was), some(night)) =>
-        identical(was, night) or (riad_time.is_open(date, now) and adds_nothing(after, was, night))
-      (was, night) => was is none and night is none
-    }
-  }
-}
-
-spec fn adds_nothing(db: State, was: Night, now: Night) -> Bool {
-  has_no_new_dish(was, now)
-    and only_revises(db, was, now)
-    and every stay_id: Text { now.portions_for(stay_id) <= was.portions_for(stay_id) }
-}
-
-// Whether each pot was on before, and has its dish either as it was or as the menu now gives it.
-spec fn only_revises(db: State, was: Night, now: Night) -> Bool {
-  every id, pot in now.pots {
-    was.pots.get(id) is some(earlier)
-      and (pot.dish == earlier.dish or db.dishes.row(pot.dish_id)?.dish == pot.dish)
-  }
 }

@@ -4,10 +4,10 @@ import calls { Seen }
 import time { Date }
 import server/backend { Tx }
 import ./access
+import ./change_specs { starts_only_offers }
 import ./dish { Portions }
 import ./menu { MenuDish }
 import ./night { Night, Refusal }
-import ./night_rules { starts_only_offers }
 import ./night_specs { gains, has_moved, spares_others, was_on }
 import ./offer_specs { fits_instead, is_on_offer, may_order }
 import ./riad_time
@@ -80,6 +80,7 @@ export mutation switch(
     has_moved(was, db.saved_night(date), stay_id, seen.value.pot_id, to.value.id)
   }
 
+  // It accepts each switch that the menu offers.
   claim if may_order(old db, old tx.user_id, old tx.role, stay_id)
       and (old db).people_staying(stay_id, date) > 0
       and riad_time.is_open(date, old tx.now)

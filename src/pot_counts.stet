@@ -2,8 +2,8 @@
 import calls { Edit }
 import time { Date }
 import server/backend { Staff, Tx }
+import ./change_specs { keeps_every_order, only_adjusts_open_nights }
 import ./night { Night, PotCount }
-import ./night_rules { keeps_every_order, only_adjusts_open_nights }
 import ./past_counts
 import ./riad_time
 import ./state { State }

@@ -6,12 +6,12 @@ import server/members
 import server/private_rows { Private }
 import server/saved_state
 import server/store
+import ./change_specs { keeps_closed_nights }
 import ./dish { Dish }
 import ./night { Night, PotCount }
 import ./night_rules {
-  all_changed_nights, changes_one_party, spares_those_staying, follows_menu, has_same_count,
-  keeps_closed_nights, keeps_dishes, keeps_past_counts, new_orders_fit, others_orders_match,
-  stay_covers_orders,
+  all_changed_nights, changes_one_party, follows_menu, has_same_count, keeps_dishes,
+  keeps_past_counts, new_orders_fit, others_orders_match, spares_those_staying, stay_covers_orders,
 }
 import ./past_counts { PastCounts }
 import ./riad_time
@@ -100,7 +100,7 @@ fn State.has_no_trace_of(self, stay_id: Str) -> Bool {
   not @stays.has(stay_id) and @nights.all().values().all(night => night.portions_for(stay_id) == 0)
 }
 
-pub spec fn State.has_no_orders(self, stay_id: Str) -> Bool {
+spec fn State.has_no_orders(self, stay_id: Str) -> Bool {
   every date: Date {
     if @nights.row(date) is some(night) { night.portions_for(stay_id) == 0 }
   }

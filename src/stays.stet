@@ -8,7 +8,7 @@ import server/password_reset
 import server/private_rows { Private }
 import ./access
 import ./account_mail
-import ./night_rules { fits_stay, only_adjusts_open_nights, only_releases }
+import ./change_specs { fits_stay, only_adjusts_open_nights, only_releases }
 import ./riad_time
 import ./state { database, State }
 import ./stay { max_nights, Party, PartyName, PartySize, Room, Stay }
