@@ -5,6 +5,7 @@
 - **May the host add a late arrival after noon?** Here nobody may, so the cook's figures are final.
 - **May one party claim every pot?** Here it may, if its people want different dishes, since the first to choose decide.
 - **May the host change a guest's order?** Here they may, one order at a time, for guests who order at the desk. The guest sees the change, but isn't sent a message.
+- **Does the cook still make the portions of a stay that's cut or canceled after noon?** Here they do, since the night is final. Only the list of who isn't dining follows the change.
 
 ## Rules that always hold
 Pots
@@ -18,7 +19,9 @@ Orders
 - Nobody but me and the host can change my order. The host changes one party's at a time.
 - A change to the menu, the number of pots or someone else's stay leaves my order, and so my pot, as it is.
 - I can order only for the nights of my stay, and at most one portion a night for each person in my party.
-- At noon in Morocco that night's orders are final, for the host too.
+- At noon in Morocco that night's orders and its number of pots are final, for the host too.
+- A night's menu offers only what the server would accept.
+- The cook's sheet gives exactly what was ordered, and counts each person who is staying once.
 
 Who may see and do what
 - **A guest** sees their own stays, and for each night the dishes that are on and how full each pot is. They order for their party, and leave a note for the cook. They never see another party's name, room or note.
