@@ -74,3 +74,17 @@ test "a guest's invitation can be sent again, but not withdrawn while they have 
     expect signed_in("ann").open_tab("/").is_visible("Dinner for Ann")
   })
 }
+
+test "a new link doesn't undo another host's demotion" with scenarios, test_tabs {
+  play(() => {
+    (host, (ann, _)) = (signed_in("host"), invited("ann", :host))
+    host.send(Server.people.invite("Eve", "eve@example.com", :host))
+    office = host.open_tab("/people")
+    office.click("Change eve@example.com")
+    office.set_network(:late_request(2s))
+    office.click("Send a new link")
+    ann.send(Server.people.set_role(id_of(ann, "eve"), :guest))
+    wait(10s)
+    expect ann.send(Server.people.list()).last()?.role == Role.guest
+  })
+}
