@@ -88,3 +88,34 @@ test "a new link doesn't undo another host's demotion" with scenarios, test_tabs
     expect ann.send(Server.people.list()).last()?.role == Role.guest
   })
 }
+
+// Each control is pressed on a screen that's out of date by the time that its call arrives.
+test "a control in People changes only what its label says" with scenarios, test_tabs {
+  play(() => {
+    (host, (ann, _)) = (signed_in("host"), invited("ann", :host))
+    host.send(Server.people.invite("Eve", "eve@example.com", :host))
+    (office, id) = (host.open_tab("/people"), id_of(host, "eve"))
+    control = each("Send a new link", "Make cook", "Disable", "Withdraw the invitation")
+    office.click("Change eve@example.com")
+    office.set_network(:late_request(2s))
+    office.click(control)
+    ann.send(
+      each(
+        Server.people.set_role(id, :guest),
+        Server.people.set_disabled(id, true),
+        Server.people.withdraw(id),
+        Server.people.invite("Eve Amrani", "eve@example.com", :cook),
+      )
+    )
+
+    var expected = ann.send(Server.people.list())
+    for edit person in expected {
+      if person.id == id and control == "Make cook" { person.role = :cook }
+      if person.id == id and control == "Disable" { person.is_disabled = true }
+    }
+
+    if control == "Withdraw the invitation" { expected.retain(person => person.id != id) }
+    wait(10s)
+    expect ann.send(Server.people.list()) == expected
+  })
+}
