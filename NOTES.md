@@ -40,4 +40,4 @@ Who may see and do what
 - Shortening or canceling a stay drops its orders for the open nights that it loses. A party can't be made smaller than an open order.
 - A party has one note for its whole stay, and can change it after noon. The cook sees it beside their order.
 - A canceled party's name and note are kept only if they have an order on a night that has closed.
-- An invitation can't be withdrawn while a stay has that address.
+- An invitation can't be withdrawn while a stay has that address. Sending a new link ends the old one, and changes nothing else.

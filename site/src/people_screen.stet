@@ -52,10 +52,10 @@ view RoleCell(person: Person) {
 }
 
 view PersonMenu(person: Person) {
-  action invite_again() {
+  action send_new_link() {
     skip if running
 
-    await Server.people.invite(person.name, person.email, person.role)
+    await Server.people.send_new_link(person.id)
     toasts.show("A new link is on its way.", kind: :success)
   }
 
@@ -70,7 +70,7 @@ view PersonMenu(person: Person) {
       if person.is_disabled { "Enable" } else { "Disable" }
     </menus.MenuItem>
     if person.is_invited {
-      <menus.MenuItem on.click={invite_again()}>"Send a new link"</menus.MenuItem>
+      <menus.MenuItem on.click={send_new_link()}>"Send a new link"</menus.MenuItem>
       <menus.MenuItem on.click={await Server.people.withdraw(person.id)}>
         "Withdraw the invitation"
       </menus.MenuItem>
