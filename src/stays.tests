@@ -164,3 +164,29 @@ test "the host is told if a stay's address couldn't be used to sign in" {
       and e.message.contains(refusal)
   })
 }
+
+test "whoever has a mistyped address doesn't learn the party's name once it's corrected"
+    with test_tabs {
+  play(() => {
+    (host, since) = (signed_in("host"), checkpoint())
+    mistyped = Booking { ..booking_for("Ann"), email: "zed@example.com" }
+    id = host.send(Server.stays.add(mistyped))
+    _ = host.send(Server.stays.update(id, Edit.of(mistyped, booking_for("Ann"))))
+    anonymous().send(Server.reset.set_password(mailed_code("zed", since), "a-password"))
+    expect not signed_in("zed").open_tab("/").received_text().contains("Ann")
+  })
+}
+
+test "an invited guest keeps their name if another stay is given their address by mistake" {
+  play(() => {
+    host = signed_in("host")
+    _ = host.send(Server.stays.add(booking_for("Bo")))
+    wait(1m)
+    (mistyped, since) = (Booking { ..booking_for("Ann"), email: "bo@example.com" }, checkpoint())
+    id = host.send(Server.stays.add(mistyped))
+    _ = host.send(Server.stays.update(id, Edit.of(mistyped, booking_for("Ann"))))
+    anonymous().send(Server.reset.set_password(mailed_code("bo", since), "a-password"))
+    expect signed_in("bo").send(Server.account.me()).name == "Bo"
+    expect host.send(Server.people.list()).map(it => it.name) == ["Host", "Bo", "Ann"]
+  })
+}
