@@ -1,6 +1,7 @@
 // Joining, signing in, and a user's own account.
 import calls
 import server/backend { Password, Session, User }
+import server/private_rows
 import ../share/joining { anyone_may_join }
 import ./account_mail
 import ./roles { Role }
@@ -13,7 +14,16 @@ pub fn name_of(db: State, user_id: Str) -> Text { db.names.get(user_id) else "" 
 pub data Me { name: Text, role: Role }
 
 export query me(user: User, db: State) -> Me {
+  claim if succeeds and user.role == Role.guest.rank() {
+    result.name == "" or any stay_id: Text { is_own_party(db, user.id, stay_id, result.name) }
+  }
+
   Me { name: name_of(db, user.id), role: roles.with_rank(user.role) }
+}
+
+spec fn is_own_party(db: State, user_id: Str, stay_id: Str, name: Str) -> Bool {
+  db.stays.row(stay_id)?.guest_id == user_id
+    and db.parties.row(stay_id)?.read(private_rows.read_as(stay_id))?.name == name
 }
 
 // The page calls this twice: the first call mails a code, and the second brings it. Without that, a

@@ -165,6 +165,13 @@ pub State is saved_state.Stored {
     only_own_name = names.all_changes(before.names, (member_id, _, _) => member_id == tx.user_id)
     tx.guard_rule("only the host can set someone else's name", is_host or only_own_name)
 
+    // A copy of a party's name would outlast a correction, and might be on a stranger's account.
+    copies_no_name = names.all_changes(before.names, (_, _, _) => false)
+      or (stays.all_changes(before.stays, (_, _, _) => false)
+        and parties.all_changes(before.parties, (_, _, _) => false))
+    kept_names = tx.keeps_rule("a change to a stay names no account", copies_no_name)
+    proved require kept_names
+
     only_own_note =
       notes.all_changes(before.notes, (id, _, _) => before.is_guest_of(tx.user_id, id))
     kept_notes = tx.keeps_rule("a guest changes only their own note", is_host or only_own_note)

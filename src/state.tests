@@ -65,6 +65,20 @@ test "only the host can set someone else's name" {
   expect broken_by(each("bo", "cook"), db => db.names.put("ann", "Ann")).contains("else's name")
 }
 
+test "a change to a stay names no account" {
+  changes_dates = each(false, true)
+  broken = broken_by("host", db => {
+    db.names.put("zed", "Bo")
+    if changes_dates {
+      db.stays.put("bo", Stay { ..stay_for("bo"), departure: march(5) })
+    } else {
+      db.parties.put("bo", Private("bo", Party { name: "Bo", room: "", email: none }))
+    }
+  })
+
+  expect broken.contains("names no account")
+}
+
 test "only the host changes the menu, the stays and the number of pots" {
   (user_id, part) = (each("host", "cook", "ann"), each(0..8))
   broken = broken_by(user_id, db => match part {
