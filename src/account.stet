@@ -3,13 +3,20 @@ import calls
 import server/backend { Password, Session, User }
 import server/private_rows
 import ../share/joining { anyone_may_join }
+import ./access
 import ./account_mail
 import ./roles { Role }
 import ./state { database, State }
 
 pub type UserName = state.UserName
 
-pub fn name_of(db: State, user_id: Str) -> Text { db.names.get(user_id) else "" }
+// A guest goes by the name on their newest stay, or by "" if they have none. They're never shown
+// their row in `names`, where earlier releases may have saved another party's name.
+pub fn name_of(db: State, viewer: User, user_id: Str, role: Role) -> Text {
+  if role is not :guest and db.names.get(user_id) is some(name) { return name }
+  stay_id = db.newest_stay_of(user_id) else return ""
+  access.party(db, viewer.id, viewer.role, stay_id).name
+}
 
 pub data Me { name: Text, role: Role }
 
@@ -18,7 +25,8 @@ export query me(user: User, db: State) -> Me {
     result.name == "" or any stay_id: Text { is_own_party(db, user.id, stay_id, result.name) }
   }
 
-  Me { name: name_of(db, user.id), role: roles.with_rank(user.role) }
+  role = roles.with_rank(user.role)
+  Me { name: name_of(db, user, user.id, role), role }
 }
 
 spec fn is_own_party(db: State, user_id: Str, stay_id: Str, name: Str) -> Bool {

@@ -13,6 +13,7 @@ import server/http
 import server/private_rows
 import server/saved_state
 import ./access
+import ./account
 import ./dinner
 import ./kitchen
 import ./offer_proofs
@@ -28,9 +29,11 @@ claim never uses private_rows.read_as except [access.reader_for]
 // Only these ask it to, so no order's refusal can name another party. Each is for staff, or reads
 // just the stay that the caller may order for.
 claim never uses access.reader_for except [
+  account.me,
   dinner.plan,
   dinner.set_note,
   kitchen.sheet,
+  people.list,
   stays.booking_of,
 ]
 

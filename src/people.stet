@@ -5,7 +5,7 @@
 // read what's private to them. People choose their own passwords, by a link that's mailed to them.
 import calls
 import fields
-import server/backend { After, Staff, Tx }
+import server/backend { After, Staff, Tx, User }
 import server/members
 import server/password_reset
 import ./account
@@ -42,13 +42,19 @@ pub Person is fields.Fields
 export query list(staff: Staff) -> List<Person> {
   database.members().list().items.map(member => Person {
     id: member.id,
-    name: account.name_of(database.state(), member.id),
+    name: listed_name(database.state(), staff, member),
     email: member.name,
     role: roles.with_rank(member.role),
     is_invited: member.invited,
     is_disabled: member.disabled,
     may_change: member.id != staff.id,
   })
+}
+
+// A guest who has no stay is listed by the name that they were invited with, if there was one.
+fn listed_name(db: State, staff: Staff, member: members.Member) -> Text {
+  name = account.name_of(db, User.of_staff(staff), member.id, roles.with_rank(member.role))
+  if name.is_empty() { db.names.get(member.id) else "" } else { name }
 }
 
 // Adds a member and mails them a link, or gives this name and role to one who hasn't accepted yet.

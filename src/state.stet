@@ -50,7 +50,7 @@ pub NightIndexes is store.Indexes<Date, Night> {
 }
 
 pub type State {
-  // By user id. Show these to others, and not email addresses.
+  // By user id, for those who were invited in People. To show a name, call `account.name_of`.
   pub names: store.Table<Text, UserName> = store.Table(),
   pub dishes: store.Table<Text, MenuEntry, store.InMemory, MenuIndexes> = store.Table(),  // by id
   pub stays: store.Table<Text, Stay, store.InMemory, StayIndexes> = store.Table(),        // by id
@@ -73,6 +73,12 @@ pub spec fn State.offers(self, dish_id: Str, dish: Dish) -> Bool {
 
 pub fn State.is_guest_of(self, user_id: Str, stay_id: Str) -> Bool {
   @stays.get(stay_id) is some(booked) and booked.guest_id == user_id
+}
+
+pub fn State.newest_stay_of(self, user_id: Str) -> Text? {
+  claim if result is some(id) { @stays.row(id)?.guest_id == user_id }
+
+  @stays.all_with_key(it => it.guest, user_id).keys().last()
 }
 
 pub fn State.stays_leaving_after(self, date: Date) -> List<Text> {

@@ -62,7 +62,7 @@ NewStay is backend.Change {
     }
 
     id = tx.new_id()
-    guest_id = find_or_invite(host, edit db, edit tx, @booking, @can_mail)
+    guest_id = find_or_invite(host, edit tx, @booking.email, @can_mail)
     save_booking(edit db, id, @booking, guest_id)
     id
   }
@@ -87,7 +87,7 @@ ChangedStay is backend.Change {
     guest_id = if booking.email == was.email {
       saved.guest_id
     } else {
-      find_or_invite(host, edit db, edit tx, booking, @can_mail)
+      find_or_invite(host, edit tx, booking.email, @can_mail)
     }
 
     save_booking(edit db, @id, booking, guest_id)
@@ -160,15 +160,9 @@ fn check_dates(arrival: Date, departure: Date) {
   }
 }
 
-// Returns the account that has the booking's address. A returning guest already has one.
-fn find_or_invite(
-  host: Staff,
-  edit db: State,
-  edit tx: Tx,
-  booking: Booking,
-  can_mail: Bool,
-) -> Text? {
-  email = try booking.email
+// Returns the account that has this address. A returning guest already has one.
+fn find_or_invite(host: Staff, edit tx: Tx, address: Text?, can_mail: Bool) -> Text? {
+  email = try address
   if tx.members.by_name(email) is some(known) {
     if known.disabled {
       fail calls.invalid("That address's account is disabled. Enable it in People first.")
@@ -181,7 +175,5 @@ fn find_or_invite(
     fail calls.invalid("This site can't send email yet, so leave the address blank.")
   }
 
-  guest = password_reset.invite(edit tx, email, members.as_staff(host), database)
-  db.names.put(guest.id, booking.name)
-  guest.id
+  password_reset.invite(edit tx, email, members.as_staff(host), database).id
 }

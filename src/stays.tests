@@ -190,3 +190,19 @@ test "an invited guest keeps their name if another stay is given their address b
     expect host.send(Server.people.list()).map(it => it.name) == ["Host", "Bo", "Ann"]
   })
 }
+
+test "a guest's name follows their stay, and an invited cook keeps theirs" {
+  play(() => {
+    (host, ann) = (signed_in("host"), checked_in("Ann"))
+    host.send(Server.people.invite("Fatima", "cook@example.com", :cook))
+    host.send(Server.people.invite("Zed", "zed@example.com", :guest))
+    _ = host.send(Server.stays.add(booking_for("Cook")))
+    renamed = Booking { ..booking_for("Ann"), name: "Anne" }
+    _ = host.send(Server.stays.update(ann.stay_id, Edit.of(booking_for("Ann"), renamed)))
+    expect host.send(Server.people.list()).map(it => it.name) == ["Host", "Anne", "Fatima", "Zed"]
+
+    host.send(Server.stays.cancel(Seen.of(host.send(Server.stays.list(false))[0])))
+    expect host.send(Server.people.list())[1].name == ""
+    expect ann.client.send(Server.account.me()).name == ""
+  })
+}

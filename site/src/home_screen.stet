@@ -22,7 +22,9 @@ view HomeScreen() at "/" in Shell {
   }
 
   if @me.role is :guest and @stays.size != 1 {
-    <h1>"Marhaba, {@me.name}"</h1>
+    <h1>
+      if @me.name.is_empty() { "Marhaba" } else { "Marhaba, {@me.name}" }
+    </h1>
     if @stays.is_empty() {
       <div class="empty">
         <Tagine glaze={:unclaimed}/>

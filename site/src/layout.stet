@@ -58,7 +58,9 @@ pub view Shell(children: view()) in Layout {
           <a href="/people" aria-current={current("people")}><Icon name={icons.users}/>"People"</a>
         </nav>
       }
-      <div class="row end"><AccountMenu name={@me.name}/></div>
+      <div class="row end">
+        <AccountMenu name={if @me.name.is_empty() { "Account" } else { @me.name }}/>
+      </div>
     </header>
     <main class="flow">children()</main>
   </div>
