@@ -81,3 +81,16 @@ test "a pot stays on, and can be joined, when its dish leaves the menu" {
     expect bo.client.send(starting(bo, seen, 1, day: 2)) fails e and e.message.contains("removed")
   })
 }
+
+test "a dish that's removed and added again joins the pot that it has" {
+  play(() => {
+    (host, ann, bo) = (host_with_menu(), checked_in("Ann"), checked_in("Bo"))
+    seen = dish_named(host, lamb)
+    start_pot(host, ann, lamb, 2)
+    host.send(Server.menu.remove(Seen.of(seen)))
+    with_walnuts = Dish { ..seen.dish, description: "With walnuts." }
+    host.send(Server.menu.add(with_walnuts))
+    start_pot(host, bo, lamb, 2)
+    expect pots_seen_by(bo) == [(lamb, 4, 2)] and menu_for(ann).pots[0].dish == with_walnuts
+  })
+}
