@@ -1,6 +1,7 @@
 // What `State.rules` asks of a change to a night. The mutations make their own checks, so that one
 // slip can't get into both.
 import time { Date }
+import unicode
 import ./change_specs { only_revises, starts_only_offers }
 import ./night { Night }
 import ./night_specs { has_same_orders, spares_others }
@@ -106,6 +107,16 @@ pub fn follows_menu(db: State, is_host: Bool, was: Night, now: Night) -> Bool {
       some(earlier) => pot.dish == earlier.dish or (is_host and entry?.dish == pot.dish)
       none => entry is some(offer) and offer.is_offered and offer.dish == pot.dish
     }
+  })
+}
+
+// Whether each open night's pot that has this name is a pot of this dish.
+pub fn owns_name(db: State, dish_id: Str, name: Str, now: Moment) -> Bool {
+  db.nights_from_today(now).all(date => {
+    night = db.open_night(date, now) else return true
+    night.pots.all((_, pot) => {
+      pot.dish_id == dish_id or unicode.name_key(pot.dish.name) != unicode.name_key(name)
+    })
   })
 }
 

@@ -11,7 +11,8 @@ import ./dish { Dish }
 import ./night { Night, PotCount }
 import ./night_rules {
   all_changed_nights, changes_one_party, follows_menu, has_same_count, keeps_dishes,
-  keeps_past_counts, new_orders_fit, others_orders_match, spares_those_staying, stay_covers_orders,
+  keeps_past_counts, new_orders_fit, others_orders_match, owns_name, spares_those_staying,
+  stay_covers_orders,
 }
 import ./past_counts { PastCounts }
 import ./riad_time
@@ -243,6 +244,14 @@ pub State is saved_state.Stored {
       from_menu,
     )
     proved require kept_menu
+
+    // Guests know a dish by its name, and the other rules know it by its id.
+    names_are_clear = dishes.all_changes(before.dishes, (id, was, now) => {
+      entry = now else return true
+      was?.dish.name == entry.dish.name or owns_name(after, id, entry.dish.name, tx.now)
+    })
+
+    tx.guard_rule("no dish takes the name of another that's in an open pot", names_are_clear)
 
     orders_fit =
       all_changed_nights(before, after, (date, was, now) => new_orders_fit(after, date, was, now))

@@ -191,6 +191,16 @@ test "a pot's size and description change only with the host's menu" {
   expect broken == ""
 }
 
+test "no dish takes the name of another that's in an open pot" {
+  (id, hour) = (each("lamb", "new", "quince"), each(9, 12))
+  broken = broken_by("host", hour: hour, db => {
+    db.dishes.remove("lamb")
+    db.dishes.put(id, MenuEntry { dish: Dish { name: "LAMB" } })
+  })
+
+  expect if id == "lamb" or hour == 12 { broken == "" } else { broken.contains("takes the name") }
+}
+
 test "a party orders at most a portion each, on the nights of their stay" {
   user_id = each("ann", "host")
   expect broken_by(user_id, db => force(edit db, [("ann", 2)], day: 3)) == ""
