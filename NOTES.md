@@ -37,7 +37,7 @@ Who may see and do what
 - A party can share its portions among several pots, and can switch an order to another offered dish. If a switch is refused, they keep what they had.
 - A new riad has 2 pots a night. The host can set 0 to 12, for every night or for one, but not fewer than are claimed. A night with its own number keeps it until it's set to the usual one. A closed night keeps the number that it had at noon, even if nobody ordered.
 - A dish's new description or pot size reaches its pots on open nights. The size can't go below what's ordered, and its name and whether it's vegetarian are fixed while it's in such a pot.
-- A dish that's removed or no longer offered can't be started, but its pots stay on and can be joined.
+- A dish that's removed or no longer offered can't be started, but its pots stay on and can be joined. Adding a dish of that name again while it's in an open pot brings it back, and counts as editing it. No other dish can be given that name meanwhile.
 - Shortening or canceling a stay drops its orders for the open nights that it loses. A party can't be made smaller than an open order.
 - A party has one note for its whole stay, and can change it after noon. The cook sees it beside their order.
 - A canceled party's name and note are kept only if they have an order on a night that has closed.

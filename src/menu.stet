@@ -6,7 +6,7 @@ import server/backend { Staff, Tx }
 import ./change_specs { keeps_every_order, only_adjusts_open_nights }
 import ./classic_dishes { classic_dishes }
 import ./dish { Dish }
-import ./night { Misfit }
+import ./night { Misfit, Pot }
 import ./offer_specs { is_on_offer }
 import ./riad_time
 import ./state { MenuEntry, State }
@@ -21,16 +21,24 @@ export query list(_: Staff, db: State) -> List<MenuDish> {
   db.dishes.all().map(row => MenuDish(row.key(), row.value()))
 }
 
+// A dish that was removed while a pot of it is on gets its old id back, and so that pot.
 export mutation add(_: Staff, edit db: State, edit tx: Tx, dish: Dish) {
-  id = tx.new_id()
-  check_name_is_free(db, id, dish.name)
+  claim only_adjusts_open_nights(old db, db, tx.now) and keeps_every_order(old db, db)
+
+  id = pot_of_removed(db, dish.name, tx.now)?.dish_id else tx.new_id()
+  check_name_is_free(db, id, dish.name, tx.now)
   db.dishes.insert(id, MenuEntry { dish })
+  revise_open_pots(edit db, id, dish, tx.now)
 }
 
-// Gives a new riad a menu to start from.
+// Gives a new riad a menu to start from. A classic that's still in a pot comes back as it is there.
 export mutation add_classics(_: Staff, edit db: State, edit tx: Tx) {
-  for dish in classic_dishes {
-    if id_named(db, dish.name) is none { db.dishes.insert(tx.new_id(), MenuEntry { dish }) }
+  for classic in classic_dishes {
+    if id_named(db, classic.name) is not none { continue }
+    pot = pot_of_removed(db, classic.name, tx.now)
+    id = pot?.dish_id else tx.new_id()
+    check_name_is_free(db, id, classic.name, tx.now)
+    db.dishes.insert(id, MenuEntry { dish: pot?.dish else classic })
   }
 }
 
@@ -48,7 +56,7 @@ export mutation update(
 
   entry = find(db, id)
   dish = change.over(entry.dish)
-  check_name_is_free(db, id, dish.name)
+  if dish.name != entry.dish.name { check_name_is_free(db, id, dish.name, tx.now) }
   db.dishes.put(id, MenuEntry { ..entry, dish })
   revise_open_pots(edit db, id, dish, tx.now)
   dish
@@ -84,7 +92,7 @@ spec fn is_revised(db: State, id: Str, dish: Dish, date: Date, now: Moment) -> B
 fn explain(misfit: Misfit, date: Date) -> calls.CallError {
   day = riad_time.in_words(date)
   calls.invalid(match misfit {
-    :different_dish => "Guests have chosen this for {day}, so you can't change its name or whether it's vegetarian. Add a new dish instead."
+    :different_dish => "Guests have chosen this for {day}, so you can't change its name or whether it's vegetarian. Add a dish with another name instead."
     :too_small(ordered) => "A pot of this for {day} already has {ordered} portions ordered."
   })
 }
@@ -129,8 +137,23 @@ fn id_named(db: State, name: Str) -> Text? {
   id
 }
 
-fn check_name_is_free(db: State, id: Str, name: Str) {
+fn check_name_is_free(db: State, id: Str, name: Str, now: Moment) {
   if id_named(db, name) is some(other) and other != id {
     fail calls.invalid("That dish is already on the menu.")
   }
+
+  if open_pots_named(db, name, now).any(pot => pot.dish_id != id) {
+    fail calls.invalid("Guests have chosen another dish that has that name.")
+  }
+}
+
+fn pot_of_removed(db: State, name: Str, now: Moment) -> Pot? {
+  open_pots_named(db, name, now).first_where(pot => not db.dishes.has(pot.dish_id))
+}
+
+fn open_pots_named(db: State, name: Str, now: Moment) -> List<Pot> {
+  db.nights_from_today(now)
+    .filter_map(date => db.open_night(date, now))
+    .flat_map(night => night.pots.values())
+    .filter(pot => unicode.name_key(pot.dish.name) == unicode.name_key(name))
 }

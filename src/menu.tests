@@ -3,7 +3,7 @@ import server/scenarios
 import ./account { signed_in }
 import ./main { play }
 import ./orders {
-  dish_named, host_with_menu, joining, lamb, menu_for, pots_seen_by, start_pot, starting,
+  dish_named, fish, host_with_menu, joining, lamb, menu_for, pots_seen_by, start_pot, starting,
 }
 import ./stays { checked_in }
 
@@ -92,5 +92,27 @@ test "a dish that's removed and added again joins the pot that it has" {
     host.send(Server.menu.add(with_walnuts))
     start_pot(host, bo, lamb, 2)
     expect pots_seen_by(bo) == [(lamb, 4, 2)] and menu_for(ann).pots[0].dish == with_walnuts
+  })
+}
+
+test "a removed dish that's in a pot comes back with the classics, and no other takes its name" {
+  play(() => {
+    (host, ann, bo) = (host_with_menu(), checked_in("Ann"), checked_in("Bo"))
+    (seen, other) = (dish_named(host, lamb), dish_named(host, fish))
+    larger = Dish { ..seen.dish, portions_per_pot: 10 }
+    _ = host.send(Server.menu.update(seen.id, Edit.of(seen.dish, larger)))
+    start_pot(host, ann, lamb, 2)
+    host.send(Server.menu.remove(Seen.of(dish_named(host, lamb))))
+
+    renaming = Edit.of(other.dish, Dish { ..other.dish, name: "LAMB with prunes" })
+    expect host.send(Server.menu.update(other.id, renaming)) fails e
+      and e.message.contains("another dish that has that name")
+    expect host.send(Server.menu.add(Dish { name: lamb, is_vegetarian: true })) fails e
+      and e.message.contains("Guests have chosen this for March 1")
+
+    host.send(Server.menu.add_classics())
+    start_pot(host, bo, lamb, 2)
+    expect pots_seen_by(bo) == [(lamb, 4, 2)] and dish_named(host, lamb).dish == larger
+    expect host.send(Server.menu.add(larger)) fails e and e.message.contains("already on the menu")
   })
 }
