@@ -181,3 +181,16 @@ test "a large party isn't offered more than a pot holds" with test_tabs {
     expect tab.is_visible("Switch to {chicken}") and not tab.is_visible("Switch to {fish}")
   })
 }
+
+test "a guest who picks one portion gets one, though someone else joins first" with test_tabs {
+  play(() => {
+    (host, cy) = (host_with_menu(), checked_in("Cy"))
+    start_pot(host, checked_in("Ann"), lamb, 2)
+    tab = dinner_tab(checked_in("Bo", 4))
+    tab.type("Portions to join {lamb}", "1")
+    start_pot(host, cy, lamb, 1)
+    expect becomes_true(5s, () => tab.is_visible("3 of 6 taken, room for 3"))
+    tab.click("Join {lamb}")
+    expect banner(tab) == "You're having 1 × {lamb}. Nothing is ordered for 3 of you."
+  })
+}
