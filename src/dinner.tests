@@ -2,7 +2,7 @@
 import test_tabs { BrowserTab, css }
 import server/scenarios { becomes_true, wait }
 import ./main { play }
-import ./orders { chicken, fish, host_with_menu, lamb, start_pot }
+import ./orders { chicken, dish_named, fish, host_with_menu, lamb, menu_for, start_pot }
 import ./people { invited }
 import ./riad_time { march }
 import ./stays { Booking, Guest, booking_for, checked_in }
@@ -192,5 +192,33 @@ test "a guest who picks one portion gets one, though someone else joins first" w
     expect becomes_true(5s, () => tab.is_visible("3 of 6 taken, room for 3"))
     tab.click("Join {lamb}")
     expect banner(tab) == "You're having 1 × {lamb}. Nothing is ordered for 3 of you."
+  })
+}
+
+// Bo's party of four has room for four in the lamb, and might start the fish.
+test "picked portions outlast other changes, as far as there's room" with test_tabs {
+  play(() => {
+    (host, ann, bo) = (host_with_menu(), checked_in("Ann", 4), checked_in("Bo", 4))
+    start_pot(host, ann, lamb, 2)
+    (verb, name) = each(("Join", lamb), ("Start", fish))
+    (tab, field, picked) = (dinner_tab(bo), "Portions to {verb.lower_ascii()} {name}", each(1, 3))
+    tab.type(field, "{picked}")
+
+    (seen, room, edits_dish) = (dish_named(host, name), each(2, 3), each(true, false))
+    if edits_dish {
+      smaller = Dish { ..seen.dish, portions_per_pot: if name == lamb { room + 2 } else { room } }
+      _ = host.send(Server.menu.update(seen.id, Edit.of(seen.dish, smaller)))
+    } else {
+      fewer = Edit.of(booking_for("Bo", 4), booking_for("Bo", room))
+      _ = host.send(Server.stays.update(bo.stay_id, fewer))
+    }
+
+    wait(5s)
+    expect tab.value(field) == "{min(picked, room)}"
+    tab.click("{verb} {name}")
+
+    // Starting a dish that has just been edited takes a second press.
+    if edits_dish and verb == "Start" { tab.click("{verb} {name}") }
+    expect menu_for(bo).pots.sum(pot => pot.order.portions) == min(picked, room)
   })
 }
