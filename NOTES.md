@@ -34,6 +34,7 @@ Who may see and do what
 - Adding a stay with a new email address invites that guest, by a link that lasts a week. A returning guest keeps their account. A stay with no address is ordered for by the host.
 - A guest goes by the name on their newest stay, and has none if they have no stay. The cook and the hosts go by the name that they were invited with in People.
 - Choosing a dish that's already on joins its pot if the whole order fits. Otherwise it takes a free pot. Orders are never split or moved between pots for anyone.
+- The number of portions beside Start or Join is the most that the party could have, until they pick one. It then changes only if there's no longer room for it.
 - A party can share its portions among several pots, and can switch an order to another offered dish. If a switch is refused, they keep what they had.
 - A new riad has 2 pots a night. The host can set 0 to 12, for every night or for one, but not fewer than are claimed. A night with its own number keeps it until it's set to the usual one. A closed night keeps the number that it had at noon, even if nobody ordered.
 - A dish's new description or pot size reaches its pots on open nights. The size can't go below what's ordered, and its name and whether it's vegetarian are fixed while it's in such a pot.

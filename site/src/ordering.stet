@@ -26,7 +26,6 @@ view DishToStart(night: NightMenu, offer: MenuDish) {
   <li class="card">
     <DishText dish={offer.dish}/>
     <PortionsForm
-      key={@most}
       verb="Start"
       dish_name={offer.dish.name}
       most={@most}
@@ -45,7 +44,6 @@ pub view PotToJoin(night: NightMenu, pot: SharedPot, glaze: Glaze) {
       <OwnOrder night={night} pot={pot} can_add={@more > 0}/>
     } else if night.is_open and @more > 0 {
       <PortionsForm
-        key={@more}
         verb="Join"
         dish_name={pot.dish.name}
         most={@more}
@@ -137,13 +135,14 @@ view SwitchItem(offer: MenuDish, on.pick: Seen<MenuDish>) {
   </menus.MenuItem>
 }
 
-// It starts at `most`, since a party usually eats together.
+// Until they pick a number it follows `most`, since a party usually eats together.
 view PortionsForm(verb: Str, dish_name: Str, most: Int, is_primary: Bool = false, on.order: Int) {
-  var portions = most
+  var picked: Int? = none
+  live portions = min(@picked else most, most)
 
   <div class="portions" data-never-store="">
     if most > 1 {
-      <select aria-label="Portions to {verb.lower_ascii()} {dish_name}" value={edit @portions}>
+      <select aria-label="Portions to {verb.lower_ascii()} {dish_name}" value={@portions} on.change={@picked = value}>
         for count in 1..=most {
           <option value={count}>{count.with_noun("portion", "portions")}</option>
         }
@@ -154,7 +153,10 @@ view PortionsForm(verb: Str, dish_name: Str, most: Int, is_primary: Bool = false
     <button
       class.primary={is_primary}
       aria-label="{verb} {dish_name}"
-      on.click={await on.order(@portions)}
+      on.click={
+        await on.order(@portions)
+        @picked = none
+      }
     >
       "{verb} this pot"
     </button>
