@@ -1,12 +1,14 @@
 import calls { Edit }
 import test_tabs { css }
 import server/scenarios { becomes_true, wait }
+import ./account { signed_in }
 import ./dinner { banner, dinner_tab }
 import ./main { play }
 import ./orders { fish, host_with_menu, lamb, start_pot }
 import ./people { invited }
 import ./riad_time { march }
 import ./stays { Booking, booking_for, checked_in }
+import ./menu
 
 with scenarios
 
@@ -98,3 +100,19 @@ test "any night is in the week that's shown with it" (date: Date, today: Date) {
 }
 
 expect week_with(march(8), march(10)) == march(3).through(march(9))
+
+// Run together, "Allergic to nuts" and "Fish is fine" could be read either way.
+test "a note and a dish's description keep the lines that they were typed in" with test_tabs {
+  play(() => {
+    host = signed_in("host")
+    for (name, text) in [("Ann", "Nuts Eggs Fish"), ("Bo", "Nuts\nEggs\nFish")] {
+      guest = checked_in(name)
+      host.send(Server.menu.add(Dish { name, description: text }))
+      start_pot(host, guest, name, 1)
+      _ = guest.client.send(Server.dinner.set_note(guest.stay_id, Edit.of("", text)))
+    }
+
+    boxes = host.open_tab("/kitchen").bounding_boxes(css(each(".note", ".dish-text p")))
+    expect boxes[1].height > 2.0 * boxes[0].height
+  })
+}
