@@ -9,4 +9,5 @@
   padding: .35rem .6rem;
   border-radius: .5rem;
   background: color-mix(in srgb, var(--saffron) 22%, transparent);
+  white-space: pre-line;
 }
