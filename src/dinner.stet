@@ -48,6 +48,12 @@ export query plan(user: User, db: State, now: Now, stay_id: Text) -> Plan {
 
 // A note can be changed after noon too, since the cook should hear of an allergy at any time.
 export mutation set_note(edit db: State, edit tx: Tx, stay_id: Text, change: Edit<Note>) -> Note {
+  claim if succeeds {
+    db.notes.row(stay_id)?.read(private_rows.read_as(stay_id)) == result
+  }
+
+  claim db.notes.differs_only_at(old db.notes, stay_id)
+
   _ = access.stay(db, tx.user_id, tx.role, stay_id)
   note = change.over(access.note(db, tx.user_id, tx.role, stay_id))
   db.notes.put(stay_id, Private(stay_id, note))
@@ -96,6 +102,10 @@ export query night_menu(
       and result.free_pots == saved.pot_count - saved.pots.size
       and result.pots.map(pot => pot.order.pot_id) == saved.pots.keys()
       and every pot in result.pots { shows_pot(pot, saved, stay_id) }
+  }
+
+  claim if succeeds and wanted is some(asked) and db.people_staying(stay_id, asked) > 0 {
+    result.date == asked
   }
 
   // It offers just these dishes to start and to switch to. offer_proofs.stet shows that the server

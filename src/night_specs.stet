@@ -46,6 +46,19 @@ pub spec fn gains(before: Night, after: Night, stay_id: Str, dish_id: Str, porti
   }
 }
 
+// Whether the party has this many portions in this pot, and just what they had in the others.
+pub spec fn sets_one_order(
+  before: Night,
+  after: Night,
+  stay_id: Str,
+  pot_id: Str,
+  portions: Int,
+) -> Bool {
+  every id: Text {
+    after.order(id, stay_id) == if id == pot_id { portions } else { before.order(id, stay_id) }
+  }
+}
+
 // Whether the party's order in this pot has become an order of this dish, of the same size.
 pub spec fn has_moved(
   before: Night,

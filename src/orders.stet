@@ -8,7 +8,7 @@ import ./change_specs { starts_only_offers }
 import ./dish { Portions }
 import ./menu { MenuDish }
 import ./night { Night, Refusal }
-import ./night_specs { gains, has_moved, spares_others, was_on }
+import ./night_specs { gains, has_moved, sets_one_order, spares_others, was_on }
 import ./offer_specs { fits_instead, is_on_offer, may_order }
 import ./riad_time
 import ./state { State }
@@ -25,6 +25,7 @@ export mutation start(
   seen: Seen<MenuDish>,
   portions: Portions,
 ) {
+  claim db.nights.differs_only_at(old db.nights, date)
   claim if succeeds {
     (was, now) = ((old db).saved_night(date), db.saved_night(date))
     gains(was, now, stay_id, seen.value.id, portions)
@@ -47,8 +48,10 @@ export mutation set_portions(
   seen: Seen<Order>,
   portions: Portions,
 ) {
+  claim db.nights.differs_only_at(old db.nights, date)
   claim if succeeds {
-    db.saved_night(date).order(seen.value.pot_id, stay_id) == portions
+    (was, now) = ((old db).saved_night(date), db.saved_night(date))
+    sets_one_order(was, now, stay_id, seen.value.pot_id, portions)
   }
 
   var night = night_to_change(db, tx, stay_id, date)
@@ -58,7 +61,11 @@ export mutation set_portions(
 }
 
 export mutation leave(edit db: State, edit tx: Tx, stay_id: Text, date: Date, seen: Seen<Order>) {
-  claim if succeeds { db.saved_night(date).order(seen.value.pot_id, stay_id) == 0 }
+  claim db.nights.differs_only_at(old db.nights, date)
+  claim if succeeds {
+    (was, now) = ((old db).saved_night(date), db.saved_night(date))
+    sets_one_order(was, now, stay_id, seen.value.pot_id, 0)
+  }
 
   var night = night_to_change(db, tx, stay_id, date)
   check_unchanged(seen, night, stay_id)
@@ -76,6 +83,7 @@ export mutation switch(
   to: Seen<MenuDish>,
 ) {
   spec was = (old db).saved_night(date)
+  claim db.nights.differs_only_at(old db.nights, date)
   claim if succeeds {
     has_moved(was, db.saved_night(date), stay_id, seen.value.pot_id, to.value.id)
   }

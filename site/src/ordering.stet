@@ -142,7 +142,11 @@ view PortionsForm(verb: Str, dish_name: Str, most: Int, is_primary: Bool = false
 
   <div class="portions" data-never-store="">
     if most > 1 {
-      <select aria-label="Portions to {verb.lower_ascii()} {dish_name}" value={@portions} on.change={@picked = value}>
+      <select
+        aria-label="Portions to {verb.lower_ascii()} {dish_name}"
+        value={@portions}
+        on.change={@picked = value}
+      >
         for count in 1..=most {
           <option value={count}>{count.with_noun("portion", "portions")}</option>
         }
