@@ -5,7 +5,15 @@
 - **May the host add a late arrival after noon?** Here nobody may, so the cook's figures are final.
 - **May one party claim every pot?** Here it may, if its people want different dishes, since the first to choose decide.
 - **May the host change a guest's order?** Here they may, one order at a time, for guests who order at the desk. The guest sees the change, but isn't sent a message.
-- **Does the cook still make the portions of a stay that's cut or canceled after noon?** Here they do, since the night is final. Only the list of who isn't dining follows the change.
+- **Does the cook still make the portions of a stay that's cut or canceled after noon?** Here they do, since the night is final. Only the list of who isn't dining follows the change, and the sheet doesn't say that the party has gone.
+- **Should guests be told when a dish that they've ordered gets a new description?** Here it changes with no message, even to add nuts, and a join that's on its way is still accepted. After noon the change doesn't reach tonight's pot at all. The alternative is to fix a description while it's in a pot, or to mail its diners.
+- **If a guest and the desk both start the same dish for one party, is that one order or two?** Here it's two, up to a portion for each person, since a couple may order from two phones. The alternative is to refuse the second, as for a join.
+- **Should a stay's note follow it to a new address?** Here it does, since that's taken for a correction. So a host who edits one party's stay into another's passes on the first party's note.
+- **Should correcting an address end the invitation that went to the wrong one?** Here it works until the host withdraws it in People. It opens an account that has no stay or name.
+- **May one address have two stays on the same night?** Here it may, as for two rooms. So a stay that's added twice is counted twice, with no warning.
+- **Does the cook ever dine as a guest?** Here a cook's screens have no link to a stay of their own, so the host orders for them.
+- **Does the cook need the note of a party that has ordered nothing?** Here the sheet shows a note only beside an order.
+- **Should a closed night open again if the server's clock is set back?** Here it does. An order of a stay that was canceled meanwhile then can't be removed.
 
 ## Rules that always hold
 Pots
