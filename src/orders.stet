@@ -8,6 +8,7 @@ import ./change_specs { starts_only_offers }
 import ./dish { Portions }
 import ./menu { MenuDish }
 import ./night { Night, Refusal }
+import ./night_rules { follows_menu, keeps_dishes, others_orders_match }
 import ./night_specs { gains, has_moved, sets_one_order, spares_others, was_on }
 import ./offer_specs { fits_instead, is_on_offer, may_order }
 import ./riad_time
@@ -152,6 +153,17 @@ fn check_unchanged(seen: Seen<Order>, night: Night, stay_id: Str) {
 fn save(edit db: State, stay_id: Str, date: Date, night: Night) {
   proved require spares_others(db.saved_night(date), night, stay_id)
   proved require starts_only_offers(db, db.saved_night(date), night)
+
+  // Three of the rules follow from those. Saying so here spares each caller's proof a long search.
+  spec was = (old db).saved_night(date)
+  claim keeps_dishes(was, night)
+  claim every is_host: Bool { follows_menu(db, is_host, was, night) }
+  claim every guest_id: Text {
+    if (old db).is_guest_of(guest_id, stay_id) {
+      others_orders_match(old db, guest_id, was, night)
+        and others_orders_match(old db, guest_id, night, was)
+    }
+  }
 
   // A party that was cut after noon has too many portions if the clock is then set back. They can
   // still give some up.
