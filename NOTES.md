@@ -1,19 +1,9 @@
 # Notes
 
 ## Open questions
-- **Does every pot hold the same number of portions?** The brief could mean that. Here the host gives the number for each dish, since a pot of couscous feeds more than a pot of lamb.
-- **May the host add a late arrival after noon?** Here nobody may, so the cook's figures are final.
-- **May one party claim every pot?** Here it may, if its people want different dishes, since the first to choose decide.
-- **May the host change a guest's order?** Here they may, one order at a time, for guests who order at the desk. The guest sees the change, but isn't sent a message.
 - **Does the cook still make the portions of a stay that's cut or canceled after noon?** Here they do, since the night is final. Only the list of who isn't dining follows the change, and the sheet doesn't say that the party has gone.
 - **Should guests be told when a dish that they've ordered gets a new description?** Here it changes with no message, even to add nuts, and a join that's on its way is still accepted. After noon the change doesn't reach tonight's pot at all. The alternative is to fix a description while it's in a pot, or to mail its diners.
-- **If a guest and the desk both start the same dish for one party, is that one order or two?** Here it's two, up to a portion for each person, since a couple may order from two phones. The alternative is to refuse the second, as for a join.
 - **Should a stay's note follow it to a new address?** Here it does, since that's taken for a correction. So a host who edits one party's stay into another's passes on the first party's note.
-- **Should correcting an address end the invitation that went to the wrong one?** Here it works until the host withdraws it in People. It opens an account that has no stay or name.
-- **May one address have two stays on the same night?** Here it may, as for two rooms. So a stay that's added twice is counted twice, with no warning.
-- **Does the cook ever dine as a guest?** Here a cook's screens have no link to a stay of their own, so the host orders for them.
-- **Does the cook need the note of a party that has ordered nothing?** Here the sheet shows a note only beside an order.
-- **Should a closed night open again if the server's clock is set back?** Here it does. An order of a stay that was canceled meanwhile then can't be removed.
 
 ## Rules that always hold
 Pots
@@ -27,7 +17,7 @@ Orders
 - Nobody but me and the host can change my order. The host changes one party's at a time.
 - A change to the menu, the number of pots or someone else's stay leaves my order, and so my pot, as it is.
 - I can order only for the nights of my stay, and at most one portion a night for each person in my party.
-- At noon in Morocco that night's orders and its number of pots are final, for the host too.
+- At noon in Morocco that night's orders and its number of pots are final, for the host too, so nobody can add a late arrival.
 - A night's menu offers only what the server would accept.
 - The cook's sheet gives exactly what was ordered, and counts each person who is staying once.
 
@@ -40,14 +30,21 @@ Who may see and do what
 ## Other rules
 - A stay is 1 to 60 nights, for up to 40 people. There's no dinner on the day of departure.
 - Adding a stay with a new email address invites that guest, by a link that lasts a week. A returning guest keeps their account. A stay with no address is ordered for by the host.
+- One address may have two stays on the same night, as for two rooms. So a stay that's added twice is counted twice, with no warning.
+- Correcting an address leaves the invitation that went to the wrong one, until the host withdraws it in People. It opens an account that has no stay or name.
+- The cook's screens have no link to a stay of their own, so the host orders for a cook who dines.
+- When the host changes a party's order, the guest sees the change, but isn't sent a message.
 - A guest goes by the name on their newest stay, and has none if they have no stay. The cook and the hosts go by the name that they were invited with in People.
 - Choosing a dish that's already on joins its pot if the whole order fits. Otherwise it takes a free pot. Orders are never split or moved between pots for anyone.
 - The number of portions beside Start or Join is the most that the party could have, until they pick one. It then changes only if there's no longer room for it.
-- A party can share its portions among several pots, and can switch an order to another offered dish. If a switch is refused, they keep what they had.
+- If a guest and the desk both start the same dish for one party, that's two orders, up to a portion for each person.
+- A party can share its portions among several pots, even all of them, and can switch an order to another offered dish. If a switch is refused, they keep what they had.
 - A new riad has 2 pots a night. The host can set 0 to 12, for every night or for one, but not fewer than are claimed. A night with its own number keeps it until it's set to the usual one. A closed night keeps the number that it had at noon, even if nobody ordered.
+- A closed night opens again if the server's clock is set back. An order of a stay that was canceled meanwhile then can't be removed.
+- The host gives the portions that a pot holds for each dish.
 - A dish's new description or pot size reaches its pots on open nights. The size can't go below what's ordered, and its name and whether it's vegetarian are fixed while it's in such a pot.
 - A dish that's removed or no longer offered can't be started, but its pots stay on and can be joined. Adding a dish of that name again while it's in an open pot brings it back, and counts as editing it. No other dish can be given that name meanwhile.
 - Shortening or canceling a stay drops its orders for the open nights that it loses. A party can't be made smaller than an open order.
-- A party has one note for its whole stay, and can change it after noon. The cook sees it beside their order.
+- A party has one note for its whole stay, and can change it after noon. The cook sees it only beside their order, and so not if they've ordered nothing.
 - A canceled party's name and note are kept only if they have an order on a night that has closed.
 - An invitation can't be withdrawn while a stay has that address. Sending a new link ends the old one, and changes nothing else.
