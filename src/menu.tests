@@ -1,13 +1,29 @@
 import test_tabs { css }
-import server/scenarios
+import server/scenarios { Checkpoint, TestClient, checkpoint, wait }
 import ./account { signed_in }
 import ./main { play }
 import ./orders {
-  dish_named, fish, host_with_menu, joining, lamb, menu_for, pots_seen_by, start_pot, starting,
+  chicken, dish_named, fish, host_with_menu, joining, lamb, menu_for, pots_seen_by, start_pot,
+  starting,
 }
-import ./stays { checked_in }
+import ./stays { at_the_desk, checked_in }
 
 with scenarios
+
+pub const almonds = "Shoulder of lamb in honey and cinnamon, with toasted almonds and sesame."
+pub const walnuts = "Now with walnuts"
+
+// The host edits the lamb's description, which is `almonds` on the classic menu.
+pub fn describe_lamb(host: TestClient, description: dish.Description) {
+  seen = dish_named(host, lamb)
+  _ = host.send(Server.menu.update(seen.id, Edit.of(seen.dish, Dish { ..seen.dish, description })))
+}
+
+// Waits for any mail that's on its way, and returns the text of each that this guest has had.
+pub fn mails_to(name: Str, since: Checkpoint) -> List<Text> {
+  wait(5s)
+  since.outgoing_calls("MAIL {name.lower_ascii()}@example.com").map(it => it.body)
+}
 
 test "the host adds a dish, edits it, stops offering it and removes it" with test_tabs {
   play(() => {
@@ -114,5 +130,30 @@ test "a removed dish that's in a pot comes back with the classics, and no other 
     start_pot(host, bo, lamb, 2)
     expect pots_seen_by(bo) == [(lamb, 4, 2)] and dish_named(host, lamb).dish == larger
     expect host.send(Server.menu.add(larger)) fails e and e.message.contains("already on the menu")
+  })
+}
+
+test "a new description is mailed to those who have the dish, or the host is told to tell them"
+    with test_tabs {
+  play(() => {
+    (host, ann, bo) = (host_with_menu(), checked_in("Ann"), checked_in("Bo"))
+    for day in [1, 3] { start_pot(host, ann, lamb, 2, day) }
+    start_pot(host, at_the_desk(host, "Cy"), lamb, 2, day: 2)
+    start_pot(host, bo, chicken, 2)
+    (tab, since) = (host.open_tab("/menu"), checkpoint())
+    tab.click("Edit {lamb}")
+    tab.type("Description", walnuts)
+    tab.click("Save")
+
+    mails = mails_to("Ann", since)
+    expect mails.size == 1 and since.outgoing_calls("MAIL").size == 1
+    for part in [lamb, "March 1 and March 3.", "It said:\n{almonds}", "It now says:\n{walnuts}"] {
+      expect mails[0].contains(part)
+    }
+
+    expect tab.texts(css(".mailed li")) == ["Ann, for March 1 and March 3"]
+    expect tab.texts(css(".in-person li")) == ["Cy, for March 2"]
+    expect [1, 2, 3].map(day => pots_seen_by(ann, day))
+      == [[(lamb, 2, 2), (chicken, 2, 0)], [(lamb, 2, 0)], [(lamb, 2, 2)]]
   })
 }

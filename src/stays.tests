@@ -27,6 +27,12 @@ pub fn checked_in(name: Str, party_size: Int = 2) -> Guest {
   Guest { client: signed_in(name), stay_id }
 }
 
+// The host books a stay that has no address, and orders for it.
+pub fn at_the_desk(host: TestClient, name: Str) -> Guest {
+  stay_id = host.send(Server.stays.add(Booking { ..booking_for(name), email: none }))
+  Guest { client: host, stay_id }
+}
+
 test "the host books a stay, and its guest is invited" with test_tabs {
   play(() => {
     (tab, since) = (signed_in("host").open_tab("/stays"), checkpoint())
