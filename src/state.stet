@@ -14,6 +14,8 @@ import ./night_rules {
   keeps_past_counts, new_orders_fit, others_orders_match, owns_name, spares_those_staying,
   stay_covers_orders,
 }
+import ./notice { Notice }
+import ./notice_rules { tells_diners }
 import ./past_counts { PastCounts }
 import ./riad_time
 import ./roles { Role }
@@ -64,6 +66,7 @@ pub type State {
   pub nights: store.Table<Date, Night, store.InMemory, NightIndexes> = store.Table(),
   pub usual_pot_count: PotCount = 2,
   pub past_counts: PastCounts = store.Table(),
+  pub notices: store.Table<Text, Notice> = store.Table(),  // by dish id
 }
 
 pub State is store.Tables
@@ -165,8 +168,18 @@ pub State is saved_state.Stored {
   // room for its orders, is part of their types in night.stet.
   fn rules(before: State, after: State, edit tx: saved_state.Tx) {
     // A new table won't compile until it's listed here.
-    State { names, dishes, stays, parties, notes, nights, usual_pot_count, past_counts: past } =
-      after
+    State {
+      names,
+      dishes,
+      stays,
+      parties,
+      notes,
+      nights,
+      usual_pot_count,
+      past_counts: past,
+      notices: _,
+    } = after
+
     is_host = tx.role >= Role.host.rank()
 
     only_own_name = names.all_changes(before.names, (member_id, _, _) => member_id == tx.user_id)
@@ -252,6 +265,16 @@ pub State is saved_state.Stored {
     })
 
     tx.guard_rule("no dish takes the name of another that's in an open pot", names_are_clear)
+
+    diners_are_told = dishes.all_changes(before.dishes, (id, _, row) => {
+      entry = row else return true
+      tells_diners(before, after, id, entry.dish.description, tx.now)
+    })
+
+    tx.guard_rule(
+      "a new description has a notice for each party that has the dish",
+      diners_are_told,
+    )
 
     orders_fit =
       all_changed_nights(before, after, (date, was, now) => new_orders_fit(after, date, was, now))

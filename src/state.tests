@@ -1,7 +1,8 @@
 // These tests break each rule in `State.rules` on purpose. The mutations never do, so nothing else
 // would notice if a rule were weakened or removed.
-import ./dish { Portions }
+import ./dish { Description, Portions }
 import ./night { Pot }
+import ./notice { Telling }
 import ./riad_time { march }
 
 const lamb = Dish { name: "Lamb" }
@@ -56,6 +57,11 @@ fn force(
 fn set_usual(edit db: State, count: PotCount, last_closed: Date) {
   db.past_counts.put(last_closed.day_number(), db.usual_pot_count)
   db.usual_pot_count = count
+}
+
+fn notice_of(description: Description, stay_ids: [Text], day: Int = 1) -> Notice {
+  parties = Map.of(stay_ids, id => (id, Telling { nights: [march(day)], is_mailed: false }))
+  Notice { dish_name: "Lamb", description, parties }
 }
 
 fn february(day: Int) -> Date { Date.of(2027, 2, day) else panic("not in February") }
@@ -186,9 +192,25 @@ test "a pot's size and description change only with the host's menu" {
   broken = broken_by("host", db => {
     db.dishes.put("lamb", MenuEntry { dish })
     force(edit db, orders, dish)
+    db.notices.put("lamb", notice_of(dish.description, ["ann", "bo"]))
   })
 
   expect broken == ""
+}
+
+test "a new description has a notice for each party that has the dish" {
+  (notice, is_enough) = each(
+    (notice_of("With nuts.", ["ann", "bo"]), true),
+    (notice_of("With nuts.", ["ann"]), false),
+    (notice_of("With nuts.", ["ann", "bo"], day: 2), false),
+    (notice_of("With eggs.", ["ann", "bo"]), false),
+  )
+  broken = broken_by("host", hour: each(9, 13), db => {
+    db.dishes.put("lamb", MenuEntry { dish: Dish { ..lamb, description: "With nuts." } })
+    db.notices.put("lamb", notice)
+  })
+
+  expect if is_enough { broken == "" } else { broken.contains("has a notice") }
 }
 
 test "no dish takes the name of another that's in an open pot" {
