@@ -16,6 +16,7 @@ import ./access
 import ./account
 import ./dinner
 import ./kitchen
+import ./notices
 import ./offer_proofs
 import ./people
 import ./privacy_proofs
@@ -33,6 +34,7 @@ claim never uses access.reader_for except [
   dinner.plan,
   dinner.set_note,
   kitchen.sheet,
+  notices.listed,
   people.list,
   stays.booking_of,
 ]

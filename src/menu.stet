@@ -7,6 +7,7 @@ import ./change_specs { keeps_every_order, only_adjusts_open_nights }
 import ./classic_dishes { classic_dishes }
 import ./dish { Dish }
 import ./night { Misfit, Pot }
+import ./notices
 import ./offer_specs { is_on_offer }
 import ./riad_time
 import ./state { MenuEntry, State }
@@ -25,10 +26,14 @@ export query list(_: Staff, db: State) -> List<MenuDish> {
 export mutation add(_: Staff, edit db: State, edit tx: Tx, dish: Dish) {
   claim only_adjusts_open_nights(old db, db, tx.now) and keeps_every_order(old db, db)
 
-  id = pot_of_removed(db, dish.name, tx.now)?.dish_id else tx.new_id()
+  pot = pot_of_removed(db, dish.name, tx.now)
+  id = pot?.dish_id else tx.new_id()
   check_name_is_free(db, id, dish.name, tx.now)
   db.dishes.insert(id, MenuEntry { dish })
   revise_open_pots(edit db, id, dish, tx.now)
+  if pot is some(kept) {
+    notices.tell_diners(edit db, id, kept.dish.description, dish, tx.now)
+  }
 }
 
 // Gives a new riad a menu to start from. A classic that's still in a pot comes back as it is there.
@@ -59,6 +64,7 @@ export mutation update(
   if dish.name != entry.dish.name { check_name_is_free(db, id, dish.name, tx.now) }
   db.dishes.put(id, MenuEntry { ..entry, dish })
   revise_open_pots(edit db, id, dish, tx.now)
+  notices.tell_diners(edit db, id, entry.dish.description, dish, tx.now)
   dish
 }
 

@@ -151,8 +151,8 @@ test "a new description is mailed to those who have the dish, or the host is tol
       expect mails[0].contains(part)
     }
 
-    expect tab.texts(css(".mailed li")) == ["Ann, for March 1 and March 3"]
-    expect tab.texts(css(".in-person li")) == ["Cy, for March 2"]
+    expect tab.texts(css(".mailed li")) == ["Ann, for Mar 1 and Mar 3"]
+    expect tab.texts(css(".in-person li")) == ["Cy, for Mar 2"]
     expect [1, 2, 3].map(day => pots_seen_by(ann, day))
       == [[(lamb, 2, 2), (chicken, 2, 0)], [(lamb, 2, 0)], [(lamb, 2, 2)]]
   })

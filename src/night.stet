@@ -37,6 +37,11 @@ pub fn Night.portions_for(self, stay_id: Str) -> Int {
   @pots.values().sum(pot => pot.portions_for(stay_id))
 }
 
+// A party is listed once for each pot of this dish that it's in.
+pub fn Night.parties_having(self, dish_id: Str) -> List<Text> {
+  @pots.values().filter(pot => pot.dish_id == dish_id).flat_map(pot => pot.orders.keys())
+}
+
 // Returns the id of a pot of this dish that has room for this many more portions.
 pub fn Night.pot_with_room(self, dish_id: Str, portions: Int) -> Text? {
   claim match result {

@@ -6,6 +6,7 @@ import ./account_mail
 import ./dinner
 import ./kitchen
 import ./menu
+import ./notices
 import ./orders
 import ./people
 import ./pot_counts
@@ -26,6 +27,7 @@ pub fn add(edit router: backend.Router) {
   dinner.add_routes(edit router)
   kitchen.add_routes(edit router)
   menu.add_routes(edit router)
+  notices.add_routes(edit router)
   orders.add_routes(edit router)
   people.add_routes(edit router)
   pot_counts.add_routes(edit router)

@@ -3,15 +3,18 @@ import calls
 import icons { Icon }
 import widgets/dialog
 import ../../src/menu { MenuDish }
+import ../../src/notices
 import ../../src/pot_counts
 import ./dish_forms { DishEditor, NewDishForm }
 import ./dish_text { DishText }
 import ./layout { Shell }
+import ./notice_card { NoticeCard }
 import ./pot_count_forms { UsualPotsForm }
 
 view MenuScreen() at "/menu" in Shell {
   live dishes = await Server.menu.list()
   live pot_count = await Server.pot_counts.usual()
+  live to_tell = await Server.notices.list()
   var is_adding = false
   var edited_id: Text? = none
 
@@ -23,6 +26,12 @@ view MenuScreen() at "/menu" in Shell {
     </hgroup>
     <button class="primary" on.click={@is_adding = true}>"Add a dish"</button>
   </header>
+  if not @to_tell.is_empty() {
+    // The focus brings these into view as a dish's form closes, however far down its row is.
+    <div class="stack" tabindex="-1" autofocus={not @is_adding and @edited_id is none}>
+      for notice in @to_tell { <NoticeCard notice={notice}/> }
+    </div>
+  }
   <UsualPotsForm count={@pot_count}/>
   if @dishes.is_empty() {
     <div class="empty">

@@ -1,0 +1,69 @@
+import test_tabs { css }
+import server/scenarios { TestClient }
+import ./main { play }
+import ./menu { describe_lamb, walnuts }
+import ./orders { fish, host_with_menu, lamb, start_pot }
+import ./stays { at_the_desk }
+
+with scenarios
+
+// Each party that the host is shown, and whether it's being mailed.
+pub fn told(host: TestClient) -> List<(Text, Bool)> {
+  parties = host.send(Server.notices.list()).flat_map(notice => notice.parties)
+  parties.map(party => (party.name, party.telling.is_mailed))
+}
+
+test "the host is shown whom to tell until they're done, even if the reply is lost" with test_tabs {
+  play(() => {
+    host = host_with_menu()
+    start_pot(host, at_the_desk(host, "Cy"), lamb, 2)
+    tab = host.open_tab("/menu")
+    tab.click("Edit {lamb}")
+    tab.type("Description", walnuts)
+    tab.set_network(:lost_reply(1))
+    tab.click("Save")
+    tab.reload()
+    expect tab.texts(css(".notice .description")) == [walnuts]
+    expect tab.texts(css(".in-person li")) == ["Cy, for Mar 1"] and tab.count(css(".mailed")) == 0
+    tab.click("Done with {lamb}")
+    expect tab.count(css(".notice")) == 0
+  })
+}
+
+test "on a phone, saving a dish that's far down the menu brings its notice into view"
+    with test_tabs {
+  play(() => {
+    host = host_with_menu()
+    start_pot(host, at_the_desk(host, "Cy"), fish, 2)
+    tab = host.open_tab("/menu")
+    tab.resize(390, 700)
+    for description in [walnuts, "Now with eggs"] {
+      tab.click("Edit {fish}")
+      tab.type("Description", description)
+      tab.click("Save")
+      expect 0.0 < tab.bounding_box(css(".in-person li")).y < 600.0
+    }
+  })
+}
+
+test "a host can't dismiss a notice that they haven't seen" {
+  play(() => {
+    host = host_with_menu()
+    start_pot(host, at_the_desk(host, "Cy"), lamb, 2)
+    describe_lamb(host, walnuts)
+    late = Server.notices.dismiss(Seen.of(host.send(Server.notices.list())[0]))
+    describe_lamb(host, "Now with eggs")
+    expect host.send(late) fails e and e.code == "changed_elsewhere"
+    expect told(host) == [("Cy", false)]
+  })
+}
+
+test "a party that's canceled meanwhile no longer has to be told" {
+  play(() => {
+    host = host_with_menu()
+    for name in ["Cy", "Di"] { start_pot(host, at_the_desk(host, name), lamb, 2) }
+    describe_lamb(host, walnuts)
+    host.send(Server.stays.cancel(Seen.of(host.send(Server.stays.list(false))[0])))
+    expect told(host) == [("Di", false)]
+  })
+}
