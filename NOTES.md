@@ -20,6 +20,7 @@ Orders
 - At noon in Morocco that night's orders and its number of pots are final, for the host too, so nobody can add a late arrival.
 - A night's menu offers only what the server would accept.
 - The cook's sheet gives exactly what was ordered, and counts each person who is staying once.
+- When the description of my dinner changes, I'm mailed or the host is told to tell me, and I learn nothing of another party.
 
 Who may see and do what
 - **A guest** sees their own stays, and for each night the dishes that are on and how full each pot is. They order for their party, and leave a note for the cook. They never see another party's name, room or note.
@@ -43,6 +44,9 @@ Who may see and do what
 - A closed night opens again if the server's clock is set back. An order of a stay that was canceled meanwhile then can't be removed.
 - The host gives the portions that a pot holds for each dish.
 - A dish's new description or pot size reaches its pots on open nights. The size can't go below what's ordered, and its name and whether it's vegetarian are fixed while it's in such a pot.
+- When a description changes, by an edit or by adding the dish again, each party that has it on a night of their stay, tonight or later, is told, even after noon. An edit that's refused, or that leaves the description as it was, tells nobody.
+- Each such stay gets one email, with the dish, those nights, and the old and new descriptions, and no party's name, room or note. Trouble with mail never stops the edit.
+- Menu shows the hosts which parties are being mailed, and which to tell in person because they have no address or the site can't send email. That stays until a host presses Done, or the description changes again.
 - A dish that's removed or no longer offered can't be started, but its pots stay on and can be joined. Adding a dish of that name again while it's in an open pot brings it back, and counts as editing it. No other dish can be given that name meanwhile.
 - Shortening or canceling a stay drops its orders for the open nights that it loses. A party can't be made smaller than an open order.
 - A party has one note for its whole stay, and can change it after noon. The cook sees it only beside their order, and so not if they've ordered nothing.

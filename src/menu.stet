@@ -2,7 +2,8 @@
 import calls { Edit, Seen }
 import time { Date }
 import unicode
-import server/backend { Staff, Tx }
+import server/backend { After, Staff, Tx }
+import ./account_mail
 import ./change_specs { keeps_every_order, only_adjusts_open_nights }
 import ./classic_dishes { classic_dishes }
 import ./dish { Dish }
@@ -22,17 +23,26 @@ export query list(_: Staff, db: State) -> List<MenuDish> {
   db.dishes.all().map(row => MenuDish(row.key(), row.value()))
 }
 
-// A dish that was removed while a pot of it is on gets its old id back, and so that pot.
-export mutation add(_: Staff, edit db: State, edit tx: Tx, dish: Dish) {
-  claim only_adjusts_open_nights(old db, db, tx.now) and keeps_every_order(old db, db)
+// A transaction can't read the mail settings, so that's done first.
+export mutation add(_: Staff, dish: Dish) -> After<NewDish, ()> {
+  After(NewDish { dish, can_mail: account_mail.can_send() })
+}
 
-  pot = pot_of_removed(db, dish.name, tx.now)
-  id = pot?.dish_id else tx.new_id()
-  check_name_is_free(db, id, dish.name, tx.now)
-  db.dishes.insert(id, MenuEntry { dish })
-  revise_open_pots(edit db, id, dish, tx.now)
-  if pot is some(kept) {
-    notices.tell_diners(edit db, id, kept.dish.description, dish, tx.now)
+data NewDish { dish: Dish, can_mail: Bool }
+
+NewDish is backend.Change {
+  // A dish that was removed while a pot of it is on gets its old id back, and so that pot.
+  fn save(self, _: Staff, edit db: State, edit tx: Tx) {
+    claim only_adjusts_open_nights(old db, db, tx.now) and keeps_every_order(old db, db)
+
+    pot = pot_of_removed(db, @dish.name, tx.now)
+    id = pot?.dish_id else tx.new_id()
+    check_name_is_free(db, id, @dish.name, tx.now)
+    db.dishes.insert(id, MenuEntry { dish: @dish })
+    revise_open_pots(edit db, id, @dish, tx.now)
+    if pot is some(kept) {
+      notices.tell_diners(edit db, edit tx, id, kept.dish.description, @dish, @can_mail)
+    }
   }
 }
 
@@ -47,25 +57,27 @@ export mutation add_classics(_: Staff, edit db: State, edit tx: Tx) {
   }
 }
 
-export mutation update(
-  _: Staff,
-  edit db: State,
-  edit tx: Tx,
-  id: Text,
-  change: Edit<Dish>,
-) -> Dish {
-  claim keeps_every_order(old db, db)
-  claim if succeeds {
-    every date: Date { is_revised(db, id, result, date, tx.now) }
-  }
+export mutation update(_: Staff, id: Text, change: Edit<Dish>) -> After<ChangedDish, Dish> {
+  After(ChangedDish { id, change, can_mail: account_mail.can_send() })
+}
 
-  entry = find(db, id)
-  dish = change.over(entry.dish)
-  if dish.name != entry.dish.name { check_name_is_free(db, id, dish.name, tx.now) }
-  db.dishes.put(id, MenuEntry { ..entry, dish })
-  revise_open_pots(edit db, id, dish, tx.now)
-  notices.tell_diners(edit db, id, entry.dish.description, dish, tx.now)
-  dish
+data ChangedDish { id: Text, change: Edit<Dish>, can_mail: Bool }
+
+ChangedDish is backend.Change {
+  fn save(self, _: Staff, edit db: State, edit tx: Tx) -> Dish {
+    claim keeps_every_order(old db, db)
+    claim if succeeds {
+      every date: Date { is_revised(db, @id, result, date, tx.now) }
+    }
+
+    entry = find(db, @id)
+    dish = @change.over(entry.dish)
+    if dish.name != entry.dish.name { check_name_is_free(db, @id, dish.name, tx.now) }
+    db.dishes.put(@id, MenuEntry { ..entry, dish })
+    revise_open_pots(edit db, @id, dish, tx.now)
+    notices.tell_diners(edit db, edit tx, @id, entry.dish.description, dish, @can_mail)
+    dish
+  }
 }
 
 fn revise_open_pots(edit db: State, id: Str, dish: Dish, now: Moment) {

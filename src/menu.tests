@@ -2,11 +2,13 @@ import test_tabs { css }
 import server/scenarios { Checkpoint, TestClient, checkpoint, wait }
 import ./account { signed_in }
 import ./main { play }
+import ./notices { told }
 import ./orders {
   chicken, dish_named, fish, host_with_menu, joining, lamb, menu_for, pots_seen_by, start_pot,
   starting,
 }
-import ./stays { at_the_desk, checked_in }
+import ./stays { Booking, at_the_desk, booking_for, checked_in }
+import ./dinner
 
 with scenarios
 
@@ -155,5 +157,62 @@ test "a new description is mailed to those who have the dish, or the host is tol
     expect tab.texts(css(".in-person li")) == ["Cy, for Mar 2"]
     expect [1, 2, 3].map(day => pots_seen_by(ann, day))
       == [[(lamb, 2, 2), (chicken, 2, 0)], [(lamb, 2, 0)], [(lamb, 2, 2)]]
+  })
+}
+
+test "an edit that's refused, or that leaves the description as it was, tells nobody" {
+  play(() => {
+    (host, ann) = (host_with_menu(), checked_in("Ann"))
+    start_pot(host, ann, lamb, 2)
+    (seen, since) = (dish_named(host, lamb), checkpoint())
+    larger = Dish { ..seen.dish, portions_per_pot: 8 }
+    _ = host.send(Server.menu.update(seen.id, Edit.of(seen.dish, larger)))
+    too_small = Dish { ..larger, description: walnuts, portions_per_pot: 1 }
+    expect host.send(Server.menu.update(seen.id, Edit.of(larger, too_small))) fails e
+      and e.message.contains("already has 2 portions")
+    expect mails_to("Ann", since).is_empty() and told(host).is_empty()
+  })
+}
+
+test "each stay is mailed once, of the nights that it still has, and of no party" {
+  play(() => {
+    (host, ann, bo) = (host_with_menu(), checked_in("Ann", 8), checked_in("Bo"))
+    for day in [1, 2, 2, 3] { start_pot(host, ann, lamb, 4, day) }
+    start_pot(host, bo, lamb, 2)
+    _ = ann.client.send(Server.dinner.set_note(ann.stay_id, Edit.of("", "Pregnant")))
+    second = host.send(Server.stays.add(Booking { ..booking_for("Ann"), room: "Amber" }))
+    start_pot(host, stays.Guest { client: host, stay_id: second }, lamb, 2, day: 3)
+    wait(24h)
+    since = checkpoint()
+    describe_lamb(host, walnuts)
+
+    expect mails_to("Ann", since).map(text => Text(text.lines()[0])).sorted()
+      == ["You've ordered {lamb} for March 2 and March 3.", "You've ordered {lamb} for March 3."]
+    expect mails_to("Bo", since).is_empty() and told(host) == [("Ann", true), ("Ann", true)]
+    for secret in ["Ann", "Amber", "Pregnant"] { expect since.places_reached(secret).is_empty() }
+  })
+}
+
+test "a dish that's renamed after noon is mailed of by the name that was ordered" {
+  play(() => {
+    host = host_with_menu()
+    start_pot(host, checked_in("Ann"), lamb, 2)
+    wait(4h)
+    (seen, since) = (dish_named(host, lamb), checkpoint())
+    _ = host.send(Server.menu.update(seen.id, Edit.of(seen.dish, Dish { name: "Mrouzia" })))
+    text = copy mails_to("Ann", since)[0]
+    expect text.contains("{lamb} for March 1.") and text.contains("It now says:\n(no description)")
+  })
+}
+
+test "if the site can't send email, the edit is saved, and the host has to tell everyone" {
+  play(() => {
+    host = host_with_menu()
+    start_pot(host, checked_in("Ann"), lamb, 2)
+    scenarios.start(["MAIL_FROM=nobody"])
+    since = checkpoint()
+    describe_lamb(host, walnuts)
+    expect told(host) == [("Ann", false)] and mails_to("Ann", since).is_empty()
+    expect dish_named(host, lamb).dish.description == walnuts
   })
 }

@@ -1,21 +1,35 @@
 // Telling the parties that have a dish that its description has changed.
 import calls { Seen }
 import time { Date }
-import server/backend { Staff }
+import server/backend { Staff, Tx }
+import server/jobs { Queue }
 import ./access
-import ./dish { Description, Dish }
+import ./dish { Dish }
 import ./notice { Notice, Telling }
+import ./notice_mail { Letter, Letters }
 import ./state { State }
 
 // Call this in the change that gives the menu this dish, whose description until now `was`.
-pub fn tell_diners(edit db: State, id: Str, was: Description, dish: Dish, now: Moment) {
-  if dish.description == was { return }
+pub fn tell_diners(edit db: State, edit tx: Tx, id: Str, was: Str, dish: Dish, can_mail: Bool) {
+  now = dish.description
+  if now == was { return }
   var parties = Map<Text, Telling>()
-  for stay_id, nights in nights_ordered(db, id, now) {
-    parties[stay_id] = Telling { nights, is_mailed: false }
+  for stay_id, nights in nights_ordered(db, id, tx.now) {
+    is_mailed = can_mail and db.stays.get(stay_id)?.guest_id is not none
+    parties[stay_id] = Telling { nights, is_mailed }
+    if is_mailed {
+      dish_name = name_in_pot(db, id, nights[0])
+      Letters {}.add(edit tx, stay_id, Letter { stay_id, dish_id: id, dish_name, nights, was, now })
+    }
   }
 
-  db.notices.put(id, Notice { dish_name: dish.name, description: dish.description, parties })
+  db.notices.put(id, Notice { dish_name: dish.name, description: now, parties })
+}
+
+// After noon the host can rename a dish, and tonight's diners still know it by its pot's name.
+fn name_in_pot(db: State, dish_id: Str, date: Date) -> Text {
+  db.night(date).pots.values().first_where(pot => pot.dish_id == dish_id)?.dish.name
+    else panic("someone has it that night")
 }
 
 // The nights of their stay on which each party has this dish, from tonight on.

@@ -6,6 +6,7 @@ import ./account_mail
 import ./dinner
 import ./kitchen
 import ./menu
+import ./notice_mail
 import ./notices
 import ./orders
 import ./people
@@ -36,6 +37,7 @@ pub fn add(edit router: backend.Router) {
   backend.add_sign_out(edit router, database)
   router.background(() => account_mail.send_codes(database))
   router.background(() => account_mail.send_links(database))
+  router.background(() => notice_mail.send_letters())
 }
 
 // Says who sent each request.

@@ -1,6 +1,7 @@
 // Shows the host who has to hear of a dish's new description.
 import calls
 import locale
+import ../../share/descriptions { quoted }
 import ../../src/notices { ListedNotice, ListedParty }
 
 pub view NoticeCard(notice: ListedNotice) {
@@ -11,9 +12,7 @@ pub view NoticeCard(notice: ListedNotice) {
 
   <article class="card stack notice" aria-label={@title}>
     <h2>{@title}</h2>
-    <p class="description">
-      if notice.description.is_blank() { "(no description)" } else { {notice.description} }
-    </p>
+    <p class="description">{quoted(notice.description)}</p>
     if not @in_person.is_empty() {
       <div class="in-person">
         <strong class="warning">"Tell these parties in person, since they can't be mailed"</strong>

@@ -1,0 +1,79 @@
+// The mail that tells a party of a dish's new description. It's sent after the edit is saved, so
+// trouble with it can't stop the edit.
+import json { Json }
+import smtp
+import time { Date }
+import server/jobs
+import server/mail
+import ../share/descriptions { quoted }
+import ./mail_settings { Mailer }
+import ./riad_time
+import ./state { database }
+
+// `dish_name` is what the party ordered it as.
+pub data Letter {
+  stay_id: Text,
+  dish_id: Text,
+  dish_name: Text,
+  nights: List<Date>,
+  was: Text,
+  now: Text,
+}
+
+pub Letter is Json { is_saved = true }
+
+pub data Letters {}
+
+pub Letters is jobs.Queue {
+  name = "notices"
+  Value = Letter
+}
+
+// Sends them until the server stops. account_mail.stet logs what's wrong with the settings.
+pub fn send_letters() {
+  mailer = mail_settings.mailer() catch _ { return }
+  Letters {}.run_calls(database, :one_peer, job => send(mailer, job))
+}
+
+// If this fails, it's called again later.
+fn send(mailer: Mailer, job: jobs.Job<Letter>) {
+  address = address_of(job.value.stay_id) else return
+  message = smtp.Mail {
+    sender: smtp.Mailbox { name: "", address: mailer.sender },
+    to: [smtp.Mailbox { name: "", address }],
+    subject: "Dinner at the riad: a dish that you've ordered has changed",
+    text: text_of(job.value),
+  }
+
+  jobs.require_sent(mail.try_send_smtp(mailer.relay, job.idempotency_key, message))
+}
+
+// This is read at each try, so that the mail follows a correction. A stay's account has its address,
+// and asking that keeps this file away from the party's name, room and note.
+fn address_of(stay_id: Str) -> smtp.Address? {
+  booked = try database.state().stays.get(stay_id)
+  account = try database.members().get(try booked.guest_id)
+  smtp.Address.parse_international(account.name)
+}
+
+fn text_of(letter: Letter) -> Text {
+  """
+    You've ordered {letter.dish_name} for {listed(letter.nights)}.
+    Its description has changed.
+
+    It said:
+    {quoted(letter.was)}
+
+    It now says:
+    {quoted(letter.now)}
+
+    Your order is as it was. If the dish no longer suits you, please tell your host.
+
+    """
+}
+
+fn listed(nights: [Date]) -> Text {
+  days = nights.map(night => riad_time.in_words(night))
+  if days.size < 2 { return days.join("") }
+  "{days[..days.size - 1].join(", ")} and {days[days.size - 1]}"
+}
