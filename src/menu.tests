@@ -216,3 +216,35 @@ test "if the site can't send email, the edit is saved, and the host has to tell 
     expect dish_named(host, lamb).dish.description == walnuts
   })
 }
+
+// The host has maybe edited the lamb's description first, and Ann was told of that.
+test "a dish that's added again is mailed of just if it differs from what was last heard" {
+  play(() => {
+    (host, ann) = (host_with_menu(), checked_in("Ann"))
+    start_pot(host, ann, lamb, 2)
+    wait(each(0h, 4h))
+    (heard, description) = (each(almonds, walnuts), each(almonds, walnuts))
+    describe_lamb(host, heard)
+    host.send(Server.menu.remove(Seen.of(dish_named(host, lamb))))
+    wait(5s)
+    since = checkpoint()
+    host.send(Server.menu.add(Dish { name: lamb, description }))
+
+    mails = mails_to("Ann", since)
+    expect mails.size == if description == heard { 0 } else { 1 }
+    expect mails.all(it => it.contains("It said:\n{heard}\n\nIt now says:\n{description}\n"))
+  })
+}
+
+test "a classic comes back as its diners last heard of it, even after noon" {
+  play(() => {
+    (host, ann) = (host_with_menu(), checked_in("Ann"))
+    start_pot(host, ann, lamb, 2)
+    describe_lamb(host, "Now with eggs")
+    wait(4h)
+    describe_lamb(host, walnuts)
+    host.send(Server.menu.remove(Seen.of(dish_named(host, lamb))))
+    host.send(Server.menu.add_classics())
+    expect dish_named(host, lamb).dish.description == walnuts
+  })
+}
