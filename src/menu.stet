@@ -35,25 +35,25 @@ NewDish is backend.Change {
   fn save(self, _: Staff, edit db: State, edit tx: Tx) {
     claim only_adjusts_open_nights(old db, db, tx.now) and keeps_every_order(old db, db)
 
-    pot = pot_of_removed(db, @dish.name, tx.now)
-    id = pot?.dish_id else tx.new_id()
+    removed = removed_dish(db, @dish.name, tx.now)
+    id = removed?.id else tx.new_id()
     check_name_is_free(db, id, @dish.name, tx.now)
     db.dishes.insert(id, MenuEntry { dish: @dish })
     revise_open_pots(edit db, id, @dish, tx.now)
-    if pot is some(kept) {
-      notices.tell_diners(edit db, edit tx, id, kept.dish.description, @dish, @can_mail)
+    if removed is some(was) {
+      notices.tell_diners(edit db, edit tx, id, was.dish.description, @dish, @can_mail)
     }
   }
 }
 
-// Gives a new riad a menu to start from. A classic that's still in a pot comes back as it is there.
+// Gives a new riad a menu to start from. A classic that's still in a pot comes back as it was.
 export mutation add_classics(_: Staff, edit db: State, edit tx: Tx) {
   for classic in classic_dishes {
     if id_named(db, classic.name) is not none { continue }
-    pot = pot_of_removed(db, classic.name, tx.now)
-    id = pot?.dish_id else tx.new_id()
+    removed = removed_dish(db, classic.name, tx.now)
+    id = removed?.id else tx.new_id()
     check_name_is_free(db, id, classic.name, tx.now)
-    db.dishes.insert(id, MenuEntry { dish: pot?.dish else classic })
+    db.dishes.insert(id, MenuEntry { dish: removed?.dish else classic })
   }
 }
 
@@ -165,13 +165,23 @@ fn check_name_is_free(db: State, id: Str, name: Str, now: Moment) {
   }
 }
 
-fn pot_of_removed(db: State, name: Str, now: Moment) -> Pot? {
-  open_pots_named(db, name, now).first_where(pot => not db.dishes.has(pot.dish_id))
+// Finds a dish that's off the menu, but in a pot tonight or later. Tonight's pot doesn't follow an
+// edit after noon, so the dish goes by the name in its latest pot, and the words in its notice.
+fn removed_dish(db: State, name: Str, now: Moment) -> MenuDish? {
+  pots = db.nights_from_today(now).flat_map(date => db.night(date).pots.values())
+  pot = try pots.last_where(it => is_named(it, name) and not db.dishes.has(it.dish_id))
+  if not is_named(try pots.last_where(it => it.dish_id == pot.dish_id), name) { return none }
+  description = db.notices.get(pot.dish_id)?.description else pot.dish.description
+  MenuDish { id: pot.dish_id, dish: Dish { ..pot.dish, description }, is_offered: false }
 }
 
 fn open_pots_named(db: State, name: Str, now: Moment) -> List<Pot> {
   db.nights_from_today(now)
     .filter_map(date => db.open_night(date, now))
     .flat_map(night => night.pots.values())
-    .filter(pot => unicode.name_key(pot.dish.name) == unicode.name_key(name))
+    .filter(pot => is_named(pot, name))
+}
+
+fn is_named(pot: Pot, name: Str) -> Bool {
+  unicode.name_key(pot.dish.name) == unicode.name_key(name)
 }

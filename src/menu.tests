@@ -248,3 +248,17 @@ test "a classic comes back as its diners last heard of it, even after noon" {
     expect dish_named(host, lamb).dish.description == walnuts
   })
 }
+
+test "a dish that was renamed after noon and ordered again leaves its old name free" {
+  play(() => {
+    (host, ann) = (host_with_menu(), checked_in("Ann"))
+    start_pot(host, ann, lamb, 2)
+    wait(4h)
+    seen = dish_named(host, lamb)
+    _ = host.send(Server.menu.update(seen.id, Edit.of(seen.dish, Dish { name: "Mrouzia" })))
+    start_pot(host, ann, "Mrouzia", 2, day: 2)
+    host.send(Server.menu.remove(Seen.of(dish_named(host, "Mrouzia"))))
+    host.send(Server.menu.add(Dish { name: lamb }))
+    expect dish_named(host, lamb).id != seen.id
+  })
+}
