@@ -1,0 +1,67 @@
+import calls { Edit, Seen }
+import server/scenarios { checkpoint, wait }
+import ./main { play }
+import ./menu { describe_lamb, mails_to, walnuts }
+import ./notices { told }
+import ./orders { host_with_menu, lamb, start_pot }
+import ./riad_time { march }
+import ./stays { Booking, booking_for, checked_in }
+
+with scenarios
+
+expect listed([march(1), march(2), march(3)]) == "March 1, March 2 and March 3"
+
+test "a relay that's down doesn't stop the edit, and the mail outlasts a crash" {
+  play(() => {
+    host = host_with_menu()
+    start_pot(host, checked_in("Ann"), lamb, 2)
+    scenarios.set_peer("smtp", :down)
+    since = checkpoint()
+    describe_lamb(host, walnuts)
+    expect mails_to("Ann", since).is_empty() and told(host) == [("Ann", true)]
+    scenarios.kill()
+    scenarios.start([])
+    scenarios.set_peer("smtp", :ok)
+    wait(15m)
+    expect mails_to("Ann", since).size == 1 and told(host) == [("Ann", true)]
+  })
+}
+
+test "a mail that can't be sent comes back to the host, though they were done with it" {
+  play(() => {
+    (host, ann) = (host_with_menu(), checked_in("Ann"))
+    start_pot(host, ann, lamb, 2)
+    scenarios.set_peer("smtp", :down)
+    describe_lamb(host, walnuts)
+    host.send(Server.notices.dismiss(Seen.of(host.send(Server.notices.list())[0])))
+    match each("refused", "no address", "given up") {
+      "refused" => scenarios.set_peer("smtp", :status(550))
+      "no address" => {
+        cleared = Edit.of(booking_for("Ann"), Booking { ..booking_for("Ann"), email: none })
+        _ = host.send(Server.stays.update(ann.stay_id, cleared))
+      }
+      else => wait(73h)
+    }
+
+    wait(15m)
+    expect told(host) == [("Ann", false)]
+  })
+}
+
+test "mail that's held up goes to the corrected address, and ends with the latest description" {
+  play(() => {
+    (host, ann, _) = (host_with_menu(), checked_in("Ann"), checked_in("Bo"))
+    start_pot(host, ann, lamb, 2)
+    scenarios.set_peer("smtp", :down)
+    since = checkpoint()
+    for description in ["No nuts", walnuts] { describe_lamb(host, description) }
+    corrected = Booking { ..booking_for("Ann"), email: "bo@example.com" }
+    _ = host.send(Server.stays.update(ann.stay_id, Edit.of(booking_for("Ann"), corrected)))
+    scenarios.set_peer("smtp", :ok)
+    wait(15m)
+
+    mails = mails_to("Bo", since)
+    expect mails.size == 2 and mails_to("Ann", since).is_empty()
+    expect mails.all(text => text.contains(":\n{walnuts}\n\nYour order is as it was."))
+  })
+}
