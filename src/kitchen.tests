@@ -1,6 +1,6 @@
 import calls { Edit }
 import test_tabs { css }
-import server/scenarios { becomes_true, wait }
+import server/scenarios { becomes_true, checkpoint, wait }
 import ./account { signed_in }
 import ./dinner { banner, dinner_tab }
 import ./main { play }
@@ -8,7 +8,7 @@ import ./orders { fish, host_with_menu, lamb, start_pot }
 import ./people { invited }
 import ./riad_time { march }
 import ./stays { Booking, booking_for, checked_in }
-import ./menu
+import ./menu { almonds, describe_lamb, mails_to, walnuts }
 
 with scenarios
 
@@ -114,5 +114,28 @@ test "a note and a dish's description keep the lines that they were typed in" wi
 
     boxes = host.open_tab("/kitchen").bounding_boxes(css(each(".note", ".dish-text p")))
     expect boxes[1].height > 2.0 * boxes[0].height
+  })
+}
+
+test "after noon tonight's pot keeps its description, and warns of the menu's until midnight"
+    with test_tabs {
+  play(() => {
+    (host, ann) = (host_with_menu(), checked_in("Ann"))
+    start_pot(host, ann, lamb, 2)
+    wait(4h)
+    since = checkpoint()
+    describe_lamb(host, walnuts)
+    expect mails_to("Ann", since).map(text => text.contains("{lamb} for March 1.")) == [true]
+
+    (kitchen, own) = (invited("cook", :cook).0.open_tab("/kitchen"), dinner_tab(ann))
+    for tab in [kitchen, own] {
+      expect tab.texts(css(".pot .about p")) == [almonds, "The menu now says: {walnuts}"]
+    }
+
+    expect banner(kitchen) == "Prepare 2 portions in 1 pot."
+    scenarios.move_clock(12h)
+    kitchen.visit("/kitchen?night=2027-03-01")
+    own.visit("/stays/{ann.stay_id}?night=2027-03-01")
+    for tab in [kitchen, own] { expect tab.texts(css(".pot .about p")) == [almonds] }
   })
 }
