@@ -7,7 +7,9 @@ import ./access
 import ./dish { Dish }
 import ./menu { MenuDish }
 import ./night { Night }
-import ./offer_specs { fits_instead, is_on_offer, is_worth_starting, may_order, shows_pot }
+import ./offer_specs {
+  fits_instead, is_on_offer, is_warning_for, is_worth_starting, may_order, shows_pot,
+}
 import ./orders { Order }
 import ./riad_time
 import ./state { State }
@@ -71,7 +73,13 @@ fn dishes_ordered(night: Night, stay_id: Str) -> List<Text> {
 
 // `portions` is what everyone has ordered, and `order` is this party's share of that. `switches`
 // are the dishes that they could have instead.
-pub data SharedPot { dish: Dish, portions: Int, order: Order, switches: List<MenuDish> }
+pub data SharedPot {
+  dish: Dish,
+  menu_now_says: Text?,
+  portions: Int,
+  order: Order,
+  switches: List<MenuDish>,
+}
 
 // `undecided` is how many of the party have no portion yet.
 pub data NightMenu {
@@ -108,6 +116,13 @@ export query night_menu(
     result.date == asked
   }
 
+  claim if succeeds {
+    every shown in result.pots {
+      db.saved_night(result.date).pots.get(shown.order.pot_id) is some(pot)
+        and is_warning_for(db, pot, result.date == riad_time.today(now), shown.menu_now_says)
+    }
+  }
+
   // It offers just these dishes to start and to switch to. offer_proofs.stet shows that the server
   // accepts each one.
   claim if succeeds {
@@ -137,6 +152,7 @@ export query night_menu(
   undecided = max(0, booked.party_size - night.portions_for(stay_id))
   pots = night.pots.map((pot_id, pot) => SharedPot {
     dish: pot.dish,
+    menu_now_says: none,
     portions: pot.portions(),
     order: Order { pot_id, portions: pot.portions_for(stay_id) },
     switches: if is_open { dishes_to_switch_to(db, night, pot_id, stay_id) } else { [] },

@@ -5,8 +5,8 @@ import server/backend { Now, User }
 import ./access
 import ./dish { Dish }
 import ./kitchen_specs {
-  are_labeled, is_labeled, knows_diners, knows_guests, knows_party, people_counted, people_in,
-  shows_pot, shows_pots, shows_total, works_here,
+  are_labeled, has_warnings, is_labeled, knows_diners, knows_guests, knows_party, people_counted,
+  people_in, shows_pot, shows_pots, shows_total, works_here,
 }
 import ./night { Night, Pot, PotCount }
 import ./riad_time
@@ -17,7 +17,14 @@ pub data Diners { key stay_id: Text, name: Text, room: Text, note: Text, people:
 
 pub Diners is fields.Fields
 
-pub data PotToCook { key id: Text, dish: Dish, portions: Int, diners: List<Diners> }
+pub data PotToCook {
+  key id: Text,
+  dish: Dish,
+  menu_now_says: Text?,
+  portions: Int,
+  diners: List<Diners>,
+}
+
 pub data NightTotal { date: Date, portions: Int, pot_count: Int }
 
 pub data Sheet {
@@ -59,6 +66,10 @@ export query sheet(user: User, db: State, now: Now, wanted: Date?) -> Sheet {
   claim if succeeds {
     (every pot in result.pots { are_labeled(db, pot.diners) })
       and are_labeled(db, result.without_dinner)
+  }
+
+  claim if succeeds {
+    has_warnings(db, result.pots, saved, shown == riad_time.today(now))
   }
 
   claim if succeeds {
@@ -117,7 +128,7 @@ fn pot_to_cook(db: State, user: User, id: Str, pot: Pot) -> PotToCook {
   }
 
   lines = pot.orders.map((stay_id, portions) => diners(db, user, stay_id, portions))
-  PotToCook { id, dish: pot.dish, portions: pot.portions(), diners: lines }
+  PotToCook { id, dish: pot.dish, menu_now_says: none, portions: pot.portions(), diners: lines }
 }
 
 fn diners(db: State, user: User, stay_id: Str, people: Int) -> Diners {

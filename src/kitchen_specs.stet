@@ -3,6 +3,7 @@ import server/backend { User }
 import server/private_rows
 import ./kitchen { Diners, NightTotal, PotToCook, Sheet }
 import ./night { Night, Pot }
+import ./offer_specs { is_warning_for }
 import ./roles { Role }
 import ./state { State }
 
@@ -37,6 +38,12 @@ pub spec fn shows_pot(shown: PotToCook, pot: Pot) -> Bool {
     and every i, order in orders {
       shown.diners[i].stay_id == order.key and shown.diners[i].people == order.value
     }
+}
+
+pub spec fn has_warnings(db: State, shown: [PotToCook], night: Night, is_tonight: Bool) -> Bool {
+  every card in shown {
+    night.pots.get(card.id) is some(pot) and is_warning_for(db, pot, is_tonight, card.menu_now_says)
+  }
 }
 
 // How many of a party the sheet counts, in every pot and among those with no dinner.

@@ -1,7 +1,7 @@
 // The words that claims about what a party may order are made in. None of this runs.
 import ./dinner { SharedPot }
 import ./menu { MenuDish }
-import ./night { Night }
+import ./night { Night, Pot }
 import ./night_specs { has_room }
 import ./roles { Role }
 import ./state { State }
@@ -35,4 +35,11 @@ pub spec fn fits_instead(night: Night, pot_id: Str, stay_id: Str, offer: MenuDis
   offer.id != pot.dish_id
     and (has_room(night, offer.id, portions)
       or (has_free_pot and portions <= offer.dish.portions_per_pot))
+}
+
+// Whether a pot is shown with the menu's description just when it's tonight's, and has another.
+pub spec fn is_warning_for(db: State, pot: Pot, is_tonight: Bool, warning: Text?) -> Bool {
+  entry = db.dishes.row(pot.dish_id) else return warning is none
+  latest = entry.dish.description
+  if is_tonight and latest != pot.dish.description { warning == latest } else { warning is none }
 }
