@@ -48,6 +48,7 @@ Who may see and do what
 - Each such stay gets one email, with the dish, those nights, and the old and new descriptions, and no party's name, room or note. Trouble with mail never stops the edit.
 - Menu shows the hosts which parties are being mailed, and which to tell in person because they have no address or the site can't send email. That stays until a host presses Done, or the description changes again.
 - That email is tried for three days, at whatever address the stay has by then, and says so if the description has changed again. If it's refused or given up, or the address is cleared, the party comes back on Menu to be told in person.
+- A closed night's pot keeps the description that it had at noon. Tonight, while the menu has the dish with another, the sheet and the guests' pages also warn "The menu now says:" with that one. Earlier nights don't.
 - A dish that's removed or no longer offered can't be started, but its pots stay on and can be joined. Adding a dish of that name again while it's in a pot tonight or later brings it back, and counts as editing it. Starting with the classics brings it back as it was. No other dish can be given its name while it's in an open pot.
 - Shortening or canceling a stay drops its orders for the open nights that it loses. A party can't be made smaller than an open order.
 - A party has one note for its whole stay, and can change it after noon. The cook sees it only beside their order, and so not if they've ordered nothing.

@@ -152,7 +152,7 @@ export query night_menu(
   undecided = max(0, booked.party_size - night.portions_for(stay_id))
   pots = night.pots.map((pot_id, pot) => SharedPot {
     dish: pot.dish,
-    menu_now_says: none,
+    menu_now_says: menu.now_says(db, pot, date == riad_time.today(now)),
     portions: pot.portions(),
     order: Order { pot_id, portions: pot.portions_for(stay_id) },
     switches: if is_open { dishes_to_switch_to(db, night, pot_id, stay_id) } else { [] },

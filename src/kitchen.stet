@@ -8,7 +8,9 @@ import ./kitchen_specs {
   are_labeled, has_warnings, is_labeled, knows_diners, knows_guests, knows_party, people_counted,
   people_in, shows_pot, shows_pots, shows_total, works_here,
 }
+import ./menu
 import ./night { Night, Pot, PotCount }
+import ./offer_specs { is_warning_for }
 import ./riad_time
 import ./state { State }
 
@@ -86,19 +88,20 @@ export query sheet(user: User, db: State, now: Now, wanted: Date?) -> Sheet {
     is_open: riad_time.is_open(date, now),
     pot_count: night.pot_count,
     portions: night.portions(),
-    pots: pots_to_cook(db, user, night),
+    pots: pots_to_cook(db, user, night, date == today),
     without_dinner: without_dinner(db, user, date),
     week: week_with(date, today).map(day => total_for(db, day)),
     may_manage: access.is_host(user),
   }
 }
 
-fn pots_to_cook(db: State, user: User, night: Night) -> List<PotToCook> {
+fn pots_to_cook(db: State, user: User, night: Night, is_tonight: Bool) -> List<PotToCook> {
   claim if works_here(user) and knows_diners(db, night) { succeeds }
   claim if succeeds {
     shows_pots(result, night) and every pot in result { are_labeled(db, pot.diners) }
   }
 
+  claim if succeeds { has_warnings(db, result, night, is_tonight) }
   claim if succeeds { result.sum(pot => pot.portions) == night.portions() }
   claim if succeeds {
     every stay_id: Text {
@@ -106,10 +109,10 @@ fn pots_to_cook(db: State, user: User, night: Night) -> List<PotToCook> {
     }
   }
 
-  night.pots.map((id, pot) => pot_to_cook(db, user, id, pot))
+  night.pots.map((id, pot) => pot_to_cook(db, user, id, pot, is_tonight))
 }
 
-fn pot_to_cook(db: State, user: User, id: Str, pot: Pot) -> PotToCook {
+fn pot_to_cook(db: State, user: User, id: Str, pot: Pot, is_tonight: Bool) -> PotToCook {
   claim if works_here(user) and (every stay_id, _ in pot.orders { knows_party(db, stay_id) }) {
     succeeds
   }
@@ -119,6 +122,7 @@ fn pot_to_cook(db: State, user: User, id: Str, pot: Pot) -> PotToCook {
       and result.portions == pot.portions()
       and shows_pot(result, pot)
       and are_labeled(db, result.diners)
+      and is_warning_for(db, pot, is_tonight, result.menu_now_says)
   }
 
   claim if succeeds {
@@ -128,7 +132,8 @@ fn pot_to_cook(db: State, user: User, id: Str, pot: Pot) -> PotToCook {
   }
 
   lines = pot.orders.map((stay_id, portions) => diners(db, user, stay_id, portions))
-  PotToCook { id, dish: pot.dish, menu_now_says: none, portions: pot.portions(), diners: lines }
+  menu_now_says = menu.now_says(db, pot, is_tonight)
+  PotToCook { id, dish: pot.dish, menu_now_says, portions: pot.portions(), diners: lines }
 }
 
 fn diners(db: State, user: User, stay_id: Str, people: Int) -> Diners {

@@ -1,10 +1,10 @@
-import calls { Edit }
+import calls { Edit, Seen }
 import test_tabs { css }
-import server/scenarios { becomes_true, checkpoint, wait }
+import server/scenarios { TestClient, becomes_true, checkpoint, wait }
 import ./account { signed_in }
 import ./dinner { banner, dinner_tab }
 import ./main { play }
-import ./orders { fish, host_with_menu, lamb, start_pot }
+import ./orders { dish_named, fish, host_with_menu, lamb, start_pot }
 import ./people { invited }
 import ./riad_time { march }
 import ./stays { Booking, booking_for, checked_in }
@@ -139,3 +139,22 @@ test "after noon tonight's pot keeps its description, and warns of the menu's un
     for tab in [kitchen, own] { expect tab.texts(css(".pot .about p")) == [almonds] }
   })
 }
+
+test "tonight's warning follows the menu, through a dish that's cleared, added again or put back"
+    with test_tabs {
+  play(() => {
+    host = host_with_menu()
+    start_pot(host, checked_in("Ann"), lamb, 2)
+    wait(4h)
+    describe_lamb(host, "")
+    expect warnings(host) == ["The menu now says: (no description)"]
+    host.send(Server.menu.remove(Seen.of(dish_named(host, lamb))))
+    expect warnings(host).is_empty()
+    host.send(Server.menu.add(Dish { name: lamb, description: walnuts }))
+    expect warnings(host) == ["The menu now says: {walnuts}"]
+    describe_lamb(host, almonds)
+    expect warnings(host).is_empty()
+  })
+}
+
+fn warnings(host: TestClient) -> List<Text> { host.open_tab("/kitchen").texts(css(".pot .alert")) }

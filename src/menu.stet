@@ -9,7 +9,7 @@ import ./classic_dishes { classic_dishes }
 import ./dish { Dish }
 import ./night { Misfit, Pot }
 import ./notices
-import ./offer_specs { is_on_offer }
+import ./offer_specs { is_on_offer, is_warning_for }
 import ./riad_time
 import ./state { MenuEntry, State }
 
@@ -133,6 +133,15 @@ pub fn all_offered(db: State) -> List<MenuDish> {
   claim every offer: MenuDish { result.has(offer) == is_on_offer(db, offer) }
 
   db.dishes.all().to_list().map(((id, entry)) => MenuDish(id, entry)).filter(it => it.is_offered)
+}
+
+// A closed night's pot keeps the description that it had at noon. Tonight's is still to be eaten, so
+// this returns the menu's if that differs.
+pub fn now_says(db: State, pot: Pot, is_tonight: Bool) -> Text? {
+  claim is_warning_for(db, pot, is_tonight, result)
+
+  latest = try db.dishes.get(pot.dish_id)?.dish.description
+  if is_tonight and latest != pot.dish.description { latest } else { none }
 }
 
 // Returns the dish that a guest chose, if it's still as they saw it.

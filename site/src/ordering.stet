@@ -39,7 +39,7 @@ pub view PotToJoin(night: NightMenu, pot: SharedPot, glaze: Glaze) {
   live own = pot.order.portions
   live more = most_to_add(night.undecided, pot.dish.portions_per_pot, pot.portions)
 
-  <PotCard dish={pot.dish} portions={pot.portions} own={@own} glaze={glaze} is_open={night.is_open}>
+  <PotCard dish={pot.dish} menu_now_says={pot.menu_now_says} portions={pot.portions} own={@own} glaze={glaze} is_open={night.is_open}>
     if night.is_open and @own > 0 {
       <OwnOrder night={night} pot={pot} can_add={@more > 0}/>
     } else if night.is_open and @more > 0 {

@@ -12,6 +12,7 @@
 .about { display: grid; gap: .4rem }
 .pot > *, .about > h3, .about > p { margin: 0 }
 .below { grid-column: 1 / -1; padding-top: 1rem; border-top: 1px solid var(--border) }
+.alert { white-space: pre-line }
 .fullness { color: var(--muted-foreground) }
 
 .plates { display: flex; flex-wrap: wrap; gap: .35rem; margin-top: .3rem }

@@ -1,4 +1,5 @@
 // The cards that show a night's pots.
+import ../../share/descriptions { quoted }
 import ../../src/dish { Dish }
 import ./dish_text { DishText }
 import ./tagine { Glaze, Tagine }
@@ -6,6 +7,7 @@ import ./tagine { Glaze, Tagine }
 // `own` is how many of the portions are the viewer's.
 pub view PotCard(
   dish: Dish,
+  menu_now_says: Text?,
   portions: Int,
   own: Int = 0,
   glaze: Glaze,
@@ -16,6 +18,11 @@ pub view PotCard(
     <Tagine glaze={glaze} is_steaming={true}/>
     <div class="about">
       <DishText dish={dish}/>
+      if menu_now_says is some(latest) {
+        <p class="alert warning" role="status">
+          <span><strong>"The menu now says:"</strong> " {quoted(latest)}"</span>
+        </p>
+      }
       <Plates places={dish.portions_per_pot} portions={portions} own={own} is_open={is_open}/>
     </div>
     <div class="below">children()</div>
