@@ -2,7 +2,10 @@
 import test_tabs { BrowserTab, css }
 import server/scenarios { becomes_true, wait }
 import ./main { play }
-import ./orders { chicken, dish_named, fish, host_with_menu, lamb, menu_for, start_pot }
+import ./menu { describe_lamb, walnuts }
+import ./orders {
+  chicken, dish_named, fish, host_with_menu, lamb, menu_for, pots_seen_by, start_pot,
+}
 import ./people { invited }
 import ./riad_time { march }
 import ./stays { Booking, Guest, booking_for, checked_in }
@@ -220,5 +223,27 @@ test "picked portions outlast other changes, as far as there's room" with test_t
     // Starting a dish that has just been edited takes a second press.
     if edits_dish and verb == "Start" { tab.click("{verb} {name}") }
     expect menu_for(bo).pots.sum(pot => pot.order.portions) == min(picked, room)
+  })
+}
+
+test "a join from a screen with the old description is refused, and taking less isn't"
+    with test_tabs {
+  play(() => {
+    (host, ann, bo) = (host_with_menu(), checked_in("Ann"), checked_in("Bo"))
+    start_pot(host, ann, lamb, 2)
+    (hers, his) = (dinner_tab(ann), dinner_tab(bo))
+    for (tab, button) in [(hers, "One less of {lamb}"), (his, "Join {lamb}")] {
+      tab.set_network(:late_request(2s))
+      tab.click(button)
+    }
+
+    describe_lamb(host, walnuts)
+    wait(10s)
+    expect pots_seen_by(ann) == [(lamb, 1, 1)]
+    expect his.has_text(css("body"), "Its description has just changed.")
+    expect his.texts(css(".pot .dish-text p")) == [walnuts]
+    his.set_network(:ok)
+    his.click("Join {lamb}")
+    expect pots_seen_by(bo) == [(lamb, 3, 2)]
   })
 }
