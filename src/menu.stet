@@ -135,8 +135,8 @@ pub fn all_offered(db: State) -> List<MenuDish> {
   db.dishes.all().to_list().map(((id, entry)) => MenuDish(id, entry)).filter(it => it.is_offered)
 }
 
-// A closed night's pot keeps the description that it had at noon. Tonight's is still to be eaten, so
-// this returns the menu's if that differs.
+// A closed night's pot keeps the description that it had at noon. Tonight's is still to be eaten,
+// so this returns the menu's if that differs.
 pub fn now_says(db: State, pot: Pot, is_tonight: Bool) -> Text? {
   claim is_warning_for(db, pot, is_tonight, result)
 

@@ -46,6 +46,18 @@ pub spec fn gains(before: Night, after: Night, stay_id: Str, dish_id: Str, porti
   }
 }
 
+// Whether each pot of which the party has more has the description that they read.
+pub spec fn gains_only_as_read(
+  before: Night,
+  after: Night,
+  stay_id: Str,
+  description: Str,
+) -> Bool {
+  every id, pot in after.pots {
+    pot.portions_for(stay_id) <= before.order(id, stay_id) or pot.dish.description == description
+  }
+}
+
 // Whether the party has this many portions in this pot, and just what they had in the others.
 pub spec fn sets_one_order(
   before: Night,

@@ -6,7 +6,7 @@ import time { Date }
 import server/backend { Tx, User }
 import ../share/portions { most_to_add }
 import ./dinner { NightMenu }
-import ./dish { Portions }
+import ./dish { Description, Portions }
 import ./orders
 import ./state { State }
 
@@ -59,8 +59,33 @@ pub fn can_join(
     menu.stay_id,
     menu.date,
     Seen.of(pot.order),
+    Seen.of(pot.dish.description),
     count,
   ) catch _ {
+    return false
+  }
+
+  true
+}
+
+// A screen that has an old description, whatever that was, can still take less.
+pub fn can_take_less(
+  edit db: State,
+  edit tx: Tx,
+  user: User,
+  stay_id: Text,
+  wanted: Date?,
+  pick: Int,
+  described: Seen<Description>,
+  count: Portions,
+) -> Bool fails nothing {
+  claim result
+
+  menu = menu_for(db, tx, user, stay_id, wanted) else return true
+  pot = menu.pots.get(pick) else return true
+  if not menu.is_open or count >= pot.order.portions { return true }
+  order = Seen.of(pot.order)
+  orders.set_portions(edit db, edit tx, menu.stay_id, menu.date, order, described, count) catch _ {
     return false
   }
 

@@ -5,11 +5,11 @@ import time { Date }
 import server/backend { Tx }
 import ./access
 import ./change_specs { starts_only_offers }
-import ./dish { Portions }
+import ./dish { Description, Portions }
 import ./menu { MenuDish }
 import ./night { Night, Refusal }
 import ./night_rules { follows_menu, keeps_dishes, others_orders_match }
-import ./night_specs { gains, has_moved, sets_one_order, spares_others, was_on }
+import ./night_specs { gains, gains_only_as_read, has_moved, sets_one_order, spares_others, was_on }
 import ./offer_specs { fits_instead, is_on_offer, may_order }
 import ./riad_time
 import ./state { State }
@@ -47,12 +47,14 @@ export mutation set_portions(
   stay_id: Text,
   date: Date,
   seen: Seen<Order>,
+  described: Seen<Description>,
   portions: Portions,
 ) {
   claim db.nights.differs_only_at(old db.nights, date)
   claim if succeeds {
     (was, now) = ((old db).saved_night(date), db.saved_night(date))
     sets_one_order(was, now, stay_id, seen.value.pot_id, portions)
+      and gains_only_as_read(was, now, stay_id, described.value)
   }
 
   var night = night_to_change(db, tx, stay_id, date)

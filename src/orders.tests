@@ -47,12 +47,9 @@ pub fn start_pot(host: TestClient, guest: Guest, name: Str, portions: Portions, 
 
 // This, `leaving` and `switching` act on the first pot of 1 March, as the guest sees it now.
 pub fn joining(guest: Guest, portions: Portions) -> ExportCall<()> {
-  Server.orders.set_portions(
-    guest.stay_id,
-    march(1),
-    Seen.of(menu_for(guest).pots[0].order),
-    portions,
-  )
+  pot = copy menu_for(guest).pots[0]
+  (order, described) = (Seen.of(pot.order), Seen.of(pot.dish.description))
+  Server.orders.set_portions(guest.stay_id, march(1), order, described, portions)
 }
 
 pub fn leaving(guest: Guest) -> ExportCall<()> {

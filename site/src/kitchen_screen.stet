@@ -88,7 +88,13 @@ fn headline(sheet: Sheet) -> Text {
 }
 
 view PotOnStove(pot: PotToCook, glaze: Glaze, is_open: Bool) {
-  <PotCard dish={pot.dish} menu_now_says={pot.menu_now_says} portions={pot.portions} glaze={glaze} is_open={is_open}>
+  <PotCard
+    dish={pot.dish}
+    menu_now_says={pot.menu_now_says}
+    portions={pot.portions}
+    glaze={glaze}
+    is_open={is_open}
+  >
     <p class="to-prepare">{pot.portions.with_noun("portion", "portions")}</p>
     <ul class="diners">
       for party in pot.diners {

@@ -39,7 +39,14 @@ pub view PotToJoin(night: NightMenu, pot: SharedPot, glaze: Glaze) {
   live own = pot.order.portions
   live more = most_to_add(night.undecided, pot.dish.portions_per_pot, pot.portions)
 
-  <PotCard dish={pot.dish} menu_now_says={pot.menu_now_says} portions={pot.portions} own={@own} glaze={glaze} is_open={night.is_open}>
+  <PotCard
+    dish={pot.dish}
+    menu_now_says={pot.menu_now_says}
+    portions={pot.portions}
+    own={@own}
+    glaze={glaze}
+    is_open={night.is_open}
+  >
     if night.is_open and @own > 0 {
       <OwnOrder night={night} pot={pot} can_add={@more > 0}/>
     } else if night.is_open and @more > 0 {
@@ -49,7 +56,13 @@ pub view PotToJoin(night: NightMenu, pot: SharedPot, glaze: Glaze) {
         most={@more}
         is_primary={true}
         on.order={
-          await Server.orders.set_portions(night.stay_id, night.date, @decision.seen, value)
+          await Server.orders.set_portions(
+            night.stay_id,
+            night.date,
+            @decision.seen,
+            Seen.of(pot.dish.description),
+            value,
+          )
         }
       />
     } else if @own > 0 {
@@ -68,7 +81,13 @@ view OwnOrder(night: NightMenu, pot: SharedPot, can_add: Bool) {
   action change_by(step: Int) {
     skip if running
 
-    await Server.orders.set_portions(night.stay_id, night.date, @decision.seen, @own + step)
+    await Server.orders.set_portions(
+      night.stay_id,
+      night.date,
+      @decision.seen,
+      Seen.of(pot.dish.description),
+      @own + step,
+    )
   }
 
   action leave() {
