@@ -2,7 +2,6 @@
 
 ## Open questions
 - **Does the cook still make the portions of a stay that's cut or canceled after noon?** Here they do, since the night is final. Only the list of who isn't dining follows the change, and the sheet doesn't say that the party has gone.
-- **Should guests be told when a dish that they've ordered gets a new description?** Here it changes with no message, even to add nuts, and a join that's on its way is still accepted. After noon the change doesn't reach tonight's pot at all. The alternative is to fix a description while it's in a pot, or to mail its diners.
 - **Should a stay's note follow it to a new address?** Here it does, since that's taken for a correction. So a host who edits one party's stay into another's passes on the first party's note.
 
 ## Rules that always hold
@@ -49,6 +48,7 @@ Who may see and do what
 - Menu shows the hosts which parties are being mailed, and which to tell in person because they have no address or the site can't send email. That stays until a host presses Done, or the description changes again.
 - That email is tried for three days, at whatever address the stay has by then, and says so if the description has changed again. If it's refused or given up, or the address is cleared, the party comes back on Menu to be told in person.
 - A closed night's pot keeps the description that it had at noon. Tonight, while the menu has the dish with another, the sheet and the guests' pages also warn "The menu now says:" with that one. Earlier nights don't.
+- Starting, joining or taking more of a pot is refused from a screen that still showed the old description. The guest sees the new one, and can try again. Taking less and leaving are never refused for this.
 - A dish that's removed or no longer offered can't be started, but its pots stay on and can be joined. Adding a dish of that name again while it's in a pot tonight or later brings it back, and counts as editing it. Starting with the classics brings it back as it was. No other dish can be given its name while it's in an open pot.
 - Shortening or canceling a stay drops its orders for the open nights that it loses. A party can't be made smaller than an open order.
 - A party has one note for its whole stay, and can change it after noon. The cook sees it only beside their order, and so not if they've ordered nothing.

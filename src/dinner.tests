@@ -247,3 +247,32 @@ test "a join from a screen with the old description is refused, and taking less 
     expect pots_seen_by(bo) == [(lamb, 3, 2)]
   })
 }
+
+// The page has either caught up with the edit just before the press, or sent the press first.
+test "a new description stops a press once if it's for more, and never if it's for less"
+    with test_tabs {
+  play(() => {
+    (host, ann, bo) = (host_with_menu(), checked_in("Ann", 3), checked_in("Bo", 1))
+    start_pot(host, ann, lamb, 2)
+    (guest, buttons, portions): (Guest, List<Text>, List<Int>) = each(
+      (copy bo, ["Join {lamb}"], [2, 3]),
+      (copy ann, ["One more of {lamb}"], [2, 3]),
+      (copy ann, ["One less of {lamb}"], [1]),
+      (copy ann, ["Leave {lamb}", "Leave the pot"], [0]),
+    )
+
+    (tab, has_caught_up) = (dinner_tab(guest), each(false, true))
+    if has_caught_up {
+      describe_lamb(host, walnuts)
+      expect becomes_true(5s, () => tab.is_visible(walnuts))
+    }
+
+    tab.set_network(:late_request(2s))
+    for press, expected in portions {
+      for button in buttons { tab.click(button) }
+      if press == 0 and not has_caught_up { describe_lamb(host, walnuts) }
+      wait(10s)
+      expect menu_for(ann).pots.sum(pot => pot.portions) == expected
+    }
+  })
+}

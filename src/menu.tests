@@ -4,7 +4,7 @@ import ./account { signed_in }
 import ./main { play }
 import ./notices { told }
 import ./orders {
-  chicken, dish_named, fish, host_with_menu, joining, lamb, menu_for, pots_seen_by, start_pot,
+  chicken, dish_named, fish, host_with_menu, joining, lamb, menu_for, pots_seen_by, race, start_pot,
   starting,
 }
 import ./stays { Booking, at_the_desk, booking_for, checked_in }
@@ -260,5 +260,23 @@ test "a dish that was renamed after noon and ordered again leaves its old name f
     host.send(Server.menu.remove(Seen.of(dish_named(host, "Mrouzia"))))
     host.send(Server.menu.add(Dish { name: lamb }))
     expect dish_named(host, lamb).id != seen.id
+  })
+}
+
+test "a guest who joins as the description changes is either refused or mailed" {
+  play(() => {
+    (host, bo) = (host_with_menu(), checked_in("Bo"))
+    start_pot(host, at_the_desk(host, "Cy"), lamb, 2)
+    (seen, since) = (dish_named(host, lamb), checkpoint())
+    change = Edit.of(seen.dish, Dish { ..seen.dish, description: walnuts })
+    (edited, joined) =
+      race(host.new_call(Server.menu.update(seen.id, change)), bo.client.new_call(joining(bo, 1)))
+    expect edited.status() == 200
+    if joined.status() == 200 {
+      expect mails_to("Bo", since).size == 1 and pots_seen_by(bo) == [(lamb, 3, 1)]
+    } else {
+      expect joined.contains("description has just changed") and mails_to("Bo", since).is_empty()
+      expect pots_seen_by(bo) == [(lamb, 2, 0)]
+    }
   })
 }

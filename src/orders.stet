@@ -40,7 +40,8 @@ export mutation start(
   save(edit db, stay_id, date, night)
 }
 
-// Joins a pot, or changes how much of it the party wants.
+// Joins a pot, or changes how much of it the party wants. To take more, they must have been shown its
+// description, which may warn of an allergen.
 export mutation set_portions(
   edit db: State,
   edit tx: Tx,
@@ -59,6 +60,11 @@ export mutation set_portions(
 
   var night = night_to_change(db, tx, stay_id, date)
   check_unchanged(seen, night, stay_id)
+  if portions > seen.value.portions and night.pots.get(seen.value.pot_id) is some(pot) {
+    message = "Its description has just changed. Read the new one, and then try again."
+    described.check_unchanged(pot.dish.description, message)
+  }
+
   night.set_order(seen.value.pot_id, stay_id, portions) catch why { fail explain(why) }
   save(edit db, stay_id, date, night)
 }

@@ -36,6 +36,7 @@ view DishToStart(night: NightMenu, offer: MenuDish) {
 
 pub view PotToJoin(night: NightMenu, pot: SharedPot, glaze: Glaze) {
   live decision = calls.deciding_on(pot.order)
+  live reading = calls.deciding_on(pot.dish.description)
   live own = pot.order.portions
   live more = most_to_add(night.undecided, pot.dish.portions_per_pot, pot.portions)
 
@@ -60,7 +61,7 @@ pub view PotToJoin(night: NightMenu, pot: SharedPot, glaze: Glaze) {
             night.stay_id,
             night.date,
             @decision.seen,
-            Seen.of(pot.dish.description),
+            @reading.seen,
             value,
           )
         }
@@ -75,17 +76,20 @@ pub view PotToJoin(night: NightMenu, pot: SharedPot, glaze: Glaze) {
 
 view OwnOrder(night: NightMenu, pot: SharedPot, can_add: Bool) {
   live decision = calls.deciding_on(pot.order)
+  live reading = calls.deciding_on(pot.dish.description)
   live own = pot.order.portions
   live name = pot.dish.name
 
   action change_by(step: Int) {
     skip if running
 
+    // allow(unchecked-edit): A new description never stops anyone from taking less.
+    described = if step > 0 { @reading.seen } else { Seen.of(pot.dish.description) }
     await Server.orders.set_portions(
       night.stay_id,
       night.date,
       @decision.seen,
-      Seen.of(pot.dish.description),
+      described,
       @own + step,
     )
   }
