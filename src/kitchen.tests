@@ -4,7 +4,8 @@ import server/scenarios { TestClient, becomes_true, checkpoint, wait }
 import ./account { signed_in }
 import ./dinner { banner, dinner_tab }
 import ./main { play }
-import ./orders { dish_named, fish, host_with_menu, lamb, start_pot }
+import ./notices { told }
+import ./orders { chicken, dish_named, fish, host_with_menu, lamb, start_pot }
 import ./people { invited }
 import ./riad_time { march }
 import ./stays { Booking, booking_for, checked_in }
@@ -158,3 +159,49 @@ test "tonight's warning follows the menu, through a dish that's cleared, added a
 }
 
 fn warnings(host: TestClient) -> List<Text> { host.open_tab("/kitchen").texts(css(".pot .alert")) }
+
+test "a party that's canceled after noon is still cooked for, but is marked, and isn't mailed"
+    with test_tabs {
+  play(() => {
+    host = host_with_menu()
+    for name in ["Ann", "Bo"] { start_pot(host, checked_in(name), lamb, 2) }
+    wait(4h)
+    host.send(Server.stays.cancel(Seen.of(host.send(Server.stays.list(false))[0])))
+    tab = invited("cook", :cook).0.open_tab("/kitchen")
+    expect banner(tab) == "Prepare 4 portions in 1 pot."
+    expect tab.texts(css(".diners li")) == ["2 × Ann No longer staying", "2 × Bo"]
+    tab.set_printing(true)
+    expect tab.is_visible("No longer staying") and not tab.is_visible("Today")
+
+    since = checkpoint()
+    describe_lamb(host, walnuts)
+    expect mails_to("Bo", since).size == 1 and mails_to("Ann", since).is_empty()
+    expect told(host) == [("Bo", true)]
+
+    scenarios.move_clock(12h)
+    tab.visit("/kitchen?night=2027-03-01")
+    expect tab.texts(css(".diners li")) == ["2 × Ann", "2 × Bo"]
+  })
+}
+
+test "each line of a party that's cut after noon is marked, until the host gives it back"
+    with test_tabs {
+  play(() => {
+    (host, ann, booked) = (host_with_menu(), checked_in("Ann"), booking_for("Ann"))
+    for dish in [lamb, chicken] { start_pot(host, ann, dish, 1) }
+    wait(4h)
+    (cut, line) = each(
+      (Booking { ..booked, party_size: 1 }, "1 × Ann Now a party of 1"),
+      (Booking { ..booked, arrival: march(2) }, "1 × Ann No longer staying"),
+      (Booking { ..booked, arrival: march(2), party_size: 1 }, "1 × Ann No longer staying"),
+      (Booking { ..booked, departure: march(2), party_size: 3 }, "1 × Ann"),
+    )
+
+    _ = host.send(Server.stays.update(ann.stay_id, Edit.of(booked, cut)))
+    tab = host.open_tab("/kitchen")
+    expect tab.texts(css(".diners li")) == [line, line]
+    expect banner(tab) == "Prepare 2 portions in 2 pots."
+    _ = host.send(Server.stays.update(ann.stay_id, Edit.of(cut, booked)))
+    expect becomes_true(5s, () => tab.texts(css(".diners li")) == ["1 × Ann", "1 × Ann"])
+  })
+}
