@@ -5,8 +5,8 @@ import server/backend { Now, User }
 import ./access
 import ./dish { Dish }
 import ./kitchen_specs {
-  are_labeled, has_warnings, is_labeled, knows_diners, knows_guests, knows_party, people_counted,
-  people_in, shows_pot, shows_pots, shows_total, works_here,
+  are_labeled, are_marked, has_warnings, is_labeled, knows_diners, knows_guests, knows_party,
+  people_counted, people_in, shows_pot, shows_pots, shows_total, works_here,
 }
 import ./menu
 import ./night { Night, Pot, PotCount }
@@ -29,6 +29,9 @@ pub data PotToCook {
 
 pub data NightTotal { date: Date, portions: Int, pot_count: Int }
 
+// Why a party won't eat all that's cooked for it.
+pub type Mark = no_longer_staying | now_party_of(people: Int)
+
 pub data Sheet {
   date: Date,
   today: Date,
@@ -36,6 +39,7 @@ pub data Sheet {
   pot_count: PotCount,
   portions: Int,
   pots: List<PotToCook>,
+  marks: Map<Text, Mark>,  // by stay id
   without_dinner: List<Diners>,
   week: List<NightTotal>,
   may_manage: Bool,
@@ -75,6 +79,14 @@ export query sheet(user: User, db: State, now: Now, wanted: Date?) -> Sheet {
   }
 
   claim if succeeds {
+    if shown == riad_time.today(now) {
+      are_marked(db, shown, result.marks)
+    } else {
+      result.marks.is_empty()
+    }
+  }
+
+  claim if succeeds {
     every total in result.week { shows_total(total, db.saved_night(total.date)) }
   }
 
@@ -89,6 +101,7 @@ export query sheet(user: User, db: State, now: Now, wanted: Date?) -> Sheet {
     pot_count: night.pot_count,
     portions: night.portions(),
     pots: pots_to_cook(db, user, night, date == today),
+    marks: Map(),
     without_dinner: without_dinner(db, user, date),
     week: week_with(date, today).map(day => total_for(db, day)),
     may_manage: access.is_host(user),

@@ -1,7 +1,8 @@
 // The words that claims about the cook's sheet are made in. None of this runs.
+import time { Date }
 import server/backend { User }
 import server/private_rows
-import ./kitchen { Diners, NightTotal, PotToCook, Sheet }
+import ./kitchen { Diners, Mark, NightTotal, PotToCook, Sheet }
 import ./night { Night, Pot }
 import ./offer_specs { is_warning_for }
 import ./roles { Role }
@@ -43,6 +44,19 @@ pub spec fn shows_pot(shown: PotToCook, pot: Pot) -> Bool {
 pub spec fn has_warnings(db: State, shown: [PotToCook], night: Night, is_tonight: Bool) -> Bool {
   every card in shown {
     night.pots.get(card.id) is some(pot) and is_warning_for(db, pot, is_tonight, card.menu_now_says)
+  }
+}
+
+// Whether just those parties are marked that have portions which nobody is there to eat.
+pub spec fn are_marked(db: State, date: Date, marks: Map<Text, Mark>) -> Bool {
+  every stay_id: Text {
+    (people, portions) =
+      (db.people_staying(stay_id, date), db.saved_night(date).portions_for(stay_id))
+    match marks.get(stay_id) {
+      none => portions <= people
+      some(:no_longer_staying) => people == 0 and portions > 0
+      some(:now_party_of(count)) => count == people and 0 < people < portions
+    }
   }
 }
 

@@ -40,8 +40,8 @@ export mutation start(
   save(edit db, stay_id, date, night)
 }
 
-// Joins a pot, or changes how much of it the party wants. To take more, they must have been shown its
-// description, which may warn of an allergen.
+// Joins a pot, or changes how much of it the party wants. To take more, they must have been shown
+// its description, which may warn of an allergen.
 export mutation set_portions(
   edit db: State,
   edit tx: Tx,

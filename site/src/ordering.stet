@@ -58,11 +58,7 @@ pub view PotToJoin(night: NightMenu, pot: SharedPot, glaze: Glaze) {
         is_primary={true}
         on.order={
           await Server.orders.set_portions(
-            night.stay_id,
-            night.date,
-            @decision.seen,
-            @reading.seen,
-            value,
+            night.stay_id, night.date, @decision.seen, @reading.seen, value,
           )
         }
       />
