@@ -101,7 +101,7 @@ export query sheet(user: User, db: State, now: Now, wanted: Date?) -> Sheet {
     pot_count: night.pot_count,
     portions: night.portions(),
     pots: pots_to_cook(db, user, night, date == today),
-    marks: Map(),
+    marks: if date == today { marks_for(db, date) } else { Map() },
     without_dinner: without_dinner(db, user, date),
     week: week_with(date, today).map(day => total_for(db, day)),
     may_manage: access.is_host(user),
@@ -158,6 +158,21 @@ fn diners(db: State, user: User, stay_id: Str, people: Int) -> Diners {
   party = access.party(db, user.id, user.role, stay_id)
   note = access.note(db, user.id, user.role, stay_id)
   Diners { stay_id, name: party.name, room: party.room, note, people }
+}
+
+// The night is final at noon, but its stays can still be cut or canceled.
+fn marks_for(db: State, date: Date) -> Map<Text, Mark> {
+  claim are_marked(db, date, result)
+
+  night = db.night(date)
+  var marks = Map<Text, Mark>()
+  for stay_id in night.pots.values().flat_map(pot => pot.orders.keys()) {
+    people = db.people_staying(stay_id, date)
+    if people >= night.portions_for(stay_id) { continue }
+    marks[stay_id] = if people == 0 { :no_longer_staying } else { :now_party_of(people) }
+  }
+
+  marks
 }
 
 fn without_dinner(db: State, user: User, date: Date) -> List<Diners> {

@@ -3,7 +3,7 @@ import icons { Icon }
 import time { Date }
 import extra/data_table { column }
 import widgets/tabs
-import ../../src/kitchen { Diners, NightTotal, PotToCook, Sheet }
+import ../../src/kitchen { Diners, Mark, NightTotal, PotToCook, Sheet }
 import ./layout { Shell }
 import ./night_parts { NightBanner, NightLabel }
 import ./pot_card { FreePot, PotCard }
@@ -65,7 +65,7 @@ view OneNight(sheet: Sheet) {
   <NightBanner date={sheet.date} is_open={sheet.is_open}>{headline(sheet)}</NightBanner>
   <div class="pots">
     for i, pot in sheet.pots {
-      <PotOnStove pot={pot} glaze={glaze_at(i)} is_open={sheet.is_open}/>
+      <PotOnStove pot={pot} marks={sheet.marks} glaze={glaze_at(i)} is_open={sheet.is_open}/>
     }
     if sheet.is_open and @free_pots > 0 {
       <FreePot count={@free_pots}>"Guests can still choose another dish."</FreePot>
@@ -87,7 +87,7 @@ fn headline(sheet: Sheet) -> Text {
   if sheet.is_open { "{total} so far." } else { "Prepare {total}." }
 }
 
-view PotOnStove(pot: PotToCook, glaze: Glaze, is_open: Bool) {
+view PotOnStove(pot: PotToCook, marks: Map<Text, Mark>, glaze: Glaze, is_open: Bool) {
   <PotCard
     dish={pot.dish}
     menu_now_says={pot.menu_now_says}
@@ -103,6 +103,7 @@ view PotOnStove(pot: PotToCook, glaze: Glaze, is_open: Bool) {
           <div>
             {party.name}
             if not party.room.is_blank() { <span class="muted">" · {party.room}"</span> }
+            if marks.get(party.stay_id) is some(mark) { <p class="mark danger">{in_words(mark)}</p> }
             if not party.note.is_blank() {
               <p class="note"><Icon name={icons.message_square_warning}/>{party.note}</p>
             }
@@ -111,6 +112,13 @@ view PotOnStove(pot: PotToCook, glaze: Glaze, is_open: Bool) {
       }
     </ul>
   </PotCard>
+}
+
+fn in_words(mark: Mark) -> Text {
+  match mark {
+    :no_longer_staying => "No longer staying"
+    :now_party_of(people) => "Now a party of {people}"
+  }
 }
 
 const columns = [column("name", "Party"), column("room", "Room"), column("people", "People")]
