@@ -212,3 +212,30 @@ test "a guest's name follows their stay, and an invited cook keeps theirs" {
     expect ann.client.send(Server.account.me()).name == ""
   })
 }
+
+test "a stay that has a note can't be edited into another party's" with test_tabs {
+  play(() => {
+    (host, ann, bo) = (signed_in("host"), checked_in("Ann"), checked_in("Bo"))
+    _ = ann.client.send(Server.dinner.set_note(ann.stay_id, Edit.of("", "Nut allergy")))
+    (tab, since) = (host.open_tab("/stays"), checkpoint())
+    for control in ["Change Ann", "Edit stay"] { tab.click(control) }
+    tab.type("Name", "Dee")
+    tab.type("Email", "dee@example.com")
+    tab.click("Save")
+    wait(1m)
+    expect host.send(Server.stays.list(false))[0].booking == booking_for("Ann")
+    expect since.outgoing_calls("MAIL").is_empty() and host.send(Server.people.list()).size == 3
+    for advice in ["cancel the stay and add a new one", "one at a time"] {
+      expect tab.has_text(css("dialog"), advice)
+    }
+
+    tab.type("Name", "Anne")
+    tab.type("Email", "ann@example.com")
+    tab.click("Save")
+    plan = ann.client.send(Server.dinner.plan(ann.stay_id))
+    expect plan.name == "Anne" and plan.note == "Nut allergy"
+
+    _ = host.send(Server.stays.update(bo.stay_id, Edit.of(booking_for("Bo"), booking_for("Dee"))))
+    expect host.send(Server.stays.list(false))[1].booking == booking_for("Dee")
+  })
+}
