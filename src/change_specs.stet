@@ -1,5 +1,6 @@
 // The words that claims about a change to the saved nights are made in. None of this runs.
 import time { Date }
+import server/private_rows
 import ./night { Night }
 import ./night_specs { has_no_new_dish, has_same_orders, spares_others, was_on }
 import ./riad_time
@@ -9,6 +10,19 @@ import ./state { State }
 pub spec fn keeps_closed_nights(before: State, after: State, now: Moment) -> Bool {
   every date: Date {
     riad_time.is_open(date, now) or identical(after.saved_night(date), before.saved_night(date))
+  }
+}
+
+// Whether each stay that has a note still has its name, or else its address.
+pub spec fn passes_on_no_note(before: State, after: State) -> Bool {
+  every id: Text {
+    reader = private_rows.read_as(id)
+    if before.notes.row(id)?.read(reader) is some(note)
+        and not note.is_blank()
+        and before.parties.row(id)?.read(reader) is some(was)
+        and after.parties.row(id)?.read(reader) is some(now) {
+      now.name == was.name or now.email == was.email
+    }
   }
 }
 

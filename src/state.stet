@@ -6,7 +6,7 @@ import server/members
 import server/private_rows { Private }
 import server/saved_state
 import server/store
-import ./change_specs { keeps_closed_nights }
+import ./change_specs { keeps_closed_nights, passes_on_no_note }
 import ./dish { Dish }
 import ./night { Night, PotCount }
 import ./night_rules {
@@ -293,6 +293,9 @@ pub State is saved_state.Stored {
     proved require kept_cutoff
     if not tx.skips_proof {
       proved require keeps_closed_nights(before, after, tx.now)
+
+      // This one is only proved, since to check it the rules would have to read private rows.
+      proved require passes_on_no_note(before, after)
     }
   }
 }

@@ -62,6 +62,7 @@ NewStay is backend.Change {
     }
 
     id = tx.new_id()
+    if db.parties.has(id) { panic("a new id is in use") }
     guest_id = find_or_invite(host, edit tx, @booking.email, @can_mail)
     save_booking(edit db, id, @booking, guest_id)
     id

@@ -103,7 +103,9 @@ view PotOnStove(pot: PotToCook, marks: Map<Text, Mark>, glaze: Glaze, is_open: B
           <div>
             {party.name}
             if not party.room.is_blank() { <span class="muted">" · {party.room}"</span> }
-            if marks.get(party.stay_id) is some(mark) { <p class="mark danger">{in_words(mark)}</p> }
+            if marks.get(party.stay_id) is some(mark) {
+              <p class="mark danger">{in_words(mark)}</p>
+            }
             if not party.note.is_blank() {
               <p class="note"><Icon name={icons.message_square_warning}/>{party.note}</p>
             }
