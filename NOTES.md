@@ -1,8 +1,5 @@
 # Notes
 
-## Open questions
-- **Should a stay's note follow it to a new address?** Here it does, since that's taken for a correction. So a host who edits one party's stay into another's passes on the first party's note.
-
 ## Rules that always hold
 Pots
 - A night never has more pots on than the cook has, even if two guests claim the last one together.
@@ -52,5 +49,6 @@ Who may see and do what
 - Shortening or canceling a stay drops its orders for the open nights that it loses. A party can't be made smaller than an open order.
 - A stay that's cut or canceled after noon is still cooked for. Tonight's sheet, on screen and in print, marks each of its lines "No longer staying" if it no longer has tonight, or "Now a party of N" if it has fewer people than portions in all of tonight's pots. The mark goes if the host gives back the night or the people. Earlier nights have no marks.
 - A party has one note for its whole stay, and can change it after noon. The cook sees it only beside their order, and so not if they've ordered nothing.
+- While a stay has a note that isn't blank, an edit that changes both its name and its address is refused, saves nothing and invites nobody. Adding or clearing an address counts as changing it, and so does a change of capitals. Changing just one keeps the note.
 - A canceled party's name and note are kept only if they have an order on a night that has closed.
 - An invitation can't be withdrawn while a stay has that address. Sending a new link ends the old one, and changes nothing else.

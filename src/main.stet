@@ -37,6 +37,7 @@ claim never uses access.reader_for except [
   notices.listed,
   people.list,
   stays.booking_of,
+  stays.has_note,
 ]
 
 fn main() {

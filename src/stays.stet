@@ -85,6 +85,12 @@ ChangedStay is backend.Change {
     saved = access.stay(db, host.id, host.role, @id)
     was = booking_of(db, host, @id, saved)
     booking = @change.over(was)
+    if booking.name != was.name and booking.email != was.email and has_note(db, host, @id) {
+      fail calls.invalid(
+        "This stay has a note for the cook, so you can't change both its name and its address. If it's another party, cancel the stay and add a new one. Otherwise, correct one at a time."
+      )
+    }
+
     guest_id = if booking.email == was.email {
       saved.guest_id
     } else {
@@ -95,6 +101,10 @@ ChangedStay is backend.Change {
     release_orders(edit db, @id, tx.now)
     booking
   }
+}
+
+fn has_note(db: State, host: Staff, id: Str) -> Bool {
+  not access.note(db, host.id, host.role, id).is_blank()
 }
 
 export mutation cancel(host: Staff, edit db: State, edit tx: Tx, seen: Seen<ListedStay>) {

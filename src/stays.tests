@@ -239,3 +239,26 @@ test "a stay that has a note can't be edited into another party's" with test_tab
     expect host.send(Server.stays.list(false))[1].booking == booking_for("Dee")
   })
 }
+
+test "with a note, adding or clearing an address counts as changing it" {
+  play(() => {
+    (host, note, renames) = (signed_in("host"), each("Nut allergy", " "), each(false, true))
+    (from, to): (Text?, Text?) = each(
+      (none, some("dee@example.com")),
+      (some("ann@example.com"), none),
+      (some("ann@example.com"), some("dee@example.com")),
+    )
+
+    booked = Booking { ..booking_for("Ann"), email: from }
+    id = host.send(Server.stays.add(booked))
+    _ = host.send(Server.dinner.set_note(id, Edit.of("", note)))
+    edited = Booking { ..booked, name: if renames { "Dee" } else { "Ann" }, email: to }
+    reply = host.post_call(Server.stays.update(id, Edit.of(booked, edited)))
+
+    is_refused = renames and note == "Nut allergy"
+    expect reply.status() == if is_refused { 400 } else { 200 }
+    expect host.send(Server.stays.list(false))[0].booking
+      == if is_refused { booked } else { edited }
+    expect host.send(Server.dinner.plan(id)).note == note
+  })
+}
