@@ -5,8 +5,8 @@ import server/backend { Now, User }
 import ./access
 import ./dish { Dish }
 import ./kitchen_specs {
-  are_labeled, are_marked, has_warnings, is_labeled, knows_diners, knows_guests, knows_party,
-  people_counted, people_in, shows_pot, shows_pots, shows_total, works_here,
+  are_labeled, are_marked, has_warnings, is_labeled, is_marked, knows_diners, knows_guests,
+  knows_party, people_counted, people_in, shows_pot, shows_pots, shows_total, works_here,
 }
 import ./menu
 import ./night { Night, Pot, PotCount }
@@ -166,7 +166,16 @@ fn marks_for(db: State, date: Date) -> Map<Text, Mark> {
 
   night = db.night(date)
   var marks = Map<Text, Mark>()
-  for stay_id in night.pots.values().flat_map(pot => pot.orders.keys()) {
+  stay_ids = night.pots.values().flat_map(pot => pot.orders.keys())
+  for done, stay_id in stay_ids {
+    invariant every id: Text {
+      if stay_ids[..done].has(id) {
+        is_marked(db, date, id, marks.get(id))
+      } else {
+        not marks.has(id)
+      }
+    }
+
     people = db.people_staying(stay_id, date)
     if people >= night.portions_for(stay_id) { continue }
     marks[stay_id] = if people == 0 { :no_longer_staying } else { :now_party_of(people) }

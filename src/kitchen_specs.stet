@@ -49,14 +49,16 @@ pub spec fn has_warnings(db: State, shown: [PotToCook], night: Night, is_tonight
 
 // Whether just those parties are marked that have portions which nobody is there to eat.
 pub spec fn are_marked(db: State, date: Date, marks: Map<Text, Mark>) -> Bool {
-  every stay_id: Text {
-    (people, portions) =
-      (db.people_staying(stay_id, date), db.saved_night(date).portions_for(stay_id))
-    match marks.get(stay_id) {
-      none => portions <= people
-      some(:no_longer_staying) => people == 0 and portions > 0
-      some(:now_party_of(count)) => count == people and 0 < people < portions
-    }
+  every stay_id: Text { is_marked(db, date, stay_id, marks.get(stay_id)) }
+}
+
+pub spec fn is_marked(db: State, date: Date, stay_id: Str, mark: Mark?) -> Bool {
+  people = db.people_staying(stay_id, date)
+  portions = db.saved_night(date).portions_for(stay_id)
+  match mark {
+    none => portions <= people
+    some(:no_longer_staying) => people == 0 and portions > 0
+    some(:now_party_of(count)) => count == people and 0 < people < portions
   }
 }
 

@@ -8,6 +8,7 @@ import ./change_specs { keeps_every_order, only_adjusts_open_nights }
 import ./classic_dishes { classic_dishes }
 import ./dish { Dish }
 import ./night { Misfit, Pot }
+import ./notice_specs { has_notice }
 import ./notices
 import ./offer_specs { is_on_offer, is_warning_for }
 import ./riad_time
@@ -68,6 +69,14 @@ ChangedDish is backend.Change {
     claim keeps_every_order(old db, db)
     claim if succeeds {
       every date: Date { is_revised(db, @id, result, date, tx.now) }
+    }
+
+    claim if succeeds {
+      if (old db).dishes.row(@id)?.dish.description == result.description {
+        identical(db.notices, old db.notices)
+      } else {
+        has_notice(db, @id, result.description, @can_mail, tx.now)
+      }
     }
 
     entry = find(db, @id)

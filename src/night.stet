@@ -39,7 +39,23 @@ pub fn Night.portions_for(self, stay_id: Str) -> Int {
 
 // A party is listed once for each pot of this dish that it's in.
 pub fn Night.parties_having(self, dish_id: Str) -> List<Text> {
-  @pots.values().filter(pot => pot.dish_id == dish_id).flat_map(pot => pot.orders.keys())
+  claim every stay_id: Text {
+    result.has(stay_id)
+      == any _, pot in @pots { pot.dish_id == dish_id and pot.orders.has(stay_id) }
+  }
+
+  var found = List<Text>()
+  for _, pot in @pots {
+    invariant every stay_id: Text {
+      found.has(stay_id) == any id, done in @pots {
+        not _rest.has(id) and done.dish_id == dish_id and done.orders.has(stay_id)
+      }
+    }
+
+    if pot.dish_id == dish_id { found.append(pot.orders.keys()) }
+  }
+
+  found
 }
 
 // Returns the id of a pot of this dish that has room for this many more portions.

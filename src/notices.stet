@@ -7,41 +7,80 @@ import ./access
 import ./dish { Dish }
 import ./notice { Notice, Telling }
 import ./notice_mail { Letter, Letters }
+import ./notice_specs { has_dinner_of, has_notice, will_eat }
 import ./state { State }
 
 // Call this in the change that gives the menu this dish, whose description until now `was`.
 pub fn tell_diners(edit db: State, edit tx: Tx, id: Str, was: Str, dish: Dish, can_mail: Bool) {
+  claim if dish.description == was {
+    identical(db.notices, old db.notices)
+  } else {
+    has_notice(db, id, dish.description, can_mail, tx.now)
+  }
+
   now = dish.description
   if now == was { return }
-  var parties = Map<Text, Telling>()
-  for stay_id, nights in nights_ordered(db, id, tx.now) {
-    is_mailed = can_mail and db.stays.get(stay_id)?.guest_id is not none
-    parties[stay_id] = Telling { nights, is_mailed }
-    if is_mailed {
-      dish_name = name_in_pot(db, id, nights[0])
-      Letters {}.add(edit tx, stay_id, Letter { stay_id, dish_id: id, dish_name, nights, was, now })
-    }
+  parties = parties_to_tell(db, id, can_mail, tx.now)
+  for stay_id, telling in parties {
+    if not telling.is_mailed { continue }
+    (nights, dish_name) = (telling.nights, name_in_pot(db, id, telling.nights[0]))
+    Letters {}.add(edit tx, stay_id, Letter { stay_id, dish_id: id, dish_name, nights, was, now })
   }
 
   db.notices.put(id, Notice { dish_name: dish.name, description: now, parties })
+}
+
+fn parties_to_tell(db: State, dish_id: Str, can_mail: Bool, now: Moment) -> Map<Text, Telling> {
+  claim every stay_id: Text {
+    every date: Date {
+      (result.get(stay_id) is some(telling) and telling.nights.has(date))
+        == will_eat(db, dish_id, stay_id, date, now)
+    }
+  }
+
+  claim every stay_id, telling in result {
+    not telling.nights.is_empty()
+      and telling.is_mailed == (can_mail and db.stays.row(stay_id)?.guest_id is not none)
+  }
+
+  var found = Map<Text, Telling>()
+  dinners = db.nights_from_today(now)
+    .flat_map(date => diners_on(db, dish_id, date).map(id => (Text(id), date)))
+  for done, (stay_id, date) in dinners {
+    invariant every id: Text {
+      every day: Date {
+        (found.get(id) is some(telling) and telling.nights.has(day))
+          == dinners[..done].has((id, day))
+      }
+    }
+
+    invariant every id, telling in found {
+      not telling.nights.is_empty()
+        and telling.is_mailed == (can_mail and db.stays.row(id)?.guest_id is not none)
+    }
+
+    is_mailed = can_mail and db.stays.get(stay_id)?.guest_id is not none
+    edit telling = found.get_or_insert(stay_id, Telling { nights: [], is_mailed })
+    if not telling.nights.has(date) { telling.nights.push(date) }
+  }
+
+  found
+}
+
+// Those who have this dish that night and are still staying. A party is listed for each of its
+// pots.
+fn diners_on(db: State, dish_id: Str, date: Date) -> List<Text> {
+  claim every stay_id: Text {
+    result.has(stay_id) == has_dinner_of(db, dish_id, stay_id, date)
+  }
+
+  db.night(date).parties_having(dish_id).filter(stay_id => db.people_staying(stay_id, date) > 0)
 }
 
 // After noon the host can rename a dish, and tonight's diners still know it by its pot's name.
 fn name_in_pot(db: State, dish_id: Str, date: Date) -> Text {
   db.night(date).pots.values().first_where(pot => pot.dish_id == dish_id)?.dish.name
     else panic("someone has it that night")
-}
-
-// The nights of their stay on which each party has this dish, from tonight on.
-fn nights_ordered(db: State, dish_id: Str, now: Moment) -> Map<Text, List<Date>> {
-  var found = Map<Text, List<Date>>()
-  for date in db.nights_from_today(now) {
-    for stay_id in Set.of(db.night(date).parties_having(dish_id)) {
-      if db.people_staying(stay_id, date) > 0 { found.get_or_insert(stay_id, []).push(date) }
-    }
-  }
-
-  found
 }
 
 pub data ListedParty { key stay_id: Text, name: Text, room: Text, telling: Telling }

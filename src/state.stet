@@ -135,7 +135,7 @@ pub fn State.usual_night(self, date: Date) -> Night {
 // The dates that have a row, from today on.
 pub fn State.nights_from_today(self, now: Moment) -> List<Date> {
   claim every date: Date {
-    if riad_time.is_open(date, now) and @nights.row(date) is not none { result.has(date) }
+    result.has(date) == (riad_time.today(now) <= date and @nights.row(date) is not none)
   }
 
   @nights.all_by(it => it.day).from(Int(riad_time.today(now).day_number())).keys()
