@@ -14,7 +14,8 @@ import ./people { invited }
 import ./pot_counts
 import ./riad_time { march }
 import ./stays { Booking, Guest, booking_for, checked_in }
-import ./menu
+import ./menu { describe_lamb }
+import ./notices
 
 // This fails if a user can see or change what's another's, or use what's only for staff. It finds
 // each export by itself. What's meant to be shared is listed here.
@@ -110,6 +111,7 @@ fn order_beside(host: TestClient, guest: Guest, other_stay_id: Text) {
     expect guest.client.send(call) fails e and e.message.contains("no free pot")
   }
 
+  describe_lamb(host, "With quince.")
   wanted = dish_named(host, lamb)
   guest.client.send(switching(guest, wanted))
   for call in [
@@ -155,6 +157,7 @@ fn set_up_users(name: Str) -> Customer {
   guest.client.send(
     Server.orders.switch(guest.stay_id, march(3), order, Seen.of(dish_named(host, fish)))
   )
+  describe_lamb(host, "{dish_named(host, lamb).dish.description} Also quince.")
   _ = host.send(Server.pot_counts.set_for_night(march(2), Edit.of(2, 2)))
   Customer {
     people: [guest.client],
