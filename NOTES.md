@@ -9,17 +9,22 @@ Pots
 - A pot goes on only with a dish that's offered, just as the menu gives it. Its size and description then change only with the host's menu.
 
 Orders
-- Nobody but me and the host can change my order. The host changes one party's at a time.
-- A change to the menu, the number of pots or someone else's stay leaves my order, and so my pot, as it is.
+- Nobody but me and the host can change my order or my request. The host changes one party's order at a time.
+- Someone else's order, or a change to the menu, the number of pots or someone else's stay, can give me only what I'm waiting for. It never moves or lessens my order, and so never frees my pot.
 - I can order only for the nights of my stay, and at most one portion a night for each person in my party.
-- At noon in Morocco that night's orders and its number of pots are final, for the host too, so nobody can add a late arrival.
+- At noon in Morocco that night's orders, its waiting list and its number of pots are final, for the host too, so nobody can add a late arrival.
 - A night's menu offers only what the server would accept.
 - The cook's sheet gives exactly what was ordered, and counts each person who is staying once.
 - When the description of my dinner changes, I'm mailed or the host is told to tell me, and I learn nothing of another party.
 
+The waiting list
+- Until noon, I'm never left waiting while my request could be met, and nobody behind me gets a place that could have been mine.
+- The line gives me only the portions that I asked for, of a dish that I chose and have read, and only once.
+- When I'm seated, I'm mailed or the host is told to tell me, unless it was as my own request was saved or confirmed.
+
 Who may see and do what
-- **A guest** sees their own stays, and for each night the dishes that are on and how full each pot is. They order for their party, and leave a note for the cook. They never see another party's name, room or note.
-- **The cook** sees each night's portions, and each party's name, room and note. The cook changes none of it.
+- **A guest** sees their own stays, and for each night the dishes that are on and how full each pot is. They order for their party, and leave a note for the cook. They see their own request and place in line. They never see another party's name, room, note or request.
+- **The cook** sees each night's portions and waiting list, and each party's name, room and note. The cook changes none of it.
 - **The host** sees everything, and is the only one who changes the menu, the number of pots, the stays and people's accounts.
 - **A visitor** can only sign in, or choose a password by a mailed link. Nobody can make their own account.
 
@@ -48,7 +53,23 @@ Who may see and do what
 - A dish that's removed or no longer offered can't be started, but its pots stay on and can be joined. Adding a dish of that name again while it's in a pot tonight or later brings it back, and counts as editing it. Starting with the classics brings it back as it was. No other dish can be given its name while it's in an open pot.
 - Shortening or canceling a stay drops its orders for the open nights that it loses. A party can't be made smaller than an open order.
 - A stay that's cut or canceled after noon is still cooked for. Tonight's sheet, on screen and in print, marks each of its lines "No longer staying" if it no longer has tonight, or "Now a party of N" if it has fewer people than portions in all of tonight's pots. The mark goes if the host gives back the night or the people. Earlier nights have no marks.
-- A party has one note for its whole stay, and can change it after noon. The cook sees it only beside their order, and so not if they've ordered nothing.
+- A party has one note for its whole stay, and can change it after noon. The cook sees it only beside their order or their request, and so not if they have neither.
 - While a stay has a note that isn't blank, an edit that changes both its name and its address is refused, saves nothing and invites nobody. Adding or clearing an address counts as changing it, and so does a change of capitals. Changing just one keeps the note.
 - A canceled party's name and note are kept only if they have an order on a night that has closed.
 - An invitation can't be withdrawn while a stay has that address. Sending a new link ends the old one, and changes nothing else.
+
+### The waiting list
+- A party can have one request for each open night of their stay: a number of portions, and one to three different dishes in order of preference. Each must be offered or on that night, and its pot must hold that many. Their guest or the host makes, changes, confirms or withdraws it.
+- A new request goes to the back of the line, and so does one that's changed to more portions than it now has. Other changes keep its place.
+- A request can't be for more than the party's people who have no portion. It shrinks to fit when they order or get fewer, and doesn't grow back. It goes at zero, or when the stay loses that night.
+- Whatever makes room for a request, it's met in that same change. The change itself, such as a switch, is finished first.
+- The line is served from the front. Each party gets the first of its dishes that has room for the whole request: in the earliest started pot of it that fits, or else in a free pot if the dish is offered. That's an ordinary order, and the request goes. A party that doesn't fit keeps its place, and those behind it are still tried.
+- A dish is passed over for a party while its name, description or vegetarian mark differs from what they read. Their page shows the new one to confirm, and the sheet says who has to. Saving a change to the request also counts as reading its dishes.
+- A request is refused from a screen that showed other dishes than there now are. Changing or withdrawing one is refused if it has meanwhile been met or changed.
+- A dish that's no longer offered, is removed, or whose pot has become too small stays in the request, and is passed over while it has no room. The page says if it's neither offered nor on. A removed dish that's added again, under the name that they read, is the dish that they're waiting for.
+- A party that's seated gets one email for each night, with the night, the portions, the dish and its description. It's tried for three days, as a new description's is. A party that's seated by its own order, as when that shrinks its request, is told too.
+- If they have no address, the site can't send email or the mail is refused or given up, every screen shows the hosts whom to tell, until one presses Done. A party that no longer has that night is left out.
+- The sheet lists the line in order. Those people aren't under "Still to choose" or "Not dining", or in the portions to prepare. Each open night in its week shows how many people are waiting, if any are.
+- If one more pot would seat anyone, and an open night has fewer than 12, its sheet says "One more pot would seat N", counting people.
+- At noon the line closes. The sheet lists those who waited under "Waited, no place", with no more people than are still staying and have no portion, and their own page says that no place came free.
+- If the server's clock is set back, a line that opens again is served at the next change to that night, the menu or a stay.
