@@ -1,0 +1,16 @@
+// A night's waiting list. A form shows the message that follows each `where`.
+import ./dish { Description, Dish, DishName, Portions }
+
+// A dish as a party read it. The size of its pot makes no difference to what they'd eat.
+pub data Choice { dish_id: Text, name: DishName, description: Description, is_vegetarian: Bool }
+
+pub fn Choice.new(dish_id: Str, dish: Dish) -> Choice {
+  Dish { name, description, is_vegetarian, .. } = dish
+  Choice { dish_id, name, description, is_vegetarian }
+}
+
+// The choices are in order of preference.
+pub data Request { portions: Portions, choices: List<Choice> } where 1 <= choices.size <= 3
+
+// The requests by stay id, from the front of the line to the back.
+pub type Line = Map<Text, Request>
