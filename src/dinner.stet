@@ -5,12 +5,14 @@ import server/backend { Now, Tx, User }
 import server/private_rows { Private }
 import ./access
 import ./dish { Dish }
+import ./line { Choice }
 import ./menu { MenuDish }
 import ./night { Night }
 import ./offer_specs {
   fits_instead, is_on_offer, is_warning_for, is_worth_starting, may_order, shows_pot,
 }
 import ./orders { Order }
+import ./requests { OwnRequest }
 import ./riad_time
 import ./state { State }
 import ./stay { Note, Stay }
@@ -26,7 +28,7 @@ export query my_stays(user: User, db: State, now: Now) -> List<OwnStay> {
 }
 
 // `dishes` names what the party has ordered.
-pub data PlannedNight { date: Date, is_open: Bool, dishes: List<Text> }
+pub data PlannedNight { date: Date, is_open: Bool, dishes: List<Text>, is_waiting: Bool }
 pub data Plan { name: Text, party_size: Int, note: Note, today: Date, nights: List<PlannedNight> }
 
 export query plan(user: User, db: State, now: Now, stay_id: Text) -> Plan {
@@ -37,6 +39,7 @@ export query plan(user: User, db: State, now: Now, stay_id: Text) -> Plan {
     date,
     is_open: riad_time.is_open(date, now),
     dishes: dishes_ordered(db.night(date), stay_id),
+    is_waiting: db.line(date).has(stay_id),
   })
 
   Plan {
@@ -81,7 +84,11 @@ pub data SharedPot {
   switches: List<MenuDish>,
 }
 
-// `undecided` is how many of the party have no portion yet.
+// The first `place` in line is 1. `to_confirm` has each of its dishes that has changed, as it now
+// reads.
+pub data Waiting { request: OwnRequest, place: Int, to_confirm: List<Choice> }
+
+// `undecided` is how many of the party have no portion yet, whether or not they're waiting.
 pub data NightMenu {
   stay_id: Text,
   date: Date,
@@ -90,6 +97,8 @@ pub data NightMenu {
   free_pots: Int,
   pots: List<SharedPot>,
   to_start: List<MenuDish>,
+  to_wait_for: List<MenuDish>,
+  waiting: Waiting?,
 }
 
 export query night_menu(
@@ -159,7 +168,24 @@ export query night_menu(
   })
 
   to_start = if is_open { dishes_to_start(db, night, undecided) } else { [] }
-  NightMenu { stay_id, date, is_open, undecided, free_pots: night.free_pots(), pots, to_start }
+  NightMenu {
+    stay_id,
+    date,
+    is_open,
+    undecided,
+    free_pots: night.free_pots(),
+    pots,
+    to_start,
+    to_wait_for: if is_open and undecided > 0 { menu.to_wait_for(db, night) } else { [] },
+    waiting: waiting_on(db, date, stay_id, is_open),
+  }
+}
+
+fn waiting_on(db: State, date: Date, stay_id: Str, is_open: Bool) -> Waiting? {
+  line = db.line(date)
+  (request, position) = (try line.get(stay_id), try line.position(stay_id))
+  to_confirm = if is_open { menu.changed_since_read(db, db.night(date), request) } else { [] }
+  Waiting { request: OwnRequest(request), place: position + 1, to_confirm }
 }
 
 // Unless they ask for another of their nights, a party sees the one that's nearest to today.

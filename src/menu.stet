@@ -7,7 +7,8 @@ import ./account_mail
 import ./change_specs { keeps_every_order, only_adjusts_open_nights }
 import ./classic_dishes { classic_dishes }
 import ./dish { Dish }
-import ./night { Misfit, Pot }
+import ./line { Choice, Request }
+import ./night { Misfit, Night, Pot }
 import ./notice_specs { has_notice }
 import ./notices
 import ./offer_specs { is_on_offer, is_warning_for }
@@ -142,6 +143,35 @@ pub fn all_offered(db: State) -> List<MenuDish> {
   claim every offer: MenuDish { result.has(offer) == is_on_offer(db, offer) }
 
   db.dishes.all().to_list().map(((id, entry)) => MenuDish(id, entry)).filter(it => it.is_offered)
+}
+
+// The dishes that are offered, and then any others that are on that night.
+pub fn to_wait_for(db: State, night: Night) -> List<MenuDish> {
+  var dishes = all_offered(db)
+  for _, pot in night.pots {
+    if dishes.any(it => it.id == pot.dish_id) { continue }
+    dishes.push(MenuDish { id: pot.dish_id, dish: pot.dish, is_offered: false })
+  }
+
+  dishes
+}
+
+// Returns none if the dish has been removed, and isn't on that night.
+pub fn as_it_reads(db: State, night: Night, id: Str) -> Choice? {
+  if db.dishes.get(id) is some(entry) { return Choice(id, entry.dish) }
+  for _, pot in night.pots {
+    if pot.dish_id == id { return Choice(id, pot.dish) }
+  }
+
+  none
+}
+
+// Each of a request's dishes that isn't as the party read it, as it now reads.
+pub fn changed_since_read(db: State, night: Night, request: Request) -> List<Choice> {
+  request.choices.filter_map(choice => {
+    latest = try as_it_reads(db, night, choice.dish_id)
+    if latest != choice { latest } else { none }
+  })
 }
 
 // A closed night's pot keeps the description that it had at noon. Tonight's is still to be eaten,

@@ -36,6 +36,13 @@ pub fn others_orders_match(db: State, guest_id: Str, night: Night, other: Night)
   }))
 }
 
+// Whether each request is as it was and in the same order, apart from this guest's own.
+pub fn others_requests_match(before: State, after: State, guest_id: Str, date: Date) -> Bool {
+  (was, now) = (before.saved_line(date), after.saved_line(date))
+  was.entry_list().filter(it => not before.is_guest_of(guest_id, it.key))
+    == now.entry_list().filter(it => not before.is_guest_of(guest_id, it.key))
+}
+
 pub fn changes_one_party(was: Night, now: Night) -> Bool {
   claim every stay_id: Text {
     if spares_others(was, now, stay_id) { result }
@@ -120,7 +127,17 @@ pub fn owns_name(db: State, dish_id: Str, name: Str, now: Moment) -> Bool {
   })
 }
 
-pub fn has_same_count(was: Night, now: Night) -> Bool {
+// Whether the menu, the stays and the number of pots are all as they were.
+pub fn is_same_riad(before: State, after: State) -> Bool {
+  after.dishes.all_changes(before.dishes, (_, _, _) => false)
+    and after.stays.all_changes(before.stays, (_, _, _) => false)
+    and after.parties.all_changes(before.parties, (_, _, _) => false)
+    and after.usual_pot_count == before.usual_pot_count
+    and after.past_counts.all_changes(before.past_counts, (_, _, _) => false)
+    and all_changed_nights(before, after, (_, was, now) => has_same_count(was, now))
+}
+
+fn has_same_count(was: Night, now: Night) -> Bool {
   now.pot_count == was.pot_count and now.has_own_count == was.has_own_count
 }
 

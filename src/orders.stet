@@ -139,7 +139,7 @@ fn move_order(
   night.choose(new_id, to.id, to.dish, stay_id, portions) catch why { fail explain(why) }
 }
 
-fn night_to_change(db: State, tx: Tx, stay_id: Str, date: Date) -> Night {
+pub fn night_to_change(db: State, tx: Tx, stay_id: Str, date: Date) -> Night {
   booked = access.stay(db, tx.user_id, tx.role, stay_id)
   if not booked.includes(date) { fail calls.invalid("That night isn't part of this stay.") }
   riad_time.check_open(date, tx.now)

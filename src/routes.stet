@@ -11,6 +11,7 @@ import ./notices
 import ./orders
 import ./people
 import ./pot_counts
+import ./requests
 import ./reset
 import ./state { database }
 import ./stays
@@ -32,6 +33,7 @@ pub fn add(edit router: backend.Router) {
   orders.add_routes(edit router)
   people.add_routes(edit router)
   pot_counts.add_routes(edit router)
+  requests.add_routes(edit router)
   reset.add_routes(edit router)
   stays.add_routes(edit router)
   backend.add_sign_out(edit router, database)

@@ -7,12 +7,13 @@ import server/private_rows { Private }
 import server/saved_state
 import server/store
 import ./change_specs { keeps_closed_nights, passes_on_no_note }
-import ./dish { Dish }
+import ./dish { Dish, Portions }
+import ./line { Line, Request }
 import ./night { Night, PotCount }
 import ./night_rules {
-  all_changed_nights, changes_one_party, follows_menu, has_same_count, keeps_dishes,
-  keeps_past_counts, new_orders_fit, others_orders_match, owns_name, spares_those_staying,
-  stay_covers_orders,
+  all_changed_nights, changes_one_party, follows_menu, is_same_riad, keeps_dishes,
+  keeps_past_counts, new_orders_fit, others_orders_match, others_requests_match, owns_name,
+  spares_those_staying, stay_covers_orders,
 }
 import ./notice { Notice }
 import ./notice_rules { tells_diners }
@@ -20,6 +21,7 @@ import ./past_counts { PastCounts }
 import ./riad_time
 import ./roles { Role }
 import ./stay { Note, Party, Stay }
+import ./waiting
 
 // A form shows the message that follows each `where`.
 pub type UserName = Text
@@ -52,6 +54,12 @@ pub NightIndexes is store.Indexes<Date, Night> {
   fn add_keys(edit self, date: Date, _night: Night) { @day.add(date.day_number()) }
 }
 
+pub data LineIndexes { day: store.Index<Int> }
+
+pub LineIndexes is store.Indexes<Date, Line> {
+  fn add_keys(edit self, date: Date, _line: Line) { @day.add(date.day_number()) }
+}
+
 pub type State {
   // By user id, for those who were invited in People. To show a name, call `account.name_of`.
   pub names: store.Table<Text, UserName> = store.Table(),
@@ -67,6 +75,9 @@ pub type State {
   pub usual_pot_count: PotCount = 2,
   pub past_counts: PastCounts = store.Table(),
   pub notices: store.Table<Text, Notice> = store.Table(),  // by dish id
+
+  // A closed night's row is the line as it was at noon. To show one, call `State.line`.
+  pub lines: store.Table<Date, Line, store.InMemory, LineIndexes> = store.Table(),
 }
 
 pub State is store.Tables
@@ -146,6 +157,31 @@ pub fn State.open_night(self, date: Date, now: Moment) -> Night? {
   if riad_time.is_open(date, now) { @nights.get(date) } else { none }
 }
 
+pub fn State.people_without_portion(self, stay_id: Str, date: Date, night: Night) -> Int {
+  max(0, @people_staying(stay_id, date) - night.portions_for(stay_id))
+}
+
+pub fn State.saved_line(self, date: Date) -> Line { @lines.get(date) else Line() }
+
+// A night's line, with each request cut down to the party's people who have no portion.
+pub fn State.line(self, date: Date) -> Line {
+  var line = Line()
+  saved = @saved_line(date)
+  if saved.is_empty() { return line }
+  night = @night(date)
+  for stay_id, request in saved {
+    portions = min(request.portions, @people_without_portion(stay_id, date, night))
+    if portions > 0 { line[stay_id] = Request { ..request, portions } }
+  }
+
+  line
+}
+
+// The dates that have had a line, from today on.
+pub fn State.lines_from_today(self, now: Moment) -> List<Date> {
+  @lines.all_by(it => it.day).from(Int(riad_time.today(now).day_number())).keys()
+}
+
 pub const database = saved_state.Database<State>.new()
 
 // Users sign in with an email address that they've shown is theirs. Their session is in a cookie.
@@ -163,6 +199,12 @@ pub State is saved_state.Stored {
   keeps_jobs = true
   staff_role = Role.host.rank()  // The lowest rank for an export that takes `Staff`.
 
+  // Each change has two steps: what its caller asked for, and then the seating of those who wait.
+  fn add_to_change(before: State, edit after: State, edit tx: saved_state.Tx) {
+    rules_for_callers(before, after, edit tx)
+    waiting.serve_lines(before, edit after, edit tx)
+  }
+
   // This runs after every change, and if a rule is broken, nothing is saved. Each `proved require`
   // also shows that no mutation breaks its rule. That a night has enough pots, and that each has
   // room for its orders, is part of their types in night.stet.
@@ -175,9 +217,10 @@ pub State is saved_state.Stored {
       parties,
       notes,
       nights,
-      usual_pot_count,
-      past_counts: past,
+      usual_pot_count: _,
+      past_counts: _,
       notices: _,
+      lines,
     } = after
 
     is_host = tx.role >= Role.host.rank()
@@ -211,40 +254,11 @@ pub State is saved_state.Stored {
       tx.keeps_rule("a party with a stay or an order keeps its name and note", has_details)
     proved require kept_details
 
-    is_same_riad = dishes.all_changes(before.dishes, (_, _, _) => false)
-      and stays.all_changes(before.stays, (_, _, _) => false)
-      and parties.all_changes(before.parties, (_, _, _) => false)
-      and usual_pot_count == before.usual_pot_count
-      and past.all_changes(before.past_counts, (_, _, _) => false)
-      and all_changed_nights(before, after, (_, was, now) => has_same_count(was, now))
     kept_riad = tx.keeps_rule(
       "only the host changes the menu, the stays and the number of pots",
-      is_host or is_same_riad,
+      is_host or is_same_riad(before, after),
     )
     proved require kept_riad
-
-    // A pot holds its orders, so this also keeps a guest from freeing one that others are in.
-    only_own_orders = all_changed_nights(before, after, (_, was, now) => {
-      others_orders_match(before, tx.user_id, was, now)
-        and others_orders_match(before, tx.user_id, now, was)
-    })
-
-    kept_orders = tx.keeps_rule("a guest changes only their own order", is_host or only_own_orders)
-    proved require kept_orders
-
-    one_at_a_time = all_changed_nights(before, after, (_, was, now) => changes_one_party(was, now))
-    kept_others = tx.keeps_rule("a night's orders change for one party at a time", one_at_a_time)
-    proved require kept_others
-
-    same_dinners = all_changed_nights(before, after, (date, was, now) => {
-      spares_those_staying(after, date, was, now)
-    })
-
-    kept_dinners = tx.keeps_rule(
-      "a change to the menu, a stay or the number of pots spares everyone who is staying",
-      is_same_riad or same_dinners,
-    )
-    proved require kept_dinners
 
     same_dishes = all_changed_nights(before, after, (_, was, now) => keeps_dishes(was, now))
     kept_dishes = tx.keeps_rule("a pot's dish never changes", same_dishes)
@@ -288,6 +302,7 @@ pub State is saved_state.Stored {
     tx.guard_rule("a change to a stay leaves no open order outside it", stays_fit)
 
     is_in_time = nights.all_changes(before.nights, (date, _, _) => riad_time.is_open(date, tx.now))
+      and lines.all_changes(before.lines, (date, _, _) => riad_time.is_open(date, tx.now))
       and keeps_past_counts(before, after, tx.now)
     kept_cutoff = tx.keeps_rule("a night is final at noon", is_in_time)
     proved require kept_cutoff
@@ -298,4 +313,40 @@ pub State is saved_state.Stored {
       proved require passes_on_no_note(before, after)
     }
   }
+}
+
+// These rules are about a change before the lines are served, since that may then give portions to
+// several other parties. waiting.stet claims what it can do to them.
+fn rules_for_callers(before: State, after: State, edit tx: saved_state.Tx) {
+  is_host = tx.role >= Role.host.rank()
+
+  // A pot holds its orders, so this also keeps a guest from freeing one that others are in.
+  only_own_orders = all_changed_nights(before, after, (_, was, now) => {
+    others_orders_match(before, tx.user_id, was, now)
+      and others_orders_match(before, tx.user_id, now, was)
+  })
+
+  kept_orders = tx.keeps_rule("a guest changes only their own order", is_host or only_own_orders)
+  proved require kept_orders
+
+  one_at_a_time = all_changed_nights(before, after, (_, was, now) => changes_one_party(was, now))
+  kept_others = tx.keeps_rule("a night's orders change for one party at a time", one_at_a_time)
+  proved require kept_others
+
+  same_dinners = all_changed_nights(before, after, (date, was, now) => {
+    spares_those_staying(after, date, was, now)
+  })
+
+  kept_dinners = tx.keeps_rule(
+    "a change to the menu, a stay or the number of pots spares everyone who is staying",
+    is_same_riad(before, after) or same_dinners,
+  )
+  proved require kept_dinners
+
+  only_own_request = after.lines.all_changes(before.lines, (date, _, _) => {
+    others_requests_match(before, after, tx.user_id, date)
+  })
+
+  kept_line = tx.keeps_rule("a guest changes only their own request", is_host or only_own_request)
+  proved require kept_line
 }

@@ -1,6 +1,7 @@
-// These tests break each rule in `State.rules` on purpose. The mutations never do, so nothing else
+// These tests break each rule in state.stet on purpose. The mutations never do, so nothing else
 // would notice if a rule were weakened or removed.
 import ./dish { Description, Portions }
+import ./line { Choice }
 import ./night { Pot }
 import ./notice { Telling }
 import ./riad_time { march }
@@ -8,7 +9,8 @@ import ./riad_time { march }
 const lamb = Dish { name: "Lamb" }
 const quince = Dish { name: "Quince" }  // This is out of season.
 
-// Ann and Bo are each in a party of two, from 1 to 4 March. They share a pot on the first night.
+// Ann and Bo are each in a party of two, from 1 to 4 March. They share a pot on the first night,
+// and are waiting on the second.
 fn sample_state() -> State {
   var db = State {}, night = Night { pot_count: 2 }
   db.dishes.insert("lamb", MenuEntry { dish: lamb })
@@ -22,6 +24,7 @@ fn sample_state() -> State {
   night.start("pot", "lamb", lamb, "ann", 2) catch _ { panic("a pot is free") }
   night.set_order("pot", "bo", 1) catch _ { panic("it has room") }
   db.nights.insert(march(1), night)
+  wait_in_line(edit db, ["bo", "ann"], day: 2)
   db
 }
 
@@ -35,6 +38,8 @@ fn broken_by(user_id: Str, hour: Int = 9, make_edit: fn(edit State)) -> Text {
   var after = copy before
   var tx = saved_state.fake_tx(user_id, march(1).start_of_day() + 1h * hour, role.rank())
   make_edit(edit after)
+  tx.skip_proof()
+  rules_for_callers(before, after, edit tx)
   saved_state.run_rules(before, after, edit tx)
   if tx.broken_rule is some(rule) { "{rule.text()}" } else { "" }
 }
@@ -52,6 +57,11 @@ fn force(
   night.pots["pot"] = Pot { dish_id, dish, orders: Map.of(orders, ((id, n)) => (id, Portions(n))) }
 
   db.nights.put(march(day), night)
+}
+
+fn wait_in_line(edit db: State, stay_ids: [Text], day: Int) {
+  request = Request { portions: 1, choices: [Choice("quince", quince)] }
+  db.lines.put(march(day), Map.of(stay_ids, id => (id, request)))
 }
 
 fn set_usual(edit db: State, count: PotCount, last_closed: Date) {
@@ -108,6 +118,14 @@ test "a guest changes only their own order" {
   expect broken_by("ann", db => force(edit db, [("bo", 2)])).contains("own order")
   expect broken_by("ann", db => force(edit db, [("bo", 1)], day: 2)).contains("own order")
   expect broken_by("ann", db => db.nights.remove(march(1))).contains("own order")
+}
+
+test "a guest changes only their own request" {
+  expect broken_by(each("ann", "host"), db => wait_in_line(edit db, ["bo"], day: 2)) == ""
+  expect broken_by("ann", db => wait_in_line(edit db, ["ann"], day: 2)).contains("own request")
+  expect broken_by("ann", db => wait_in_line(edit db, ["bo"], day: 3)).contains("own request")
+  expect broken_by("cook", db => wait_in_line(edit db, ["ann", "bo"], day: 2))
+    .contains("own request")
 }
 
 test "even the host changes a night's orders for one party at a time" {
@@ -234,6 +252,12 @@ test "a night is final at noon" {
   user_id = each("ann", "host")
   expect broken_by(user_id, hour: 11, db => force(edit db, [("bo", 1)])) == ""
   expect broken_by(user_id, hour: 12, db => force(edit db, [("bo", 1)])).contains("final at noon")
+}
+
+test "a night's line is final at noon" {
+  expect broken_by("bo", hour: 11, db => wait_in_line(edit db, ["bo"], day: 1)) == ""
+  expect broken_by(each("bo", "host"), hour: 12, db => wait_in_line(edit db, ["bo"], day: 1))
+    .contains("final at noon")
 }
 
 test "a night that has no row is final at noon too" {

@@ -28,8 +28,8 @@ pub fn checked_in(name: Str, party_size: Int = 2) -> Guest {
 }
 
 // The host books a stay that has no address, and orders for it.
-pub fn at_the_desk(host: TestClient, name: Str) -> Guest {
-  stay_id = host.send(Server.stays.add(Booking { ..booking_for(name), email: none }))
+pub fn at_the_desk(host: TestClient, name: Str, party_size: Int = 2) -> Guest {
+  stay_id = host.send(Server.stays.add(Booking { ..booking_for(name, party_size), email: none }))
   Guest { client: host, stay_id }
 }
 

@@ -1,0 +1,175 @@
+// These scenes call the server directly, as anyone could.
+import calls { Edit, ExportCall }
+import server/scenarios { TestClient, wait }
+import ./dinner
+import ./main { play }
+import ./menu { describe_lamb, walnuts }
+import ./orders {
+  chicken, dish_named, fish, host_with_menu, joining, lamb, menu_for, pots_seen_by, start_pot,
+}
+import ./people { invited }
+import ./riad_time { march }
+import ./stays { Booking, Guest, at_the_desk, checked_in }
+
+with scenarios
+
+pub const berber = "Berber vegetables"
+pub const kefta = "Kefta with eggs"
+
+pub data Riad { host: TestClient, ann: Guest, bo: Guest, cy: Guest, dee: Guest, eve: Guest }
+
+// Tonight Ann has 6 lamb and Bo has 6 chicken, so both pots are full. Cy is a party of 2, and Dee
+// of 3. Eve is alone, and has no address.
+pub fn full_riad() -> Riad {
+  (host, ann, bo) = (host_with_menu(), checked_in("Ann", 6), checked_in("Bo", 6))
+  start_pot(host, ann, lamb, 6)
+  start_pot(host, bo, chicken, 6)
+  (cy, dee, eve) = (checked_in("Cy", 2), checked_in("Dee", 3), at_the_desk(host, "Eve", 1))
+  Riad { host, ann, bo, cy, dee, eve }
+}
+
+// Makes or changes a request, from the menu as the guest sees it now.
+pub fn asking(guest: Guest, portions: Portions, names: [Str], day: Int = 1) -> ExportCall<()> {
+  shown = menu_for(guest, day)
+  ids = names.map(
+    name => Text(shown.to_wait_for.first_where(it => it.dish.name == name)?.id else name)
+  )
+  (seen, dishes) = (Seen.of(shown.waiting.map(it => it.request)), Seen.of(shown.to_wait_for))
+  Server.requests.ask(guest.stay_id, march(day), seen, dishes, portions, ids)
+}
+
+pub fn wait_for(guest: Guest, portions: Portions, names: [Str], day: Int = 1) {
+  guest.client.send(asking(guest, portions, names, day))
+}
+
+pub fn withdrawing(guest: Guest) -> ExportCall<()> {
+  seen = Seen.of(menu_for(guest).waiting.map(it => it.request))
+  Server.requests.withdraw(guest.stay_id, march(1), seen)
+}
+
+pub fn confirming(guest: Guest) -> ExportCall<()> {
+  waiting = menu_for(guest).waiting else panic("they aren't waiting")
+  Server.requests.confirm(guest.stay_id, march(1), Seen.of(waiting.to_confirm[0]))
+}
+
+// The guest's place in line, and the portions that they're waiting for.
+pub fn in_line(guest: Guest, day: Int = 1) -> (Int, Int)? {
+  menu_for(guest, day).waiting.map(it => (it.place, it.request.portions))
+}
+
+// The host edits a party's stay.
+pub fn rebook(host: TestClient, guest: Guest, change: fn(Booking) -> Booking) {
+  listed = copy host.send(Server.stays.list(false)).first_where(it => it.id == guest.stay_id)
+    else panic("no such stay")
+  _ = host.send(Server.stays.update(guest.stay_id, Edit.of(listed.booking, change(listed.booking))))
+}
+
+test "only a change to more portions loses its place, and the order outlasts a restart" {
+  play(() => {
+    Riad { cy, dee, eve, .. } = full_riad()
+    for guest in [copy dee, copy cy, copy eve] { wait_for(guest, 1, [lamb]) }
+    wait_for(dee, 2, [lamb])
+    wait_for(cy, 1, [kefta, chicken, lamb])
+    wait_for(dee, 1, [lamb])
+    scenarios.kill()
+    scenarios.start([])
+    expect [in_line(cy), in_line(eve), in_line(dee)] == [(1, 1), (2, 1), (3, 1)]
+    cy.client.send(withdrawing(cy))
+    expect [in_line(cy), in_line(eve), in_line(dee)] == [none, (1, 1), (2, 1)]
+  })
+}
+
+test "a request shrinks with its party's orders and its stay, and goes with the night" {
+  play(() => {
+    Riad { host, ann, cy, dee, .. } = full_riad()
+    wait_for(dee, 3, [lamb])
+    wait_for(cy, 2, [chicken])
+    ann.client.send(joining(ann, 5))
+    dee.client.send(joining(dee, 1))
+    expect in_line(dee) == (1, 2)
+    rebook(host, dee, it => Booking { ..it, party_size: 2 })
+    expect in_line(dee) == (1, 1)
+    rebook(host, dee, it => Booking { ..it, arrival: march(2) })
+    expect in_line(cy) == (1, 2) and pots_seen_by(cy) == [(lamb, 5, 0), (chicken, 6, 0)]
+    rebook(host, dee, it => Booking { ..it, arrival: march(1) })
+    expect in_line(dee) is none
+  })
+}
+
+test "a request that can't be made is refused, and saves nothing" {
+  play(() => {
+    Riad { host, ann, cy, dee, .. } = full_riad()
+    host.send(Server.menu.set_offered(dish_named(host, kefta).id, false))
+    dishes = Seen.of(menu_for(cy).to_wait_for)
+    fourth =
+      Server.requests.ask(cy.stay_id, march(4), Seen.of(none), dishes, 2, [dishes.value[0].id])
+    tonight =
+      Server.requests.ask(ann.stay_id, march(1), Seen.of(none), dishes, 1, [dishes.value[0].id])
+    for (guest, call, refusal) in [
+      (copy cy, asking(cy, 3, [lamb]), "who have no portion"),
+      (copy cy, asking(cy, 2, []), "one to three"),
+      (copy cy, asking(cy, 2, [lamb, chicken, fish, berber]), "one to three"),
+      (copy cy, asking(cy, 2, [lamb, lamb]), "only once"),
+      (copy cy, asking(cy, 2, [dish_named(host, kefta).id]), "isn't on offer"),
+      (copy cy, fourth, "isn't part of this stay"),
+      (copy ann, tonight, "who have no portion"),
+      (copy ann, asking(ann, 6, [fish], day: 2), "holds only 4 portions"),
+    ] {
+      expect guest.client.send(call) fails e and e.message.contains(refusal)
+    }
+
+    for other in [dee.client, invited("cook", :cook).0] {
+      expect other.send(asking(cy, 2, [lamb])) fails e and e.kind is :not_found
+    }
+
+    expect in_line(cy) is none and in_line(ann) is none and in_line(ann, day: 2) is none
+    expect pots_seen_by(ann, day: 2).is_empty()
+  })
+}
+
+test "a dish that's on can be waited for, though it's no longer offered" {
+  play(() => {
+    Riad { host, ann, cy, .. } = full_riad()
+    host.send(Server.menu.remove(Seen.of(dish_named(host, lamb))))
+    wait_for(cy, 2, [lamb])
+    ann.client.send(joining(ann, 4))
+    expect pots_seen_by(cy)[0] == (lamb, 6, 2)
+  })
+}
+
+test "a screen that's out of date can't ask for, confirm or withdraw what it didn't show" {
+  play(() => {
+    Riad { host, ann, dee, .. } = full_riad()
+    late = asking(dee, 1, [lamb])
+    describe_lamb(host, walnuts)
+    expect dee.client.send(late) fails e and e.message.contains("menu has just changed")
+
+    wait_for(dee, 1, [lamb])
+    describe_lamb(host, "Now with eggs")
+    unread = confirming(dee)
+    describe_lamb(host, "Now with figs")
+    expect dee.client.send(unread) fails e and e.message.contains("changed again")
+
+    calls_made_while_waiting = [confirming(dee), asking(dee, 1, [lamb]), withdrawing(dee)]
+    dee.client.send(confirming(dee))
+    ann.client.send(joining(ann, 3))
+    for call in calls_made_while_waiting {
+      expect dee.client.send(call) fails e and e.message.contains("met or changed")
+    }
+
+    expect pots_seen_by(dee)[0] == (lamb, 4, 1) and in_line(dee) is none
+  })
+}
+
+test "after noon no request can be made, changed, confirmed or withdrawn" {
+  play(() => {
+    Riad { host, cy, dee, .. } = full_riad()
+    wait_for(cy, 2, [lamb])
+    describe_lamb(host, walnuts)
+    late = [asking(dee, 3, [lamb]), asking(cy, 1, [lamb]), confirming(cy), withdrawing(cy)]
+    wait(3h)
+    for call in late {
+      expect host.send(call) fails e and e.message.contains("closed at noon")
+    }
+  })
+}
