@@ -164,7 +164,7 @@ fn set_up_users(name: Str) -> Customer {
     staff: [copy host, copy cook],
     staff_only: [
       "/_calls/people/*", "/_calls/kitchen/*", "/_calls/menu/*", "/_calls/pot_counts/*",
-      "/_calls/stays/*", "/_calls/notices/*",
+      "/_calls/stays/*", "/_calls/notices/*", "/_calls/seat_notices/*",
     ],
     refused: [(signed_out, "/_calls/account/me"), (cook, not_for_the_cook)],
     leavers: [(leaver, host.new_call(Server.people.set_disabled(leaver_id, true)))],

@@ -1,4 +1,6 @@
-// A night's waiting list. A form shows the message that follows each `where`.
+// A night's waiting list.
+import json { Json }
+import time { Date }
 import ./dish { Description, Dish, DishName, Portions }
 
 // A dish as a party read it. The size of its pot makes no difference to what they'd eat.
@@ -9,8 +11,15 @@ pub fn Choice.new(dish_id: Str, dish: Dish) -> Choice {
   Choice { dish_id, name, description, is_vegetarian }
 }
 
+pub Choice is Json
+
 // The choices are in order of preference.
 pub data Request { portions: Portions, choices: List<Choice> } where 1 <= choices.size <= 3
 
 // The requests by stay id, from the front of the line to the back.
 pub type Line = Map<Text, Request>
+
+// What the line has given a party, which they have to be told of.
+pub data Seat { stay_id: Text, date: Date, portions: Portions, dish: Choice }
+
+pub Seat is Json { is_saved = true }

@@ -21,6 +21,7 @@ import ./offer_proofs
 import ./people
 import ./privacy_proofs
 import ./routes
+import ./seat_notices
 import ./state { database }
 import ./stays
 
@@ -36,6 +37,7 @@ claim never uses access.reader_for except [
   kitchen.sheet,
   notices.listed,
   people.list,
+  seat_notices.listed,
   stays.booking_of,
   stays.has_note,
 ]

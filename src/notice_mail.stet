@@ -37,14 +37,20 @@ pub fn send_letters() {
   Letters {}.run(database, :one_peer, job => send(mailer, job), hand_over_unless_sent)
 }
 
-// Returns false if the mail will never be sent. If this fails, it's called again later.
 fn send(mailer: Mailer, job: jobs.Job<Letter>) -> Bool {
-  address = address_of(job.value.stay_id) else return false
+  subject = "Dinner at the riad: a dish that you've ordered has changed"
+  text = text_of(job.value, database.state().notices.get(job.value.dish_id)?.description)
+  send_to(mailer, job, job.value.stay_id, subject, text)
+}
+
+// Returns false if the mail will never be sent. If this fails, the job is tried again later.
+pub fn send_to<T>(mailer: Mailer, job: jobs.Job<T>, stay_id: Str, subject: Str, text: Str) -> Bool {
+  address = address_of(stay_id) else return false
   message = smtp.Mail {
     sender: smtp.Mailbox { name: "", address: mailer.sender },
     to: [smtp.Mailbox { name: "", address }],
-    subject: "Dinner at the riad: a dish that you've ordered has changed",
-    text: text_of(job.value, database.state().notices.get(job.value.dish_id)?.description),
+    subject,
+    text,
   }
 
   verdict = mail.try_send_smtp(mailer.relay, job.idempotency_key, message)

@@ -13,6 +13,8 @@ import ./people
 import ./pot_counts
 import ./requests
 import ./reset
+import ./seat_mail
+import ./seat_notices
 import ./state { database }
 import ./stays
 
@@ -35,11 +37,13 @@ pub fn add(edit router: backend.Router) {
   pot_counts.add_routes(edit router)
   requests.add_routes(edit router)
   reset.add_routes(edit router)
+  seat_notices.add_routes(edit router)
   stays.add_routes(edit router)
   backend.add_sign_out(edit router, database)
   router.background(() => account_mail.send_codes(database))
   router.background(() => account_mail.send_links(database))
   router.background(() => notice_mail.send_letters())
+  router.background(() => seat_mail.send_letters())
 }
 
 // Says who sent each request.

@@ -8,7 +8,7 @@ import server/saved_state
 import server/store
 import ./change_specs { keeps_closed_nights, passes_on_no_note }
 import ./dish { Dish, Portions }
-import ./line { Line, Request }
+import ./line { Line, Request, Seat }
 import ./night { Night, PotCount }
 import ./night_rules {
   all_changed_nights, changes_one_party, follows_menu, is_same_riad, keeps_dishes,
@@ -78,6 +78,7 @@ pub type State {
 
   // A closed night's row is the line as it was at noon. To show one, call `State.line`.
   pub lines: store.Table<Date, Line, store.InMemory, LineIndexes> = store.Table(),
+  pub untold_seats: store.Table<Text, Seat> = store.Table(),  // by id, for a host to tell in person
 }
 
 pub State is store.Tables
@@ -221,6 +222,7 @@ pub State is saved_state.Stored {
       past_counts: _,
       notices: _,
       lines,
+      untold_seats: _,
     } = after
 
     is_host = tx.role >= Role.host.rank()

@@ -2,7 +2,9 @@
 // can order in between.
 import time { Date }
 import server/saved_state { Tx }
+import ./line { Choice, Line, Seat }
 import ./riad_time
+import ./seat_notices
 import ./seating
 import ./state { State }
 
@@ -26,6 +28,7 @@ fn is_affected(before: State, db: State, date: Date) -> Bool {
 fn serve_line(before: State, edit db: State, edit tx: Tx, date: Date) {
   var night = db.night(date), line = db.line(date)
   seated = seating.serve(db, edit night, line, tx.new_id())
+  tell_seated(before, edit db, edit tx, date, line, seated)
   line.retain((id, _) => not seated.has(id))
   if db.saved_line(date) != line { db.lines.put(date, line) }
   if seated.is_empty() { return }
@@ -37,4 +40,21 @@ fn serve_line(before: State, edit db: State, edit tx: Tx, date: Date) {
   }
 
   db.nights.put(date, night)
+}
+
+// A party whose request this change has saved or confirmed sees the outcome, and isn't told.
+fn tell_seated(
+  before: State,
+  edit db: State,
+  edit tx: Tx,
+  date: Date,
+  line: Line,
+  seated: Map<Text, Choice>,
+) {
+  if seated.is_empty() { return }
+  (earlier, saved) = (before.saved_line(date), db.saved_line(date))
+  for stay_id, dish in seated {
+    if saved.get(stay_id) != earlier.get(stay_id) { continue }
+    seat_notices.tell(edit db, edit tx, Seat { stay_id, date, portions: line[stay_id].portions, dish })
+  }
 }

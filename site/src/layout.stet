@@ -6,6 +6,7 @@ import widgets/dialog
 import widgets/menus
 import widgets/toasts
 import ../../src/account
+import ./seats_to_tell { SeatsToTell }
 import ./sign_in { SignInAgain }
 import ./tagine { Tagine }
 
@@ -62,7 +63,10 @@ pub view Shell(children: view()) in Layout {
         <AccountMenu name={if @me.name.is_empty() { "Account" } else { @me.name }}/>
       </div>
     </header>
-    <main class="flow">children()</main>
+    <main class="flow">
+      if @me.role is :host { <SeatsToTell/> }
+      children()
+    </main>
   </div>
 }
 

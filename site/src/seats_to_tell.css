@@ -1,0 +1,2 @@
+.to-tell { border-color: var(--saffron); overflow-wrap: anywhere }
+small { white-space: pre-line }

@@ -1,0 +1,107 @@
+import calls { Edit }
+import test_tabs { css }
+import server/scenarios { TestClient, becomes_true, checkpoint, wait }
+import ./main { play }
+import ./menu { almonds, describe_lamb, mails_to, walnuts }
+import ./orders { dish_named, fish, joining, lamb, start_pot }
+import ./pot_counts
+import ./requests { Riad, full_riad, rebook, wait_for }
+import ./riad_time { march }
+import ./stays { Booking }
+
+with scenarios
+
+// The parties that the host is shown to tell in person.
+pub fn to_tell(host: TestClient) -> List<Text> {
+  host.send(Server.seat_notices.list()).map(seat => seat.name)
+}
+
+test "a seated party's one mail has the night, the portions, the dish and its description" {
+  play(() => {
+    Riad { host, ann, cy, .. } = full_riad()
+    wait_for(cy, 2, [lamb])
+    since = checkpoint()
+    ann.client.send(joining(ann, 4))
+    expect mails_to("Cy", since).map(text => text.lines()[..5].join("|")) == [
+      "You were on the waiting list for March 1.|You now have 2 portions of {lamb}.||Its description is:|{almonds}",
+    ]
+
+    expect mails_to("Ann", since).is_empty() and to_tell(host).is_empty()
+  })
+}
+
+test "a party that's seated because its own order shrank its request is told" {
+  play(() => {
+    Riad { host, ann, dee, .. } = full_riad()
+    _ = host.send(Server.pot_counts.set_for_night(march(1), Edit.of(2, 3)))
+    host.send(Server.menu.set_offered(dish_named(host, lamb).id, false))
+    wait_for(dee, 3, [lamb])
+    ann.client.send(joining(ann, 4))
+    since = checkpoint()
+    start_pot(host, dee, fish, 1)
+    expect mails_to("Dee", since).map(text => text.contains("2 portions of {lamb}")) == [true]
+  })
+}
+
+test "any screen shows the host whom to tell, until they're done" with test_tabs {
+  play(() => {
+    Riad { host, ann, eve, .. } = full_riad()
+    wait_for(eve, 1, [lamb])
+    tab = host.open_tab(each("/kitchen", "/stays"))
+    expect tab.count(css(".to-tell")) == 0
+    ann.client.send(joining(ann, 5))
+    expect becomes_true(5s, () => tab.count(css(".to-tell")) == 1)
+    describe_lamb(host, walnuts)
+    tab.reload()
+    expect tab.texts(css(".to-tell li div")) == ["Eve, for Mar 1: 1 × {lamb} {walnuts}"]
+    tab.click("Done with Eve for Mar 1")
+    expect tab.count(css(".to-tell")) == 0
+  })
+}
+
+test "a party that has lost the night no longer has to be told" {
+  play(() => {
+    Riad { host, ann, eve, .. } = full_riad()
+    wait_for(eve, 1, [lamb])
+    ann.client.send(joining(ann, 5))
+    rebook(host, eve, it => Booking { ..it, arrival: march(2) })
+    expect to_tell(host).is_empty()
+  })
+}
+
+test "mail that's held up outlasts a crash, and ends with the latest description" {
+  play(() => {
+    Riad { host, ann, cy, .. } = full_riad()
+    wait_for(cy, 2, [lamb])
+    scenarios.set_peer("smtp", :down)
+    since = checkpoint()
+    ann.client.send(joining(ann, 4))
+    describe_lamb(host, walnuts)
+    scenarios.kill()
+    scenarios.start([])
+    scenarios.set_peer("smtp", :ok)
+    wait(15m)
+    seated = mails_to("Cy", since).filter(text => text.contains("waiting list"))
+    expect seated.map(text => text.contains("It has since changed to:\n{walnuts}")) == [true]
+  })
+}
+
+test "a seat that can't be mailed goes to the host" {
+  play(() => {
+    Riad { host, ann, cy, .. } = full_riad()
+    wait_for(cy, 2, [lamb])
+    trouble = each("refused", "no settings", "given up")
+    match trouble {
+      "refused" => scenarios.set_peer("smtp", :status(550))
+      "no settings" => {
+        scenarios.kill()
+        scenarios.start(["MAIL_FROM="])
+      }
+      else => scenarios.set_peer("smtp", :down)
+    }
+
+    ann.client.send(joining(ann, 4))
+    wait(if trouble == "given up" { 74h } else { 5s })
+    expect to_tell(host) == ["Cy"]
+  })
+}
