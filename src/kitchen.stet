@@ -8,13 +8,15 @@ import ./kitchen_specs {
   are_labeled, are_marked, has_warnings, is_labeled, is_marked, knows_diners, knows_guests,
   knows_party, people_counted, people_in, shows_pot, shows_pots, shows_total, works_here,
 }
+import ./line { Request }
 import ./menu
 import ./night { Night, Pot, PotCount }
 import ./offer_specs { is_warning_for }
 import ./riad_time
+import ./seating
 import ./state { State }
 
-// Some of one party's people, who are either having a dish or have ordered nothing.
+// Some of one party's people, who are having a dish, are waiting for one, or have ordered nothing.
 pub data Diners { key stay_id: Text, name: Text, room: Text, note: Text, people: Int }
 
 pub Diners is fields.Fields
@@ -27,7 +29,11 @@ pub data PotToCook {
   diners: List<Diners>,
 }
 
-pub data NightTotal { date: Date, portions: Int, pot_count: Int }
+// `dishes` are in order of preference. The party has `to_confirm` those that have changed.
+pub data InLine { diners: Diners, dishes: List<Text>, to_confirm: List<Text> }
+
+// `waiting` counts people, and is 0 once the night has closed.
+pub data NightTotal { date: Date, portions: Int, pot_count: Int, waiting: Int }
 
 // Why a party won't eat all that's cooked for it.
 pub type Mark = no_longer_staying | now_party_of(people: Int)
@@ -40,6 +46,8 @@ pub data Sheet {
   portions: Int,
   pots: List<PotToCook>,
   marks: Map<Text, Mark>,  // by stay id
+  line: List<InLine>,
+  one_more_pot_seats: Int,  // people
   without_dinner: List<Diners>,
   week: List<NightTotal>,
   may_manage: Bool,
@@ -94,16 +102,19 @@ export query sheet(user: User, db: State, now: Now, wanted: Date?) -> Sheet {
   today = riad_time.today(now)
   date = wanted else today
   night = db.night(date)
+  is_open = riad_time.is_open(date, now)
   Sheet {
     date,
     today,
-    is_open: riad_time.is_open(date, now),
+    is_open,
     pot_count: night.pot_count,
     portions: night.portions(),
     pots: pots_to_cook(db, user, night, date == today),
     marks: if date == today { marks_for(db, date) } else { Map() },
+    line: line_on(db, user, date, is_open),
+    one_more_pot_seats: if is_open { seated_by_one_more_pot(db, date) } else { 0 },
     without_dinner: without_dinner(db, user, date),
-    week: week_with(date, today).map(day => total_for(db, day)),
+    week: week_with(date, today).map(day => total_for(db, day, now)),
     may_manage: access.is_host(user),
   }
 }
@@ -184,6 +195,31 @@ fn marks_for(db: State, date: Date) -> Map<Text, Mark> {
   marks
 }
 
+fn line_on(db: State, user: User, date: Date, is_open: Bool) -> List<InLine> {
+  night = db.night(date)
+  db.line(date).map((stay_id, request) => InLine {
+    diners: diners(db, user, stay_id, request.portions),
+    dishes: dish_names(db, night, request),
+    to_confirm: if is_open { names_to_confirm(db, night, request) } else { [] },
+  })
+}
+
+fn dish_names(db: State, night: Night, request: Request) -> List<Text> {
+  request.choices.map(it => Text(menu.as_it_reads(db, night, it.dish_id)?.name else it.name))
+}
+
+fn names_to_confirm(db: State, night: Night, request: Request) -> List<Text> {
+  menu.changed_since_read(db, night, request).map(it => Text(it.name))
+}
+
+fn seated_by_one_more_pot(db: State, date: Date) -> Int {
+  (night, line) = (db.night(date), db.line(date))
+  pot_count = PotCount.of(night.pot_count + 1) else return 0
+  var larger = Night { ..night, pot_count }
+  _ = seating.serve(db, edit larger, line, "trial")
+  larger.portions() - night.portions()
+}
+
 fn without_dinner(db: State, user: User, date: Date) -> List<Diners> {
   claim if works_here(user) and knows_guests(db) { succeeds }
   claim if succeeds { are_labeled(db, result) }
@@ -194,10 +230,11 @@ fn without_dinner(db: State, user: User, date: Date) -> List<Diners> {
     }
   }
 
-  night = db.night(date)
+  (night, line) = (db.night(date), db.line(date))
   var found = List<Diners>()
   for stay_id in Set.of(db.stays_leaving_after(date)) {
-    people = db.people_staying(stay_id, date) - night.portions_for(stay_id)
+    waiting = line.get(stay_id)?.portions else 0
+    people = db.people_without_portion(stay_id, date, night) - waiting
     if people > 0 { found.push(diners(db, user, stay_id, people)) }
   }
 
@@ -210,7 +247,12 @@ fn week_with(date: Date, today: Date) -> List<Date> {
   List.filled_by(7, i => i - position).filter_map(offset => date.plus_days(offset))
 }
 
-fn total_for(db: State, date: Date) -> NightTotal {
+fn total_for(db: State, date: Date, now: Moment) -> NightTotal {
   night = db.night(date)
-  NightTotal { date, portions: night.portions(), pot_count: night.pot_count }
+  waiting = if riad_time.is_open(date, now) { people_waiting(db, date) } else { 0 }
+  NightTotal { date, portions: night.portions(), pot_count: night.pot_count, waiting }
+}
+
+fn people_waiting(db: State, date: Date) -> Int {
+  db.line(date).values().sum(request => Int(request.portions))
 }

@@ -5,10 +5,12 @@ import ./account { signed_in }
 import ./dinner { banner, dinner_tab }
 import ./main { play }
 import ./notices { told }
-import ./orders { chicken, dish_named, fish, host_with_menu, lamb, start_pot }
+import ./orders { chicken, dish_named, fish, host_with_menu, lamb, menu_for, start_pot }
 import ./people { invited }
+import ./pot_counts
+import ./requests { Riad, berber, full_riad, rebook, wait_for }
 import ./riad_time { march }
-import ./stays { Booking, booking_for, checked_in }
+import ./stays { Booking, at_the_desk, booking_for, checked_in }
 import ./menu { almonds, describe_lamb, mails_to, walnuts }
 
 with scenarios
@@ -203,5 +205,65 @@ test "each line of a party that's cut after noon is marked, until the host gives
     expect banner(tab) == "Prepare 2 portions in 2 pots."
     _ = host.send(Server.stays.update(ann.stay_id, Edit.of(cut, booked)))
     expect becomes_true(5s, () => tab.texts(css(".diners li")) == ["1 × Ann", "1 × Ann"])
+  })
+}
+
+test "the sheet lists the line in order, and counts each person once" with test_tabs {
+  play(() => {
+    Riad { host, cy, dee, .. } = full_riad()
+    rebook(host, dee, it => Booking { ..it, room: "Amber" })
+    _ = dee.client.send(Server.dinner.set_note(dee.stay_id, Edit.of("", "No almonds")))
+    wait_for(dee, 2, [lamb])
+    wait_for(cy, 2, [berber, lamb])
+    describe_lamb(host, walnuts)
+    wait_for(dee, 2, [lamb, chicken])
+    tab = invited("cook", :cook).0.open_tab("/kitchen")
+    expect tab.texts(css(".line li")) == [
+      "Dee · Amber 2 × {lamb}, or else {chicken} No almonds",
+      "Cy 2 × {berber}, or else {lamb} Has to confirm {lamb}",
+    ]
+
+    expect tab.texts(css("tbody tr")) == ["Dee Amber 1", "Eve 1"]
+    expect tab.texts(css("[role=tab] .waiting")) == ["4 waiting"]
+    expect tab.is_visible("4 people waiting") and tab.is_visible("One more pot would seat 2")
+
+    wait(182m)
+    rebook(host, dee, it => Booking { ..it, party_size: 1 })
+    rebook(host, cy, it => Booking { ..it, arrival: march(2) })
+    tab.reload()
+    expect tab.texts(css(".line")) == ["Dee · Amber 1 × {lamb}, or else {chicken} No almonds"]
+    expect tab.texts(css("tbody tr")) == ["Eve 1"] and tab.count(css(".waiting")) == 0
+  })
+}
+
+test "a long line is printed whole" with test_tabs {
+  play(() => {
+    host = host_with_menu()
+    _ = host.send(Server.pot_counts.set_usual(Edit.of(2, 0)))
+    for i in 1..=30 { wait_for(at_the_desk(host, "Party {i}"), 2, [lamb]) }
+    tab = host.open_tab("/kitchen")
+    tab.set_printing(true)
+    expect tab.count(css(".line li")) == 30 and tab.is_visible("Party 30")
+    expect tab.is_visible("60 people waiting") and tab.is_visible("One more pot would seat 6")
+  })
+}
+
+test "one more pot isn't suggested if it would seat nobody, or the night has 12" {
+  play(() => {
+    (host, pot_count) = (host_with_menu(), each(11, 12))
+    _ = host.send(Server.pot_counts.set_usual(Edit.of(2, pot_count)))
+    crowd = at_the_desk(host, "Ann", 40)
+    for name in ["Bo", "Cy"] {
+      party = at_the_desk(host, name, 36)
+      for _ in 0..6 {
+        if menu_for(party).free_pots > 0 { start_pot(host, party, lamb, 6) }
+      }
+    }
+
+    wait_for(crowd, 5, [lamb])
+    expect host.send(Server.kitchen.sheet(none)).one_more_pot_seats
+      == if pot_count == 11 { 5 } else { 0 }
+    host.send(Server.menu.set_offered(dish_named(host, lamb).id, false))
+    expect host.send(Server.kitchen.sheet(none)).one_more_pot_seats == 0
   })
 }

@@ -31,7 +31,12 @@ view DinnerScreen(id: Text, edit night: Date? = none) at "/stays/{id}" in Shell 
   >
     view label(date) {
       planned = @plan.nights.first_where(it => it.date == date) else return
-      <NightLabel date={date} today={@plan.today} summary={summary(planned)}/>
+      <NightLabel
+        date={date}
+        today={@plan.today}
+        summary={summary(planned)}
+        waiting={if planned.is_open and planned.is_waiting { "Waiting" } else { none }}
+      />
     }
   </tabs.Tabs>
   <tabs.Panel id="nights" class="night">

@@ -12,3 +12,6 @@
   background: color-mix(in srgb, var(--saffron) 22%, transparent);
   white-space: pre-line;
 }
+.line ol { display: grid; gap: .75rem; margin: 0 }
+.line li { margin: 0; overflow-wrap: anywhere; break-inside: avoid }
+.line p:not(.note) { margin: 0 }

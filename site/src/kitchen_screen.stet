@@ -1,5 +1,6 @@
 // The cook's sheet for one night: what goes in each pot, and who it's for.
 import icons { Icon }
+import locale
 import time { Date }
 import extra/data_table { column }
 import widgets/tabs
@@ -48,7 +49,12 @@ view KitchenScreen(edit night: Date? = none) at "/kitchen" in Shell {
   >
     view label(date) {
       total = @sheet.week.first_where(it => it.date == date) else return
-      <NightLabel date={date} today={@sheet.today} summary={summary(total)}/>
+      <NightLabel
+        date={date}
+        today={@sheet.today}
+        summary={summary(total)}
+        waiting={if total.waiting > 0 { "{total.waiting} waiting" } else { none }}
+      />
     }
   </tabs.Tabs>
   <tabs.Panel id="nights" class="night"><OneNight sheet={@sheet} key={@sheet.date}/></tabs.Panel>
@@ -71,6 +77,7 @@ view OneNight(sheet: Sheet) {
       <FreePot count={@free_pots}>"Guests can still choose another dish."</FreePot>
     }
   </div>
+  if not sheet.line.is_empty() { <WaitingList sheet={sheet}/> }
   if not sheet.without_dinner.is_empty() { <WithoutDinner sheet={sheet}/> }
   if sheet.may_manage and sheet.is_open {
     <NightPotsForm date={sheet.date} count={sheet.pot_count}/>
@@ -106,14 +113,50 @@ view PotOnStove(pot: PotToCook, marks: Map<Text, Mark>, glaze: Glaze, is_open: B
             if marks.get(party.stay_id) is some(mark) {
               <p class="mark danger">{in_words(mark)}</p>
             }
-            if not party.note.is_blank() {
-              <p class="note"><Icon name={icons.message_square_warning}/>{party.note}</p>
-            }
+            <PartyNote note={party.note}/>
           </div>
         </li>
       }
     </ul>
   </PotCard>
+}
+
+view PartyNote(note: Str) {
+  if not note.is_blank() { <p class="note"><Icon name={icons.message_square_warning}/>{note}</p> }
+}
+
+view WaitingList(sheet: Sheet) {
+  live people = sheet.line.sum(it => it.diners.people)
+
+  <h2>if sheet.is_open { "Waiting list" } else { "Waited, no place" }</h2>
+  <div class="card stack line">
+    if sheet.is_open {
+      <p class="row">
+        <span>"{@people.with_noun("person", "people")} waiting"</span>
+        if sheet.one_more_pot_seats > 0 {
+          <strong class="warning">"One more pot would seat {sheet.one_more_pot_seats}"</strong>
+        }
+      </p>
+    }
+    <ol>
+      for waiting in sheet.line key waiting.diners.stay_id {
+        party = waiting.diners
+        <li>
+          if sheet.may_manage {
+            <a href="/stays/{party.stay_id}?night={sheet.date}">{party.name}</a>
+          } else {
+            {party.name}
+          }
+          if not party.room.is_blank() { <span class="muted">" · {party.room}"</span> }
+          <p><strong>"{party.people} × "</strong>{waiting.dishes.join(", or else ")}</p>
+          if not waiting.to_confirm.is_empty() {
+            <p class="mark warning">"Has to confirm {locale.list(waiting.to_confirm)}"</p>
+          }
+          <PartyNote note={party.note}/>
+        </li>
+      }
+    </ol>
+  </div>
 }
 
 fn in_words(mark: Mark) -> Text {

@@ -1,5 +1,6 @@
 .night-label { min-width: 5.5rem; max-width: min(14rem, 30vw); text-align: start; line-height: 1.35 }
 .night-label small { overflow: hidden; text-overflow: ellipsis; white-space: nowrap }
+.night-label small.waiting { color: var(--primary-text); font-weight: 600 }
 
 .banner {
   display: flex;

@@ -3,14 +3,18 @@ import icons { Icon }
 import locale
 import time { Date }
 
-pub view NightLabel(date: Date, today: Date, summary: Str) {
+pub view NightLabel(date: Date, today: Date, summary: Str, waiting: Text?) {
   day = if date == today {
     "Tonight"
   } else {
     "{locale.date(date, :short_weekday)}, {locale.date(date, :month_and_day)}"
   }
 
-  <span class="two-lines night-label"><strong>{day}</strong> <small>{summary}</small></span>
+  <span class="two-lines night-label">
+    <strong>{day}</strong>
+    <small>{summary}</small>
+    if waiting is some(words) { <small class="waiting">{words}</small> }
+  </span>
 }
 
 pub view NightBanner(date: Date, is_open: Bool, children: view()) {
