@@ -27,7 +27,7 @@ h1, h2, h3, p { overflow-wrap: anywhere }
 .signed-out { visibility: hidden }
 
 /* The dinner screen and the kitchen both show a row of nights, and then one night's pots. */
-.nights [role=tab] { flex: none; height: auto; padding-block: .5rem }
+.nights [role=tab] { flex: none; align-self: stretch; align-items: start; height: auto; padding-block: .5rem }
 .night { display: grid; grid-template-columns: minmax(0, 1fr); gap: 1.25rem }
 .night > h2 { margin-block: .75rem -.5rem }
 .pots { display: grid; grid-template-columns: repeat(auto-fit, minmax(min(25rem, 100%), 1fr)); gap: 1rem }

@@ -15,7 +15,6 @@ import ./pot_counts
 import ./riad_time { march }
 import ./stays { Booking, Guest, booking_for, checked_in }
 import ./menu { describe_lamb }
-import ./notices
 
 // This fails if a user can see or change what's another's, or use what's only for staff. It finds
 // each export by itself. What's meant to be shared is listed here.

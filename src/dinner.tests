@@ -1,12 +1,14 @@
 // These scenes order through the page, and read back what it shows.
+import calls { Edit }
 import test_tabs { BrowserTab, css }
 import server/scenarios { becomes_true, wait }
 import ./main { play }
 import ./menu { describe_lamb, walnuts }
 import ./orders {
-  chicken, dish_named, fish, host_with_menu, lamb, menu_for, pots_seen_by, start_pot,
+  chicken, dish_named, fish, host_with_menu, joining, lamb, menu_for, pots_seen_by, start_pot,
 }
 import ./people { invited }
+import ./requests { Riad, berber, full_riad, in_line, wait_for }
 import ./riad_time { march }
 import ./stays { Booking, Guest, booking_for, checked_in }
 
@@ -161,7 +163,7 @@ test "a guest is told when every pot is full" with test_tabs {
     for _ in 0..2 { start_pot(host, ann, fish, 4) }
     tab = dinner_tab(checked_in("Bo"))
     expect banner(tab).starts_with("Sorry, there's nothing left")
-      and tab.count(css(".night button")) == 0
+      and tab.texts(css(".night button")) == ["Join the waiting list"]
   })
 }
 
@@ -274,5 +276,104 @@ test "a new description stops a press once if it's for more, and never if it's f
       wait(10s)
       expect menu_for(ann).pots.sum(pot => pot.portions) == expected
     }
+  })
+}
+
+test "a guest joins the line, changes their request and withdraws it" with test_tabs {
+  play(() => {
+    Riad { cy, dee, .. } = full_riad()
+    tab = dinner_tab(dee)
+    tab.click("Join the waiting list")
+    tab.click("Save request")
+    expect tab.has_text(css("dialog"), "Choose one to three dishes.")
+    tab.type("Portions", "2")
+    tab.type("First choice", berber)
+    tab.type("Third choice", lamb)
+    expect tab.has_text(css("dialog"), menu.almonds)
+    tab.click("Save request")
+    expect tab.texts(css(".request h2")) == ["You're first in line"]
+    expect tab.texts(css(".request h3")) == [berber, lamb] and tab.count(css("dialog")) == 0
+    expect tab.texts(css("[role=tab]"))[..2]
+      == ["Tonight No place yet Waiting", "Tue, Mar 2 Not chosen"]
+
+    wait_for(cy, 2, [fish])
+    tab.click("Change request")
+    tab.type("Portions", "3")
+    expect tab.has_text(css("dialog"), "moves you to the back of the line")
+    tab.click("Save request")
+    expect tab.texts(css(".request hgroup")) == [
+      "You're second in line You're waiting for 3 portions, and will get the first of these that has room.",
+    ]
+
+    expect tab.texts(css(".request h3")) == [berber, lamb] and not tab.screen().contains(fish)
+    tab.click("Withdraw")
+    tab.click("Stop waiting")
+    expect tab.is_visible("Join the waiting list") and in_line(dee) is none
+  })
+}
+
+test "the form offers each dish once, and only if its pot holds that many" with test_tabs {
+  play(() => {
+    tab = dinner_tab(checked_in("Ann", 9))
+    _ = host_with_menu()
+    tab.reload()
+    tab.click("Join the waiting list")
+    expect tab.value("Portions") == "8"
+    expect tab.texts(css(".field:last-of-type option")) == ["None", "Seven-vegetable couscous"]
+    tab.type("Portions", "4")
+    tab.type("First choice", fish)
+    tab.type("Second choice", lamb)
+    expect tab.count(css(".field:last-of-type option")) == 5
+    tab.type("Portions", "5")
+    expect tab.texts(css("dialog h3")) == [lamb]
+    tab.click("Save request")
+    expect banner(tab) == "You're having 5 × {lamb}. Nothing is ordered for 4 of you."
+  })
+}
+
+test "a form that's open as its request is met closes, and can't ask again" with test_tabs {
+  play(() => {
+    Riad { ann, dee, .. } = full_riad()
+    wait_for(dee, 1, [lamb])
+    tab = dinner_tab(dee)
+    tab.click("Change request")
+    ann.client.send(joining(ann, 3))
+    expect becomes_true(5s, () => tab.count(css("dialog")) == 0)
+    expect banner(tab) == "You're having 1 × {lamb}. Nothing is ordered for 2 of you."
+  })
+}
+
+test "a description that changes while the form is open stops it once" with test_tabs {
+  play(() => {
+    Riad { host, cy, .. } = full_riad()
+    tab = dinner_tab(cy)
+    tab.click("Join the waiting list")
+    tab.type("First choice", lamb)
+    describe_lamb(host, walnuts)
+    expect becomes_true(5s, () => tab.has_text(css("dialog"), walnuts))
+    tab.click("Save request")
+    expect in_line(cy) is none
+    tab.click("Save request")
+    expect in_line(cy) == (1, 2) and tab.count(css(".request .alert")) == 0
+  })
+}
+
+test "a request shows a dish that has changed or gone, and confirming keeps its place"
+    with test_tabs {
+  play(() => {
+    Riad { host, cy, dee, .. } = full_riad()
+    for guest in [copy cy, dee] { wait_for(guest, 2, [berber, fish]) }
+    was = dish_named(host, berber)
+    meaty = dish.Dish { ..was.dish, name: "Berber tagine", is_vegetarian: false }
+    _ = host.send(Server.menu.update(was.id, Edit.of(was.dish, meaty)))
+    host.send(Server.menu.set_offered(dish_named(host, fish).id, false))
+    tab = dinner_tab(cy)
+    expect tab.has_text(
+      css(".request .alert"),
+      "It was called {berber}. It's no longer vegetarian.",
+    )
+    expect tab.has_text(css(".request li:last-child"), "This isn't on offer at the moment.")
+    tab.click("Confirm Berber tagine")
+    expect tab.count(css(".request .alert")) == 0 and in_line(cy) == (1, 2)
   })
 }

@@ -1,7 +1,6 @@
 // These scenes call the server directly, as anyone could.
 import calls { Edit, ExportCall }
 import server/scenarios { TestClient, wait }
-import ./dinner
 import ./main { play }
 import ./menu { describe_lamb, walnuts }
 import ./orders {

@@ -17,7 +17,10 @@ pub SeatLetters is jobs.Queue {
 }
 
 // Sends them until the server stops.
-pub fn send_letters() { SeatLetters {}.run(database, :one_peer, send, hand_over_unless_sent) }
+pub fn send_letters() {
+  // allow(mass-assignment): Only this server writes its jobs.
+  SeatLetters {}.run(database, :one_peer, send, hand_over_unless_sent)
+}
 
 // Any change can seat a party, and a change can't read the mail settings. So it's only here that a
 // site which can't send email leaves the telling to the host.
@@ -25,7 +28,13 @@ fn send(job: jobs.Job<Seat>) -> Bool {
   if not account_mail.can_send() { return false }
   latest = database.state().notices.get(job.value.dish.dish_id)?.description
   subject = "Dinner at the riad: a place has come free for you"
-  notice_mail.send_to(mail_settings.mailer(), job, job.value.stay_id, subject, text_of(job.value, latest))
+  notice_mail.send_to(
+    mail_settings.mailer(),
+    job,
+    job.value.stay_id,
+    subject,
+    text_of(job.value, latest),
+  )
 }
 
 fn hand_over_unless_sent(edit db: State, edit tx: Tx, seat: Seat, is_sent: Bool) {

@@ -55,6 +55,11 @@ fn tell_seated(
   (earlier, saved) = (before.saved_line(date), db.saved_line(date))
   for stay_id, dish in seated {
     if saved.get(stay_id) != earlier.get(stay_id) { continue }
-    seat_notices.tell(edit db, edit tx, Seat { stay_id, date, portions: line[stay_id].portions, dish })
+    seat_notices.tell(edit db, edit tx, Seat {
+      stay_id,
+      date,
+      portions: line[stay_id].portions,
+      dish,
+    })
   }
 }

@@ -9,6 +9,7 @@ import ./note_form { NoteForm }
 import ./ordering { DishesToStart, PotToJoin }
 import ./pot_card { FreePot }
 import ./tagine { glaze_at }
+import ./waiting_card { JoinTheLine, OwnRequestCard }
 
 view DinnerScreen(id: Text, edit night: Date? = none) at "/stays/{id}" in Shell {
   live plan = await Server.dinner.plan(id)
@@ -50,11 +51,13 @@ view DinnerScreen(id: Text, edit night: Date? = none) at "/stays/{id}" in Shell 
 
 fn summary(night: PlannedNight) -> Text {
   if not night.dishes.is_empty() { return locale.list(night.dishes) }
-  if night.is_open { "Not chosen" } else { "No dinner" }
+  if not night.is_open { return "No dinner" }
+  if night.is_waiting { "No place yet" } else { "Not chosen" }
 }
 
 view OneNight(menu: NightMenu) {
   <NightBanner date={menu.date} is_open={menu.is_open}>{advice(menu)}</NightBanner>
+  if menu.waiting is some(waiting) { <OwnRequestCard night={menu} waiting={waiting}/> }
   <div class="pots">
     for i, pot in menu.pots key pot.order.pot_id {
       <PotToJoin night={menu} pot={pot} glaze={glaze_at(i)}/>
@@ -70,6 +73,7 @@ view OneNight(menu: NightMenu) {
     }
   </div>
   if not menu.to_start.is_empty() { <DishesToStart night={menu}/> }
+  if menu.waiting is none and not menu.to_wait_for.is_empty() { <JoinTheLine night={menu}/> }
 }
 
 // Says where the party stands that night.
@@ -87,6 +91,8 @@ fn advice(menu: NightMenu) -> Text {
     "The kitchen is closed."
   } else if not menu.is_open {
     "You have no dinner ordered."
+  } else if menu.waiting is not none {
+    "You're on the waiting list, and have no dinner ordered yet."
   } else {
     choices(can_join, can_start)
   }

@@ -122,13 +122,17 @@ view PotOnStove(pot: PotToCook, marks: Map<Text, Mark>, glaze: Glaze, is_open: B
 }
 
 view PartyNote(note: Str) {
-  if not note.is_blank() { <p class="note"><Icon name={icons.message_square_warning}/>{note}</p> }
+  if not note.is_blank() {
+    <p class="note"><Icon name={icons.message_square_warning}/>{note}</p>
+  }
 }
 
 view WaitingList(sheet: Sheet) {
   live people = sheet.line.sum(it => it.diners.people)
 
-  <h2>if sheet.is_open { "Waiting list" } else { "Waited, no place" }</h2>
+  <h2>
+    if sheet.is_open { "Waiting list" } else { "Waited, no place" }
+  </h2>
   <div class="card stack line">
     if sheet.is_open {
       <p class="row">

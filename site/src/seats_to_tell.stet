@@ -8,6 +8,7 @@ pub view SeatsToTell() {
   live found = Server.seat_notices.list()
 
   seats = @found else return
+
   if seats.is_empty() { return }
   <article class="card stack to-tell screen-only" aria-label="Seated from the waiting list">
     <strong class="warning" role="status">
