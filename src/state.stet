@@ -282,16 +282,6 @@ pub State is saved_state.Stored {
 
     tx.guard_rule("no dish takes the name of another that's in an open pot", names_are_clear)
 
-    diners_are_told = dishes.all_changes(before.dishes, (id, _, row) => {
-      entry = row else return true
-      tells_diners(before, after, id, entry.dish.description, tx.now)
-    })
-
-    tx.guard_rule(
-      "a new description has a notice for each party that has the dish",
-      diners_are_told,
-    )
-
     orders_fit =
       all_changed_nights(before, after, (date, was, now) => new_orders_fit(after, date, was, now))
     kept_portions = tx.keeps_rule(
@@ -344,6 +334,14 @@ fn rules_for_callers(before: State, after: State, edit tx: saved_state.Tx) {
     is_same_riad(before, after) or same_dinners,
   )
   proved require kept_dinners
+
+  // A party that the line then seats has read the new description already.
+  diners_are_told = after.dishes.all_changes(before.dishes, (id, _, row) => {
+    entry = row else return true
+    tells_diners(before, after, id, entry.dish.description, tx.now)
+  })
+
+  tx.guard_rule("a new description has a notice for each party that has the dish", diners_are_told)
 
   only_own_request = after.lines.all_changes(before.lines, (date, _, _) => {
     others_requests_match(before, after, tx.user_id, date)

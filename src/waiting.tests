@@ -1,0 +1,204 @@
+// Each kind of change that can make room, and what everyone then sees.
+import calls { Edit, Seen }
+import tasks
+import test_tabs { css }
+import server/scenarios { TestClient, checkpoint, wait }
+import ./dinner { banner, dinner_tab }
+import ./dish { Dish }
+import ./kitchen
+import ./main { play }
+import ./menu { almonds, describe_lamb, mails_to, walnuts }
+import ./orders {
+  chicken, dish_named, fish, joining, lamb, menu_for, pots_seen_by, race, starting, switching,
+}
+import ./pot_counts
+import ./requests { Riad, asking, berber, full_riad, in_line, kefta, wait_for, withdrawing }
+import ./riad_time { march }
+import ./seat_notices { to_tell }
+import ./stays { Guest }
+
+with scenarios
+
+fn cancel(host: TestClient, guest: Guest) {
+  listed = copy host.send(Server.stays.list(false)).first_where(it => it.id == guest.stay_id)
+    else panic("no such stay")
+  host.send(Server.stays.cancel(Seen.of(listed)))
+}
+
+// Tonight's pots, as the sheet gives them.
+fn cooking(host: TestClient) -> List<Text> {
+  host.send(Server.kitchen.sheet(none)).pots.map(pot => {
+    "{pot.dish.name}: {pot.diners.map(it => "{it.name} {it.people}").join(", ")}"
+  })
+}
+
+test "the sheet says what one more pot would seat, and that pot then does" with test_tabs {
+  play(() => {
+    Riad { host, cy, dee, .. } = full_riad()
+    wait_for(cy, 2, [berber, lamb])
+    wait_for(dee, 3, [lamb])
+    expect dinner_tab(cy).is_visible("You're first in line")
+    expect dinner_tab(dee).is_visible("You're second in line")
+
+    tab = host.open_tab("/kitchen")
+    expect banner(tab) == "12 portions in 2 pots so far."
+    expect tab.texts(css(".line li")) == ["Cy 2 × {berber}, or else {lamb}", "Dee 3 × {lamb}"]
+    expect tab.texts(css("tbody tr")) == ["Eve 1"] and tab.is_visible("5 waiting")
+    expect tab.is_visible("One more pot would seat 2")
+
+    since = checkpoint()
+    tab.type("Pots this night", "3")
+    tab.click("Set pots")
+    expect cooking(host)[2] == "{berber}: Cy 2" and mails_to("Cy", since).size == 1
+    expect dinner_tab(dee).is_visible("You're first in line")
+  })
+}
+
+test "a party that doesn't fit keeps its place, and those behind it are seated" {
+  play(() => {
+    Riad { host, ann, cy, dee, eve, .. } = full_riad()
+    wait_for(dee, 3, [lamb])
+    wait_for(cy, 2, [lamb])
+    wait_for(eve, 1, [lamb])
+    ann.client.send(joining(ann, 4))
+    expect cooking(host)[0] == "{lamb}: Ann 4, Cy 2"
+    expect [in_line(dee), in_line(eve), in_line(cy)] == [(1, 3), (2, 1), none]
+    ann.client.send(joining(ann, 1))
+    expect cooking(host)[0] == "{lamb}: Ann 1, Cy 2, Dee 3" and in_line(eve) == (1, 1)
+  })
+}
+
+test "a canceled stay's pot seats several parties, and each is told" {
+  play(() => {
+    Riad { host, bo, cy, dee, eve, .. } = full_riad()
+    wait_for(dee, 3, [kefta, chicken])
+    wait_for(cy, 2, [berber, kefta])
+    wait_for(eve, 1, [kefta])
+    since = checkpoint()
+    cancel(host, bo)
+    expect cooking(host) == ["{lamb}: Ann 6", "{kefta}: Dee 3, Cy 2, Eve 1"]
+    expect ["Dee", "Cy", "Ann"].map(name => mails_to(name, since).size) == [1, 1, 0]
+    expect to_tell(host) == ["Eve"]
+  })
+}
+
+test "a switch reuses its own pot, but a freed pot goes to the line, whoever else wants it" {
+  play(() => {
+    Riad { host, ann, bo, cy, dee, .. } = full_riad()
+    wait_for(cy, 2, [lamb])
+    ann.client.send(switching(ann, dish_named(host, kefta)))
+    expect cooking(host) == ["{chicken}: Bo 6", "{kefta}: Ann 6"] and in_line(cy) == (1, 2)
+
+    (left, started) = race(
+      bo.client.new_call(orders.leaving(bo)),
+      dee.client.new_call(starting(dee, dish_named(host, fish), 3)),
+    )
+
+    expect left.status() == 200 and started.contains("no free pot")
+    expect cooking(host) == ["{kefta}: Ann 6", "{lamb}: Cy 2"]
+  })
+}
+
+test "a dish with a new description waits to be confirmed, and that sends no mail" with test_tabs {
+  play(() => {
+    Riad { host, cy, .. } = full_riad()
+    wait_for(cy, 2, [lamb])
+    (was, since) = (dish_named(host, lamb), checkpoint())
+    larger = Dish { ..was.dish, description: walnuts, portions_per_pot: 8 }
+    _ = host.send(Server.menu.update(was.id, Edit.of(was.dish, larger)))
+    expect host.open_tab("/kitchen").texts(css(".line li"))
+      == ["Cy 2 × {lamb} Has to confirm {lamb}"]
+
+    tab = dinner_tab(cy)
+    expect tab.texts(css(".request .dish-text p")) == [walnuts]
+    tab.click("Confirm {lamb}")
+    expect banner(tab) == "You're having 2 × {lamb}."
+    expect mails_to("Cy", since).is_empty() and to_tell(host).is_empty()
+  })
+}
+
+test "a request that there's room for is met at once, and nobody is told" {
+  play(() => {
+    Riad { host, cy, eve, .. } = full_riad()
+    since = checkpoint()
+    wait_for(cy, 2, [lamb], day: 2)
+    wait_for(eve, 1, [lamb], day: 2)
+    expect pots_seen_by(cy, day: 2) == [(lamb, 3, 2)] and in_line(cy, day: 2) is none
+    expect mails_to("Cy", since).is_empty() and to_tell(host).is_empty()
+  })
+}
+
+test "nobody is seated after noon, and those who waited are listed" with test_tabs {
+  play(() => {
+    Riad { host, ann, cy, dee, .. } = full_riad()
+    wait_for(cy, 2, [lamb])
+    late = asking(dee, 3, [lamb])
+    wait(4h)
+    cancel(host, ann)
+    tab = host.open_tab("/kitchen")
+    expect banner(tab) == "Prepare 12 portions in 2 pots."
+    expect tab.is_visible("Waited, no place") and tab.texts(css(".line")) == ["Cy 2 × {lamb}"]
+
+    own = dinner_tab(cy)
+    expect own.is_visible("No place came free") and own.count(css(".night button")) == 0
+    expect dee.client.send(late) fails e and e.message.contains("closed at noon")
+  })
+}
+
+test "a larger pot, a dish that's offered again and more pots each night all seat the line" {
+  play(() => {
+    Riad { host, cy, dee, eve, .. } = full_riad()
+    wait_for(cy, 2, [lamb])
+    was = dish_named(host, lamb)
+    larger = Dish { ..was.dish, portions_per_pot: 8 }
+    _ = host.send(Server.menu.update(was.id, Edit.of(was.dish, larger)))
+    expect cooking(host)[0] == "{lamb}: Ann 6, Cy 2"
+
+    wait_for(dee, 3, [fish])
+    wait_for(eve, 1, [kefta])
+    host.send(Server.menu.set_offered(dish_named(host, fish).id, false))
+    _ = host.send(Server.pot_counts.set_usual(Edit.of(2, 4)))
+    expect cooking(host)[2..] == ["{kefta}: Eve 1"]
+    host.send(Server.menu.set_offered(dish_named(host, fish).id, true))
+    expect cooking(host)[2..] == ["{kefta}: Eve 1", "{fish}: Dee 3"]
+  })
+}
+
+test "a description that's put back seats those who read it, with just the one mail" {
+  play(() => {
+    Riad { host, ann, cy, .. } = full_riad()
+    wait_for(cy, 2, [lamb])
+    describe_lamb(host, walnuts)
+    ann.client.send(joining(ann, 4))
+    since = checkpoint()
+    describe_lamb(host, almonds)
+    expect cooking(host)[0] == "{lamb}: Ann 4, Cy 2"
+    expect mails_to("Cy", since).map(text => text.contains("waiting list")) == [true]
+  })
+}
+
+test "a party that withdraws just as a place comes free either has it or hasn't, and knows which" {
+  play(() => {
+    Riad { host, ann, cy, .. } = full_riad()
+    wait_for(cy, 2, [lamb])
+    (withdrew, _) = race(cy.client.new_call(withdrawing(cy)), ann.client.new_call(joining(ann, 4)))
+    if withdrew.status() == 200 {
+      expect cooking(host)[0] == "{lamb}: Ann 4"
+    } else {
+      expect withdrew.contains("met or changed") and cooking(host)[0] == "{lamb}: Ann 4, Cy 2"
+    }
+  })
+}
+
+test "three parties ask at once for two places, and each is seated or in line" {
+  play(() => {
+    Riad { ann, cy, dee, eve, .. } = full_riad()
+    ann.client.send(joining(ann, 4))
+    guests = [cy, dee, eve]
+    asks = guests.map(guest => guest.client.new_call(asking(guest, 1, [lamb])))
+    replies = simulate(only: [], () => tasks.map_index(3, i => asks[i].send()))
+    expect replies.all(reply => reply.status() == 200)
+    expect guests.filter_map(guest => in_line(guest)) == [(1, 1)]
+    expect guests.count(guest => menu_for(guest).pots[0].order.portions == 1) == 2
+  })
+}
