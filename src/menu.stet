@@ -38,7 +38,7 @@ NewDish is backend.Change {
     claim only_adjusts_open_nights(old db, db, tx.now) and keeps_every_order(old db, db)
 
     removed = removed_dish(db, @dish.name, tx.now)
-    id = removed?.id else tx.new_id()
+    id = removed?.id else id_for(edit db, edit tx, @dish.name)
     check_name_is_free(db, id, @dish.name, tx.now)
     db.dishes.insert(id, MenuEntry { dish: @dish })
     revise_open_pots(edit db, id, @dish, tx.now)
@@ -53,7 +53,7 @@ export mutation add_classics(_: Staff, edit db: State, edit tx: Tx) {
   for classic in classic_dishes {
     if id_named(db, classic.name) is not none { continue }
     removed = removed_dish(db, classic.name, tx.now)
-    id = removed?.id else tx.new_id()
+    id = removed?.id else id_for(edit db, edit tx, classic.name)
     check_name_is_free(db, id, classic.name, tx.now)
     db.dishes.insert(id, MenuEntry { dish: removed?.dish else classic })
   }
@@ -221,6 +221,28 @@ fn removed_dish(db: State, name: Str, now: Moment) -> MenuDish? {
   if not is_named(try pots.last_where(it => it.dish_id == pot.dish_id), name) { return none }
   description = db.notices.get(pot.dish_id)?.description else pot.dish.description
   MenuDish { id: pot.dish_id, dish: Dish { ..pot.dish, description }, is_offered: false }
+}
+
+// The id for a dish that's in no pot. If it was removed while a party waits for it, it gets its old
+// id back. Its last notice then goes, since nobody who was told has the dish any more.
+fn id_for(edit db: State, edit tx: Tx, name: Str) -> Text {
+  id = awaited_id(db, name, tx.now) else return tx.new_id()
+  db.notices.remove(id)
+  id
+}
+
+fn awaited_id(db: State, name: Str, now: Moment) -> Text? {
+  key = unicode.name_key(name)
+  in_pots =
+    db.nights_from_today(now).flat_map(date => db.night(date).pots.map((_, pot) => pot.dish_id))
+  for date in db.lines_from_today(now) {
+    for choice in db.line(date).values().flat_map(request => request.choices) {
+      if db.dishes.has(choice.dish_id) or in_pots.has(choice.dish_id) { continue }
+      if unicode.name_key(choice.name) == key { return choice.dish_id }
+    }
+  }
+
+  none
 }
 
 fn open_pots_named(db: State, name: Str, now: Moment) -> List<Pot> {

@@ -12,7 +12,9 @@ import ./orders {
   chicken, dish_named, fish, joining, lamb, menu_for, pots_seen_by, race, starting, switching,
 }
 import ./pot_counts
-import ./requests { Riad, asking, berber, full_riad, in_line, kefta, wait_for, withdrawing }
+import ./requests {
+  Riad, asking, berber, confirming, full_riad, in_line, kefta, wait_for, withdrawing,
+}
 import ./riad_time { march }
 import ./seat_notices { to_tell }
 import ./stays { Guest }
@@ -174,6 +176,42 @@ test "a description that's put back seats those who read it, with just the one m
     describe_lamb(host, almonds)
     expect cooking(host)[0] == "{lamb}: Ann 4, Cy 2"
     expect mails_to("Cy", since).map(text => text.contains("waiting list")) == [true]
+  })
+}
+
+test "a dish that's removed and added again is still the one that's waited for" {
+  play(() => {
+    Riad { host, cy, .. } = full_riad()
+    wait_for(cy, 2, [kefta])
+    was = dish_named(host, kefta)
+    host.send(Server.menu.remove(Seen.of(was)))
+    _ = host.send(Server.pot_counts.set_usual(Edit.of(2, 3)))
+    expect in_line(cy) == (1, 2)
+    match each("as it was", "with the classics", "changed") {
+      "as it was" => host.send(Server.menu.add(was.dish))
+      "with the classics" => host.send(Server.menu.add_classics())
+      else => {
+        host.send(Server.menu.add(Dish { ..was.dish, description: walnuts }))
+        cy.client.send(confirming(cy))
+      }
+    }
+
+    expect cooking(host)[2..] == ["{kefta}: Cy 2"]
+  })
+}
+
+test "a dish that comes back for the line isn't described by its old notice" {
+  play(() => {
+    Riad { host, cy, .. } = full_riad()
+    wait_for(cy, 2, [kefta])
+    was = dish_named(host, kefta)
+    edited = Edit.of(was.dish, Dish { ..was.dish, description: walnuts })
+    _ = host.send(Server.menu.update(was.id, edited))
+    host.send(Server.menu.remove(Seen.of(dish_named(host, kefta))))
+    host.send(Server.menu.add(was.dish))
+    since = checkpoint()
+    _ = host.send(Server.pot_counts.set_usual(Edit.of(2, 3)))
+    expect mails_to("Cy", since).map(text => text.contains(walnuts)) == [false]
   })
 }
 
