@@ -5,6 +5,7 @@ import server/scenarios { TestClient, anonymous }
 import server/two_worlds
 import ./account { joined, signed_in }
 import ./dinner
+import ./dish { Dish }
 import ./main { play }
 import ./orders {
   chicken, dish_named, fish, host_with_menu, joining, lamb, leaving, menu_for, start_pot, starting,
@@ -12,6 +13,7 @@ import ./orders {
 }
 import ./people { invited }
 import ./pot_counts
+import ./requests { asking, confirming, wait_for, withdrawing }
 import ./riad_time { march }
 import ./stays { Booking, Guest, booking_for, checked_in }
 import ./menu { describe_lamb }
@@ -23,6 +25,17 @@ test "each route keeps users apart" with scenarios {
   access_test.run(play, set_up_users, [
     :shared("/_calls/account/join"),
     :shared("/_calls/reset/*"),
+    :untested("/_calls/requests/*"),  // The next test has those.
+  ])
+}
+
+// With this set-up, the test notices that guests share how full each pot is, as they're meant to.
+test "each route keeps users apart while they wait for a place" with scenarios {
+  set_time_limit(5m)
+  access_test.run(play, set_up_waiting_users, [
+    :shared("/_calls/account/join"),
+    :shared("/_calls/reset/*"),
+    :shared_reply("/_calls/dinner/night_menu"),
   ])
 }
 
@@ -93,8 +106,34 @@ test "sharing a pot tells a guest nothing of the other party's note" with scenar
   })
 }
 
-// The host orders for another party. Then this guest, in a party of three, has each order route
-// accept them, and meets each refusal that the other party could cause.
+test "a guest can't tell what another party is waiting for, or for how many" with scenarios {
+  set_time_limit(5m)
+  two_worlds.run(play, worlds => {
+    (host, ann, bo) = (host_with_menu(), checked_in("Ann"), checked_in("Bo", 3))
+    _ = host.send(Server.pot_counts.set_usual(Edit.of(2, 0)))
+    (one, other) = (asking(ann, 1, [lamb]), asking(ann, 2, [fish, lamb]))
+    _ = worlds.secretly_either(
+      owner: ann.client,
+      outsiders: [bo.client, anonymous()],
+      () => ann.client.post_call(one),
+      () => ann.client.post_call(other),
+    )
+
+    wait_for(bo, 2, [lamb])
+    describe_lamb(host, "With quince.")
+    for call in [confirming(ann), withdrawing(ann)] {
+      expect bo.client.send(call) fails e and e.kind is :not_found
+    }
+
+    bo.client.send(confirming(bo))
+    bo.client.send(withdrawing(bo))
+    wait_for(bo, 3, [fish])
+    expect start_pot(host, bo, fish, 1) fails e and e.message.contains("no free pot")
+  })
+}
+
+// The host orders for another party. Then this guest, in a party of three, has each order and
+// request route accept them, and meets each refusal that the other party could cause.
 fn order_beside(host: TestClient, guest: Guest, other_stay_id: Text) {
   other = Guest { client: host, stay_id: other_stay_id }
   start_pot(host, other, fish, 2)
@@ -110,7 +149,13 @@ fn order_beside(host: TestClient, guest: Guest, other_stay_id: Text) {
     expect guest.client.send(call) fails e and e.message.contains("no free pot")
   }
 
+  _ = host.send(Server.pot_counts.set_for_night(march(2), Edit.of(2, 0)))
+  for party in [other, guest] { wait_for(party, 1, [lamb], day: 2) }
   describe_lamb(host, "With quince.")
+  guest.client.send(confirming(guest, day: 2))
+  guest.client.send(withdrawing(guest, day: 2))
+  wait_for(guest, 2, [lamb], day: 2)
+
   wanted = dish_named(host, lamb)
   guest.client.send(switching(guest, wanted))
   for call in [
@@ -118,12 +163,17 @@ fn order_beside(host: TestClient, guest: Guest, other_stay_id: Text) {
     joining(other, 1),
     leaving(other),
     switching(other, wanted),
+    asking(other, 1, [fish], day: 2),
+    confirming(other, day: 2),
+    withdrawing(other, day: 2),
   ] {
     expect guest.client.send(call) fails e and e.kind is :not_found
   }
 
   editing = Server.menu.update(wanted.id, Edit.of(wanted.dish, wanted.dish))
   expect guest.client.send(editing) fails e and e.kind is :forbidden
+  recounting = Server.pot_counts.set_usual(Edit.of(2, 3))
+  expect guest.client.send(recounting) fails e and e.kind is :forbidden
 
   late = joining(guest, 1)
   host.send(switching(other, wanted))
@@ -133,7 +183,7 @@ fn order_beside(host: TestClient, guest: Guest, other_stay_id: Text) {
 test "no request breaks a rule, or makes the server panic" (seed: request_search.Seed)
     with scenarios {
   set_time_limit(5m)
-  request_search.run(play, seed, set_up_users)
+  request_search.run(play, seed, set_up_waiting_users)
 }
 
 // List what a lower role may use after `except`, so that a route that's added later is refused too.
@@ -156,7 +206,7 @@ fn set_up_users(name: Str) -> Customer {
   guest.client.send(
     Server.orders.switch(guest.stay_id, march(3), order, Seen.of(dish_named(host, fish)))
   )
-  describe_lamb(host, "{dish_named(host, lamb).dish.description} Also quince.")
+  edit_lamb(host, 6, " Also quince.")
   _ = host.send(Server.pot_counts.set_for_night(march(2), Edit.of(2, 2)))
   Customer {
     people: [guest.client],
@@ -168,4 +218,29 @@ fn set_up_users(name: Str) -> Customer {
     refused: [(signed_out, "/_calls/account/me"), (cook, not_for_the_cook)],
     leavers: [(leaver, host.new_call(Server.people.set_disabled(leaver_id, true)))],
   }
+}
+
+// With no room for more lamb, the guest also uses each request route, and is left with it to
+// confirm.
+fn set_up_waiting_users(name: Str) -> Customer {
+  customer = set_up_users(name)
+  (host, client) = (copy customer.staff[0], copy customer.people[0])
+  guest = Guest { client, stay_id: client.send(Server.dinner.my_stays())[0].id }
+  full = menu_for(guest).pots[0].portions
+  host.send(Server.menu.set_offered(dish_named(host, lamb).id, false))
+  edit_lamb(host, full)
+  wait_for(guest, 1, [lamb])
+  guest.client.send(withdrawing(guest))
+  wait_for(guest, 1, [lamb])
+  edit_lamb(host, full, " Also figs.")
+  guest.client.send(confirming(guest))
+  edit_lamb(host, 6, " Also eggs.")
+  host.send(Server.menu.set_offered(dish_named(host, lamb).id, true))
+  customer
+}
+
+fn edit_lamb(host: TestClient, portions_per_pot: Int, added: Str = "") {
+  was = dish_named(host, lamb)
+  edited = Dish { ..was.dish, portions_per_pot, description: "{was.dish.description}{added}" }
+  _ = host.send(Server.menu.update(was.id, Edit.of(was.dish, edited)))
 }

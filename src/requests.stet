@@ -30,12 +30,12 @@ export mutation ask(
   var line = db.saved_line(date)
   was = line.get(stay_id).map(it => OwnRequest(it))
   seen.check_unchanged(was, changed_meanwhile)
-  dishes = menu.to_wait_for(db, night)
-  shown.check_unchanged(dishes, "The menu has just changed. Read it, and then try again.")
   if portions > db.people_without_portion(stay_id, date, night) {
     fail calls.invalid("You can only wait for those in your party who have no portion.")
   }
 
+  dishes = menu.to_wait_for(db, night)
+  shown.check_unchanged(dishes, "The menu has just changed. Read it, and then try again.")
   request = Request { portions, choices: choices_from(dishes, dish_ids, portions) }
   if was is some(earlier) and portions > earlier.portions { line.retain((id, _) => id != stay_id) }
   line[stay_id] = request

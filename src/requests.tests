@@ -41,14 +41,14 @@ pub fn wait_for(guest: Guest, portions: Portions, names: [Str], day: Int = 1) {
   guest.client.send(asking(guest, portions, names, day))
 }
 
-pub fn withdrawing(guest: Guest) -> ExportCall<()> {
-  seen = Seen.of(menu_for(guest).waiting.map(it => it.request))
-  Server.requests.withdraw(guest.stay_id, march(1), seen)
+pub fn withdrawing(guest: Guest, day: Int = 1) -> ExportCall<()> {
+  seen = Seen.of(menu_for(guest, day).waiting.map(it => it.request))
+  Server.requests.withdraw(guest.stay_id, march(day), seen)
 }
 
-pub fn confirming(guest: Guest) -> ExportCall<()> {
-  waiting = menu_for(guest).waiting else panic("they aren't waiting")
-  Server.requests.confirm(guest.stay_id, march(1), Seen.of(waiting.to_confirm[0]))
+pub fn confirming(guest: Guest, day: Int = 1) -> ExportCall<()> {
+  waiting = menu_for(guest, day).waiting else panic("they aren't waiting")
+  Server.requests.confirm(guest.stay_id, march(day), Seen.of(waiting.to_confirm[0]))
 }
 
 // The guest's place in line, and the portions that they're waiting for.
