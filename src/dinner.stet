@@ -39,7 +39,7 @@ export query plan(user: User, db: State, now: Now, stay_id: Text) -> Plan {
     date,
     is_open: riad_time.is_open(date, now),
     dishes: dishes_ordered(db.night(date), stay_id),
-    is_waiting: db.line(date).has(stay_id),
+    is_waiting: db.is_waiting(stay_id, date),
   })
 
   Plan {

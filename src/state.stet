@@ -178,6 +178,11 @@ pub fn State.line(self, date: Date) -> Line {
   line
 }
 
+pub fn State.is_waiting(self, stay_id: Str, date: Date) -> Bool {
+  @lines.read(date, line => line.has(stay_id)) == true
+    and @people_without_portion(stay_id, date, @night(date)) > 0
+}
+
 // The dates that have had a line, from today on.
 pub fn State.lines_from_today(self, now: Moment) -> List<Date> {
   @lines.all_by(it => it.day).from(Int(riad_time.today(now).day_number())).keys()
