@@ -6,6 +6,7 @@ import server/private_rows { Private }
 import ./access
 import ./dish { Dish }
 import ./line { Choice }
+import ./line_specs { waiting_for }
 import ./menu { MenuDish }
 import ./night { Night }
 import ./offer_specs {
@@ -132,6 +133,14 @@ export query night_menu(
     }
   }
 
+  claim if succeeds and not result.to_wait_for.is_empty() {
+    result.is_open and result.to_wait_for == menu.to_wait_for(db, db.saved_night(result.date))
+  }
+
+  claim if succeeds {
+    (result.waiting?.request.portions else 0) == waiting_for(db, result.date, stay_id)
+  }
+
   // It offers just these dishes to start and to switch to. offer_proofs.stet shows that the server
   // accepts each one.
   claim if succeeds {
@@ -182,6 +191,8 @@ export query night_menu(
 }
 
 fn waiting_on(db: State, date: Date, stay_id: Str, is_open: Bool) -> Waiting? {
+  claim (result?.request.portions else 0) == waiting_for(db, date, stay_id)
+
   line = db.line(date)
   (request, position) = (try line.get(stay_id), try line.position(stay_id))
   to_confirm = if is_open { menu.changed_since_read(db, db.night(date), request) } else { [] }

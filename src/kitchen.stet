@@ -6,9 +6,11 @@ import ./access
 import ./dish { Dish }
 import ./kitchen_specs {
   are_labeled, are_marked, has_warnings, is_labeled, is_marked, knows_diners, knows_guests,
-  knows_party, people_counted, people_in, shows_pot, shows_pots, shows_total, works_here,
+  knows_party, people_counted, people_in, people_in_line, shows_pot, shows_pots, shows_total,
+  works_here,
 }
 import ./line { Request }
+import ./line_specs { parties_waiting, waiting_for }
 import ./menu
 import ./night { Night, Pot, PotCount }
 import ./offer_specs { is_warning_for }
@@ -79,7 +81,14 @@ export query sheet(user: User, db: State, now: Now, wanted: Date?) -> Sheet {
   // Each line has its own party's name, room and note.
   claim if succeeds {
     (every pot in result.pots { are_labeled(db, pot.diners) })
+      and (every waiting in result.line { is_labeled(db, waiting.diners) })
       and are_labeled(db, result.without_dinner)
+  }
+
+  claim if succeeds {
+    result.line.map(it => it.diners.stay_id) == parties_waiting(db, shown) and every stay_id: Text {
+      people_in_line(result.line, stay_id) == waiting_for(db, shown, stay_id)
+    }
   }
 
   claim if succeeds {
@@ -196,27 +205,67 @@ fn marks_for(db: State, date: Date) -> Map<Text, Mark> {
 }
 
 fn line_on(db: State, user: User, date: Date, is_open: Bool) -> List<InLine> {
-  night = db.night(date)
-  db.line(date).map((stay_id, request) => InLine {
-    diners: diners(db, user, stay_id, request.portions),
-    dishes: dish_names(db, night, request),
-    to_confirm: if is_open { names_to_confirm(db, night, request) } else { [] },
-  })
+  claim if works_here(user) and knows_guests(db) { succeeds }
+  claim if succeeds {
+    result.map(it => it.diners.stay_id) == parties_waiting(db, date)
+      and every waiting in result { is_labeled(db, waiting.diners) }
+  }
+
+  claim if succeeds {
+    every stay_id: Text {
+      people_in_line(result, stay_id) == waiting_for(db, date, stay_id)
+    }
+  }
+
+  (night, line) = (db.night(date), db.line(date))
+  prove every id: Text { (line.get(id)?.portions else 0) == waiting_for(db, date, id) }
+  prove every id, _ in line { db.stays.row(id) is not none }
+  var listed = List<InLine>()
+  stay_ids = line.keys()
+  for done, stay_id in stay_ids {
+    invariant listed.map(it => it.diners.stay_id) == stay_ids[..done]
+    invariant every waiting in listed { is_labeled(db, waiting.diners) }
+    invariant every id: Text {
+      people_in_line(listed, id)
+        == if stay_ids[..done].has(id) { waiting_for(db, date, id) } else { 0 }
+    }
+
+    listed.push(in_line(db, user, night, stay_id, line[stay_id], is_open))
+  }
+
+  listed
 }
 
-fn dish_names(db: State, night: Night, request: Request) -> List<Text> {
-  request.choices.map(it => Text(menu.as_it_reads(db, night, it.dish_id)?.name else it.name))
-}
+fn in_line(
+  db: State,
+  user: User,
+  night: Night,
+  id: Str,
+  request: Request,
+  is_open: Bool,
+) -> InLine {
+  claim if works_here(user) and knows_party(db, id) { succeeds }
+  claim if succeeds {
+    result.diners.stay_id == id
+      and result.diners.people == request.portions
+      and is_labeled(db, result.diners)
+  }
 
-fn names_to_confirm(db: State, night: Night, request: Request) -> List<Text> {
-  menu.changed_since_read(db, night, request).map(it => Text(it.name))
+  changed = if is_open { menu.changed_since_read(db, night, request) } else { [] }
+  InLine {
+    diners: diners(db, user, id, request.portions),
+    dishes: request.choices.map(
+      it => Text(menu.as_it_reads(db, night, it.dish_id)?.name else it.name)
+    ),
+    to_confirm: changed.map(it => Text(it.name)),
+  }
 }
 
 fn seated_by_one_more_pot(db: State, date: Date) -> Int {
   (night, line) = (db.night(date), db.line(date))
   pot_count = PotCount.of(night.pot_count + 1) else return 0
   var larger = Night { ..night, pot_count }
-  _ = seating.serve(db, edit larger, line, "trial")
+  _ = seating.serve(db.dishes, edit larger, line, "trial")
   larger.portions() - night.portions()
 }
 
@@ -225,7 +274,7 @@ fn without_dinner(db: State, user: User, date: Date) -> List<Diners> {
   claim if succeeds { are_labeled(db, result) }
   claim if succeeds {
     every stay_id: Text {
-      people_in(result, stay_id)
+      people_in(result, stay_id) + waiting_for(db, date, stay_id)
         == max(0, db.people_staying(stay_id, date) - db.saved_night(date).portions_for(stay_id))
     }
   }

@@ -2,7 +2,7 @@
 import time { Date }
 import server/backend { User }
 import server/private_rows
-import ./kitchen { Diners, Mark, NightTotal, PotToCook, Sheet }
+import ./kitchen { Diners, InLine, Mark, NightTotal, PotToCook, Sheet }
 import ./night { Night, Pot }
 import ./offer_specs { is_warning_for }
 import ./roles { Role }
@@ -62,9 +62,15 @@ pub spec fn is_marked(db: State, date: Date, stay_id: Str, mark: Mark?) -> Bool 
   }
 }
 
-// How many of a party the sheet counts, in every pot and among those with no dinner.
+// How many of a party the sheet counts, in every pot, in the line and among those with no dinner.
 pub spec fn people_counted(sheet: Sheet, stay_id: Str) -> Int {
-  sheet.pots.sum(pot => people_in(pot.diners, stay_id)) + people_in(sheet.without_dinner, stay_id)
+  sheet.pots.sum(pot => people_in(pot.diners, stay_id))
+    + people_in_line(sheet.line, stay_id)
+    + people_in(sheet.without_dinner, stay_id)
+}
+
+pub spec fn people_in_line(line: [InLine], stay_id: Str) -> Int {
+  line.sum(it => if it.diners.stay_id == stay_id { it.diners.people } else { 0 })
 }
 
 pub spec fn people_in(lines: [Diners], stay_id: Str) -> Int {

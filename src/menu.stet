@@ -147,8 +147,21 @@ pub fn all_offered(db: State) -> List<MenuDish> {
 
 // The dishes that are offered, and then any others that are on that night.
 pub fn to_wait_for(db: State, night: Night) -> List<MenuDish> {
+  claim every offer in result {
+    is_on_offer(db, offer)
+      or any _, pot in night.pots { pot.dish_id == offer.id and pot.dish == offer.dish }
+  }
+
+  claim every one in result {
+    every other in result { one.id != other.id or one == other }
+  }
+
   var dishes = all_offered(db)
   for _, pot in night.pots {
+    invariant every one in dishes {
+      every other in dishes { one.id != other.id or one == other }
+    }
+
     if dishes.any(it => it.id == pot.dish_id) { continue }
     dishes.push(MenuDish { id: pot.dish_id, dish: pot.dish, is_offered: false })
   }

@@ -3,6 +3,7 @@
 import time { Date }
 import unicode
 import ./change_specs { only_revises, starts_only_offers }
+import ./line_specs { nights_obey_rules }
 import ./night { Night }
 import ./night_specs { has_same_orders, spares_others }
 import ./riad_time
@@ -36,11 +37,22 @@ pub fn others_orders_match(db: State, guest_id: Str, night: Night, other: Night)
   }))
 }
 
-// Whether each request is as it was and in the same order, apart from this guest's own.
+// Whether each request is as it was, apart from this guest's own.
 pub fn others_requests_match(before: State, after: State, guest_id: Str, date: Date) -> Bool {
+  claim result == every stay_id: Text {
+    before.is_guest_of(guest_id, stay_id)
+      or after.saved_line(date).get(stay_id) == before.saved_line(date).get(stay_id)
+  }
+
   (was, now) = (before.saved_line(date), after.saved_line(date))
-  was.entry_list().filter(it => not before.is_guest_of(guest_id, it.key))
-    == now.entry_list().filter(it => not before.is_guest_of(guest_id, it.key))
+  (was.keys() + now.keys()).all(
+    id => before.is_guest_of(guest_id, id) or now.get(id) == was.get(id)
+  )
+}
+
+pub fn others_keep_their_order(before: State, after: State, guest_id: Str, date: Date) -> Bool {
+  before.saved_line(date).keys().filter(id => not before.is_guest_of(guest_id, id))
+    == after.saved_line(date).keys().filter(id => not before.is_guest_of(guest_id, id))
 }
 
 pub fn changes_one_party(was: Night, now: Night) -> Bool {
@@ -91,6 +103,28 @@ spec fn keeps_places(was: Night, now: Night, stay_id: Str) -> Bool {
   opaque
 
   every pot_id: Text { now.order(pot_id, stay_id) == was.order(pot_id, stay_id) }
+}
+
+pub fn all_keep_dishes(before: State, after: State) -> Bool {
+  claim every is_host: Bool {
+    if nights_obey_rules(before, after, is_host) { result }
+  }
+
+  all_changed_nights(before, after, (_, was, now) => keeps_dishes(was, now))
+}
+
+pub fn all_follow_menu(before: State, after: State, is_host: Bool) -> Bool {
+  claim if nights_obey_rules(before, after, is_host) { result }
+
+  all_changed_nights(before, after, (_, was, now) => follows_menu(after, is_host, was, now))
+}
+
+pub fn all_new_orders_fit(before: State, after: State) -> Bool {
+  claim every is_host: Bool {
+    if nights_obey_rules(before, after, is_host) { result }
+  }
+
+  all_changed_nights(before, after, (date, was, now) => new_orders_fit(after, date, was, now))
 }
 
 pub fn keeps_dishes(was: Night, now: Night) -> Bool {

@@ -10,7 +10,7 @@ pub spec fn spares_others(before: Night, after: Night, stay_id: Str) -> Bool {
   every other: Text { other == stay_id or keeps_orders_of(before, after, other) }
 }
 
-spec fn keeps_orders_of(before: Night, after: Night, stay_id: Str) -> Bool {
+pub spec fn keeps_orders_of(before: Night, after: Night, stay_id: Str) -> Bool {
   after.portions_for(stay_id) == before.portions_for(stay_id) and every pot_id: Text {
     after.order(pot_id, stay_id) == before.order(pot_id, stay_id)
   }

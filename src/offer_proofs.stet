@@ -8,6 +8,7 @@ import ../share/portions { most_to_add }
 import ./dinner { NightMenu }
 import ./dish { Description, Portions }
 import ./orders
+import ./requests
 import ./state { State }
 
 // Returns none if there's no menu for this change's caller to choose from.
@@ -134,6 +135,34 @@ pub fn can_switch(
     Seen.of(pot.order),
     Seen.of(offer),
   ) catch _ {
+    return false
+  }
+
+  true
+}
+
+// The page offers a party any one of these dishes whose pot holds that many.
+pub fn can_wait(
+  edit db: State,
+  edit tx: Tx,
+  user: User,
+  stay_id: Text,
+  wanted: Date?,
+  pick: Int,
+  count: Portions,
+) -> Bool fails nothing {
+  claim result
+
+  menu = menu_for(db, tx, user, stay_id, wanted) else return true
+  offer = menu.to_wait_for.get(pick) else return true
+  if menu.waiting is not none or count > most_to_add(menu.undecided, offer.dish.portions_per_pot) {
+    return true
+  }
+
+  shown = Seen.of(menu.to_wait_for)
+  requests.ask(edit db, edit tx, menu.stay_id, menu.date, Seen.of(none), shown, count, [
+    offer.id,
+  ]) catch _ {
     return false
   }
 

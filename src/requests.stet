@@ -4,9 +4,12 @@ import calls { Seen }
 import time { Date }
 import server/backend { Tx }
 import ./dish { Portions }
-import ./line { Choice, Request }
+import ./line { Choice, Line, Request }
+import ./line_specs { changes_one_request, is_as_read }
 import ./menu { MenuDish }
+import ./offer_specs { may_order }
 import ./orders { night_to_change }
+import ./riad_time
 import ./state { State }
 
 pub data OwnRequest { portions: Int, choices: List<Choice> }
@@ -26,10 +29,21 @@ export mutation ask(
   portions: Portions,
   dish_ids: List<Text>,
 ) {
+  claim changes_one_request(old db, db, date, stay_id)
+  claim if succeeds {
+    may_order(old db, tx.user_id, tx.role, stay_id) and riad_time.is_open(date, tx.now)
+  }
+
+  claim if succeeds {
+    db.saved_line(date).get(stay_id) is some(saved)
+      and saved.portions == portions
+      and are_as_shown(saved.choices, shown.value, dish_ids)
+      and has_its_place((old db).saved_line(date), db.saved_line(date), stay_id, portions)
+  }
+
   night = night_to_change(db, tx, stay_id, date)
   var line = db.saved_line(date)
-  was = line.get(stay_id).map(it => OwnRequest(it))
-  seen.check_unchanged(was, changed_meanwhile)
+  seen.check_unchanged(line.get(stay_id).map(it => OwnRequest(it)), changed_meanwhile)
   if portions > db.people_without_portion(stay_id, date, night) {
     fail calls.invalid("You can only wait for those in your party who have no portion.")
   }
@@ -37,12 +51,53 @@ export mutation ask(
   dishes = menu.to_wait_for(db, night)
   shown.check_unchanged(dishes, "The menu has just changed. Read it, and then try again.")
   request = Request { portions, choices: choices_from(dishes, dish_ids, portions) }
-  if was is some(earlier) and portions > earlier.portions { line.retain((id, _) => id != stay_id) }
-  line[stay_id] = request
+  enter(edit line, stay_id, request)
   db.lines.put(date, line)
 }
 
+fn enter(edit line: Line, stay_id: Text, request: Request) {
+  claim has_its_place(old line, line, stay_id, request.portions)
+  claim every id: Text {
+    line.get(id) == if id == stay_id { request } else { (old line).get(id) }
+  }
+
+  if line.get(stay_id) is some(had) and request.portions > had.portions {
+    line.retain((id, _) => id != stay_id)
+    prove line.keys() == (old line).keys().filter(id => id != stay_id)
+  }
+
+  spec ahead = line
+  line[stay_id] = request
+  prove if not ahead.has(stay_id) { line.keys() == ahead.keys() + [stay_id] }
+}
+
+// Only a new request, or one for more portions, goes to the back.
+spec fn has_its_place(was: Line, now: Line, stay_id: Text, portions: Int) -> Bool {
+  opaque
+
+  if was.get(stay_id) is some(had) and portions <= had.portions {
+    now.keys() == was.keys()
+  } else {
+    now.keys() == was.keys().filter(id => id != stay_id) + [stay_id]
+  }
+}
+
+// Whether these are the dishes that have those ids, in that order and just as they were shown.
+spec fn are_as_shown(choices: [Choice], shown: [MenuDish], dish_ids: [Text]) -> Bool {
+  choices.size == dish_ids.size and every i, choice in choices {
+    choice.dish_id == dish_ids[i]
+      and any offer in shown { is_as_read(choice, offer.id, offer.dish) }
+  }
+}
+
 fn choices_from(dishes: [MenuDish], dish_ids: [Text], portions: Portions) -> List<Choice> {
+  claim if succeeds { are_as_shown(result, dishes, dish_ids) }
+  claim if dish_ids is [id]
+      and (any offer in dishes { offer.id == id })
+      and every offer in dishes { offer.id != id or portions <= offer.dish.portions_per_pot } {
+    succeeds
+  }
+
   if not 1 <= dish_ids.size <= 3 { fail calls.invalid("Choose one to three dishes.") }
   if dish_ids.any(id => dish_ids.count(it => it == id) > 1) {
     fail calls.invalid("Choose each dish only once.")
@@ -70,6 +125,20 @@ export mutation confirm(
   date: Date,
   seen: Seen<Choice>,
 ) {
+  claim changes_one_request(old db, db, date, stay_id)
+  claim if succeeds {
+    may_order(old db, tx.user_id, tx.role, stay_id) and riad_time.is_open(date, tx.now)
+  }
+
+  claim db.saved_line(date).keys() == (old db).saved_line(date).keys()
+  claim if succeeds {
+    (old db).saved_line(date).get(stay_id) is some(had)
+      and db.saved_line(date).get(stay_id) is some(saved)
+      and saved.portions == had.portions
+      and saved.choices
+        == had.choices.map(it => if it.dish_id == seen.value.dish_id { seen.value } else { it })
+  }
+
   night = night_to_change(db, tx, stay_id, date)
   id = seen.value.dish_id
   var line = db.saved_line(date)
@@ -90,6 +159,15 @@ export mutation withdraw(
   date: Date,
   seen: Seen<OwnRequest?>,
 ) {
+  claim changes_one_request(old db, db, date, stay_id)
+  claim if succeeds {
+    may_order(old db, tx.user_id, tx.role, stay_id) and riad_time.is_open(date, tx.now)
+  }
+
+  claim if succeeds {
+    db.saved_line(date).keys() == (old db).saved_line(date).keys().filter(id => id != stay_id)
+  }
+
   _ = night_to_change(db, tx, stay_id, date)
   var line = db.saved_line(date)
   seen.check_unchanged(line.get(stay_id).map(it => OwnRequest(it)), changed_meanwhile)

@@ -8,11 +8,15 @@ import ./seat_mail { SeatLetters }
 import ./state { State }
 
 // Call this in the change that seats them.
-pub fn tell(edit db: State, edit tx: Tx, seat: Seat) {
-  if db.stays.get(seat.stay_id)?.guest_id is none {
-    db.untold_seats.insert(tx.new_id(), seat)
-  } else {
-    SeatLetters {}.add(edit tx, seat.stay_id, seat)
+pub fn tell(edit db: State, edit tx: Tx, seats: [Seat]) {
+  claim identical(db, State { ..old db, untold_seats: db.untold_seats })
+
+  for seat in seats {
+    if db.stays.get(seat.stay_id)?.guest_id is none {
+      db.untold_seats.insert(tx.new_id(), seat)
+    } else {
+      SeatLetters {}.add(edit tx, seat.stay_id, seat)
+    }
   }
 }
 

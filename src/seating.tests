@@ -1,4 +1,4 @@
-import ./state { MenuEntry }
+import ./state { MenuEntry, State }
 
 const lamb = Dish { name: "Lamb" }
 const fish = Dish { name: "Fish", portions_per_pot: 4 }
@@ -23,7 +23,7 @@ fn asking(portions: Portions, dishes: [Dish]) -> Request {
 
 // Serves the line, and describes each pot.
 fn served(db: State, take night: Night, requests: List<(Text, Request)>) -> List<Text> {
-  _ = serve(db, edit night, Map.of_pairs(requests), "new")
+  _ = serve(db.dishes, edit night, Map.of_pairs(requests), "new")
   night.pots.map((_, pot) => {
     "{pot.dish.name}: {pot.orders.map((id, portions) => "{id} {portions}").join(", ")}"
   })

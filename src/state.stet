@@ -9,11 +9,12 @@ import server/store
 import ./change_specs { keeps_closed_nights, passes_on_no_note }
 import ./dish { Dish, Portions }
 import ./line { Line, Request, Seat }
+import ./line_specs { is_request_of, is_settled, nights_obey_rules, parties_waiting, waiting_for }
 import ./night { Night, PotCount }
 import ./night_rules {
-  all_changed_nights, changes_one_party, follows_menu, is_same_riad, keeps_dishes,
-  keeps_past_counts, new_orders_fit, others_orders_match, others_requests_match, owns_name,
-  spares_those_staying, stay_covers_orders,
+  all_changed_nights, all_follow_menu, all_keep_dishes, all_new_orders_fit, changes_one_party,
+  is_same_riad, keeps_past_counts, others_keep_their_order, others_orders_match,
+  others_requests_match, owns_name, spares_those_staying, stay_covers_orders,
 }
 import ./notice { Notice }
 import ./notice_rules { tells_diners }
@@ -37,6 +38,8 @@ pub MenuIndexes is store.Indexes<Text, MenuEntry> {
     @name.add_unique(unicode.name_key(entry.dish.name))
   }
 }
+
+pub type Dishes = store.Table<Text, MenuEntry, store.InMemory, MenuIndexes>
 
 // These two indexes hold day numbers, since a proof can't follow a range of keys that are dates.
 pub data StayIndexes { guest: store.Index<Text>, departure: store.Index<Int> }
@@ -63,8 +66,8 @@ pub LineIndexes is store.Indexes<Date, Line> {
 pub type State {
   // By user id, for those who were invited in People. To show a name, call `account.name_of`.
   pub names: store.Table<Text, UserName> = store.Table(),
-  pub dishes: store.Table<Text, MenuEntry, store.InMemory, MenuIndexes> = store.Table(),  // by id
-  pub stays: store.Table<Text, Stay, store.InMemory, StayIndexes> = store.Table(),        // by id
+  pub dishes: Dishes = store.Table(),                                               // by id
+  pub stays: store.Table<Text, Stay, store.InMemory, StayIndexes> = store.Table(),  // by id
 
   // By stay id, which is also each row's owner.
   pub parties: store.Table<Text, Private<Party>> = store.Table(),
@@ -166,11 +169,25 @@ pub fn State.saved_line(self, date: Date) -> Line { @lines.get(date) else Line()
 
 // A night's line, with each request cut down to the party's people who have no portion.
 pub fn State.line(self, date: Date) -> Line {
+  claim every stay_id: Text { is_request_of(self, date, stay_id, result.get(stay_id)) }
+  claim result.keys() == parties_waiting(self, date)
+
   var line = Line()
   saved = @saved_line(date)
   if saved.is_empty() { return line }
   night = @night(date)
-  for stay_id, request in saved {
+  stay_ids = saved.keys()
+  for done, stay_id in stay_ids {
+    invariant line.keys() == stay_ids[..done].filter(id => waiting_for(self, date, id) > 0)
+    invariant every id: Text {
+      if stay_ids[..done].has(id) {
+        is_request_of(self, date, id, line.get(id))
+      } else {
+        not line.has(id)
+      }
+    }
+
+    request = saved[stay_id]
     portions = min(request.portions, @people_without_portion(stay_id, date, night))
     if portions > 0 { line[stay_id] = Request { ..request, portions } }
   }
@@ -179,12 +196,18 @@ pub fn State.line(self, date: Date) -> Line {
 }
 
 pub fn State.is_waiting(self, stay_id: Str, date: Date) -> Bool {
+  claim result == (waiting_for(self, date, stay_id) > 0)
+
   @lines.read(date, line => line.has(stay_id)) == true
     and @people_without_portion(stay_id, date, @night(date)) > 0
 }
 
 // The dates that have had a line, from today on.
 pub fn State.lines_from_today(self, now: Moment) -> List<Date> {
+  claim every date: Date {
+    result.has(date) == (riad_time.today(now) <= date and @lines.row(date) is not none)
+  }
+
   @lines.all_by(it => it.day).from(Int(riad_time.today(now).day_number())).keys()
 }
 
@@ -208,7 +231,16 @@ pub State is saved_state.Stored {
   // Each change has two steps: what its caller asked for, and then the seating of those who wait.
   fn add_to_change(before: State, edit after: State, edit tx: saved_state.Tx) {
     rules_for_callers(before, after, edit tx)
-    waiting.serve_lines(before, edit after, edit tx)
+
+    // Each mutation's proof is much shorter if it shows these before the lines are served.
+    prove nights_obey_rules(before, after, tx.role >= Role.host.rank())
+    prove passes_on_no_note(before, after)
+
+    dates = waiting.nights_to_serve(before, after, tx.now)
+    waiting.serve_lines(before, edit after, edit tx, dates)
+    proved require every date in dates {
+      not riad_time.is_open(date, tx.now) or is_settled(after, date)
+    }
   }
 
   // This runs after every change, and if a rule is broken, nothing is saved. Each `proved require`
@@ -267,12 +299,11 @@ pub State is saved_state.Stored {
     )
     proved require kept_riad
 
-    same_dishes = all_changed_nights(before, after, (_, was, now) => keeps_dishes(was, now))
+    same_dishes = all_keep_dishes(before, after)
     kept_dishes = tx.keeps_rule("a pot's dish never changes", same_dishes)
     proved require kept_dishes
 
-    from_menu =
-      all_changed_nights(before, after, (_, was, now) => follows_menu(after, is_host, was, now))
+    from_menu = all_follow_menu(before, after, is_host)
     kept_menu = tx.keeps_rule(
       "a pot goes on with an offered dish, and then only follows the host's menu",
       from_menu,
@@ -287,8 +318,7 @@ pub State is saved_state.Stored {
 
     tx.guard_rule("no dish takes the name of another that's in an open pot", names_are_clear)
 
-    orders_fit =
-      all_changed_nights(before, after, (date, was, now) => new_orders_fit(after, date, was, now))
+    orders_fit = all_new_orders_fit(before, after)
     kept_portions = tx.keeps_rule(
       "a party orders at most a portion each, on the nights of their stay",
       orders_fit,
@@ -354,4 +384,10 @@ fn rules_for_callers(before: State, after: State, edit tx: saved_state.Tx) {
 
   kept_line = tx.keeps_rule("a guest changes only their own request", is_host or only_own_request)
   proved require kept_line
+
+  same_order = after.lines.all_changes(before.lines, (date, _, _) => {
+    others_keep_their_order(before, after, tx.user_id, date)
+  })
+
+  tx.guard_rule("a guest doesn't change the order of others in line", is_host or same_order)
 }

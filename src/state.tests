@@ -125,7 +125,7 @@ test "a guest changes only their own request" {
   expect broken_by("ann", db => wait_in_line(edit db, ["ann"], day: 2)).contains("own request")
   expect broken_by("ann", db => wait_in_line(edit db, ["bo"], day: 3)).contains("own request")
   expect broken_by("cook", db => wait_in_line(edit db, ["ann", "bo"], day: 2))
-    .contains("own request")
+    .contains("order of others")
 }
 
 test "even the host changes a night's orders for one party at a time" {

@@ -166,6 +166,21 @@ test "a larger pot, a dish that's offered again and more pots each night all sea
   })
 }
 
+test "one change seats a party on each night that it makes room, with a mail for each" {
+  play(() => {
+    Riad { host, cy, .. } = full_riad()
+    _ = host.send(Server.pot_counts.set_for_night(march(1), Edit.of(2, 3)))
+    _ = host.send(Server.pot_counts.set_usual(Edit.of(2, 0)))
+    for day in [2, 3] { wait_for(cy, 2, [kefta], day) }
+    wait(4h)
+    since = checkpoint()
+    _ = host.send(Server.pot_counts.set_usual(Edit.of(0, 1)))
+    expect [2, 3].all(day => pots_seen_by(cy, day) == [(kefta, 2, 2)])
+    expect mails_to("Cy", since).map(text => Text(text.lines()[0])).sorted()
+      == ["You were on the waiting list for March 2.", "You were on the waiting list for March 3."]
+  })
+}
+
 test "a description that's put back seats those who read it, with just the one mail" {
   play(() => {
     Riad { host, ann, cy, .. } = full_riad()
