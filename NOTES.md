@@ -1,5 +1,9 @@
 # Notes
 
+## Open questions
+- Should the host also see the seated parties that are being mailed? Today they see only those to tell in person. So while the relay is down, a seat's mail is tried for three days before the host hears of it, and only the guest's page and the sheet show the order.
+- If one change seats a party on several nights, should that be one email? Today it's one for each night.
+
 ## Rules that always hold
 Pots
 - A night never has more pots on than the cook has, even if two guests claim the last one together.
