@@ -30,16 +30,21 @@ pub data SeatToTell {
   description: Text,
 }
 
-// Those whom a host has to tell in person. A party that no longer has that night is left out.
+// Those whom a host has to tell in person. A party that no longer has that dinner is left out.
 export query list(host: Staff, db: State) -> List<SeatToTell> {
   db.untold_seats.all()
     .to_list()
-    .filter(((_, seat)) => db.people_staying(seat.stay_id, seat.date) > 0)
+    .filter(((_, seat)) => still_has(db, seat))
     .map(((id, seat)) => listed(db, host, id, seat))
 }
 
 // A seat's row is never edited, so its id says all that the host saw.
 export mutation dismiss(_: Staff, edit db: State, id: Text) { db.untold_seats.remove(id) }
+
+fn still_has(db: State, seat: Seat) -> Bool {
+  db.people_staying(seat.stay_id, seat.date) > 0
+    and db.night(seat.date).parties_having(seat.dish.dish_id).has(seat.stay_id)
+}
 
 fn listed(db: State, host: Staff, id: Str, seat: Seat) -> SeatToTell {
   Seat { stay_id, date, portions, dish } = seat

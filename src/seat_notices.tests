@@ -59,12 +59,14 @@ test "any screen shows the host whom to tell, until they're done" with test_tabs
   })
 }
 
-test "a party that has lost the night no longer has to be told" {
+test "a party that has lost its seat isn't to be told of it, even if it gets the night back" {
   play(() => {
     Riad { host, ann, eve, .. } = full_riad()
     wait_for(eve, 1, [lamb])
     ann.client.send(joining(ann, 5))
     rebook(host, eve, it => Booking { ..it, arrival: march(2) })
+    expect to_tell(host).is_empty()
+    rebook(host, eve, it => Booking { ..it, arrival: march(1) })
     expect to_tell(host).is_empty()
   })
 }
