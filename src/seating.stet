@@ -134,6 +134,11 @@ fn seat(
 ) {
   proved require is_place(dishes, night, choice, portions, place)
   claim is_given(old night, night, stay_id, choice, portions)
+  claim match place {
+    :in_pot(id) => night.order(id, stay_id) == (old night).order(id, stay_id) + portions
+    :in_free_pot(_) => night.pots.size == (old night).pots.size + 1
+  }
+
   claim spares_others(old night, night, stay_id) and only_adds_pots(dishes, old night, night)
   claim every other: Request {
     if can_be_met(dishes, night, other) { can_be_met(dishes, old night, other) }
