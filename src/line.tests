@@ -45,7 +45,7 @@ data Model {
   pot_count: Int = 2,
   pots: List<ModelPot> = [],
   line: List<Wish> = [],
-  told: List<Text> = [],
+  told: List<(Who, Food)> = [],
 }
 
 fn Model.hungry(self, who: Who) -> Int {
@@ -75,7 +75,7 @@ fn Model.settle(edit self, asker: Who?) {
     for (food, had_nuts) in wish.read {
       if had_nuts == @recipes[Int(food)].has_nuts and @put(wish.who, food, wish.portions) {
         _ = @line.remove(i)
-        if asker != wish.who { @told.push(wish.who.name) }
+        if asker != wish.who { @told.push((wish.who, food)) }
         return @settle(asker)
       }
     }
@@ -209,7 +209,10 @@ test "the line agrees with a plain model" (steps: Steps) with scenarios {
       var larger = Model { ..model, pot_count: model.pot_count + 1 }
       larger.settle(none)
       expect sheet.one_more_pot_seats == Who.all.sum(who => model.hungry(who) - larger.hungry(who))
-      expect to_tell(host) == model.told
+      expect to_tell(host)
+        == model.told
+          .filter(((who, food)) => model.pots.any(pot => pot.food == food and pot.plates.has(who)))
+          .map(((who, _)) => Text(who.name))
     }
   })
 }
