@@ -1,8 +1,7 @@
 # Notes
 
 ## Open questions
-- Should the host also see the seated parties that are being mailed? Today they see only those to tell in person. So while the relay is down, a seat's mail is tried for three days before the host hears of it, and only the guest's page and the sheet show the order.
-- If one change seats a party on several nights, should that be one email? Today it's one for each night.
+- What should "Eating out" do after noon, for a party that has an order or a request tonight? It's meant to work at any hour and take them out of both, but both are final at noon. Today noon wins: the party is eating out, but its portions are still cooked, it stays under "Waited, no place", and the sheet marks those lines "Eating out". Should the portions come off instead?
 
 ## Rules that always hold
 Pots
@@ -26,9 +25,13 @@ The waiting list
 - The line gives me only the portions that I asked for, of a dish that I chose and have read, and only once.
 - When I'm seated, I'm mailed or the host is told to tell me, unless it was as my own request was saved or confirmed.
 
+Eating out
+- While we're eating out, we aren't listed as still to choose, and the waiting list doesn't seat us.
+- Nobody but me and the host can say that I'm eating out, or take it back.
+
 Who may see and do what
-- **A guest** sees their own stays, and for each night the dishes that are on and how full each pot is. They order for their party, and leave a note for the cook. They see their own request and place in line. They never see another party's name, room, note or request.
-- **The cook** sees each night's portions and waiting list, and each party's name, room and note. The cook changes none of it.
+- **A guest** sees their own stays, and for each night the dishes that are on and how full each pot is. They order for their party, and leave a note for the cook. They see their own request and place in line. They never see another party's name, room, note or request, or that it's eating out.
+- **The cook** sees each night's portions and waiting list, who is eating out, and each party's name, room and note. The cook changes none of it.
 - **The host** sees everything, and is the only one who changes the menu, the number of pots, the stays and people's accounts.
 - **A visitor** can only sign in, or choose a password by a mailed link. Nobody can make their own account.
 
@@ -71,9 +74,20 @@ Who may see and do what
 - A dish is passed over for a party while its name, description or vegetarian mark differs from what they read. Their page shows the new one to confirm, and the sheet says who has to. Saving a change to the request also counts as reading its dishes.
 - A request is refused from a screen that showed other dishes than there now are. Changing or withdrawing one is refused if it has meanwhile been met or changed.
 - A dish that's no longer offered, is removed, or whose pot has become too small stays in the request, and is passed over while it has no room. The page says if it's neither offered nor on. A removed dish that's added again, under the name that they read, is the dish that they're waiting for.
-- A party that's seated gets one email for each night, with the night, the portions, the dish and its description. It's tried for three days, as a new description's is. A party that's seated by its own order, as when that shrinks its request, is told too.
+- A party that's seated gets one email for each night, with the night, the portions, the dish and its description. It's tried for three days, as a new description's is, and the host isn't shown it meanwhile. A party that's seated by its own order, as when that shrinks its request, is told too.
 - If they have no address, the site can't send email or the mail is refused or given up, every screen shows the hosts whom to tell, until one presses Done. A party that no longer has that night, or that dish, is left out.
 - The sheet lists the line in order. Those people aren't under "Still to choose" or "Not dining", or in the portions to prepare. Each open night in its week shows how many people are waiting, if any are.
 - If one more pot would seat anyone, and an open night has fewer than 12, its sheet says "One more pot would seat N", counting people.
 - At noon the line closes. The sheet lists those who waited under "Waited, no place", with no more people than are still staying and have no portion, and their own page says that no place came free.
 - If the server's clock is set back, a line that opens again is served at the next change to that night, the menu or a stay.
+
+### Eating out
+- A party's guest or the host can say that it's eating out, or take that back, at any hour, for tonight or a later night of the stay. It's for the whole party and that night alone. An earlier night can't be changed either way.
+- On an open night it takes them out of every pot and off the waiting list in one change, and what that frees goes to the line. The page asks first if they're in either. It's refused from a screen that showed another number of portions for them, or was wrong about whether they're waiting.
+- After noon it changes no order and no request. The page says so, and asks first, if they have either. Their lines in the pots and under "Waited, no place" are marked "Eating out", on that night's sheet from then on.
+- The sheet, on screen and in print, lists the party's people who are in no pot and no line under "Eating out", in place of "Still to choose" or "Not dining". The party's page and its list of nights say "Eating out".
+- "We'll be in after all" gives back no order and no place in line.
+- An order or a request for that night takes it back, unless that's refused.
+- It goes when the stay loses that night, even one that has closed, and doesn't come back with the night.
+- Saying it again, or taking it back again, is accepted and changes nothing.
+- If the server's clock is set back, a party that said it after noon keeps its order, and loses its request when that line is next served.
