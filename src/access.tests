@@ -6,6 +6,7 @@ import server/two_worlds
 import ./account { joined, signed_in }
 import ./dinner
 import ./dish { Dish }
+import ./eating_out { coming_in, eat_out }
 import ./main { play }
 import ./orders {
   chicken, dish_named, fish, host_with_menu, joining, lamb, leaving, menu_for, start_pot, starting,
@@ -206,6 +207,9 @@ fn set_up_users(name: Str) -> Customer {
   guest.client.send(
     Server.orders.switch(guest.stay_id, march(3), order, Seen.of(dish_named(host, fish)))
   )
+  eat_out(guest, day: 2)
+  guest.client.send(coming_in(guest, day: 2))
+  eat_out(guest, day: 2)
   edit_lamb(host, 6, " Also quince.")
   _ = host.send(Server.pot_counts.set_for_night(march(2), Edit.of(2, 2)))
   Customer {

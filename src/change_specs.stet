@@ -85,3 +85,17 @@ pub spec fn starts_only_offers(db: State, was: Night, now: Night) -> Bool {
     was_on(was, id, pot) or (not was.pots.has(id) and db.offers(pot.dish_id, pot.dish))
   }
 }
+
+// Whether the party is eating out that night just if `is_out`, and all others are as they were.
+pub spec fn sets_eating_out(
+  before: State,
+  after: State,
+  stay_id: Str,
+  date: Date,
+  is_out: Bool,
+) -> Bool {
+  after.nights_out.differs_only_at(before.nights_out, stay_id) and every day: Date {
+    after.is_eating_out(stay_id, day)
+      == if day == date { is_out } else { before.is_eating_out(stay_id, day) }
+  }
+}

@@ -5,6 +5,7 @@ import server/backend { Now, Tx, User }
 import server/private_rows { Private }
 import ./access
 import ./dish { Dish }
+import ./eating_out { Stake }
 import ./line { Choice }
 import ./line_specs { waiting_for }
 import ./menu { MenuDish }
@@ -29,7 +30,7 @@ export query my_stays(user: User, db: State, now: Now) -> List<OwnStay> {
 }
 
 // `dishes` names what the party has ordered.
-pub data PlannedNight { date: Date, is_open: Bool, dishes: List<Text>, is_waiting: Bool }
+pub data PlannedNight { date: Date, is_open: Bool, dishes: List<Text>, is_waiting: Bool, is_eating_out: Bool }
 pub data Plan { name: Text, party_size: Int, note: Note, today: Date, nights: List<PlannedNight> }
 
 export query plan(user: User, db: State, now: Now, stay_id: Text) -> Plan {
@@ -41,6 +42,7 @@ export query plan(user: User, db: State, now: Now, stay_id: Text) -> Plan {
     is_open: riad_time.is_open(date, now),
     dishes: dishes_ordered(db.night(date), stay_id),
     is_waiting: db.is_waiting(stay_id, date),
+    is_eating_out: db.is_eating_out(stay_id, date),
   })
 
   Plan {
@@ -100,6 +102,8 @@ pub data NightMenu {
   to_start: List<MenuDish>,
   to_wait_for: List<MenuDish>,
   waiting: Waiting?,
+  is_eating_out: Bool,
+  stake: Stake,
 }
 
 export query night_menu(
@@ -140,6 +144,8 @@ export query night_menu(
   claim if succeeds {
     (result.waiting?.request.portions else 0) == waiting_for(db, result.date, stay_id)
   }
+
+  claim if succeeds { result.is_eating_out == db.is_eating_out(stay_id, result.date) }
 
   // It offers just these dishes to start and to switch to. offer_proofs.stet shows that the server
   // accepts each one.
@@ -187,6 +193,8 @@ export query night_menu(
     to_start,
     to_wait_for: if is_open and undecided > 0 { menu.to_wait_for(db, night) } else { [] },
     waiting: waiting_on(db, date, stay_id, is_open),
+    is_eating_out: db.is_eating_out(stay_id, date),
+    stake: eating_out.stake_of(db, stay_id, date),
   }
 }
 

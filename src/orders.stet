@@ -158,7 +158,7 @@ fn check_unchanged(seen: Seen<Order>, night: Night, stay_id: Str) {
   seen.check_unchanged(Order { pot_id, portions: night.order(pot_id, stay_id) })
 }
 
-fn save(edit db: State, stay_id: Str, date: Date, night: Night) {
+pub fn save(edit db: State, stay_id: Str, date: Date, night: Night) {
   proved require spares_others(db.saved_night(date), night, stay_id)
   proved require starts_only_offers(db, db.saved_night(date), night)
 

@@ -4,6 +4,7 @@ import server/http
 import ./account
 import ./account_mail
 import ./dinner
+import ./eating_out
 import ./kitchen
 import ./menu
 import ./notice_mail
@@ -29,6 +30,7 @@ pub fn config() -> http.Config {
 pub fn add(edit router: backend.Router) {
   account.add_routes(edit router)
   dinner.add_routes(edit router)
+  eating_out.add_routes(edit router)
   kitchen.add_routes(edit router)
   menu.add_routes(edit router)
   notices.add_routes(edit router)

@@ -6,7 +6,7 @@ import server/members
 import server/private_rows { Private }
 import server/saved_state
 import server/store
-import ./change_specs { keeps_closed_nights, passes_on_no_note }
+import ./change_specs { keeps_closed_nights, passes_on_no_note, sets_eating_out }
 import ./dish { Dish, Portions }
 import ./line { Line, Request, Seat }
 import ./line_specs { is_request_of, is_settled, nights_obey_rules, parties_waiting, waiting_for }
@@ -82,6 +82,9 @@ pub type State {
   // A closed night's row is the line as it was at noon. To show one, call `State.line`.
   pub lines: store.Table<Date, Line, store.InMemory, LineIndexes> = store.Table(),
   pub untold_seats: store.Table<Text, Seat> = store.Table(),  // by id, for a host to tell in person
+
+  // By stay id, the nights on which that party is eating out.
+  pub nights_out: store.Table<Text, Set<Date>> = store.Table(),
 }
 
 pub State is store.Tables
@@ -202,6 +205,21 @@ pub fn State.is_waiting(self, stay_id: Str, date: Date) -> Bool {
     and @people_without_portion(stay_id, date, @night(date)) > 0
 }
 
+pub fn State.is_eating_out(self, stay_id: Str, date: Date) -> Bool {
+  claim result == (@nights_out.row(stay_id) is some(dates) and dates.has(date))
+
+  @nights_out.get(stay_id) is some(dates) and dates.has(date)
+}
+
+pub fn State.set_eating_out(edit self, stay_id: Str, date: Date, is_out: Bool) {
+  claim sets_eating_out(old self, self, stay_id, date, is_out)
+
+  if @is_eating_out(stay_id, date) == is_out { return }
+  var dates = @nights_out.get(stay_id) else Set<Date>()
+  if is_out { dates.add(date) } else { dates.retain(it => it != date) }
+  @nights_out.put(stay_id, dates)
+}
+
 // The dates that have had a line, from today on.
 pub fn State.lines_from_today(self, now: Moment) -> List<Date> {
   claim every date: Date {
@@ -260,6 +278,7 @@ pub State is saved_state.Stored {
       notices: _,
       lines,
       untold_seats: _,
+      nights_out,
     } = after
 
     is_host = tx.role >= Role.host.rank()
@@ -278,6 +297,14 @@ pub State is saved_state.Stored {
       notes.all_changes(before.notes, (id, _, _) => before.is_guest_of(tx.user_id, id))
     kept_notes = tx.keeps_rule("a guest changes only their own note", is_host or only_own_note)
     proved require kept_notes
+
+    only_own_nights =
+      nights_out.all_changes(before.nights_out, (id, _, _) => before.is_guest_of(tx.user_id, id))
+    kept_nights_out = tx.keeps_rule(
+      "a guest says only of their own party whether it's eating out",
+      is_host or only_own_nights,
+    )
+    proved require kept_nights_out
 
     // The cook's sheet can't be made without these.
     has_details = stays.all_changes(before.stays, (id, _, row) => row is none or parties.has(id))

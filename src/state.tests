@@ -10,7 +10,7 @@ const lamb = Dish { name: "Lamb" }
 const quince = Dish { name: "Quince" }  // This is out of season.
 
 // Ann and Bo are each in a party of two, from 1 to 4 March. They share a pot on the first night,
-// and are waiting on the second.
+// and are waiting on the second. Bo is eating out on the third.
 fn sample_state() -> State {
   var db = State {}, night = Night { pot_count: 2 }
   db.dishes.insert("lamb", MenuEntry { dish: lamb })
@@ -25,6 +25,7 @@ fn sample_state() -> State {
   night.set_order("pot", "bo", 1) catch _ { panic("it has room") }
   db.nights.insert(march(1), night)
   wait_in_line(edit db, ["bo", "ann"], day: 2)
+  db.set_eating_out("bo", march(3), true)
   db
 }
 
@@ -166,6 +167,12 @@ test "a guest changes only their own note" {
   note = Private("ann", Note("No nuts"))
   expect broken_by(each("ann", "host"), db => db.notes.put("ann", note)) == ""
   expect broken_by(each("bo", "cook"), db => db.notes.put("ann", note)).contains("own note")
+}
+
+test "a guest says only of their own party whether it's eating out" {
+  (user_id, (day, is_out)) = (each("bo", "host", "ann", "cook"), each((2, true), (3, false)))
+  broken = broken_by(user_id, db => db.set_eating_out("bo", march(day), is_out))
+  expect if user_id is "bo" | "host" { broken == "" } else { broken.contains("their own party") }
 }
 
 test "a party with a stay or an order keeps its name and note" {

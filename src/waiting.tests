@@ -27,9 +27,9 @@ fn cancel(host: TestClient, guest: Guest) {
   host.send(Server.stays.cancel(Seen.of(listed)))
 }
 
-// Tonight's pots, as the sheet gives them.
-fn cooking(host: TestClient) -> List<Text> {
-  host.send(Server.kitchen.sheet(none)).pots.map(pot => {
+// A night's pots, as the sheet gives them.
+pub fn cooking(host: TestClient, day: Int = 1) -> List<Text> {
+  host.send(Server.kitchen.sheet(march(day))).pots.map(pot => {
     "{pot.dish.name}: {pot.diners.map(it => "{it.name} {it.people}").join(", ")}"
   })
 }
