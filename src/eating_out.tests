@@ -5,10 +5,10 @@ import ./main { play }
 import ./menu { mails_to }
 import ./orders { chicken, joining, lamb, menu_for, race, start_pot }
 import ./people { invited }
-import ./requests { Riad, full_riad, in_line, kefta, wait_for }
+import ./requests { Riad, full_riad, in_line, kefta, rebook, wait_for }
 import ./riad_time { march }
-import ./stays { Guest }
-import ./waiting { cooking }
+import ./stays { Booking, Guest }
+import ./waiting { cancel, cooking }
 import ./dinner
 import ./kitchen
 
@@ -147,5 +147,70 @@ test "a party that says it just as a place comes free is either out or seated, a
       expect said.contains("has just changed")
       expect days_out(cy).is_empty() and cooking(host)[0] == "{lamb}: Ann 4, Cy 2"
     }
+  })
+}
+
+test "an order or a request takes it back for that night, unless it's refused" {
+  play(() => {
+    Riad { host, ann, cy, dee, .. } = full_riad()
+    for day in 1..=3 { eat_out(cy, day) }
+    expect start_pot(host, cy, kefta, 1) fails e and e.message.contains("no free pot")
+    expect cy.client.send(joining(cy, 1)) fails e and e.message.contains("is full")
+    expect wait_for(cy, 3, [lamb]) fails e and e.message.contains("who have no portion")
+    for call in [orders.leaving(cy), requests.withdrawing(cy)] { cy.client.send(call) }
+    expect days_out(cy) == [1, 2, 3]
+
+    start_pot(host, cy, kefta, 1, day: 2)
+    expect host.send(Server.kitchen.sheet(march(2))).without_dinner
+      .any(it => it.name == "Cy" and it.people == 1)
+    wait_for(cy, 2, [lamb])
+    expect days_out(cy) == [3] and in_line(cy) == (1, 2)
+
+    // Joining a pot does too, and so does a request that's met at once.
+    for day in [1, 2] { eat_out(dee, day) }
+    ann.client.send(joining(ann, 3))
+    dee.client.send(joining(dee, 1))
+    wait_for(dee, 3, [kefta], day: 2)
+    expect days_out(dee).is_empty() and cooking(host, day: 2) == ["{kefta}: Cy 1, Dee 3"]
+  })
+}
+
+test "it goes when the stay loses that night, at any hour, and doesn't come back" {
+  play(() => {
+    Riad { host, dee, .. } = full_riad()
+    for day in 1..=3 { eat_out(dee, day) }
+    wait(each(0h, 6h))
+    rebook(host, dee, it => Booking { ..it, party_size: 2 })
+    expect days_out(dee) == [1, 2, 3]
+    rebook(host, dee, it => Booking { ..it, arrival: march(2), departure: march(3) })
+    rebook(host, dee, it => Booking { ..it, arrival: march(1), departure: march(4) })
+    expect days_out(dee) == [2]
+    cancel(host, dee)
+  })
+}
+
+test "a line that opens again doesn't seat a party that said after noon that it's eating out" {
+  play(() => {
+    Riad { host, ann, cy, dee, .. } = full_riad()
+    wait_for(cy, 2, [kefta, lamb])
+    wait_for(dee, 3, [lamb])
+    wait(4h)
+    eat_out(cy)
+    scenarios.move_clock(-3h)
+    expect host.send(Server.kitchen.sheet(none)).one_more_pot_seats == 3
+    ann.client.send(joining(ann, 3))
+    expect cooking(host)[0] == "{lamb}: Ann 3, Dee 3"
+      and days_out(cy) == [1]
+      and in_line(cy) is none
+  })
+}
+
+test "a party that says it just as the desk orders for it keeps the order, and isn't out" {
+  play(() => {
+    Riad { host, cy, .. } = full_riad()
+    ordering = orders.starting(cy, orders.dish_named(host, lamb), 2, day: 2)
+    (_, ordered) = race(cy.client.new_call(going_out(cy, day: 2)), host.new_call(ordering))
+    expect ordered.status() == 200
+    expect days_out(cy).is_empty() and cooking(host, day: 2) == ["{lamb}: Cy 2"]
   })
 }

@@ -262,7 +262,7 @@ fn in_line(
 }
 
 fn seated_by_one_more_pot(db: State, date: Date) -> Int {
-  (night, line) = (db.night(date), db.line(date))
+  (night, line) = (db.night(date), db.line_to_serve(date))
   pot_count = PotCount.of(night.pot_count + 1) else return 0
   var larger = Night { ..night, pot_count }
   _ = seating.serve(db.dishes, edit larger, line, "trial")

@@ -127,6 +127,14 @@ pub fn all_new_orders_fit(before: State, after: State) -> Bool {
   all_changed_nights(before, after, (date, was, now) => new_orders_fit(after, date, was, now))
 }
 
+pub fn all_spare_those_out(before: State, after: State) -> Bool {
+  claim every is_host: Bool {
+    if nights_obey_rules(before, after, is_host) { result }
+  }
+
+  all_changed_nights(before, after, (date, was, now) => spares_those_out(after, date, was, now))
+}
+
 pub fn keeps_dishes(was: Night, now: Night) -> Bool {
   now.pots.all((id, pot) => {
     earlier = was.pots.get(id) else return true
@@ -181,6 +189,18 @@ pub fn new_orders_fit(db: State, date: Date, was: Night, now: Night) -> Bool {
     portions = now.portions_for(stay_id)
     portions <= was.portions_for(stay_id) or portions <= db.people_staying(stay_id, date)
   }))
+}
+
+// Whether no party that has got more portions is eating out that night.
+pub fn spares_those_out(db: State, date: Date, was: Night, now: Night) -> Bool {
+  now.pots.all((_, pot) => pot.orders.all((stay_id, _) => {
+    now.portions_for(stay_id) <= was.portions_for(stay_id) or not db.is_eating_out(stay_id, date)
+  }))
+}
+
+pub fn stay_covers_nights_out(db: State, stay_id: Str) -> Bool {
+  dates = db.nights_out.get(stay_id) else return true
+  db.stays.get(stay_id) is some(booked) and dates.all(date => booked.includes(date))
 }
 
 // Whether a party has a person for each portion on every night that can still be changed.

@@ -181,6 +181,7 @@ pub fn save(edit db: State, stay_id: Str, date: Date, night: Night) {
   }
 
   db.nights.put(date, night)
+  if night.portions_for(stay_id) > 0 { db.set_eating_out(stay_id, date, false) }
 }
 
 fn explain(refusal: Refusal) -> calls.CallError {

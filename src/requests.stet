@@ -53,6 +53,7 @@ export mutation ask(
   request = Request { portions, choices: choices_from(dishes, dish_ids, portions) }
   enter(edit line, stay_id, request)
   db.lines.put(date, line)
+  db.set_eating_out(stay_id, date, false)
 }
 
 fn enter(edit line: Line, stay_id: Text, request: Request) {

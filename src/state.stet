@@ -12,9 +12,10 @@ import ./line { Line, Request, Seat }
 import ./line_specs { is_request_of, is_settled, nights_obey_rules, parties_waiting, waiting_for }
 import ./night { Night, PotCount }
 import ./night_rules {
-  all_changed_nights, all_follow_menu, all_keep_dishes, all_new_orders_fit, changes_one_party,
-  is_same_riad, keeps_past_counts, others_keep_their_order, others_orders_match,
-  others_requests_match, owns_name, spares_those_staying, stay_covers_orders,
+  all_changed_nights, all_follow_menu, all_keep_dishes, all_new_orders_fit, all_spare_those_out,
+  changes_one_party, is_same_riad, keeps_past_counts, others_keep_their_order, others_orders_match,
+  others_requests_match, owns_name, spares_those_staying, stay_covers_nights_out,
+  stay_covers_orders,
 }
 import ./notice { Notice }
 import ./notice_rules { tells_diners }
@@ -198,6 +199,12 @@ pub fn State.line(self, date: Date) -> Line {
   line
 }
 
+// Those in the line who may be seated. A party that's eating out is in an open night's line only if
+// it said so after noon, and the clock was then set back.
+pub fn State.line_to_serve(self, date: Date) -> Line {
+  @line(date).filter((stay_id, _) => not @is_eating_out(stay_id, date))
+}
+
 pub fn State.is_waiting(self, stay_id: Str, date: Date) -> Bool {
   claim result == (waiting_for(self, date, stay_id) > 0)
 
@@ -208,7 +215,7 @@ pub fn State.is_waiting(self, stay_id: Str, date: Date) -> Bool {
 pub fn State.is_eating_out(self, stay_id: Str, date: Date) -> Bool {
   claim result == (@nights_out.row(stay_id) is some(dates) and dates.has(date))
 
-  @nights_out.get(stay_id) is some(dates) and dates.has(date)
+  @nights_out.read(stay_id, dates => dates.has(date)) == true
 }
 
 pub fn State.set_eating_out(edit self, stay_id: Str, date: Date, is_out: Bool) {
@@ -351,6 +358,16 @@ pub State is saved_state.Stored {
       orders_fit,
     )
     proved require kept_portions
+
+    seats_nobody_out = all_spare_those_out(before, after)
+    kept_out = tx.keeps_rule("a party that's eating out is given no portion", seats_nobody_out)
+    proved require kept_out
+
+    out_while_staying = stays.all_changes(
+      before.stays,
+      (id, _, _) => stay_covers_nights_out(after, id),
+    ) and nights_out.all_changes(before.nights_out, (id, _, _) => stay_covers_nights_out(after, id))
+    tx.guard_rule("a party eats out only on the nights of its stay", out_while_staying)
 
     stays_fit = stays.all_changes(before.stays, (id, _, _) => stay_covers_orders(after, id, tx.now))
     tx.guard_rule("a change to a stay leaves no open order outside it", stays_fit)

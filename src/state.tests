@@ -255,6 +255,26 @@ test "a party orders at most a portion each, on the nights of their stay" {
   expect broken_by(user_id, db => force(edit db, [("ann", 1)], day: 4)).contains("a portion each")
 }
 
+test "a party that's eating out is given no portion" {
+  takes_it_back = each(false, true)
+  broken = broken_by(each("bo", "host"), db => {
+    force(edit db, [("bo", 1)], day: 3)
+    db.set_eating_out("bo", march(3), not takes_it_back)
+  })
+
+  expect if takes_it_back { broken == "" } else { broken.contains("given no portion") }
+}
+
+test "a party eats out only on the nights of its stay" {
+  broken = [
+    broken_by("bo", db => db.set_eating_out("bo", march(4), true)),
+    broken_by("host", db => db.stays.put("bo", Stay { ..stay_for("bo"), departure: march(3) })),
+    broken_by("host", hour: 12, db => db.stays.remove("bo")),
+  ]
+
+  expect broken.all(rule => rule.contains("eats out only on the nights"))
+}
+
 test "a night is final at noon" {
   user_id = each("ann", "host")
   expect broken_by(user_id, hour: 11, db => force(edit db, [("bo", 1)])) == ""

@@ -99,6 +99,7 @@ ChangedStay is backend.Change {
 
     save_booking(edit db, @id, booking, guest_id)
     release_orders(edit db, @id, tx.now)
+    release_nights_out(edit db, @id)
     booking
   }
 }
@@ -118,6 +119,7 @@ export mutation cancel(host: Staff, edit db: State, edit tx: Tx, seen: Seen<List
   seen.check_unchanged(listed(db, host, id, tx.now))
   db.stays.remove(id)
   release_orders(edit db, id, tx.now)
+  db.nights_out.remove(id)
 
   // The cook's sheet for a night that has closed still needs their name and their note.
   if db.nights.all().values().all(night => night.portions_for(id) == 0) {
@@ -151,6 +153,12 @@ fn release_orders(edit db: State, id: Str, now: Moment) {
     night.leave_every_pot(id)
     db.nights.put(date, night)
   }
+}
+
+fn release_nights_out(edit db: State, id: Str) {
+  dates = db.nights_out.get(id) else return
+  kept = dates.filter(date => db.people_staying(id, date) > 0)
+  db.nights_out.put(id, kept)
 }
 
 fn save_booking(edit db: State, id: Str, booking: Booking, guest_id: Text?) {

@@ -28,6 +28,9 @@ pub fn nights_to_serve(before: State, db: State, now: Moment) -> Set<Date> {
     is_same = is_same_riad
       and db.nights.all_changes(before.nights, (changed, _, _) => changed != date)
       and db.lines.all_changes(before.lines, (changed, _, _) => changed != date)
+      and db.nights_out.all_changes(before.nights_out, (id, _, _) => {
+        db.is_eating_out(id, date) == before.is_eating_out(id, date)
+      })
     if not is_same { _ = dates.add(date) }
   }
 
@@ -88,7 +91,7 @@ fn serve_line(before: State, edit db: State, edit tx: Tx, date: Date) {
     and db.lines.differs_only_at(old db.lines, date)
   claim has_new_ids(before, old db, db, date)
 
-  (unserved, line) = (db.night(date), db.line(date))
+  (unserved, line) = (db.night(date), db.line_to_serve(date))
   var night = copy unserved
   seated = seating.serve(db.dishes, edit night, line, tx.new_id())
   to_tell = seats_to_tell(before, db, date, line, seated)

@@ -21,7 +21,7 @@ import ./stays { Guest }
 
 with scenarios
 
-fn cancel(host: TestClient, guest: Guest) {
+pub fn cancel(host: TestClient, guest: Guest) {
   listed = copy host.send(Server.stays.list(false)).first_where(it => it.id == guest.stay_id)
     else panic("no such stay")
   host.send(Server.stays.cancel(Seen.of(listed)))
