@@ -30,7 +30,14 @@ export query my_stays(user: User, db: State, now: Now) -> List<OwnStay> {
 }
 
 // `dishes` names what the party has ordered.
-pub data PlannedNight { date: Date, is_open: Bool, dishes: List<Text>, is_waiting: Bool, is_eating_out: Bool }
+pub data PlannedNight {
+  date: Date,
+  is_open: Bool,
+  dishes: List<Text>,
+  is_waiting: Bool,
+  is_eating_out: Bool,
+}
+
 pub data Plan { name: Text, party_size: Int, note: Note, today: Date, nights: List<PlannedNight> }
 
 export query plan(user: User, db: State, now: Now, stay_id: Text) -> Plan {
@@ -145,7 +152,9 @@ export query night_menu(
     (result.waiting?.request.portions else 0) == waiting_for(db, result.date, stay_id)
   }
 
-  claim if succeeds { result.is_eating_out == db.is_eating_out(stay_id, result.date) }
+  claim if succeeds {
+    result.is_eating_out == db.is_eating_out(stay_id, result.date)
+  }
 
   // It offers just these dishes to start and to switch to. offer_proofs.stet shows that the server
   // accepts each one.

@@ -40,6 +40,8 @@ pub data NightTotal { date: Date, portions: Int, pot_count: Int, waiting: Int }
 // Why a party won't eat all that's cooked for it.
 pub type Mark = no_longer_staying | now_party_of(people: Int)
 
+// Those with no portion and no request are either `without_dinner` or `eating_out`. A party that
+// said it after noon may be in a pot or the line instead, and `parties_out` has those too.
 pub data Sheet {
   date: Date,
   today: Date,
@@ -51,6 +53,8 @@ pub data Sheet {
   line: List<InLine>,
   one_more_pot_seats: Int,  // people
   without_dinner: List<Diners>,
+  eating_out: List<Diners>,
+  parties_out: Set<Text>,  // by stay id
   week: List<NightTotal>,
   may_manage: Bool,
 }
@@ -83,6 +87,17 @@ export query sheet(user: User, db: State, now: Now, wanted: Date?) -> Sheet {
     (every pot in result.pots { are_labeled(db, pot.diners) })
       and (every waiting in result.line { is_labeled(db, waiting.diners) })
       and are_labeled(db, result.without_dinner)
+      and are_labeled(db, result.eating_out)
+  }
+
+  // A party that's eating out is never still to choose, and nobody else is said to be eating out.
+  claim if succeeds {
+    (every party in result.without_dinner { not db.is_eating_out(party.stay_id, shown) })
+      and (every party in result.eating_out { db.is_eating_out(party.stay_id, shown) })
+      and every stay_id: Text {
+        result.parties_out.has(stay_id)
+          == (db.is_eating_out(stay_id, shown) and db.people_staying(stay_id, shown) > 0)
+      }
   }
 
   claim if succeeds {
@@ -122,7 +137,9 @@ export query sheet(user: User, db: State, now: Now, wanted: Date?) -> Sheet {
     marks: if date == today { marks_for(db, date) } else { Map() },
     line: line_on(db, user, date, is_open),
     one_more_pot_seats: if is_open { seated_by_one_more_pot(db, date) } else { 0 },
-    without_dinner: without_dinner(db, user, date),
+    without_dinner: without_dinner(db, user, date, is_out: false),
+    eating_out: without_dinner(db, user, date, is_out: true),
+    parties_out: parties_out(db, date),
     week: week_with(date, today).map(day => total_for(db, day, now)),
     may_manage: access.is_host(user),
   }
@@ -269,25 +286,44 @@ fn seated_by_one_more_pot(db: State, date: Date) -> Int {
   larger.portions() - night.portions()
 }
 
-fn without_dinner(db: State, user: User, date: Date) -> List<Diners> {
+// Those with no portion and no request, of the parties that are eating out or else of the others.
+fn without_dinner(db: State, user: User, date: Date, is_out: Bool) -> List<Diners> {
   claim if works_here(user) and knows_guests(db) { succeeds }
   claim if succeeds { are_labeled(db, result) }
   claim if succeeds {
+    every party in result { db.is_eating_out(party.stay_id, date) == is_out }
+  }
+
+  claim if succeeds {
     every stay_id: Text {
-      people_in(result, stay_id) + waiting_for(db, date, stay_id)
-        == max(0, db.people_staying(stay_id, date) - db.saved_night(date).portions_for(stay_id))
+      if db.is_eating_out(stay_id, date) == is_out {
+        people_in(result, stay_id) + waiting_for(db, date, stay_id)
+          == max(0, db.people_staying(stay_id, date) - db.saved_night(date).portions_for(stay_id))
+      } else {
+        people_in(result, stay_id) == 0
+      }
     }
   }
 
   (night, line) = (db.night(date), db.line(date))
   var found = List<Diners>()
   for stay_id in Set.of(db.stays_leaving_after(date)) {
+    if db.is_eating_out(stay_id, date) != is_out { continue }
     waiting = line.get(stay_id)?.portions else 0
     people = db.people_without_portion(stay_id, date, night) - waiting
     if people > 0 { found.push(diners(db, user, stay_id, people)) }
   }
 
   found
+}
+
+fn parties_out(db: State, date: Date) -> Set<Text> {
+  claim every id: Text {
+    result.has(id) == (db.is_eating_out(id, date) and db.people_staying(id, date) > 0)
+  }
+
+  Set.of(db.stays_leaving_after(date))
+    .filter(id => db.is_eating_out(id, date) and db.people_staying(id, date) > 0)
 }
 
 // Weeks are counted from today, so that the cook first sees tonight and the six nights after it.

@@ -1,14 +1,15 @@
 import calls { Edit, Seen }
-import test_tabs { css }
+import test_tabs { BrowserTab, css }
 import server/scenarios { TestClient, becomes_true, checkpoint, wait }
 import ./account { signed_in }
 import ./dinner { banner, dinner_tab }
+import ./eating_out { coming_in, eat_out }
 import ./main { play }
 import ./notices { told }
 import ./orders { chicken, dish_named, fish, host_with_menu, lamb, menu_for, start_pot }
 import ./people { invited }
 import ./pot_counts
-import ./requests { Riad, berber, full_riad, rebook, wait_for }
+import ./requests { Riad, berber, full_riad, kefta, rebook, wait_for }
 import ./riad_time { march }
 import ./stays { Booking, at_the_desk, booking_for, checked_in }
 import ./menu { almonds, describe_lamb, mails_to, walnuts }
@@ -265,5 +266,80 @@ test "one more pot isn't suggested if it would seat nobody, or the night has 12"
       == if pot_count == 11 { 5 } else { 0 }
     host.send(Server.menu.set_offered(dish_named(host, lamb).id, false))
     expect host.send(Server.kitchen.sheet(none)).one_more_pot_seats == 0
+  })
+}
+
+// The rows of the sheet's table that has this title.
+pub fn listed_under(tab: BrowserTab, title: Str) -> List<Text> {
+  tab.texts(css("table[aria-label='{title}'] tbody tr"))
+}
+
+test "a party that's eating out is listed apart, on screen and in print, for that night alone"
+    with test_tabs {
+  play(() => {
+    Riad { host, cy, dee, .. } = full_riad()
+    rebook(host, dee, it => Booking { ..it, room: "Amber" })
+    for (dish, portions) in [(lamb, 2), (kefta, 1)] { start_pot(host, dee, dish, portions, day: 2) }
+    start_pot(host, cy, lamb, 2, day: 2)
+    eat_out(dee, day: 2)
+    tab = invited("cook", :cook).0.open_tab("/kitchen?night=2027-03-02")
+    tab.set_printing(each(false, true))
+    expect tab.texts(css(".pot h3")) == [lamb, "1 free pot"]
+    expect tab.texts(css(".diners li")) == ["2 × Cy"]
+    expect tab.is_visible("Eating out") and listed_under(tab, "Eating out") == ["Dee Amber 3"]
+    expect listed_under(tab, "Still to choose") == ["Ann 6", "Bo 6", "Eve 1"]
+
+    tab.visit("/kitchen")
+    expect listed_under(tab, "Still to choose") == ["Cy 2", "Dee Amber 3", "Eve 1"]
+    expect not tab.is_visible("Eating out")
+  })
+}
+
+test "those eating out follow the size of their party, and the nights of their stay"
+    with test_tabs {
+  play(() => {
+    Riad { host, dee, .. } = full_riad()
+    eat_out(dee, day: 3)
+    rebook(host, dee, it => Booking { ..it, party_size: 2 })
+    tab = host.open_tab("/kitchen?night=2027-03-03")
+    expect listed_under(tab, "Eating out") == ["Dee 2"]
+    for day in [3, 4] {
+      rebook(host, dee, it => Booking { ..it, departure: march(day) })
+    }
+
+    tab.reload()
+    expect listed_under(tab, "Still to choose").has("Dee 2") and not tab.is_visible("Eating out")
+  })
+}
+
+test "a party that says it after noon is marked in its pot and in the line, and counted once"
+    with test_tabs {
+  play(() => {
+    Riad { host, ann, cy, dee, .. } = full_riad()
+    wait_for(dee, 2, [lamb])
+    wait(4h)
+    for guest in [copy ann, copy cy, copy dee] { eat_out(guest) }
+    tab = invited("cook", :cook).0.open_tab("/kitchen")
+    expect banner(tab) == "Prepare 12 portions in 2 pots."
+    expect tab.texts(css(".diners li")) == ["6 × Ann Eating out", "6 × Bo"]
+    expect tab.texts(css(".line li")) == ["Dee 2 × {lamb} Eating out"]
+    expect listed_under(tab, "Eating out") == ["Cy 2", "Dee 1"]
+    expect listed_under(tab, "Not dining") == ["Eve 1"]
+
+    for guest in [ann, dee] { guest.client.send(coming_in(guest)) }
+    tab.reload()
+    expect tab.count(css(".mark")) == 0 and listed_under(tab, "Eating out") == ["Cy 2"]
+    expect listed_under(tab, "Not dining") == ["Dee 1", "Eve 1"]
+  })
+}
+
+test "a long list of those eating out is printed whole" with test_tabs {
+  play(() => {
+    host = host_with_menu()
+    for i in 1..=60 { eat_out(at_the_desk(host, "Party {i}")) }
+    tab = host.open_tab("/kitchen")
+    tab.click("Room")
+    tab.set_printing(true)
+    expect listed_under(tab, "Eating out").size == 60 and tab.is_visible("Party 60")
   })
 }

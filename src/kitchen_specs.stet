@@ -62,11 +62,12 @@ pub spec fn is_marked(db: State, date: Date, stay_id: Str, mark: Mark?) -> Bool 
   }
 }
 
-// How many of a party the sheet counts, in every pot, in the line and among those with no dinner.
+// How many of a party the sheet counts, in every pot, in the line, with no dinner and eating out.
 pub spec fn people_counted(sheet: Sheet, stay_id: Str) -> Int {
   sheet.pots.sum(pot => people_in(pot.diners, stay_id))
     + people_in_line(sheet.line, stay_id)
     + people_in(sheet.without_dinner, stay_id)
+    + people_in(sheet.eating_out, stay_id)
 }
 
 pub spec fn people_in_line(line: [InLine], stay_id: Str) -> Int {

@@ -31,6 +31,7 @@ pub fn nights_to_serve(before: State, db: State, now: Moment) -> Set<Date> {
       and db.nights_out.all_changes(before.nights_out, (id, _, _) => {
         db.is_eating_out(id, date) == before.is_eating_out(id, date)
       })
+
     if not is_same { _ = dates.add(date) }
   }
 

@@ -2,7 +2,7 @@
 import icons { Icon }
 import locale
 import time { Date }
-import extra/data_table { column }
+import extra/data_table { column, Query }
 import widgets/tabs
 import ../../src/kitchen { Diners, Mark, NightTotal, PotToCook, Sheet }
 import ./layout { Shell }
@@ -71,14 +71,20 @@ view OneNight(sheet: Sheet) {
   <NightBanner date={sheet.date} is_open={sheet.is_open}>{headline(sheet)}</NightBanner>
   <div class="pots">
     for i, pot in sheet.pots {
-      <PotOnStove pot={pot} marks={sheet.marks} glaze={glaze_at(i)} is_open={sheet.is_open}/>
+      <PotOnStove sheet={sheet} pot={pot} glaze={glaze_at(i)}/>
     }
     if sheet.is_open and @free_pots > 0 {
       <FreePot count={@free_pots}>"Guests can still choose another dish."</FreePot>
     }
   </div>
   if not sheet.line.is_empty() { <WaitingList sheet={sheet}/> }
-  if not sheet.without_dinner.is_empty() { <WithoutDinner sheet={sheet}/> }
+  if not sheet.without_dinner.is_empty() {
+    title = if sheet.is_open { "Still to choose" } else { "Not dining" }
+    <PartyTable sheet={sheet} title={title} parties={sheet.without_dinner}/>
+  }
+  if not sheet.eating_out.is_empty() {
+    <PartyTable sheet={sheet} title="Eating out" parties={sheet.eating_out} paging={one_page}/>
+  }
   if sheet.may_manage and sheet.is_open {
     <NightPotsForm date={sheet.date} count={sheet.pot_count}/>
   }
@@ -94,13 +100,13 @@ fn headline(sheet: Sheet) -> Text {
   if sheet.is_open { "{total} so far." } else { "Prepare {total}." }
 }
 
-view PotOnStove(pot: PotToCook, marks: Map<Text, Mark>, glaze: Glaze, is_open: Bool) {
+view PotOnStove(sheet: Sheet, pot: PotToCook, glaze: Glaze) {
   <PotCard
     dish={pot.dish}
     menu_now_says={pot.menu_now_says}
     portions={pot.portions}
     glaze={glaze}
-    is_open={is_open}
+    is_open={sheet.is_open}
   >
     <p class="to-prepare">{pot.portions.with_noun("portion", "portions")}</p>
     <ul class="diners">
@@ -110,9 +116,10 @@ view PotOnStove(pot: PotToCook, marks: Map<Text, Mark>, glaze: Glaze, is_open: B
           <div>
             {party.name}
             if not party.room.is_blank() { <span class="muted">" · {party.room}"</span> }
-            if marks.get(party.stay_id) is some(mark) {
+            if sheet.marks.get(party.stay_id) is some(mark) {
               <p class="mark danger">{in_words(mark)}</p>
             }
+            if sheet.parties_out.has(party.stay_id) { <p class="mark danger">"Eating out"</p> }
             <PartyNote note={party.note}/>
           </div>
         </li>
@@ -156,6 +163,7 @@ view WaitingList(sheet: Sheet) {
           if not waiting.to_confirm.is_empty() {
             <p class="mark warning">"Has to confirm {locale.list(waiting.to_confirm)}"</p>
           }
+          if sheet.parties_out.has(party.stay_id) { <p class="mark">"Eating out"</p> }
           <PartyNote note={party.note}/>
         </li>
       }
@@ -172,13 +180,22 @@ fn in_words(mark: Mark) -> Text {
 
 const columns = [column("name", "Party"), column("room", "Room"), column("people", "People")]
 
-view WithoutDinner(sheet: Sheet) {
-  live table =
-    data_table.table(sheet.without_dinner, party => party.stay_id, columns, default_sort: "name")
-  live title = if sheet.is_open { "Still to choose" } else { "Not dining" }
+// A printout has only the page of a table that's showing.
+const one_page = Query { page_size: 0xffff_ffff }
 
-  <h2>{@title}</h2>
-  <data_table.Table table={@table} label={@title} cards={false}>
+view PartyTable(sheet: Sheet, title: Str, parties: List<Diners>, paging: Query = Query {}) {
+  var query = paging
+  live table = data_table.table(
+    parties,
+    party => party.stay_id,
+    columns,
+    @query,
+    default_sort: "name",
+    on.query: @query = value,
+  )
+
+  <h2>{title}</h2>
+  <data_table.Table table={@table} label={title} cards={false}>
     view cell(party, field) {
       if field == "name" and sheet.may_manage {
         <a href="/stays/{party.stay_id}?night={sheet.date}">{party.name}</a>
