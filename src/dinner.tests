@@ -1,14 +1,16 @@
 // These scenes order through the page, and read back what it shows.
 import calls { Edit }
 import test_tabs { BrowserTab, css }
-import server/scenarios { becomes_true, wait }
+import server/scenarios { becomes_true, checkpoint, wait }
+import ./eating_out { days_out, eat_out }
+import ./kitchen { listed_under }
 import ./main { play }
-import ./menu { describe_lamb, walnuts }
+import ./menu { describe_lamb, mails_to, walnuts }
 import ./orders {
   chicken, dish_named, fish, host_with_menu, joining, lamb, menu_for, pots_seen_by, start_pot,
 }
 import ./people { invited }
-import ./requests { Riad, berber, full_riad, in_line, wait_for }
+import ./requests { Riad, berber, full_riad, in_line, kefta, wait_for }
 import ./riad_time { march }
 import ./stays { Booking, Guest, booking_for, checked_in }
 
@@ -87,7 +89,8 @@ test "each night's tab says what was chosen, and tonight locks at noon" with tes
     tab.click(css("[role=tab]:nth-child(1)"))
     expect tab.is_visible("Join {lamb}")
     wait(182m)
-    expect banner(tab) == "You have no dinner ordered." and tab.count(css(".night button")) == 0
+    expect banner(tab) == "You have no dinner ordered."
+    expect tab.texts(css(".night button")) == ["Eating out"]
     expect tab.texts(css(".fullness")) == ["2 of 6 taken"]
     expect tab.is_visible("Final: orders closed at noon") and tab.is_visible("No dinner")
   })
@@ -163,7 +166,7 @@ test "a guest is told when every pot is full" with test_tabs {
     for _ in 0..2 { start_pot(host, ann, fish, 4) }
     tab = dinner_tab(checked_in("Bo"))
     expect banner(tab).starts_with("Sorry, there's nothing left")
-      and tab.texts(css(".night button")) == ["Join the waiting list"]
+      and tab.texts(css(".night button")) == ["Eating out", "Join the waiting list"]
   })
 }
 
@@ -375,5 +378,118 @@ test "a request shows a dish that has changed or gone, and confirming keeps its 
     expect tab.has_text(css(".request li:last-child"), "This isn't on offer at the moment.")
     tab.click("Confirm Berber tagine")
     expect tab.count(css(".request .alert")) == 0 and in_line(cy) == (1, 2)
+  })
+}
+
+test "a party with nothing to lose says that it's eating out unasked, and takes it back"
+    with test_tabs {
+  play(() => {
+    Riad { host, cy, .. } = full_riad()
+    (tab, sheet) = (dinner_tab(cy), host.open_tab("/kitchen"))
+    tab.click("Eating out")
+    expect banner(tab) == "You're eating out."
+      and tab.texts(css(".eating-out h2")) == ["Eating out"]
+    expect tab.texts(css("[role=tab] small")) == ["Eating out", "Not chosen", "Not chosen"]
+    expect becomes_true(5s, () => listed_under(sheet, "Eating out") == ["Cy 2"])
+    expect listed_under(sheet, "Still to choose") == ["Dee 3", "Eve 1"]
+    expect banner(sheet) == "12 portions in 2 pots so far."
+
+    tab.click("We'll be in after all")
+    expect tab.texts(css("[role=tab] small")) == ["Not chosen", "Not chosen", "Not chosen"]
+    expect becomes_true(5s, () => not sheet.is_visible("Eating out"))
+    expect listed_under(sheet, "Still to choose") == ["Cy 2", "Dee 3", "Eve 1"]
+  })
+}
+
+test "a party that has an order is asked first, and gets none back" with test_tabs {
+  play(() => {
+    Riad { host, ann, dee, .. } = full_riad()
+    wait_for(dee, 3, [kefta])
+    (tab, since) = (dinner_tab(ann), checkpoint())
+    tab.click("Eating out")
+    tab.click("Stay in")
+    expect banner(tab) == "You're having 6 × {lamb}." and days_out(ann).is_empty()
+    tab.click("Eating out")
+    tab.click("We're eating out")
+    expect pots_seen_by(dee) == [(chicken, 6, 0), (kefta, 3, 3)]
+    expect mails_to("Dee", since).size == 1
+
+    tab.click("We'll be in after all")
+    sheet = host.open_tab("/kitchen")
+    expect banner(sheet) == "9 portions in 2 pots so far."
+    expect listed_under(sheet, "Still to choose") == ["Ann 6", "Cy 2", "Eve 1"]
+  })
+}
+
+test "the question says what eating out does to an order and a request, before noon and after"
+    with test_tabs {
+  play(() => {
+    Riad { ann, dee, .. } = full_riad()
+    (has_order, is_waiting, is_late, detail) = each(
+      (true, false, false, "You'll give up your 1 portion, and someone may take your place."),
+      (false, true, false, "You'll lose your place in line."),
+      (true, true, false, "You'll give up your 1 portion, and lose your place in line."),
+      (true, true, true, "Orders closed at noon, so your 1 portion will still be cooked."),
+      (
+        false,
+        true,
+        true,
+        "The waiting list closed at noon, so it will still show that you waited.",
+      ),
+    )
+
+    ann.client.send(joining(ann, 5))
+    if has_order { dee.client.send(joining(dee, 1)) }
+    if is_waiting { wait_for(dee, 2, [chicken]) }
+    if is_late { wait(4h) }
+    tab = dinner_tab(dee)
+    tab.click("Eating out")
+    expect tab.has_text(css("dialog"), detail) and days_out(dee).is_empty()
+    tab.click("We're eating out")
+    expect tab.texts(css("[role=tab] small")) == ["Eating out", "Not chosen", "Not chosen"]
+    expect tab.has_text(css(".eating-out"), "yours stands") == (has_order and is_late)
+  })
+}
+
+test "a party that's seated while it's being asked isn't taken out of the pot" with test_tabs {
+  play(() => {
+    Riad { ann, cy, .. } = full_riad()
+    wait_for(cy, 2, [lamb])
+    tab = dinner_tab(cy)
+    tab.click("Eating out")
+    ann.client.send(joining(ann, 4))
+    wait(5s)
+    tab.click("We're eating out")
+    expect banner(tab) == "You're having 2 × {lamb}." and days_out(cy).is_empty()
+    expect tab.screen().contains("That wasn't saved, because this has changed")
+  })
+}
+
+test "the host says it at the desk in the afternoon, and takes it back" with test_tabs {
+  play(() => {
+    Riad { host, .. } = full_riad()
+    wait(6h)
+    tab = host.open_tab("/kitchen")
+    tab.click("Eve")
+    tab.click("Eating out")
+    tab.back()
+    expect listed_under(tab, "Eating out") == ["Eve 1"]
+    expect listed_under(tab, "Not dining") == ["Cy 2", "Dee 3"]
+    tab.click("Eve")
+    tab.click("We'll be in after all")
+    tab.back()
+    expect listed_under(tab, "Eating out").is_empty()
+    expect listed_under(tab, "Not dining") == ["Cy 2", "Dee 3", "Eve 1"]
+  })
+}
+
+test "an earlier night says who ate out, and has neither button" with test_tabs {
+  play(() => {
+    (_, ann) = (host_with_menu(), checked_in("Ann"))
+    eat_out(ann)
+    scenarios.move_clock(48h)
+    tab = ann.client.open_tab("/stays/{ann.stay_id}?night=2027-03-0{each(1, 2)}")
+    expect tab.texts(css("[role=tab] small")) == ["Eating out", "No dinner", "Not chosen"]
+    expect tab.count(css(".night button")) == 0
   })
 }

@@ -142,7 +142,8 @@ test "nobody is seated after noon, and those who waited are listed" with test_ta
     expect tab.is_visible("Waited, no place") and tab.texts(css(".line")) == ["Cy 2 × {lamb}"]
 
     own = dinner_tab(cy)
-    expect own.is_visible("No place came free") and own.count(css(".night button")) == 0
+    expect own.is_visible("No place came free")
+    expect own.texts(css(".night button")) == ["Eating out"]
     expect dee.client.send(late) fails e and e.message.contains("closed at noon")
   })
 }

@@ -3,6 +3,7 @@ import locale
 import time { Date }
 import widgets/tabs
 import ../../src/dinner { NightMenu, PlannedNight }
+import ./eating_out_parts { EatOut, EatingOutCard }
 import ./layout { Shell }
 import ./night_parts { NightBanner, NightLabel }
 import ./note_form { NoteForm }
@@ -41,7 +42,7 @@ view DinnerScreen(id: Text, edit night: Date? = none) at "/stays/{id}" in Shell 
     }
   </tabs.Tabs>
   <tabs.Panel id="nights" class="night">
-    <OneNight menu={@menu} key={@menu.date}/>
+    <OneNight menu={@menu} is_over={@menu.date < @plan.today} key={@menu.date}/>
   </tabs.Panel>
   <section>
     <h2>"A note for the cook"</h2>
@@ -50,13 +51,19 @@ view DinnerScreen(id: Text, edit night: Date? = none) at "/stays/{id}" in Shell 
 }
 
 fn summary(night: PlannedNight) -> Text {
+  if night.is_eating_out { return "Eating out" }
   if not night.dishes.is_empty() { return locale.list(night.dishes) }
   if not night.is_open { return "No dinner" }
   if night.is_waiting { "No place yet" } else { "Not chosen" }
 }
 
-view OneNight(menu: NightMenu) {
+view OneNight(menu: NightMenu, is_over: Bool) {
   <NightBanner date={menu.date} is_open={menu.is_open}>{advice(menu)}</NightBanner>
+  if menu.is_eating_out {
+    <EatingOutCard night={menu} is_over={is_over}/>
+  } else if not is_over {
+    <EatOut night={menu}/>
+  }
   if menu.waiting is some(waiting) { <OwnRequestCard night={menu} waiting={waiting}/> }
   <div class="pots">
     for i, pot in menu.pots key pot.order.pot_id {
@@ -78,6 +85,7 @@ view OneNight(menu: NightMenu) {
 
 // Says where the party stands that night.
 fn advice(menu: NightMenu) -> Text {
+  if menu.is_eating_out { return "You're eating out." }
   ordered = menu.pots
     .filter(pot => pot.order.portions > 0)
     .map(pot => "{pot.order.portions} × {pot.dish.name}")
