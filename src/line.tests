@@ -3,6 +3,7 @@
 import calls { Edit, ExportCall, Seen }
 import server/scenarios { TestClient }
 import ./classic_dishes
+import ./eating_out { coming_in, going_out }
 import ./kitchen
 import ./main { play }
 import ./night
@@ -34,6 +35,8 @@ type Step =
   | set_pots(Few)
   | edit_dish(Food, has_nuts: Bool, size: Few)
   | offer(Food, Bool)
+  | eat_out(Who)
+  | come_in(Who)
 
 data Recipe { has_nuts: Bool = false, size: Int, is_offered: Bool = true }
 data ModelPot { food: Food, plates: List<Who> }
@@ -46,10 +49,15 @@ data Model {
   pots: List<ModelPot> = [],
   line: List<Wish> = [],
   told: List<(Who, Food)> = [],
+  is_out: List<Bool> = [false, false, false, false, false],
 }
 
 fn Model.hungry(self, who: Who) -> Int {
   @people[Int(who)] - @pots.sum(pot => pot.plates.count(it => it == who))
+}
+
+fn Model.to_choose(self, who: Who) -> Int {
+  @hungry(who) - @line.sum(it => if it.who == who { it.portions } else { 0 })
 }
 
 fn Model.put(edit self, who: Who, food: Food, portions: Int) -> Bool {
@@ -92,6 +100,7 @@ fn Model.ask(edit self, who: Who, portions: Int, foods: [Food]) -> Bool {
   wish = Wish { who, portions, read: foods.map(it => (it, @recipes[Int(it)].has_nuts)) }
   @line.retain(it => it.who != who or portions <= it.portions)
   if @line.find_where(it => it.who == who) is some(i) { @line[i] = wish } else { @line.push(wish) }
+  @is_out[Int(who)] = false
   true
 }
 
@@ -124,6 +133,7 @@ fn take_step(edit model: Model, host: TestClient, guests: [Guest], step: Step) -
     :start(who, food, portions) => {
       if accepts(host, starting(guests[Int(who)], dish_named(host, food.title), portions)) {
         expect model.put(who, food, portions)
+        model.is_out[Int(who)] = false
       }
     }
     :take_one_less(who) => {
@@ -165,6 +175,17 @@ fn take_step(edit model: Model, host: TestClient, guests: [Guest], step: Step) -
       host.send(Server.menu.set_offered(dish_named(host, food.title).id, is_offered))
       model.recipes[Int(food)].is_offered = is_offered
     }
+    :eat_out(who) => {
+      host.send(going_out(guests[Int(who)]))
+      for edit pot in model.pots { pot.plates.retain(it => it != who) }
+      model.pots.retain(it => not it.plates.is_empty())
+      model.line.retain(it => it.who != who)
+      model.is_out[Int(who)] = true
+    }
+    :come_in(who) => {
+      host.send(coming_in(guests[Int(who)]))
+      model.is_out[Int(who)] = false
+    }
   }
 
   none
@@ -205,6 +226,15 @@ test "the line agrees with a plain model" (steps: Steps) with scenarios {
           stale = wish.read.count(it => it.1 != model.recipes[Int(it.0)].has_nuts)
           (Text(wish.who.name), wish.portions, stale)
         })
+
+      expect sheet.eating_out.map(it => (it.name, it.people))
+        == Who.all
+          .filter(who => model.is_out[Int(who)])
+          .map(who => (Text(who.name), model.people[Int(who)]))
+      expect sheet.without_dinner.map(it => (it.name, it.people))
+        == Who.all
+          .filter(who => not model.is_out[Int(who)] and model.to_choose(who) > 0)
+          .map(who => (Text(who.name), model.to_choose(who)))
 
       var larger = Model { ..model, pot_count: model.pot_count + 1 }
       larger.settle(none)
