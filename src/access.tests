@@ -6,7 +6,7 @@ import server/two_worlds
 import ./account { joined, signed_in }
 import ./dinner
 import ./dish { Dish }
-import ./eating_out { coming_in, eat_out }
+import ./eating_out { coming_in, eat_out, going_out }
 import ./main { play }
 import ./orders {
   chicken, dish_named, fish, host_with_menu, joining, lamb, leaving, menu_for, start_pot, starting,
@@ -26,7 +26,9 @@ test "each route keeps users apart" with scenarios {
   access_test.run(play, set_up_users, [
     :shared("/_calls/account/join"),
     :shared("/_calls/reset/*"),
-    :untested("/_calls/requests/*"),  // The next test has those.
+    // The next test has these.
+    :untested("/_calls/requests/*"),
+    :untested("/_calls/eating_out/*"),
   ])
 }
 
@@ -120,6 +122,8 @@ test "a guest can't tell what another party is waiting for, or for how many" wit
       () => ann.client.post_call(other),
     )
 
+    eat_out(bo)
+    bo.client.send(coming_in(bo))
     wait_for(bo, 2, [lamb])
     describe_lamb(host, "With quince.")
     for call in [confirming(ann), withdrawing(ann)] {
@@ -130,13 +134,36 @@ test "a guest can't tell what another party is waiting for, or for how many" wit
     bo.client.send(withdrawing(bo))
     wait_for(bo, 3, [fish])
     expect start_pot(host, bo, fish, 1) fails e and e.message.contains("no free pot")
+
+    _ = host.send(Server.pot_counts.set_for_night(march(3), Edit.of(0, 1)))
+    start_pot(host, bo, fish, 1, day: 3)
+    (order, to) = (Seen.of(menu_for(bo, day: 3).pots[0].order), Seen.of(dish_named(host, lamb)))
+    bo.client.send(Server.orders.switch(bo.stay_id, march(3), order, to))
   })
 }
 
-// The host orders for another party. Then this guest, in a party of three, has each order and
-// request route accept them, and meets each refusal that the other party could cause.
+test "a guest can't tell that another party is eating out" with scenarios {
+  set_time_limit(5m)
+  two_worlds.run(play, worlds => {
+    (host, ann, bo) = (host_with_menu(), checked_in("Ann"), checked_in("Bo", 3))
+    (out, staying_in) = (going_out(ann, day: 3), coming_in(ann, day: 3))
+    _ = worlds.secretly_either(
+      owner: ann.client,
+      outsiders: [bo.client, anonymous()],
+      () => ann.client.post_call(out),
+      () => ann.client.post_call(staying_in),
+    )
+
+    order_beside(host, bo, ann.stay_id)
+  })
+}
+
+// The host orders for another party. Then this guest, in a party of three, has each route for
+// dinner accept them, and meets each refusal that the other party could cause.
 fn order_beside(host: TestClient, guest: Guest, other_stay_id: Text) {
   other = Guest { client: host, stay_id: other_stay_id }
+  eat_out(guest, day: 3)
+  guest.client.send(coming_in(guest, day: 3))
   start_pot(host, other, fish, 2)
   expect guest.client.send(joining(guest, 3)) fails e and e.message.contains("room for only 2")
   start_pot(host, guest, fish, 1)
@@ -167,6 +194,8 @@ fn order_beside(host: TestClient, guest: Guest, other_stay_id: Text) {
     asking(other, 1, [fish], day: 2),
     confirming(other, day: 2),
     withdrawing(other, day: 2),
+    going_out(other, day: 3),
+    coming_in(other, day: 3),
   ] {
     expect guest.client.send(call) fails e and e.kind is :not_found
   }
@@ -207,9 +236,6 @@ fn set_up_users(name: Str) -> Customer {
   guest.client.send(
     Server.orders.switch(guest.stay_id, march(3), order, Seen.of(dish_named(host, fish)))
   )
-  eat_out(guest, day: 2)
-  guest.client.send(coming_in(guest, day: 2))
-  eat_out(guest, day: 2)
   edit_lamb(host, 6, " Also quince.")
   _ = host.send(Server.pot_counts.set_for_night(march(2), Edit.of(2, 2)))
   Customer {
@@ -224,12 +250,15 @@ fn set_up_users(name: Str) -> Customer {
   }
 }
 
-// With no room for more lamb, the guest also uses each request route, and is left with it to
-// confirm.
+// The guest is eating out on the second night. With no room for more lamb, they also use each
+// request route, and are left with it to confirm.
 fn set_up_waiting_users(name: Str) -> Customer {
   customer = set_up_users(name)
   (host, client) = (copy customer.staff[0], copy customer.people[0])
   guest = Guest { client, stay_id: client.send(Server.dinner.my_stays())[0].id }
+  eat_out(guest, day: 2)
+  guest.client.send(coming_in(guest, day: 2))
+  eat_out(guest, day: 2)
   full = menu_for(guest).pots[0].portions
   host.send(Server.menu.set_offered(dish_named(host, lamb).id, false))
   edit_lamb(host, full)
