@@ -99,3 +99,11 @@ pub spec fn sets_eating_out(
       == if day == date { is_out } else { before.is_eating_out(stay_id, day) }
   }
 }
+
+// Whether the party is still eating out on just those nights that its stay still has.
+pub spec fn keeps_nights_out(before: State, after: State, stay_id: Str) -> Bool {
+  after.nights_out.differs_only_at(before.nights_out, stay_id) and every date: Date {
+    after.is_eating_out(stay_id, date)
+      == (before.is_eating_out(stay_id, date) and after.people_staying(stay_id, date) > 0)
+  }
+}

@@ -7,7 +7,7 @@ import ./line_specs {
   only_adds_pots, waiting_for,
 }
 import ./night { Night }
-import ./night_rules { follows_menu, keeps_dishes, new_orders_fit }
+import ./night_rules { follows_menu, keeps_dishes, new_orders_fit, spares_those_out }
 import ./night_specs { keeps_orders_of }
 import ./state { Dishes, State }
 
@@ -126,5 +126,15 @@ pub proof fn serving_keeps_rules(before: State, unserved: State, after: State, d
     }
 
     prove new_orders_fit(after, date, was, now)
+  }
+
+  if identical(was.pots, then.pots) or spares_those_out(unserved, date, was, then) {
+    prove every id: Text {
+      if after.is_eating_out(id, date) { now.portions_for(id) <= was.portions_for(id) }
+    } by {
+      prove is_untouched(unserved, after, date) or gets_only_its_request(unserved, after, date, id)
+    }
+
+    prove spares_those_out(after, date, was, now)
   }
 }

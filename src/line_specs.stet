@@ -3,7 +3,7 @@ import time { Date }
 import ./dish { Dish }
 import ./line { Choice, Line, Request }
 import ./night { Night, Pot }
-import ./night_rules { follows_menu, keeps_dishes, new_orders_fit }
+import ./night_rules { follows_menu, keeps_dishes, new_orders_fit, spares_those_out }
 import ./night_specs { keeps_orders_of, was_on }
 import ./state { Dishes, State }
 
@@ -119,12 +119,17 @@ pub spec fn is_settled(db: State, date: Date) -> Bool {
 }
 
 // Whether the party either has the orders that it had and is still waiting for the same, or has
-// been given just what it was waiting for and is out of the line.
+// been given just what it was waiting for and is out of the line. One that's eating out is given
+// nothing, and is out of the line.
 pub spec fn gets_only_its_request(before: State, after: State, date: Date, stay_id: Str) -> Bool {
   opaque
 
   (was, now) = (before.saved_night(date), after.saved_night(date))
   (portions, left) = (waiting_for(before, date, stay_id), after.saved_line(date).get(stay_id))
+  if before.is_eating_out(stay_id, date) {
+    return keeps_orders_of(was, now, stay_id) and left is none
+  }
+
   (keeps_orders_of(was, now, stay_id) and is_request_of(before, date, stay_id, left))
     or (left is none
       and portions > 0
@@ -157,6 +162,7 @@ pub spec fn has_same_riad(before: State, after: State) -> Bool {
     and identical(after.parties, before.parties)
     and identical(after.notes, before.notes)
     and identical(after.notices, before.notices)
+    and identical(after.nights_out, before.nights_out)
 }
 
 // Whether all that decides who can be seated that night is as it was.
@@ -182,7 +188,7 @@ pub spec fn keeps_count_and_canceled(unserved: State, after: State, date: Date) 
   }
 }
 
-// Whether each night that has changed passes the three rules that seating could otherwise break.
+// Whether each night that has changed passes the four rules that seating could otherwise break.
 pub spec fn nights_obey_rules(before: State, after: State, is_host: Bool) -> Bool {
   opaque
 
@@ -198,6 +204,7 @@ pub spec fn obeys_rules(db: State, is_host: Bool, date: Date, was: Night, now: N
   keeps_dishes(was, now)
     and follows_menu(db, is_host, was, now)
     and new_orders_fit(db, date, was, now)
+    and spares_those_out(db, date, was, now)
 }
 
 // Whether every request but this party's for this night is as it was.

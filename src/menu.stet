@@ -8,6 +8,7 @@ import ./change_specs { keeps_every_order, only_adjusts_open_nights }
 import ./classic_dishes { classic_dishes }
 import ./dish { Dish }
 import ./line { Choice, Request }
+import ./line_specs { nights_obey_rules }
 import ./night { Misfit, Night, Pot }
 import ./notice_specs { has_notice }
 import ./notices
@@ -67,7 +68,8 @@ data ChangedDish { id: Text, change: Edit<Dish>, can_mail: Bool }
 
 ChangedDish is backend.Change {
   fn save(self, _: Staff, edit db: State, edit tx: Tx) -> Dish {
-    claim keeps_every_order(old db, db)
+    claim only_adjusts_open_nights(old db, db, tx.now) and keeps_every_order(old db, db)
+    claim if succeeds { nights_obey_rules(old db, db, true) }
     claim if succeeds {
       every date: Date { is_revised(db, @id, result, date, tx.now) }
     }

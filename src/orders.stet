@@ -4,11 +4,12 @@ import calls { Seen }
 import time { Date }
 import server/backend { Tx }
 import ./access
-import ./change_specs { starts_only_offers }
+import ./change_specs { sets_eating_out, starts_only_offers }
 import ./dish { Description, Portions }
+import ./line_specs { nights_obey_rules }
 import ./menu { MenuDish }
 import ./night { Night, Refusal }
-import ./night_rules { follows_menu, keeps_dishes, others_orders_match }
+import ./night_rules { follows_menu, keeps_dishes, others_orders_match, spares_those_out }
 import ./night_specs { gains, gains_only_as_read, has_moved, sets_one_order, spares_others, was_on }
 import ./offer_specs { fits_instead, is_on_offer, may_order }
 import ./riad_time
@@ -31,6 +32,7 @@ export mutation start(
     (was, now) = ((old db).saved_night(date), db.saved_night(date))
     gains(was, now, stay_id, seen.value.id, portions)
       and now.portions_for(stay_id) == was.portions_for(stay_id) + portions
+      and sets_eating_out(old db, db, stay_id, date, false)
   }
 
   var night = night_to_change(db, tx, stay_id, date)
@@ -56,6 +58,7 @@ export mutation set_portions(
     (was, now) = ((old db).saved_night(date), db.saved_night(date))
     sets_one_order(was, now, stay_id, seen.value.pot_id, portions)
       and gains_only_as_read(was, now, stay_id, described.value)
+      and sets_eating_out(old db, db, stay_id, date, false)
   }
 
   var night = night_to_change(db, tx, stay_id, date)
@@ -66,6 +69,7 @@ export mutation set_portions(
   }
 
   night.set_order(seen.value.pot_id, stay_id, portions) catch why { fail explain(why) }
+  prove night.portions_for(stay_id) > 0
   save(edit db, stay_id, date, night)
 }
 
@@ -162,7 +166,8 @@ pub fn save(edit db: State, stay_id: Str, date: Date, night: Night) {
   proved require spares_others(db.saved_night(date), night, stay_id)
   proved require starts_only_offers(db, db.saved_night(date), night)
 
-  // Three of the rules follow from those. Saying so here spares each caller's proof a long search.
+  // Several of the rules follow from those. Saying so here spares each caller's proof a long
+  // search.
   spec was = (old db).saved_night(date)
   claim keeps_dishes(was, night)
   claim every is_host: Bool { follows_menu(db, is_host, was, night) }
@@ -171,6 +176,15 @@ pub fn save(edit db: State, stay_id: Str, date: Date, night: Night) {
       others_orders_match(old db, guest_id, was, night)
         and others_orders_match(old db, guest_id, night, was)
     }
+  }
+
+  claim if succeeds and night.portions_for(stay_id) > 0 {
+    sets_eating_out(old db, db, stay_id, date, false)
+  }
+
+  claim if succeeds { spares_those_out(db, date, was, night) }
+  claim if succeeds {
+    every is_host: Bool { nights_obey_rules(old db, db, is_host) }
   }
 
   // A party that was cut after noon has too many portions if the clock is then set back. They can
@@ -182,6 +196,9 @@ pub fn save(edit db: State, stay_id: Str, date: Date, night: Night) {
 
   db.nights.put(date, night)
   if night.portions_for(stay_id) > 0 { db.set_eating_out(stay_id, date, false) }
+  prove every id: Text {
+    night.portions_for(id) <= was.portions_for(id) or not db.is_eating_out(id, date)
+  }
 }
 
 fn explain(refusal: Refusal) -> calls.CallError {

@@ -1,5 +1,5 @@
-// Proves that a guest's reads don't depend on another party's name, room, address or note. Each
-// function asks, replaces or removes those, and asks again. Nothing calls this code.
+// Proves that a guest's reads don't depend on another party's name, room, address, note or nights
+// out. Each function asks, replaces or removes those, and asks again. Nothing calls this code.
 import time { Date }
 import server/backend { Now, User }
 import server/private_rows { Private }
@@ -8,7 +8,12 @@ import ./roles { Role }
 import ./state { State }
 import ./stay { Note, Party }
 
-pub data Secrets { stay_id: Text, party: Private<Party>?, note: Private<Note>? }
+pub data Secrets {
+  stay_id: Text,
+  party: Private<Party>?,
+  note: Private<Note>?,
+  nights_out: Set<Date>?,
+}
 
 type Outcome<T, E> = replied(T) | refused(E)
 
@@ -59,6 +64,7 @@ fn replace_if_hidden(edit db: State, user: User, other: Secrets) {
   if user.role != Role.guest.rank() or db.stays.get(id)?.guest_id == user.id { return }
   if other.party is some(row) { db.parties.put(id, row) } else { db.parties.remove(id) }
   if other.note is some(row) { db.notes.put(id, row) } else { db.notes.remove(id) }
+  if other.nights_out is some(row) { db.nights_out.put(id, row) } else { db.nights_out.remove(id) }
 }
 
 fn outcome<T, E>(ask: fn() -> T fails E) -> Outcome<T, E> {

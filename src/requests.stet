@@ -3,6 +3,7 @@
 import calls { Seen }
 import time { Date }
 import server/backend { Tx }
+import ./change_specs { sets_eating_out }
 import ./dish { Portions }
 import ./line { Choice, Line, Request }
 import ./line_specs { changes_one_request, is_as_read }
@@ -39,6 +40,7 @@ export mutation ask(
       and saved.portions == portions
       and are_as_shown(saved.choices, shown.value, dish_ids)
       and has_its_place((old db).saved_line(date), db.saved_line(date), stay_id, portions)
+      and sets_eating_out(old db, db, stay_id, date, false)
   }
 
   night = night_to_change(db, tx, stay_id, date)

@@ -129,7 +129,7 @@ fn State.has_no_trace_of(self, stay_id: Str) -> Bool {
   not @stays.has(stay_id) and @nights.all().values().all(night => night.portions_for(stay_id) == 0)
 }
 
-spec fn State.has_no_orders(self, stay_id: Str) -> Bool {
+pub spec fn State.has_no_orders(self, stay_id: Str) -> Bool {
   every date: Date {
     if @nights.row(date) is some(night) { night.portions_for(stay_id) == 0 }
   }
@@ -202,7 +202,30 @@ pub fn State.line(self, date: Date) -> Line {
 // Those in the line who may be seated. A party that's eating out is in an open night's line only if
 // it said so after noon, and the clock was then set back.
 pub fn State.line_to_serve(self, date: Date) -> Line {
-  @line(date).filter((stay_id, _) => not @is_eating_out(stay_id, date))
+  claim every stay_id: Text {
+    if @is_eating_out(stay_id, date) {
+      not result.has(stay_id)
+    } else {
+      is_request_of(self, date, stay_id, result.get(stay_id))
+    }
+  }
+
+  claim result.keys() == parties_waiting(self, date).filter(id => not @is_eating_out(id, date))
+
+  var line = Line()
+  whole = @line(date)
+  stay_ids = whole.keys()
+  for done, stay_id in stay_ids {
+    invariant line.keys() == stay_ids[..done].filter(id => not @is_eating_out(id, date))
+    invariant every id: Text {
+      is_kept = stay_ids[..done].has(id) and not @is_eating_out(id, date)
+      identical(line.get(id), if is_kept { whole.get(id) } else { none })
+    }
+
+    if not @is_eating_out(stay_id, date) { line[stay_id] = whole[stay_id] }
+  }
+
+  line
 }
 
 pub fn State.is_waiting(self, stay_id: Str, date: Date) -> Bool {
@@ -220,6 +243,7 @@ pub fn State.is_eating_out(self, stay_id: Str, date: Date) -> Bool {
 
 pub fn State.set_eating_out(edit self, stay_id: Str, date: Date, is_out: Bool) {
   claim sets_eating_out(old self, self, stay_id, date, is_out)
+  claim identical(self, State { ..old self, nights_out: @nights_out })
 
   if @is_eating_out(stay_id, date) == is_out { return }
   var dates = @nights_out.get(stay_id) else Set<Date>()
@@ -263,6 +287,7 @@ pub State is saved_state.Stored {
 
     dates = waiting.nights_to_serve(before, after, tx.now)
     waiting.serve_lines(before, edit after, edit tx, dates)
+    prove nights_obey_rules(before, after, tx.role >= Role.host.rank())
     proved require every date in dates {
       not riad_time.is_open(date, tx.now) or is_settled(after, date)
     }

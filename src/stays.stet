@@ -8,7 +8,7 @@ import server/password_reset
 import server/private_rows { Private }
 import ./access
 import ./account_mail
-import ./change_specs { fits_stay, only_adjusts_open_nights, only_releases }
+import ./change_specs { fits_stay, keeps_nights_out, only_adjusts_open_nights, only_releases }
 import ./riad_time
 import ./state { database, State }
 import ./stay { max_nights, Party, PartyName, PartySize, Room, Stay }
@@ -82,6 +82,8 @@ ChangedStay is backend.Change {
       every date: Date { fits_stay(db, @id, date, tx.now) }
     }
 
+    claim if succeeds { keeps_nights_out(old db, db, @id) }
+
     saved = access.stay(db, host.id, host.role, @id)
     was = booking_of(db, host, @id, saved)
     booking = @change.over(was)
@@ -113,6 +115,15 @@ export mutation cancel(host: Staff, edit db: State, edit tx: Tx, seen: Seen<List
   claim db.stays.differs_only_at(old db.stays, seen.value.id)
   claim if succeeds {
     every date: Date { fits_stay(db, seen.value.id, date, tx.now) }
+  }
+
+  claim if succeeds { keeps_nights_out(old db, db, seen.value.id) }
+  claim db.parties.differs_only_at(old db.parties, seen.value.id)
+    and db.notes.differs_only_at(old db.notes, seen.value.id)
+  claim if succeeds {
+    db.stays.row(seen.value.id) is none
+      and (db.has_no_orders(seen.value.id)
+        or (identical(db.parties, old db.parties) and identical(db.notes, old db.notes)))
   }
 
   id = seen.value.id

@@ -116,7 +116,7 @@ fn serve_line(before: State, edit db: State, edit tx: Tx, date: Date) {
 
   prove every id: Text { gets_only_its_request(old db, db, date, id) } by {
     prove has_outcome(db.dishes, unserved, served, line.get(id), id, seated.get(id))
-    prove is_request_of(old db, date, id, line.get(id))
+    prove (old db).is_eating_out(id, date) or is_request_of(old db, date, id, line.get(id))
   }
 
   prove every id, request in db.saved_line(date) {
