@@ -59,3 +59,44 @@ I tried each of these. They follow NOTES.md, or it doesn't rule them out, but ea
 - **Should "Change request" keep a dish that's paused?** Dee waits for kefta, or else sea bream, and the host stops offering kefta. If she changes only her portions, kefta drops out of her request.
 - **Should a note go when a stay passes to another party in two edits?** Changing the name and then the address lets the new guest read the first one's note, as README.md warns.
 - **Should a guest's row of nights open at tonight?** On a phone, on the fifth night of a stay, tonight's tab is off the screen.
+
+## 8 January 2027, second review, at 0a3f08d
+
+I looked where the first review didn't. I found three more bugs, and none of them changes an order or loses saved data. The code is the same as it was then, so the seven above are still open.
+
+### What I tried
+- **Accounts, in scenes:** invitations that expire, are sent twice or are refused. A stay with the address of an invited host. Two hosts demoting each other at once. Screens that are open as their user is demoted, disabled or loses the stay. A guest and the desk editing one note.
+- **Mail, from the built server to a small SMTP relay of my own:** busy, full and unknown mailboxes among good ones, an address that isn't ASCII, and a description with a lone dot, a header and Arabic. No bad address held up another's mail. No relay with TLS or a login was tried.
+- **In Chromium:** double clicks on Start, Done and both buttons for eating out, and double taps on Done. Five screens at 320 pixels, four other languages, bad addresses in the URL, Back after signing out, and printing, also in dark mode and with the server down.
+- **Saved data:** upgrades from 72b086c and 7cda6cb kept the orders, notes and sessions, and those builds then refused the newer data. The server also refused a journal that was cut short, and a missing folder with DATA_THERE=1. With 2,190 stays and a line on each of 730 nights, the slowest call that I timed took 103 ms, and 729 seated parties got one mail each.
+- **Putting it online:** `stet release --verify` passed, but couldn't verify. That and `stet deploy docker` need tools that this toolchain lacks, so I tried neither the Dockerfile nor out/backup.
+
+### Bugs, worst first
+The cases start as those above do, unless they say otherwise.
+
+**8. The printout can put an allergy note on another page than its party.**
+- Input: a night has three parties of 2 in the lamb, and three in the chicken. Each has a room, and a note of one line, such as "Note6: allergic to nuts". The host prints that night's sheet from Chromium on A4.
+- Right: each note is beside its party's order, as NOTES.md says.
+- Seen: page 1 ends with "2 × Party6 · Room 6", which seems to have no note. Page 2 has only that note, with no name or dish. In a longer pot, a page begins with one party's note, directly above the next party's name.
+
+**9. A seat's mail gives the wrong number of portions to a party that already had some.**
+- Input: Ann goes down to 4 lamb. Dee joins it with 2, and waits for 1 more of lamb. Ann goes down to 3, which seats Dee.
+- Right: the mail says that Dee has 3 portions, or 1 more. That's what the sheet has.
+- Seen: "You now have 1 portion of Lamb with prunes." A party of 3 could well think that two of them have lost their dinner.
+
+**10. After a look at next week, the kitchen's screen no longer moves on to the next day.**
+- Input: Cy has 2 kefta for 2 March. The host opens Kitchen in two tabs, and in one presses "Next week" and then "Previous week". Both now read the same, with "Tonight" selected. They're left on until 13:00 on 2 March.
+- Right: both show 2 March, and "Prepare 2 portions in 1 pot."
+- Seen: only the untouched tab does. The other says "Prepare 12 portions in 2 pots", which is last night's dinner. It does have the date 1 March, but nothing says that the night is over, and its row of nights ends there.
+
+### For the owner to decide
+I tried each of these too. NOTES.md allows them or doesn't rule them out.
+- **Should adding a stay renew an expired invitation to be a host?** Omar is invited as a host, and never accepts. Twenty days later the host adds a stay with his address. He's mailed a new link, and signs in as a host, who can read every stay and disable the first host. The stay's form gives no hint of that.
+- **Should disabling a host end the invitations that they sent?** One invites a second address as a host, and is then disabled. That link still makes a host.
+- **Should a printout say that it's out of date?** At 13:00 the kitchen's screen goes offline, and Ann then saves "No sesame". The screen warns that it couldn't be brought up to date. The printout has neither that warning nor the note, and says "Final". Once dismissed, the warning wasn't back three hours later.
+- **Should a guest with two rooms be shown which is which?** With the same name, size and dates, both links say "Your stay from March 1, 2027", and the two pages read the same. So a note can go on the wrong room's dinner.
+- **Should a second stay end the first one's invitation?** Two rooms are booked a minute apart under a new address. The guest gets two mails with the same words, and the first link says that it "has been used or has expired". NOTES.md says that it lasts a week.
+- **Should the host be shown that an invitation was refused or has expired?** People says just "Invited" in both cases. A guest who was booked 19 days ahead and hasn't chosen a password gets nothing from "Forgot your password?", and can't order until the host sends a new link.
+- **Should a dish that's renamed to a removed one's name be the one that's waited for?** Cy waits for kefta. The host adds "New kefta", removes the old one, and renames the new one "Kefta with eggs". Dee then waits for it, and is seated when a pot is freed. Cy isn't, and the sheet still has Cy waiting for "Kefta with eggs", with nothing to confirm.
+- **Should an edit be able to put a whole stay in the past?** Giving both of Ann's dates the year 2026 is saved. Her order goes, and she leaves the list of stays. A new stay with such dates is refused.
+- **Should ordering or leaving say what it does to a request?** Cy waits for 2 of kefta and joins the lamb meanwhile, and loses the place in line unasked. Dee has 2 lamb and waits for 1 more, leaves that pot, and is at once back in it with 1.
