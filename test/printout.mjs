@@ -3,11 +3,12 @@
 // it doesn't split the page into sheets of paper.
 import { test } from "node:test";
 import { withPrinter } from "./printing/printer.mjs";
-import { assertOnOnePage } from "./printing/rules.mjs";
-import { party, pot, sheet } from "./printing/sheets.mjs";
+import { assertNothingIsParted, assertOnOnePage } from "./printing/rules.mjs";
+import { party, pot, randomSheet, sheet } from "./printing/sheets.mjs";
 
 const a4 = { name: "A4", width: 8.27, height: 11.69 };
 const letter = { name: "Letter", width: 8.5, height: 11 };
+const sideways = { name: "A4 sideways", width: a4.height, height: a4.width };
 
 const almonds = "Shoulder of lamb in honey and cinnamon, with toasted almonds and sesame.";
 const olives = "Simmered with green olives, saffron and ginger.";
@@ -25,6 +26,16 @@ await withPrinter(async (print) => {
         const lines = diners.map((it) => `2 × ${it.name} · ${it.room} ${it.note}`);
         assertOnOnePage(pages, [dish.name, ...lines]);
       }
+    });
+  }
+
+  for (let seed = 1; seed <= 36; seed++) {
+    const paper = [a4, letter, sideways][seed % 3];
+    await test(`on ${paper.name}, random sheet ${seed} keeps the rules`, async () => {
+      const drawn = randomSheet(seed);
+      const pages = await print(drawn, paper);
+      const roll = await print(drawn, { ...paper, height: 300 });
+      assertNothingIsParted(drawn, pages, roll, paper);
     });
   }
 });

@@ -31,7 +31,7 @@ export function readPages(pdf) {
 
 function streamOf(object) {
   const bytes = Buffer.from(object.slice(object.indexOf("stream\n") + 7), "latin1");
-  return inflateSync(bytes).toString("latin1");
+  return (object.includes("/FlateDecode") ? inflateSync(bytes) : bytes).toString("latin1");
 }
 
 // Returns the letters by their glyphs' numbers.

@@ -9,7 +9,7 @@ import { openTab } from "./chromium.mjs";
 import { readPages } from "./pdf.mjs";
 
 const host = { email: "host@example.com", password: "a-password" };
-const margin = 0.4; // All of a paper's sizes are in inches.
+export const margin = 0.4; // All of a paper's sizes are in inches.
 
 // Calls `use` with a function that prints a sheet on a paper, and returns the pages.
 export async function withPrinter(use) {

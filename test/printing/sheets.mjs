@@ -27,3 +27,38 @@ export function sheet(parts) {
     ...parts,
   };
 }
+
+// The same seed always gives the same sheet. Some of its pots and notes are taller than a page.
+export function randomSheet(seed) {
+  let state = seed;
+  const below = (limit) => (state = (state * 48271 + 11) % 0x7fffffff) % limit;
+  const oneOf = (...choices) => choices[below(choices.length)];
+  const several = (most, make) => Array.from({ length: below(most + 1) }, (_, i) => make(i));
+
+  const [marks, parties_out] = [{}, []];
+  let lastNumber = 100;
+  function nextParty() {
+    const number = ++lastNumber;
+    const blankLines = "\n".repeat(below(30) === 0 ? 60 : 1 + below(4));
+    const note = oneOf(
+      "",
+      `Note${number}: allergic to nuts`,
+      `Note${number}: ${"no sesame, ".repeat(below(26))}`,
+      `Note${number} begins${blankLines}Note${number} ends`,
+    );
+    if (below(5) === 0) marks[`stay${number}`] = "no_longer_staying";
+    if (below(5) === 0) parties_out.push(`stay${number}`);
+    return party(number, note);
+  }
+
+  const pots = several(4, (i) => {
+    const diners = [nextParty(), ...several(oneOf(2, 5, 19), nextParty)];
+    return pot(`Tagine ${i}`, "With saffron. ".repeat(below(14)), diners);
+  });
+  const line = several(oneOf(0, 3, 15), () => ({
+    diners: nextParty(),
+    dishes: ["Kefta", "Couscous"],
+    to_confirm: oneOf([], ["Kefta"]),
+  }));
+  return sheet({ is_open: below(2) === 0, pots, marks, parties_out, line });
+}
