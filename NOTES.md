@@ -60,6 +60,7 @@ Who may see and do what
 - A dish that's removed or no longer offered can't be started, but its pots stay on and can be joined. Adding a dish of that name again while it's in a pot tonight or later brings it back, and counts as editing it. Starting with the classics brings it back as it was. No other dish can be given its name while it's in an open pot.
 - Shortening or canceling a stay drops its orders for the open nights that it loses. A party can't be made smaller than an open order.
 - A stay that's cut or canceled after noon is still cooked for. Tonight's sheet, on screen and in print, marks each of its lines "No longer staying" if it no longer has tonight, or "Now a party of N" if it has fewer people than portions in all of tonight's pots. The mark goes if the host gives back the night or the people. Earlier nights have neither mark.
+- A party's line, marks and note print on one page, and so does a whole pot, unless they're taller than a page. Pots print one under another.
 - A party has one note for its whole stay, and can change it after noon. The cook sees it only beside their order or their request, and so not if they have neither.
 - While a stay has a note that isn't blank, an edit that changes both its name and its address is refused, saves nothing and invites nobody. Adding or clearing an address counts as changing it, and so does a change of capitals. Changing just one keeps the note.
 - A canceled party's name and note are kept only if they have an order on a night that has closed.

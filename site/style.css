@@ -34,4 +34,9 @@ h1, h2, h3, p { overflow-wrap: anywhere }
 
 @media print {
   .screen-only { display: none }
+
+  /* A browser doesn't reliably keep a grid's items whole across pages, as it does with blocks. */
+  .night, .pots { display: block }
+  .night > * + * { margin-top: 1.25rem }
+  .pots > * + * { margin-top: 1rem }
 }

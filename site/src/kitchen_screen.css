@@ -13,5 +13,8 @@
   white-space: pre-line;
 }
 .line ol { display: grid; gap: .75rem; margin: 0 }
-.line li { margin: 0; overflow-wrap: anywhere; break-inside: avoid }
+.line li { margin: 0; overflow-wrap: anywhere }
 .line p:not(.note) { margin: 0 }
+
+/* On paper, a party stays with its marks and its note, even in a pot that's taller than a page. */
+.diners li, .line li { break-inside: avoid }

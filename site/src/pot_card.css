@@ -6,6 +6,7 @@
   align-items: center;
   gap: 1rem 1.25rem;
   padding: 1.25rem;
+  break-inside: avoid;
 }
 .pot.is-own { border-color: var(--primary); box-shadow: 0 0 0 1px var(--primary) }
 .pot.free { align-content: center; border: 1px dashed var(--input); border-radius: 1.25rem }
