@@ -343,3 +343,19 @@ test "a long list of those eating out is printed whole" with test_tabs {
     expect listed_under(tab, "Eating out").size == 60 and tab.is_visible("Party 60")
   })
 }
+
+// test/printout.mjs puts this sheet on paper.
+test "a long list of those with no dinner is printed whole, before noon and after" with test_tabs {
+  play(() => {
+    host = host_with_menu()
+    parties = List.filled_by(31, i => at_the_desk(host, "Party {i + 1}"))
+    for party in parties[..3] { start_pot(host, party, lamb, 2) }
+    for party in parties[29..] { eat_out(party) }
+    (time, title) = each((0h, "Still to choose"), (4h, "Not dining"))
+    wait(time)
+    tab = host.open_tab("/kitchen")
+    tab.set_printing(true)
+    expect listed_under(tab, title) == List.filled_by(26, i => "Party {i + 4} 2")
+    expect listed_under(tab, "Eating out") == ["Party 30 2", "Party 31 2"]
+  })
+}

@@ -3,7 +3,9 @@
 // it doesn't split the page into sheets of paper.
 import { test } from "node:test";
 import { withPrinter } from "./printing/printer.mjs";
-import { assertNothingIsParted, assertOnOnePage } from "./printing/rules.mjs";
+import {
+  asRow, assertListsAreWhole, assertNothingIsParted, assertOnOnePage,
+} from "./printing/rules.mjs";
 import { party, pot, randomSheet, sheet } from "./printing/sheets.mjs";
 
 const a4 = { name: "A4", width: 8.27, height: 11.69 };
@@ -27,6 +29,19 @@ await withPrinter(async (print) => {
         assertOnOnePage(pages, [dish.name, ...lines]);
       }
     });
+
+    for (const [is_open, heading] of [[true, "Still to choose"], [false, "Not dining"]]) {
+      await test(`on ${paper.name}, 26 print under "${heading}", and 2 eating out`, async () => {
+        const parties = Array.from({ length: 31 }, (_, i) => party(i + 1));
+        const pots = [pot("Lamb with prunes", almonds, parties.slice(0, 3))];
+        const [without_dinner, eating_out] = [parties.slice(3, 29), parties.slice(29)];
+        const pages = await print(sheet({ is_open, pots, without_dinner, eating_out }), paper);
+        assertListsAreWhole(pages, [
+          [heading, ...without_dinner.map(asRow)],
+          ["Eating out", ...eating_out.map(asRow)],
+        ]);
+      });
+    }
   }
 
   for (let seed = 1; seed <= 36; seed++) {

@@ -2,11 +2,12 @@
 import assert from "node:assert/strict";
 import { margin } from "./printer.mjs";
 
-// Where a text is printed in one piece, as { page, top, bottom }.
+// Where a text is last printed in one piece, as { page, top, bottom }. So "Eating out" finds the
+// heading, and not a mark.
 function find(pages, text) {
   const wanted = text.replace(/\s/g, "");
-  for (const [page, letters] of pages.entries()) {
-    const at = letters.map((it) => it.letter).join("").indexOf(wanted);
+  for (const [page, letters] of [...pages.entries()].reverse()) {
+    const at = letters.map((it) => it.letter).join("").lastIndexOf(wanted);
     if (at >= 0) return { page, top: letters[at].y, bottom: letters[at + wanted.length - 1].y };
   }
 
@@ -59,5 +60,27 @@ export function assertNothingIsParted(sheet, pages, roll, paper) {
   for (const texts of [...parties, ...pots]) {
     if (fitsOnAPage(roll, texts, paper)) assertOnOnePage(pages, texts);
     else for (const text of texts) find(pages, text);
+  }
+}
+
+export function asRow(party) {
+  return `${party.name} ${party.room} ${party.people}`;
+}
+
+// `lists` are in the sheet's order, and each is a heading and then a text for each party. Those
+// have to be between that heading and the next, and the first of them on the heading's page.
+export function assertListsAreWhole(pages, lists) {
+  const isAbove = (upper, lower) => {
+    const [a, b] = [find(pages, upper), find(pages, lower)];
+    return a.page < b.page || (a.page === b.page && a.top < b.top);
+  };
+
+  for (const [i, [heading, ...parties]] of lists.entries()) {
+    assertOnOnePage(pages, [heading, parties[0]]);
+    const next = lists[i + 1]?.[0];
+    for (const text of parties) {
+      const isUnder = isAbove(heading, text) && (!next || isAbove(text, next));
+      assert.ok(isUnder, `"${text}" isn't under "${heading}"`);
+    }
   }
 }
