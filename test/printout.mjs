@@ -3,9 +3,7 @@
 // it doesn't split the page into sheets of paper.
 import { test } from "node:test";
 import { withPrinter } from "./printing/printer.mjs";
-import {
-  asRow, assertListsAreWhole, assertNothingIsParted, assertOnOnePage,
-} from "./printing/rules.mjs";
+import { assertListsAreWhole, assertNothingIsParted, assertOnOnePage } from "./printing/rules.mjs";
 import { party, pot, randomSheet, sheet } from "./printing/sheets.mjs";
 
 const a4 = { name: "A4", width: 8.27, height: 11.69 };
@@ -35,11 +33,8 @@ await withPrinter(async (print) => {
         const parties = Array.from({ length: 31 }, (_, i) => party(i + 1));
         const pots = [pot("Lamb with prunes", almonds, parties.slice(0, 3))];
         const [without_dinner, eating_out] = [parties.slice(3, 29), parties.slice(29)];
-        const pages = await print(sheet({ is_open, pots, without_dinner, eating_out }), paper);
-        assertListsAreWhole(pages, [
-          [heading, ...without_dinner.map(asRow)],
-          ["Eating out", ...eating_out.map(asRow)],
-        ]);
+        const long = sheet({ is_open, pots, without_dinner, eating_out });
+        assertListsAreWhole(long, await print(long, paper));
       });
     }
   }
@@ -51,6 +46,7 @@ await withPrinter(async (print) => {
       const pages = await print(drawn, paper);
       const roll = await print(drawn, { ...paper, height: 300 });
       assertNothingIsParted(drawn, pages, roll, paper);
+      assertListsAreWhole(drawn, pages);
     });
   }
 });

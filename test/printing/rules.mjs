@@ -63,24 +63,30 @@ export function assertNothingIsParted(sheet, pages, roll, paper) {
   }
 }
 
-export function asRow(party) {
-  return `${party.name} ${party.room} ${party.people}`;
-}
-
-// `lists` are in the sheet's order, and each is a heading and then a text for each party. Those
-// have to be between that heading and the next, and the first of them on the heading's page.
-export function assertListsAreWhole(pages, lists) {
-  const isAbove = (upper, lower) => {
-    const [a, b] = [find(pages, upper), find(pages, lower)];
-    return a.page < b.page || (a.page === b.page && a.top < b.top);
-  };
+// Each party is under its own heading, and each heading is on the page of its first party.
+export function assertListsAreWhole(sheet, pages) {
+  const asRow = (party) => `${party.name} ${party.room} ${party.people}`;
+  const lists = [
+    ...sheet.pots.map((pot) => [pot.dish.name, ...pot.diners.map((it) => inPot(sheet, it)[0])]),
+    [
+      sheet.is_open ? "Waiting list" : "Waited, no place",
+      ...sheet.line.map((waiting) => inLine(sheet, waiting)[0]),
+    ],
+    [sheet.is_open ? "Still to choose" : "Not dining", ...sheet.without_dinner.map(asRow)],
+    ["Eating out", ...sheet.eating_out.map(asRow)],
+  ].filter((list) => list.length > 1);
 
   for (const [i, [heading, ...parties]] of lists.entries()) {
     assertOnOnePage(pages, [heading, parties[0]]);
     const next = lists[i + 1]?.[0];
     for (const text of parties) {
-      const isUnder = isAbove(heading, text) && (!next || isAbove(text, next));
+      const isUnder = isAbove(pages, heading, text) && (!next || isAbove(pages, text, next));
       assert.ok(isUnder, `"${text}" isn't under "${heading}"`);
     }
   }
+}
+
+function isAbove(pages, upper, lower) {
+  const [a, b] = [find(pages, upper), find(pages, lower)];
+  return a.page < b.page || (a.page === b.page && a.top < b.top);
 }

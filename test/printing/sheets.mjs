@@ -60,5 +60,19 @@ export function randomSheet(seed) {
     dishes: ["Kefta", "Couscous"],
     to_confirm: oneOf([], ["Kefta"]),
   }));
-  return sheet({ is_open: below(2) === 0, pots, marks, parties_out, line });
+
+  // A name may have 100 letters, and a room 40.
+  function nextRow() {
+    const { name, room, ...rest } = party(++lastNumber);
+    return {
+      ...rest,
+      name: name + " Alaoui".repeat(oneOf(0, 0, 0, 13)),
+      room: room + " garden".repeat(oneOf(0, 0, 0, 4)),
+    };
+  }
+
+  const without_dinner = several(oneOf(5, 60), nextRow);
+  const eating_out = several(oneOf(5, 60), nextRow);
+  const is_open = below(2) === 0;
+  return sheet({ is_open, pots, marks, parties_out, line, without_dinner, eating_out });
 }
