@@ -18,6 +18,7 @@ Orders
 - At noon in Morocco that night's orders, its waiting list and its number of pots are final, for the host too, so nobody can add a late arrival.
 - A night's menu offers only what the server would accept.
 - The cook's sheet gives exactly what was ordered, and counts each person who is staying once.
+- The printed sheet has every party that the night's sheet has, under its own heading and with its own note.
 - When the description of my dinner changes, I'm mailed or the host is told to tell me, and I learn nothing of another party.
 
 The waiting list
@@ -61,6 +62,7 @@ Who may see and do what
 - Shortening or canceling a stay drops its orders for the open nights that it loses. A party can't be made smaller than an open order.
 - A stay that's cut or canceled after noon is still cooked for. Tonight's sheet, on screen and in print, marks each of its lines "No longer staying" if it no longer has tonight, or "Now a party of N" if it has fewer people than portions in all of tonight's pots. The mark goes if the host gives back the night or the people. Earlier nights have neither mark.
 - A party's line, marks and note print on one page, and so does a whole pot, unless they're taller than a page. Pots print one under another.
+- Every list on the sheet is whole, on screen as in print, and its heading prints on the page of its first party. If that party's note is so long that the two don't fit on a page, it's the note that runs on.
 - A party has one note for its whole stay, and can change it after noon. The cook sees it only beside their order or their request, and so not if they have neither.
 - While a stay has a note that isn't blank, an edit that changes both its name and its address is refused, saves nothing and invites nobody. Adding or clearing an address counts as changing it, and so does a change of capitals. Changing just one keeps the note.
 - A canceled party's name and note are kept only if they have an order on a night that has closed.

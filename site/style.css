@@ -38,5 +38,10 @@ h1, h2, h3, p { overflow-wrap: anywhere }
   /* A browser doesn't reliably keep a grid's items whole across pages, as it does with blocks. */
   .night, .pots { display: block }
   .night > * + * { margin-top: 1.25rem }
+  .night > h2 { margin-top: 2rem }
   .pots > * + * { margin-top: 1rem }
+
+  /* A table starts on its heading's page. Each row is on one page, and no wider than that. */
+  .night table { break-before: avoid }
+  .night tr { break-inside: avoid; overflow-wrap: anywhere }
 }

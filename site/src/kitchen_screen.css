@@ -18,3 +18,10 @@
 
 /* On paper, a party stays with its marks and its note, even in a pot that's taller than a page. */
 .diners li, .line li { break-inside: avoid }
+
+/* A list's heading is printed with its first party, and so is whatever comes between them. */
+@media print {
+  h2, .to-prepare, .line > p { break-after: avoid }
+  .line, .line ol { display: block }
+  .line ol, .line li + li { margin-top: .75rem }
+}

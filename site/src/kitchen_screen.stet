@@ -83,7 +83,7 @@ view OneNight(sheet: Sheet) {
     <PartyTable sheet={sheet} title={title} parties={sheet.without_dinner}/>
   }
   if not sheet.eating_out.is_empty() {
-    <PartyTable sheet={sheet} title="Eating out" parties={sheet.eating_out} paging={one_page}/>
+    <PartyTable sheet={sheet} title="Eating out" parties={sheet.eating_out}/>
   }
   if sheet.may_manage and sheet.is_open {
     <NightPotsForm date={sheet.date} count={sheet.pot_count}/>
@@ -180,11 +180,9 @@ fn in_words(mark: Mark) -> Text {
 
 const columns = [column("name", "Party"), column("room", "Room"), column("people", "People")]
 
-// A printout has only the page of a table that's showing.
-const one_page = Query { page_size: 0xffff_ffff }
-
-view PartyTable(sheet: Sheet, title: Str, parties: List<Diners>, paging: Query = Query {}) {
-  var query = paging
+view PartyTable(sheet: Sheet, title: Str, parties: List<Diners>) {
+  // A printout has only the page of a table that's showing, so there's just one.
+  var query = Query { page_size: 0xffff_ffff }
   live table = data_table.table(
     parties,
     party => party.stay_id,
@@ -204,5 +202,4 @@ view PartyTable(sheet: Sheet, title: Str, parties: List<Diners>, paging: Query =
       }
     }
   </data_table.Table>
-  if @table.page_count > 1 { <data_table.Footer table={@table}/> }
 }

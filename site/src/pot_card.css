@@ -12,7 +12,7 @@
 .pot.free { align-content: center; border: 1px dashed var(--input); border-radius: 1.25rem }
 .about { display: grid; gap: .4rem }
 .pot > *, .about > h3, .about > p { margin: 0 }
-.below { grid-column: 1 / -1; padding-top: 1rem; border-top: 1px solid var(--border) }
+.below { grid-column: 1 / -1; padding-top: 1rem; border-top: 1px solid var(--border); break-before: avoid }
 .alert { white-space: pre-line }
 .fullness { color: var(--muted-foreground) }
 

@@ -61,13 +61,13 @@ export function randomSheet(seed) {
     to_confirm: oneOf([], ["Kefta"]),
   }));
 
-  // A name may have 100 letters, and a room 40.
+  // A name may have 100 letters, and a room 40, with or without spaces.
   function nextRow() {
     const { name, room, ...rest } = party(++lastNumber);
     return {
       ...rest,
-      name: name + " Alaoui".repeat(oneOf(0, 0, 0, 13)),
-      room: room + " garden".repeat(oneOf(0, 0, 0, 4)),
+      name: name + oneOf(" Alaoui", "WWWWWWW").repeat(oneOf(0, 0, 0, 13)),
+      room: room + oneOf(" garden", "MMMMMMM").repeat(oneOf(0, 0, 0, 4)),
     };
   }
 
