@@ -5,8 +5,9 @@ import ./main { play }
 import ./notices { told }
 import ./orders {
   chicken, dish_named, fish, host_with_menu, joining, lamb, menu_for, pots_seen_by, race, start_pot,
-  starting,
+  starting, switching,
 }
+import ./requests { Riad, berber, full_riad, kefta }
 import ./stays { Booking, at_the_desk, booking_for, checked_in }
 import ./dinner
 
@@ -122,8 +123,7 @@ test "a removed dish that's in a pot comes back with the classics, and no other 
     start_pot(host, ann, lamb, 2)
     host.send(Server.menu.remove(Seen.of(dish_named(host, lamb))))
 
-    renaming = Edit.of(other.dish, Dish { ..other.dish, name: "LAMB with prunes" })
-    expect host.send(Server.menu.update(other.id, renaming)) fails e
+    expect host.send(renaming(other, "LAMB with prunes")) fails e
       and e.message.contains("another dish that has that name")
     expect host.send(Server.menu.add(Dish { name: lamb, is_vegetarian: true })) fails e
       and e.message.contains("Guests have chosen this for March 1")
@@ -246,6 +246,49 @@ test "a classic comes back as its diners last heard of it, even after noon" {
     host.send(Server.menu.remove(Seen.of(dish_named(host, lamb))))
     host.send(Server.menu.add_classics())
     expect dish_named(host, lamb).dish.description == walnuts
+  })
+}
+
+fn renaming(seen: MenuDish, name: dish.DishName) -> calls.ExportCall<Dish> {
+  Server.menu.update(seen.id, Edit.of(seen.dish, Dish { ..seen.dish, name }))
+}
+
+test "tonight's dish stays vegetarian until midnight, even if it's removed and added again" {
+  play(() => {
+    Riad { host, ann, .. } = full_riad()
+    seen = dish_named(host, berber)
+    ann.client.send(switching(ann, seen))
+    wait(4h)
+    with_meat = Dish { ..seen.dish, is_vegetarian: false }
+    expect host.send(Server.menu.update(seen.id, Edit.of(seen.dish, with_meat))) fails e
+      and e.message.contains("Guests have chosen this for March 1")
+    expect dish_named(host, berber) == seen
+
+    host.send(Server.menu.remove(Seen.of(seen)))
+    expect host.send(Server.menu.add(with_meat)) fails e
+      and e.message.contains("Guests have chosen this for March 1")
+    wait(11h + 5m)
+    host.send(Server.menu.add(with_meat))
+    expect dish_named(host, berber).dish == with_meat
+  })
+}
+
+test "tonight's dish keeps its name after noon, so its diners hear of it when it's added again"
+    with test_tabs {
+  play(() => {
+    host = copy full_riad().host
+    wait(4h)
+    (seen, other, since) = (dish_named(host, lamb), dish_named(host, kefta), checkpoint())
+    expect host.send(renaming(seen, "Lamb tagine")) fails e
+      and e.message.contains("Guests have chosen this for March 1")
+    host.send(Server.menu.remove(Seen.of(seen)))
+    expect host.send(renaming(other, lamb)) fails e
+      and e.message.contains("another dish that has that name")
+
+    host.send(Server.menu.add(Dish { name: lamb, description: walnuts }))
+    expect mails_to("Ann", since).map(text => text.contains(walnuts)) == [true]
+    expect host.open_tab("/kitchen").texts(css(".pot .alert")) == ["The menu now says: {walnuts}"]
+    expect host.send(renaming(other, "Kefta")).name == "Kefta"
   })
 }
 
