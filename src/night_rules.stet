@@ -3,6 +3,7 @@
 import time { Date }
 import unicode
 import ./change_specs { only_revises, starts_only_offers }
+import ./dish { Dish }
 import ./line_specs { nights_obey_rules }
 import ./night { Night }
 import ./night_specs { has_same_orders, spares_others }
@@ -159,14 +160,23 @@ pub fn follows_menu(db: State, is_host: Bool, was: Night, now: Night) -> Bool {
   })
 }
 
-// Whether each open night's pot that has this name is a pot of this dish.
+// Whether each pot that has this name, tonight or later, is a pot of this dish.
 pub fn owns_name(db: State, dish_id: Str, name: Str, now: Moment) -> Bool {
-  db.nights_from_today(now).all(date => {
-    night = db.open_night(date, now) else return true
-    night.pots.all((_, pot) => {
-      pot.dish_id == dish_id or unicode.name_key(pot.dish.name) != unicode.name_key(name)
-    })
-  })
+  db.nights_from_today(now).all(date => db.night(date).pots.all((_, pot) => {
+    pot.dish_id == dish_id or unicode.name_key(pot.dish.name) != unicode.name_key(name)
+  }))
+}
+
+// Whether `dish` has the name and the vegetarian mark of each of its pots, tonight or later, or else
+// those that the menu gave it already. Those can differ if the clock has been set back a day.
+pub fn stays_as_ordered(db: State, dish_id: Str, dish: Dish, now: Moment) -> Bool {
+  is_same = db.dishes.get(dish_id) is some(was)
+    and was.dish.name == dish.name
+    and was.dish.is_vegetarian == dish.is_vegetarian
+  is_same or db.nights_from_today(now).all(date => db.night(date).pots.all((_, pot) => {
+    pot.dish_id != dish_id
+      or (pot.dish.name == dish.name and pot.dish.is_vegetarian == dish.is_vegetarian)
+  }))
 }
 
 // Whether the menu, the stays and the number of pots are all as they were.

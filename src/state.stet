@@ -15,7 +15,7 @@ import ./night_rules {
   all_changed_nights, all_follow_menu, all_keep_dishes, all_new_orders_fit, all_spare_those_out,
   changes_one_party, is_same_riad, keeps_past_counts, others_keep_their_order, others_orders_match,
   others_requests_match, owns_name, spares_those_staying, stay_covers_nights_out,
-  stay_covers_orders,
+  stay_covers_orders, stays_as_ordered,
 }
 import ./notice { Notice }
 import ./notice_rules { tells_diners }
@@ -375,7 +375,7 @@ pub State is saved_state.Stored {
       was?.dish.name == entry.dish.name or owns_name(after, id, entry.dish.name, tx.now)
     })
 
-    tx.guard_rule("no dish takes the name of another that's in an open pot", names_are_clear)
+    tx.guard_rule("no dish takes the name of another that's still to be eaten", names_are_clear)
 
     orders_fit = all_new_orders_fit(before, after)
     kept_portions = tx.keeps_rule(
@@ -438,6 +438,15 @@ fn rules_for_callers(before: State, after: State, edit tx: saved_state.Tx) {
     is_same_riad(before, after) or same_dinners,
   )
   proved require kept_dinners
+
+  // Tonight's pot doesn't follow the menu after noon, so the rules about pots don't cover this.
+  same_food = after.dishes.all_changes(before.dishes, (id, _, row) => {
+    entry = row else return true
+    stays_as_ordered(before, id, entry.dish, tx.now)
+  })
+
+  kept_food = tx.keeps_rule("a dish that's still to be eaten keeps its name and mark", same_food)
+  proved require kept_food
 
   // A party that the line then seats has read the new description already.
   diners_are_told = after.dishes.all_changes(before.dishes, (id, _, row) => {

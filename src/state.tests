@@ -238,14 +238,21 @@ test "a new description has a notice for each party that has the dish" {
   expect if is_enough { broken == "" } else { broken.contains("has a notice") }
 }
 
-test "no dish takes the name of another that's in an open pot" {
-  (id, hour) = (each("lamb", "new", "quince"), each(9, 12))
+test "no dish takes the name of another that's in a pot tonight or later" {
+  (id, hour) = (each("lamb", "new", "quince"), each(9, 12, 23, 24))
   broken = broken_by("host", hour: hour, db => {
     db.dishes.remove("lamb")
-    db.dishes.put(id, MenuEntry { dish: Dish { name: "LAMB" } })
+    db.dishes.put(id, MenuEntry { dish: Dish { name: if id == "lamb" { "Lamb" } else { "LAMB" } } })
   })
 
-  expect if id == "lamb" or hour == 12 { broken == "" } else { broken.contains("takes the name") }
+  expect if id == "lamb" or hour == 24 { broken == "" } else { broken.contains("takes the name") }
+}
+
+test "a dish that's in a pot tonight or later keeps its name and mark" {
+  dish = each(Dish { name: "Tripe" }, Dish { name: "LAMB" }, Dish { ..lamb, is_vegetarian: true })
+  hour = each(-1, 9, 12, 23, 24)
+  broken = broken_by("host", hour: hour, db => db.dishes.put("lamb", MenuEntry { dish }))
+  expect if hour == 24 { broken == "" } else { broken.contains("keeps its name and mark") }
 }
 
 test "a party orders at most a portion each, on the nights of their stay" {
