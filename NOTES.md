@@ -9,6 +9,7 @@ Pots
 - A pot never has more portions ordered than it holds.
 - A pot is freed when the last party leaves it, and not before.
 - A pot's dish never changes while anyone is in it. Starting a pot gives a guest no say over it.
+- While I have a dish tonight or later, the menu can't give it another name or vegetarian mark.
 - A pot goes on only with a dish that's offered, just as the menu gives it. Its size and description then change only with the host's menu.
 
 Orders
@@ -51,14 +52,15 @@ Who may see and do what
 - A new riad has 2 pots a night. The host can set 0 to 12, for every night or for one, but not fewer than are claimed. A night with its own number keeps it until it's set to the usual one. A closed night keeps the number that it had at noon, even if nobody ordered.
 - A closed night opens again if the server's clock is set back. An order of a stay that was canceled meanwhile then can't be removed.
 - The host gives the portions that a pot holds for each dish.
-- A dish's new description or pot size reaches its pots on open nights. The size can't go below what's ordered, and its name and whether it's vegetarian are fixed while it's in such a pot.
+- A dish's new description or pot size reaches its pots on open nights. The size can't go below what's ordered in such a pot.
+- A dish's name and vegetarian mark are fixed while it's in a pot tonight or later, after noon just as before. An edit that changes either is refused and saves nothing, and so is adding the dish again with either changed, even just in its capitals. No other dish can be given its name meanwhile.
 - When a description changes, by an edit or by adding the dish again, each party that has it on a night of their stay, tonight or later, is told, even after noon. An edit that's refused, or that leaves the description as it was, tells nobody.
 - Each such stay gets one email, with the dish, those nights, and the old and new descriptions, and no party's name, room or note. Trouble with mail never stops the edit.
 - Menu shows the hosts which parties are being mailed, and which to tell in person because they have no address or the site can't send email. That stays until a host presses Done, or the description changes again.
 - That email is tried for three days, at whatever address the stay has by then, and says so if the description has changed again. If it's refused or given up, or the address is cleared, the party comes back on Menu to be told in person.
 - A closed night's pot keeps the description that it had at noon. Tonight, while the menu has the dish with another, the sheet and the guests' pages also warn "The menu now says:" with that one. Earlier nights don't.
 - Starting, joining or taking more of a pot is refused from a screen that still showed the old description. The guest sees the new one, and can try again. Taking less and leaving are never refused for this.
-- A dish that's removed or no longer offered can't be started, but its pots stay on and can be joined. Adding a dish of that name again while it's in a pot tonight or later brings it back, and counts as editing it. Starting with the classics brings it back as it was. No other dish can be given its name while it's in an open pot.
+- A dish that's removed or no longer offered can't be started, but its pots stay on and can be joined. Adding a dish of that name again while it's in a pot tonight or later brings it back, and counts as editing it. Starting with the classics brings it back as it was.
 - Shortening or canceling a stay drops its orders for the open nights that it loses. A party can't be made smaller than an open order.
 - A stay that's cut or canceled after noon is still cooked for. Tonight's sheet, on screen and in print, marks each of its lines "No longer staying" if it no longer has tonight, or "Now a party of N" if it has fewer people than portions in all of tonight's pots. The mark goes if the host gives back the night or the people. Earlier nights have neither mark.
 - A party's line, marks and note print on one page, and so does a whole pot, unless they're taller than a page. Pots print one under another.

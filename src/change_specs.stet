@@ -1,6 +1,7 @@
 // The words that claims about a change to the saved nights are made in. None of this runs.
 import time { Date }
 import server/private_rows
+import ./dish { Dish }
 import ./night { Night }
 import ./night_specs { has_no_new_dish, has_same_orders, spares_others, was_on }
 import ./riad_time
@@ -24,6 +25,25 @@ pub spec fn passes_on_no_note(before: State, after: State) -> Bool {
       now.name == was.name or now.email == was.email
     }
   }
+}
+
+// Whether no dish that's in a pot tonight or later has been given another name or vegetarian mark.
+pub spec fn keeps_what_was_ordered(before: State, after: State, now: Moment) -> Bool {
+  every id: Text {
+    if after.dishes.row(id) is some(entry) { is_as_ordered(before, id, entry.dish, now) }
+  }
+}
+
+pub spec fn is_as_ordered(db: State, id: Str, dish: Dish, now: Moment) -> Bool {
+  (db.dishes.row(id) is some(entry) and is_same_food(entry.dish, dish)) or every date: Date {
+    if riad_time.today(now) <= date and db.nights.row(date) is some(night) {
+      every _, pot in night.pots { pot.dish_id != id or is_same_food(pot.dish, dish) }
+    }
+  }
+}
+
+pub spec fn is_same_food(one: Dish, other: Dish) -> Bool {
+  one.name == other.name and one.is_vegetarian == other.is_vegetarian
 }
 
 // Whether everyone has just the orders that they had, in the same pots.

@@ -4,7 +4,9 @@ import time { Date }
 import unicode
 import server/backend { After, Staff, Tx }
 import ./account_mail
-import ./change_specs { keeps_every_order, only_adjusts_open_nights }
+import ./change_specs {
+  is_as_ordered, is_same_food, keeps_every_order, keeps_what_was_ordered, only_adjusts_open_nights,
+}
 import ./classic_dishes { classic_dishes }
 import ./dish { Dish }
 import ./line { Choice, Request }
@@ -37,11 +39,11 @@ NewDish is backend.Change {
   // A dish that was removed while a pot of it is on gets its old id back, and so that pot.
   fn save(self, _: Staff, edit db: State, edit tx: Tx) {
     claim only_adjusts_open_nights(old db, db, tx.now) and keeps_every_order(old db, db)
+    claim keeps_what_was_ordered(old db, db, tx.now)
 
     removed = removed_dish(db, @dish.name, tx.now)
     id = removed?.id else id_for(edit db, edit tx, @dish.name)
-    check_name_is_free(db, id, @dish.name, tx.now)
-    db.dishes.insert(id, MenuEntry { dish: @dish })
+    put_on_menu(edit db, id, MenuEntry { dish: @dish }, tx.now)
     revise_open_pots(edit db, id, @dish, tx.now)
     if removed is some(was) {
       notices.tell_diners(edit db, edit tx, id, was.dish.description, @dish, @can_mail)
@@ -52,11 +54,12 @@ NewDish is backend.Change {
 // Gives a new riad a menu to start from. A classic that's still in a pot comes back as it was.
 export mutation add_classics(_: Staff, edit db: State, edit tx: Tx) {
   for classic in classic_dishes {
+    invariant keeps_what_was_ordered(old db, db, tx.now)
+
     if id_named(db, classic.name) is not none { continue }
     removed = removed_dish(db, classic.name, tx.now)
     id = removed?.id else id_for(edit db, edit tx, classic.name)
-    check_name_is_free(db, id, classic.name, tx.now)
-    db.dishes.insert(id, MenuEntry { dish: removed?.dish else classic })
+    put_on_menu(edit db, id, MenuEntry { dish: removed?.dish else classic }, tx.now)
   }
 }
 
@@ -69,6 +72,7 @@ data ChangedDish { id: Text, change: Edit<Dish>, can_mail: Bool }
 ChangedDish is backend.Change {
   fn save(self, _: Staff, edit db: State, edit tx: Tx) -> Dish {
     claim only_adjusts_open_nights(old db, db, tx.now) and keeps_every_order(old db, db)
+    claim keeps_what_was_ordered(old db, db, tx.now)
     claim if succeeds { nights_obey_rules(old db, db, true) }
     claim if succeeds {
       every date: Date { is_revised(db, @id, result, date, tx.now) }
@@ -84,12 +88,39 @@ ChangedDish is backend.Change {
 
     entry = find(db, @id)
     dish = @change.over(entry.dish)
-    if dish.name != entry.dish.name { check_name_is_free(db, @id, dish.name, tx.now) }
-    db.dishes.put(@id, MenuEntry { ..entry, dish })
+    put_on_menu(edit db, @id, MenuEntry { ..entry, dish }, tx.now)
     revise_open_pots(edit db, @id, dish, tx.now)
     notices.tell_diners(edit db, edit tx, @id, entry.dish.description, dish, @can_mail)
     dish
   }
+}
+
+// Guests choose a dish by its name and its vegetarian mark, so those are fixed while it's in a pot
+// tonight or later, even one that has closed.
+fn put_on_menu(edit db: State, id: Str, entry: MenuEntry, now: Moment) {
+  claim if succeeds { is_as_ordered(old db, id, entry.dish, now) }
+  claim if (old db).dishes.row(id) is some(saved) and is_same_food(saved.dish, entry.dish) {
+    succeeds
+  }
+
+  (was, dish) = (db.dishes.get(id)?.dish, entry.dish)
+  if was?.name != dish.name { check_name_is_free(db, id, dish.name, now) }
+  if was?.name != dish.name or was?.is_vegetarian != dish.is_vegetarian {
+    check_matches_pots(db, id, dish, now)
+  }
+
+  db.dishes.put(id, entry)
+}
+
+fn check_matches_pots(db: State, id: Str, dish: Dish, now: Moment) {
+  claim if succeeds { is_as_ordered(db, id, dish, now) }
+
+  clash = db.nights_from_today(now).first_where(date => db.night(date).pots.any((_, pot) => {
+    pot.dish_id == id
+      and (pot.dish.name != dish.name or pot.dish.is_vegetarian != dish.is_vegetarian)
+  }))
+
+  if clash is some(date) { fail explain(:different_dish, date) }
 }
 
 fn revise_open_pots(edit db: State, id: Str, dish: Dish, now: Moment) {
@@ -223,17 +254,16 @@ fn check_name_is_free(db: State, id: Str, name: Str, now: Moment) {
     fail calls.invalid("That dish is already on the menu.")
   }
 
-  if open_pots_named(db, name, now).any(pot => pot.dish_id != id) {
+  if pots_from_today(db, now).any(pot => pot.dish_id != id and is_named(pot, name)) {
     fail calls.invalid("Guests have chosen another dish that has that name.")
   }
 }
 
 // Finds a dish that's off the menu, but in a pot tonight or later. Tonight's pot doesn't follow an
-// edit after noon, so the dish goes by the name in its latest pot, and the words in its notice.
+// edit after noon, so the dish is that of its latest pot, with the words in its notice.
 fn removed_dish(db: State, name: Str, now: Moment) -> MenuDish? {
-  pots = db.nights_from_today(now).flat_map(date => db.night(date).pots.values())
+  pots = pots_from_today(db, now)
   pot = try pots.last_where(it => is_named(it, name) and not db.dishes.has(it.dish_id))
-  if not is_named(try pots.last_where(it => it.dish_id == pot.dish_id), name) { return none }
   description = db.notices.get(pot.dish_id)?.description else pot.dish.description
   MenuDish { id: pot.dish_id, dish: Dish { ..pot.dish, description }, is_offered: false }
 }
@@ -248,8 +278,7 @@ fn id_for(edit db: State, edit tx: Tx, name: Str) -> Text {
 
 fn awaited_id(db: State, name: Str, now: Moment) -> Text? {
   key = unicode.name_key(name)
-  in_pots =
-    db.nights_from_today(now).flat_map(date => db.night(date).pots.map((_, pot) => pot.dish_id))
+  in_pots = pots_from_today(db, now).map(pot => pot.dish_id)
   for date in db.lines_from_today(now) {
     for choice in db.line(date).values().flat_map(request => request.choices) {
       if db.dishes.has(choice.dish_id) or in_pots.has(choice.dish_id) { continue }
@@ -260,11 +289,8 @@ fn awaited_id(db: State, name: Str, now: Moment) -> Text? {
   none
 }
 
-fn open_pots_named(db: State, name: Str, now: Moment) -> List<Pot> {
-  db.nights_from_today(now)
-    .filter_map(date => db.open_night(date, now))
-    .flat_map(night => night.pots.values())
-    .filter(pot => is_named(pot, name))
+fn pots_from_today(db: State, now: Moment) -> List<Pot> {
+  db.nights_from_today(now).flat_map(date => db.night(date).pots.values())
 }
 
 fn is_named(pot: Pot, name: Str) -> Bool {

@@ -193,12 +193,20 @@ test "each stay is mailed once, of the nights that it still has, and of no party
   })
 }
 
-test "a dish that's renamed after noon is mailed of by the name that was ordered" {
+// It's then 13:00, and tonight's pot has another name than the menu. Earlier releases, which let a
+// dish be renamed after noon, could save that too.
+fn rename_lamb_by_a_wrong_clock(host: TestClient) {
+  scenarios.move_clock(16h)
+  _ = host.send(renaming(dish_named(host, lamb), "Mrouzia"))
+  scenarios.move_clock(-12h)
+}
+
+test "a dish that the menu has under another name is mailed of by the name that was ordered" {
   play(() => {
     host = host_with_menu()
     start_pot(host, checked_in("Ann"), lamb, 2)
-    wait(4h)
-    (seen, since) = (dish_named(host, lamb), checkpoint())
+    rename_lamb_by_a_wrong_clock(host)
+    (seen, since) = (dish_named(host, "Mrouzia"), checkpoint())
     _ = host.send(Server.menu.update(seen.id, Edit.of(seen.dish, Dish { name: "Mrouzia" })))
     text = copy mails_to("Ann", since)[0]
     expect text.contains("{lamb} for March 1.") and text.contains("It now says:\n(no description)")
@@ -292,17 +300,38 @@ test "tonight's dish keeps its name after noon, so its diners hear of it when it
   })
 }
 
-test "a dish that was renamed after noon and ordered again leaves its old name free" {
+test "a dish that's in pots under two names leaves neither free, until tonight is over" {
+  play(() => {
+    (host, ann) = (host_with_menu(), checked_in("Ann"))
+    start_pot(host, ann, lamb, 2)
+    rename_lamb_by_a_wrong_clock(host)
+    start_pot(host, ann, "Mrouzia", 2, day: 2)
+    seen = dish_named(host, "Mrouzia")
+    host.send(Server.menu.remove(Seen.of(seen)))
+    for (dish, day) in [(Dish { name: lamb }, 2), (copy seen.dish, 1)] {
+      expect host.send(Server.menu.add(dish)) fails e
+        and e.message.contains("Guests have chosen this for March {day}")
+    }
+
+    wait(12h)
+    host.send(Server.menu.add(Dish { name: lamb }))
+    expect dish_named(host, lamb).id != seen.id
+  })
+}
+
+test "after noon a dish's description and size can be edited, and another name is another dish" {
   play(() => {
     (host, ann) = (host_with_menu(), checked_in("Ann"))
     start_pot(host, ann, lamb, 2)
     wait(4h)
     seen = dish_named(host, lamb)
-    _ = host.send(Server.menu.update(seen.id, Edit.of(seen.dish, Dish { name: "Mrouzia" })))
-    start_pot(host, ann, "Mrouzia", 2, day: 2)
-    host.send(Server.menu.remove(Seen.of(dish_named(host, "Mrouzia"))))
-    host.send(Server.menu.add(Dish { name: lamb }))
-    expect dish_named(host, lamb).id != seen.id
+    edited = Dish { ..seen.dish, description: "Now with eggs", portions_per_pot: 1 }
+    expect host.send(Server.menu.update(seen.id, Edit.of(seen.dish, edited))) == edited
+    host.send(Server.menu.remove(Seen.of(dish_named(host, lamb))))
+    wait(5s)
+    since = checkpoint()
+    host.send(Server.menu.add(Dish { name: "Lamb tagine", description: walnuts }))
+    expect mails_to("Ann", since).is_empty() and menu_for(ann).pots[0].dish == seen.dish
   })
 }
 

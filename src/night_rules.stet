@@ -2,7 +2,7 @@
 // slip can't get into both.
 import time { Date }
 import unicode
-import ./change_specs { only_revises, starts_only_offers }
+import ./change_specs { is_as_ordered, only_revises, starts_only_offers }
 import ./dish { Dish }
 import ./line_specs { nights_obey_rules }
 import ./night { Night }
@@ -167,9 +167,11 @@ pub fn owns_name(db: State, dish_id: Str, name: Str, now: Moment) -> Bool {
   }))
 }
 
-// Whether `dish` has the name and the vegetarian mark of each of its pots, tonight or later, or else
-// those that the menu gave it already. Those can differ if the clock has been set back a day.
+// Whether `dish` has the name and the vegetarian mark of each of its pots, tonight or later, or
+// else those that the menu gave it already. Those can differ if the clock has been set back a day.
 pub fn stays_as_ordered(db: State, dish_id: Str, dish: Dish, now: Moment) -> Bool {
+  claim result == is_as_ordered(db, dish_id, dish, now)
+
   is_same = db.dishes.get(dish_id) is some(was)
     and was.dish.name == dish.name
     and was.dish.is_vegetarian == dish.is_vegetarian

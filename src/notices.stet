@@ -77,7 +77,8 @@ fn diners_on(db: State, dish_id: Str, date: Date) -> List<Text> {
   db.night(date).parties_having(dish_id).filter(stay_id => db.people_staying(stay_id, date) > 0)
 }
 
-// After noon the host can rename a dish, and tonight's diners still know it by its pot's name.
+// Diners know a dish by its pot's name, which isn't the menu's if the clock was set back past a
+// renaming.
 fn name_in_pot(db: State, dish_id: Str, date: Date) -> Text {
   db.night(date).pots.values().first_where(pot => pot.dish_id == dish_id)?.dish.name
     else panic("someone has it that night")
