@@ -359,3 +359,47 @@ test "a long list of those with no dinner is printed whole, before noon and afte
     expect listed_under(tab, "Eating out") == ["Party 30 2", "Party 31 2"]
   })
 }
+
+test "a screen that's left on moves to each new night, however it came to show tonight"
+    with test_tabs {
+  play(() => {
+    Riad { host, cy, dee, .. } = full_riad()
+    start_pot(host, cy, kefta, 2, day: 2)
+    start_pot(host, dee, chicken, 3, day: 3)
+    (browsed, chosen) = (host.open_tab("/kitchen"), host.open_tab("/kitchen"))
+    browsed.click("Next week")
+    browsed.click("Previous week")
+    chosen.click(css("[role=tab]:nth-child(2)"))
+    for (time, headline) in [
+      (28h, "Prepare 2 portions in 1 pot."),
+      (24h, "Prepare 3 portions in 1 pot."),
+    ] {
+      skip(time)
+      expect banner(browsed) == headline and banner(chosen) == headline
+    }
+  })
+}
+
+test "an earlier night stays put, and says that it's over" with test_tabs {
+  play(() => {
+    host = copy full_riad().host
+    tonight = host.open_tab("/kitchen")
+    skip(14h)
+    expect not tonight.is_visible("This night is over")
+    skip(10h)
+    tab = host.open_tab("/kitchen?night=2027-03-01")
+    tab.set_printing(each(false, true))
+    for _ in 0..2 {
+      expect tab.texts(css(".banner h2")) == ["Monday, March 1, 2027"]
+      expect tab.texts(css(".diners li")) == ["6 × Ann", "6 × Bo"]
+      expect tab.is_visible("This night is over") and not tonight.is_visible("This night is over")
+      skip(24h)
+    }
+  })
+}
+
+// Like `wait`, but an open screen asks the server once, and not every minute.
+fn skip(time: Duration) {
+  scenarios.move_clock(time - 1m)
+  wait(61s)
+}
