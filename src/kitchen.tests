@@ -398,6 +398,68 @@ test "an earlier night stays put, and says that it's over" with test_tabs {
   })
 }
 
+type Weekday = Int where 0 <= it <= 6
+type Nearby = Int where -2 <= it <= 2  // days from today
+
+// Asleep, a screen hears nothing from the server for a whole day.
+type Move =
+  | next_week
+  | previous_week
+  | today
+  | pick(Weekday)
+  | open(Nearby)
+  | reload
+  | day
+  | day_asleep
+
+type Moves = List<Move> where it.size <= 10
+
+test "only the night that's tonight moves on, whatever was pressed" (moves: Moves) with test_tabs {
+  set_time_limit(2m)
+  play(() => {
+    tab = signed_in("host").open_tab("/kitchen")
+    var today = 0, shown = 0  // days from 1 March
+    for move in moves + [:day, :day] {
+      match move {
+        :next_week => {
+          tab.click("Next week")
+          shown += 7
+        }
+        :previous_week => {
+          tab.click("Previous week")
+          shown -= 7
+        }
+        :today => {
+          tab.click("Today")
+          shown = today
+        }
+        :pick(weekday) => {
+          tab.click(css("[role=tab]:nth-child({weekday + 1})"))
+          shown += weekday - (shown - today).floor_mod(7)
+        }
+        :open(days) => {
+          shown = today + days
+          tab.visit("/kitchen?night={days_on(shown)}")
+        }
+        :reload => tab.reload()
+        :day | :day_asleep => {
+          days = if move is :day { 1 } else { 2 }
+          skip(24h * days)
+          for _ in 0..days {
+            if shown == today { shown += 1 }
+            today += 1
+          }
+        }
+      }
+
+      expect tab.has_text(css(".banner h2"), "{riad_time.in_words(days_on(shown))},")
+      expect tab.is_visible("This night is over") == (shown < today)
+    }
+  })
+}
+
+fn days_on(days: Int) -> Date { march(1).plus_days(days) else panic("it's only weeks away") }
+
 // Like `wait`, but an open screen asks the server once, and not every minute.
 fn skip(time: Duration) {
   scenarios.move_clock(time - 1m)
