@@ -63,6 +63,7 @@ Who may see and do what
 - A dish that's removed or no longer offered can't be started, but its pots stay on and can be joined. Adding a dish of that name again while it's in a pot tonight or later brings it back, and counts as editing it. Starting with the classics brings it back as it was.
 - Shortening or canceling a stay drops its orders for the open nights that it loses. A party can't be made smaller than an open order.
 - A stay that's cut or canceled after noon is still cooked for. Tonight's sheet, on screen and in print, marks each of its lines "No longer staying" if it no longer has tonight, or "Now a party of N" if it has fewer people than portions in all of tonight's pots. The mark goes if the host gives back the night or the people. Earlier nights have neither mark.
+- A kitchen screen that's showing tonight as the day ends in Morocco moves on to the new night within a minute, however it got there. One that was asleep or offline does so when it next hears from the server. An earlier night that's opened stays put, and says "This night is over", on screen and in print.
 - A party's line, marks and note print on one page, and so does a whole pot, unless they're taller than a page. Pots print one under another.
 - Every list on the sheet is whole, on screen as in print, and its heading prints on the page of its first party. If that party's note is so long that the two don't fit on a page, it's the note that runs on.
 - A party has one note for its whole stay, and can change it after noon. The cook sees it only beside their order or their request, and so not if they have neither.

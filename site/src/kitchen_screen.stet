@@ -12,7 +12,19 @@ import ./pot_count_forms { NightPotsForm }
 import ./tagine { Glaze, glaze_at }
 
 view KitchenScreen(edit night: Date? = none) at "/kitchen" in Shell {
+  var night_to_come: Date? = none
   live sheet = await Server.kitchen.sheet(@night)
+
+  // Tonight has no date in the address, so that a screen that's left on moves to the next night. One
+  // that was showing a night to come may have been asleep or offline until that was over.
+  task follow_tonight {
+    restart on @night, @sheet.date, @sheet.today
+
+    (date, today) = (@sheet.date, @sheet.today)
+    has_come = date == today or (date < today and @night_to_come == date)
+    if has_come and @night == date { @night = none }
+    @night_to_come = if date > today { date } else { none }
+  }
 
   <title>"Kitchen"</title>
   <header>
@@ -44,7 +56,6 @@ view KitchenScreen(edit night: Date? = none) at "/kitchen" in Shell {
     aria-label="Nights"
     items={@sheet.week.map(it => it.date)}
     selected={@sheet.date}
-    // Tonight has no date in the address, so a screen that's left on moves to the next day.
     on.select={@night = if value == @sheet.today { none } else { value }}
   >
     view label(date) {
@@ -68,6 +79,9 @@ fn summary(total: NightTotal) -> Text {
 view OneNight(sheet: Sheet) {
   live free_pots = sheet.pot_count - sheet.pots.size
 
+  if sheet.date < sheet.today {
+    <div class="alert warning" role="status"><strong>"This night is over"</strong></div>
+  }
   <NightBanner date={sheet.date} is_open={sheet.is_open}>{headline(sheet)}</NightBanner>
   <div class="pots">
     for i, pot in sheet.pots {
