@@ -1,13 +1,13 @@
 import calls { Edit }
 import test_tabs { css }
-import server/scenarios { TestClient, becomes_true, checkpoint, wait }
+import server/scenarios { Checkpoint, TestClient, becomes_true, checkpoint, wait }
 import ./main { play }
 import ./menu { almonds, describe_lamb, mails_to, walnuts }
-import ./orders { dish_named, fish, joining, lamb, start_pot }
+import ./orders { dish_named, fish, joining, lamb, leaving, start_pot }
 import ./pot_counts
 import ./requests { Riad, full_riad, rebook, wait_for }
 import ./riad_time { march }
-import ./stays { Booking }
+import ./stays { Booking, Guest }
 
 with scenarios
 
@@ -106,4 +106,52 @@ test "a seat that can't be mailed goes to the host" {
     wait(if trouble == "given up" { 74h } else { 5s })
     expect to_tell(host) == ["Cy"]
   })
+}
+
+test "a party that had some of the dish already is told of all that it has" with test_tabs {
+  play(() => {
+    Riad { host, ann, dee, .. } = full_riad()
+    has_address = each(true, false)
+    if not has_address { rebook(host, dee, it => Booking { ..it, email: none }) }
+    party = Guest { client: host, stay_id: dee.stay_id }
+    ann.client.send(joining(ann, 4))
+    host.send(joining(party, 2))
+    wait_for(party, 1, [lamb])
+    since = checkpoint()
+    ann.client.send(joining(ann, 3))
+    if has_address {
+      expect told_by_mail("Dee", since) == ["You now have 3 portions of {lamb}."]
+      return
+    }
+
+    tab = host.open_tab("/kitchen")
+    expect tab.texts(css(".to-tell li div")) == ["Dee, for Mar 1: 3 × {lamb} {almonds}"]
+    host.send(joining(party, 1))
+    expect becomes_true(5s, () => tab.has_text(css(".to-tell li"), "1 × {lamb}"))
+  })
+}
+
+test "mail that's held up gives what the party has when it's sent, or isn't sent" {
+  play(() => {
+    Riad { host, ann, cy, .. } = full_riad()
+    wait_for(cy, 2, [lamb])
+    scenarios.set_peer("smtp", :down)
+    since = checkpoint()
+    ann.client.send(joining(ann, 4))
+    wait(5s)
+    leaves = each(false, true)
+    cy.client.send(if leaves { leaving(cy) } else { joining(cy, 1) })
+    scenarios.set_peer("smtp", :ok)
+    wait(15m)
+    expect told_by_mail("Cy", since).join("|")
+      == if leaves { "" } else { "You now have 1 portion of {lamb}." }
+    expect to_tell(host).is_empty()
+  })
+}
+
+// What each mail about a seat says that the party has.
+fn told_by_mail(name: Str, since: Checkpoint) -> List<Text> {
+  mails_to(name, since)
+    .filter(text => text.contains("waiting list"))
+    .map(text => Text(text.lines()[1]))
 }
