@@ -1,7 +1,7 @@
 // Plays random mornings on the server and on a plain model of the ticket's words, and compares them
 // after each step. Whether an order or a host's edit is accepted is left to the server.
 import calls { Edit, ExportCall, Seen }
-import server/scenarios { TestClient }
+import server/scenarios { TestClient, checkpoint, wait }
 import ./classic_dishes
 import ./eating_out { coming_in, going_out }
 import ./kitchen
@@ -11,8 +11,8 @@ import ./orders { chicken, dish_named, fish, host_with_menu, lamb, menu_for, sta
 import ./pot_counts
 import ./requests { asking, withdrawing }
 import ./riad_time { march }
-import ./seat_notices { to_tell }
-import ./stays { Booking, Guest, at_the_desk }
+import ./seat_notices { to_tell, told_by_mail }
+import ./stays { Booking, Guest, at_the_desk, booking_for }
 import ./menu
 
 type Who = ann | bo | cy | dee | eve
@@ -58,6 +58,16 @@ fn Model.hungry(self, who: Who) -> Int {
 
 fn Model.to_choose(self, who: Who) -> Int {
   @hungry(who) - @line.sum(it => if it.who == who { it.portions } else { 0 })
+}
+
+// Each seat to tell of, with all the portions of its dish that the party now has.
+fn Model.seats(self) -> List<(Who, Int, Food)> {
+  @told
+    .map(((who, food)) => {
+      pots = @pots.filter(pot => pot.food == food)
+      (who, pots.sum(pot => pot.plates.count(it => it == who)), food)
+    })
+    .filter(seat => seat.1 > 0)
 }
 
 fn Model.put(edit self, who: Who, food: Food, portions: Int) -> Bool {
@@ -239,10 +249,43 @@ test "the line agrees with a plain model" (steps: Steps) with scenarios {
       var larger = Model { ..model, pot_count: model.pot_count + 1 }
       larger.settle(none)
       expect sheet.one_more_pot_seats == Who.all.sum(who => model.hungry(who) - larger.hungry(who))
-      expect to_tell(host)
-        == model.told
-          .filter(((who, food)) => model.pots.any(pot => pot.food == food and pot.plates.has(who)))
-          .map(((who, _)) => Text(who.name))
+      expect host.send(Server.seat_notices.list()).map(it => (it.name, it.portions, it.dish_name))
+        == model.seats().map(((who, plates, food)) => (Text(who.name), plates, Text(food.title)))
     }
+  })
+}
+
+test "mail that's held up through a morning agrees with the model as it's sent" (steps: Steps)
+    with scenarios {
+  set_time_limit(2m)
+  play(() => {
+    var model = Model {}
+    host = host_with_menu()
+    guests = Who.all.map(who => {
+      stay_id = host.send(Server.stays.add(booking_for(who.name, model.people[Int(who)])))
+      Guest { client: host, stay_id }
+    })
+
+    wait(5s)
+    scenarios.set_peer("smtp", :down)
+    since = checkpoint()
+
+    // A third pot seats Dee and Cy.
+    for step in opening + [:set_pots(3)] + steps {
+      asker = take_step(edit model, host, guests, step)
+      model.settle(asker)
+    }
+
+    scenarios.set_peer("smtp", :ok)
+    wait(15m)
+    for who in Who.all {
+      expected = model.seats().filter(seat => seat.0 == who).map(((_, plates, food)) => {
+        "You now have {plates.with_noun("portion", "portions")} of {food.title}."
+      })
+
+      expect told_by_mail(who.name, since).sorted() == expected.sorted()
+    }
+
+    expect to_tell(host).is_empty()
   })
 }

@@ -1,5 +1,6 @@
 // The words that claims about telling a dish's diners are made in. None of this runs.
 import time { Date }
+import ./line { Seat }
 import ./riad_time
 import ./state { State }
 
@@ -39,4 +40,13 @@ pub spec fn has_notice(db: State, id: Str, description: Str, can_mail: Bool, now
         and telling.is_mailed == (can_mail and db.stays.row(stay_id)?.guest_id is not none)
     }
   }
+}
+
+// What the cook's sheet has of a seat's dish for its party, in all of that night's pots. It's 0 if
+// their stay no longer has that night.
+pub spec fn portions_to_tell(db: State, seat: Seat) -> Int {
+  if db.people_staying(seat.stay_id, seat.date) == 0 { return 0 }
+  db.saved_night(seat.date).pots.values().sum(pot => {
+    if pot.dish_id == seat.dish.dish_id { pot.orders.get(seat.stay_id) else 0 } else { 0 }
+  })
 }

@@ -4,6 +4,7 @@ import server/backend { Staff, Tx }
 import server/jobs { Queue }
 import ./access
 import ./line { Seat }
+import ./notice_specs { portions_to_tell }
 import ./seat_mail { SeatLetters }
 import ./state { State }
 
@@ -32,6 +33,23 @@ pub data SeatToTell {
 
 // Those whom a host has to tell in person. A party that no longer has that dinner is left out.
 export query list(host: Staff, db: State) -> List<SeatToTell> {
+  claim if succeeds {
+    every shown in result {
+      db.untold_seats.row(shown.id) is some(seat)
+        and shown.date == seat.date
+        and shown.portions == portions_to_tell(db, seat)
+        and shown.portions > 0
+    }
+  }
+
+  claim if succeeds {
+    every id: Text {
+      if db.untold_seats.row(id) is some(seat) and portions_to_tell(db, seat) > 0 {
+        any shown in result { shown.id == id }
+      }
+    }
+  }
+
   db.untold_seats.all()
     .to_list()
     .filter(((_, seat)) => still_has(db, seat))

@@ -150,7 +150,7 @@ test "mail that's held up gives what the party has when it's sent, or isn't sent
 }
 
 // What each mail about a seat says that the party has.
-fn told_by_mail(name: Str, since: Checkpoint) -> List<Text> {
+pub fn told_by_mail(name: Str, since: Checkpoint) -> List<Text> {
   mails_to(name, since)
     .filter(text => text.contains("waiting list"))
     .map(text => Text(text.lines()[1]))
