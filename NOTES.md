@@ -26,6 +26,7 @@ The waiting list
 - Until noon, I'm never left waiting while my request could be met, and nobody behind me gets a place that could have been mine.
 - The line gives me only the portions that I asked for, of a dish that I chose and have read, and only once.
 - When I'm seated, I'm mailed or the host is told to tell me, unless it was as my own request was saved or confirmed.
+- What I'm told of my seat is what the cook's sheet has for me at that moment.
 
 Eating out
 - While we're eating out, we aren't listed as still to choose, and the waiting list doesn't seat us.
@@ -81,7 +82,9 @@ Who may see and do what
 - A request is refused from a screen that showed other dishes than there now are. Changing or withdrawing one is refused if it has meanwhile been met or changed.
 - A dish that's no longer offered, is removed, or whose pot has become too small stays in the request, and is passed over while it has no room. The page says if it's neither offered nor on. A removed dish that's added again, under the name that they read, is the dish that they're waiting for.
 - A party that's seated gets one email for each night, with the night, the portions, the dish and its description. It's tried for three days, as a new description's is, and the host isn't shown it meanwhile. A party that's seated by its own order, as when that shrinks its request, is told too.
-- If they have no address, the site can't send email or the mail is refused or given up, every screen shows the hosts whom to tell, until one presses Done. A party that no longer has that night, or that dish, is left out.
+- If they have no address, the site can't send email or the mail is refused or given up, every screen shows the hosts whom to tell, until one presses Done.
+- The mail and that list give all the portions of that dish that the party has that night, at the time that it's sent or shown. A party that's seated twice is told twice, each time of the whole.
+- A party that by then has none of the dish, or no longer has that night, gets no such mail and isn't listed. One that was listed is listed again if it orders that dish again. If a stay gets back a closed night, a mail that was dropped meanwhile goes on the list.
 - The sheet lists the line in order. Those people aren't under "Still to choose" or "Not dining", or in the portions to prepare. Each open night in its week shows how many people are waiting, if any are.
 - If one more pot would seat anyone, and an open night has fewer than 12, its sheet says "One more pot would seat N", counting people.
 - At noon the line closes. The sheet lists those who waited under "Waited, no place", with no more people than are still staying and have no portion, and their own page says that no place came free.

@@ -257,7 +257,7 @@ test "a classic comes back as its diners last heard of it, even after noon" {
   })
 }
 
-fn renaming(seen: MenuDish, name: dish.DishName) -> calls.ExportCall<Dish> {
+pub fn renaming(seen: MenuDish, name: dish.DishName) -> calls.ExportCall<Dish> {
   Server.menu.update(seen.id, Edit.of(seen.dish, Dish { ..seen.dish, name }))
 }
 

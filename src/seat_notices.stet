@@ -7,6 +7,7 @@ import ./line { Seat }
 import ./notice_specs { portions_to_tell }
 import ./seat_mail { SeatLetters }
 import ./state { State }
+import ./stay { Party }
 
 // Call this in the change that seats them.
 pub fn tell(edit db: State, edit tx: Tx, seats: [Seat]) {
@@ -19,6 +20,26 @@ pub fn tell(edit db: State, edit tx: Tx, seats: [Seat]) {
       SeatLetters {}.add(edit tx, seat.stay_id, seat)
     }
   }
+}
+
+// What a seated party has of that dish by now, in all of the night's pots. The description is the
+// latest, which a closed night's pot may not have.
+pub data Dinner { portions: Int, dish_name: Text, description: Text }
+
+// Returns none if the party has none of the dish, or no longer has the night.
+pub fn dinner_for(db: State, seat: Seat) -> Dinner? {
+  claim match result {
+    some(dinner) => dinner.portions == portions_to_tell(db, seat) and dinner.portions > 0
+    none => portions_to_tell(db, seat) == 0
+  }
+
+  (stay_id, dish_id) = (seat.stay_id, seat.dish.dish_id)
+  pots = db.night(seat.date).pots.values().filter(pot => pot.dish_id == dish_id)
+  portions = pots.sum(pot => pot.portions_for(stay_id))
+  if portions == 0 or db.people_staying(stay_id, seat.date) == 0 { return none }
+  dish = pots[0].dish
+  description = db.notices.get(dish_id)?.description else dish.description
+  Dinner { portions, dish_name: dish.name, description }
 }
 
 pub data SeatToTell {
@@ -50,31 +71,14 @@ export query list(host: Staff, db: State) -> List<SeatToTell> {
     }
   }
 
-  db.untold_seats.all()
-    .to_list()
-    .filter(((_, seat)) => still_has(db, seat))
-    .map(((id, seat)) => listed(db, host, id, seat))
+  db.untold_seats.all().to_list().filter_map(((id, seat)) => listed(db, host, id, seat))
 }
 
-// A seat's row is never edited, so its id says all that the host saw.
+// Another seat gets a row of its own, so this never dismisses one that the host hasn't seen.
 export mutation dismiss(_: Staff, edit db: State, id: Text) { db.untold_seats.remove(id) }
 
-fn still_has(db: State, seat: Seat) -> Bool {
-  db.people_staying(seat.stay_id, seat.date) > 0
-    and db.night(seat.date).parties_having(seat.dish.dish_id).has(seat.stay_id)
-}
-
-fn listed(db: State, host: Staff, id: Str, seat: Seat) -> SeatToTell {
-  Seat { stay_id, date, portions, dish } = seat
-  party = access.party(db, host.id, host.role, stay_id)
-  description = db.notices.get(dish.dish_id)?.description else dish.description
-  SeatToTell {
-    id,
-    name: party.name,
-    room: party.room,
-    date,
-    portions,
-    dish_name: dish.name,
-    description,
-  }
+fn listed(db: State, host: Staff, id: Str, seat: Seat) -> SeatToTell? {
+  Dinner { portions, dish_name, description } = try dinner_for(db, seat)
+  Party { name, room, .. } = access.party(db, host.id, host.role, seat.stay_id)
+  SeatToTell { id, name, room, date: seat.date, portions, dish_name, description }
 }

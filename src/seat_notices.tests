@@ -1,8 +1,9 @@
 import calls { Edit }
 import test_tabs { css }
 import server/scenarios { Checkpoint, TestClient, becomes_true, checkpoint, wait }
+import ./eating_out { eat_out }
 import ./main { play }
-import ./menu { almonds, describe_lamb, mails_to, walnuts }
+import ./menu { almonds, describe_lamb, mails_to, renaming, walnuts }
 import ./orders { dish_named, fish, joining, lamb, leaving, start_pot }
 import ./pot_counts
 import ./requests { Riad, full_riad, rebook, wait_for }
@@ -146,6 +147,51 @@ test "mail that's held up gives what the party has when it's sent, or isn't sent
     expect told_by_mail("Cy", since).join("|")
       == if leaves { "" } else { "You now have 1 portion of {lamb}." }
     expect to_tell(host).is_empty()
+  })
+}
+
+test "a party that's off a closed night isn't mailed, and goes to the host if it gets it back" {
+  play(() => {
+    Riad { host, ann, cy, .. } = full_riad()
+    wait_for(cy, 2, [lamb])
+    scenarios.set_peer("smtp", :down)
+    since = checkpoint()
+    ann.client.send(joining(ann, 4))
+    wait(4h)
+    rebook(host, cy, it => Booking { ..it, arrival: march(2) })
+    scenarios.set_peer("smtp", :ok)
+    wait(15m)
+    expect told_by_mail("Cy", since).is_empty() and to_tell(host).is_empty()
+    rebook(host, cy, it => Booking { ..it, arrival: march(1) })
+    expect to_tell(host) == ["Cy"]
+  })
+}
+
+test "a seat's portions are those in every pot of its dish, and in no other" {
+  play(() => {
+    Riad { host, ann, dee, .. } = full_riad()
+    rebook(host, dee, it => Booking { ..it, party_size: 5 })
+    _ = host.send(Server.pot_counts.set_usual(Edit.of(2, 3)))
+    start_pot(host, dee, fish, 1)
+    start_pot(host, dee, lamb, 1, day: 2)
+    ann.client.send(joining(ann, 5))
+    dee.client.send(joining(dee, 1))
+    wait_for(dee, 3, [lamb])
+    since = checkpoint()
+    _ = host.send(Server.pot_counts.set_usual(Edit.of(3, 4)))
+    expect told_by_mail("Dee", since) == ["You now have 4 portions of {lamb}."]
+  })
+}
+
+test "a seat goes by the name that its dish has on the sheet" {
+  play(() => {
+    Riad { host, eve, .. } = full_riad()
+    wait_for(eve, 1, [fish])
+    _ = host.send(Server.pot_counts.set_usual(Edit.of(2, 3)))
+    eat_out(eve)
+    _ = host.send(renaming(dish_named(host, fish), "Hout"))
+    start_pot(host, eve, "Hout", 1)
+    expect host.send(Server.seat_notices.list()).map(seat => seat.dish_name) == ["Hout"]
   })
 }
 
