@@ -1,7 +1,7 @@
 # Notes
 
 ## Open questions
-- What should "Eating out" do after noon, for a party that has an order or a request tonight? It's meant to work at any hour and take them out of both, but both are final at noon. Today noon wins: the party is eating out, but its portions are still cooked, it stays under "Waited, no place", and the sheet marks those lines "Eating out". Should the portions come off instead?
+None.
 
 ## Rules that always hold
 Pots
@@ -93,7 +93,7 @@ Who may see and do what
 ### Eating out
 - A party's guest or the host can say that it's eating out, or take that back, at any hour, for tonight or a later night of the stay. It's for the whole party and that night alone. An earlier night can't be changed either way.
 - On an open night it takes them out of every pot and off the waiting list in one change, and what that frees goes to the line. The page asks first if they're in either. It's refused from a screen that showed another number of portions for them, or was wrong about whether they're waiting.
-- After noon it changes no order and no request. The page says so, and asks first, if they have either. Their lines in the pots and under "Waited, no place" are marked "Eating out", on that night's sheet from then on.
+- After noon it changes no order and no request, so their portions are still cooked. The page says so, and asks first, if they have either. Their lines in the pots and under "Waited, no place" are marked "Eating out", on that night's sheet from then on.
 - The sheet, on screen and in print, lists the party's people who are in no pot and no line under "Eating out", in place of "Still to choose" or "Not dining". The party's page and its list of nights say "Eating out".
 - "We'll be in after all" gives back no order and no place in line.
 - An order or a request for that night takes it back, unless that's refused.

@@ -1,5 +1,7 @@
 # Reviews
 
+Two of the bugs below are still open: 7, and the part of 3 in which a classic comes back with its old pot size. The owner has settled all the questions as they stand, except that a dish's vegetarian mark is now fixed after noon too.
+
 ## 8 January 2027, at 00c30dd
 
 The spec's two rules held: I couldn't overbook the pots, or change another party's dinner. I found seven bugs. The first three need a dish to be edited after noon and then removed.
