@@ -19,8 +19,8 @@ pub data Request { portions: Portions, choices: List<Choice> } where 1 <= choice
 // The requests by stay id, from the front of the line to the back.
 pub type Line = Map<Text, Request>
 
-// What the line has given a party, which they have to be told of. They may have had some already, or
-// have changed their order since, so what they're told comes from `seat_notices.dinner_for`.
+// What the line has given a party, which they have to be told of. They may have had some already,
+// or have changed their order since, so what they're told comes from `seat_notices.dinner_for`.
 pub data Seat { stay_id: Text, date: Date, portions: Portions, dish: Choice }
 
 pub Seat is Json { is_saved = true }

@@ -33,7 +33,8 @@ fn send(job: jobs.Job<Seat>) -> Bool {
   notice_mail.send_to(mail_settings.mailer(), job, seat.stay_id, subject, text_of(seat, dinner))
 }
 
-// A stay that loses a closed night keeps its portions, and has to be told if it gets the night back.
+// A stay that loses a closed night keeps its portions, and has to be told if it gets the night
+// back.
 fn is_given_up(seat: Seat) -> Bool {
   not database.state().night(seat.date).parties_having(seat.dish.dish_id).has(seat.stay_id)
 }

@@ -15,8 +15,8 @@ view KitchenScreen(edit night: Date? = none) at "/kitchen" in Shell {
   var night_to_come: Date? = none
   live sheet = await Server.kitchen.sheet(@night)
 
-  // Tonight has no date in the address, so that a screen that's left on moves to the next night. One
-  // that was showing a night to come may have been asleep or offline until that was over.
+  // Tonight has no date in the address, so that a screen that's left on moves to the next night.
+  // One that was showing a night to come may have been asleep or offline until that was over.
   task follow_tonight {
     restart on @night, @sheet.date, @sheet.today
 
