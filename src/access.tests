@@ -3,21 +3,19 @@ import server/access_test { Customer }
 import server/request_search
 import server/scenarios { TestClient, anonymous }
 import server/two_worlds
-import ./account { joined, signed_in }
 import ./dinner
 import ./dish { Dish }
-import ./eating_out { coming_in, eat_out, going_out }
-import ./main { play }
-import ./orders {
-  chicken, dish_named, fish, host_with_menu, joining, lamb, leaving, menu_for, start_pot, starting,
-  switching,
+import ./helpers {
+  Guest, asking, booking_for, checked_in, chicken, coming_in, confirming, describe_lamb, dish_named,
+  eat_out, fish, going_out, host_with_menu, invited, joining, lamb, leaving, march, menu_for,
+  start_pot, starting, switching, wait_for, withdrawing,
 }
-import ./people { invited }
+import ./main { play }
+import ./menu
+import ./orders
+import ./people
 import ./pot_counts
-import ./requests { asking, confirming, wait_for, withdrawing }
-import ./riad_time { march }
-import ./stays { Booking, Guest, booking_for, checked_in }
-import ./menu { describe_lamb }
+import ./stays { Booking }
 
 // This fails if a user can see or change what's another's, or use what's only for staff. It finds
 // each export by itself. What's meant to be shared is listed here.
@@ -224,7 +222,7 @@ const not_for_the_cook = """
 
 // This is called for each of two guests, on one server. They share a pot of lamb.
 fn set_up_users(name: Str) -> Customer {
-  (host, guest, signed_out) = (host_with_menu(), checked_in(name), joined("old-{name}"))
+  (host, guest, signed_out) = (host_with_menu(), checked_in(name), invited("old-{name}").0)
   expect signed_out.post("/_calls/sign_out", "").status() == 204
   ((cook, _), (leaver, leaver_id)) = (invited("cook-{name}", :cook), invited("left-{name}", :host))
   start_pot(host, guest, lamb, 2)

@@ -1,24 +1,17 @@
 // These scenes order through the page, and read back what it shows.
 import calls { Edit }
-import test_tabs { BrowserTab, css }
+import test_tabs { css }
 import server/scenarios { becomes_true, checkpoint, wait }
-import ./eating_out { days_out, eat_out }
-import ./kitchen { listed_under }
-import ./main { play }
-import ./menu { describe_lamb, mails_to, walnuts }
-import ./orders {
-  chicken, dish_named, fish, host_with_menu, joining, lamb, menu_for, pots_seen_by, start_pot,
+import ./helpers {
+  Guest, Riad, almonds, banner, berber, booking_for, checked_in, chicken, days_out, describe_lamb,
+  dinner_tab, dish_named, eat_out, fish, full_riad, host_with_menu, in_line, invited, joining,
+  kefta, lamb, listed_under, mails_to, march, menu_for, pots_seen_by, start_pot, wait_for, walnuts,
 }
-import ./people { invited }
-import ./requests { Riad, berber, full_riad, in_line, kefta, wait_for }
-import ./riad_time { march }
-import ./stays { Booking, Guest, booking_for, checked_in }
+import ./main { play }
+import ./menu
+import ./stays { Booking }
 
 with scenarios
-
-pub fn dinner_tab(guest: Guest) -> BrowserTab { guest.client.open_tab("/stays/{guest.stay_id}") }
-
-pub fn banner(tab: BrowserTab) -> Text { tab.texts(css(".banner p")).join("") }
 
 test "the first screen is the kitchen for the cook, and a guest's own stay for them"
     with test_tabs {
@@ -292,7 +285,7 @@ test "a guest joins the line, changes their request and withdraws it" with test_
     tab.type("Portions", "2")
     tab.type("First choice", berber)
     tab.type("Third choice", lamb)
-    expect tab.has_text(css("dialog"), menu.almonds)
+    expect tab.has_text(css("dialog"), almonds)
     tab.click("Save request")
     expect tab.texts(css(".request h2")) == ["You're first in line"]
     expect tab.texts(css(".request h3")) == [berber, lamb] and tab.count(css("dialog")) == 0

@@ -1,35 +1,15 @@
 // These scenes call the server directly, as anyone could.
-import calls { ExportCall }
 import server/scenarios { checkpoint, wait }
-import ./main { play }
-import ./menu { mails_to }
-import ./orders { chicken, joining, lamb, menu_for, race, start_pot }
-import ./people { invited }
-import ./requests { Riad, full_riad, in_line, kefta, rebook, wait_for }
-import ./riad_time { march }
-import ./stays { Booking, Guest }
-import ./waiting { cancel, cooking }
-import ./dinner
+import ./helpers {
+  Riad, cancel, chicken, coming_in, cooking, days_out, dish_named, eat_out, full_riad, going_out,
+  in_line, invited, joining, kefta, lamb, leaving, mails_to, march, race, rebook, start_pot,
+  starting, wait_for, withdrawing,
+}
 import ./kitchen
+import ./main { play }
+import ./stays { Booking }
 
 with scenarios
-
-// Says so from the night as the guest sees it now.
-pub fn going_out(guest: Guest, day: Int = 1) -> ExportCall<()> {
-  Server.eating_out.declare(guest.stay_id, march(day), Seen.of(menu_for(guest, day).stake))
-}
-
-pub fn eat_out(guest: Guest, day: Int = 1) { guest.client.send(going_out(guest, day)) }
-
-pub fn coming_in(guest: Guest, day: Int = 1) -> ExportCall<()> {
-  Server.eating_out.take_back(guest.stay_id, march(day))
-}
-
-// The days of March on which the guest's plan has them eating out.
-pub fn days_out(guest: Guest) -> List<Int> {
-  plan = guest.client.send(Server.dinner.plan(guest.stay_id))
-  plan.nights.filter(it => it.is_eating_out).map(it => Int(it.date.day))
-}
 
 test "the pot that a party frees goes to the line, and taking it back returns no order" {
   play(() => {
@@ -157,7 +137,7 @@ test "an order or a request takes it back for that night, unless it's refused" {
     expect start_pot(host, cy, kefta, 1) fails e and e.message.contains("no free pot")
     expect cy.client.send(joining(cy, 1)) fails e and e.message.contains("is full")
     expect wait_for(cy, 3, [lamb]) fails e and e.message.contains("who have no portion")
-    for call in [orders.leaving(cy), requests.withdrawing(cy)] { cy.client.send(call) }
+    for call in [leaving(cy), withdrawing(cy)] { cy.client.send(call) }
     expect days_out(cy) == [1, 2, 3]
 
     start_pot(host, cy, kefta, 1, day: 2)
@@ -208,7 +188,7 @@ test "a line that opens again doesn't seat a party that said after noon that it'
 test "a party that says it just as the desk orders for it keeps the order, and isn't out" {
   play(() => {
     Riad { host, cy, .. } = full_riad()
-    ordering = orders.starting(cy, orders.dish_named(host, lamb), 2, day: 2)
+    ordering = starting(cy, dish_named(host, lamb), 2, day: 2)
     (_, ordered) = race(cy.client.new_call(going_out(cy, day: 2)), host.new_call(ordering))
     expect ordered.status() == 200
     expect days_out(cy).is_empty() and cooking(host, day: 2) == ["{lamb}: Cy 2"]

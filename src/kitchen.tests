@@ -1,18 +1,18 @@
 import calls { Edit, Seen }
-import test_tabs { BrowserTab, css }
+import test_tabs { css }
 import server/scenarios { TestClient, becomes_true, checkpoint, wait }
-import ./account { signed_in }
-import ./dinner { banner, dinner_tab }
-import ./eating_out { coming_in, eat_out }
+import ./dinner
+import ./helpers {
+  Riad, almonds, at_the_desk, banner, berber, booking_for, checked_in, chicken, coming_in,
+  describe_lamb, dinner_tab, dish_named, eat_out, fish, full_riad, host_with_menu, invited, kefta,
+  lamb, listed_for_descriptions, listed_under, mails_to, march, menu_for, rebook, signed_in,
+  start_pot, wait_for, walnuts,
+}
 import ./main { play }
-import ./notices { told }
-import ./orders { chicken, dish_named, fish, host_with_menu, lamb, menu_for, start_pot }
-import ./people { invited }
+import ./menu
 import ./pot_counts
-import ./requests { Riad, berber, full_riad, kefta, rebook, wait_for }
-import ./riad_time { march }
-import ./stays { Booking, at_the_desk, booking_for, checked_in }
-import ./menu { almonds, describe_lamb, mails_to, walnuts }
+import ./riad_time
+import ./stays { Booking }
 
 with scenarios
 
@@ -179,7 +179,7 @@ test "a party that's canceled after noon is still cooked for, but is marked, and
     since = checkpoint()
     describe_lamb(host, walnuts)
     expect mails_to("Bo", since).size == 1 and mails_to("Ann", since).is_empty()
-    expect told(host) == [("Bo", true)]
+    expect listed_for_descriptions(host) == [("Bo", true)]
 
     scenarios.move_clock(12h)
     tab.visit("/kitchen?night=2027-03-01")
@@ -267,11 +267,6 @@ test "one more pot isn't suggested if it would seat nobody, or the night has 12"
     host.send(Server.menu.set_offered(dish_named(host, lamb).id, false))
     expect host.send(Server.kitchen.sheet(none)).one_more_pot_seats == 0
   })
-}
-
-// The rows of the sheet's table that has this title.
-pub fn listed_under(tab: BrowserTab, title: Str) -> List<Text> {
-  tab.texts(css("table[aria-label='{title}'] tbody tr"))
 }
 
 test "a party that's eating out is listed apart, on screen and in print, for that night alone"

@@ -3,17 +3,19 @@
 import calls { Edit, ExportCall, Seen }
 import server/scenarios { TestClient, checkpoint, wait }
 import ./classic_dishes
-import ./eating_out { coming_in, going_out }
+import ./helpers {
+  Guest, asking, at_the_desk, booking_for, chicken, coming_in, confirming, dish_named, eat_out,
+  fish, going_out, host_with_menu, lamb, listed_for_seats, march, menu_for, seat_mails_to, starting,
+  withdrawing,
+}
 import ./kitchen
 import ./main { play }
-import ./night
-import ./orders { chicken, dish_named, fish, host_with_menu, lamb, menu_for, starting }
-import ./pot_counts
-import ./requests { asking, withdrawing }
-import ./riad_time { march }
-import ./seat_notices { to_tell, told_by_mail }
-import ./stays { Booking, Guest, at_the_desk, booking_for }
 import ./menu
+import ./night
+import ./orders
+import ./pot_counts
+import ./seat_notices
+import ./stays { Booking }
 
 type Who = ann | bo | cy | dee | eve
 
@@ -136,7 +138,7 @@ fn take_step(edit model: Model, host: TestClient, guests: [Guest], step: Step) -
     :confirm(who) => {
       i = try model.line.find_where(it => it.who == who)
       stale = try model.line[i].read.find_where(it => it.1 != model.recipes[Int(it.0)].has_nuts)
-      host.send(requests.confirming(guests[Int(who)]))
+      host.send(confirming(guests[Int(who)]))
       model.line[i].read[stale].1 = not model.line[i].read[stale].1
       return who
     }
@@ -283,9 +285,9 @@ test "mail that's held up through a morning agrees with the model as it's sent" 
         "You now have {plates.with_noun("portion", "portions")} of {food.title}."
       })
 
-      expect told_by_mail(who.name, since).sorted() == expected.sorted()
+      expect seat_mails_to(who.name, since).sorted() == expected.sorted()
     }
 
-    expect to_tell(host).is_empty()
+    expect listed_for_seats(host).is_empty()
   })
 }

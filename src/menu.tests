@@ -1,32 +1,16 @@
 import test_tabs { css }
-import server/scenarios { Checkpoint, TestClient, checkpoint, wait }
-import ./account { signed_in }
-import ./main { play }
-import ./notices { told }
-import ./orders {
-  chicken, dish_named, fish, host_with_menu, joining, lamb, menu_for, pots_seen_by, race, start_pot,
-  starting, switching,
-}
-import ./requests { Riad, berber, full_riad, kefta }
-import ./stays { Booking, at_the_desk, booking_for, checked_in }
+import server/scenarios { TestClient, checkpoint, wait }
 import ./dinner
+import ./helpers {
+  Guest, Riad, almonds, at_the_desk, berber, booking_for, checked_in, chicken, describe_lamb,
+  dish_named, fish, full_riad, host_with_menu, joining, kefta, lamb, listed_for_descriptions,
+  mails_to, menu_for, pots_seen_by, race, renaming, signed_in, start_pot, starting, switching,
+  walnuts,
+}
+import ./main { play }
+import ./stays { Booking }
 
 with scenarios
-
-pub const almonds = "Shoulder of lamb in honey and cinnamon, with toasted almonds and sesame."
-pub const walnuts = "Now with walnuts"
-
-// The host edits the lamb's description, which is `almonds` on the classic menu.
-pub fn describe_lamb(host: TestClient, description: dish.Description) {
-  seen = dish_named(host, lamb)
-  _ = host.send(Server.menu.update(seen.id, Edit.of(seen.dish, Dish { ..seen.dish, description })))
-}
-
-// Waits for any mail that's on its way, and returns the text of each that this guest has had.
-pub fn mails_to(name: Str, since: Checkpoint) -> List<Text> {
-  wait(5s)
-  since.outgoing_calls("MAIL {name.lower_ascii()}@example.com").map(it => it.body)
-}
 
 test "the host adds a dish, edits it, stops offering it and removes it" with test_tabs {
   play(() => {
@@ -170,7 +154,7 @@ test "an edit that's refused, or that leaves the description as it was, tells no
     too_small = Dish { ..larger, description: walnuts, portions_per_pot: 1 }
     expect host.send(Server.menu.update(seen.id, Edit.of(larger, too_small))) fails e
       and e.message.contains("already has 2 portions")
-    expect mails_to("Ann", since).is_empty() and told(host).is_empty()
+    expect mails_to("Ann", since).is_empty() and listed_for_descriptions(host).is_empty()
   })
 }
 
@@ -181,14 +165,15 @@ test "each stay is mailed once, of the nights that it still has, and of no party
     start_pot(host, bo, lamb, 2)
     _ = ann.client.send(Server.dinner.set_note(ann.stay_id, Edit.of("", "Pregnant")))
     second = host.send(Server.stays.add(Booking { ..booking_for("Ann"), room: "Amber" }))
-    start_pot(host, stays.Guest { client: host, stay_id: second }, lamb, 2, day: 3)
+    start_pot(host, Guest { client: host, stay_id: second }, lamb, 2, day: 3)
     wait(24h)
     since = checkpoint()
     describe_lamb(host, walnuts)
 
     expect mails_to("Ann", since).map(text => Text(text.lines()[0])).sorted()
       == ["You've ordered {lamb} for March 2 and March 3.", "You've ordered {lamb} for March 3."]
-    expect mails_to("Bo", since).is_empty() and told(host) == [("Ann", true), ("Ann", true)]
+    expect mails_to("Bo", since).is_empty()
+      and listed_for_descriptions(host) == [("Ann", true), ("Ann", true)]
     for secret in ["Ann", "Amber", "Pregnant"] { expect since.places_reached(secret).is_empty() }
   })
 }
@@ -220,7 +205,7 @@ test "if the site can't send email, the edit is saved, and the host has to tell 
     scenarios.start(["MAIL_FROM=nobody"])
     since = checkpoint()
     describe_lamb(host, walnuts)
-    expect told(host) == [("Ann", false)] and mails_to("Ann", since).is_empty()
+    expect listed_for_descriptions(host) == [("Ann", false)] and mails_to("Ann", since).is_empty()
     expect dish_named(host, lamb).dish.description == walnuts
   })
 }
@@ -255,10 +240,6 @@ test "a classic comes back as its diners last heard of it, even after noon" {
     host.send(Server.menu.add_classics())
     expect dish_named(host, lamb).dish.description == walnuts
   })
-}
-
-pub fn renaming(seen: MenuDish, name: dish.DishName) -> calls.ExportCall<Dish> {
-  Server.menu.update(seen.id, Edit.of(seen.dish, Dish { ..seen.dish, name }))
 }
 
 test "tonight's dish stays vegetarian until midnight, even if it's removed and added again" {

@@ -1,11 +1,12 @@
 import calls { Edit, Seen }
 import server/scenarios { checkpoint, wait }
+import ./helpers {
+  booking_for, checked_in, describe_lamb, host_with_menu, lamb, listed_for_descriptions, mails_to,
+  march, start_pot, walnuts,
+}
 import ./main { play }
-import ./menu { describe_lamb, mails_to, walnuts }
-import ./notices { told }
-import ./orders { host_with_menu, lamb, start_pot }
-import ./riad_time { march }
-import ./stays { Booking, booking_for, checked_in }
+import ./notices
+import ./stays { Booking }
 
 with scenarios
 
@@ -18,12 +19,12 @@ test "a relay that's down doesn't stop the edit, and the mail outlasts a crash" 
     scenarios.set_peer("smtp", :down)
     since = checkpoint()
     describe_lamb(host, walnuts)
-    expect mails_to("Ann", since).is_empty() and told(host) == [("Ann", true)]
+    expect mails_to("Ann", since).is_empty() and listed_for_descriptions(host) == [("Ann", true)]
     scenarios.kill()
     scenarios.start([])
     scenarios.set_peer("smtp", :ok)
     wait(15m)
-    expect mails_to("Ann", since).size == 1 and told(host) == [("Ann", true)]
+    expect mails_to("Ann", since).size == 1 and listed_for_descriptions(host) == [("Ann", true)]
   })
 }
 
@@ -44,7 +45,7 @@ test "a mail that can't be sent comes back to the host, though they were done wi
     }
 
     wait(15m)
-    expect told(host) == [("Ann", false)]
+    expect listed_for_descriptions(host) == [("Ann", false)]
   })
 }
 

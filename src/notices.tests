@@ -1,17 +1,13 @@
 import test_tabs { css }
-import server/scenarios { TestClient }
+import server/scenarios
+import ./helpers {
+  at_the_desk, describe_lamb, fish, host_with_menu, lamb, listed_for_descriptions, start_pot,
+  walnuts,
+}
 import ./main { play }
-import ./menu { describe_lamb, walnuts }
-import ./orders { fish, host_with_menu, lamb, start_pot }
-import ./stays { at_the_desk }
+import ./stays
 
 with scenarios
-
-// Each party that the host is shown, and whether it's being mailed.
-pub fn told(host: TestClient) -> List<(Text, Bool)> {
-  parties = host.send(Server.notices.list()).flat_map(notice => notice.parties)
-  parties.map(party => (party.name, party.telling.is_mailed))
-}
 
 test "the host is shown whom to tell until they're done, even if the reply is lost" with test_tabs {
   play(() => {
@@ -54,7 +50,7 @@ test "a host can't dismiss a notice that they haven't seen" {
     late = Server.notices.dismiss(Seen.of(host.send(Server.notices.list())[0]))
     describe_lamb(host, "Now with eggs")
     expect host.send(late) fails e and e.code == "changed_elsewhere"
-    expect told(host) == [("Cy", false)]
+    expect listed_for_descriptions(host) == [("Cy", false)]
   })
 }
 
@@ -64,6 +60,6 @@ test "a party that's canceled meanwhile no longer has to be told" {
     for name in ["Cy", "Di"] { start_pot(host, at_the_desk(host, name), lamb, 2) }
     describe_lamb(host, walnuts)
     host.send(Server.stays.cancel(Seen.of(host.send(Server.stays.list(false))[0])))
-    expect told(host) == [("Di", false)]
+    expect listed_for_descriptions(host) == [("Di", false)]
   })
 }

@@ -1,72 +1,16 @@
 // These scenes call the server directly, as anyone could.
-import calls { Edit, ExportCall }
+import calls { Edit }
 import tasks
-import server/scenarios { Call, Reply, TestClient, anonymous, wait }
-import ./account { signed_in }
-import ./dinner { NightMenu }
+import server/scenarios { anonymous, wait }
+import ./helpers {
+  booking_for, checked_in, chicken, dish_named, fish, host_with_menu, invited, joining, lamb,
+  leaving, menu_for, pots_seen_by, race, start_pot, starting, switching,
+}
 import ./main { play }
-import ./people { invited }
 import ./pot_counts
-import ./riad_time { march }
-import ./stays { Guest, booking_for, checked_in }
+import ./stays
 
 with scenarios
-
-pub const lamb = "Lamb with prunes"
-pub const chicken = "Chicken with preserved lemon"
-pub const fish = "Sea bream in chermoula"  // A pot of it holds 4 portions, and the others hold 6.
-
-// Signs the host in, and gives the riad the classic menu.
-pub fn host_with_menu() -> TestClient {
-  host = signed_in("host")
-  host.send(Server.menu.add_classics())
-  host
-}
-
-pub fn dish_named(host: TestClient, name: Str) -> MenuDish {
-  copy host.send(Server.menu.list()).first_where(it => it.dish.name == name)
-    else panic("no such dish")
-}
-
-pub fn menu_for(guest: Guest, day: Int = 1) -> NightMenu {
-  guest.client.send(Server.dinner.night_menu(guest.stay_id, march(day)))
-}
-
-// Each pot's dish, its portions, and how many of those are this guest's.
-pub fn pots_seen_by(guest: Guest, day: Int = 1) -> List<(Text, Int, Int)> {
-  menu_for(guest, day).pots.map(pot => (Text(pot.dish.name), pot.portions, pot.order.portions))
-}
-
-pub fn starting(guest: Guest, dish: MenuDish, portions: Portions, day: Int = 1) -> ExportCall<()> {
-  Server.orders.start(guest.stay_id, march(day), Seen.of(dish), portions)
-}
-
-pub fn start_pot(host: TestClient, guest: Guest, name: Str, portions: Portions, day: Int = 1) {
-  guest.client.send(starting(guest, dish_named(host, name), portions, day))
-}
-
-// This, `leaving` and `switching` act on the first pot of 1 March, as the guest sees it now.
-pub fn joining(guest: Guest, portions: Portions) -> ExportCall<()> {
-  pot = copy menu_for(guest).pots[0]
-  (order, described) = (Seen.of(pot.order), Seen.of(pot.dish.description))
-  Server.orders.set_portions(guest.stay_id, march(1), order, described, portions)
-}
-
-pub fn leaving(guest: Guest) -> ExportCall<()> {
-  Server.orders.leave(guest.stay_id, march(1), Seen.of(menu_for(guest).pots[0].order))
-}
-
-pub fn switching(guest: Guest, dish: MenuDish) -> ExportCall<()> {
-  order = Seen.of(menu_for(guest).pots[0].order)
-  Server.orders.switch(guest.stay_id, march(1), order, Seen.of(dish))
-}
-
-// Sends two calls at once. The test is run with each of them setting off first.
-pub fn race(one: Call, other: Call) -> (Reply, Reply) {
-  (racers, first) = ([one, other], each(0, 1))
-  replies = simulate(only: [], () => tasks.map_index(2, i => racers[(first + i) % 2].send()))
-  (replies[first], replies[1 - first])
-}
 
 test "the menu narrows as pots are claimed, for that night alone" {
   play(() => {

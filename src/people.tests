@@ -1,24 +1,10 @@
-import test_tabs { css, open_tab }
-import server/scenarios { TestClient, anonymous, checkpoint, day, wait }
-import ./account { mailed_code, signed_in }
+import test_tabs { css }
+import server/scenarios { anonymous, checkpoint, day, wait }
+import ./helpers { account_id, booking_for, invited, mailed_code, signed_in }
 import ./main { play }
-import ./people
 import ./reset
 import ./roles { Role }
-import ./stays { booking_for }
-
-// Returns someone whom the host has invited, and their account's id.
-pub fn invited(name: Str, role: Role = :guest) -> (TestClient, Text) {
-  (host, since) = (signed_in("host"), checkpoint())
-  host.send(Server.people.invite(name, "{name}@example.com", role))
-  anonymous().send(Server.reset.set_password(mailed_code(name, since), "a-password"))
-  (signed_in(name), id_of(host, name))
-}
-
-fn id_of(staff: TestClient, name: Str) -> Text {
-  everyone = staff.send(Server.people.list())
-  copy (everyone.first_where(it => it.email == "{name}@example.com") else panic("not listed")).id
-}
+import ./stays
 
 test "the host invites another host, demotes them, and disables them" with scenarios, test_tabs {
   play(() => {
@@ -55,7 +41,7 @@ test "the cook can't give a role, or change anyone's account" with scenarios {
 test "a host can disable another, even the first, but not themselves" with scenarios {
   play(() => {
     ((ann, ann_id), first) = (invited("ann", :host), signed_in("host"))
-    ann.send(Server.people.set_disabled(id_of(ann, "host"), true))
+    ann.send(Server.people.set_disabled(account_id(ann, "host"), true))
     expect first.send(Server.people.list()) fails e and e.kind is :signed_out
     expect ann.send(Server.people.set_disabled(ann_id, true)) fails e and e.kind is :forbidden
   })
@@ -83,7 +69,7 @@ test "a new link doesn't undo another host's demotion" with scenarios, test_tabs
     office.click("Change eve@example.com")
     office.set_network(:late_request(2s))
     office.click("Send a new link")
-    ann.send(Server.people.set_role(id_of(ann, "eve"), :guest))
+    ann.send(Server.people.set_role(account_id(ann, "eve"), :guest))
     wait(10s)
     expect ann.send(Server.people.list()).last()?.role == Role.guest
   })
@@ -94,7 +80,7 @@ test "a control in People changes only what its label says" with scenarios, test
   play(() => {
     (host, (ann, _)) = (signed_in("host"), invited("ann", :host))
     host.send(Server.people.invite("Eve", "eve@example.com", :host))
-    (office, id) = (host.open_tab("/people"), id_of(host, "eve"))
+    (office, id) = (host.open_tab("/people"), account_id(host, "eve"))
     control = each("Send a new link", "Make cook", "Disable", "Withdraw the invitation")
     office.click("Change eve@example.com")
     office.set_network(:late_request(2s))

@@ -1,13 +1,11 @@
 import test_tabs { css }
 import server/scenarios { TestClient, move_clock, wait }
-import ./dinner { banner, dinner_tab }
+import ./helpers {
+  banner, checked_in, dinner_tab, dish_named, fish, host_with_menu, lamb, march, menu_for,
+  pots_seen_by, race, start_pot, starting,
+}
 import ./kitchen
 import ./main { play }
-import ./orders {
-  dish_named, fish, host_with_menu, lamb, menu_for, pots_seen_by, race, start_pot, starting,
-}
-import ./riad_time { march }
-import ./stays { checked_in }
 
 with scenarios
 

@@ -1,67 +1,15 @@
 // These scenes call the server directly, as anyone could.
-import calls { Edit, ExportCall }
-import server/scenarios { TestClient, wait }
-import ./main { play }
-import ./menu { describe_lamb, walnuts }
-import ./orders {
-  chicken, dish_named, fish, host_with_menu, joining, lamb, menu_for, pots_seen_by, start_pot,
+import server/scenarios { wait }
+import ./helpers {
+  Riad, asking, berber, chicken, confirming, describe_lamb, dish_named, fish, full_riad, in_line,
+  invited, joining, kefta, lamb, march, menu_for, pots_seen_by, rebook, wait_for, walnuts,
+  withdrawing,
 }
-import ./people { invited }
-import ./riad_time { march }
-import ./stays { Booking, Guest, at_the_desk, checked_in }
+import ./main { play }
+import ./menu
+import ./stays { Booking }
 
 with scenarios
-
-pub const berber = "Berber vegetables"
-pub const kefta = "Kefta with eggs"
-
-pub data Riad { host: TestClient, ann: Guest, bo: Guest, cy: Guest, dee: Guest, eve: Guest }
-
-// Tonight Ann has 6 lamb and Bo has 6 chicken, so both pots are full. Cy is a party of 2, and Dee
-// of 3. Eve is alone, and has no address.
-pub fn full_riad() -> Riad {
-  (host, ann, bo) = (host_with_menu(), checked_in("Ann", 6), checked_in("Bo", 6))
-  start_pot(host, ann, lamb, 6)
-  start_pot(host, bo, chicken, 6)
-  (cy, dee, eve) = (checked_in("Cy", 2), checked_in("Dee", 3), at_the_desk(host, "Eve", 1))
-  Riad { host, ann, bo, cy, dee, eve }
-}
-
-// Makes or changes a request, from the menu as the guest sees it now.
-pub fn asking(guest: Guest, portions: Portions, names: [Str], day: Int = 1) -> ExportCall<()> {
-  shown = menu_for(guest, day)
-  ids = names.map(
-    name => Text(shown.to_wait_for.first_where(it => it.dish.name == name)?.id else name)
-  )
-  (seen, dishes) = (Seen.of(shown.waiting.map(it => it.request)), Seen.of(shown.to_wait_for))
-  Server.requests.ask(guest.stay_id, march(day), seen, dishes, portions, ids)
-}
-
-pub fn wait_for(guest: Guest, portions: Portions, names: [Str], day: Int = 1) {
-  guest.client.send(asking(guest, portions, names, day))
-}
-
-pub fn withdrawing(guest: Guest, day: Int = 1) -> ExportCall<()> {
-  seen = Seen.of(menu_for(guest, day).waiting.map(it => it.request))
-  Server.requests.withdraw(guest.stay_id, march(day), seen)
-}
-
-pub fn confirming(guest: Guest, day: Int = 1) -> ExportCall<()> {
-  waiting = menu_for(guest, day).waiting else panic("they aren't waiting")
-  Server.requests.confirm(guest.stay_id, march(day), Seen.of(waiting.to_confirm[0]))
-}
-
-// The guest's place in line, and the portions that they're waiting for.
-pub fn in_line(guest: Guest, day: Int = 1) -> (Int, Int)? {
-  menu_for(guest, day).waiting.map(it => (it.place, it.request.portions))
-}
-
-// The host edits a party's stay.
-pub fn rebook(host: TestClient, guest: Guest, change: fn(Booking) -> Booking) {
-  listed = copy host.send(Server.stays.list(false)).first_where(it => it.id == guest.stay_id)
-    else panic("no such stay")
-  _ = host.send(Server.stays.update(guest.stay_id, Edit.of(listed.booking, change(listed.booking))))
-}
 
 test "only a change to more portions loses its place, and the order outlasts a restart" {
   play(() => {

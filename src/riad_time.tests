@@ -1,9 +1,6 @@
 fn at(text: Str) -> Moment { time.parse(text) else panic("not a time") }
 fn on(text: Str) -> Date { Date.parse(text) else panic("not a date") }
 
-// Scenes start on the morning of Monday 1 March 2027.
-pub fn march(day: Int) -> Date { Date.of(2027, 3, day) else panic("not in March") }
-
 test "orders close at noon in Morocco, whose clocks went back an hour for Ramadan in 2025" {
   expect is_open(on("2025-06-10"), at("2025-06-10T10:59:59Z"))
   expect not is_open(on("2025-06-10"), at("2025-06-10T11:00:00Z"))

@@ -1,21 +1,16 @@
 import calls { Edit }
 import test_tabs { css }
-import server/scenarios { Checkpoint, TestClient, becomes_true, checkpoint, wait }
-import ./eating_out { eat_out }
+import server/scenarios { becomes_true, checkpoint, wait }
+import ./helpers {
+  Guest, Riad, almonds, describe_lamb, dish_named, eat_out, fish, full_riad, joining, lamb, leaving,
+  listed_for_seats, mails_to, march, rebook, renaming, seat_mails_to, start_pot, wait_for, walnuts,
+}
 import ./main { play }
-import ./menu { almonds, describe_lamb, mails_to, renaming, walnuts }
-import ./orders { dish_named, fish, joining, lamb, leaving, start_pot }
+import ./menu
 import ./pot_counts
-import ./requests { Riad, full_riad, rebook, wait_for }
-import ./riad_time { march }
-import ./stays { Booking, Guest }
+import ./stays { Booking }
 
 with scenarios
-
-// The parties that the host is shown to tell in person.
-pub fn to_tell(host: TestClient) -> List<Text> {
-  host.send(Server.seat_notices.list()).map(seat => seat.name)
-}
 
 test "a seated party's one mail has the night, the portions, the dish and its description" {
   play(() => {
@@ -27,7 +22,7 @@ test "a seated party's one mail has the night, the portions, the dish and its de
       "You were on the waiting list for March 1.|You now have 2 portions of {lamb}.||Its description is:|{almonds}",
     ]
 
-    expect mails_to("Ann", since).is_empty() and to_tell(host).is_empty()
+    expect mails_to("Ann", since).is_empty() and listed_for_seats(host).is_empty()
   })
 }
 
@@ -66,9 +61,9 @@ test "a party that has lost its seat isn't to be told of it, even if it gets the
     wait_for(eve, 1, [lamb])
     ann.client.send(joining(ann, 5))
     rebook(host, eve, it => Booking { ..it, arrival: march(2) })
-    expect to_tell(host).is_empty()
+    expect listed_for_seats(host).is_empty()
     rebook(host, eve, it => Booking { ..it, arrival: march(1) })
-    expect to_tell(host).is_empty()
+    expect listed_for_seats(host).is_empty()
   })
 }
 
@@ -105,7 +100,7 @@ test "a seat that can't be mailed goes to the host" {
 
     ann.client.send(joining(ann, 4))
     wait(if trouble == "given up" { 74h } else { 5s })
-    expect to_tell(host) == ["Cy"]
+    expect listed_for_seats(host) == ["Cy"]
   })
 }
 
@@ -121,7 +116,7 @@ test "a party that had some of the dish already is told of all that it has" with
     since = checkpoint()
     ann.client.send(joining(ann, 3))
     if has_address {
-      expect told_by_mail("Dee", since) == ["You now have 3 portions of {lamb}."]
+      expect seat_mails_to("Dee", since) == ["You now have 3 portions of {lamb}."]
       return
     }
 
@@ -144,9 +139,9 @@ test "mail that's held up gives what the party has when it's sent, or isn't sent
     cy.client.send(if leaves { leaving(cy) } else { joining(cy, 1) })
     scenarios.set_peer("smtp", :ok)
     wait(15m)
-    expect told_by_mail("Cy", since).join("|")
+    expect seat_mails_to("Cy", since).join("|")
       == if leaves { "" } else { "You now have 1 portion of {lamb}." }
-    expect to_tell(host).is_empty()
+    expect listed_for_seats(host).is_empty()
   })
 }
 
@@ -161,9 +156,9 @@ test "a party that's off a closed night isn't mailed, and goes to the host if it
     rebook(host, cy, it => Booking { ..it, arrival: march(2) })
     scenarios.set_peer("smtp", :ok)
     wait(15m)
-    expect told_by_mail("Cy", since).is_empty() and to_tell(host).is_empty()
+    expect seat_mails_to("Cy", since).is_empty() and listed_for_seats(host).is_empty()
     rebook(host, cy, it => Booking { ..it, arrival: march(1) })
-    expect to_tell(host) == ["Cy"]
+    expect listed_for_seats(host) == ["Cy"]
   })
 }
 
@@ -179,7 +174,7 @@ test "a seat's portions are those in every pot of its dish, and in no other" {
     wait_for(dee, 3, [lamb])
     since = checkpoint()
     _ = host.send(Server.pot_counts.set_usual(Edit.of(3, 4)))
-    expect told_by_mail("Dee", since) == ["You now have 4 portions of {lamb}."]
+    expect seat_mails_to("Dee", since) == ["You now have 4 portions of {lamb}."]
   })
 }
 
@@ -193,11 +188,4 @@ test "a seat goes by the name that its dish has on the sheet" {
     start_pot(host, eve, "Hout", 1)
     expect host.send(Server.seat_notices.list()).map(seat => seat.dish_name) == ["Hout"]
   })
-}
-
-// What each mail about a seat says that the party has.
-pub fn told_by_mail(name: Str, since: Checkpoint) -> List<Text> {
-  mails_to(name, since)
-    .filter(text => text.contains("waiting list"))
-    .map(text => Text(text.lines()[1]))
 }

@@ -1,10 +1,10 @@
 // These tests break each rule in state.stet on purpose. The mutations never do, so nothing else
 // would notice if a rule were weakened or removed.
 import ./dish { Description, Portions }
+import ./helpers { march }
 import ./line { Choice }
 import ./night { Pot }
 import ./notice { Telling }
-import ./riad_time { march }
 
 const lamb = Dish { name: "Lamb" }
 const quince = Dish { name: "Quince" }  // This is out of season.

@@ -1,37 +1,17 @@
 import test_tabs { css }
-import server/scenarios { TestClient, anonymous, checkpoint, day, wait }
-import ./account { mailed_code, signed_in }
-import ./main { play }
+import server/scenarios { anonymous, checkpoint, day, wait }
+import ./account
+import ./dinner
+import ./helpers {
+  Guest, booking_for, checked_in, fish, host_with_menu, invited, joining, lamb, mailed_code, march,
+  menu_for, pots_seen_by, race, signed_in, start_pot,
+}
 import ./kitchen
-import ./orders { fish, host_with_menu, joining, lamb, menu_for, pots_seen_by, race, start_pot }
+import ./main { play }
 import ./people
 import ./reset
-import ./riad_time { march }
-import ./dinner
 
 with scenarios
-
-pub data Guest { client: TestClient, stay_id: Text }
-
-// The party stays for the nights of 1, 2 and 3 March.
-pub fn booking_for(name: Str, party_size: Int = 2) -> Booking {
-  email = "{name.lower_ascii()}@example.com"
-  Booking { name, email, party_size, arrival: march(1), departure: march(4) }
-}
-
-// The host books a stay, and its guest accepts the invitation.
-pub fn checked_in(name: Str, party_size: Int = 2) -> Guest {
-  since = checkpoint()
-  stay_id = signed_in("host").send(Server.stays.add(booking_for(name, party_size)))
-  anonymous().send(Server.reset.set_password(mailed_code(name, since), "a-password"))
-  Guest { client: signed_in(name), stay_id }
-}
-
-// The host books a stay that has no address, and orders for it.
-pub fn at_the_desk(host: TestClient, name: Str, party_size: Int = 2) -> Guest {
-  stay_id = host.send(Server.stays.add(Booking { ..booking_for(name, party_size), email: none }))
-  Guest { client: host, stay_id }
-}
 
 test "the host books a stay, and its guest is invited" with test_tabs {
   play(() => {
@@ -164,7 +144,7 @@ test "correcting a stay's address moves it to the right account" {
 test "the host is told if a stay's address couldn't be used to sign in" {
   play(() => {
     host = signed_in("host")
-    host.send(Server.people.set_disabled(people.invited("ann").1, true))
+    host.send(Server.people.set_disabled(invited("ann").1, true))
     (email, refusal) = each(("ann@example.com", "is disabled"), ("ann", "email address"))
     expect host.send(Server.stays.add(Booking { ..booking_for("Ann"), email })) fails e
       and e.message.contains(refusal)

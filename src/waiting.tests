@@ -2,37 +2,19 @@
 import calls { Edit, Seen }
 import tasks
 import test_tabs { css }
-import server/scenarios { TestClient, checkpoint, wait }
-import ./dinner { banner, dinner_tab }
+import server/scenarios { checkpoint, wait }
 import ./dish { Dish }
-import ./kitchen
+import ./helpers {
+  Riad, almonds, asking, banner, berber, cancel, chicken, confirming, cooking, describe_lamb,
+  dinner_tab, dish_named, fish, full_riad, in_line, joining, kefta, lamb, leaving, listed_for_seats,
+  mails_to, march, menu_for, pots_seen_by, race, starting, switching, wait_for, walnuts,
+  withdrawing,
+}
 import ./main { play }
-import ./menu { almonds, describe_lamb, mails_to, walnuts }
-import ./orders {
-  chicken, dish_named, fish, joining, lamb, menu_for, pots_seen_by, race, starting, switching,
-}
+import ./menu
 import ./pot_counts
-import ./requests {
-  Riad, asking, berber, confirming, full_riad, in_line, kefta, wait_for, withdrawing,
-}
-import ./riad_time { march }
-import ./seat_notices { to_tell }
-import ./stays { Guest }
 
 with scenarios
-
-pub fn cancel(host: TestClient, guest: Guest) {
-  listed = copy host.send(Server.stays.list(false)).first_where(it => it.id == guest.stay_id)
-    else panic("no such stay")
-  host.send(Server.stays.cancel(Seen.of(listed)))
-}
-
-// A night's pots, as the sheet gives them.
-pub fn cooking(host: TestClient, day: Int = 1) -> List<Text> {
-  host.send(Server.kitchen.sheet(march(day))).pots.map(pot => {
-    "{pot.dish.name}: {pot.diners.map(it => "{it.name} {it.people}").join(", ")}"
-  })
-}
 
 test "the sheet says what one more pot would seat, and that pot then does" with test_tabs {
   play(() => {
@@ -80,7 +62,7 @@ test "a canceled stay's pot seats several parties, and each is told" {
     cancel(host, bo)
     expect cooking(host) == ["{lamb}: Ann 6", "{kefta}: Dee 3, Cy 2, Eve 1"]
     expect ["Dee", "Cy", "Ann"].map(name => mails_to(name, since).size) == [1, 1, 0]
-    expect to_tell(host) == ["Eve"]
+    expect listed_for_seats(host) == ["Eve"]
   })
 }
 
@@ -92,7 +74,7 @@ test "a switch reuses its own pot, but a freed pot goes to the line, whoever els
     expect cooking(host) == ["{chicken}: Bo 6", "{kefta}: Ann 6"] and in_line(cy) == (1, 2)
 
     (left, started) = race(
-      bo.client.new_call(orders.leaving(bo)),
+      bo.client.new_call(leaving(bo)),
       dee.client.new_call(starting(dee, dish_named(host, fish), 3)),
     )
 
@@ -115,7 +97,7 @@ test "a dish with a new description waits to be confirmed, and that sends no mai
     expect tab.texts(css(".request .dish-text p")) == [walnuts]
     tab.click("Confirm {lamb}")
     expect banner(tab) == "You're having 2 × {lamb}."
-    expect mails_to("Cy", since).is_empty() and to_tell(host).is_empty()
+    expect mails_to("Cy", since).is_empty() and listed_for_seats(host).is_empty()
   })
 }
 
@@ -126,7 +108,7 @@ test "a request that there's room for is met at once, and nobody is told" {
     wait_for(cy, 2, [lamb], day: 2)
     wait_for(eve, 1, [lamb], day: 2)
     expect pots_seen_by(cy, day: 2) == [(lamb, 3, 2)] and in_line(cy, day: 2) is none
-    expect mails_to("Cy", since).is_empty() and to_tell(host).is_empty()
+    expect mails_to("Cy", since).is_empty() and listed_for_seats(host).is_empty()
   })
 }
 
