@@ -7,11 +7,10 @@ import ./dinner
 import ./dish { Dish }
 import ./helpers {
   Guest, asking, booking_for, checked_in, chicken, coming_in, confirming, describe_lamb, dish_named,
-  eat_out, fish, going_out, host_with_menu, invited, joining, lamb, leaving, march, menu_for,
-  start_pot, starting, switching, wait_for, withdrawing,
+  eat_out, edit_dish, editing_dish, fish, going_out, host_with_menu, invited, joining, lamb,
+  leaving, march, menu_for, offer_dish, start_pot, starting, switching, wait_for, withdrawing,
 }
 import ./main { play }
-import ./menu
 import ./orders
 import ./people
 import ./pot_counts
@@ -198,7 +197,7 @@ fn order_beside(host: TestClient, guest: Guest, other_stay_id: Text) {
     expect guest.client.send(call) fails e and e.kind is :not_found
   }
 
-  editing = Server.menu.update(wanted.id, Edit.of(wanted.dish, wanted.dish))
+  editing = editing_dish(host, lamb, it => it)
   expect guest.client.send(editing) fails e and e.kind is :forbidden
   recounting = Server.pot_counts.set_usual(Edit.of(2, 3))
   expect guest.client.send(recounting) fails e and e.kind is :forbidden
@@ -234,7 +233,7 @@ fn set_up_users(name: Str) -> Customer {
   guest.client.send(
     Server.orders.switch(guest.stay_id, march(3), order, Seen.of(dish_named(host, fish)))
   )
-  edit_lamb(host, 6, " Also quince.")
+  edit_dish(host, lamb, it => Dish { ..it, description: "{it.description} Also quince." })
   _ = host.send(Server.pot_counts.set_for_night(march(2), Edit.of(2, 2)))
   Customer {
     people: [guest.client],
@@ -258,20 +257,17 @@ fn set_up_waiting_users(name: Str) -> Customer {
   guest.client.send(coming_in(guest, day: 2))
   eat_out(guest, day: 2)
   full = menu_for(guest).pots[0].portions
-  host.send(Server.menu.set_offered(dish_named(host, lamb).id, false))
-  edit_lamb(host, full)
+  offer_dish(host, lamb, false)
+  edit_dish(host, lamb, it => Dish { ..it, portions_per_pot: full })
   wait_for(guest, 1, [lamb])
   guest.client.send(withdrawing(guest))
   wait_for(guest, 1, [lamb])
-  edit_lamb(host, full, " Also figs.")
+  edit_dish(host, lamb, it => Dish { ..it, description: "{it.description} Also figs." })
   guest.client.send(confirming(guest))
-  edit_lamb(host, 6, " Also eggs.")
-  host.send(Server.menu.set_offered(dish_named(host, lamb).id, true))
-  customer
-}
+  edit_dish(host, lamb, it => {
+    Dish { ..it, description: "{it.description} Also eggs.", portions_per_pot: 6 }
+  })
 
-fn edit_lamb(host: TestClient, portions_per_pot: Int, added: Str = "") {
-  was = dish_named(host, lamb)
-  edited = Dish { ..was.dish, portions_per_pot, description: "{was.dish.description}{added}" }
-  _ = host.send(Server.menu.update(was.id, Edit.of(was.dish, edited)))
+  offer_dish(host, lamb, true)
+  customer
 }

@@ -1,14 +1,13 @@
 // These scenes order through the page, and read back what it shows.
-import calls { Edit }
 import test_tabs { css }
 import server/scenarios { becomes_true, checkpoint, wait }
 import ./helpers {
   Guest, Riad, almonds, banner, berber, booking_for, checked_in, chicken, days_out, describe_lamb,
-  dinner_tab, dish_named, eat_out, fish, full_riad, host_with_menu, in_line, invited, joining,
-  kefta, lamb, listed_under, mails_to, march, menu_for, pots_seen_by, start_pot, wait_for, walnuts,
+  dinner_tab, eat_out, edit_dish, edit_stay, fish, full_riad, host_with_menu, in_line, invited,
+  joining, kefta, lamb, listed_under, mails_to, march, menu_for, offer_dish, pots_seen_by,
+  start_pot, wait_for, walnuts,
 }
 import ./main { play }
-import ./menu
 import ./stays { Booking }
 
 with scenarios
@@ -205,13 +204,12 @@ test "picked portions outlast other changes, as far as there's room" with test_t
     (tab, field, picked) = (dinner_tab(bo), "Portions to {verb.lower_ascii()} {name}", each(1, 3))
     tab.type(field, "{picked}")
 
-    (seen, room, edits_dish) = (dish_named(host, name), each(2, 3), each(true, false))
+    (room, edits_dish) = (each(2, 3), each(true, false))
     if edits_dish {
-      smaller = Dish { ..seen.dish, portions_per_pot: if name == lamb { room + 2 } else { room } }
-      _ = host.send(Server.menu.update(seen.id, Edit.of(seen.dish, smaller)))
+      portions_per_pot = if name == lamb { room + 2 } else { room }
+      edit_dish(host, name, it => Dish { ..it, portions_per_pot })
     } else {
-      fewer = Edit.of(booking_for("Bo", 4), booking_for("Bo", room))
-      _ = host.send(Server.stays.update(bo.stay_id, fewer))
+      edit_stay(host, bo, it => Booking { ..it, party_size: room })
     }
 
     wait(5s)
@@ -359,10 +357,8 @@ test "a request shows a dish that has changed or gone, and confirming keeps its 
   play(() => {
     Riad { host, cy, dee, .. } = full_riad()
     for guest in [copy cy, dee] { wait_for(guest, 2, [berber, fish]) }
-    was = dish_named(host, berber)
-    meaty = dish.Dish { ..was.dish, name: "Berber tagine", is_vegetarian: false }
-    _ = host.send(Server.menu.update(was.id, Edit.of(was.dish, meaty)))
-    host.send(Server.menu.set_offered(dish_named(host, fish).id, false))
+    edit_dish(host, berber, it => Dish { ..it, name: "Berber tagine", is_vegetarian: false })
+    offer_dish(host, fish, false)
     tab = dinner_tab(cy)
     expect tab.has_text(
       css(".request .alert"),

@@ -1,9 +1,9 @@
 // These scenes call the server directly, as anyone could.
 import server/scenarios { checkpoint, wait }
 import ./helpers {
-  Riad, cancel, chicken, coming_in, cooking, days_out, dish_named, eat_out, full_riad, going_out,
-  in_line, invited, joining, kefta, lamb, leaving, mails_to, march, race, rebook, start_pot,
-  starting, wait_for, withdrawing,
+  Riad, cancel_stay, chicken, coming_in, cooking, days_out, dish_named, eat_out, edit_stay,
+  full_riad, going_out, in_line, invited, joining, kefta, lamb, leaving, mails_to, march, race,
+  start_pot, starting, wait_for, withdrawing,
 }
 import ./kitchen
 import ./main { play }
@@ -160,12 +160,12 @@ test "it goes when the stay loses that night, at any hour, and doesn't come back
     Riad { host, dee, .. } = full_riad()
     for day in 1..=3 { eat_out(dee, day) }
     wait(each(0h, 6h))
-    rebook(host, dee, it => Booking { ..it, party_size: 2 })
+    edit_stay(host, dee, it => Booking { ..it, party_size: 2 })
     expect days_out(dee) == [1, 2, 3]
-    rebook(host, dee, it => Booking { ..it, arrival: march(2), departure: march(3) })
-    rebook(host, dee, it => Booking { ..it, arrival: march(1), departure: march(4) })
+    edit_stay(host, dee, it => Booking { ..it, arrival: march(2), departure: march(3) })
+    edit_stay(host, dee, it => Booking { ..it, arrival: march(1), departure: march(4) })
     expect days_out(dee) == [2]
-    cancel(host, dee)
+    cancel_stay(host, dee)
   })
 }
 

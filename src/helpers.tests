@@ -15,7 +15,7 @@ import server/scenarios {
 }
 import ./account
 import ./dinner { NightMenu }
-import ./dish { Description, Dish, DishName, Portions }
+import ./dish { Description, Dish, Portions }
 import ./eating_out
 import ./kitchen
 import ./menu { MenuDish }
@@ -26,7 +26,7 @@ import ./requests
 import ./reset
 import ./roles { Role }
 import ./seat_notices
-import ./stays { Booking }
+import ./stays { Booking, ListedStay }
 
 // Scenes start on the morning of Monday 1 March 2027.
 pub fn march(day: Int) -> Date { Date.of(2027, 3, day) else panic("not in March") }
@@ -102,14 +102,25 @@ pub fn dish_named(host: TestClient, name: Str) -> MenuDish {
     else panic("no such dish")
 }
 
-// The host edits the lamb's description, which is `almonds` on the classic menu.
-pub fn describe_lamb(host: TestClient, description: Description) {
-  seen = dish_named(host, lamb)
-  _ = host.send(Server.menu.update(seen.id, Edit.of(seen.dish, Dish { ..seen.dish, description })))
+pub fn editing_dish(host: TestClient, name: Str, change: fn(Dish) -> Dish) -> ExportCall<Dish> {
+  seen = dish_named(host, name)
+  Server.menu.update(seen.id, Edit.of(seen.dish, change(seen.dish)))
 }
 
-pub fn renaming(seen: MenuDish, name: DishName) -> ExportCall<Dish> {
-  Server.menu.update(seen.id, Edit.of(seen.dish, Dish { ..seen.dish, name }))
+pub fn edit_dish(host: TestClient, name: Str, change: fn(Dish) -> Dish) {
+  _ = host.send(editing_dish(host, name, change))
+}
+
+pub fn describe_lamb(host: TestClient, description: Description) {
+  edit_dish(host, lamb, it => Dish { ..it, description })
+}
+
+pub fn offer_dish(host: TestClient, name: Str, is_offered: Bool) {
+  host.send(Server.menu.set_offered(dish_named(host, name).id, is_offered))
+}
+
+pub fn remove_dish(host: TestClient, name: Str) {
+  host.send(Server.menu.remove(Seen.of(dish_named(host, name))))
 }
 
 // Stays
@@ -123,10 +134,14 @@ pub fn booking_for(name: Str, party_size: Int = 2) -> Booking {
   Booking { name, email, party_size, arrival: march(1), departure: march(4) }
 }
 
-// The host books a stay that has no address, and orders for it.
+// The host books a stay, and orders for it.
+pub fn book(host: TestClient, booking: Booking) -> Guest {
+  Guest { client: host, stay_id: host.send(Server.stays.add(booking)) }
+}
+
+// The same, for a party that has no address.
 pub fn at_the_desk(host: TestClient, name: Str, party_size: Int = 2) -> Guest {
-  stay_id = host.send(Server.stays.add(Booking { ..booking_for(name, party_size), email: none }))
-  Guest { client: host, stay_id }
+  book(host, Booking { ..booking_for(name, party_size), email: none })
 }
 
 // The host books a stay, and its guest accepts the invitation.
@@ -136,18 +151,29 @@ pub fn checked_in(name: Str, party_size: Int = 2) -> Guest {
   Guest { client: accept_invitation(name, since), stay_id }
 }
 
-// The host edits a party's stay.
-pub fn rebook(host: TestClient, guest: Guest, change: fn(Booking) -> Booking) {
-  listed = copy host.send(Server.stays.list(false)).first_where(it => it.id == guest.stay_id)
+pub fn stay_of(host: TestClient, guest: Guest) -> ListedStay {
+  copy host.send(Server.stays.list(false)).first_where(it => it.id == guest.stay_id)
     else panic("no such stay")
-  _ = host.send(Server.stays.update(guest.stay_id, Edit.of(listed.booking, change(listed.booking))))
 }
 
-pub fn cancel(host: TestClient, guest: Guest) {
-  listed = copy host.send(Server.stays.list(false)).first_where(it => it.id == guest.stay_id)
-    else panic("no such stay")
-  host.send(Server.stays.cancel(Seen.of(listed)))
+pub fn editing_stay(
+  host: TestClient,
+  guest: Guest,
+  change: fn(Booking) -> Booking,
+) -> ExportCall<Booking> {
+  seen = stay_of(host, guest)
+  Server.stays.update(seen.id, Edit.of(seen.booking, change(seen.booking)))
 }
+
+pub fn edit_stay(host: TestClient, guest: Guest, change: fn(Booking) -> Booking) {
+  _ = host.send(editing_stay(host, guest, change))
+}
+
+pub fn canceling_stay(host: TestClient, guest: Guest) -> ExportCall<()> {
+  Server.stays.cancel(Seen.of(stay_of(host, guest)))
+}
+
+pub fn cancel_stay(host: TestClient, guest: Guest) { host.send(canceling_stay(host, guest)) }
 
 // Orders
 

@@ -1,12 +1,12 @@
-import calls { Edit, Seen }
+import calls { Edit }
 import test_tabs { css }
 import server/scenarios { TestClient, becomes_true, checkpoint, wait }
 import ./dinner
 import ./helpers {
-  Riad, almonds, at_the_desk, banner, berber, booking_for, checked_in, chicken, coming_in,
-  describe_lamb, dinner_tab, dish_named, eat_out, fish, full_riad, host_with_menu, invited, kefta,
-  lamb, listed_for_descriptions, listed_under, mails_to, march, menu_for, rebook, signed_in,
-  start_pot, wait_for, walnuts,
+  Riad, almonds, at_the_desk, banner, berber, booking_for, cancel_stay, checked_in, chicken,
+  coming_in, describe_lamb, dinner_tab, eat_out, edit_stay, fish, full_riad, host_with_menu,
+  invited, kefta, lamb, listed_for_descriptions, listed_under, mails_to, march, menu_for,
+  offer_dish, remove_dish, signed_in, start_pot, wait_for, walnuts,
 }
 import ./main { play }
 import ./menu
@@ -84,8 +84,7 @@ test "a party that's cut after noon keeps its portions, and isn't counted again"
     (host, ann, bo) = (host_with_menu(), checked_in("Ann", 3), checked_in("Bo", 3))
     for guest in [copy ann, bo] { start_pot(host, guest, lamb, 2) }
     wait(3h)
-    fewer = Edit.of(booking_for("Ann", 3), booking_for("Ann", 1))
-    _ = host.send(Server.stays.update(ann.stay_id, fewer))
+    edit_stay(host, ann, it => Booking { ..it, party_size: 1 })
     tonight = host.send(Server.kitchen.sheet(none))
     expect tonight.pots[0].diners.map(it => (it.name, it.people)) == [("Ann", 2), ("Bo", 2)]
     expect tonight.without_dinner.map(it => (it.name, it.people)) == [("Bo", 1)]
@@ -152,7 +151,7 @@ test "tonight's warning follows the menu, through a dish that's cleared, added a
     wait(4h)
     describe_lamb(host, "")
     expect warnings(host) == ["The menu now says: (no description)"]
-    host.send(Server.menu.remove(Seen.of(dish_named(host, lamb))))
+    remove_dish(host, lamb)
     expect warnings(host).is_empty()
     host.send(Server.menu.add(Dish { name: lamb, description: walnuts }))
     expect warnings(host) == ["The menu now says: {walnuts}"]
@@ -166,10 +165,10 @@ fn warnings(host: TestClient) -> List<Text> { host.open_tab("/kitchen").texts(cs
 test "a party that's canceled after noon is still cooked for, but is marked, and isn't mailed"
     with test_tabs {
   play(() => {
-    host = host_with_menu()
-    for name in ["Ann", "Bo"] { start_pot(host, checked_in(name), lamb, 2) }
+    (host, ann, bo) = (host_with_menu(), checked_in("Ann"), checked_in("Bo"))
+    for guest in [copy ann, bo] { start_pot(host, guest, lamb, 2) }
     wait(4h)
-    host.send(Server.stays.cancel(Seen.of(host.send(Server.stays.list(false))[0])))
+    cancel_stay(host, ann)
     tab = invited("cook", :cook).0.open_tab("/kitchen")
     expect banner(tab) == "Prepare 4 portions in 1 pot."
     expect tab.texts(css(".diners li")) == ["2 × Ann No longer staying", "2 × Bo"]
@@ -200,11 +199,11 @@ test "each line of a party that's cut after noon is marked, until the host gives
       (Booking { ..booked, departure: march(2), party_size: 3 }, "1 × Ann"),
     )
 
-    _ = host.send(Server.stays.update(ann.stay_id, Edit.of(booked, cut)))
+    edit_stay(host, ann, _ => cut)
     tab = host.open_tab("/kitchen")
     expect tab.texts(css(".diners li")) == [line, line]
     expect banner(tab) == "Prepare 2 portions in 2 pots."
-    _ = host.send(Server.stays.update(ann.stay_id, Edit.of(cut, booked)))
+    edit_stay(host, ann, _ => booked)
     expect becomes_true(5s, () => tab.texts(css(".diners li")) == ["1 × Ann", "1 × Ann"])
   })
 }
@@ -212,7 +211,7 @@ test "each line of a party that's cut after noon is marked, until the host gives
 test "the sheet lists the line in order, and counts each person once" with test_tabs {
   play(() => {
     Riad { host, cy, dee, .. } = full_riad()
-    rebook(host, dee, it => Booking { ..it, room: "Amber" })
+    edit_stay(host, dee, it => Booking { ..it, room: "Amber" })
     _ = dee.client.send(Server.dinner.set_note(dee.stay_id, Edit.of("", "No almonds")))
     wait_for(dee, 2, [lamb])
     wait_for(cy, 2, [berber, lamb])
@@ -229,8 +228,8 @@ test "the sheet lists the line in order, and counts each person once" with test_
     expect tab.is_visible("4 people waiting") and tab.is_visible("One more pot would seat 2")
 
     wait(182m)
-    rebook(host, dee, it => Booking { ..it, party_size: 1 })
-    rebook(host, cy, it => Booking { ..it, arrival: march(2) })
+    edit_stay(host, dee, it => Booking { ..it, party_size: 1 })
+    edit_stay(host, cy, it => Booking { ..it, arrival: march(2) })
     tab.reload()
     expect tab.texts(css(".line")) == ["Dee · Amber 1 × {lamb}, or else {chicken} No almonds"]
     expect tab.texts(css("tbody tr")) == ["Eve 1"] and tab.count(css(".waiting")) == 0
@@ -264,7 +263,7 @@ test "one more pot isn't suggested if it would seat nobody, or the night has 12"
     wait_for(crowd, 5, [lamb])
     expect host.send(Server.kitchen.sheet(none)).one_more_pot_seats
       == if pot_count == 11 { 5 } else { 0 }
-    host.send(Server.menu.set_offered(dish_named(host, lamb).id, false))
+    offer_dish(host, lamb, false)
     expect host.send(Server.kitchen.sheet(none)).one_more_pot_seats == 0
   })
 }
@@ -273,7 +272,7 @@ test "a party that's eating out is listed apart, on screen and in print, for tha
     with test_tabs {
   play(() => {
     Riad { host, cy, dee, .. } = full_riad()
-    rebook(host, dee, it => Booking { ..it, room: "Amber" })
+    edit_stay(host, dee, it => Booking { ..it, room: "Amber" })
     for (dish, portions) in [(lamb, 2), (kefta, 1)] { start_pot(host, dee, dish, portions, day: 2) }
     start_pot(host, cy, lamb, 2, day: 2)
     eat_out(dee, day: 2)
@@ -295,11 +294,11 @@ test "those eating out follow the size of their party, and the nights of their s
   play(() => {
     Riad { host, dee, .. } = full_riad()
     eat_out(dee, day: 3)
-    rebook(host, dee, it => Booking { ..it, party_size: 2 })
+    edit_stay(host, dee, it => Booking { ..it, party_size: 2 })
     tab = host.open_tab("/kitchen?night=2027-03-03")
     expect listed_under(tab, "Eating out") == ["Dee 2"]
     for day in [3, 4] {
-      rebook(host, dee, it => Booking { ..it, departure: march(day) })
+      edit_stay(host, dee, it => Booking { ..it, departure: march(day) })
     }
 
     tab.reload()

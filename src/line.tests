@@ -4,13 +4,12 @@ import calls { Edit, ExportCall, Seen }
 import server/scenarios { TestClient, checkpoint, wait }
 import ./classic_dishes
 import ./helpers {
-  Guest, asking, at_the_desk, booking_for, chicken, coming_in, confirming, dish_named, eat_out,
-  fish, going_out, host_with_menu, lamb, listed_for_seats, march, menu_for, seat_mails_to, starting,
-  withdrawing,
+  Guest, asking, at_the_desk, book, booking_for, chicken, coming_in, confirming, dish_named,
+  eat_out, edit_dish, editing_dish, editing_stay, fish, going_out, host_with_menu, lamb,
+  listed_for_seats, march, menu_for, offer_dish, seat_mails_to, starting, withdrawing,
 }
 import ./kitchen
 import ./main { play }
-import ./menu
 import ./night
 import ./orders
 import ./pot_counts
@@ -164,27 +163,25 @@ fn take_step(edit model: Model, host: TestClient, guests: [Guest], step: Step) -
       model.pots.retain(it => not it.plates.is_empty())
     }
     :resize_party(who, party_size) => {
-      listed = copy host.send(Server.stays.list(false))[Int(who)]
-      change = Edit.of(listed.booking, Booking { ..listed.booking, party_size })
-      if accepts(host, Server.stays.update(listed.id, change)) {
-        model.people[Int(who)] = party_size
-      }
+      call = editing_stay(host, guests[Int(who)], it => Booking { ..it, party_size })
+      if accepts(host, call) { model.people[Int(who)] = party_size }
     }
     :set_pots(few) => {
       change = Edit.of(night.PotCount(model.pot_count), night.PotCount(few % 4))
       if accepts(host, Server.pot_counts.set_usual(change)) { model.pot_count = few % 4 }
     }
     :edit_dish(food, has_nuts, few) => {
-      (was, size) = (dish_named(host, food.title), few + 2)
+      size = few + 2
       plain = try classic_dishes.classic_dishes.first_where(it => it.name == food.title)
       description = if has_nuts { Description("With nuts") } else { plain.description }
-      change = Edit.of(was.dish, Dish { ..was.dish, description, portions_per_pot: size })
-      if accepts(host, Server.menu.update(was.id, change)) {
+      call =
+        editing_dish(host, food.title, it => Dish { ..it, description, portions_per_pot: size })
+      if accepts(host, call) {
         model.recipes[Int(food)] = Recipe { ..model.recipes[Int(food)], has_nuts, size }
       }
     }
     :offer(food, is_offered) => {
-      host.send(Server.menu.set_offered(dish_named(host, food.title).id, is_offered))
+      offer_dish(host, food.title, is_offered)
       model.recipes[Int(food)].is_offered = is_offered
     }
     :eat_out(who) => {
@@ -263,11 +260,7 @@ test "mail that's held up through a morning agrees with the model as it's sent" 
   play(() => {
     var model = Model {}
     host = host_with_menu()
-    guests = Who.all.map(who => {
-      stay_id = host.send(Server.stays.add(booking_for(who.name, model.people[Int(who)])))
-      Guest { client: host, stay_id }
-    })
-
+    guests = Who.all.map(who => book(host, booking_for(who.name, model.people[Int(who)])))
     wait(5s)
     scenarios.set_peer("smtp", :down)
     since = checkpoint()

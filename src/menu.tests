@@ -2,10 +2,10 @@ import test_tabs { css }
 import server/scenarios { TestClient, checkpoint, wait }
 import ./dinner
 import ./helpers {
-  Guest, Riad, almonds, at_the_desk, berber, booking_for, checked_in, chicken, describe_lamb,
-  dish_named, fish, full_riad, host_with_menu, joining, kefta, lamb, listed_for_descriptions,
-  mails_to, menu_for, pots_seen_by, race, renaming, signed_in, start_pot, starting, switching,
-  walnuts,
+  Riad, almonds, at_the_desk, berber, book, booking_for, checked_in, chicken, describe_lamb,
+  dish_named, edit_dish, editing_dish, fish, full_riad, host_with_menu, joining, kefta, lamb,
+  listed_for_descriptions, mails_to, menu_for, pots_seen_by, race, remove_dish, signed_in,
+  start_pot, starting, switching, walnuts,
 }
 import ./main { play }
 import ./stays { Booking }
@@ -41,13 +41,12 @@ test "no two dishes have the same name, however they're added" {
   play(() => {
     host = signed_in("host")
     for _ in 0..2 { host.send(Server.menu.add_classics()) }
-    dishes = host.send(Server.menu.list())
-    expect dishes.size == 6
+    expect host.send(Server.menu.list()).size == 6
 
     twin = Dish { name: "LAMB with prunes" }
     expect host.send(Server.menu.add(twin)) fails e
       and e.message == "That dish is already on the menu."
-    expect host.send(Server.menu.update(dishes[1].id, Edit.of(dishes[1].dish, twin))) fails e
+    expect edit_dish(host, chicken, _ => twin) fails e
       and e.message == "That dish is already on the menu."
   })
 }
@@ -62,12 +61,12 @@ test "an edit reaches the pots that are on, unless it would change someone's din
       (Dish { ..seen.dish, is_vegetarian: true }, "Guests have chosen this for March 1"),
       (Dish { ..seen.dish, portions_per_pot: 3 }, "already has 4 portions"),
     ] {
-      expect host.send(Server.menu.update(seen.id, Edit.of(seen.dish, dish))) fails e
-        and e.message.contains(refusal)
+      expect edit_dish(host, lamb, _ => dish) fails e and e.message.contains(refusal)
+      expect dish_named(host, lamb) == seen
     }
 
     smaller = Dish { ..seen.dish, description: "With walnuts.", portions_per_pot: 4 }
-    _ = host.send(Server.menu.update(seen.id, Edit.of(seen.dish, smaller)))
+    edit_dish(host, lamb, _ => smaller)
     expect menu_for(ann).pots[0].dish == smaller
     expect ann.client.send(starting(ann, seen, 1, day: 2)) fails e and e.code == "changed_elsewhere"
   })
@@ -78,7 +77,7 @@ test "a pot stays on, and can be joined, when its dish leaves the menu" {
     (host, ann, bo) = (host_with_menu(), checked_in("Ann"), checked_in("Bo"))
     seen = dish_named(host, lamb)
     start_pot(host, ann, lamb, 2)
-    host.send(Server.menu.remove(Seen.of(seen)))
+    remove_dish(host, lamb)
     bo.client.send(joining(bo, 1))
     expect pots_seen_by(ann) == [(lamb, 3, 2)]
     expect bo.client.send(starting(bo, seen, 1, day: 2)) fails e and e.message.contains("removed")
@@ -90,7 +89,7 @@ test "a dish that's removed and added again joins the pot that it has" {
     (host, ann, bo) = (host_with_menu(), checked_in("Ann"), checked_in("Bo"))
     seen = dish_named(host, lamb)
     start_pot(host, ann, lamb, 2)
-    host.send(Server.menu.remove(Seen.of(seen)))
+    remove_dish(host, lamb)
     with_walnuts = Dish { ..seen.dish, description: "With walnuts." }
     host.send(Server.menu.add(with_walnuts))
     start_pot(host, bo, lamb, 2)
@@ -101,13 +100,12 @@ test "a dish that's removed and added again joins the pot that it has" {
 test "a removed dish that's in a pot comes back with the classics, and no other takes its name" {
   play(() => {
     (host, ann, bo) = (host_with_menu(), checked_in("Ann"), checked_in("Bo"))
-    (seen, other) = (dish_named(host, lamb), dish_named(host, fish))
-    larger = Dish { ..seen.dish, portions_per_pot: 10 }
-    _ = host.send(Server.menu.update(seen.id, Edit.of(seen.dish, larger)))
+    larger = Dish { ..dish_named(host, lamb).dish, portions_per_pot: 10 }
+    edit_dish(host, lamb, _ => larger)
     start_pot(host, ann, lamb, 2)
-    host.send(Server.menu.remove(Seen.of(dish_named(host, lamb))))
+    remove_dish(host, lamb)
 
-    expect host.send(renaming(other, "LAMB with prunes")) fails e
+    expect edit_dish(host, fish, it => Dish { ..it, name: "LAMB with prunes" }) fails e
       and e.message.contains("another dish that has that name")
     expect host.send(Server.menu.add(Dish { name: lamb, is_vegetarian: true })) fails e
       and e.message.contains("Guests have chosen this for March 1")
@@ -148,12 +146,11 @@ test "an edit that's refused, or that leaves the description as it was, tells no
   play(() => {
     (host, ann) = (host_with_menu(), checked_in("Ann"))
     start_pot(host, ann, lamb, 2)
-    (seen, since) = (dish_named(host, lamb), checkpoint())
-    larger = Dish { ..seen.dish, portions_per_pot: 8 }
-    _ = host.send(Server.menu.update(seen.id, Edit.of(seen.dish, larger)))
-    too_small = Dish { ..larger, description: walnuts, portions_per_pot: 1 }
-    expect host.send(Server.menu.update(seen.id, Edit.of(larger, too_small))) fails e
-      and e.message.contains("already has 2 portions")
+    since = checkpoint()
+    edit_dish(host, lamb, it => Dish { ..it, portions_per_pot: 8 })
+    too_small =
+      editing_dish(host, lamb, it => Dish { ..it, description: walnuts, portions_per_pot: 1 })
+    expect host.send(too_small) fails e and e.message.contains("already has 2 portions")
     expect mails_to("Ann", since).is_empty() and listed_for_descriptions(host).is_empty()
   })
 }
@@ -164,8 +161,8 @@ test "each stay is mailed once, of the nights that it still has, and of no party
     for day in [1, 2, 2, 3] { start_pot(host, ann, lamb, 4, day) }
     start_pot(host, bo, lamb, 2)
     _ = ann.client.send(Server.dinner.set_note(ann.stay_id, Edit.of("", "Pregnant")))
-    second = host.send(Server.stays.add(Booking { ..booking_for("Ann"), room: "Amber" }))
-    start_pot(host, Guest { client: host, stay_id: second }, lamb, 2, day: 3)
+    second = book(host, Booking { ..booking_for("Ann"), room: "Amber" })
+    start_pot(host, second, lamb, 2, day: 3)
     wait(24h)
     since = checkpoint()
     describe_lamb(host, walnuts)
@@ -182,7 +179,7 @@ test "each stay is mailed once, of the nights that it still has, and of no party
 // dish be renamed after noon, could save that too.
 fn rename_lamb_by_a_wrong_clock(host: TestClient) {
   scenarios.move_clock(16h)
-  _ = host.send(renaming(dish_named(host, lamb), "Mrouzia"))
+  edit_dish(host, lamb, it => Dish { ..it, name: "Mrouzia" })
   scenarios.move_clock(-12h)
 }
 
@@ -191,8 +188,8 @@ test "a dish that the menu has under another name is mailed of by the name that 
     host = host_with_menu()
     start_pot(host, checked_in("Ann"), lamb, 2)
     rename_lamb_by_a_wrong_clock(host)
-    (seen, since) = (dish_named(host, "Mrouzia"), checkpoint())
-    _ = host.send(Server.menu.update(seen.id, Edit.of(seen.dish, Dish { name: "Mrouzia" })))
+    since = checkpoint()
+    edit_dish(host, "Mrouzia", it => Dish { ..it, description: "" })
     text = copy mails_to("Ann", since)[0]
     expect text.contains("{lamb} for March 1.") and text.contains("It now says:\n(no description)")
   })
@@ -218,7 +215,7 @@ test "a dish that's added again is mailed of just if it differs from what was la
     wait(each(0h, 4h))
     (heard, description) = (each(almonds, walnuts), each(almonds, walnuts))
     describe_lamb(host, heard)
-    host.send(Server.menu.remove(Seen.of(dish_named(host, lamb))))
+    remove_dish(host, lamb)
     wait(5s)
     since = checkpoint()
     host.send(Server.menu.add(Dish { name: lamb, description }))
@@ -236,7 +233,7 @@ test "a classic comes back as its diners last heard of it, even after noon" {
     describe_lamb(host, "Now with eggs")
     wait(4h)
     describe_lamb(host, walnuts)
-    host.send(Server.menu.remove(Seen.of(dish_named(host, lamb))))
+    remove_dish(host, lamb)
     host.send(Server.menu.add_classics())
     expect dish_named(host, lamb).dish.description == walnuts
   })
@@ -249,11 +246,11 @@ test "tonight's dish stays vegetarian until midnight, even if it's removed and a
     ann.client.send(switching(ann, seen))
     wait(4h)
     with_meat = Dish { ..seen.dish, is_vegetarian: false }
-    expect host.send(Server.menu.update(seen.id, Edit.of(seen.dish, with_meat))) fails e
+    expect edit_dish(host, berber, _ => with_meat) fails e
       and e.message.contains("Guests have chosen this for March 1")
     expect dish_named(host, berber) == seen
 
-    host.send(Server.menu.remove(Seen.of(seen)))
+    remove_dish(host, berber)
     expect host.send(Server.menu.add(with_meat)) fails e
       and e.message.contains("Guests have chosen this for March 1")
     wait(11h + 5m)
@@ -268,16 +265,18 @@ test "tonight's dish keeps its name after noon, so its diners hear of it when it
     host = copy full_riad().host
     wait(4h)
     (seen, other, since) = (dish_named(host, lamb), dish_named(host, kefta), checkpoint())
-    expect host.send(renaming(seen, "Lamb tagine")) fails e
+    expect edit_dish(host, lamb, it => Dish { ..it, name: "Lamb tagine" }) fails e
       and e.message.contains("Guests have chosen this for March 1")
-    host.send(Server.menu.remove(Seen.of(seen)))
-    expect host.send(renaming(other, lamb)) fails e
+    expect dish_named(host, lamb) == seen
+    remove_dish(host, lamb)
+    expect edit_dish(host, kefta, it => Dish { ..it, name: lamb }) fails e
       and e.message.contains("another dish that has that name")
+    expect dish_named(host, kefta) == other
 
     host.send(Server.menu.add(Dish { name: lamb, description: walnuts }))
     expect mails_to("Ann", since).map(text => text.contains(walnuts)) == [true]
     expect host.open_tab("/kitchen").texts(css(".pot .alert")) == ["The menu now says: {walnuts}"]
-    expect host.send(renaming(other, "Kefta")).name == "Kefta"
+    expect host.send(editing_dish(host, kefta, it => Dish { ..it, name: "Kefta" })).name == "Kefta"
   })
 }
 
@@ -288,7 +287,7 @@ test "a dish that's in pots under two names leaves neither free, until tonight i
     rename_lamb_by_a_wrong_clock(host)
     start_pot(host, ann, "Mrouzia", 2, day: 2)
     seen = dish_named(host, "Mrouzia")
-    host.send(Server.menu.remove(Seen.of(seen)))
+    remove_dish(host, "Mrouzia")
     for (dish, day) in [(Dish { name: lamb }, 2), (copy seen.dish, 1)] {
       expect host.send(Server.menu.add(dish)) fails e
         and e.message.contains("Guests have chosen this for March {day}")
@@ -307,8 +306,8 @@ test "after noon a dish's description and size can be edited, and another name i
     wait(4h)
     seen = dish_named(host, lamb)
     edited = Dish { ..seen.dish, description: "Now with eggs", portions_per_pot: 1 }
-    expect host.send(Server.menu.update(seen.id, Edit.of(seen.dish, edited))) == edited
-    host.send(Server.menu.remove(Seen.of(dish_named(host, lamb))))
+    expect host.send(editing_dish(host, lamb, _ => edited)) == edited
+    remove_dish(host, lamb)
     wait(5s)
     since = checkpoint()
     host.send(Server.menu.add(Dish { name: "Lamb tagine", description: walnuts }))
@@ -320,10 +319,9 @@ test "a guest who joins as the description changes is either refused or mailed" 
   play(() => {
     (host, bo) = (host_with_menu(), checked_in("Bo"))
     start_pot(host, at_the_desk(host, "Cy"), lamb, 2)
-    (seen, since) = (dish_named(host, lamb), checkpoint())
-    change = Edit.of(seen.dish, Dish { ..seen.dish, description: walnuts })
-    (edited, joined) =
-      race(host.new_call(Server.menu.update(seen.id, change)), bo.client.new_call(joining(bo, 1)))
+    editing = editing_dish(host, lamb, it => Dish { ..it, description: walnuts })
+    since = checkpoint()
+    (edited, joined) = race(host.new_call(editing), bo.client.new_call(joining(bo, 1)))
     expect edited.status() == 200
     if joined.status() == 200 {
       expect mails_to("Bo", since).size == 1 and pots_seen_by(bo) == [(lamb, 3, 1)]

@@ -1,7 +1,7 @@
-import calls { Edit, Seen }
+import calls { Seen }
 import server/scenarios { checkpoint, wait }
 import ./helpers {
-  booking_for, checked_in, describe_lamb, host_with_menu, lamb, listed_for_descriptions, mails_to,
+  checked_in, describe_lamb, edit_stay, host_with_menu, lamb, listed_for_descriptions, mails_to,
   march, start_pot, walnuts,
 }
 import ./main { play }
@@ -37,10 +37,7 @@ test "a mail that can't be sent comes back to the host, though they were done wi
     host.send(Server.notices.dismiss(Seen.of(host.send(Server.notices.list())[0])))
     match each("refused", "no address", "given up") {
       "refused" => scenarios.set_peer("smtp", :status(550))
-      "no address" => {
-        cleared = Edit.of(booking_for("Ann"), Booking { ..booking_for("Ann"), email: none })
-        _ = host.send(Server.stays.update(ann.stay_id, cleared))
-      }
+      "no address" => edit_stay(host, ann, it => Booking { ..it, email: none })
       else => wait(73h)
     }
 
@@ -56,8 +53,7 @@ test "mail that's held up goes to the corrected address, and ends with the lates
     scenarios.set_peer("smtp", :down)
     since = checkpoint()
     for description in ["No nuts", walnuts] { describe_lamb(host, description) }
-    corrected = Booking { ..booking_for("Ann"), email: "bo@example.com" }
-    _ = host.send(Server.stays.update(ann.stay_id, Edit.of(booking_for("Ann"), corrected)))
+    edit_stay(host, ann, it => Booking { ..it, email: "bo@example.com" })
     scenarios.set_peer("smtp", :ok)
     wait(15m)
 

@@ -1,11 +1,10 @@
 import test_tabs { css }
 import server/scenarios
 import ./helpers {
-  at_the_desk, describe_lamb, fish, host_with_menu, lamb, listed_for_descriptions, start_pot,
-  walnuts,
+  at_the_desk, cancel_stay, describe_lamb, fish, host_with_menu, lamb, listed_for_descriptions,
+  start_pot, walnuts,
 }
 import ./main { play }
-import ./stays
 
 with scenarios
 
@@ -57,9 +56,10 @@ test "a host can't dismiss a notice that they haven't seen" {
 test "a party that's canceled meanwhile no longer has to be told" {
   play(() => {
     host = host_with_menu()
-    for name in ["Cy", "Di"] { start_pot(host, at_the_desk(host, name), lamb, 2) }
+    (cy, di) = (at_the_desk(host, "Cy"), at_the_desk(host, "Di"))
+    for guest in [copy cy, di] { start_pot(host, guest, lamb, 2) }
     describe_lamb(host, walnuts)
-    host.send(Server.stays.cancel(Seen.of(host.send(Server.stays.list(false))[0])))
+    cancel_stay(host, cy)
     expect listed_for_descriptions(host) == [("Di", false)]
   })
 }

@@ -3,12 +3,12 @@ import calls { Edit }
 import tasks
 import server/scenarios { anonymous, wait }
 import ./helpers {
-  booking_for, checked_in, chicken, dish_named, fish, host_with_menu, invited, joining, lamb,
-  leaving, menu_for, pots_seen_by, race, start_pot, starting, switching,
+  checked_in, chicken, dish_named, edit_stay, fish, host_with_menu, invited, joining, lamb, leaving,
+  menu_for, offer_dish, pots_seen_by, race, start_pot, starting, switching,
 }
 import ./main { play }
 import ./pot_counts
-import ./stays
+import ./stays { Booking }
 
 with scenarios
 
@@ -38,7 +38,7 @@ test "a second pot of a dish goes on only for an order that won't fit in the fir
 test "a party orders one portion each, of an offered dish, for a night of their stay" {
   play(() => {
     (host, ann) = (host_with_menu(), checked_in("Ann"))
-    host.send(Server.menu.set_offered(dish_named(host, chicken).id, false))
+    offer_dish(host, chicken, false)
     expect start_pot(host, ann, chicken, 1) fails e and e.message.contains("isn't on offer")
     expect menu_for(ann).to_start.size == 5
     expect start_pot(host, ann, lamb, 1, day: 4) fails e and e.message.contains("isn't part of")
@@ -87,8 +87,7 @@ test "a party that was cut after noon can leave a pot if the clock is set back" 
     (host, ann) = (host_with_menu(), checked_in("Ann", 4))
     for dish in [lamb, fish] { start_pot(host, ann, dish, 2) }
     wait(3h)
-    fewer = Edit.of(booking_for("Ann", 4), booking_for("Ann", 1))
-    _ = host.send(Server.stays.update(ann.stay_id, fewer))
+    edit_stay(host, ann, it => Booking { ..it, party_size: 1 })
     scenarios.move_clock(-1h)
     expect ann.client.send(joining(ann, 3)) fails e and e.message.contains("this stay is for 1.")
     ann.client.send(leaving(ann))

@@ -1,8 +1,7 @@
 import test_tabs { css }
-import server/scenarios { anonymous, checkpoint, day, wait }
-import ./helpers { account_id, booking_for, invited, mailed_code, signed_in }
+import server/scenarios { checkpoint, day, wait }
+import ./helpers { accept_invitation, account_id, booking_for, invited, signed_in }
 import ./main { play }
-import ./reset
 import ./roles { Role }
 import ./stays
 
@@ -14,9 +13,8 @@ test "the host invites another host, demotes them, and disables them" with scena
     office.type("Their email", "ann@example.com")
     office.type("Their role", "host")
     office.click("Invite")
-    anonymous().send(Server.reset.set_password(mailed_code("ann", since), "a-password"))
 
-    ann = signed_in("ann")
+    ann = accept_invitation("ann", since)
     expect ann.send(Server.people.list()).size == 2
     office.click("Change ann@example.com")
     office.click("Make guest")
@@ -56,8 +54,7 @@ test "a guest's invitation can be sent again, but not withdrawn while they have 
     for control in ["Change ann@example.com", "Withdraw the invitation"] { office.click(control) }
     expect office.has_text(css("body"), "They have a stay.")
     for control in ["Change ann@example.com", "Send a new link"] { office.click(control) }
-    anonymous().send(Server.reset.set_password(mailed_code("ann", since), "a-password"))
-    expect signed_in("ann").open_tab("/").is_visible("Dinner for Ann")
+    expect accept_invitation("ann", since).open_tab("/").is_visible("Dinner for Ann")
   })
 }
 

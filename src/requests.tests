@@ -1,12 +1,11 @@
 // These scenes call the server directly, as anyone could.
 import server/scenarios { wait }
 import ./helpers {
-  Riad, asking, berber, chicken, confirming, describe_lamb, dish_named, fish, full_riad, in_line,
-  invited, joining, kefta, lamb, march, menu_for, pots_seen_by, rebook, wait_for, walnuts,
-  withdrawing,
+  Riad, asking, berber, chicken, confirming, describe_lamb, dish_named, edit_stay, fish, full_riad,
+  in_line, invited, joining, kefta, lamb, march, menu_for, offer_dish, pots_seen_by, remove_dish,
+  wait_for, walnuts, withdrawing,
 }
 import ./main { play }
-import ./menu
 import ./stays { Booking }
 
 with scenarios
@@ -34,11 +33,11 @@ test "a request shrinks with its party's orders and its stay, and goes with the 
     ann.client.send(joining(ann, 5))
     dee.client.send(joining(dee, 1))
     expect in_line(dee) == (1, 2)
-    rebook(host, dee, it => Booking { ..it, party_size: 2 })
+    edit_stay(host, dee, it => Booking { ..it, party_size: 2 })
     expect in_line(dee) == (1, 1)
-    rebook(host, dee, it => Booking { ..it, arrival: march(2) })
+    edit_stay(host, dee, it => Booking { ..it, arrival: march(2) })
     expect in_line(cy) == (1, 2) and pots_seen_by(cy) == [(lamb, 5, 0), (chicken, 6, 0)]
-    rebook(host, dee, it => Booking { ..it, arrival: march(1) })
+    edit_stay(host, dee, it => Booking { ..it, arrival: march(1) })
     expect in_line(dee) is none
   })
 }
@@ -46,7 +45,7 @@ test "a request shrinks with its party's orders and its stay, and goes with the 
 test "a request that can't be made is refused, and saves nothing" {
   play(() => {
     Riad { host, ann, cy, dee, .. } = full_riad()
-    host.send(Server.menu.set_offered(dish_named(host, kefta).id, false))
+    offer_dish(host, kefta, false)
     dishes = Seen.of(menu_for(cy).to_wait_for)
     fourth =
       Server.requests.ask(cy.stay_id, march(4), Seen.of(none), dishes, 2, [dishes.value[0].id])
@@ -77,7 +76,7 @@ test "a request that can't be made is refused, and saves nothing" {
 test "a dish that's on can be waited for, though it's no longer offered" {
   play(() => {
     Riad { host, ann, cy, .. } = full_riad()
-    host.send(Server.menu.remove(Seen.of(dish_named(host, lamb))))
+    remove_dish(host, lamb)
     wait_for(cy, 2, [lamb])
     ann.client.send(joining(ann, 4))
     expect pots_seen_by(cy)[0] == (lamb, 6, 2)

@@ -1,12 +1,13 @@
 import calls { Edit }
 import test_tabs { css }
 import server/scenarios { becomes_true, checkpoint, wait }
+import ./dish { Dish }
 import ./helpers {
-  Guest, Riad, almonds, describe_lamb, dish_named, eat_out, fish, full_riad, joining, lamb, leaving,
-  listed_for_seats, mails_to, march, rebook, renaming, seat_mails_to, start_pot, wait_for, walnuts,
+  Guest, Riad, almonds, describe_lamb, eat_out, edit_dish, edit_stay, fish, full_riad, joining,
+  lamb, leaving, listed_for_seats, mails_to, march, offer_dish, seat_mails_to, start_pot, wait_for,
+  walnuts,
 }
 import ./main { play }
-import ./menu
 import ./pot_counts
 import ./stays { Booking }
 
@@ -30,7 +31,7 @@ test "a party that's seated because its own order shrank its request is told" {
   play(() => {
     Riad { host, ann, dee, .. } = full_riad()
     _ = host.send(Server.pot_counts.set_for_night(march(1), Edit.of(2, 3)))
-    host.send(Server.menu.set_offered(dish_named(host, lamb).id, false))
+    offer_dish(host, lamb, false)
     wait_for(dee, 3, [lamb])
     ann.client.send(joining(ann, 4))
     since = checkpoint()
@@ -60,9 +61,9 @@ test "a party that has lost its seat isn't to be told of it, even if it gets the
     Riad { host, ann, eve, .. } = full_riad()
     wait_for(eve, 1, [lamb])
     ann.client.send(joining(ann, 5))
-    rebook(host, eve, it => Booking { ..it, arrival: march(2) })
+    edit_stay(host, eve, it => Booking { ..it, arrival: march(2) })
     expect listed_for_seats(host).is_empty()
-    rebook(host, eve, it => Booking { ..it, arrival: march(1) })
+    edit_stay(host, eve, it => Booking { ..it, arrival: march(1) })
     expect listed_for_seats(host).is_empty()
   })
 }
@@ -108,7 +109,7 @@ test "a party that had some of the dish already is told of all that it has" with
   play(() => {
     Riad { host, ann, dee, .. } = full_riad()
     has_address = each(true, false)
-    if not has_address { rebook(host, dee, it => Booking { ..it, email: none }) }
+    if not has_address { edit_stay(host, dee, it => Booking { ..it, email: none }) }
     party = Guest { client: host, stay_id: dee.stay_id }
     ann.client.send(joining(ann, 4))
     host.send(joining(party, 2))
@@ -153,11 +154,11 @@ test "a party that's off a closed night isn't mailed, and goes to the host if it
     since = checkpoint()
     ann.client.send(joining(ann, 4))
     wait(4h)
-    rebook(host, cy, it => Booking { ..it, arrival: march(2) })
+    edit_stay(host, cy, it => Booking { ..it, arrival: march(2) })
     scenarios.set_peer("smtp", :ok)
     wait(15m)
     expect seat_mails_to("Cy", since).is_empty() and listed_for_seats(host).is_empty()
-    rebook(host, cy, it => Booking { ..it, arrival: march(1) })
+    edit_stay(host, cy, it => Booking { ..it, arrival: march(1) })
     expect listed_for_seats(host) == ["Cy"]
   })
 }
@@ -165,7 +166,7 @@ test "a party that's off a closed night isn't mailed, and goes to the host if it
 test "a seat's portions are those in every pot of its dish, and in no other" {
   play(() => {
     Riad { host, ann, dee, .. } = full_riad()
-    rebook(host, dee, it => Booking { ..it, party_size: 5 })
+    edit_stay(host, dee, it => Booking { ..it, party_size: 5 })
     _ = host.send(Server.pot_counts.set_usual(Edit.of(2, 3)))
     start_pot(host, dee, fish, 1)
     start_pot(host, dee, lamb, 1, day: 2)
@@ -184,7 +185,7 @@ test "a seat goes by the name that its dish has on the sheet" {
     wait_for(eve, 1, [fish])
     _ = host.send(Server.pot_counts.set_usual(Edit.of(2, 3)))
     eat_out(eve)
-    _ = host.send(renaming(dish_named(host, fish), "Hout"))
+    edit_dish(host, fish, it => Dish { ..it, name: "Hout" })
     start_pot(host, eve, "Hout", 1)
     expect host.send(Server.seat_notices.list()).map(seat => seat.dish_name) == ["Hout"]
   })

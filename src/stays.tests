@@ -1,15 +1,15 @@
 import test_tabs { css }
-import server/scenarios { anonymous, checkpoint, day, wait }
+import server/scenarios { checkpoint, day, wait }
 import ./account
 import ./dinner
 import ./helpers {
-  Guest, booking_for, checked_in, fish, host_with_menu, invited, joining, lamb, mailed_code, march,
-  menu_for, pots_seen_by, race, signed_in, start_pot,
+  Guest, accept_invitation, book, booking_for, cancel_stay, canceling_stay, checked_in, edit_stay,
+  editing_stay, fish, host_with_menu, invited, joining, lamb, mailed_code, march, menu_for,
+  pots_seen_by, race, signed_in, start_pot,
 }
 import ./kitchen
 import ./main { play }
 import ./people
-import ./reset
 
 with scenarios
 
@@ -109,7 +109,7 @@ test "a canceled party is forgotten, unless the cook still has an order of their
     start_pot(host, ann, lamb, 2)
     _ = ann.client.send(Server.dinner.set_note(ann.stay_id, Edit.of("", "No almonds")))
     if is_after_noon { wait(3h) }
-    host.send(Server.stays.cancel(Seen.of(host.send(Server.stays.list(false))[0])))
+    cancel_stay(host, ann)
     for table in ["parties", "notes"] {
       expect scenarios.stored_rows(table).size == if is_after_noon { 1 } else { 0 }
     }
@@ -120,7 +120,7 @@ test "the host cancels the last stay in a pot as another party joins it" {
   play(() => {
     (host, ann, bo) = (host_with_menu(), checked_in("Ann"), checked_in("Bo"))
     start_pot(host, ann, lamb, 2)
-    canceling = Server.stays.cancel(Seen.of(host.send(Server.stays.list(false))[0]))
+    canceling = canceling_stay(host, ann)
     (canceled, joined) = race(host.new_call(canceling), bo.client.new_call(joining(bo, 1)))
     expect canceled.status() == 200
     if joined.status() == 200 {
@@ -134,8 +134,7 @@ test "the host cancels the last stay in a pot as another party joins it" {
 test "correcting a stay's address moves it to the right account" {
   play(() => {
     (host, ann, bo) = (host_with_menu(), checked_in("Ann"), checked_in("Bo"))
-    corrected = Booking { ..booking_for("Ann"), email: "bo@example.com" }
-    _ = host.send(Server.stays.update(ann.stay_id, Edit.of(booking_for("Ann"), corrected)))
+    edit_stay(host, ann, it => Booking { ..it, email: "bo@example.com" })
     expect menu_for(ann) fails e and e.kind is :not_found
     start_pot(host, Guest { client: bo.client, stay_id: ann.stay_id }, lamb, 2)
   })
@@ -156,10 +155,8 @@ test "whoever has a mistyped address doesn't learn the party's name once it's co
   play(() => {
     (host, since) = (signed_in("host"), checkpoint())
     mistyped = Booking { ..booking_for("Ann"), email: "zed@example.com" }
-    id = host.send(Server.stays.add(mistyped))
-    _ = host.send(Server.stays.update(id, Edit.of(mistyped, booking_for("Ann"))))
-    anonymous().send(Server.reset.set_password(mailed_code("zed", since), "a-password"))
-    expect not signed_in("zed").open_tab("/").received_text().contains("Ann")
+    edit_stay(host, book(host, mistyped), _ => booking_for("Ann"))
+    expect not accept_invitation("zed", since).open_tab("/").received_text().contains("Ann")
   })
 }
 
@@ -169,10 +166,8 @@ test "an invited guest keeps their name if another stay is given their address b
     _ = host.send(Server.stays.add(booking_for("Bo")))
     wait(1m)
     (mistyped, since) = (Booking { ..booking_for("Ann"), email: "bo@example.com" }, checkpoint())
-    id = host.send(Server.stays.add(mistyped))
-    _ = host.send(Server.stays.update(id, Edit.of(mistyped, booking_for("Ann"))))
-    anonymous().send(Server.reset.set_password(mailed_code("bo", since), "a-password"))
-    expect signed_in("bo").send(Server.account.me()).name == "Bo"
+    edit_stay(host, book(host, mistyped), _ => booking_for("Ann"))
+    expect accept_invitation("bo", since).send(Server.account.me()).name == "Bo"
     expect host.send(Server.people.list()).map(it => it.name) == ["Host", "Bo", "Ann"]
   })
 }
@@ -183,11 +178,10 @@ test "a guest's name follows their stay, and an invited cook keeps theirs" {
     host.send(Server.people.invite("Fatima", "cook@example.com", :cook))
     host.send(Server.people.invite("Zed", "zed@example.com", :guest))
     _ = host.send(Server.stays.add(booking_for("Cook")))
-    renamed = Booking { ..booking_for("Ann"), name: "Anne" }
-    _ = host.send(Server.stays.update(ann.stay_id, Edit.of(booking_for("Ann"), renamed)))
+    edit_stay(host, ann, it => Booking { ..it, name: "Anne" })
     expect host.send(Server.people.list()).map(it => it.name) == ["Host", "Anne", "Fatima", "Zed"]
 
-    host.send(Server.stays.cancel(Seen.of(host.send(Server.stays.list(false))[0])))
+    cancel_stay(host, ann)
     expect host.send(Server.people.list())[1].name == ""
     expect ann.client.send(Server.account.me()).name == ""
   })
@@ -215,7 +209,7 @@ test "a stay that has a note can't be edited into another party's" with test_tab
     plan = ann.client.send(Server.dinner.plan(ann.stay_id))
     expect plan.name == "Anne" and plan.note == "Nut allergy"
 
-    _ = host.send(Server.stays.update(bo.stay_id, Edit.of(booking_for("Bo"), booking_for("Dee"))))
+    edit_stay(host, bo, _ => booking_for("Dee"))
     expect host.send(Server.stays.list(false))[1].booking == booking_for("Dee")
   })
 }
@@ -230,15 +224,15 @@ test "with a note, adding or clearing an address counts as changing it" {
     )
 
     booked = Booking { ..booking_for("Ann"), email: from }
-    id = host.send(Server.stays.add(booked))
-    _ = host.send(Server.dinner.set_note(id, Edit.of("", note)))
+    ann = book(host, booked)
+    _ = host.send(Server.dinner.set_note(ann.stay_id, Edit.of("", note)))
     edited = Booking { ..booked, name: if renames { "Dee" } else { "Ann" }, email: to }
-    reply = host.post_call(Server.stays.update(id, Edit.of(booked, edited)))
+    reply = host.post_call(editing_stay(host, ann, _ => edited))
 
     is_refused = renames and note == "Nut allergy"
     expect reply.status() == if is_refused { 400 } else { 200 }
     expect host.send(Server.stays.list(false))[0].booking
       == if is_refused { booked } else { edited }
-    expect host.send(Server.dinner.plan(id)).note == note
+    expect host.send(Server.dinner.plan(ann.stay_id)).note == note
   })
 }

@@ -1,14 +1,14 @@
 // Each kind of change that can make room, and what everyone then sees.
-import calls { Edit, Seen }
+import calls { Edit }
 import tasks
 import test_tabs { css }
 import server/scenarios { checkpoint, wait }
 import ./dish { Dish }
 import ./helpers {
-  Riad, almonds, asking, banner, berber, cancel, chicken, confirming, cooking, describe_lamb,
-  dinner_tab, dish_named, fish, full_riad, in_line, joining, kefta, lamb, leaving, listed_for_seats,
-  mails_to, march, menu_for, pots_seen_by, race, starting, switching, wait_for, walnuts,
-  withdrawing,
+  Riad, almonds, asking, banner, berber, cancel_stay, chicken, confirming, cooking, describe_lamb,
+  dinner_tab, dish_named, edit_dish, fish, full_riad, in_line, joining, kefta, lamb, leaving,
+  listed_for_seats, mails_to, march, menu_for, offer_dish, pots_seen_by, race, remove_dish,
+  starting, switching, wait_for, walnuts, withdrawing,
 }
 import ./main { play }
 import ./menu
@@ -59,7 +59,7 @@ test "a canceled stay's pot seats several parties, and each is told" {
     wait_for(cy, 2, [berber, kefta])
     wait_for(eve, 1, [kefta])
     since = checkpoint()
-    cancel(host, bo)
+    cancel_stay(host, bo)
     expect cooking(host) == ["{lamb}: Ann 6", "{kefta}: Dee 3, Cy 2, Eve 1"]
     expect ["Dee", "Cy", "Ann"].map(name => mails_to(name, since).size) == [1, 1, 0]
     expect listed_for_seats(host) == ["Eve"]
@@ -87,9 +87,8 @@ test "a dish with a new description waits to be confirmed, and that sends no mai
   play(() => {
     Riad { host, cy, .. } = full_riad()
     wait_for(cy, 2, [lamb])
-    (was, since) = (dish_named(host, lamb), checkpoint())
-    larger = Dish { ..was.dish, description: walnuts, portions_per_pot: 8 }
-    _ = host.send(Server.menu.update(was.id, Edit.of(was.dish, larger)))
+    since = checkpoint()
+    edit_dish(host, lamb, it => Dish { ..it, description: walnuts, portions_per_pot: 8 })
     expect host.open_tab("/kitchen").texts(css(".line li"))
       == ["Cy 2 × {lamb} Has to confirm {lamb}"]
 
@@ -118,7 +117,7 @@ test "nobody is seated after noon, and those who waited are listed" with test_ta
     wait_for(cy, 2, [lamb])
     late = asking(dee, 3, [lamb])
     wait(4h)
-    cancel(host, ann)
+    cancel_stay(host, ann)
     tab = host.open_tab("/kitchen")
     expect banner(tab) == "Prepare 12 portions in 2 pots."
     expect tab.is_visible("Waited, no place") and tab.texts(css(".line")) == ["Cy 2 × {lamb}"]
@@ -134,17 +133,15 @@ test "a larger pot, a dish that's offered again and more pots each night all sea
   play(() => {
     Riad { host, cy, dee, eve, .. } = full_riad()
     wait_for(cy, 2, [lamb])
-    was = dish_named(host, lamb)
-    larger = Dish { ..was.dish, portions_per_pot: 8 }
-    _ = host.send(Server.menu.update(was.id, Edit.of(was.dish, larger)))
+    edit_dish(host, lamb, it => Dish { ..it, portions_per_pot: 8 })
     expect cooking(host)[0] == "{lamb}: Ann 6, Cy 2"
 
     wait_for(dee, 3, [fish])
     wait_for(eve, 1, [kefta])
-    host.send(Server.menu.set_offered(dish_named(host, fish).id, false))
+    offer_dish(host, fish, false)
     _ = host.send(Server.pot_counts.set_usual(Edit.of(2, 4)))
     expect cooking(host)[2..] == ["{kefta}: Eve 1"]
-    host.send(Server.menu.set_offered(dish_named(host, fish).id, true))
+    offer_dish(host, fish, true)
     expect cooking(host)[2..] == ["{kefta}: Eve 1", "{fish}: Dee 3"]
   })
 }
@@ -182,7 +179,7 @@ test "a dish that's removed and added again is still the one that's waited for" 
     Riad { host, cy, .. } = full_riad()
     wait_for(cy, 2, [kefta])
     was = dish_named(host, kefta)
-    host.send(Server.menu.remove(Seen.of(was)))
+    remove_dish(host, kefta)
     _ = host.send(Server.pot_counts.set_usual(Edit.of(2, 3)))
     expect in_line(cy) == (1, 2)
     match each("as it was", "with the classics", "changed") {
@@ -203,9 +200,8 @@ test "a dish that comes back for the line isn't described by its old notice" {
     Riad { host, cy, .. } = full_riad()
     wait_for(cy, 2, [kefta])
     was = dish_named(host, kefta)
-    edited = Edit.of(was.dish, Dish { ..was.dish, description: walnuts })
-    _ = host.send(Server.menu.update(was.id, edited))
-    host.send(Server.menu.remove(Seen.of(dish_named(host, kefta))))
+    edit_dish(host, kefta, it => Dish { ..it, description: walnuts })
+    remove_dish(host, kefta)
     host.send(Server.menu.add(was.dish))
     since = checkpoint()
     _ = host.send(Server.pot_counts.set_usual(Edit.of(2, 3)))
