@@ -1,7 +1,8 @@
 import test_tabs { open_tab }
 import server/scenarios { Reply, anonymous, checkpoint }
-import ./helpers { invited, mailed_code, sign_in_by_form }
+import ./helpers { invited, mailed_code, mails_to, sign_in_by_form, signed_in }
 import ./main { play }
+import ./people
 
 fn post_join(name: Str, code: Text?) -> Reply {
   anonymous().post_call(Server.account.join(name, "{name}@example.com", "a-password", code))
@@ -29,5 +30,18 @@ test "nobody joins without the code that was mailed to their address" with scena
     refusal = if anyone_may_join { "That code is wrong" } else { "You need an invitation" }
     expect post_join("bo", code).contains(refusal)
     expect anonymous().send(Server.account.sign_in("bo@example.com", "a-password")) fails _
+  })
+}
+
+test "a visitor isn't offered an account, and a call to join is refused" with scenarios, test_tabs {
+  play(() => {
+    (host, tab, since) = (signed_in("host"), open_tab("/"), checkpoint())
+    expect tab.is_visible("Sign in") and not tab.screen().contains("Create an account")
+    code: Text? = each(none, some(""), some("123456"))
+    reply = anonymous().post_call(Server.account.join("Zed", "zed@example.com", "a-password", code))
+    expect reply.status() == 403 and reply.contains("You need an invitation to join.")
+    expect mails_to("Zed", since).is_empty()
+    expect host.send(Server.people.list()).map(it => it.email) == ["host@example.com"]
+    expect anonymous().send(Server.account.sign_in("zed@example.com", "a-password")) fails _
   })
 }

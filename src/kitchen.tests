@@ -327,6 +327,40 @@ test "a party that says it after noon is marked in its pot and in the line, and 
   })
 }
 
+test "a party that's fewer and eating out has both marks tonight, and one the next day"
+    with test_tabs {
+  play(() => {
+    Riad { host, ann, .. } = full_riad()
+    wait(4h)
+    eat_out(ann)
+    edit_stay(host, ann, it => Booking { ..it, party_size: 4 })
+    tab = host.open_tab("/kitchen")
+    expect banner(tab) == "Prepare 12 portions in 2 pots."
+    expect tab.texts(css(".diners li")) == ["6 × Ann Now a party of 4 Eating out", "6 × Bo"]
+    expect listed_under(tab, "Eating out").is_empty()
+
+    scenarios.move_clock(20h)
+    tab.visit("/kitchen?night=2027-03-01")
+    expect tab.is_visible("This night is over")
+    expect tab.texts(css(".diners li")) == ["6 × Ann Eating out", "6 × Bo"]
+  })
+}
+
+test "the host's sheet links each party that's in no pot, and the cook's links none"
+    with test_tabs {
+  play(() => {
+    Riad { host, cy, dee, .. } = full_riad()
+    wait_for(cy, 2, [lamb])
+    eat_out(dee)
+    expect invited("cook", :cook).0.open_tab("/kitchen").count(css(".night a")) == 0
+    tab = host.open_tab("/kitchen")
+    expect tab.texts(css(".night a")) == ["Cy", "Eve", "Dee"]
+    tab.click("Cy")
+    expect tab.address() == "/stays/{cy.stay_id}?night=2027-03-01"
+    expect tab.is_visible("You're first in line")
+  })
+}
+
 test "a long list of those eating out is printed whole" with test_tabs {
   play(() => {
     host = host_with_menu()

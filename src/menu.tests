@@ -3,8 +3,8 @@ import server/scenarios { TestClient, checkpoint, wait }
 import ./dinner
 import ./helpers {
   Riad, almonds, at_the_desk, berber, book, booking_for, checked_in, chicken, describe_lamb,
-  dish_named, edit_dish, editing_dish, fish, full_riad, host_with_menu, joining, kefta, lamb,
-  listed_for_descriptions, mails_to, menu_for, pots_seen_by, race, remove_dish, signed_in,
+  dish_named, eat_out, edit_dish, editing_dish, fish, full_riad, host_with_menu, joining, kefta,
+  lamb, listed_for_descriptions, mails_to, menu_for, pots_seen_by, race, remove_dish, signed_in,
   start_pot, starting, switching, walnuts,
 }
 import ./main { play }
@@ -69,6 +69,20 @@ test "an edit reaches the pots that are on, unless it would change someone's din
     edit_dish(host, lamb, _ => smaller)
     expect menu_for(ann).pots[0].dish == smaller
     expect ann.client.send(starting(ann, seen, 1, day: 2)) fails e and e.code == "changed_elsewhere"
+  })
+}
+
+test "a new name is refused as taken, or else as ordered, until the dish's last diner has left" {
+  play(() => {
+    Riad { host, cy, .. } = full_riad()
+    start_pot(host, cy, kefta, 2, day: 3)
+    expect edit_dish(host, kefta, it => Dish { ..it, name: lamb }) fails e
+      and e.message == "That dish is already on the menu."
+    expect edit_dish(host, kefta, it => Dish { ..it, name: "Kefta", portions_per_pot: 1 }) fails e
+      and e.message.starts_with("Guests have chosen this for March 3")
+    eat_out(cy, day: 3)
+    edit_dish(host, kefta, it => Dish { ..it, name: "Kefta" })
+    expect dish_named(host, "Kefta").dish.portions_per_pot == 6
   })
 }
 

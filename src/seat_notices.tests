@@ -128,6 +128,54 @@ test "a party that had some of the dish already is told of all that it has" with
   })
 }
 
+test "a party that's seated twice is told twice" {
+  play(() => {
+    Riad { host, ann, dee, .. } = full_riad()
+    has_address = each(true, false)
+    if not has_address { edit_stay(host, dee, it => Booking { ..it, email: none }) }
+    (party, since) = (Guest { client: host, stay_id: dee.stay_id }, checkpoint())
+    for (asked, left_to_ann) in [(1, 5), (2, 3)] {
+      wait_for(party, asked, [lamb])
+      ann.client.send(joining(ann, left_to_ann))
+      wait(1m)
+    }
+
+    if has_address {
+      expect seat_mails_to("Dee", since)
+        == ["You now have 1 portion of {lamb}.", "You now have 3 portions of {lamb}."]
+      return
+    }
+
+    seats = host.send(Server.seat_notices.list())
+    expect seats.map(it => (it.name, it.portions)) == [("Dee", 3), ("Dee", 3)]
+    host.send(Server.seat_notices.dismiss(seats[0].id))
+    expect host.send(Server.seat_notices.list()) == seats[1..]
+  })
+}
+
+test "a seat's mail that's held up goes to a new address, or to the host if there's none" {
+  play(() => {
+    Riad { host, ann, cy, .. } = full_riad()
+    wait_for(cy, 2, [lamb])
+    scenarios.set_peer("smtp", :down)
+    since = checkpoint()
+    ann.client.send(joining(ann, 4))
+    email: Text? = each(none, some("cyrus@example.com"))
+    edit_stay(host, cy, it => Booking { ..it, email })
+    scenarios.set_peer("smtp", :ok)
+    wait(15m)
+
+    expect mails_to("Cy", since).is_empty()
+    seats = host.send(Server.seat_notices.list()).map(it => (it.name, it.portions))
+    if email is none {
+      expect since.outgoing_calls("MAIL").is_empty() and seats == [("Cy", 2)]
+    } else {
+      expect seat_mails_to("Cyrus", since) == ["You now have 2 portions of {lamb}."]
+      expect seats.is_empty()
+    }
+  })
+}
+
 test "mail that's held up gives what the party has when it's sent, or isn't sent" {
   play(() => {
     Riad { host, ann, cy, .. } = full_riad()

@@ -195,6 +195,23 @@ test "a dish that's removed and added again is still the one that's waited for" 
   })
 }
 
+test "a dish that's added again in capitals is the one that's waited for, once it's confirmed"
+    with test_tabs {
+  play(() => {
+    Riad { host, cy, .. } = full_riad()
+    wait_for(cy, 2, [kefta])
+    (was, since) = (dish_named(host, kefta), checkpoint())
+    remove_dish(host, kefta)
+    host.send(Server.menu.add(Dish { ..was.dish, name: "KEFTA WITH EGGS" }))
+    _ = host.send(Server.pot_counts.set_usual(Edit.of(2, 3)))
+    tab = dinner_tab(cy)
+    expect cooking(host).size == 2 and in_line(cy) == (1, 2)
+    expect tab.has_text(css(".request .alert"), "It was called Kefta with eggs.")
+    tab.click("Confirm KEFTA WITH EGGS")
+    expect cooking(host)[2..] == ["KEFTA WITH EGGS: Cy 2"] and mails_to("Cy", since).is_empty()
+  })
+}
+
 test "a dish that comes back for the line isn't described by its old notice" {
   play(() => {
     Riad { host, cy, .. } = full_riad()
