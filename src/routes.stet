@@ -42,7 +42,6 @@ pub fn add(edit router: backend.Router) {
   seat_notices.add_routes(edit router)
   stays.add_routes(edit router)
   backend.add_sign_out(edit router, database)
-  router.background(() => account_mail.send_codes(database))
   router.background(() => account_mail.send_links(database))
   router.background(() => notice_mail.send_letters())
   router.background(() => seat_mail.send_letters())
