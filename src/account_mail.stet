@@ -1,27 +1,14 @@
 // The mail that has a link to choose a password, for someone who is invited or has forgotten
 // theirs.
-import calls
 import logging
 import server/mail
 import server/members
 import server/password_reset
-import ./mail_settings { Mailer }
-
-// Keeps someone from waiting for a mail that can't come.
-pub fn check_can_send() {
-  if not can_send() { fail calls.forbidden("This site can't send email yet.") }
-}
-
-pub fn can_send() -> Bool {
-  _ = read_settings() catch _ { return false }
-  true
-}
-
-fn read_settings() -> (Mailer, Href) { (mail_settings.mailer(), mail_settings.site_url()) }
+import ./mail_settings
 
 // Sends the links to choose a password until the server stops.
 pub fn send_links<D: members.Database>(database: D) {
-  (mailer, site_url) = read_settings() catch e {
+  (mailer, site_url) = mail_settings.read_all() catch e {
     logging.warn("nobody can be invited or reset a password, since mail can't be sent: {e}")
     return
   }

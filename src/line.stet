@@ -21,6 +21,9 @@ pub type Line = Map<Text, Request>
 
 // What the line has given a party, which they have to be told of. They may have had some already,
 // or have changed their order since, so what they're told comes from `seat_notices.dinner_for`.
+//
+// So nothing reads `portions`. It's still saved because earlier releases can't read a seat without
+// it, whether in `untold_seats` or in queued mail, and going back to one would then take a backup.
 pub data Seat { stay_id: Text, date: Date, portions: Portions, dish: Choice }
 
 pub Seat is Json { is_saved = true }

@@ -3,7 +3,6 @@ import calls { Edit, Seen }
 import time { Date }
 import unicode
 import server/backend { After, Staff, Tx }
-import ./account_mail
 import ./change_specs {
   is_as_ordered, is_same_food, keeps_every_order, keeps_what_was_ordered, only_adjusts_open_nights,
 }
@@ -11,6 +10,7 @@ import ./classic_dishes { classic_dishes }
 import ./dish { Dish }
 import ./line { Choice, Request }
 import ./line_specs { nights_obey_rules }
+import ./mail_settings
 import ./night { Misfit, Night, Pot }
 import ./notice_specs { has_notice }
 import ./notices
@@ -30,7 +30,7 @@ export query list(_: Staff, db: State) -> List<MenuDish> {
 
 // A transaction can't read the mail settings, so that's done first.
 export mutation add(_: Staff, dish: Dish) -> After<NewDish, ()> {
-  After(NewDish { dish, can_mail: account_mail.can_send() })
+  After(NewDish { dish, can_mail: mail_settings.can_send() })
 }
 
 data NewDish { dish: Dish, can_mail: Bool }
@@ -64,7 +64,7 @@ export mutation add_classics(_: Staff, edit db: State, edit tx: Tx) {
 }
 
 export mutation update(_: Staff, id: Text, change: Edit<Dish>) -> After<ChangedDish, Dish> {
-  After(ChangedDish { id, change, can_mail: account_mail.can_send() })
+  After(ChangedDish { id, change, can_mail: mail_settings.can_send() })
 }
 
 data ChangedDish { id: Text, change: Edit<Dish>, can_mail: Bool }

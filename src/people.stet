@@ -10,7 +10,7 @@ import server/members
 import server/password_reset
 import ./account
 import ./account { UserName }
-import ./account_mail
+import ./mail_settings
 import ./roles
 import ./roles { Role }
 import ./state { database, State }
@@ -61,7 +61,7 @@ fn listed_name(db: State, staff: Staff, member: members.Member) -> Text {
 // Checking the mail settings needs a port, which a transaction can't use. So this returns `After`,
 // and Invitation's `save` is the transaction.
 export mutation invite(_: Staff, name: UserName, email: Text, role: Role) -> After<Invitation, ()> {
-  account_mail.check_can_send()
+  mail_settings.check_can_send()
   After(Invitation { name, email, role })
 }
 
@@ -78,7 +78,7 @@ Invitation is backend.Change {
 // Mails another link to someone who hasn't accepted. It takes only their id, so that a screen
 // that's out of date can't bring back an old role, or an invitation that was withdrawn.
 export mutation send_new_link(_: Staff, id: Text) -> After<NewLink, ()> {
-  account_mail.check_can_send()
+  mail_settings.check_can_send()
   After(NewLink { id })
 }
 

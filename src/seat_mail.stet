@@ -2,10 +2,9 @@
 import server/backend { Tx }
 import server/jobs
 import ../share/descriptions { quoted }
-import ./account_mail
+import ./guest_mail { Outcome }
 import ./line { Seat }
 import ./mail_settings
-import ./notice_mail
 import ./riad_time
 import ./seat_notices { Dinner }
 import ./state { database, State }
@@ -20,27 +19,29 @@ pub SeatLetters is jobs.Queue {
 // Sends them until the server stops.
 pub fn send_letters() {
   // allow(mass-assignment): Only this server writes its jobs.
-  SeatLetters {}.run(database, :one_peer, send, hand_over_unless_sent)
+  SeatLetters {}.run(database, :one_peer, send, hand_over)
 }
 
-// Returns false to leave the telling to the host. Any change can seat a party, and a change can't
-// read the mail settings, so it's only here that a site which can't send email does that.
-fn send(job: jobs.Job<Seat>) -> Bool {
+fn send(job: jobs.Job<Seat>) -> Outcome {
   seat = job.value
-  dinner = seat_notices.dinner_for(database.state(), seat) else return is_given_up(seat)
-  if not account_mail.can_send() { return false }
+  dinner = seat_notices.dinner_for(database.state(), seat) else {
+    // A stay that loses a closed night keeps its portions, and has to be told if it gets the night
+    // back. The host is only shown the seat then.
+    return if is_still_cooked_for(seat) { :left_to_host } else { :no_longer_needed }
+  }
+
+  // Any change can seat a party, and a change can't read the mail settings, so that's done here.
+  if not mail_settings.can_send() { return :left_to_host }
   subject = "Dinner at the riad: a place has come free for you"
-  notice_mail.send_to(mail_settings.mailer(), job, seat.stay_id, subject, text_of(seat, dinner))
+  guest_mail.send(mail_settings.mailer(), job, seat.stay_id, subject, text_of(seat, dinner))
 }
 
-// A stay that loses a closed night keeps its portions, and has to be told if it gets the night
-// back.
-fn is_given_up(seat: Seat) -> Bool {
-  not database.state().night(seat.date).parties_having(seat.dish.dish_id).has(seat.stay_id)
+fn is_still_cooked_for(seat: Seat) -> Bool {
+  database.state().night(seat.date).parties_having(seat.dish.dish_id).has(seat.stay_id)
 }
 
-fn hand_over_unless_sent(edit db: State, edit tx: Tx, seat: Seat, is_sent: Bool) {
-  if not is_sent { db.untold_seats.insert(tx.new_id(), seat) }
+fn hand_over(edit db: State, edit tx: Tx, seat: Seat, outcome: Outcome) {
+  if outcome is :left_to_host { db.untold_seats.insert(tx.new_id(), seat) }
 }
 
 // Mail can be held up, so it gives the dinner as it is now, and ends with the latest description.

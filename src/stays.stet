@@ -7,8 +7,8 @@ import server/members
 import server/password_reset
 import server/private_rows { Private }
 import ./access
-import ./account_mail
 import ./change_specs { fits_stay, keeps_nights_out, only_adjusts_open_nights, only_releases }
+import ./mail_settings
 import ./riad_time
 import ./state { database, State }
 import ./stay { max_nights, Party, PartyName, PartySize, Room, Stay }
@@ -50,7 +50,7 @@ fn booking_of(db: State, host: Staff, id: Str, saved: Stay) -> Booking {
 
 // Returns the new stay's id. A transaction can't read the mail settings, so that's done first.
 export mutation add(_: Staff, booking: Booking) -> After<NewStay, Text> {
-  After(NewStay { booking, can_mail: account_mail.can_send() })
+  After(NewStay { booking, can_mail: mail_settings.can_send() })
 }
 
 data NewStay { booking: Booking, can_mail: Bool }
@@ -70,7 +70,7 @@ NewStay is backend.Change {
 }
 
 export mutation update(_: Staff, id: Text, change: Edit<Booking>) -> After<ChangedStay, Booking> {
-  After(ChangedStay { id, change, can_mail: account_mail.can_send() })
+  After(ChangedStay { id, change, can_mail: mail_settings.can_send() })
 }
 
 data ChangedStay { id: Text, change: Edit<Booking>, can_mail: Bool }
