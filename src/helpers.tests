@@ -310,6 +310,12 @@ pub fn listed_for_seats(host: TestClient) -> List<Text> {
   host.send(Server.seat_notices.list()).map(seat => seat.name)
 }
 
+// The same, each with the portions and the dish that it's to be told of.
+pub fn listed_seats(host: TestClient) -> List<(Text, Int, Text)> {
+  seats = host.send(Server.seat_notices.list())
+  seats.map(it => (it.name, it.dinner.value.portions, it.dinner.value.dish_name))
+}
+
 // Each party that the host is shown under a new description, and whether it's being mailed.
 pub fn listed_for_descriptions(host: TestClient) -> List<(Text, Bool)> {
   parties = host.send(Server.notices.list()).flat_map(notice => notice.parties)

@@ -6,14 +6,13 @@ import ./classic_dishes
 import ./helpers {
   Guest, asking, at_the_desk, book, booking_for, chicken, coming_in, confirming, dish_named,
   eat_out, edit_dish, editing_dish, editing_stay, fish, going_out, host_with_menu, lamb,
-  listed_for_seats, march, menu_for, offer_dish, seat_mails_to, starting, withdrawing,
+  listed_for_seats, listed_seats, march, menu_for, offer_dish, seat_mails_to, starting, withdrawing,
 }
 import ./kitchen
 import ./main { play }
 import ./night
 import ./orders
 import ./pot_counts
-import ./seat_notices
 import ./stays { Booking }
 
 type Who = ann | bo | cy | dee | eve
@@ -248,7 +247,7 @@ test "the line agrees with a plain model" (steps: Steps) with scenarios {
       var larger = Model { ..model, pot_count: model.pot_count + 1 }
       larger.settle(none)
       expect sheet.one_more_pot_seats == Who.all.sum(who => model.hungry(who) - larger.hungry(who))
-      expect host.send(Server.seat_notices.list()).map(it => (it.name, it.portions, it.dish_name))
+      expect listed_seats(host)
         == model.seats().map(((who, plates, food)) => (Text(who.name), plates, Text(food.title)))
     }
   })

@@ -1,4 +1,5 @@
 // Telling a party that the line has seated it.
+import format { Flat }
 import time { Date }
 import server/backend { Staff, Tx }
 import server/jobs { Queue }
@@ -42,15 +43,8 @@ pub fn dinner_for(db: State, seat: Seat) -> Dinner? {
   Dinner { portions, dish_name: dish.name, description }
 }
 
-pub data SeatToTell {
-  key id: Text,
-  name: Text,
-  room: Text,
-  date: Date,
-  portions: Int,
-  dish_name: Text,
-  description: Text,
-}
+// The page is sent the dinner's fields beside the others.
+pub data SeatToTell { key id: Text, name: Text, room: Text, date: Date, dinner: Flat<Dinner> }
 
 // Those whom a host has to tell in person. A party that no longer has that dinner is left out.
 export query list(host: Staff, db: State) -> List<SeatToTell> {
@@ -58,8 +52,8 @@ export query list(host: Staff, db: State) -> List<SeatToTell> {
     every shown in result {
       db.untold_seats.row(shown.id) is some(seat)
         and shown.date == seat.date
-        and shown.portions == portions_to_tell(db, seat)
-        and shown.portions > 0
+        and shown.dinner.value.portions == portions_to_tell(db, seat)
+        and shown.dinner.value.portions > 0
     }
   }
 
@@ -78,7 +72,7 @@ export query list(host: Staff, db: State) -> List<SeatToTell> {
 export mutation dismiss(_: Staff, edit db: State, id: Text) { db.untold_seats.remove(id) }
 
 fn listed(db: State, host: Staff, id: Str, seat: Seat) -> SeatToTell? {
-  Dinner { portions, dish_name, description } = try dinner_for(db, seat)
+  dinner = try dinner_for(db, seat)
   Party { name, room, .. } = access.party(db, host.id, host.role, seat.stay_id)
-  SeatToTell { id, name, room, date: seat.date, portions, dish_name, description }
+  SeatToTell { id, name, room, date: seat.date, dinner: Flat(dinner) }
 }

@@ -4,8 +4,8 @@ import server/scenarios { becomes_true, checkpoint, wait }
 import ./dish { Dish }
 import ./helpers {
   Guest, Riad, almonds, describe_lamb, eat_out, edit_dish, edit_stay, fish, full_riad, joining,
-  lamb, leaving, listed_for_seats, mails_to, march, offer_dish, seat_mails_to, start_pot, wait_for,
-  walnuts,
+  lamb, leaving, listed_for_seats, listed_seats, mails_to, march, offer_dish, seat_mails_to,
+  start_pot, wait_for, walnuts,
 }
 import ./main { play }
 import ./pot_counts
@@ -53,6 +53,16 @@ test "any screen shows the host whom to tell, until they're done" with test_tabs
     expect tab.texts(css(".to-tell li div")) == ["Eve, for Mar 1: 1 × {lamb} {walnuts}"]
     tab.click("Done with Eve for Mar 1")
     expect tab.count(css(".to-tell")) == 0
+  })
+}
+
+test "a listed seat is sent as one flat object, as a page from an earlier release expects" {
+  play(() => {
+    Riad { host, ann, eve, .. } = full_riad()
+    wait_for(eve, 1, [lamb])
+    ann.client.send(joining(ann, 5))
+    expect host.post_call(Server.seat_notices.list())
+      .contains(`"date":"2027-03-01","portions":1,"dish_name":"Lamb with prunes","description":"`)
   })
 }
 
@@ -147,7 +157,7 @@ test "a party that's seated twice is told twice" {
     }
 
     seats = host.send(Server.seat_notices.list())
-    expect seats.map(it => (it.name, it.portions)) == [("Dee", 3), ("Dee", 3)]
+    expect listed_seats(host) == [("Dee", 3, lamb), ("Dee", 3, lamb)]
     host.send(Server.seat_notices.dismiss(seats[0].id))
     expect host.send(Server.seat_notices.list()) == seats[1..]
   })
@@ -166,12 +176,11 @@ test "a seat's mail that's held up goes to a new address, or to the host if ther
     wait(15m)
 
     expect mails_to("Cy", since).is_empty()
-    seats = host.send(Server.seat_notices.list()).map(it => (it.name, it.portions))
     if email is none {
-      expect since.outgoing_calls("MAIL").is_empty() and seats == [("Cy", 2)]
+      expect since.outgoing_calls("MAIL").is_empty() and listed_seats(host) == [("Cy", 2, lamb)]
     } else {
       expect seat_mails_to("Cyrus", since) == ["You now have 2 portions of {lamb}."]
-      expect seats.is_empty()
+      expect listed_seats(host).is_empty()
     }
   })
 }
@@ -235,6 +244,6 @@ test "a seat goes by the name that its dish has on the sheet" {
     eat_out(eve)
     edit_dish(host, fish, it => Dish { ..it, name: "Hout" })
     start_pot(host, eve, "Hout", 1)
-    expect host.send(Server.seat_notices.list()).map(seat => seat.dish_name) == ["Hout"]
+    expect listed_seats(host) == [("Eve", 1, "Hout")]
   })
 }

@@ -16,13 +16,14 @@ pub view SeatsToTell() {
     </strong>
     <ul class="list">
       for seat in seats {
+        dinner = seat.dinner.value
         day = locale.date(seat.date, :month_and_day)
         <li>
           <div>
             {seat.name}
             if not seat.room.is_blank() { " · {seat.room}" }
-            ", for {day}: {seat.portions} × {seat.dish_name}"
-            <small>{quoted(seat.description)}</small>
+            ", for {day}: {dinner.portions} × {dinner.dish_name}"
+            <small>{quoted(dinner.description)}</small>
           </div>
           <button
             aria-label="Done with {seat.name} for {day}"
