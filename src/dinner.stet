@@ -13,6 +13,7 @@ import ./night { Night }
 import ./offer_specs {
   fits_instead, is_on_offer, is_warning_for, is_worth_starting, may_order, shows_pot,
 }
+import ./offers
 import ./orders { Order }
 import ./requests { OwnRequest }
 import ./riad_time
@@ -145,7 +146,7 @@ export query night_menu(
   }
 
   claim if succeeds and not result.to_wait_for.is_empty() {
-    result.is_open and result.to_wait_for == menu.to_wait_for(db, db.saved_night(result.date))
+    result.is_open and result.to_wait_for == offers.to_wait_for(db, db.saved_night(result.date))
   }
 
   claim if succeeds {
@@ -185,7 +186,7 @@ export query night_menu(
   undecided = max(0, booked.party_size - night.portions_for(stay_id))
   pots = night.pots.map((pot_id, pot) => SharedPot {
     dish: pot.dish,
-    menu_now_says: menu.now_says(db, pot, date == riad_time.today(now)),
+    menu_now_says: offers.now_says(db, pot, date == riad_time.today(now)),
     portions: pot.portions(),
     order: Order { pot_id, portions: pot.portions_for(stay_id) },
     switches: if is_open { dishes_to_switch_to(db, night, pot_id, stay_id) } else { [] },
@@ -200,7 +201,7 @@ export query night_menu(
     free_pots: night.free_pots(),
     pots,
     to_start,
-    to_wait_for: if is_open and undecided > 0 { menu.to_wait_for(db, night) } else { [] },
+    to_wait_for: if is_open and undecided > 0 { offers.to_wait_for(db, night) } else { [] },
     waiting: waiting_on(db, date, stay_id, is_open),
     is_eating_out: db.is_eating_out(stay_id, date),
     stake: eating_out.stake_of(db, stay_id, date),
@@ -212,7 +213,7 @@ fn waiting_on(db: State, date: Date, stay_id: Str, is_open: Bool) -> Waiting? {
 
   line = db.line(date)
   (request, position) = (try line.get(stay_id), try line.position(stay_id))
-  to_confirm = if is_open { menu.changed_since_read(db, db.night(date), request) } else { [] }
+  to_confirm = if is_open { offers.changed_since_read(db, db.night(date), request) } else { [] }
   Waiting { request: OwnRequest(request), place: position + 1, to_confirm }
 }
 
@@ -233,7 +234,7 @@ fn dishes_to_start(db: State, night: Night, undecided: Size) -> List<MenuDish> {
   }
 
   if undecided == 0 or night.free_pots() == 0 { return [] }
-  menu.all_offered(db).filter(offer => night.pot_with_room(offer.id, undecided) is none)
+  offers.all_offered(db).filter(offer => night.pot_with_room(offer.id, undecided) is none)
 }
 
 // A party that's alone in a pot frees it by leaving, and so may have any dish.
@@ -245,7 +246,7 @@ fn dishes_to_switch_to(db: State, night: Night, pot_id: Str, stay_id: Str) -> Li
   pot = night.pots.get(pot_id) else return []
   portions = pot.orders.get(stay_id) else return []
   has_free_pot = night.free_pots() > 0 or pot.orders.size == 1
-  menu.all_offered(db).filter(offer => {
+  offers.all_offered(db).filter(offer => {
     can_start = has_free_pot and portions <= offer.dish.portions_per_pot
     offer.id != pot.dish_id and (can_start or night.pot_with_room(offer.id, portions) is not none)
   })

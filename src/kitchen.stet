@@ -11,9 +11,9 @@ import ./kitchen_specs {
 }
 import ./line { Request }
 import ./line_specs { parties_waiting, waiting_for }
-import ./menu
 import ./night { Night, Pot, PotCount }
 import ./offer_specs { is_warning_for }
+import ./offers
 import ./riad_time
 import ./seating
 import ./state { State }
@@ -182,7 +182,7 @@ fn pot_to_cook(db: State, user: User, id: Str, pot: Pot, is_tonight: Bool) -> Po
   }
 
   lines = pot.orders.map((stay_id, portions) => diners(db, user, stay_id, portions))
-  menu_now_says = menu.now_says(db, pot, is_tonight)
+  menu_now_says = offers.now_says(db, pot, is_tonight)
   PotToCook { id, dish: pot.dish, menu_now_says, portions: pot.portions(), diners: lines }
 }
 
@@ -268,11 +268,11 @@ fn in_line(
       and is_labeled(db, result.diners)
   }
 
-  changed = if is_open { menu.changed_since_read(db, night, request) } else { [] }
+  changed = if is_open { offers.changed_since_read(db, night, request) } else { [] }
   InLine {
     diners: diners(db, user, id, request.portions),
     dishes: request.choices.map(
-      it => Text(menu.as_it_reads(db, night, it.dish_id)?.name else it.name)
+      it => Text(offers.as_it_reads(db, night, it.dish_id)?.name else it.name)
     ),
     to_confirm: changed.map(it => Text(it.name)),
   }

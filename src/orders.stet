@@ -12,6 +12,7 @@ import ./night { Night, Refusal }
 import ./night_rules { follows_menu, keeps_dishes, others_orders_match, spares_those_out }
 import ./night_specs { gains, gains_only_as_read, has_moved, sets_one_order, spares_others, was_on }
 import ./offer_specs { fits_instead, is_on_offer, may_order }
+import ./offers
 import ./riad_time
 import ./state { State }
 
@@ -37,7 +38,7 @@ export mutation start(
 
   var night = night_to_change(db, tx, stay_id, date)
   pot_id = new_pot_id(edit tx, night)
-  chosen = menu.still_offered(db, seen)
+  chosen = offers.still_offered(db, seen)
   night.choose(pot_id, chosen.id, chosen.dish, stay_id, portions) catch why { fail explain(why) }
   save(edit db, stay_id, date, night)
 }
@@ -114,7 +115,7 @@ export mutation switch(
   var night = night_to_change(db, tx, stay_id, date)
   pot_id = new_pot_id(edit tx, night)
   check_unchanged(seen, night, stay_id)
-  chosen = menu.still_offered(db, to)
+  chosen = offers.still_offered(db, to)
   portions = Portions.of(seen.value.portions) else fail calls.invalid("You aren't in that pot.")
   move_order(edit night, stay_id, seen.value.pot_id, pot_id, chosen, portions)
   save(edit db, stay_id, date, night)

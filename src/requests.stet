@@ -9,6 +9,7 @@ import ./line { Choice, Line, Request }
 import ./line_specs { changes_one_request, is_as_read }
 import ./menu { MenuDish }
 import ./offer_specs { may_order }
+import ./offers
 import ./orders { night_to_change }
 import ./riad_time
 import ./state { State }
@@ -50,7 +51,7 @@ export mutation ask(
     fail calls.invalid("You can only wait for those in your party who have no portion.")
   }
 
-  dishes = menu.to_wait_for(db, night)
+  dishes = offers.to_wait_for(db, night)
   shown.check_unchanged(dishes, "The menu has just changed. Read it, and then try again.")
   request = Request { portions, choices: choices_from(dishes, dish_ids, portions) }
   enter(edit line, stay_id, request)
@@ -147,7 +148,7 @@ export mutation confirm(
   var line = db.saved_line(date)
   request = copy line.get(stay_id) else fail calls.invalid(changed_meanwhile)
   if not request.choices.any(it => it.dish_id == id) { fail calls.invalid(changed_meanwhile) }
-  latest = menu.as_it_reads(db, night, id)
+  latest = offers.as_it_reads(db, night, id)
     else fail calls.not_found("That dish has been removed from the menu.")
   seen.check_unchanged(latest, "That dish has changed again. Read it, and then try again.")
   choices = request.choices.map(it => if it.dish_id == id { latest } else { it })
