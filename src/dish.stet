@@ -1,4 +1,5 @@
 // A dish that the cook can make. A form shows the message that follows each `where`.
+import unicode
 
 pub type DishName = Text
   where not it.is_blank() and it.char_count() <= 60, "Enter a name of up to 60 characters."
@@ -12,3 +13,6 @@ pub data Dish {
   is_vegetarian: Bool = false,
   portions_per_pot: Portions = 6,
 }
+
+// Capitals make no difference.
+pub fn Dish.is_named(self, name: Str) -> Bool { unicode.name_key(@name) == unicode.name_key(name) }

@@ -10,9 +10,10 @@ import ./classic_dishes { classic_dishes }
 import ./dish { Dish }
 import ./line_specs { nights_obey_rules }
 import ./mail_settings
-import ./night { Misfit, Pot }
+import ./night { Misfit }
 import ./notice_specs { has_notice }
 import ./notices
+import ./removed_dishes { Opening }
 import ./riad_time
 import ./state { MenuEntry, State }
 
@@ -34,17 +35,16 @@ export mutation add(_: Staff, dish: Dish) -> After<NewDish, ()> {
 data NewDish { dish: Dish, can_mail: Bool }
 
 NewDish is backend.Change {
-  // A dish that was removed while a pot of it is on gets its old id back, and so that pot.
+  // If the dish was removed while it's still in a pot, adding it again counts as editing it.
   fn save(self, _: Staff, edit db: State, edit tx: Tx) {
     claim only_adjusts_open_nights(old db, db, tx.now) and keeps_every_order(old db, db)
     claim keeps_what_was_ordered(old db, db, tx.now)
 
-    removed = removed_dish(db, @dish.name, tx.now)
-    id = removed?.id else id_for(edit db, edit tx, @dish.name)
+    Opening { id, last_heard } = removed_dishes.make_way_for(edit db, edit tx, @dish.name)
     put_on_menu(edit db, id, MenuEntry { dish: @dish }, tx.now)
     revise_open_pots(edit db, id, @dish, tx.now)
-    if removed is some(was) {
-      notices.tell_diners(edit db, edit tx, id, was.dish.description, @dish, @can_mail)
+    if last_heard is some(was) {
+      notices.tell_diners(edit db, edit tx, id, was.description, @dish, @can_mail)
     }
   }
 }
@@ -55,9 +55,8 @@ export mutation add_classics(_: Staff, edit db: State, edit tx: Tx) {
     invariant keeps_what_was_ordered(old db, db, tx.now)
 
     if id_named(db, classic.name) is not none { continue }
-    removed = removed_dish(db, classic.name, tx.now)
-    id = removed?.id else id_for(edit db, edit tx, classic.name)
-    put_on_menu(edit db, id, MenuEntry { dish: removed?.dish else classic }, tx.now)
+    Opening { id, last_heard } = removed_dishes.make_way_for(edit db, edit tx, classic.name)
+    put_on_menu(edit db, id, MenuEntry { dish: last_heard else classic }, tx.now)
   }
 }
 
@@ -110,6 +109,17 @@ fn put_on_menu(edit db: State, id: Str, entry: MenuEntry, now: Moment) {
   db.dishes.put(id, entry)
 }
 
+fn check_name_is_free(db: State, id: Str, name: Str, now: Moment) {
+  if id_named(db, name) is some(other) and other != id {
+    fail calls.invalid("That dish is already on the menu.")
+  }
+
+  if db.pots_from_today(now).any(pot => pot.dish_id != id and pot.dish.is_named(name)) {
+    fail calls.invalid("Guests have chosen another dish that has that name.")
+  }
+}
+
+// `Pot.revise` refuses this too, but it never sees tonight's pots after noon, and this does.
 fn check_matches_pots(db: State, id: Str, dish: Dish, now: Moment) {
   claim if succeeds { is_as_ordered(db, id, dish, now) }
 
@@ -177,52 +187,4 @@ pub fn find(db: State, id: Str) -> MenuEntry {
 fn id_named(db: State, name: Str) -> Text? {
   (id, _) = try db.dishes.find(it => it.name, unicode.name_key(name))
   id
-}
-
-fn check_name_is_free(db: State, id: Str, name: Str, now: Moment) {
-  if id_named(db, name) is some(other) and other != id {
-    fail calls.invalid("That dish is already on the menu.")
-  }
-
-  if pots_from_today(db, now).any(pot => pot.dish_id != id and is_named(pot, name)) {
-    fail calls.invalid("Guests have chosen another dish that has that name.")
-  }
-}
-
-// Finds a dish that's off the menu, but in a pot tonight or later. Tonight's pot doesn't follow an
-// edit after noon, so the dish is that of its latest pot, with the words in its notice.
-fn removed_dish(db: State, name: Str, now: Moment) -> MenuDish? {
-  pots = pots_from_today(db, now)
-  pot = try pots.last_where(it => is_named(it, name) and not db.dishes.has(it.dish_id))
-  description = db.notices.get(pot.dish_id)?.description else pot.dish.description
-  MenuDish { id: pot.dish_id, dish: Dish { ..pot.dish, description }, is_offered: false }
-}
-
-// The id for a dish that's in no pot. If it was removed while a party waits for it, it gets its old
-// id back. Its last notice then goes, since nobody who was told has the dish any more.
-fn id_for(edit db: State, edit tx: Tx, name: Str) -> Text {
-  id = awaited_id(db, name, tx.now) else return tx.new_id()
-  db.notices.remove(id)
-  id
-}
-
-fn awaited_id(db: State, name: Str, now: Moment) -> Text? {
-  key = unicode.name_key(name)
-  in_pots = pots_from_today(db, now).map(pot => pot.dish_id)
-  for date in db.lines_from_today(now) {
-    for choice in db.line(date).values().flat_map(request => request.choices) {
-      if db.dishes.has(choice.dish_id) or in_pots.has(choice.dish_id) { continue }
-      if unicode.name_key(choice.name) == key { return choice.dish_id }
-    }
-  }
-
-  none
-}
-
-fn pots_from_today(db: State, now: Moment) -> List<Pot> {
-  db.nights_from_today(now).flat_map(date => db.night(date).pots.values())
-}
-
-fn is_named(pot: Pot, name: Str) -> Bool {
-  unicode.name_key(pot.dish.name) == unicode.name_key(name)
 }

@@ -209,6 +209,18 @@ test "a dish that the menu has under another name is mailed of by the name that 
   })
 }
 
+test "an edit can't pass the menu's other name on to a pot that has opened again" {
+  play(() => {
+    (host, ann) = (host_with_menu(), checked_in("Ann"))
+    start_pot(host, ann, lamb, 2)
+    rename_lamb_by_a_wrong_clock(host)
+    scenarios.move_clock(-3h)
+    expect edit_dish(host, "Mrouzia", it => Dish { ..it, portions_per_pot: 8 }) fails e
+      and e.message.starts_with("Guests have chosen this for March 1")
+    expect pots_seen_by(ann) == [(lamb, 2, 2)]
+  })
+}
+
 test "if the site can't send email, the edit is saved, and the host has to tell everyone" {
   play(() => {
     host = host_with_menu()

@@ -224,6 +224,9 @@ pub fn Night.revise(edit self, dish_id: Str, dish: Dish) {
   }
 }
 
+// The menu refuses a new name or mark before it gets here, but only one that's new to the menu. If
+// the clock was set back past a renaming, the menu already has another than this pot, and it's this
+// that keeps any other edit from passing that on.
 fn Pot.revise(edit self, dish: Dish) {
   if dish.name != @dish.name or dish.is_vegetarian != @dish.is_vegetarian {
     fail Misfit.different_dish

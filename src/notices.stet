@@ -30,6 +30,8 @@ pub fn tell_diners(edit db: State, edit tx: Tx, id: Str, was: Str, dish: Dish, c
   db.notices.put(id, Notice { dish_name: dish.name, description: now, parties })
 }
 
+pub fn forget(edit db: State, dish_id: Str) { db.notices.remove(dish_id) }
+
 fn parties_to_tell(db: State, dish_id: Str, can_mail: Bool, now: Moment) -> Map<Text, Telling> {
   claim every stay_id: Text {
     every date: Date {

@@ -10,7 +10,7 @@ import ./change_specs { keeps_closed_nights, passes_on_no_note, sets_eating_out 
 import ./dish { Dish, Portions }
 import ./line { Line, Request, Seat }
 import ./line_specs { is_request_of, is_settled, nights_obey_rules, parties_waiting, waiting_for }
-import ./night { Night, PotCount }
+import ./night { Night, Pot, PotCount }
 import ./night_rules {
   all_changed_nights, all_follow_menu, all_keep_dishes, all_new_orders_fit, all_spare_those_out,
   changes_one_party, is_same_riad, keeps_past_counts, others_keep_their_order, others_orders_match,
@@ -158,6 +158,10 @@ pub fn State.nights_from_today(self, now: Moment) -> List<Date> {
   }
 
   @nights.all_by(it => it.day).from(Int(riad_time.today(now).day_number())).keys()
+}
+
+pub fn State.pots_from_today(self, now: Moment) -> List<Pot> {
+  @nights_from_today(now).flat_map(date => @night(date).pots.values())
 }
 
 // Returns a night's row, if it has one that can still be changed.
