@@ -4,6 +4,7 @@ import time { Date }
 import server/backend { Now, Tx, User }
 import server/private_rows { Private }
 import ./access
+import ./current_line
 import ./dish { Dish }
 import ./eating_out { Stake }
 import ./line { Choice }
@@ -49,7 +50,7 @@ export query plan(user: User, db: State, now: Now, stay_id: Text) -> Plan {
     date,
     is_open: riad_time.is_open(date, now),
     dishes: dishes_ordered(db.night(date), stay_id),
-    is_waiting: db.is_waiting(stay_id, date),
+    is_waiting: current_line.has(db, stay_id, date),
     is_eating_out: db.is_eating_out(stay_id, date),
   })
 
@@ -211,7 +212,7 @@ export query night_menu(
 fn waiting_on(db: State, date: Date, stay_id: Str, is_open: Bool) -> Waiting? {
   claim (result?.request.portions else 0) == waiting_for(db, date, stay_id)
 
-  line = db.line(date)
+  line = current_line.on(db, date)
   (request, position) = (try line.get(stay_id), try line.position(stay_id))
   to_confirm = if is_open { offers.changed_since_read(db, db.night(date), request) } else { [] }
   Waiting { request: OwnRequest(request), place: position + 1, to_confirm }

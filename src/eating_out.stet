@@ -5,6 +5,7 @@ import time { Date }
 import server/backend { Tx }
 import ./access
 import ./change_specs { sets_eating_out }
+import ./current_line
 import ./line_specs { changes_one_request, nights_obey_rules, waiting_for }
 import ./night_specs { spares_others }
 import ./offer_specs { may_order }
@@ -19,7 +20,10 @@ pub fn stake_of(db: State, stay_id: Str, date: Date) -> Stake {
   claim result.portions == db.saved_night(date).portions_for(stay_id)
   claim result.is_waiting == (waiting_for(db, date, stay_id) > 0)
 
-  Stake { portions: db.night(date).portions_for(stay_id), is_waiting: db.is_waiting(stay_id, date) }
+  Stake {
+    portions: db.night(date).portions_for(stay_id),
+    is_waiting: current_line.has(db, stay_id, date),
+  }
 }
 
 export mutation declare(edit db: State, edit tx: Tx, stay_id: Text, date: Date, seen: Seen<Stake>) {

@@ -3,6 +3,7 @@ import fields
 import time { Date }
 import server/backend { Now, User }
 import ./access
+import ./current_line
 import ./dish { Dish }
 import ./kitchen_specs {
   are_labeled, are_marked, has_warnings, is_labeled, is_marked, knows_diners, knows_guests,
@@ -234,7 +235,7 @@ fn line_on(db: State, user: User, date: Date, is_open: Bool) -> List<InLine> {
     }
   }
 
-  (night, line) = (db.night(date), db.line(date))
+  (night, line) = (db.night(date), current_line.on(db, date))
   prove every id: Text { (line.get(id)?.portions else 0) == waiting_for(db, date, id) }
   prove every id, _ in line { db.stays.row(id) is not none }
   var listed = List<InLine>()
@@ -279,7 +280,7 @@ fn in_line(
 }
 
 fn seated_by_one_more_pot(db: State, date: Date) -> Int {
-  (night, line) = (db.night(date), db.line_to_serve(date))
+  (night, line) = (db.night(date), current_line.to_serve(db, date))
   pot_count = PotCount.of(night.pot_count + 1) else return 0
   var larger = Night { ..night, pot_count }
   _ = seating.serve(db.dishes, edit larger, line, "trial")
@@ -305,7 +306,7 @@ fn without_dinner(db: State, user: User, date: Date, is_out: Bool) -> List<Diner
     }
   }
 
-  (night, line) = (db.night(date), db.line(date))
+  (night, line) = (db.night(date), current_line.on(db, date))
   var found = List<Diners>()
   for stay_id in Set.of(db.stays_leaving_after(date)) {
     if db.is_eating_out(stay_id, date) != is_out { continue }
@@ -339,5 +340,5 @@ fn total_for(db: State, date: Date, now: Moment) -> NightTotal {
 }
 
 fn people_waiting(db: State, date: Date) -> Int {
-  db.line(date).values().sum(request => Int(request.portions))
+  current_line.on(db, date).values().sum(request => Int(request.portions))
 }

@@ -1,7 +1,7 @@
 // The words that claims about the waiting list are made in. None of this runs.
 import time { Date }
 import ./dish { Dish }
-import ./line { Choice, Line, Request }
+import ./line { Choice, Request }
 import ./night { Night, Pot }
 import ./night_rules { follows_menu, keeps_dishes, new_orders_fit, spares_those_out }
 import ./night_specs { keeps_orders_of, was_on }

@@ -5,6 +5,7 @@
 // Any other name is a new dish, which nobody has ordered or asked for.
 import unicode
 import server/backend { Tx }
+import ./current_line
 import ./dish { Dish }
 import ./notices
 import ./state { State }
@@ -36,7 +37,7 @@ fn still_awaited(db: State, name: Str, now: Moment) -> Text? {
   key = unicode.name_key(name)
   in_pots = db.pots_from_today(now).map(pot => pot.dish_id)
   for date in db.lines_from_today(now) {
-    for choice in db.line(date).values().flat_map(request => request.choices) {
+    for choice in current_line.on(db, date).values().flat_map(request => request.choices) {
       if db.dishes.has(choice.dish_id) or in_pots.has(choice.dish_id) { continue }
       if unicode.name_key(choice.name) == key { return choice.dish_id }
     }

@@ -7,9 +7,9 @@ import server/private_rows { Private }
 import server/saved_state
 import server/store
 import ./change_specs { keeps_closed_nights, passes_on_no_note, sets_eating_out }
-import ./dish { Dish, Portions }
-import ./line { Line, Request, Seat }
-import ./line_specs { is_request_of, is_settled, nights_obey_rules, parties_waiting, waiting_for }
+import ./dish { Dish }
+import ./line { Line, Seat }
+import ./line_specs { is_settled, nights_obey_rules }
 import ./night { Night, Pot, PotCount }
 import ./night_rules {
   all_changed_nights, all_follow_menu, all_keep_dishes, all_new_orders_fit, all_spare_those_out,
@@ -24,6 +24,8 @@ import ./riad_time
 import ./roles { Role }
 import ./stay { Note, Party, Stay }
 import ./waiting
+
+part state_lookups
 
 // A form shows the message that follows each `where`.
 pub type UserName = Text
@@ -80,7 +82,7 @@ pub type State {
   pub past_counts: PastCounts = store.Table(),
   pub notices: store.Table<Text, Notice> = store.Table(),  // by dish id
 
-  // A closed night's row is the line as it was at noon. To show one, call `State.line`.
+  // A closed night's row is the line as it was at noon. To show one, call `current_line.on`.
   pub lines: store.Table<Date, Line, store.InMemory, LineIndexes> = store.Table(),
   pub untold_seats: store.Table<Text, Seat> = store.Table(),  // by id, for a host to tell in person
 
@@ -89,180 +91,6 @@ pub type State {
 }
 
 pub State is store.Tables
-
-pub spec fn State.offers(self, dish_id: Str, dish: Dish) -> Bool {
-  @dishes.row(dish_id) is some(entry) and entry.is_offered and entry.dish == dish
-}
-
-pub fn State.is_guest_of(self, user_id: Str, stay_id: Str) -> Bool {
-  @stays.get(stay_id) is some(booked) and booked.guest_id == user_id
-}
-
-pub fn State.newest_stay_of(self, user_id: Str) -> Text? {
-  claim if result is some(id) { @stays.row(id)?.guest_id == user_id }
-
-  @stays.all_with_key(it => it.guest, user_id).keys().last()
-}
-
-pub fn State.stays_leaving_after(self, date: Date) -> List<Text> {
-  claim every id: Text {
-    result.has(id) == (@stays.row(id) is some(row) and date < row.departure)
-  }
-
-  @stays.all_by(it => it.departure).after(Int(date.day_number())).keys()
-}
-
-// How many of a party sleep at the riad that night.
-pub fn State.people_staying(self, stay_id: Str, date: Date) -> Int {
-  // The rules and the mutations both call this, so only this claim would notice a mistake in it.
-  claim match @stays.row(stay_id) {
-    some(row) if row.arrival <= date and date < row.departure => result == row.party_size
-    else => result == 0
-  }
-
-  if @stays.get(stay_id) is some(booked) and booked.includes(date) { booked.party_size } else { 0 }
-}
-
-fn State.has_no_trace_of(self, stay_id: Str) -> Bool {
-  claim result == (@stays.row(stay_id) is none and @has_no_orders(stay_id))
-
-  not @stays.has(stay_id) and @nights.all().values().all(night => night.portions_for(stay_id) == 0)
-}
-
-pub spec fn State.has_no_orders(self, stay_id: Str) -> Bool {
-  every date: Date {
-    if @nights.row(date) is some(night) { night.portions_for(stay_id) == 0 }
-  }
-}
-
-pub fn State.night(self, date: Date) -> Night {
-  claim identical(result, @saved_night(date))
-
-  @nights.get(date) else @usual_night(date)
-}
-
-// How a claim reads a night.
-pub spec fn State.saved_night(self, date: Date) -> Night {
-  pot_count = past_counts.count_in_force(@past_counts, @usual_pot_count, date.day_number())
-  @nights.row(date) else Night { pot_count }
-}
-
-pub fn State.usual_night(self, date: Date) -> Night {
-  Night { pot_count: past_counts.count_on(@past_counts, @usual_pot_count, date.day_number()) }
-}
-
-// The dates that have a row, from today on.
-pub fn State.nights_from_today(self, now: Moment) -> List<Date> {
-  claim every date: Date {
-    result.has(date) == (riad_time.today(now) <= date and @nights.row(date) is not none)
-  }
-
-  @nights.all_by(it => it.day).from(Int(riad_time.today(now).day_number())).keys()
-}
-
-pub fn State.pots_from_today(self, now: Moment) -> List<Pot> {
-  @nights_from_today(now).flat_map(date => @night(date).pots.values())
-}
-
-// Returns a night's row, if it has one that can still be changed.
-pub fn State.open_night(self, date: Date, now: Moment) -> Night? {
-  if riad_time.is_open(date, now) { @nights.get(date) } else { none }
-}
-
-pub fn State.people_without_portion(self, stay_id: Str, date: Date, night: Night) -> Int {
-  max(0, @people_staying(stay_id, date) - night.portions_for(stay_id))
-}
-
-pub fn State.saved_line(self, date: Date) -> Line { @lines.get(date) else Line() }
-
-// A night's line, with each request cut down to the party's people who have no portion.
-pub fn State.line(self, date: Date) -> Line {
-  claim every stay_id: Text { is_request_of(self, date, stay_id, result.get(stay_id)) }
-  claim result.keys() == parties_waiting(self, date)
-
-  var line = Line()
-  saved = @saved_line(date)
-  if saved.is_empty() { return line }
-  night = @night(date)
-  stay_ids = saved.keys()
-  for done, stay_id in stay_ids {
-    invariant line.keys() == stay_ids[..done].filter(id => waiting_for(self, date, id) > 0)
-    invariant every id: Text {
-      if stay_ids[..done].has(id) {
-        is_request_of(self, date, id, line.get(id))
-      } else {
-        not line.has(id)
-      }
-    }
-
-    request = saved[stay_id]
-    portions = min(request.portions, @people_without_portion(stay_id, date, night))
-    if portions > 0 { line[stay_id] = Request { ..request, portions } }
-  }
-
-  line
-}
-
-// Those in the line who may be seated. A party that's eating out is in an open night's line only if
-// it said so after noon, and the clock was then set back.
-pub fn State.line_to_serve(self, date: Date) -> Line {
-  claim every stay_id: Text {
-    if @is_eating_out(stay_id, date) {
-      not result.has(stay_id)
-    } else {
-      is_request_of(self, date, stay_id, result.get(stay_id))
-    }
-  }
-
-  claim result.keys() == parties_waiting(self, date).filter(id => not @is_eating_out(id, date))
-
-  var line = Line()
-  whole = @line(date)
-  stay_ids = whole.keys()
-  for done, stay_id in stay_ids {
-    invariant line.keys() == stay_ids[..done].filter(id => not @is_eating_out(id, date))
-    invariant every id: Text {
-      is_kept = stay_ids[..done].has(id) and not @is_eating_out(id, date)
-      identical(line.get(id), if is_kept { whole.get(id) } else { none })
-    }
-
-    if not @is_eating_out(stay_id, date) { line[stay_id] = whole[stay_id] }
-  }
-
-  line
-}
-
-pub fn State.is_waiting(self, stay_id: Str, date: Date) -> Bool {
-  claim result == (waiting_for(self, date, stay_id) > 0)
-
-  @lines.read(date, line => line.has(stay_id)) == true
-    and @people_without_portion(stay_id, date, @night(date)) > 0
-}
-
-pub fn State.is_eating_out(self, stay_id: Str, date: Date) -> Bool {
-  claim result == (@nights_out.row(stay_id) is some(dates) and dates.has(date))
-
-  @nights_out.read(stay_id, dates => dates.has(date)) == true
-}
-
-pub fn State.set_eating_out(edit self, stay_id: Str, date: Date, is_out: Bool) {
-  claim sets_eating_out(old self, self, stay_id, date, is_out)
-  claim identical(self, State { ..old self, nights_out: @nights_out })
-
-  if @is_eating_out(stay_id, date) == is_out { return }
-  var dates = @nights_out.get(stay_id) else Set<Date>()
-  if is_out { dates.add(date) } else { dates.retain(it => it != date) }
-  @nights_out.put(stay_id, dates)
-}
-
-// The dates that have had a line, from today on.
-pub fn State.lines_from_today(self, now: Moment) -> List<Date> {
-  claim every date: Date {
-    result.has(date) == (riad_time.today(now) <= date and @lines.row(date) is not none)
-  }
-
-  @lines.all_by(it => it.day).from(Int(riad_time.today(now).day_number())).keys()
-}
 
 pub const database = saved_state.Database<State>.new()
 

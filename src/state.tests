@@ -2,7 +2,7 @@
 // would notice if a rule were weakened or removed.
 import ./dish { Description, Portions }
 import ./helpers { march }
-import ./line { Choice }
+import ./line { Choice, Request }
 import ./night { Pot }
 import ./notice { Telling }
 

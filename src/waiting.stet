@@ -2,12 +2,13 @@
 // can order in between.
 import time { Date }
 import server/saved_state { Tx }
+import ./current_line
 import ./line { Choice, Line, Seat }
 import ./line_lemmas { served_earlier, served_later, serving_keeps_rules }
 import ./line_specs {
   can_be_met, gets_only_its_request, has_new_ids, has_outcome, has_same_riad, is_request_of,
   is_served, is_settled, is_untouched, keeps_count_and_canceled, nights_obey_rules, obeys_rules,
-  only_adds_pots, waiting_for,
+  waiting_for,
 }
 import ./riad_time
 import ./seat_notices
@@ -92,7 +93,7 @@ fn serve_line(before: State, edit db: State, edit tx: Tx, date: Date) {
     and db.lines.differs_only_at(old db.lines, date)
   claim has_new_ids(before, old db, db, date)
 
-  (unserved, line) = (db.night(date), db.line_to_serve(date))
+  (unserved, line) = (db.night(date), current_line.to_serve(db, date))
   var night = copy unserved
   seated = seating.serve(db.dishes, edit night, line, tx.new_id())
   to_tell = seats_to_tell(before, db, date, line, seated)
