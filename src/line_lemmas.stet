@@ -1,5 +1,7 @@
 // Facts that the proofs about the waiting list rest on. None of this runs.
 import time { Date }
+import ./dish_rules { follows_menu, keeps_dishes }
+import ./eating_out_rules { spares_those_out }
 import ./line { Choice, Request }
 import ./line_specs {
   can_be_met, gets_only_its_request, has_new_ids, has_outcome, has_place, has_same_inputs,
@@ -7,8 +9,8 @@ import ./line_specs {
   only_adds_pots, waiting_for,
 }
 import ./night { Night }
-import ./night_rules { follows_menu, keeps_dishes, new_orders_fit, spares_those_out }
 import ./night_specs { keeps_orders_of }
+import ./order_rules { new_orders_fit }
 import ./state { Dishes, State }
 
 // What a party has been given is still so when another is seated.

@@ -1,10 +1,12 @@
 // The words that claims about the waiting list are made in. None of this runs.
 import time { Date }
 import ./dish { Dish }
+import ./dish_rules { follows_menu, keeps_dishes }
+import ./eating_out_rules { spares_those_out }
 import ./line { Choice, Request }
 import ./night { Night, Pot }
-import ./night_rules { follows_menu, keeps_dishes, new_orders_fit, spares_those_out }
 import ./night_specs { keeps_orders_of, was_on }
+import ./order_rules { new_orders_fit }
 import ./state { Dishes, State }
 
 pub spec fn is_as_read(choice: Choice, dish_id: Str, dish: Dish) -> Bool {

@@ -6,13 +6,15 @@ import server/backend { Tx }
 import ./access
 import ./change_specs { sets_eating_out, starts_only_offers }
 import ./dish { Description, Portions }
+import ./dish_rules { follows_menu, keeps_dishes }
+import ./eating_out_rules { spares_those_out }
 import ./line_specs { nights_obey_rules }
 import ./menu { MenuDish }
 import ./night { Night, Refusal }
-import ./night_rules { follows_menu, keeps_dishes, others_orders_match, spares_those_out }
 import ./night_specs { gains, gains_only_as_read, has_moved, sets_one_order, spares_others, was_on }
 import ./offer_specs { fits_instead, is_on_offer, may_order }
 import ./offers
+import ./order_rules { others_orders_match }
 import ./riad_time
 import ./state { State }
 

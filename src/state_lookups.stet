@@ -38,12 +38,6 @@ pub fn State.people_staying(self, stay_id: Str, date: Date) -> Int {
   if @stays.get(stay_id) is some(booked) and booked.includes(date) { booked.party_size } else { 0 }
 }
 
-fn State.has_no_trace_of(self, stay_id: Str) -> Bool {
-  claim result == (@stays.row(stay_id) is none and @has_no_orders(stay_id))
-
-  not @stays.has(stay_id) and @nights.all().values().all(night => night.portions_for(stay_id) == 0)
-}
-
 pub spec fn State.has_no_orders(self, stay_id: Str) -> Bool {
   every date: Date {
     if @nights.row(date) is some(night) { night.portions_for(stay_id) == 0 }

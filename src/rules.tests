@@ -1,10 +1,16 @@
-// These tests break each rule in state.stet on purpose. The mutations never do, so nothing else
+// These tests break each rule in rules.stet on purpose. The mutations never do, so nothing else
 // would notice if a rule were weakened or removed.
-import ./dish { Description, Portions }
+import time { Date }
+import server/private_rows { Private }
+import server/saved_state
+import ./dish { Description, Dish, Portions }
 import ./helpers { march }
 import ./line { Choice, Request }
-import ./night { Pot }
-import ./notice { Telling }
+import ./night { Night, Pot, PotCount }
+import ./notice { Notice, Telling }
+import ./roles { Role }
+import ./state { MenuEntry }
+import ./stay { Note, Party, Stay }
 
 const lamb = Dish { name: "Lamb" }
 const quince = Dish { name: "Quince" }  // This is out of season.
@@ -40,7 +46,7 @@ fn broken_by(user_id: Str, hour: Int = 9, make_edit: fn(edit State)) -> Text {
   var tx = saved_state.fake_tx(user_id, march(1).start_of_day() + 1h * hour, role.rank())
   make_edit(edit after)
   tx.skip_proof()
-  rules_for_callers(before, after, edit tx)
+  for_callers(before, after, edit tx)
   saved_state.run_rules(before, after, edit tx)
   if tx.broken_rule is some(rule) { "{rule.text()}" } else { "" }
 }
