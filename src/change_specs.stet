@@ -1,4 +1,5 @@
-// The words that claims about a change to the saved nights are made in. None of this runs.
+// The words that claims about a change to the saved data are made in: what it does to the nights,
+// the menu, a party's note and its nights out. None of this runs.
 import time { Date }
 import server/private_rows
 import ./dish { Dish }
@@ -21,8 +22,8 @@ pub spec fn passes_on_no_note(before: State, after: State) -> Bool {
     if before.notes.row(id)?.read(reader) is some(note)
         and not note.is_blank()
         and before.parties.row(id)?.read(reader) is some(was)
-        and after.parties.row(id)?.read(reader) is some(now) {
-      now.name == was.name or now.email == was.email
+        and after.parties.row(id)?.read(reader) is some(party) {
+      party.name == was.name or party.email == was.email
     }
   }
 }
@@ -50,7 +51,7 @@ pub spec fn is_same_food(one: Dish, other: Dish) -> Bool {
 pub spec fn keeps_every_order(before: State, after: State) -> Bool {
   every date: Date {
     if before.nights.row(date) is some(was) {
-      after.nights.row(date) is some(now) and has_same_orders(was, now)
+      after.nights.row(date) is some(night) and has_same_orders(was, night)
     }
   }
 }
@@ -59,9 +60,9 @@ pub spec fn keeps_every_order(before: State, after: State) -> Bool {
 pub spec fn only_releases(before: State, after: State, stay_id: Str) -> Bool {
   every date: Date {
     if before.nights.row(date) is some(was) {
-      after.nights.row(date) is some(now)
-        and (identical(was, now)
-          or (after.people_staying(stay_id, date) == 0 and spares_others(was, now, stay_id)))
+      after.nights.row(date) is some(night)
+        and (identical(was, night)
+          or (after.people_staying(stay_id, date) == 0 and spares_others(was, night, stay_id)))
     }
   }
 }
@@ -85,23 +86,23 @@ pub spec fn only_adjusts_open_nights(before: State, after: State, now: Moment) -
   }
 }
 
-spec fn adds_nothing(db: State, was: Night, now: Night) -> Bool {
-  has_no_new_dish(was, now)
-    and only_revises(db, was, now)
-    and every stay_id: Text { now.portions_for(stay_id) <= was.portions_for(stay_id) }
+spec fn adds_nothing(db: State, was: Night, night: Night) -> Bool {
+  has_no_new_dish(was, night)
+    and only_revises(db, was, night)
+    and every stay_id: Text { night.portions_for(stay_id) <= was.portions_for(stay_id) }
 }
 
 // Whether each pot was on before, and has its dish either as it was or as the menu now gives it.
-pub spec fn only_revises(db: State, was: Night, now: Night) -> Bool {
-  every id, pot in now.pots {
+pub spec fn only_revises(db: State, was: Night, night: Night) -> Bool {
+  every id, pot in night.pots {
     was.pots.get(id) is some(earlier)
       and (pot.dish == earlier.dish or db.dishes.row(pot.dish_id)?.dish == pot.dish)
   }
 }
 
 // Whether each pot either was on just as it is, or is a new one of an offered dish.
-pub spec fn starts_only_offers(db: State, was: Night, now: Night) -> Bool {
-  every id, pot in now.pots {
+pub spec fn starts_only_offers(db: State, was: Night, night: Night) -> Bool {
+  every id, pot in night.pots {
     was_on(was, id, pot) or (not was.pots.has(id) and db.offers(pot.dish_id, pot.dish))
   }
 }

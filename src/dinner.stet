@@ -12,7 +12,7 @@ import ./line_specs { waiting_for }
 import ./menu { MenuDish }
 import ./night { Night }
 import ./offer_specs {
-  fits_instead, is_on_offer, is_warning_for, is_worth_starting, may_order, shows_pot,
+  fits_instead, is_on_offer, is_warning_for, is_worth_starting, may_order, shows_shared_pot,
 }
 import ./offers
 import ./orders { Order }
@@ -132,7 +132,7 @@ export query night_menu(
       and result.undecided == max(0, people - saved.portions_for(stay_id))
       and result.free_pots == saved.pot_count - saved.pots.size
       and result.pots.map(pot => pot.order.pot_id) == saved.pots.keys()
-      and every pot in result.pots { shows_pot(pot, saved, stay_id) }
+      and every pot in result.pots { shows_shared_pot(pot, saved, stay_id) }
   }
 
   claim if succeeds and wanted is some(asked) and db.people_staying(stay_id, asked) > 0 {

@@ -7,8 +7,8 @@ import ./current_line
 import ./dish { Dish }
 import ./kitchen_specs {
   are_labeled, are_marked, has_warnings, is_labeled, is_marked, knows_diners, knows_guests,
-  knows_party, people_counted, people_in, people_in_line, shows_pot, shows_pots, shows_total,
-  works_here,
+  knows_party, people_counted, people_in, people_in_line, shows_pot_to_cook, shows_pots_to_cook,
+  shows_total, works_here,
 }
 import ./line { Request }
 import ./line_specs { parties_waiting, waiting_for }
@@ -70,7 +70,7 @@ export query sheet(user: User, db: State, now: Now, wanted: Date?) -> Sheet {
     result.date == shown
       and result.is_open == riad_time.is_open(shown, now)
       and result.pot_count == saved.pot_count
-      and shows_pots(result.pots, saved)
+      and shows_pots_to_cook(result.pots, saved)
       and result.portions == result.pots.sum(pot => pot.portions)
   }
 
@@ -149,7 +149,7 @@ export query sheet(user: User, db: State, now: Now, wanted: Date?) -> Sheet {
 fn pots_to_cook(db: State, user: User, night: Night, is_tonight: Bool) -> List<PotToCook> {
   claim if works_here(user) and knows_diners(db, night) { succeeds }
   claim if succeeds {
-    shows_pots(result, night) and every pot in result { are_labeled(db, pot.diners) }
+    shows_pots_to_cook(result, night) and every pot in result { are_labeled(db, pot.diners) }
   }
 
   claim if succeeds { has_warnings(db, result, night, is_tonight) }
@@ -171,7 +171,7 @@ fn pot_to_cook(db: State, user: User, id: Str, pot: Pot, is_tonight: Bool) -> Po
   claim if succeeds {
     result.id == id
       and result.portions == pot.portions()
-      and shows_pot(result, pot)
+      and shows_pot_to_cook(result, pot)
       and are_labeled(db, result.diners)
       and is_warning_for(db, pot, is_tonight, result.menu_now_says)
   }

@@ -23,15 +23,15 @@ pub spec fn knows_diners(db: State, night: Night) -> Bool {
 }
 
 // Whether these are just the night's pots, each listed once.
-pub spec fn shows_pots(shown: [PotToCook], night: Night) -> Bool {
+pub spec fn shows_pots_to_cook(shown: [PotToCook], night: Night) -> Bool {
   entries = night.pots.entry_list()
   shown.size == entries.size and every i, entry in entries {
-    shown[i].id == entry.key and shows_pot(shown[i], entry.value)
+    shown[i].id == entry.key and shows_pot_to_cook(shown[i], entry.value)
   }
 }
 
 // Whether this has the pot's dish, a line for each of its orders, and their total.
-pub spec fn shows_pot(shown: PotToCook, pot: Pot) -> Bool {
+pub spec fn shows_pot_to_cook(shown: PotToCook, pot: Pot) -> Bool {
   orders = pot.orders.entry_list()
   shown.dish == pot.dish
     and shown.portions == shown.diners.sum(line => line.people)

@@ -4,8 +4,8 @@ import ./dish_rules { follows_menu, keeps_dishes }
 import ./eating_out_rules { spares_those_out }
 import ./line { Choice, Request }
 import ./line_specs {
-  can_be_met, gets_only_its_request, has_new_ids, has_outcome, has_place, has_same_inputs,
-  has_same_riad, is_served, is_settled, is_untouched, keeps_count_and_canceled, obeys_rules,
+  can_be_met, changes_only_seating, gets_only_its_request, has_new_ids, has_outcome, has_place,
+  has_same_inputs, is_served, is_settled, is_untouched, keeps_count_and_canceled, obeys_rules,
   only_adds_pots, waiting_for,
 }
 import ./night { Night }
@@ -18,14 +18,14 @@ pub proof fn outcome_lasts(
   dishes: Dishes,
   was: Night,
   then: Night,
-  now: Night,
+  night: Night,
   request: Request?,
   stay_id: Str,
   given: Choice?,
 ) {
   require has_outcome(dishes, was, then, request, stay_id, given)
-  require keeps_orders_of(then, now, stay_id) and only_adds_pots(dishes, then, now)
-  claim has_outcome(dishes, was, now, request, stay_id, given)
+  require keeps_orders_of(then, night, stay_id) and only_adds_pots(dishes, then, night)
+  claim has_outcome(dishes, was, night, request, stay_id, given)
 }
 
 // A line depends on nothing but the menu, the stays and its night.
@@ -52,7 +52,7 @@ pub proof fn stays_settled(before: State, after: State, date: Date) {
 
 // Serving other nights first makes no difference to this one.
 pub proof fn served_later(start: State, before: State, after: State, date: Date) {
-  require has_same_riad(start, before) and is_untouched(start, before, date)
+  require changes_only_seating(start, before) and is_untouched(start, before, date)
   require is_served(before, after, date)
   claim is_served(start, after, date)
 
@@ -69,7 +69,7 @@ pub proof fn served_later(start: State, before: State, after: State, date: Date)
 
 // Nor does serving them afterward.
 pub proof fn served_earlier(start: State, before: State, after: State, date: Date) {
-  require has_same_riad(before, after) and is_untouched(before, after, date)
+  require changes_only_seating(before, after) and is_untouched(before, after, date)
   require is_served(start, before, date)
   claim is_served(start, after, date)
 
@@ -83,7 +83,7 @@ pub proof fn served_earlier(start: State, before: State, after: State, date: Dat
 }
 
 pub proof fn serving_keeps_rules(before: State, unserved: State, after: State, date: Date) {
-  require has_same_riad(unserved, after)
+  require changes_only_seating(unserved, after)
   require is_untouched(unserved, after, date)
     or (is_served(unserved, after, date) and has_new_ids(before, unserved, after, date))
   claim keeps_count_and_canceled(unserved, after, date)
@@ -96,11 +96,11 @@ pub proof fn serving_keeps_rules(before: State, unserved: State, after: State, d
   }
 
   spec then = unserved.saved_night(date)
-  spec now = after.saved_night(date)
-  prove only_adds_pots(unserved.dishes, then, now)
+  spec night = after.saved_night(date)
+  prove only_adds_pots(unserved.dishes, then, night)
   prove every id: Text {
-    now.portions_for(id) == then.portions_for(id)
-      or then.portions_for(id) < now.portions_for(id) <= unserved.people_staying(id, date)
+    night.portions_for(id) == then.portions_for(id)
+      or then.portions_for(id) < night.portions_for(id) <= unserved.people_staying(id, date)
   } by {
     prove is_untouched(unserved, after, date) or gets_only_its_request(unserved, after, date, id)
   }
@@ -110,10 +110,10 @@ pub proof fn serving_keeps_rules(before: State, unserved: State, after: State, d
     identical(was.pots, then.pots)
   }
 
-  prove if identical(was.pots, then.pots) or keeps_dishes(was, then) { keeps_dishes(was, now) }
+  prove if identical(was.pots, then.pots) or keeps_dishes(was, then) { keeps_dishes(was, night) }
   prove every is_host: Bool {
     if identical(was.pots, then.pots) or follows_menu(unserved, is_host, was, then) {
-      follows_menu(after, is_host, was, now)
+      follows_menu(after, is_host, was, night)
     }
   }
 
@@ -127,16 +127,16 @@ pub proof fn serving_keeps_rules(before: State, unserved: State, after: State, d
       after.people_staying(id, date) == unserved.people_staying(id, date)
     }
 
-    prove new_orders_fit(after, date, was, now)
+    prove new_orders_fit(after, date, was, night)
   }
 
   if identical(was.pots, then.pots) or spares_those_out(unserved, date, was, then) {
     prove every id: Text {
-      if after.is_eating_out(id, date) { now.portions_for(id) <= was.portions_for(id) }
+      if after.is_eating_out(id, date) { night.portions_for(id) <= was.portions_for(id) }
     } by {
       prove is_untouched(unserved, after, date) or gets_only_its_request(unserved, after, date, id)
     }
 
-    prove spares_those_out(after, date, was, now)
+    prove spares_those_out(after, date, was, night)
   }
 }

@@ -47,39 +47,46 @@ pub spec fn can_be_met(dishes: Dishes, night: Night, request: Request) -> Bool {
 
 // Whether the party has just this many more portions, all in one pot of the dish as they read it,
 // and what they had in the other pots.
-pub spec fn is_given(was: Night, now: Night, stay_id: Str, choice: Choice, portions: Int) -> Bool {
-  now.portions_for(stay_id) == was.portions_for(stay_id) + portions and any id, pot in now.pots {
-    is_as_read(choice, pot.dish_id, pot.dish) and every other: Text {
-      now.order(other, stay_id)
-        == was.order(other, stay_id) + if other == id { portions } else { 0 }
+pub spec fn is_given(
+  was: Night,
+  night: Night,
+  stay_id: Str,
+  choice: Choice,
+  portions: Int,
+) -> Bool {
+  night.portions_for(stay_id) == was.portions_for(stay_id) + portions
+    and any id, pot in night.pots {
+      is_as_read(choice, pot.dish_id, pot.dish) and every other: Text {
+        night.order(other, stay_id)
+          == was.order(other, stay_id) + if other == id { portions } else { 0 }
+      }
     }
-  }
 }
 
 // Whether the party was `given` one of the dishes in its request, or else has what it had.
 pub spec fn has_outcome(
   dishes: Dishes,
   was: Night,
-  now: Night,
+  night: Night,
   request: Request?,
   stay_id: Str,
   given: Choice?,
 ) -> Bool {
   opaque
 
-  choice = given else return keeps_orders_of(was, now, stay_id)
+  choice = given else return keeps_orders_of(was, night, stay_id)
   request is some(asked)
     and asked.choices.has(choice)
     and menu_agrees(dishes, choice)
-    and is_given(was, now, stay_id, choice, asked.portions)
+    and is_given(was, night, stay_id, choice, asked.portions)
 }
 
 // Whether the night has the pots that it had, and any others are of dishes that are offered.
-pub spec fn only_adds_pots(dishes: Dishes, was: Night, now: Night) -> Bool {
-  now.pot_count == was.pot_count
-    and now.has_own_count == was.has_own_count
-    and (every id, _ in was.pots { now.pots.has(id) })
-    and every id, pot in now.pots {
+pub spec fn only_adds_pots(dishes: Dishes, was: Night, night: Night) -> Bool {
+  night.pot_count == was.pot_count
+    and night.has_own_count == was.has_own_count
+    and (every id, _ in was.pots { night.pots.has(id) })
+    and every id, pot in night.pots {
       was_on(was, id, pot)
         or (not was.pots.has(id)
           and dishes.row(pot.dish_id) is some(entry)
@@ -126,18 +133,18 @@ pub spec fn is_settled(db: State, date: Date) -> Bool {
 pub spec fn gets_only_its_request(before: State, after: State, date: Date, stay_id: Str) -> Bool {
   opaque
 
-  (was, now) = (before.saved_night(date), after.saved_night(date))
+  (was, night) = (before.saved_night(date), after.saved_night(date))
   (portions, left) = (waiting_for(before, date, stay_id), after.saved_line(date).get(stay_id))
   if before.is_eating_out(stay_id, date) {
-    return keeps_orders_of(was, now, stay_id) and left is none
+    return keeps_orders_of(was, night, stay_id) and left is none
   }
 
-  (keeps_orders_of(was, now, stay_id) and is_request_of(before, date, stay_id, left))
+  (keeps_orders_of(was, night, stay_id) and is_request_of(before, date, stay_id, left))
     or (left is none
       and portions > 0
       and before.saved_line(date).get(stay_id) is some(request)
       and any choice in request.choices {
-        menu_agrees(before.dishes, choice) and is_given(was, now, stay_id, choice, portions)
+        menu_agrees(before.dishes, choice) and is_given(was, night, stay_id, choice, portions)
       })
 }
 
@@ -155,7 +162,7 @@ pub spec fn is_untouched(before: State, after: State, date: Date) -> Bool {
 }
 
 // Whether all but the nights, the lines and the seats to tell are just as they were.
-pub spec fn has_same_riad(before: State, after: State) -> Bool {
+pub spec fn changes_only_seating(before: State, after: State) -> Bool {
   identical(after.dishes, before.dishes)
     and identical(after.stays, before.stays)
     and identical(after.past_counts, before.past_counts)
@@ -184,10 +191,12 @@ pub spec fn has_new_ids(before: State, unserved: State, after: State, date: Date
 
 // Whether the night has the number of pots that it had, and no new order of a stay that's gone.
 pub spec fn keeps_count_and_canceled(unserved: State, after: State, date: Date) -> Bool {
-  (then, now) = (unserved.saved_night(date), after.saved_night(date))
-  now.pot_count == then.pot_count and now.has_own_count == then.has_own_count and every id: Text {
-    if unserved.stays.row(id) is none { now.portions_for(id) == then.portions_for(id) }
-  }
+  (then, night) = (unserved.saved_night(date), after.saved_night(date))
+  night.pot_count == then.pot_count
+    and night.has_own_count == then.has_own_count
+    and every id: Text {
+      if unserved.stays.row(id) is none { night.portions_for(id) == then.portions_for(id) }
+    }
 }
 
 // Whether each night that has changed passes the four rules that seating could otherwise break.
@@ -200,13 +209,13 @@ pub spec fn nights_obey_rules(before: State, after: State, is_host: Bool) -> Boo
   }
 }
 
-pub spec fn obeys_rules(db: State, is_host: Bool, date: Date, was: Night, now: Night) -> Bool {
+pub spec fn obeys_rules(db: State, is_host: Bool, date: Date, was: Night, night: Night) -> Bool {
   opaque
 
-  keeps_dishes(was, now)
-    and follows_menu(db, is_host, was, now)
-    and new_orders_fit(db, date, was, now)
-    and spares_those_out(db, date, was, now)
+  keeps_dishes(was, night)
+    and follows_menu(db, is_host, was, night)
+    and new_orders_fit(db, date, was, night)
+    and spares_those_out(db, date, was, night)
 }
 
 // Whether every request but this party's for this night is as it was.

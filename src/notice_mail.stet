@@ -11,7 +11,7 @@ import ./notice { Telling }
 import ./riad_time
 import ./state { database, State }
 
-// `dish_name` is what the party ordered it as.
+// `dish_name` is what the party ordered it as. `was` and `now` are its old and new descriptions.
 pub data Letter {
   stay_id: Text,
   dish_id: Text,

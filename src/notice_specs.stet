@@ -1,4 +1,5 @@
-// The words that claims about telling a dish's diners are made in. None of this runs.
+// The words that claims about telling a party are made in, whether of a dish's new description or
+// of a seat from the waiting list. None of this runs.
 import time { Date }
 import ./line { Seat }
 import ./riad_time

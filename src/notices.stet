@@ -18,16 +18,16 @@ pub fn tell_diners(edit db: State, edit tx: Tx, id: Str, was: Str, dish: Dish, c
     has_notice(db, id, dish.description, can_mail, tx.now)
   }
 
-  now = dish.description
-  if now == was { return }
+  if dish.description == was { return }
   parties = parties_to_tell(db, id, can_mail, tx.now)
   for stay_id, telling in parties {
     if not telling.is_mailed { continue }
     (nights, dish_name) = (telling.nights, name_in_pot(db, id, telling.nights[0]))
-    Letters {}.add(edit tx, stay_id, Letter { stay_id, dish_id: id, dish_name, nights, was, now })
+    letter = Letter { stay_id, dish_id: id, dish_name, nights, was, now: dish.description }
+    Letters {}.add(edit tx, stay_id, letter)
   }
 
-  db.notices.put(id, Notice { dish_name: dish.name, description: now, parties })
+  db.notices.put(id, Notice { dish_name: dish.name, description: dish.description, parties })
 }
 
 pub fn forget(edit db: State, dish_id: Str) { db.notices.remove(dish_id) }

@@ -14,7 +14,7 @@ pub spec fn is_on_offer(db: State, offer: MenuDish) -> Bool {
   offer.is_offered and db.offers(offer.id, offer.dish)
 }
 
-pub spec fn shows_pot(shown: SharedPot, night: Night, stay_id: Str) -> Bool {
+pub spec fn shows_shared_pot(shown: SharedPot, night: Night, stay_id: Str) -> Bool {
   night.pots.get(shown.order.pot_id) is some(pot)
     and shown.dish == pot.dish
     and shown.portions == pot.portions()

@@ -32,9 +32,9 @@ export mutation start(
 ) {
   claim db.nights.differs_only_at(old db.nights, date)
   claim if succeeds {
-    (was, now) = ((old db).saved_night(date), db.saved_night(date))
-    gains(was, now, stay_id, seen.value.id, portions)
-      and now.portions_for(stay_id) == was.portions_for(stay_id) + portions
+    (was, saved) = ((old db).saved_night(date), db.saved_night(date))
+    gains(was, saved, stay_id, seen.value.id, portions)
+      and saved.portions_for(stay_id) == was.portions_for(stay_id) + portions
       and sets_eating_out(old db, db, stay_id, date, false)
   }
 
@@ -58,9 +58,9 @@ export mutation set_portions(
 ) {
   claim db.nights.differs_only_at(old db.nights, date)
   claim if succeeds {
-    (was, now) = ((old db).saved_night(date), db.saved_night(date))
-    sets_one_order(was, now, stay_id, seen.value.pot_id, portions)
-      and gains_only_as_read(was, now, stay_id, described.value)
+    (was, saved) = ((old db).saved_night(date), db.saved_night(date))
+    sets_one_order(was, saved, stay_id, seen.value.pot_id, portions)
+      and gains_only_as_read(was, saved, stay_id, described.value)
       and sets_eating_out(old db, db, stay_id, date, false)
   }
 
@@ -79,8 +79,8 @@ export mutation set_portions(
 export mutation leave(edit db: State, edit tx: Tx, stay_id: Text, date: Date, seen: Seen<Order>) {
   claim db.nights.differs_only_at(old db.nights, date)
   claim if succeeds {
-    (was, now) = ((old db).saved_night(date), db.saved_night(date))
-    sets_one_order(was, now, stay_id, seen.value.pot_id, 0)
+    (was, saved) = ((old db).saved_night(date), db.saved_night(date))
+    sets_one_order(was, saved, stay_id, seen.value.pot_id, 0)
   }
 
   var night = night_to_change(db, tx, stay_id, date)

@@ -26,18 +26,18 @@ pub fn guest_changes_only_own_note(before: State, after: State, edit tx: Tx) {
 
 // The cook's sheet can't be made without these.
 pub fn party_keeps_name_and_note(before: State, after: State, edit tx: Tx) {
-  has_details = after.stays.all_changes(
-    before.stays,
-    (id, _, row) => row is none or after.parties.has(id),
-  )
-    and after.parties.all_changes(
-      before.parties,
-      (id, _, row) => row is not none or has_no_trace_of(after, id),
-    )
-    and after.notes.all_changes(
-      before.notes,
-      (id, _, row) => row is not none or has_no_trace_of(after, id),
-    )
+  stays_have_names =
+    after.stays.all_changes(before.stays, (id, _, row) => { row is none or after.parties.has(id) })
+
+  keeps_names = after.parties.all_changes(before.parties, (id, _, row) => {
+    row is not none or has_no_trace_of(after, id)
+  })
+
+  keeps_notes = after.notes.all_changes(before.notes, (id, _, row) => {
+    row is not none or has_no_trace_of(after, id)
+  })
+
+  has_details = stays_have_names and keeps_names and keeps_notes
   kept = tx.keeps_rule("a party with a stay or an order keeps its name and note", has_details)
   proved require kept
 }

@@ -30,9 +30,9 @@ export mutation set_usual(
   dates = db.nights_from_today(tx.now)
   for done, date in dates {
     invariant every other: Date {
-      if (old db).nights.row(other) is some(was) and db.nights.row(other) is some(now) {
+      if (old db).nights.row(other) is some(was) and db.nights.row(other) is some(saved) {
         is_due = riad_time.is_open(other, tx.now) and dates[..done].has(other)
-        if is_due { is_recounted(was, now, count) } else { identical(was, now) }
+        if is_due { is_recounted(was, saved, count) } else { identical(was, saved) }
       }
     }
 
@@ -48,9 +48,9 @@ export mutation set_usual(
   count
 }
 
-spec fn is_recounted(was: Night, now: Night, usual: PotCount) -> Bool {
-  now.has_own_count == was.has_own_count
-    and now.pot_count == if was.has_own_count { was.pot_count } else { usual }
+spec fn is_recounted(was: Night, night: Night, usual: PotCount) -> Bool {
+  night.has_own_count == was.has_own_count
+    and night.pot_count == if was.has_own_count { was.pot_count } else { usual }
 }
 
 // A night that's given the usual number goes back to following it.

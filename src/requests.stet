@@ -76,13 +76,13 @@ fn enter(edit line: Line, stay_id: Text, request: Request) {
 }
 
 // Only a new request, or one for more portions, goes to the back.
-spec fn has_its_place(was: Line, now: Line, stay_id: Text, portions: Int) -> Bool {
+spec fn has_its_place(was: Line, line: Line, stay_id: Text, portions: Int) -> Bool {
   opaque
 
   if was.get(stay_id) is some(had) and portions <= had.portions {
-    now.keys() == was.keys()
+    line.keys() == was.keys()
   } else {
-    now.keys() == was.keys().filter(id => id != stay_id) + [stay_id]
+    line.keys() == was.keys().filter(id => id != stay_id) + [stay_id]
   }
 }
 

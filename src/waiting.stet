@@ -6,7 +6,7 @@ import ./current_line
 import ./line { Choice, Line, Seat }
 import ./line_lemmas { served_earlier, served_later, serving_keeps_rules }
 import ./line_specs {
-  can_be_met, gets_only_its_request, has_new_ids, has_outcome, has_same_riad, is_request_of,
+  can_be_met, changes_only_seating, gets_only_its_request, has_new_ids, has_outcome, is_request_of,
   is_served, is_settled, is_untouched, keeps_count_and_canceled, nights_obey_rules, obeys_rules,
   waiting_for,
 }
@@ -19,14 +19,15 @@ import ./state { State }
 // `before` is the state as the change found it. `stays_settled` shows that nothing else matters,
 // but no proof knows that `all_changes` misses no row, so this function is only tested.
 pub fn nights_to_serve(before: State, db: State, now: Moment) -> Set<Date> {
-  is_same_riad = db.usual_pot_count == before.usual_pot_count
+  // A change to any of these may make room on every night.
+  keeps_shared_inputs = db.usual_pot_count == before.usual_pot_count
     and db.past_counts.all_changes(before.past_counts, (_, _, _) => false)
     and db.dishes.all_changes(before.dishes, (_, _, _) => false)
     and db.stays.all_changes(before.stays, (_, _, _) => false)
 
   var dates = Set<Date>()
   for date in db.lines_from_today(now) {
-    is_same = is_same_riad
+    is_same = keeps_shared_inputs
       and db.nights.all_changes(before.nights, (changed, _, _) => changed != date)
       and db.lines.all_changes(before.lines, (changed, _, _) => changed != date)
       and db.nights_out.all_changes(before.nights_out, (id, _, _) => {
@@ -40,7 +41,7 @@ pub fn nights_to_serve(before: State, db: State, now: Moment) -> Set<Date> {
 }
 
 pub fn serve_lines(before: State, edit db: State, edit tx: Tx, dates: Set<Date>) {
-  claim has_same_riad(old db, db)
+  claim changes_only_seating(old db, db)
   claim every date: Date {
     if dates.has(date) and riad_time.is_open(date, tx.now) {
       is_served(old db, db, date)
@@ -56,7 +57,7 @@ pub fn serve_lines(before: State, edit db: State, edit tx: Tx, dates: Set<Date>)
   }
 
   for date in dates {
-    invariant has_same_riad(old db, db)
+    invariant changes_only_seating(old db, db)
     invariant every day: Date {
       if dates.has(day) and not _rest.has(day) and riad_time.is_open(day, tx.now) {
         is_served(old db, db, day) and has_new_ids(before, old db, db, day)
@@ -88,7 +89,7 @@ pub fn serve_lines(before: State, edit db: State, edit tx: Tx, dates: Set<Date>)
 }
 
 fn serve_line(before: State, edit db: State, edit tx: Tx, date: Date) {
-  claim is_served(old db, db, date) and has_same_riad(old db, db)
+  claim is_served(old db, db, date) and changes_only_seating(old db, db)
   claim db.nights.differs_only_at(old db.nights, date)
     and db.lines.differs_only_at(old db.lines, date)
   claim has_new_ids(before, old db, db, date)
