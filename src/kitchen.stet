@@ -128,6 +128,7 @@ export query sheet(user: User, db: State, now: Now, wanted: Date?) -> Sheet {
   date = wanted else today
   night = db.night(date)
   is_open = riad_time.is_open(date, now)
+  Unplaced { without_dinner, eating_out } = take unplaced_on(db, user, date)
   Sheet {
     date,
     today,
@@ -138,8 +139,8 @@ export query sheet(user: User, db: State, now: Now, wanted: Date?) -> Sheet {
     marks: if date == today { marks_for(db, date) } else { Map() },
     line: line_on(db, user, date, is_open),
     one_more_pot_seats: if is_open { seated_by_one_more_pot(db, date) } else { 0 },
-    without_dinner: without_dinner(db, user, date, is_out: false),
-    eating_out: without_dinner(db, user, date, is_out: true),
+    without_dinner,
+    eating_out,
     parties_out: parties_out(db, date),
     week: week_with(date, today).map(day => total_for(db, day, now)),
     may_manage: access.is_host(user),
@@ -287,35 +288,45 @@ fn seated_by_one_more_pot(db: State, date: Date) -> Int {
   larger.portions() - night.portions()
 }
 
-// Those with no portion and no request, of the parties that are eating out or else of the others.
-fn without_dinner(db: State, user: User, date: Date, is_out: Bool) -> List<Diners> {
+// The people who have no portion and no request. Each party is in one of the lists at most.
+data Unplaced { without_dinner: List<Diners>, eating_out: List<Diners> }
+
+fn unplaced_on(db: State, user: User, date: Date) -> Unplaced {
   claim if works_here(user) and knows_guests(db) { succeeds }
-  claim if succeeds { are_labeled(db, result) }
   claim if succeeds {
-    every party in result { db.is_eating_out(party.stay_id, date) == is_out }
+    are_labeled(db, result.without_dinner) and are_labeled(db, result.eating_out)
+  }
+
+  claim if succeeds {
+    (every party in result.without_dinner { not db.is_eating_out(party.stay_id, date) })
+      and every party in result.eating_out { db.is_eating_out(party.stay_id, date) }
   }
 
   claim if succeeds {
     every stay_id: Text {
-      if db.is_eating_out(stay_id, date) == is_out {
-        people_in(result, stay_id) + waiting_for(db, date, stay_id)
+      (staying_in, out) =
+        (people_in(result.without_dinner, stay_id), people_in(result.eating_out, stay_id))
+      (if db.is_eating_out(stay_id, date) { staying_in } else { out }) == 0
+        and staying_in + out + waiting_for(db, date, stay_id)
           == max(0, db.people_staying(stay_id, date) - db.saved_night(date).portions_for(stay_id))
-      } else {
-        people_in(result, stay_id) == 0
-      }
     }
   }
 
   (night, line) = (db.night(date), current_line.on(db, date))
-  var found = List<Diners>()
+  var without_dinner = List<Diners>(), eating_out = List<Diners>()
   for stay_id in Set.of(db.stays_leaving_after(date)) {
-    if db.is_eating_out(stay_id, date) != is_out { continue }
     waiting = line.get(stay_id)?.portions else 0
     people = db.people_without_portion(stay_id, date, night) - waiting
-    if people > 0 { found.push(diners(db, user, stay_id, people)) }
+    if people <= 0 { continue }
+    party = diners(db, user, stay_id, people)
+    if db.is_eating_out(stay_id, date) {
+      eating_out.push(party)
+    } else {
+      without_dinner.push(party)
+    }
   }
 
-  found
+  Unplaced { without_dinner, eating_out }
 }
 
 fn parties_out(db: State, date: Date) -> Set<Text> {
