@@ -1,6 +1,5 @@
 // The rule about a night that has closed. rules.stet lists it.
 import server/saved_state { Tx }
-import ./change_specs { keeps_closed_nights }
 import ./riad_time { is_open }
 import ./state { State }
 
@@ -10,9 +9,6 @@ pub fn night_is_final_at_noon(before: State, after: State, edit tx: Tx) {
     and keeps_past_counts(before, after, tx.now)
   kept = tx.keeps_rule("a night is final at noon", is_in_time)
   proved require kept
-  if not tx.skips_proof {
-    proved require keeps_closed_nights(before, after, tx.now)
-  }
 }
 
 // Whether each closed night that has no row keeps its number of pots.

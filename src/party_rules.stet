@@ -1,6 +1,5 @@
 // The rules about people's names, and a party's name and note. rules.stet lists them.
 import server/saved_state { Tx }
-import ./change_specs { passes_on_no_note }
 import ./rule_helpers { is_by_host }
 import ./state { State }
 
@@ -47,11 +46,4 @@ fn has_no_trace_of(db: State, stay_id: Str) -> Bool {
 
   not db.stays.has(stay_id)
     and db.nights.all().values().all(night => night.portions_for(stay_id) == 0)
-}
-
-// This one is only proved, since to check it the rules would have to read private rows.
-pub fn note_stays_with_its_party(before: State, after: State, tx: Tx) {
-  if not tx.skips_proof {
-    proved require passes_on_no_note(before, after)
-  }
 }

@@ -1,16 +1,9 @@
 // These tests break each rule in rules.stet on purpose. The mutations never do, so nothing else
 // would notice if a rule were weakened or removed.
-import time { Date }
-import server/private_rows { Private }
-import server/saved_state
-import ./dish { Description, Dish, Portions }
+import ./dish { Description, Portions }
 import ./helpers { march }
 import ./line { Choice, Request }
-import ./night { Night, Pot, PotCount }
-import ./notice { Notice, Telling }
-import ./roles { Role }
-import ./state { MenuEntry }
-import ./stay { Note, Party, Stay }
+import ./notice { Telling }
 
 const lamb = Dish { name: "Lamb" }
 const quince = Dish { name: "Quince" }  // This is out of season.
@@ -46,7 +39,7 @@ fn broken_by(user_id: Str, hour: Int = 9, make_edit: fn(edit State)) -> Text {
   var tx = saved_state.fake_tx(user_id, march(1).start_of_day() + 1h * hour, role.rank())
   make_edit(edit after)
   tx.skip_proof()
-  for_callers(before, after, edit tx)
+  rules_for_callers(before, after, edit tx)
   saved_state.run_rules(before, after, edit tx)
   if tx.broken_rule is some(rule) { "{rule.text()}" } else { "" }
 }

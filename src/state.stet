@@ -1,25 +1,22 @@
-// What the server saves, and the steps of each change. Rows are held in memory, and each change is
-// synced to a log on disk before the reply is sent. rules.stet has the rules that it has to keep.
+// What the server saves. Rows are held in memory, and each change is synced to a log on disk before
+// the reply is sent. rules.stet has the rules that a change has to keep.
 import time { Date }
 import unicode
 import server/members
 import server/private_rows { Private }
 import server/saved_state
 import server/store
-import ./change_specs { passes_on_no_note, sets_eating_out }
+import ./change_specs { sets_eating_out }
 import ./dish { Dish }
 import ./line { Line, Seat }
-import ./line_specs { is_settled, nights_obey_rules }
 import ./night { Night, Pot, PotCount }
 import ./notice { Notice }
 import ./past_counts { PastCounts }
 import ./riad_time
 import ./roles { Role }
-import ./rules
 import ./stay { Note, Party, Stay }
-import ./waiting
 
-part state_lookups
+part rules, state_lookups
 
 // A form shows the message that follows each `where`.
 pub type UserName = Text
@@ -96,30 +93,4 @@ pub const store_options: saved_state.Options = saved_state.Options {
     // So that a host who leaves can be removed by another.
     top_role: Role.host.rank(),
   },
-}
-
-pub State is saved_state.Stored {
-  keeps_members = true
-  keeps_jobs = true
-  staff_role = Role.host.rank()  // The lowest rank for an export that takes `Staff`.
-
-  // Each change has two steps: what its caller asked for, and then the seating of those who wait.
-  fn add_to_change(before: State, edit after: State, edit tx: saved_state.Tx) {
-    rules.for_callers(before, after, edit tx)
-
-    // Each mutation's proof is much shorter if it shows these before the lines are served.
-    prove nights_obey_rules(before, after, tx.role >= Role.host.rank())
-    prove passes_on_no_note(before, after)
-
-    dates = waiting.nights_to_serve(before, after, tx.now)
-    waiting.serve_lines(before, edit after, edit tx, dates)
-    prove nights_obey_rules(before, after, tx.role >= Role.host.rank())
-    proved require every date in dates {
-      not riad_time.is_open(date, tx.now) or is_settled(after, date)
-    }
-  }
-
-  fn rules(before: State, after: State, edit tx: saved_state.Tx) {
-    rules.for_whole_change(before, after, edit tx)
-  }
 }
