@@ -127,25 +127,11 @@ view PotOnStove(sheet: Sheet, pot: PotToCook, glaze: Glaze) {
       for party in pot.diners {
         <li>
           <strong>"{party.people} ×"</strong>
-          <div>
-            {party.name}
-            if not party.room.is_blank() { <span class="muted">" · {party.room}"</span> }
-            if sheet.marks.get(party.stay_id) is some(mark) {
-              <p class="mark danger">{in_words(mark)}</p>
-            }
-            if sheet.parties_out.has(party.stay_id) { <p class="mark danger">"Eating out"</p> }
-            <PartyNote note={party.note}/>
-          </div>
+          <div><Party sheet={sheet} party={party} is_in_pot={true}/></div>
         </li>
       }
     </ul>
   </PotCard>
-}
-
-view PartyNote(note: Str) {
-  if not note.is_blank() {
-    <p class="note"><Icon name={icons.message_square_warning}/>{note}</p>
-  }
 }
 
 view WaitingList(sheet: Sheet) {
@@ -167,29 +153,16 @@ view WaitingList(sheet: Sheet) {
       for waiting in sheet.line key waiting.diners.stay_id {
         party = waiting.diners
         <li>
-          if sheet.may_manage {
-            <a href="/stays/{party.stay_id}?night={sheet.date}">{party.name}</a>
-          } else {
-            {party.name}
-          }
-          if not party.room.is_blank() { <span class="muted">" · {party.room}"</span> }
-          <p><strong>"{party.people} × "</strong>{waiting.dishes.join(", or else ")}</p>
-          if not waiting.to_confirm.is_empty() {
-            <p class="mark warning">"Has to confirm {locale.list(waiting.to_confirm)}"</p>
-          }
-          if sheet.parties_out.has(party.stay_id) { <p class="mark">"Eating out"</p> }
-          <PartyNote note={party.note}/>
+          <Party sheet={sheet} party={party} is_in_pot={false}>
+            <p><strong>"{party.people} × "</strong>{waiting.dishes.join(", or else ")}</p>
+            if not waiting.to_confirm.is_empty() {
+              <p class="mark warning">"Has to confirm {locale.list(waiting.to_confirm)}"</p>
+            }
+          </Party>
         </li>
       }
     </ol>
   </div>
-}
-
-fn in_words(mark: Mark) -> Text {
-  match mark {
-    :no_longer_staying => "No longer staying"
-    :now_party_of(people) => "Now a party of {people}"
-  }
 }
 
 const columns = [column("name", "Party"), column("room", "Room"), column("people", "People")]
@@ -209,11 +182,44 @@ view PartyTable(sheet: Sheet, title: Str, parties: List<Diners>) {
   <h2>{title}</h2>
   <data_table.Table table={@table} label={title} cards={false}>
     view cell(party, field) {
-      if field == "name" and sheet.may_manage {
-        <a href="/stays/{party.stay_id}?night={sheet.date}">{party.name}</a>
+      if field == "name" {
+        <PartyLink sheet={sheet} party={party}/>
       } else {
         "{@table.cell_text(party, field)}"
       }
     }
   </data_table.Table>
+}
+
+// A party's name and room, then `children`, then its marks and its note. In a pot the marks are
+// red, since they mean portions that nobody will eat.
+view Party(sheet: Sheet, party: Diners, is_in_pot: Bool, children: view() = view() {}) {
+  if is_in_pot { {party.name} } else { <PartyLink sheet={sheet} party={party}/> }
+  if not party.room.is_blank() { <span class="muted">" · {party.room}"</span> }
+  children()
+  if is_in_pot and sheet.marks.get(party.stay_id) is some(mark) {
+    <p class="mark danger">{in_words(mark)}</p>
+  }
+  if sheet.parties_out.has(party.stay_id) {
+    <p class="mark" class.danger={is_in_pot}>"Eating out"</p>
+  }
+  if not party.note.is_blank() {
+    <p class="note"><Icon name={icons.message_square_warning}/>{party.note}</p>
+  }
+}
+
+// For a host, a party's name leads to where they order for it that night.
+view PartyLink(sheet: Sheet, party: Diners) {
+  if sheet.may_manage {
+    <a href="/stays/{party.stay_id}?night={sheet.date}">{party.name}</a>
+  } else {
+    {party.name}
+  }
+}
+
+fn in_words(mark: Mark) -> Text {
+  match mark {
+    :no_longer_staying => "No longer staying"
+    :now_party_of(people) => "Now a party of {people}"
+  }
 }
