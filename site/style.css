@@ -32,16 +32,25 @@ h1, h2, h3, p { overflow-wrap: anywhere }
 .night > h2 { margin-block: .75rem -.5rem }
 .pots { display: grid; grid-template-columns: repeat(auto-fit, minmax(min(25rem, 100%), 1fr)); gap: 1rem }
 
+/* All the rules for paper. A view's own sheet comes after this one, so those that override it start
+   with .night. test/printout.mjs tries them. */
 @media print {
   .screen-only { display: none }
+  .night .banner { padding: 0; background: none; color: #000 }
 
   /* A browser doesn't reliably keep a grid's items whole across pages, as it does with blocks. */
-  .night, .pots { display: block }
+  .night, .pots, .night .line, .night .line ol { display: block }
   .night > * + * { margin-top: 1.25rem }
   .night > h2 { margin-top: 2rem }
   .pots > * + * { margin-top: 1rem }
+  .night .line ol, .night .line li + li { margin-top: .75rem }
 
-  /* A table starts on its heading's page. Each row is on one page, and no wider than that. */
-  .night table { break-before: avoid }
-  .night tr { break-inside: avoid; overflow-wrap: anywhere }
+  /* A pot is on one page. So is a party with its marks and its note, even in a pot that's taller
+     than a page, and so is a table's row, which is no wider than that. */
+  .pot, .diners li, .line li, .night tr { break-inside: avoid }
+  .night tr { overflow-wrap: anywhere }
+
+  /* A heading is printed with its first party, and so is whatever comes between them. */
+  .kitchen > h2, .to-prepare, .line > p { break-after: avoid }
+  .pot > .below, .night table { break-before: avoid }
 }

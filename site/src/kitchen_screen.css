@@ -15,13 +15,3 @@
 .line ol { display: grid; gap: .75rem; margin: 0 }
 .line li { margin: 0; overflow-wrap: anywhere }
 .line p:not(.note) { margin: 0 }
-
-/* On paper, a party stays with its marks and its note, even in a pot that's taller than a page. */
-.diners li, .line li { break-inside: avoid }
-
-/* A list's heading is printed with its first party, and so is whatever comes between them. */
-@media print {
-  h2, .to-prepare, .line > p { break-after: avoid }
-  .line, .line ol { display: block }
-  .line ol, .line li + li { margin-top: .75rem }
-}

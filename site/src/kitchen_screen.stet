@@ -68,7 +68,9 @@ view KitchenScreen(edit night: Date? = none) at "/kitchen" in Shell {
       />
     }
   </tabs.Tabs>
-  <tabs.Panel id="nights" class="night"><OneNight sheet={@sheet} key={@sheet.date}/></tabs.Panel>
+  <tabs.Panel id="nights" class="night kitchen">
+    <OneNight sheet={@sheet} key={@sheet.date}/>
+  </tabs.Panel>
 }
 
 fn summary(total: NightTotal) -> Text {

@@ -25,7 +25,3 @@
   font-weight: 600;
 }
 .cutoff.is-open { background: var(--saffron) }
-
-@media print {
-  .banner { padding: 0; background: none; color: #000 }
-}

@@ -6,13 +6,12 @@
   align-items: center;
   gap: 1rem 1.25rem;
   padding: 1.25rem;
-  break-inside: avoid;
 }
 .pot.is-own { border-color: var(--primary); box-shadow: 0 0 0 1px var(--primary) }
 .pot.free { align-content: center; border: 1px dashed var(--input); border-radius: 1.25rem }
 .about { display: grid; gap: .4rem }
 .pot > *, .about > h3, .about > p { margin: 0 }
-.below { grid-column: 1 / -1; padding-top: 1rem; border-top: 1px solid var(--border); break-before: avoid }
+.below { grid-column: 1 / -1; padding-top: 1rem; border-top: 1px solid var(--border) }
 .alert { white-space: pre-line }
 .fullness { color: var(--muted-foreground) }
 
