@@ -39,10 +39,11 @@ Who may see and do what
 
 ### Stays and accounts
 - A stay is 1 to 60 nights, for up to 40 people. There's no dinner on the day of departure.
-- Adding a stay with a new email address invites that guest, by a link that lasts a week. A returning guest keeps their account. A stay with no address is ordered for by the host.
+- An invitation's link lasts a week. A returning guest keeps their account.
 - One address may have two stays on the same night, as for two rooms. So a stay that's added twice is counted twice, with no warning.
 - Correcting an address leaves the invitation that went to the wrong one, until the host withdraws it in People. It opens an account that has no stay or name.
 - An invitation can't be withdrawn while a stay has that address. Sending a new link ends the old one.
+- Any host can demote or disable another, but not themselves.
 - A guest goes by the name on their newest stay, and has none if they have no stay. The cook and the hosts go by the name that they were invited with in People.
 - The cook's screens have no link to a stay of their own, so the host orders for a cook who dines.
 - A party has one note for its whole stay, and can change it after noon. The cook sees it only beside their order or their request, and so not if they have neither.
@@ -85,7 +86,7 @@ Who may see and do what
 ### Eating out
 - A party can say that it's eating out, or take that back, at any hour, for tonight or a later night of the stay. It's for the whole party and that night alone, and their page and its list of nights then say "Eating out". A second press is accepted and changes nothing.
 - On an open night it takes them out of every pot and off the waiting list in one change, and what that frees goes to the line. The page asks first if they're in either. It's refused from a screen that showed another number of portions for them, or was wrong about whether they're waiting.
-- After noon their portions are still cooked. The page says so, and asks first, if they have an order or a request. Their lines in the pots and under "Waited, no place" are marked "Eating out", on that night's sheet from then on.
+- After noon, if they have an order or a request, the page says that it stands, and asks first. Their lines in the pots and under "Waited, no place" are marked "Eating out", on that night's sheet from then on.
 - "We'll be in after all" gives back no order and no place in line.
 - An order or a request for that night takes it back, unless that's refused.
 - It goes when the stay loses that night, even one that has closed, and doesn't come back with the night.

@@ -26,7 +26,7 @@ fn send(job: jobs.Job<Seat>) -> Outcome {
   seat = job.value
   dinner = seat_notices.dinner_for(database.state(), seat) else {
     // A stay that loses a closed night keeps its portions, and has to be told if it gets the night
-    // back. The host is only shown the seat then.
+    // back. The host's list leaves the seat out until then.
     return if is_still_cooked_for(seat) { :left_to_host } else { :no_longer_needed }
   }
 
